@@ -1,0 +1,44 @@
+# Notes
+
+## Open questions
+
+The brief is silent on these. Each line says what the app does until the owner decides otherwise.
+
+- **How large are the points?** An assembly ranks one to four themes, worth 4, 3, 2 and 1 points. Both grades run from 1 to 4. The three are added, with no weights.
+- **What happens to a pot that nobody ranked?** It isn't divided or moved. Residents see it listed as not divided.
+- **Should one district be able to take a whole pot?** It does if it alone ranked the theme, even in fourth place. That follows from the brief, and there's no cap.
+- **What does a district get if it sends no ranking?** Nothing. The coordinator is warned before publishing, and can extend the deadline.
+- **Who wins a tie for a leftover centavo?** The district with more points, and then the one that's first in the alphabet.
+- **May people see rankings as they come in?** No, since the last delegate could then pick the least contested pots. The price is that residents can't check their delegate's entry online until it's final.
+- **Can published results be corrected?** No.
+
+## Rules that must always hold
+
+### Who may see and do what
+
+- **A resident** needs no account. They see every year's themes, pots, grades, delegates' names, public record and published results, and which districts have sent a ranking. They change nothing.
+- **A delegate** also sees and changes their own district's ranking.
+- **A coordinator** starts a year's budget, enters its districts, themes, pots and grades, invites and appoints delegates, and moves the budget through its stages.
+- **An admin** is a coordinator who also gives out roles.
+
+### The money
+
+1. Each pot is divided to the last centavo: none is lost, and none is made up.
+2. Only the districts that ranked a theme share its pot, and every one of them does.
+3. A district's points for a theme are its ranking points, plus its population grade, plus its shortage grade for that theme.
+4. Each district gets its proportion of the pot, rounded down. The leftover centavos go, one each, to the largest remainders.
+5. A district never gets less from a pot than one that has fewer points.
+6. What's published is what the formula gives, and it never changes afterwards.
+
+### The process
+
+7. Only a coordinator changes a budget or appoints a delegate.
+8. Grades can't be locked while one is missing, and ranking can't open until they're locked.
+9. While grades are locked, no grade, pot, theme or district changes. Once ranking has opened, they're locked for good.
+10. Only a district's own delegate changes its ranking. A coordinator never does.
+11. A ranking changes only while ranking is open and before the deadline, which is never brought forward.
+12. A ranking names one to four of that year's themes, and none of them twice.
+13. Nobody but a district's delegate sees its ranking until the results are published.
+14. Results aren't published before the deadline while a district has yet to send its ranking.
+15. Nothing in the public record is changed or removed.
+16. Only coordinators see people's email addresses.
