@@ -3,6 +3,7 @@
 import server/members
 import server/saved_state
 import server/store
+import ../share/plan { Plan }
 import ./roles { Role }
 
 // A form shows the message that follows each `where`.
@@ -12,7 +13,7 @@ pub type UserName = Text
 pub type Stage = grading | locked | ranking(closes_at: Moment) | published
 
 // One year's budget.
-pub data Round { stage: Stage = :grading }
+pub data Round { stage: Stage = :grading, plan: Plan = Plan {} }
 
 pub type State {
   // By user id. Show these to others, and not email addresses.
@@ -21,6 +22,8 @@ pub type State {
 }
 
 pub State is store.Tables
+
+pub fn State.latest_year(self) -> Int? { @rounds.all().keys().last() }
 
 pub const database = saved_state.Database<State>.new()
 

@@ -5,6 +5,7 @@ import router
 import site
 import ./layout { Layout }
 import ./account_screen
+import ./coordinators/manage_screen
 import ./people_screen
 import ./reset_screens
 import ./residents/budget_screen
@@ -20,7 +21,7 @@ view SignInScreen() at "/sign-in" in Layout {
   task pass_on {
     run while @viewer is not none
 
-    router.replace("/")
+    router.replace(if @viewer?.is_coordinator == true { "/manage" } else { "/" })
   }
 
   if @viewer is none { <SignInForm/> }

@@ -41,6 +41,9 @@ view Navigation(viewer: Viewer?) {
       <Icon name={icons.landmark}/>{say(:budget)}
     </a>
     if viewer?.is_coordinator == true {
+      <a href="/manage" aria-current={if @section == "manage" { "page" }}>
+        <Icon name={icons.sliders_horizontal}/>{say(:manage)}
+      </a>
       <a href="/people" aria-current={if @section == "people" { "page" }}>
         <Icon name={icons.users}/>{say(:people)}
       </a>
@@ -65,6 +68,7 @@ pub view Field(label: Str, ...input) {<div><label>{label} <input .../></label></
 
 table Say       | text: Literal? {
   budget        | `Budget`
+  manage        | `Coordinate`
   people        | `People`
   account       | `Your account`
   for_delegates | `Delegate sign-in`

@@ -1,0 +1,42 @@
+// The coordinator's desk, which is always about the newest budget.
+import messages
+import /src/budgets { Budget }
+import /src/stages
+import ../layout { Field, Layout }
+import ./themes_panel { ThemesPanel }
+
+view ManageScreen() at "/manage" in Layout {
+  live next_year = await Server.stages.next_year()
+  live latest = await Server.budgets.latest()
+
+  <title>{say(:page_title)}</title>
+  if @latest is some(budget) {
+    <Desk budget={budget} key={budget.year}/>
+  } else {
+    <hgroup><h1>{say(:first_title)}</h1><p>{say(:first_help)}</p></hgroup>
+    <StartForm year={@next_year}/>
+  }
+}
+
+view Desk(budget: Budget) {
+  <h1>{say(:title("{budget.year}"))}</h1>
+  <ThemesPanel year={budget.year} themes={budget.plan.themes} may_edit={true}/>
+}
+
+view StartForm(year: Int) {
+  <form class="row start" on.submit={await Server.stages.start(form)}>
+    <Field label={say(:year)} name="year" inputmode="numeric" value="{year}" required/>
+    <button class="primary">{say(:start)}</button>
+  </form>
+}
+
+table Say           | text: Literal? {
+  page_title        | `Coordinate`
+  title(year: Text) | `Coordinate the {year} budget`
+  first_title       | `Start the first budget`
+  first_help        | `You'll enter the themes and their pots, grade the districts, and then open ranking to the delegates.`
+  year              | `Budget year`
+  start             | `Start the budget`
+}
+
+Say is translated

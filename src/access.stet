@@ -1,0 +1,20 @@
+// Who may do what, and when. Queries and mutations get their rows from these functions. One that
+// takes a `Staff` can only be called for a coordinator.
+import calls
+import server/backend { Staff }
+import ../share/plan { Plan }
+import ./state { Round, State }
+
+// Anyone may read a budget.
+pub fn round(db: State, year: Int) -> Round {
+  db.rounds.get(year) else fail calls.not_found("There's no budget for that year.")
+}
+
+pub fn plan_to_edit(db: State, _: Staff, year: Int) -> Plan {
+  found = round(db, year)
+  if found.stage is not :grading {
+    fail calls.invalid("The grades are locked, so districts, themes, pots and grades can't change.")
+  }
+
+  found.plan
+}

@@ -1,0 +1,52 @@
+// A coordinator's changes to the themes and their pots.
+import calls { Edit, Seen }
+import unicode
+import server/backend { Staff, Tx }
+import ../share/plan { Plan, Theme }
+import ./access
+import ./state { Round, State }
+
+export mutation add(staff: Staff, edit db: State, edit tx: Tx, year: Int, typed: Theme) -> Text {
+  var draft = access.plan_to_edit(db, staff, year)
+  theme = Theme { ..typed, id: tx.new_id(), name: unicode.trim(typed.name) }
+  check_name_is_free(draft, theme)
+  draft.themes.push(theme)
+  db.rounds.put(year, Round { plan: draft })
+  theme.id
+}
+
+export mutation update(
+  staff: Staff,
+  edit db: State,
+  year: Int,
+  id: Text,
+  change: Edit<Theme>,
+) -> Theme {
+  var draft = access.plan_to_edit(db, staff, year)
+  at = position(draft, id)
+  typed = change.over(draft.themes[at])
+  theme = Theme { ..typed, id, name: unicode.trim(typed.name) }
+  check_name_is_free(draft, theme)
+  draft.themes[at] = theme
+  db.rounds.put(year, Round { plan: draft })
+  theme
+}
+
+export mutation remove(staff: Staff, edit db: State, year: Int, seen: Seen<Theme>) {
+  var draft = access.plan_to_edit(db, staff, year)
+  removed = draft.themes.remove(position(draft, seen.value.id))
+  seen.check_unchanged(removed)
+  db.rounds.put(year, Round { plan: draft })
+}
+
+fn position(draft: Plan, id: Str) -> Size {
+  draft.themes.find_where(theme => theme.id == id)
+    else fail calls.not_found("That theme has been removed.")
+}
+
+fn check_name_is_free(draft: Plan, theme: Theme) {
+  key = unicode.name_key(theme.name)
+  if draft.themes.any(other => other.id != theme.id and unicode.name_key(other.name) == key) {
+    fail calls.invalid("There's already a theme with that name.", field: "name")
+  }
+}
