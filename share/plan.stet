@@ -11,11 +11,34 @@ pub type Name = Text
 pub type Pot = Reais
   where 0.01 <= it <= 1_000_000_000_000, "Enter an amount from one centavo to a trillion reais."
 
+pub type Residents = Int where it >= 1, "Enter how many people live there."
+pub type Grade = Int where 1 <= it <= 4, "Enter a grade from 1 to 4."
+
 pub type Symbol = road | water | house | health | school | light | bus | park | culture | other
 
 // The server gives each theme its id, and ignores any that a form sends.
 pub data Theme { key id: Text = "", name: Name, pot: Pot, symbol: Symbol = :other }
 
-pub data Plan { themes: List<Theme> = [] }
+// `population` is a grade, and `residents` is the head count that the coordinator goes by.
+pub data District {
+  key id: Text,
+  name: Name,
+  residents: Residents,
+  population: Grade? = none,
+  shortages: Map<Text, Grade> = Map(),  // by theme id
+}
+
+// The districts are in alphabetical order, which settles a tie for a leftover centavo.
+pub data Plan { themes: List<Theme> = [], districts: List<District> = [] }
 
 pub fn Plan.theme(self, id: Str) -> Theme? { @themes.first_where(theme => theme.id == id) }
+
+pub fn Plan.district(self, id: Str) -> District? {
+  @districts.first_where(district => district.id == id)
+}
+
+pub fn Plan.missing_grades(self) -> Int {
+  @districts.sum(district => {
+    Int(district.population is none) + @themes.count(theme => not district.shortages.has(theme.id))
+  })
+}

@@ -33,3 +33,14 @@ fieldset[name=code] { display: contents }
 .start { max-width: 24rem; align-items: end }
 .symbols { display: grid; grid-template-columns: repeat(5, auto); gap: .75rem }
 .symbols label { display: flex; align-items: center; gap: .35rem }
+
+/* A higher grade is darker, so that the table reads as a map of need. */
+.grade {
+  display: inline-grid; place-items: center; width: 2.25rem; height: 1.6rem; border-radius: .4rem;
+  font-weight: 600; background: color-mix(in srgb, var(--primary) var(--strength), transparent);
+}
+.grade-1 { --strength: 7% }
+.grade-2 { --strength: 22% }
+.grade-3 { --strength: 45% }
+.grade-4 { --strength: 100%; color: var(--primary-foreground) }
+.grade.missing { border: 1px dashed var(--muted-foreground); color: var(--muted-foreground) }

@@ -4,6 +4,7 @@ import server/http
 import ./account
 import ./account_mail
 import ./budgets
+import ./districts
 import ./people
 import ./reset
 import ./stages
@@ -21,6 +22,7 @@ pub fn config() -> http.Config {
 pub fn add(edit router: backend.Router) {
   account.add_routes(edit router)
   budgets.add_routes(edit router)
+  districts.add_routes(edit router)
   people.add_routes(edit router)
   reset.add_routes(edit router)
   stages.add_routes(edit router)

@@ -36,6 +36,7 @@ export mutation remove(staff: Staff, edit db: State, year: Int, seen: Seen<Theme
   var draft = access.plan_to_edit(db, staff, year)
   removed = draft.themes.remove(position(draft, seen.value.id))
   seen.check_unchanged(removed)
+  for edit district in draft.districts { _ = district.shortages.swap_remove(removed.id) }
   db.rounds.put(year, Round { plan: draft })
 }
 

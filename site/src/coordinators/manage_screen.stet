@@ -1,26 +1,49 @@
 // The coordinator's desk, which is always about the newest budget.
 import messages
+import widgets/tabs
 import /src/budgets { Budget }
 import /src/stages
 import ../layout { Field, Layout }
+import ./grades_panel { GradesPanel }
 import ./themes_panel { ThemesPanel }
 
-view ManageScreen() at "/manage" in Layout {
+type Part = themes | grades
+
+view ManageScreen(edit part: Part = :themes) at "/manage" in Layout {
   live next_year = await Server.stages.next_year()
   live latest = await Server.budgets.latest()
 
   <title>{say(:page_title)}</title>
   if @latest is some(budget) {
-    <Desk budget={budget} key={budget.year}/>
+    <Desk budget={budget} part={edit @part} key={budget.year}/>
   } else {
     <hgroup><h1>{say(:first_title)}</h1><p>{say(:first_help)}</p></hgroup>
     <StartForm year={@next_year}/>
   }
 }
 
-view Desk(budget: Budget) {
+view Desk(budget: Budget, edit part: Part) {
   <h1>{say(:title("{budget.year}"))}</h1>
-  <ThemesPanel year={budget.year} themes={budget.plan.themes} may_edit={true}/>
+  <tabs.Tabs
+    id="desk"
+    aria-label={say(:page_title)}
+    items={Part.all}
+    selected={@part}
+    on.select={@part = value}
+  >
+    view label(item) { {say(part_name(item))} }
+  </tabs.Tabs>
+  <tabs.Panel id="desk" class="stack">
+    match @part {
+      :themes => <ThemesPanel year={budget.year} themes={budget.plan.themes} may_edit={true}/>
+      :grades => <GradesPanel year={budget.year} plan={budget.plan} may_edit={true}/>
+    }
+  </tabs.Panel>
+}
+
+table part_name(part: Part) -> Say {
+  :themes => :themes
+  :grades => :grades
 }
 
 view StartForm(year: Int) {
@@ -37,6 +60,8 @@ table Say           | text: Literal? {
   first_help        | `You'll enter the themes and their pots, grade the districts, and then open ranking to the delegates.`
   year              | `Budget year`
   start             | `Start the budget`
+  themes            | `Themes and pots`
+  grades            | `Districts and grades`
 }
 
 Say is translated

@@ -1,0 +1,76 @@
+// The table of grades, which the coordinator edits and residents read.
+import fields
+import locale
+import messages
+import extra/data_table { Column }
+import /share/plan { Grade, Plan, Theme }
+import ./table_pages { TablePages }
+
+// With no theme, this is the district's population grade.
+pub data GradeCell { district_id: Text, theme_id: Text?, label: Text, grade: Grade? }
+
+pub data DistrictRow { id: Text, name: Text, residents: Int }
+
+pub DistrictRow is fields.Fields
+
+pub view GradeTable(plan: Plan, district: view(DistrictRow), grade: view(GradeCell)) {
+  live rows =
+    plan.districts.map(it => DistrictRow { id: it.id, name: it.name, residents: it.residents })
+  live columns = grade_columns(plan.themes)
+  live table = data_table.table(@rows, row => row.id, @columns)
+
+  <p class="muted">{say(:scale)}</p>
+  <data_table.Table table={@table} label={say(:grades)} class="grades pin-first" cards={false}>
+    view cell(row, field) {
+      match field {
+        "name" => district(row)
+        "residents" => "{locale.number(row.residents)}"
+        else => if cell_at(plan, row.id, field) is some(found) { grade(found) }
+      }
+    }
+  </data_table.Table>
+  <TablePages table={@table}/>
+}
+
+fn grade_columns(themes: [Theme]) -> List<Column> {
+  first: List<Column> = [
+    data_table.column("name", say(:district)),
+    data_table.column("residents", say(:residents)),
+    data_table.column("population", say(:population), has_data: false),
+  ]
+
+  first + themes.map(theme => data_table.column(theme.id, theme.name, has_data: false))
+}
+
+fn cell_at(budget: Plan, district_id: Str, field: Str) -> GradeCell? {
+  district = try budget.district(district_id)
+  if field == "population" {
+    label = say(:population_of(district.name))
+    return GradeCell { district_id, theme_id: none, label, grade: district.population }
+  }
+
+  theme = try budget.theme(field)
+  label = say(:shortage_of(theme.name, district.name))
+  GradeCell { district_id, theme_id: theme.id, label, grade: district.shortages.get(theme.id) }
+}
+
+pub view GradeBadge(grade: Grade?) {
+  if grade is some(given) {
+    <span class="grade grade-{given}">"{given}"</span>
+  } else {
+    <span class="grade grade-0" title={say(:missing)}>"–"</span>
+  }
+}
+
+table Say                               | text: Literal? {
+  grades                                | `Grades`
+  district                              | `District`
+  residents                             | `Residents`
+  population                            | `Population`
+  population_of(place: Text)            | `Population grade of {place}`
+  shortage_of(theme: Text, place: Text) | `{theme} grade of {place}`
+  missing                               | `Not graded yet`
+  scale                                 | `Grades run from 1 to 4. A 4 means the most people or, under a theme, the worst shortage of that service.`
+}
+
+Say is translated

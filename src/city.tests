@@ -1,0 +1,64 @@
+// A small city for the scenes, with figures that are easy to work out by hand.
+import test_tabs { BrowserTab, css }
+import server/scenarios { TestClient }
+import ../share/plan { Grade, Plan, Theme }
+import ./account { signed_in }
+import ./budgets { Budget }
+import ./districts { Details, Slot }
+import ./stages
+import ./themes
+
+pub const year = 2028
+
+pub data City { admin: TestClient }
+
+// The city has its themes and its districts, and every grade has been entered.
+pub fn graded_city() -> City {
+  city = City { admin: signed_in("admin") }
+  city.admin.send(Server.stages.start(year))
+  city.add_theme(Theme { name: "Paving", pot: 1_000, symbol: :road })
+  city.add_theme(Theme { name: "Drainage", pot: 500, symbol: :water })
+  city.add_theme(Theme { name: "Housing", pot: 100.01, symbol: :house })
+  city.add_theme(Theme { name: "Health", pot: 30, symbol: :health })
+  city.add_theme(Theme { name: "Lighting", pot: 70, symbol: :light })
+  city.add_district("Restinga", 300, population: 3, shortages: [4, 1, 4, 2, 3])
+  city.add_district("Centro", 400, population: 4, shortages: [1, 2, 2, 1, 1])
+  city.add_district("Ilhas", 50, population: 1, shortages: [3, 4, 2, 4, 2])
+  city
+}
+
+pub fn City.add_theme(self, theme: Theme) { _ = @admin.send(Server.themes.add(year, theme)) }
+
+pub fn City.add_district(
+  self,
+  name: Str,
+  residents: Int,
+  population: Grade = 1,
+  shortages: [Grade] = [],
+) {
+  district_id = @admin.send(Server.districts.add(year, Details { name, residents }))
+  slot = Slot { year, district_id, theme_id: none }
+  @admin.send(Server.districts.set_grade(slot, none, population))
+  theme_ids = @plan().themes.map(theme => theme.id)
+  for i, grade in shortages {
+    @admin.send(Server.districts.set_grade(Slot { ..slot, theme_id: theme_ids[i] }, none, grade))
+  }
+}
+
+pub fn City.budget(self) -> Budget { @admin.send(Server.budgets.of_year(year)) }
+pub fn City.plan(self) -> Plan { @budget().plan }
+
+// The id of the district or the theme that has this name.
+pub fn City.id(self, name: Str) -> Text {
+  Plan { districts: places, themes: topics } = @plan()
+  places.first_where(it => it.name == name)?.id
+    else topics.first_where(it => it.name == name)?.id
+    else panic("nothing has that name")
+}
+
+// Each row of a table, as its cells' texts with " | " between them.
+pub fn table_rows(tab: BrowserTab, selector: Str) -> List<Text> {
+  width = tab.count(css("{selector} thead th"))
+  cells = tab.texts(css("{selector} tbody tr > *"))
+  cells.chunks(width).map(row => row.join(" | "))
+}

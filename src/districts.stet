@@ -1,0 +1,82 @@
+// A coordinator's changes to the districts and their grades.
+import calls { Edit, Seen }
+import unicode
+import extra/text_order
+import server/backend { Staff, Tx }
+import ../share/plan { District, Grade, Name, Plan, Residents }
+import ./access
+import ./state { Round, State }
+
+pub data Details { name: Name, residents: Residents }
+
+// One cell of the table of grades. With no theme, it's the district's population grade.
+pub data Slot { year: Int, district_id: Text, theme_id: Text? }
+
+export mutation add(staff: Staff, edit db: State, edit tx: Tx, year: Int, typed: Details) -> Text {
+  var draft = access.plan_to_edit(db, staff, year)
+  id = tx.new_id()
+  insert(edit draft, District { id, name: unicode.trim(typed.name), residents: typed.residents })
+  db.rounds.put(year, Round { plan: draft })
+  id
+}
+
+export mutation update(
+  staff: Staff,
+  edit db: State,
+  year: Int,
+  id: Text,
+  change: Edit<Details>,
+) -> Details {
+  var draft = access.plan_to_edit(db, staff, year)
+  saved = draft.districts.remove(position(draft, id))
+  typed = change.over(Details { name: saved.name, residents: saved.residents })
+  details = Details { ..typed, name: unicode.trim(typed.name) }
+  insert(edit draft, District { ..saved, name: details.name, residents: details.residents })
+  db.rounds.put(year, Round { plan: draft })
+  details
+}
+
+export mutation remove(staff: Staff, edit db: State, year: Int, seen: Seen<District>) {
+  var draft = access.plan_to_edit(db, staff, year)
+  removed = draft.districts.remove(position(draft, seen.value.id))
+  seen.check_unchanged(removed)
+  db.rounds.put(year, Round { plan: draft })
+}
+
+// `was` is the grade that the coordinator's screen showed.
+export mutation set_grade(staff: Staff, edit db: State, slot: Slot, was: Grade?, grade: Grade) {
+  var draft = access.plan_to_edit(db, staff, slot.year)
+  if slot.theme_id is some(id) and draft.theme(id) is none {
+    fail calls.not_found("That theme has been removed.")
+  }
+
+  at = position(draft, slot.district_id)
+  replaced = replace_grade(edit draft.districts[at], slot.theme_id, grade)
+  if replaced != was and replaced != grade {
+    fail calls.invalid("Someone else has just changed that grade. Check it, and try again.")
+  }
+
+  db.rounds.put(slot.year, Round { plan: draft })
+}
+
+fn replace_grade(edit district: District, theme_id: Text?, grade: Grade) -> Grade? {
+  id = theme_id else return replace(edit district.population, grade)
+  replaced = district.shortages.swap_remove(id)
+  district.shortages[id] = grade
+  replaced
+}
+
+fn position(draft: Plan, id: Str) -> Size {
+  draft.districts.find_where(district => district.id == id)
+    else fail calls.not_found("That district has been removed.")
+}
+
+fn insert(edit draft: Plan, take district: District) {
+  key = unicode.name_key(district.name)
+  if draft.districts.any(other => unicode.name_key(other.name) == key) {
+    fail calls.invalid("There's already a district with that name.", field: "name")
+  }
+
+  draft.districts.push(district)
+  text_order.sort_by(edit draft.districts, it => it.name)
+}

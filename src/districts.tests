@@ -1,0 +1,89 @@
+import tasks
+import test_tabs { BrowserTab, css }
+import server/scenarios { wait }
+import ./city { graded_city, year }
+import ./main { play }
+import ./themes
+
+with scenarios
+
+// The district's population grade, and then its grade for each theme.
+fn shown_grades(tab: BrowserTab, district: Str) -> Text {
+  columns: [Str] = ["Population", "Paving", "Drainage", "Housing", "Health", "Lighting"]
+  columns.map(column => tab.value("{column} grade of {district}")).join(" ")
+}
+
+test "a coordinator adds a district and grades it" with test_tabs {
+  play(() => {
+    tab = graded_city().admin.open_tab("/manage?part=grades")
+    tab.click("Add a district")
+    tab.type("Name", "Água Branca")
+    tab.type("Number of residents", "1200")
+    tab.click("Save")
+    expect tab.is_visible("4 districts, 6 grades missing") and tab.is_visible("1,200")
+    expect tab.texts(css(".grades tbody button")) == ["Água Branca", "Centro", "Ilhas", "Restinga"]
+
+    tab.type("Population grade of Água Branca", "2")
+    tab.type("Drainage grade of Água Branca", "4")
+    tab.reload()
+    expect tab.is_visible("4 districts, 4 grades missing")
+    expect shown_grades(tab, "Água Branca") == "2 0 4 0 0 0"
+    expect shown_grades(tab, "Restinga") == "3 4 1 4 2 3"
+  })
+}
+
+test "quick changes to a grade are saved in order, and one that can't be saved goes back"
+    with test_tabs {
+  play(() => {
+    city = graded_city()
+    tab = city.admin.open_tab("/manage?part=grades")
+    tab.set_network(:late_request(2s))
+    tab.type("Population grade of Centro", "3")
+    tab.type("Population grade of Centro", "2")
+    wait(10s)
+    expect city.plan().districts[0].population == 2
+
+    tab.set_network(:offline)
+    tab.type("Population grade of Centro", "1")
+    expect tab.value("Population grade of Centro") == "1"
+    wait(1m)
+    expect tab.value("Population grade of Centro") == "2"
+  })
+}
+
+test "a district keeps its grades when it's renamed, and can be removed" with test_tabs {
+  play(() => {
+    tab = graded_city().admin.open_tab("/manage?part=grades")
+    tab.click("Edit Centro")
+    tab.type("Name", "ilhas")
+    tab.click("Save")
+    expect tab.is_visible("There's already a district with that name.")
+    tab.type("Name", "Sul")
+    tab.click("Save")
+    tab.click("Edit Ilhas")
+    tab.click("Remove it")
+    tab.click("Remove")
+    expect tab.texts(css(".grades tbody button")) == ["Restinga", "Sul"]
+    expect shown_grades(tab, "Sul") == "4 1 2 2 1 1"
+  })
+}
+
+test "removing a theme removes its grades" {
+  play(() => {
+    city = graded_city()
+    city.admin.send(Server.themes.remove(year, Seen.of(city.plan().themes[0])))
+    expect city.plan().districts.all(district => district.shortages.size == 4)
+  })
+}
+
+test "of three changes to one grade at the same time, only one is saved" {
+  play(() => {
+    city = graded_city()
+    slot = Slot { year, district_id: city.id("Centro"), theme_id: none }
+    replies =
+      tasks.map_index(3, i => city.admin.post_call(Server.districts.set_grade(slot, 4, i + 1)))
+    winner = replies.find_where(reply => reply.status() == 200) else panic("none was saved")
+    expect replies.count(reply => reply.contains("Someone else has just changed")) == 2
+    expect city.plan().districts[0].population == Grade.of(winner + 1)
+  })
+}
