@@ -2,7 +2,7 @@
 // takes a `Staff` can only be called for a coordinator.
 import calls
 import server/backend { Staff }
-import ../share/plan { Plan }
+import ../share/plan { District, Plan }
 import ./state { Round, State }
 
 // Anyone may read a budget.
@@ -17,4 +17,14 @@ pub fn plan_to_edit(db: State, _: Staff, year: Int) -> Plan {
   }
 
   found.plan
+}
+
+// A delegate can be replaced even while ranking is open, as when one falls ill.
+pub fn district_to_appoint_for(db: State, _: Staff, year: Int, district_id: Str) -> District {
+  found = round(db, year)
+  if found.stage is :published {
+    fail calls.invalid("That budget has been published, and can't change.")
+  }
+
+  found.plan.district(district_id) else fail calls.not_found("That district has been removed.")
 }

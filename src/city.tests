@@ -1,10 +1,13 @@
 // A small city for the scenes, with figures that are easy to work out by hand.
+import calls { Seen }
 import test_tabs { BrowserTab, css }
 import server/scenarios { TestClient }
 import ../share/plan { Grade, Plan, Theme }
 import ./account { signed_in }
 import ./budgets { Budget }
+import ./delegates { Seat }
 import ./districts { Details, Slot }
+import ./people { invited }
 import ./stages
 import ./themes
 
@@ -43,6 +46,19 @@ pub fn City.add_district(
   for i, grade in shortages {
     @admin.send(Server.districts.set_grade(Slot { ..slot, theme_id: theme_ids[i] }, none, grade))
   }
+}
+
+pub fn City.seat(self, district: Str) -> Seat {
+  id = @id(district)
+  @admin.send(Server.delegates.seats(year)).first_where(it => it.district_id == id)
+    else panic("it has no seat")
+}
+
+// Invites someone, makes them the district's delegate, and signs them in.
+pub fn City.appoint(self, name: Str, district: Str) -> TestClient {
+  (delegate, id) = invited(name)
+  @admin.send(Server.delegates.appoint(Seen.of(@seat(district)), id))
+  delegate
 }
 
 pub fn City.budget(self) -> Budget { @admin.send(Server.budgets.of_year(year)) }

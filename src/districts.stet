@@ -40,6 +40,7 @@ export mutation remove(staff: Staff, edit db: State, year: Int, seen: Seen<Distr
   var draft = access.plan_to_edit(db, staff, year)
   removed = draft.districts.remove(position(draft, seen.value.id))
   seen.check_unchanged(removed)
+  db.delegates.remove((year, removed.id))
   db.rounds.put(year, Round { plan: draft })
 }
 

@@ -15,15 +15,37 @@ pub type Stage = grading | locked | ranking(closes_at: Moment) | published
 // One year's budget.
 pub data Round { stage: Stage = :grading, plan: Plan = Plan {} }
 
+pub data DelegateIndexes { person: store.Index<(Int, Text)> }
+
+// In any one year, a person speaks for only one district.
+pub DelegateIndexes is store.Indexes<(Int, Text), Text> {
+  fn add_keys(edit self, key: (Int, Text), person_id: Text) {
+    @person.add_unique((key.0, person_id))
+  }
+}
+
 pub type State {
   // By user id. Show these to others, and not email addresses.
   pub names: store.Table<Text, UserName> = store.Table(),
   pub rounds: store.Table<Int, Round> = store.Table(),  // by year
+
+  // The user id of each delegate, by year and district id.
+  pub delegates: store.Table<(Int, Text), Text, store.InMemory, DelegateIndexes> = store.Table(),
 }
 
 pub State is store.Tables
 
 pub fn State.latest_year(self) -> Int? { @rounds.all().keys().last() }
+
+pub fn State.year_under_way(self) -> Int? {
+  year = try @latest_year()
+  if @rounds.get(year)?.stage == :published { none } else { year }
+}
+
+pub fn State.district_of(self, year: Int, person_id: Str) -> Text? {
+  ((_, district_id), _) = try @delegates.find(it => it.person, (year, person_id))
+  district_id
+}
 
 pub const database = saved_state.Database<State>.new()
 
@@ -47,7 +69,7 @@ pub State is saved_state.Stored {
   // nothing is saved. To add a rule, copy one of these, and test it in state.tests.
   fn rules(before: State, after: State, edit tx: saved_state.Tx) {
     // A new table won't compile until it's listed here. Give it a rule, or write `name: _`.
-    State { names, rounds } = after
+    State { names, rounds, delegates } = after
 
     only_own_name = names.all_changes(before.names, (member_id, _, _) => member_id == tx.user_id)
     tx.guard_rule(
@@ -56,6 +78,7 @@ pub State is saved_state.Stored {
     )
 
     by_coordinator = rounds.all_changes(before.rounds, (_, _, _) => roles.coordinates(tx.role))
+      and delegates.all_changes(before.delegates, (_, _, _) => roles.coordinates(tx.role))
     kept_by_coordinator = tx.keeps_rule("only a coordinator changes a budget", by_coordinator)
     proved require kept_by_coordinator
   }

@@ -21,3 +21,8 @@ test "only a coordinator changes a budget" {
   expect broken_rule(State {}, "ana", db => db.rounds.put(2028, Round {}))
     == "only a coordinator changes a budget"
 }
+
+test "nobody makes themselves a delegate" {
+  expect broken_rule(State {}, "ana", db => db.delegates.put((2028, "ilhas"), "ana"))
+    == "only a coordinator changes a budget"
+}

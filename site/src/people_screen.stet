@@ -17,7 +17,7 @@ view PeopleScreen() at "/people" in Layout {
   <form
     class="card"
     on.submit={
-      await Server.people.invite(form)
+      _ = await Server.people.invite(form)
       form.reset()
     }
   >

@@ -4,10 +4,11 @@ import widgets/tabs
 import /src/budgets { Budget }
 import /src/stages
 import ../layout { Field, Layout }
+import ./delegates_panel { DelegatesPanel }
 import ./grades_panel { GradesPanel }
 import ./themes_panel { ThemesPanel }
 
-type Part = themes | grades
+type Part = themes | grades | delegates
 
 view ManageScreen(edit part: Part = :themes) at "/manage" in Layout {
   live next_year = await Server.stages.next_year()
@@ -37,13 +38,15 @@ view Desk(budget: Budget, edit part: Part) {
     match @part {
       :themes => <ThemesPanel year={budget.year} themes={budget.plan.themes} may_edit={true}/>
       :grades => <GradesPanel year={budget.year} plan={budget.plan} may_edit={true}/>
+      :delegates => <DelegatesPanel budget={budget}/>
     }
   </tabs.Panel>
 }
 
 table part_name(part: Part) -> Say {
-  :themes => :themes
-  :grades => :grades
+  :themes    => :themes
+  :grades    => :grades
+  :delegates => :delegates
 }
 
 view StartForm(year: Int) {
@@ -62,6 +65,7 @@ table Say           | text: Literal? {
   start             | `Start the budget`
   themes            | `Themes and pots`
   grades            | `Districts and grades`
+  delegates         | `Delegates`
 }
 
 Say is translated
