@@ -42,3 +42,20 @@ pub fn Plan.missing_grades(self) -> Int {
     Int(district.population is none) + @themes.count(theme => not district.shortages.has(theme.id))
   })
 }
+
+pub fn Plan.is_ready(self) -> Bool {
+  claim if result {
+    every district in @districts {
+      district.population is not none
+        and every theme in @themes { district.shortages.has(theme.id) }
+    }
+  }
+
+  not @themes.is_empty()
+    and not @districts.is_empty()
+    and @districts.all(district => district.is_graded(@themes))
+}
+
+fn District.is_graded(self, themes: [Theme]) -> Bool {
+  @population is not none and themes.all(theme => @shortages.has(theme.id))
+}

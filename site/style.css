@@ -30,7 +30,8 @@ fieldset[name=code] { display: contents }
 }
 
 /* The coordinator's desk */
-.start { max-width: 24rem; align-items: end }
+.fields { align-items: end }
+.fields > div { flex: 0 1 16rem }
 .symbols { display: grid; grid-template-columns: repeat(5, auto); gap: .75rem }
 .symbols label { display: flex; align-items: center; gap: .35rem }
 

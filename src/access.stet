@@ -3,7 +3,8 @@
 import calls
 import server/backend { Staff }
 import ../share/plan { District, Plan }
-import ./state { Round, State }
+import ./round { Round }
+import ./state { State }
 
 // Anyone may read a budget.
 pub fn round(db: State, year: Int) -> Round {

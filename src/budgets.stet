@@ -1,19 +1,41 @@
 // What anyone may read, with no account.
-import server/backend { User }
+import server/backend { Now, User }
 import ../share/plan { Plan }
 import ./access
+import ./round { Stage }
 import ./state { State }
 
-pub data Budget { year: Int, plan: Plan }
-
-// The newest year's budget, which is the only one that can be under way.
-export query latest(_user: User?, db: State) -> Budget? by anyone {
-  describe(db, try db.latest_year())
+pub data Budget {
+  year: Int,
+  stage: Stage,
+  is_past_deadline: Bool,
+  plan: Plan,
+  delegates: Map<Text, Text>,  // Their names, by district id.
 }
 
-export query of_year(_user: User?, db: State, year: Int) -> Budget by anyone { describe(db, year) }
+// The newest year's budget, which is the only one that can be under way.
+export query latest(db: State, now: Now) -> Budget? by anyone {
+  describe(db, try db.latest_year(), now)
+}
 
-fn describe(db: State, year: Int) -> Budget {
-  round = access.round(db, year)
-  Budget { year, plan: round.plan }
+export query of_year(db: State, now: Now, year: Int) -> Budget by anyone { describe(db, year, now) }
+
+fn describe(db: State, year: Int, now: Moment) -> Budget {
+  saved = access.round(db, year)
+  Budget {
+    year,
+    stage: saved.stage,
+    is_past_deadline: saved.stage is :ranking(deadline) and now >= deadline,
+    plan: saved.plan,
+    delegates: delegate_names(db, year),
+  }
+}
+
+fn delegate_names(db: State, year: Int) -> Map<Text, Text> {
+  var names = Map<Text, Text>()
+  for row in db.delegates.all().under(year) {
+    if db.names.get(row.value()) is some(name) { names[row.key().1] = name }
+  }
+
+  names
 }

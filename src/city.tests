@@ -61,6 +61,12 @@ pub fn City.appoint(self, name: Str, district: Str) -> TestClient {
   delegate
 }
 
+pub fn City.lock(self) { @admin.send(Server.stages.lock(year, Seen.of(@plan()))) }
+
+pub fn City.open_ranking(self, time: Duration = 10m) {
+  @admin.send(Server.stages.open_ranking(year, Seen.of(@plan()), Clock.now() + time))
+}
+
 pub fn City.budget(self) -> Budget { @admin.send(Server.budgets.of_year(year)) }
 pub fn City.plan(self) -> Plan { @budget().plan }
 

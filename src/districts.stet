@@ -5,7 +5,8 @@ import extra/text_order
 import server/backend { Staff, Tx }
 import ../share/plan { District, Grade, Name, Plan, Residents }
 import ./access
-import ./state { Round, State }
+import ./round { Round }
+import ./state { State }
 
 pub data Details { name: Name, residents: Residents }
 

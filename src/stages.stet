@@ -1,8 +1,11 @@
 // How a coordinator moves a year's budget from one stage to the next.
-import calls
+import calls { Seen }
 import time
-import server/backend { Now, Staff }
-import ./state { Round, State }
+import server/backend { Now, Staff, Tx }
+import ../share/plan { Plan }
+import ./access
+import ./round { Round }
+import ./state { State }
 
 pub type Year = Int where 2000 <= it <= 2999, "Enter a year such as 2028."
 
@@ -17,4 +20,65 @@ export mutation start(_: Staff, edit db: State, year: Year) {
   }
 
   db.rounds.insert(year, Round {})
+}
+
+// This locks the plan that the coordinator saw, and not one that someone has changed since.
+export mutation lock(staff: Staff, edit db: State, year: Int, seen: Seen<Plan>) {
+  draft = access.plan_to_edit(db, staff, year)
+  seen.check_unchanged(draft)
+  if not draft.is_ready() {
+    fail calls.invalid("To lock the grades, add a theme and a district, and enter every grade.")
+  }
+
+  db.rounds.put(year, Round { stage: :locked, plan: draft })
+}
+
+export mutation unlock(_: Staff, edit db: State, year: Int) {
+  saved = access.round(db, year)
+  match saved.stage {
+    :locked => db.rounds.put(year, Round { ..saved, stage: :grading })
+    :grading => fail calls.invalid("The grades aren't locked.")
+    else => fail calls.invalid("Ranking has opened, so the grades are locked for good.")
+  }
+}
+
+export mutation open_ranking(
+  _: Staff,
+  edit db: State,
+  edit tx: Tx,
+  year: Int,
+  seen: Seen<Plan>,
+  deadline: Moment,
+) {
+  saved = access.round(db, year)
+  if saved.stage is :grading {
+    fail calls.invalid("Lock the grades before you open ranking.")
+  }
+
+  if saved.stage is not :locked { fail calls.invalid("Ranking has already been opened.") }
+  seen.check_unchanged(saved.plan)
+  check_deadline(deadline, tx.now)
+  db.rounds.put(year, Round { ..saved, stage: :ranking(deadline) })
+}
+
+export mutation extend(_: Staff, edit db: State, edit tx: Tx, year: Int, deadline: Moment) {
+  saved = access.round(db, year)
+  :ranking(earlier) = saved.stage else fail calls.invalid("Ranking isn't open.")
+  check_deadline(deadline, tx.now)
+  if deadline <= earlier {
+    fail calls.invalid("Choose a time that's after the current deadline.", field: "deadline")
+  }
+
+  db.rounds.put(year, Round { ..saved, stage: :ranking(deadline) })
+}
+
+// A deadline can't be brought forward, so a slip in its year would hold the budget up for good.
+fn check_deadline(deadline: Moment, now: Moment) {
+  if deadline <= now {
+    fail calls.invalid("That time has already passed.", field: "deadline")
+  }
+
+  if deadline > now + 24h * 180 {
+    fail calls.invalid("Choose a time within the next 180 days.", field: "deadline")
+  }
 }

@@ -1,7 +1,12 @@
-import test_tabs { open_tab }
-import server/scenarios { anonymous }
-import ./account { joined, signed_in }
+import calls { Edit }
+import test_tabs { css, open_tab }
+import server/scenarios
+import ../share/plan { Theme }
+import ./account { signed_in }
+import ./city { City, graded_city, table_rows, year }
+import ./districts { Details, Slot }
 import ./main { play }
+import ./themes
 
 with scenarios
 
@@ -13,4 +18,80 @@ test "a coordinator starts the first budget, and a resident sees it" with test_t
     resident.reload()
     expect resident.is_visible("The 2028 budget")
   })
+}
+
+test "a coordinator locks the grades, unlocks them, and later opens ranking" with test_tabs {
+  play(() => {
+    city = graded_city()
+    _ = city.appoint("ana", "Ilhas")
+    tab = city.admin.open_tab("/manage?part=grades")
+    tab.click("Lock the grades")
+    expect table_rows(tab, ".grades")[1] == "Ilhas | 50 | 1 | 3 | 4 | 2 | 4 | 2"
+    expect tab.is_visible("There's no delegate yet for Centro and Restinga.")
+    tab.click("Unlock the grades")
+    tab.type("Paving grade of Ilhas", "4")
+    tab.click("Lock the grades")
+
+    tab.type("Deadline for rankings", "2027-02-28T18:00")
+    tab.click("Open ranking")
+    tab.click("Open it")
+    expect tab.is_visible("That time has already passed.")
+    tab.type("Deadline for rankings", "2027-03-10T18:00")
+    tab.click("Open ranking")
+    tab.click("Open it")
+    expect tab.texts(css("[aria-current=step] .words")) == ["Assemblies rank"]
+
+    tab.type("Later deadline", "2027-03-09T18:00")
+    tab.click("Extend")
+    expect tab.is_visible("Choose a time that's after the current deadline.")
+    tab.type("Later deadline", "2028-03-12T18:00")
+    tab.click("Extend")
+    expect tab.is_visible("Choose a time within the next 180 days.")
+    tab.type("Later deadline", "2027-03-12T18:00")
+    tab.click("Extend")
+    expect tab.has_text(css(".next-step h2"), "Ranking is open until March 12, 2027")
+  })
+}
+
+test "grades can't be locked while one is missing, and ranking waits for the lock" with test_tabs {
+  play(() => {
+    city = graded_city()
+    complete = Seen.of(city.plan())
+    expect city.open_ranking() fails e and e.message.contains("Lock the grades before")
+    city.add_district("Sul", 10, shortages: [1, 1, 1, 1])
+    tab = city.admin.open_tab("/manage")
+    expect tab.is_disabled("Lock the grades") and tab.is_visible("1 grade is still to be entered.")
+    expect city.lock() fails e and e.message.contains("enter every grade")
+    expect city.admin.send(Server.stages.lock(year, complete)) fails e
+      and e.code == "changed_elsewhere"
+  })
+}
+
+test "nothing in a locked plan changes, and it can't be unlocked once ranking has opened" {
+  play(() => {
+    city = graded_city()
+    city.lock()
+    expect_edits_refused(city)
+    city.open_ranking()
+    expect_edits_refused(city)
+    expect city.admin.send(Server.stages.unlock(year)) fails e and e.message.contains("for good")
+    expect city.open_ranking() fails e and e.message.contains("already been opened")
+  })
+}
+
+fn expect_edits_refused(city: City) {
+  (theme, district) = (copy city.plan().themes[0], copy city.plan().districts[0])
+  details = Details { name: district.name, residents: district.residents }
+  slot = Slot { year, district_id: district.id, theme_id: theme.id }
+  replies = [
+    city.admin.post_call(Server.themes.add(year, Theme { name: "Parks", pot: 1 })),
+    city.admin.post_call(Server.themes.update(year, theme.id, Edit.of(theme, theme))),
+    city.admin.post_call(Server.themes.remove(year, Seen.of(theme))),
+    city.admin.post_call(Server.districts.add(year, Details { name: "Sul", residents: 1 })),
+    city.admin.post_call(Server.districts.update(year, district.id, Edit.of(details, details))),
+    city.admin.post_call(Server.districts.remove(year, Seen.of(district))),
+    city.admin.post_call(Server.districts.set_grade(slot, 1, 4)),
+  ]
+
+  for reply in replies { expect reply.contains("The grades are locked") }
 }

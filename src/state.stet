@@ -3,17 +3,12 @@
 import server/members
 import server/saved_state
 import server/store
-import ../share/plan { Plan }
 import ./roles { Role }
+import ./round { Round }
 
 // A form shows the message that follows each `where`.
 pub type UserName = Text
   where not it.is_blank() and it.char_count() <= 100, "Enter a name of up to 100 characters."
-
-pub type Stage = grading | locked | ranking(closes_at: Moment) | published
-
-// One year's budget.
-pub data Round { stage: Stage = :grading, plan: Plan = Plan {} }
 
 pub data DelegateIndexes { person: store.Index<(Int, Text)> }
 
@@ -81,5 +76,18 @@ pub State is saved_state.Stored {
       and delegates.all_changes(before.delegates, (_, _, _) => roles.coordinates(tx.role))
     kept_by_coordinator = tx.keeps_rule("only a coordinator changes a budget", by_coordinator)
     proved require kept_by_coordinator
+
+    in_order =
+      rounds.all_changes(before.rounds, (_, was, now) => round.is_in_order(was?.stage, now?.stage))
+    kept_in_order = tx.keeps_rule("a budget goes through its stages in order", in_order)
+    proved require kept_in_order
+
+    stays_locked = rounds.all_changes(before.rounds, (_, was, now) => {
+      previous = was else return true
+      previous.stage is :grading or (now is some(next) and next.plan == previous.plan)
+    })
+
+    kept_locked = tx.keeps_rule("locked grades and pots don't change", stays_locked)
+    proved require kept_locked
   }
 }

@@ -1,5 +1,7 @@
 // These tests break each rule in `State.rules` on purpose. The mutations never do, so nothing else
 // would notice if a rule were weakened or removed.
+import ../share/plan { District, Plan, Theme }
+import ./round { Stage }
 
 // Returns the rule that stops this edit, if any does. Carla is a coordinator, and nobody else is.
 fn broken_rule(before: State, user_id: Str, make_edit: fn(edit State)) -> Text? {
@@ -25,4 +27,63 @@ test "only a coordinator changes a budget" {
 test "nobody makes themselves a delegate" {
   expect broken_rule(State {}, "ana", db => db.delegates.put((2028, "ilhas"), "ana"))
     == "only a coordinator changes a budget"
+}
+
+const in_an_hour = Moment.epoch() + 1h
+
+// Ana is the delegate of Ilhas, and Bia of Centro.
+fn sample(stage: Stage) -> State {
+  ilhas = District {
+    id: "ilhas",
+    name: "Ilhas",
+    residents: 50,
+    population: 1,
+    shortages: Map.of(["paving"], id => (Text(id), 3)),
+  }
+
+  plan = Plan {
+    themes: [Theme { id: "paving", name: "Paving", pot: 100 }],
+    districts: [District { ..ilhas, id: "centro", name: "Centro" }, ilhas],
+  }
+
+  var db = State {}
+  db.rounds.put(2028, Round { stage, plan })
+  db.delegates.put((2028, "ilhas"), "ana")
+  db.delegates.put((2028, "centro"), "bia")
+  db
+}
+
+fn set_stage(edit db: State, stage: Stage) {
+  db.rounds.put(2028, sample(stage).rounds.get(2028) else never)
+}
+
+test "a budget goes through its stages in order" {
+  expect broken_rule(sample(:locked), "carla", db => set_stage(edit db, :ranking(in_an_hour)))
+    is none
+  wrong_steps: [(Stage, Stage)] = [
+    (:grading, :ranking(in_an_hour)),
+    (:ranking(in_an_hour), :grading),
+    (:ranking(in_an_hour), :locked),
+    (:ranking(in_an_hour), :ranking(in_an_hour - 1m)),
+    (:locked, :published),
+    (:published, :ranking(in_an_hour)),
+  ]
+
+  for (from, to) in wrong_steps {
+    expect broken_rule(sample(from), "carla", db => set_stage(edit db, to))
+      == "a budget goes through its stages in order"
+  }
+}
+
+test "locked grades and pots don't change" {
+  before = sample(each(Stage.locked, Stage.ranking(in_an_hour), Stage.published))
+  var edited = before.rounds.get(2028) else never
+  if each(true, false) {
+    edited.plan.districts[0].population = 4
+  } else {
+    edited.plan.themes[0].pot = 1
+  }
+
+  expect broken_rule(before, "carla", db => db.rounds.put(2028, edited))
+    == "locked grades and pots don't change"
 }

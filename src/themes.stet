@@ -4,7 +4,8 @@ import unicode
 import server/backend { Staff, Tx }
 import ../share/plan { Plan, Theme }
 import ./access
-import ./state { Round, State }
+import ./round { Round }
+import ./state { State }
 
 export mutation add(staff: Staff, edit db: State, edit tx: Tx, year: Int, typed: Theme) -> Text {
   var draft = access.plan_to_edit(db, staff, year)

@@ -2,3 +2,5 @@
 import locale
 
 pub fn money(centavos: Int) -> Text { locale.money_minor(centavos, "BRL") }
+
+pub fn deadline_text(deadline: Moment) -> Text { locale.date_time(deadline, date_style: :long) }

@@ -4,8 +4,10 @@ import widgets/tabs
 import /src/budgets { Budget }
 import /src/stages
 import ../layout { Field, Layout }
+import ../stage_steps { StageSteps }
 import ./delegates_panel { DelegatesPanel }
 import ./grades_panel { GradesPanel }
+import ./next_step { NextStep }
 import ./themes_panel { ThemesPanel }
 
 type Part = themes | grades | delegates
@@ -24,7 +26,11 @@ view ManageScreen(edit part: Part = :themes) at "/manage" in Layout {
 }
 
 view Desk(budget: Budget, edit part: Part) {
+  live may_edit = budget.stage is :grading
+
   <h1>{say(:title("{budget.year}"))}</h1>
+  <StageSteps stage={budget.stage}/>
+  <NextStep budget={budget}/>
   <tabs.Tabs
     id="desk"
     aria-label={say(:page_title)}
@@ -36,8 +42,8 @@ view Desk(budget: Budget, edit part: Part) {
   </tabs.Tabs>
   <tabs.Panel id="desk" class="stack">
     match @part {
-      :themes => <ThemesPanel year={budget.year} themes={budget.plan.themes} may_edit={true}/>
-      :grades => <GradesPanel year={budget.year} plan={budget.plan} may_edit={true}/>
+      :themes => <ThemesPanel year={budget.year} themes={budget.plan.themes} may_edit={@may_edit}/>
+      :grades => <GradesPanel year={budget.year} plan={budget.plan} may_edit={@may_edit}/>
       :delegates => <DelegatesPanel budget={budget}/>
     }
   </tabs.Panel>
@@ -50,7 +56,7 @@ table part_name(part: Part) -> Say {
 }
 
 view StartForm(year: Int) {
-  <form class="row start" on.submit={await Server.stages.start(form)}>
+  <form class="row fields" on.submit={await Server.stages.start(form)}>
     <Field label={say(:year)} name="year" inputmode="numeric" value="{year}" required/>
     <button class="primary">{say(:start)}</button>
   </form>

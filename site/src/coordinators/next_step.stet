@@ -1,0 +1,110 @@
+// Tells the coordinator what comes next, and lets them do it.
+import calls { Seen }
+import locale
+import messages
+import widgets/dialog
+import /share/plan { Plan }
+import /src/budgets { Budget }
+import /src/stages
+import ../format { deadline_text }
+import ../layout { Field }
+
+pub view NextStep(budget: Budget) {
+  <div class="card stack next-step">
+    match budget.stage {
+      :grading => <LockStep year={budget.year} plan={budget.plan}/>
+      :locked => <OpenStep budget={budget}/>
+      :ranking(deadline) => <RankingStep budget={budget} deadline={deadline}/>
+      :published => {}
+    }
+  </div>
+}
+
+view LockStep(year: Int, plan: Plan) {
+  live decision = calls.deciding_on(plan)
+
+  <hgroup><h2>{say(:lock_title)}</h2><p>{say(:lock_help)}</p></hgroup>
+  <div class="row">
+    <button
+      class="primary"
+      disabled={not plan.is_ready()}
+      on.click={await Server.stages.lock(year, @decision.seen)}
+    >
+      {say(:lock)}
+    </button>
+    if plan.themes.is_empty() or plan.districts.is_empty() {
+      <span class="muted">{say(:nothing_to_lock)}</span>
+    } else if not plan.is_ready() {
+      <span class="muted">{say(:grades_to_go(plan.missing_grades()))}</span>
+    }
+  </div>
+}
+
+view OpenStep(budget: Budget) {
+  live decision = calls.deciding_on(budget.plan)
+  live vacant = budget.plan.districts.filter(it => not budget.delegates.has(it.id))
+
+  fn open(deadline: Moment) {
+    detail = say(:open_detail(deadline_text(deadline)))
+    if await dialog.confirm(say(:ask_open), detail: detail, accept: say(:yes_open)) {
+      await Server.stages.open_ranking(budget.year, @decision.seen, deadline)
+    }
+  }
+
+  <hgroup><h2>{say(:open_title)}</h2><p>{say(:open_help)}</p></hgroup>
+  if not @vacant.is_empty() {
+    <p class="alert warning">{say(:vacant(locale.list(@vacant.map(it => Text(it.name)))))}</p>
+  }
+  <form class="row fields" on.submit={await open(form)}>
+    <Field label={say(:deadline)} name="deadline" type="datetime-local" required/>
+    <button class="primary">{say(:open)}</button>
+    <button type="button" class="ghost end" on.click={await Server.stages.unlock(budget.year)}>
+      {say(:unlock)}
+    </button>
+  </form>
+}
+
+view RankingStep(budget: Budget, deadline: Moment) {
+  <h2>
+    {say(
+      if budget.is_past_deadline {
+        :closed(deadline_text(deadline))
+      } else {
+        :open_until(deadline_text(deadline))
+      }
+    )}
+  </h2>
+  <form
+    class="row fields"
+    on.submit={
+      await Server.stages.extend(budget.year, form)
+      form.reset()
+    }
+  >
+    <Field label={say(:new_deadline)} name="deadline" type="datetime-local" required/>
+    <button>{say(:extend)}</button>
+  </form>
+}
+
+table Say                  | text: Literal? {
+  lock_title               | `Enter the pots and grades, and then lock them`
+  lock_help                | `Residents can already see this draft. Locking fixes the districts, themes, pots and grades, so that every assembly knows them before it ranks.`
+  lock                     | `Lock the grades`
+  nothing_to_lock          | `Add a theme and a district first.`
+  grades_to_go(count: Int) | `{count, plural, one {# grade is} other {# grades are}} still to be entered.`
+  open_title               | `Open ranking when the grades have been checked`
+  open_help                | `If someone finds a mistake before then, you can still unlock them.`
+  vacant(places: Text)     | `There's no delegate yet for {places}.`
+  deadline                 | `Deadline for rankings`
+  open                     | `Open ranking`
+  unlock                   | `Unlock the grades`
+  ask_open                 | `Open ranking?`
+  open_detail(time: Text)  | `The grades and pots can never be changed again. Delegates will have until {time}.`
+  yes_open                 | `Open it`
+  open_until(time: Text)   | `Ranking is open until {time}`
+  closed(time: Text)       | `Ranking closed on {time}`
+  new_deadline             | `Later deadline`
+  extend                   | `Extend`
+}
+
+Say is translated
