@@ -37,6 +37,10 @@ pub fn Plan.district(self, id: Str) -> District? {
   @districts.first_where(district => district.id == id)
 }
 
+pub fn Plan.has_themes(self, ids: [Text]) -> Bool {
+  ids.all(id => @themes.any(theme => theme.id == id))
+}
+
 pub fn Plan.missing_grades(self) -> Int {
   @districts.sum(district => {
     Int(district.population is none) + @themes.count(theme => not district.shortages.has(theme.id))

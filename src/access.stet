@@ -1,8 +1,11 @@
 // Who may do what, and when. Queries and mutations get their rows from these functions. One that
 // takes a `Staff` can only be called for a coordinator.
 import calls
-import server/backend { Staff }
+import server/backend { Staff, Tx, User }
+import server/private_rows
 import ../share/plan { District, Plan }
+import ../share/ranking { Ranking }
+import ./roles
 import ./round { Round }
 import ./state { State }
 
@@ -28,4 +31,34 @@ pub fn district_to_appoint_for(db: State, _: Staff, year: Int, district_id: Str)
   }
 
   found.plan.district(district_id) else fail calls.not_found("That district has been removed.")
+}
+
+// Returns what there is to choose from, if the caller may change this district's ranking now.
+pub fn plan_to_rank(db: State, tx: Tx, year: Int, district_id: Str) -> Plan {
+  // The rules would hold if every ranking were refused, so this says exactly when one is let in.
+  claim succeeds
+    == (db.delegates.get((year, district_id)) == tx.user_id
+      and not roles.coordinates(tx.role)
+      and db.rounds.get(year)?.stage is some(:ranking(closing))
+      and tx.now < closing)
+
+  if roles.coordinates(tx.role) or db.delegates.get((year, district_id)) != tx.user_id {
+    fail calls.forbidden("Only a district's own delegate can change its ranking.")
+  }
+
+  found = round(db, year)
+  match found.stage {
+    :ranking(deadline) if tx.now < deadline => found.plan
+    :ranking(_) => fail calls.invalid("The deadline has passed, so the ranking can't change.")
+    :published => fail calls.invalid("That budget has been published, and can't change.")
+    :grading | :locked => fail calls.invalid("Ranking hasn't opened yet.")
+  }
+}
+
+pub fn own_ranking(db: State, user: User, year: Int, district_id: Str) -> Ranking? {
+  claim if result is not none { db.delegates.get((year, district_id)) == user.id }
+
+  if db.delegates.get((year, district_id)) != user.id { return none }
+  sealed = try db.rankings.get((year, district_id))
+  sealed.read(private_rows.read_as(district_id))?.ranking
 }

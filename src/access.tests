@@ -2,6 +2,7 @@ import server/access_test { Customer }
 import server/scenarios { anonymous }
 import server/two_worlds
 import ./account { joined, signed_in }
+import ./city { ranking_city }
 import ./main { play }
 import ./people { invited }
 
@@ -30,6 +31,21 @@ test "only staff can tell what a member's email address is" with scenarios {
       () => admin.post_call(Server.people.invite("Ann", "ann@example.com", :delegate)),
       () => admin.post_call(Server.people.invite("Ann", "amy@example.com", :delegate)),
     )
+  })
+}
+
+test "nobody else can tell what a district has ranked, even a coordinator" with scenarios {
+  set_time_limit(5m)
+  two_worlds.run(play, worlds => {
+    (city, team) = ranking_city()
+    (one, other) = (city.ranks("Ilhas", ["Paving"]), city.ranks("Ilhas", ["Health", "Housing"]))
+    _ = worlds.secretly_either(
+      owner: team.ilhas,
+      outsiders: [copy team.centro, copy city.admin, anonymous()],
+      () => team.ilhas.post_call(one),
+      () => team.ilhas.post_call(other),
+    )
+    _ = team.centro.send(city.ranks("Centro", ["Paving"]))
   })
 }
 

@@ -11,6 +11,7 @@ pub data Budget {
   is_past_deadline: Bool,
   plan: Plan,
   delegates: Map<Text, Text>,  // Their names, by district id.
+  have_ranked: List<Text>,     // The ids of the districts that have sent a ranking.
 }
 
 // The newest year's budget, which is the only one that can be under way.
@@ -28,6 +29,7 @@ fn describe(db: State, year: Int, now: Moment) -> Budget {
     is_past_deadline: saved.stage is :ranking(deadline) and now >= deadline,
     plan: saved.plan,
     delegates: delegate_names(db, year),
+    have_ranked: db.rankings.all().under(year).keys().map(key => key.1),
   }
 }
 

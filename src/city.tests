@@ -1,13 +1,15 @@
 // A small city for the scenes, with figures that are easy to work out by hand.
-import calls { Seen }
+import calls { Edit, ExportCall, Seen }
 import test_tabs { BrowserTab, css }
 import server/scenarios { TestClient }
 import ../share/plan { Grade, Plan, Theme }
+import ../share/ranking { Ranking }
 import ./account { signed_in }
 import ./budgets { Budget }
 import ./delegates { Seat }
 import ./districts { Details, Slot }
 import ./people { invited }
+import ./rankings
 import ./stages
 import ./themes
 
@@ -28,6 +30,28 @@ pub fn graded_city() -> City {
   city.add_district("Centro", 400, population: 4, shortages: [1, 2, 2, 1, 1])
   city.add_district("Ilhas", 50, population: 1, shortages: [3, 4, 2, 4, 2])
   city
+}
+
+pub data Delegates { centro: TestClient, ilhas: TestClient, restinga: TestClient }
+
+// Each district has its delegate, and ranking is open for ten minutes.
+pub fn ranking_city() -> (City, Delegates) {
+  city = graded_city()
+  team = Delegates {
+    centro: city.appoint("bia", "Centro"),
+    ilhas: city.appoint("ana", "Ilhas"),
+    restinga: city.appoint("rui", "Restinga"),
+  }
+
+  city.lock()
+  city.open_ranking()
+  (city, team)
+}
+
+// The call that sends a district's first ranking.
+pub fn City.ranks(self, district: Str, theme_names: [Str]) -> ExportCall<Ranking?> {
+  sent: Ranking? = Ranking { priorities: theme_names.map(name => @id(name)) }
+  Server.rankings.save(year, @id(district), Edit.of(none, sent))
 }
 
 pub fn City.add_theme(self, theme: Theme) { _ = @admin.send(Server.themes.add(year, theme)) }

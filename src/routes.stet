@@ -7,6 +7,7 @@ import ./budgets
 import ./delegates
 import ./districts
 import ./people
+import ./rankings
 import ./reset
 import ./stages
 import ./themes
@@ -26,6 +27,7 @@ pub fn add(edit router: backend.Router) {
   delegates.add_routes(edit router)
   districts.add_routes(edit router)
   people.add_routes(edit router)
+  rankings.add_routes(edit router)
   reset.add_routes(edit router)
   stages.add_routes(edit router)
   themes.add_routes(edit router)

@@ -1,14 +1,18 @@
 // What the server saves, and the rules that it follows. Rows are held in memory, and each change is
 // synced to a log on disk before the reply is sent.
 import server/members
+import server/private_rows { Private }
 import server/saved_state
 import server/store
+import ../share/ranking { Ranking }
 import ./roles { Role }
 import ./round { Round }
 
 // A form shows the message that follows each `where`.
 pub type UserName = Text
   where not it.is_blank() and it.char_count() <= 100, "Enter a name of up to 100 characters."
+
+pub data SentRanking { ranking: Ranking, at: Moment }
 
 pub data DelegateIndexes { person: store.Index<(Int, Text)> }
 
@@ -26,6 +30,9 @@ pub type State {
 
   // The user id of each delegate, by year and district id.
   pub delegates: store.Table<(Int, Text), Text, store.InMemory, DelegateIndexes> = store.Table(),
+
+  // These have the same keys. Each is owned by its district, and sealed until it's published.
+  pub rankings: store.Table<(Int, Text), Private<SentRanking>> = store.Table(),
 }
 
 pub State is store.Tables
@@ -64,7 +71,7 @@ pub State is saved_state.Stored {
   // nothing is saved. To add a rule, copy one of these, and test it in state.tests.
   fn rules(before: State, after: State, edit tx: saved_state.Tx) {
     // A new table won't compile until it's listed here. Give it a rule, or write `name: _`.
-    State { names, rounds, delegates } = after
+    State { names, rounds, delegates, rankings } = after
 
     only_own_name = names.all_changes(before.names, (member_id, _, _) => member_id == tx.user_id)
     tx.guard_rule(
@@ -89,5 +96,27 @@ pub State is saved_state.Stored {
 
     kept_locked = tx.keeps_rule("locked grades and pots don't change", stays_locked)
     proved require kept_locked
+
+    by_own_delegate = rankings.all_changes(before.rankings, (key, _, _) => {
+      before.delegates.get(key) == tx.user_id and not roles.coordinates(tx.role)
+    })
+
+    kept_own = tx.keeps_rule("only a district's own delegate changes its ranking", by_own_delegate)
+    proved require kept_own
+
+    in_time = rankings.all_changes(before.rankings, (key, _, _) => {
+      before.rounds.get(key.0)?.stage is some(:ranking(deadline)) and tx.now < deadline
+    })
+
+    kept_in_time = tx.keeps_rule("a ranking only changes while ranking is open", in_time)
+    proved require kept_in_time
+
+    themes_exist = rankings.all_changes(before.rankings, (key, _, now) => {
+      sealed = now else return true
+      sent = sealed.read(private_rows.read_as(key.1)) else return false
+      rounds.get(key.0) is some(its_round) and its_round.plan.has_themes(sent.ranking.priorities)
+    })
+
+    tx.guard_rule("a ranking names only that year's themes", themes_exist)
   }
 }

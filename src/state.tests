@@ -87,3 +87,35 @@ test "locked grades and pots don't change" {
   expect broken_rule(before, "carla", db => db.rounds.put(2028, edited))
     == "locked grades and pots don't change"
 }
+
+fn rank(edit db: State, district_id: Str, theme_id: Str = "paving") {
+  sent = SentRanking { ranking: Ranking { priorities: [theme_id] }, at: Moment.epoch() }
+  db.rankings.put((2028, district_id), Private(district_id, sent))
+}
+
+test "only a district's own delegate changes its ranking" {
+  refusal = "only a district's own delegate changes its ranking"
+  var before = sample(:ranking(in_an_hour))
+  expect broken_rule(before, "ana", db => rank(edit db, "ilhas")) is none
+  expect broken_rule(before, each("bia", "carla", ""), db => rank(edit db, "ilhas")) == refusal
+
+  rank(edit before, "ilhas")
+  expect broken_rule(before, "bia", db => db.rankings.remove((2028, "ilhas"))) == refusal
+
+  before.delegates.put((2028, "centro"), "carla")
+  expect broken_rule(before, "carla", db => rank(edit db, "centro")) == refusal
+}
+
+test "a ranking only changes while ranking is open" {
+  before = sample(each(Stage.grading, Stage.locked, Stage.ranking(Moment.epoch()), Stage.published))
+  expect broken_rule(before, "ana", db => rank(edit db, "ilhas"))
+    == "a ranking only changes while ranking is open"
+}
+
+test "a ranking names only that year's themes" {
+  expect broken_rule(
+    sample(:ranking(in_an_hour)),
+    "ana",
+    db => rank(edit db, "ilhas", theme_id: "stadium"),
+  ) == "a ranking names only that year's themes"
+}

@@ -90,6 +90,7 @@ view AppointDialog(district: Str, holder: Person?, free: List<Person>, on.choose
 
   <dialog.Dialog aria-label={say(:title(district))} on.close={on.close()}>
     <div class="stack">
+      // allow(unchecked-edit): the row sends the seat as it was seen, and the server checks that.
       <form on.submit={await choose(form)}>
         <h2>{say(:title(district))}</h2>
         <label>

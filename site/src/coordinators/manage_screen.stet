@@ -56,6 +56,7 @@ table part_name(part: Part) -> Say {
 }
 
 view StartForm(year: Int) {
+  // allow(unchecked-edit): the year is only a suggestion, and replaces nothing.
   <form class="row fields" on.submit={await Server.stages.start(form)}>
     <Field label={say(:year)} name="year" inputmode="numeric" value="{year}" required/>
     <button class="primary">{say(:start)}</button>
