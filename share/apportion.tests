@@ -1,5 +1,3 @@
-import decimal
-
 type Reais = Decimal(2)
 
 fn amounts(pot: Centavos, points: [Points]) -> List<Int> {

@@ -45,3 +45,7 @@ fieldset[name=code] { display: contents }
 .grade-3 { --strength: 45% }
 .grade-4 { --strength: 100%; color: var(--primary-foreground) }
 .grade.missing { border: 1px dashed var(--muted-foreground); color: var(--muted-foreground) }
+
+/* A delegate's ranking */
+.priority { display: flex; flex: 1; flex-wrap: wrap; align-items: center; justify-content: space-between; gap: .5rem 1rem }
+.place { display: inline-block; width: 1.5rem; color: var(--muted-foreground) }

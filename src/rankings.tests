@@ -1,6 +1,7 @@
-// These call the server directly, as anyone could.
+// The first of these call the server directly, as anyone could.
+import test_tabs { css, open_tab }
 import server/scenarios { anonymous, wait }
-import ./account { joined }
+import ./account { joined, sign_in_by_form }
 import ./city { graded_city, ranking_city, year }
 import ./main { play }
 import ./stages
@@ -68,5 +69,78 @@ test "a ranking that's sent again is saved, even if the server crashes or its di
     _ = simulate(() => same_call.post_call(saving))
     _ = same_call.send(saving)
     expect team.ilhas.send(Server.rankings.mine())?.ranking == Ranking { priorities: [paving] }
+  })
+}
+
+// ## Through the page
+
+test "a delegate picks four themes, reorders them, and sees each one's points" with test_tabs {
+  play(() => {
+    (city, team) = ranking_city()
+    tab = open_tab("/sign-in", browser: "phone")
+    sign_in_by_form(tab, "ana", "a-password")
+    expect tab.is_visible("Ilhas: priorities for 2028") and tab.is_disabled("Send the ranking")
+    expect tab.is_visible("R$1,000.00 · your shortage grade is 3")
+    for name in ["Lighting", "Paving", "Housing", "Drainage"] { tab.click("Add {name}") }
+    expect tab.is_disabled("Add Health") and tab.is_visible("Not sent yet")
+
+    tab.click("Remove Lighting")
+    tab.focus("Move Drainage")
+    for key in ["space", "arrowup", "space"] { tab.press(key) }
+    expect tab.texts(css(".priority strong")) == ["1. Paving", "2. Drainage", "3. Housing"]
+    expect tab.texts(css(".points-sum b")).join(" ") == "4 1 3 8 3 1 4 8 2 1 2 5"
+    expect tab.count(css(".points-sum i")) == 21
+
+    tab.type("People at the assembly (optional)", "37")
+    tab.click("Send the ranking")
+    expect tab.is_visible("Sent")
+    priorities = ["Paving", "Drainage", "Housing"].map(name => city.id(name))
+    expect team.ilhas.send(Server.rankings.mine())?.ranking
+      == Ranking { priorities, attendance: 37 }
+    tab.click("Remove Paving")
+    expect tab.is_visible("Your changes haven't been sent")
+  })
+}
+
+test "a ranking that arrives after the deadline is refused, and the page says so" with test_tabs {
+  play(() => {
+    tab = ranking_city().1.ilhas.open_tab("/ranking")
+    tab.click("Add Paving")
+    wait(9m + 58s)
+    tab.set_network(:late_request(4s), only: "/_calls/rankings/save")
+    tab.click("Send the ranking")
+    wait(20s)
+    expect tab.has_text(css("body"), "The deadline has passed")
+    expect tab.is_visible("Your district didn't send a ranking.")
+  })
+}
+
+test "a second device doesn't overwrite a ranking unasked" with test_tabs {
+  play(() => {
+    (city, team) = ranking_city()
+    tab = team.ilhas.open_tab("/ranking")
+    tab.click("Add Health")
+    sent = team.ilhas.send(city.ranks("Ilhas", ["Paving"]))
+    expect team.ilhas.send(city.ranks("Ilhas", ["Housing"])) fails e
+      and e.code == "changed_elsewhere"
+    wait(2s)
+    tab.click("Send the ranking")
+    expect team.ilhas.send(Server.rankings.mine())?.ranking == sent
+    tab.click("Keep mine")
+    tab.click("Send the ranking")
+    expect team.ilhas.send(Server.rankings.mine())?.ranking
+      == Ranking { priorities: [city.id("Health")] }
+  })
+}
+
+test "someone with no district, or who is early, is told why they can't rank" with test_tabs {
+  play(() => {
+    expect graded_city()
+      .appoint("ana", "Ilhas")
+      .open_tab("/ranking")
+      .is_visible("Ranking hasn't opened yet.")
+    expect joined("mal")
+      .open_tab("/ranking")
+      .has_text(css("main"), "You aren't a district's delegate.")
   })
 }

@@ -6,6 +6,7 @@ import site
 import ./layout { Layout }
 import ./account_screen
 import ./coordinators/manage_screen
+import ./delegates/ranking_screen
 import ./people_screen
 import ./reset_screens
 import ./residents/budget_screen
@@ -21,7 +22,7 @@ view SignInScreen() at "/sign-in" in Layout {
   task pass_on {
     run while @viewer is not none
 
-    router.replace(if @viewer?.is_coordinator == true { "/manage" } else { "/" })
+    router.replace(if @viewer?.is_coordinator == true { "/manage" } else { "/ranking" })
   }
 
   if @viewer is none { <SignInForm/> }

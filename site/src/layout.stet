@@ -47,6 +47,10 @@ view Navigation(viewer: Viewer?) {
       <a href="/people" aria-current={if @section == "people" { "page" }}>
         <Icon name={icons.users}/>{say(:people)}
       </a>
+    } else if viewer is not none {
+      <a href="/ranking" aria-current={if @section == "ranking" { "page" }}>
+        <Icon name={icons.list_ordered}/>{say(:ranking)}
+      </a>
     }
   </nav>
 }
@@ -68,6 +72,7 @@ pub view Field(label: Str, ...input) {<div><label>{label} <input .../></label></
 
 table Say       | text: Literal? {
   budget        | `Budget`
+  ranking       | `Our ranking`
   manage        | `Coordinate`
   people        | `People`
   account       | `Your account`
