@@ -62,3 +62,17 @@ pub fn own_ranking(db: State, user: User, year: Int, district_id: Str) -> Rankin
   sealed = try db.rankings.get((year, district_id))
   sealed.read(private_rows.read_as(district_id))?.ranking
 }
+
+// Anyone may read a year's rankings once it's published. They're by district id.
+pub fn published_rankings(db: State, year: Int) -> Map<Text, Ranking> {
+  claim result.size == 0 or db.rounds.get(year)?.stage == :published
+
+  var opened = Map<Text, Ranking>()
+  if db.rounds.get(year)?.stage != :published { return opened }
+  for sealed in db.rankings.all().under(year).values() {
+    sent = sealed.read(private_rows.read_as(sealed.owner)) else panic("its owner can read it")
+    opened[sealed.owner] = sent.ranking
+  }
+
+  opened
+}

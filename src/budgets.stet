@@ -1,5 +1,6 @@
 // What anyone may read, with no account.
 import server/backend { Now, User }
+import ../share/formula { Results }
 import ../share/plan { Plan }
 import ./access
 import ./round { Stage }
@@ -12,6 +13,7 @@ pub data Budget {
   plan: Plan,
   delegates: Map<Text, Text>,  // Their names, by district id.
   have_ranked: List<Text>,     // The ids of the districts that have sent a ranking.
+  results: Results?,
 }
 
 // The newest year's budget, which is the only one that can be under way.
@@ -30,6 +32,7 @@ fn describe(db: State, year: Int, now: Moment) -> Budget {
     plan: saved.plan,
     delegates: delegate_names(db, year),
     have_ranked: db.rankings.all().under(year).keys().map(key => key.1),
+    results: db.publications.get(year)?.results,
   }
 }
 

@@ -3,7 +3,7 @@ import calls { Edit, ExportCall, Seen }
 import test_tabs { BrowserTab, css }
 import server/scenarios { TestClient }
 import ../share/plan { Grade, Plan, Theme }
-import ../share/ranking { Ranking }
+import ../share/ranking { Attendance, Ranking }
 import ./account { signed_in }
 import ./budgets { Budget }
 import ./delegates { Seat }
@@ -48,9 +48,39 @@ pub fn ranking_city() -> (City, Delegates) {
   (city, team)
 }
 
+// Every district has sent its ranking. These are the points, as ranking + population + shortage:
+//
+//               Centro        Ilhas        Restinga
+//     Paving    1+4+1 = 6     3+1+3 = 7    4+3+4 = 11
+//     Drainage  3+4+2 = 9     4+1+4 = 9    2+3+1 = 6
+//     Housing   4+4+2 = 10                 3+3+4 = 10
+//     Health    2+4+1 = 7
+//     Lighting
+pub fn ranked_city() -> (City, Delegates) {
+  (city, team) = ranking_city()
+  _ = team.restinga.send(city.ranks("Restinga", ["Paving", "Housing", "Drainage"]))
+  _ = team.centro.send(city.ranks("Centro", ["Housing", "Drainage", "Health", "Paving"]))
+  _ = team.ilhas.send(
+    city.ranks("Ilhas", ["Drainage", "Paving"], attendance: 37, note: "We flood every winter.")
+  )
+  (city, team)
+}
+
+pub fn published_city() -> (City, Delegates) {
+  (city, team) = ranked_city()
+  city.publish()
+  (city, team)
+}
+
 // The call that sends a district's first ranking.
-pub fn City.ranks(self, district: Str, theme_names: [Str]) -> ExportCall<Ranking?> {
-  sent: Ranking? = Ranking { priorities: theme_names.map(name => @id(name)) }
+pub fn City.ranks(
+  self,
+  district: Str,
+  theme_names: [Str],
+  attendance: Attendance? = none,
+  note: Str = "",
+) -> ExportCall<Ranking?> {
+  sent: Ranking? = Ranking { priorities: theme_names.map(name => @id(name)), attendance, note }
   Server.rankings.save(year, @id(district), Edit.of(none, sent))
 }
 
@@ -90,6 +120,8 @@ pub fn City.lock(self) { @admin.send(Server.stages.lock(year, Seen.of(@plan())))
 pub fn City.open_ranking(self, time: Duration = 10m) {
   @admin.send(Server.stages.open_ranking(year, Seen.of(@plan()), Clock.now() + time))
 }
+
+pub fn City.publish(self) { @admin.send(Server.stages.publish(year)) }
 
 pub fn City.budget(self) -> Budget { @admin.send(Server.budgets.of_year(year)) }
 pub fn City.plan(self) -> Plan { @budget().plan }

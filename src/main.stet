@@ -15,10 +15,15 @@ import server/saved_state
 import ./access
 import ./people
 import ./routes
+import ./rules
 import ./state { database }
 
 // No other code can look inside a sealed ranking.
-claim never uses private_rows.read_as except [access.own_ranking, state.State.rules]
+claim never uses private_rows.read_as except [
+  access.own_ranking,
+  access.published_rankings,
+  rules.ranked_themes_exist,
+]
 
 fn main() {
   system.private_file_modes()  // so that this machine's other users can't read what it saves

@@ -2,10 +2,11 @@
 import calls { Seen }
 import time
 import server/backend { Now, Staff, Tx }
+import ../share/formula { Results }
 import ../share/plan { Plan }
 import ./access
 import ./round { Round }
-import ./state { State }
+import ./state { Publication, State }
 
 pub type Year = Int where 2000 <= it <= 2999, "Enter a year such as 2028."
 
@@ -81,4 +82,22 @@ fn check_deadline(deadline: Moment, now: Moment) {
   if deadline > now + 24h * 180 {
     fail calls.invalid("Choose a time within the next 180 days.", field: "deadline")
   }
+}
+
+// The results are saved, so that no later change to the formula can rewrite them.
+export mutation publish(_: Staff, edit db: State, edit tx: Tx, year: Int) {
+  saved = access.round(db, year)
+  if saved.stage is :published {
+    fail calls.invalid("The results have already been published.")
+  }
+
+  :ranking(deadline) = saved.stage else fail calls.invalid("Ranking hasn't opened yet.")
+  is_anyone_awaited = saved.plan.districts.any(it => not db.rankings.has((year, it.id)))
+  if tx.now < deadline and is_anyone_awaited {
+    fail calls.invalid("Wait for the deadline, or until every district has sent its ranking.")
+  }
+
+  db.rounds.put(year, Round { ..saved, stage: :published })
+  results = Results(saved.plan, access.published_rankings(db, year))
+  db.publications.insert(year, Publication { results, at: tx.now })
 }

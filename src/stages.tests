@@ -1,11 +1,14 @@
 import calls { Edit }
+import tasks
 import test_tabs { css, open_tab }
-import server/scenarios
+import server/scenarios { kill, wait }
 import ../share/plan { Theme }
+import ../share/ranking { Ranking }
 import ./account { signed_in }
-import ./city { City, graded_city, table_rows, year }
+import ./city { City, graded_city, published_city, ranked_city, ranking_city, table_rows, year }
 import ./districts { Details, Slot }
 import ./main { play }
+import ./rankings
 import ./themes
 
 with scenarios
@@ -94,4 +97,55 @@ fn expect_edits_refused(city: City) {
   ]
 
   for reply in replies { expect reply.contains("The grades are locked") }
+}
+
+test "results wait for the deadline, and the coordinator is told who gets nothing" with test_tabs {
+  play(() => {
+    (city, team) = ranking_city()
+    _ = team.ilhas.send(city.ranks("Ilhas", ["Health"]))
+    tab = city.admin.open_tab("/manage")
+    expect tab.is_visible("No ranking has come from Centro and Restinga.")
+    expect tab.is_disabled("Publish the results")
+    expect city.publish() fails e and e.message.contains("Wait for the deadline")
+
+    wait(11m)
+    tab.click("Publish the results")
+    expect tab.is_visible("No money will go to Centro and Restinga. This can't be undone.")
+    tab.click("Publish")
+    expect city.budget().results?.total_for(city.id("Ilhas")) == 3_000
+  })
+}
+
+test "nothing changes a published budget, even after a restart" {
+  play(() => {
+    (city, team) = published_city()
+    published = city.budget()
+    kill()
+    scenarios.start([])
+    expect team.ilhas.send(city.ranks("Ilhas", ["Lighting"])) fails e
+      and e.message.contains("has been published")
+    expect city.appoint("davi", "Ilhas") fails e and e.message.contains("has been published")
+    expect city.publish() fails e and e.message.contains("already been published")
+    expect city.admin.send(Server.stages.extend(year, Clock.now() + 1h)) fails e
+      and e.message == "Ranking isn't open."
+    expect_edits_refused(city)
+    expect city.budget() == published
+  })
+}
+
+test "a ranking that races with publishing is either counted or refused" {
+  play(() => {
+    (city, team) = ranked_city()
+    (ilhas, first) = (city.id("Ilhas"), team.ilhas.send(Server.rankings.mine())?.ranking)
+    second: Ranking? = Ranking { priorities: [city.id("Lighting")] }
+    delegate_turn = each(0, 1)
+    replies = tasks.map_index(2, turn => {
+      if turn != delegate_turn { return city.admin.post_call(Server.stages.publish(year)) }
+      team.ilhas.post_call(Server.rankings.save(year, ilhas, Edit.of(first, second)))
+    })
+
+    results = city.budget().results else panic("it wasn't published")
+    expect results.rankings.get(ilhas)
+      == if replies[delegate_turn].status() == 200 { second } else { first }
+  })
 }

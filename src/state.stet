@@ -4,15 +4,19 @@ import server/members
 import server/private_rows { Private }
 import server/saved_state
 import server/store
+import ../share/formula { Results }
 import ../share/ranking { Ranking }
 import ./roles { Role }
 import ./round { Round }
+import ./rules
 
 // A form shows the message that follows each `where`.
 pub type UserName = Text
   where not it.is_blank() and it.char_count() <= 100, "Enter a name of up to 100 characters."
 
 pub data SentRanking { ranking: Ranking, at: Moment }
+
+pub data Publication { results: Results, at: Moment }
 
 pub data DelegateIndexes { person: store.Index<(Int, Text)> }
 
@@ -33,6 +37,7 @@ pub type State {
 
   // These have the same keys. Each is owned by its district, and sealed until it's published.
   pub rankings: store.Table<(Int, Text), Private<SentRanking>> = store.Table(),
+  pub publications: store.Table<Int, Publication> = store.Table(),  // by year
 }
 
 pub State is store.Tables
@@ -68,55 +73,61 @@ pub State is saved_state.Stored {
   staff_role = Role.coordinator.rank()  // The lowest rank for an export that takes `Staff`.
 
   // This runs after every change, whichever mutation, job or sign-up made it. If a rule is broken,
-  // nothing is saved. To add a rule, copy one of these, and test it in state.tests.
+  // nothing is saved. A `proved require` shows that no mutation can break its rule.
   fn rules(before: State, after: State, edit tx: saved_state.Tx) {
-    // A new table won't compile until it's listed here. Give it a rule, or write `name: _`.
-    State { names, rounds, delegates, rankings } = after
+    // A new table won't compile until it's listed here, which is a reminder to give it a rule.
+    State { names: _, rounds: _, delegates: _, rankings: _, publications: _ } = after
 
-    only_own_name = names.all_changes(before.names, (member_id, _, _) => member_id == tx.user_id)
-    tx.guard_rule(
-      "only a coordinator can set someone else's name",
-      only_own_name or tx.role >= Role.coordinator.rank(),
+    kept_coordinators = tx.keeps_rule(
+      "only a coordinator changes a budget",
+      rules.only_coordinators_change_budgets(before, after, tx),
     )
+    proved require kept_coordinators
 
-    by_coordinator = rounds.all_changes(before.rounds, (_, _, _) => roles.coordinates(tx.role))
-      and delegates.all_changes(before.delegates, (_, _, _) => roles.coordinates(tx.role))
-    kept_by_coordinator = tx.keeps_rule("only a coordinator changes a budget", by_coordinator)
-    proved require kept_by_coordinator
+    kept_order = tx.keeps_rule(
+      "a budget goes through its stages in order",
+      rules.stages_are_in_order(before, after),
+    )
+    proved require kept_order
 
-    in_order =
-      rounds.all_changes(before.rounds, (_, was, now) => round.is_in_order(was?.stage, now?.stage))
-    kept_in_order = tx.keeps_rule("a budget goes through its stages in order", in_order)
-    proved require kept_in_order
+    kept_lock =
+      tx.keeps_rule("locked grades and pots don't change", rules.locked_plans_stay(before, after))
+    proved require kept_lock
 
-    stays_locked = rounds.all_changes(before.rounds, (_, was, now) => {
-      previous = was else return true
-      previous.stage is :grading or (now is some(next) and next.plan == previous.plan)
-    })
-
-    kept_locked = tx.keeps_rule("locked grades and pots don't change", stays_locked)
-    proved require kept_locked
-
-    by_own_delegate = rankings.all_changes(before.rankings, (key, _, _) => {
-      before.delegates.get(key) == tx.user_id and not roles.coordinates(tx.role)
-    })
-
-    kept_own = tx.keeps_rule("only a district's own delegate changes its ranking", by_own_delegate)
+    kept_own = tx.keeps_rule(
+      "only a district's own delegate changes its ranking",
+      rules.only_own_delegate_ranks(before, after, tx),
+    )
     proved require kept_own
 
-    in_time = rankings.all_changes(before.rankings, (key, _, _) => {
-      before.rounds.get(key.0)?.stage is some(:ranking(deadline)) and tx.now < deadline
-    })
+    kept_deadline = tx.keeps_rule(
+      "a ranking only changes while ranking is open",
+      rules.rankings_are_in_time(before, after, tx),
+    )
+    proved require kept_deadline
 
-    kept_in_time = tx.keeps_rule("a ranking only changes while ranking is open", in_time)
-    proved require kept_in_time
+    kept_waiting = tx.keeps_rule(
+      "results wait for the deadline, or for every district",
+      rules.nobody_is_cut_off(before, after, tx),
+    )
+    proved require kept_waiting
 
-    themes_exist = rankings.all_changes(before.rankings, (key, _, now) => {
-      sealed = now else return true
-      sent = sealed.read(private_rows.read_as(key.1)) else return false
-      rounds.get(key.0) is some(its_round) and its_round.plan.has_themes(sent.ranking.priorities)
-    })
+    kept_results =
+      tx.keeps_rule("published results never change", rules.results_stay(before, after))
+    proved require kept_results
 
-    tx.guard_rule("a ranking names only that year's themes", themes_exist)
+    // These are checked on every change too, but aren't proved.
+    tx.guard_rule(
+      "only a coordinator can set someone else's name",
+      rules.names_are_own(before, after, tx),
+    )
+    tx.guard_rule(
+      "a ranking names only that year's themes",
+      rules.ranked_themes_exist(before, after),
+    )
+    tx.guard_rule(
+      "results are what the formula gives",
+      rules.results_follow_the_formula(before, after),
+    )
   }
 }

@@ -8,13 +8,14 @@ import /src/budgets { Budget }
 import /src/stages
 import ../format { deadline_text }
 import ../layout { Field }
+import ./publish_step { PublishStep }
 
 pub view NextStep(budget: Budget) {
   <div class="card stack next-step">
     match budget.stage {
       :grading => <LockStep year={budget.year} plan={budget.plan}/>
       :locked => <OpenStep budget={budget}/>
-      :ranking(deadline) => <RankingStep budget={budget} deadline={deadline}/>
+      :ranking(deadline) => <PublishStep budget={budget} deadline={deadline}/>
       :published => {}
     }
   </div>
@@ -64,28 +65,6 @@ view OpenStep(budget: Budget) {
   </form>
 }
 
-view RankingStep(budget: Budget, deadline: Moment) {
-  <h2>
-    {say(
-      if budget.is_past_deadline {
-        :closed(deadline_text(deadline))
-      } else {
-        :open_until(deadline_text(deadline))
-      }
-    )}
-  </h2>
-  <form
-    class="row fields"
-    on.submit={
-      await Server.stages.extend(budget.year, form)
-      form.reset()
-    }
-  >
-    <Field label={say(:new_deadline)} name="deadline" type="datetime-local" required/>
-    <button>{say(:extend)}</button>
-  </form>
-}
-
 table Say                  | text: Literal? {
   lock_title               | `Enter the pots and grades, and then lock them`
   lock_help                | `Residents can already see this draft. Locking fixes the districts, themes, pots and grades, so that every assembly knows them before it ranks.`
@@ -101,10 +80,6 @@ table Say                  | text: Literal? {
   ask_open                 | `Open ranking?`
   open_detail(time: Text)  | `The grades and pots can never be changed again. Delegates will have until {time}.`
   yes_open                 | `Open it`
-  open_until(time: Text)   | `Ranking is open until {time}`
-  closed(time: Text)       | `Ranking closed on {time}`
-  new_deadline             | `Later deadline`
-  extend                   | `Extend`
 }
 
 Say is translated

@@ -1,7 +1,11 @@
 // These tests break each rule in `State.rules` on purpose. The mutations never do, so nothing else
 // would notice if a rule were weakened or removed.
+import server/private_rows { Private }
 import ../share/plan { District, Plan, Theme }
-import ./round { Stage }
+import ../share/ranking { Ranking }
+import ./roles { Role }
+import ./round { Round, Stage }
+import ./state { Publication, SentRanking }
 
 // Returns the rule that stops this edit, if any does. Carla is a coordinator, and nobody else is.
 fn broken_rule(before: State, user_id: Str, make_edit: fn(edit State)) -> Text? {
@@ -118,4 +122,40 @@ test "a ranking names only that year's themes" {
     "ana",
     db => rank(edit db, "ilhas", theme_id: "stadium"),
   ) == "a ranking names only that year's themes"
+}
+
+fn publish(edit db: State) {
+  set_stage(edit db, :published)
+  results = Results(db.rounds.get(2028)?.plan else never, access.published_rankings(db, 2028))
+  db.publications.put(2028, Publication { results, at: Moment.epoch() })
+}
+
+fn add_a_centavo(edit db: State) {
+  _ = db.publications.update(2028, it => {
+    it.results.divisions[0].shares[0].part.gets_leftover = true
+  })
+}
+
+test "results wait for the deadline, or for every district" {
+  var before = sample(:ranking(in_an_hour))
+  rank(edit before, "ilhas")
+  expect broken_rule(before, "carla", publish)
+    == "results wait for the deadline, or for every district"
+  rank(edit before, "centro")
+  expect broken_rule(before, "carla", publish) is none
+  expect broken_rule(sample(:ranking(Moment.epoch())), "carla", publish) is none
+}
+
+test "results are what the formula gives, and never change" {
+  var before = sample(:ranking(Moment.epoch()))
+  rank(edit before, "ilhas")
+  refusal = "results are what the formula gives"
+  expect broken_rule(before, "carla", db => set_stage(edit db, :published)) == refusal
+  expect broken_rule(before, "carla", db => {
+    publish(edit db)
+    add_a_centavo(edit db)
+  }) == refusal
+
+  publish(edit before)
+  expect broken_rule(before, "carla", add_a_centavo) == "published results never change"
 }

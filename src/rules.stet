@@ -1,0 +1,82 @@
+// The rules that every change has to follow. `State.rules` gives each one its name.
+import server/private_rows
+import server/saved_state { Tx }
+import ../share/formula { Results }
+import ./access
+import ./roles
+import ./round
+import ./state { State }
+
+pub fn names_are_own(before: State, after: State, tx: Tx) -> Bool {
+  roles.coordinates(tx.role)
+    or after.names.all_changes(before.names, (id, _, _) => id == tx.user_id)
+}
+
+pub fn only_coordinators_change_budgets(before: State, after: State, tx: Tx) -> Bool {
+  after.rounds.all_changes(before.rounds, (_, _, _) => roles.coordinates(tx.role))
+    and after.delegates.all_changes(before.delegates, (_, _, _) => roles.coordinates(tx.role))
+}
+
+pub fn stages_are_in_order(before: State, after: State) -> Bool {
+  after.rounds.all_changes(
+    before.rounds,
+    (_, was, now) => round.is_in_order(was?.stage, now?.stage),
+  )
+}
+
+pub fn locked_plans_stay(before: State, after: State) -> Bool {
+  after.rounds.all_changes(before.rounds, (_, was, now) => {
+    previous = was else return true
+    previous.stage is :grading or (now is some(next) and next.plan == previous.plan)
+  })
+}
+
+pub fn only_own_delegate_ranks(before: State, after: State, tx: Tx) -> Bool {
+  after.rankings.all_changes(before.rankings, (key, _, _) => {
+    before.delegates.get(key) == tx.user_id and not roles.coordinates(tx.role)
+  })
+}
+
+pub fn rankings_are_in_time(before: State, after: State, tx: Tx) -> Bool {
+  after.rankings.all_changes(before.rankings, (key, _, _) => {
+    before.rounds.get(key.0)?.stage is some(:ranking(deadline)) and tx.now < deadline
+  })
+}
+
+pub fn ranked_themes_exist(before: State, after: State) -> Bool {
+  after.rankings.all_changes(before.rankings, ((year, district_id), _, now) => {
+    sealed = now else return true
+    sent = sealed.read(private_rows.read_as(district_id)) else return false
+    after.rounds.get(year)?.plan.has_themes(sent.ranking.priorities) == true
+  })
+}
+
+pub fn nobody_is_cut_off(before: State, after: State, tx: Tx) -> Bool {
+  after.rounds.all_changes(before.rounds, (year, was, now) => {
+    some(:ranking(deadline)) = was?.stage else return true
+    next = now else return false
+    next.stage is :ranking(_)
+      or tx.now >= deadline
+      or next.plan.districts.all(district => after.rankings.has((year, district.id)))
+  })
+}
+
+pub fn results_follow_the_formula(before: State, after: State) -> Bool {
+  after.rounds.all_changes(before.rounds, (year, _, _) => has_right_results(after, year))
+    and after.publications.all_changes(
+      before.publications,
+      (year, _, _) => has_right_results(after, year),
+    )
+}
+
+fn has_right_results(db: State, year: Int) -> Bool {
+  if db.rounds.get(year) is some(saved) and saved.stage is :published {
+    db.publications.get(year)?.results == Results(saved.plan, access.published_rankings(db, year))
+  } else {
+    not db.publications.has(year)
+  }
+}
+
+pub fn results_stay(before: State, after: State) -> Bool {
+  after.publications.all_old_rows(before.publications, _ => false)
+}
