@@ -85,6 +85,10 @@ pub fn Results.new(locked: Plan, rankings: Map<Text, Ranking>) -> Results {
   Results { rankings, divisions: locked.themes.map(it => divide(it, locked.districts, rankings)) }
 }
 
+pub fn Results.division_of(self, theme_id: Str) -> Division? {
+  @divisions.first_where(division => division.theme.id == theme_id)
+}
+
 // In centavos.
 pub fn Results.total_for(self, district_id: Str) -> Int {
   @divisions.sum(division => division.share_of(district_id)?.part.amount() else 0)

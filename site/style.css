@@ -49,3 +49,23 @@ fieldset[name=code] { display: contents }
 /* A delegate's ranking */
 .priority { display: flex; flex: 1; flex-wrap: wrap; align-items: center; justify-content: space-between; gap: .5rem 1rem }
 .place { display: inline-block; width: 1.5rem; color: var(--muted-foreground) }
+
+/* What residents read */
+.banner {
+  display: flex; flex-wrap: wrap; align-items: end; justify-content: space-between; gap: 1.5rem 3rem;
+  padding: clamp(1.25rem, 4vw, 2.5rem); border-radius: calc(var(--radius) * 2);
+  background: linear-gradient(115deg, #08402b, #0b6b43); color: #fff;
+}
+.banner hgroup { flex: 1 1 18rem; max-width: 32rem }
+.banner h1 { color: inherit; font-size: clamp(1.75rem, 5vw, 2.5rem); line-height: 1.15; margin-bottom: .5rem }
+.banner p, .banner dt { color: #d3ebdd }
+.figures { display: flex; flex-wrap: wrap; align-items: last baseline; gap: 1rem 2.5rem }
+.figures dd { margin: 0; font-size: 1.25rem; font-weight: 600; font-variant-numeric: tabular-nums }
+.figures > :first-child dd { color: #ffdf6b; font-size: clamp(1.6rem, 5vw, 2.1rem); line-height: 1.2 }
+.bar { display: flex; height: .7rem }
+.bar > span { border-radius: 3px; background: var(--tint); box-shadow: inset -2px 0 var(--background); print-color-adjust: exact }
+
+@media print {
+  .banner { padding: 0; background: none }
+  .banner :is(h1, p, dt, dd) { color: #000 !important }
+}

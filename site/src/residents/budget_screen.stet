@@ -1,21 +1,95 @@
 // The first screen: a year's budget for the whole city.
 import messages
-import /src/budgets
+import /src/budgets { Budget }
+import ../format { deadline_text, money }
+import ../grade_table { GradeBadge, GradeTable }
 import ../layout { Layout }
+import ../stage_steps { StageSteps }
+import ./budget_lists { DistrictList, PotList }
 
 view Home() at "/" in Layout {
   live latest = await Server.budgets.latest()
 
   if @latest is some(budget) {
-    <h1>{say(:title("{budget.year}"))}</h1>
+    <Overview budget={budget}/>
   } else {
+    <div class="banner"><hgroup><h1>{say(:welcome)}</h1><p>{say(:idea)}</p></hgroup></div>
     <p class="empty">{say(:no_budget)}</p>
   }
 }
 
-table Say           | text: Literal? {
-  title(year: Text) | `The {year} budget`
-  no_budget         | `No budget has been started yet.`
+view BudgetScreen(year: Int) at "/budgets/{year}" in Layout {
+  live budget = await Server.budgets.of_year(year)
+
+  <Overview budget={@budget}/>
+}
+
+view Overview(budget: Budget) {
+  <title>{say(:title("{budget.year}"))}</title>
+  <div class="banner">
+    <hgroup><h1>{say(:title("{budget.year}"))}</h1><p>{say(:idea)}</p></hgroup>
+    <Totals budget={budget}/>
+  </div>
+  <StageSteps stage={budget.stage}/>
+  <p>{situation(budget)}</p>
+  <div class="columns">
+    <section class="wide"><DistrictList budget={budget}/></section>
+    <section><PotList budget={budget}/></section>
+  </div>
+  if not budget.plan.districts.is_empty() {
+    <section>
+      <h2>{say(:grades)}</h2>
+      <GradeTable plan={budget.plan}>
+        view district(row) { {row.name} }
+        view grade(cell) { <GradeBadge grade={cell.grade}/> }
+      </GradeTable>
+    </section>
+  }
+}
+
+view Totals(budget: Budget) {
+  live unranked = budget.results?.divisions.filter(it => it.shares.is_empty()) else []
+
+  <dl class="figures">
+    <div><dt>{say(:in_pots)}</dt><dd>{money(budget.plan.themes.sum(it => it.pot.units))}</dd></div>
+    if not @unranked.is_empty() {
+      <div><dt>{say(:undivided)}</dt><dd>{money(@unranked.sum(it => it.theme.pot.units))}</dd></div>
+    }
+    if budget.stage is :ranking(_) | :published {
+      <div>
+        <dt>{say(:have_ranked)}</dt>
+        <dd>{say(:out_of(budget.have_ranked.size, budget.plan.districts.size))}</dd>
+      </div>
+    }
+  </dl>
+}
+
+// Says where a budget stands, in a sentence or two.
+pub fn situation(budget: Budget) -> Text {
+  say(match budget.stage {
+    :grading => :draft
+    :locked => :locked
+    :ranking(deadline) if budget.is_past_deadline => :closed(deadline_text(deadline))
+    :ranking(deadline) => :open(deadline_text(deadline))
+    :published => :published
+  })
+}
+
+table Say                        | text: Literal? {
+  welcome                        | `Your priorities, your district's money`
+  idea                           | `Neighborhood assemblies rank what they need most, and a published formula turns that into money for each district.`
+  no_budget                      | `No budget has been started yet.`
+  title(year: Text)              | `The {year} budget`
+  in_pots                        | `In the pots`
+  undivided                      | `Not divided`
+  have_ranked                    | `Districts that ranked`
+  out_of(count: Int, total: Int) | `{count} of {total}`
+  grades                         | `Every district's grades`
+  draft                          | `These pots and grades are a draft. They'll be locked before ranking opens.`
+  locked                         | `The pots and grades are locked. Tell the coordinator about any mistake before ranking opens.`
+  open(time: Text)               | `Delegates have until {time} to send their rankings, which stay sealed until the results are published.`
+  closed(time: Text)             | `Ranking closed on {time}. The results haven't been published yet.`
+  published                      | `The results are final. Open your district to see its amount explained, point by point.`
 }
 
 Say is translated

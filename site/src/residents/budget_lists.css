@@ -1,0 +1,15 @@
+header { display: flex; align-items: center; justify-content: space-between; gap: 1rem }
+input { width: 13rem }
+ul { padding: 0; list-style: none }
+li {
+  position: relative; display: grid; grid-template-columns: 1fr auto; align-items: center;
+  gap: .3rem 1rem; margin: 0 -.6rem; padding: .55rem .6rem; border-radius: var(--radius);
+}
+li:hover { background: var(--muted) }
+a { color: inherit; font-weight: 500; text-decoration: none }
+.districts a { color: var(--primary-text) }
+
+/* The link covers its whole row. */
+a::after { content: ""; position: absolute; inset: 0 }
+.bar { grid-column: 1 / -1 }
+.pots div { display: grid; text-align: end }
