@@ -3,6 +3,9 @@
 /* The build works out the page's colors from this one. `stet doc PAGE-PARTS.look` has the other settings, and the classes. */
 @palette { color: #0b6b43; gray: warm }
 
+:root { --font-size: 15px }
+.columns { --column-width: 21rem }
+
 .sign-in { width: 100%; max-width: 24rem; margin-inline: auto }
 .signed-out { visibility: hidden }
 .sign-in-again { width: 26rem; border: 0; background: none; box-shadow: none }
@@ -30,7 +33,7 @@ fieldset[name=code] { display: contents }
 }
 
 /* The coordinator's desk */
-.fields { align-items: end }
+.fields > button { align-self: end }
 .fields > div { flex: 0 1 16rem }
 .symbols { display: grid; grid-template-columns: repeat(5, auto); gap: .75rem }
 .symbols label { display: flex; align-items: center; gap: .35rem }
@@ -44,11 +47,17 @@ fieldset[name=code] { display: contents }
 .grade-2 { --strength: 22% }
 .grade-3 { --strength: 45% }
 .grade-4 { --strength: 100%; color: var(--primary-foreground) }
-.grade.missing { border: 1px dashed var(--muted-foreground); color: var(--muted-foreground) }
+.grade-0 { --strength: 0%; border: 1px dashed var(--destructive); color: var(--muted-foreground) }
+select.grade { appearance: none; width: 2.75rem; padding: 0; text-align: center; cursor: pointer }
+select.grade option { background: var(--background); color: var(--foreground) }
 
 /* A delegate's ranking */
 .priority { display: flex; flex: 1; flex-wrap: wrap; align-items: center; justify-content: space-between; gap: .5rem 1rem }
-.place { display: inline-block; width: 1.5rem; color: var(--muted-foreground) }
+.priorities .priority { padding-block: .35rem }
+.offers small { white-space: normal }
+.ranking input { max-width: 10rem }
+.ranking > section { padding-top: 0; border: 0 }
+.place { vertical-align: middle; display: inline-block; width: 1.5rem; color: var(--muted-foreground) }
 
 /* What residents read */
 .banner {

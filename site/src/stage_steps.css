@@ -1,4 +1,4 @@
-.steps { display: grid; grid-template-columns: repeat(4, 1fr); gap: .5rem; padding: 0; list-style: none }
+.steps { display: grid; grid-template-columns: repeat(4, 1fr); gap: .5rem; margin-block: 1.5rem; padding: 0; list-style: none }
 li {
   display: flex; align-items: center; gap: .5rem; margin: 0; padding-top: .6rem;
   border-top: 4px solid var(--border); color: var(--muted-foreground);

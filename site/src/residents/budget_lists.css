@@ -1,5 +1,4 @@
-header { display: flex; align-items: center; justify-content: space-between; gap: 1rem }
-input { width: 13rem }
+input { flex: 0 1 14rem; margin-inline-start: auto }
 ul { padding: 0; list-style: none }
 li {
   position: relative; display: grid; grid-template-columns: 1fr auto; align-items: center;

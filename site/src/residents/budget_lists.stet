@@ -13,10 +13,10 @@ pub view DistrictList(budget: Budget) {
   live largest =
     budget.plan.districts.map(it => budget.results?.total_for(it.id) else 0).max() else 0
 
-  <header>
+  <div class="row">
     <h2>{say(:districts)}</h2>
     <input type="search" aria-label={say(:find)} placeholder={say(:find)} value={edit @search}/>
-  </header>
+  </div>
   if @shown.is_empty() {
     <p class="empty">
       {say(if @search.is_empty() { :no_districts } else { :no_match })}
