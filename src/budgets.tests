@@ -1,6 +1,6 @@
 // What residents read. The points behind these figures are listed at `ranked_city`.
-import test_tabs { css, open_tab }
-import server/scenarios { becomes_true }
+import test_tabs { BrowserTab, css, open_tab }
+import server/scenarios { becomes_true, wait }
 import ./city { published_city, ranking_city, table_rows }
 import ./main { play }
 
@@ -39,5 +39,67 @@ test "a resident follows which districts have ranked, and sees no money until it
     expect tab.count(css(".bar")) == 0
     tab.visit("/budgets/1999")
     expect tab.is_visible("There's no budget for that year.")
+  })
+}
+
+// ## A district's page
+
+fn follow(link: Str) -> BrowserTab {
+  tab = open_tab("/")
+  tab.click(link)
+  tab
+}
+
+test "a district's amount is explained point by point, in the order that it ranked" {
+  play(() => {
+    (_, tab) = (published_city(), follow("Ilhas"))
+    expect tab.is_visible("50 residents · Delegate: ana")
+      and tab.is_visible("We flood every winter.")
+    expect tab.has_text(
+      css(".assembly"),
+      "37 people came to the assembly. The district ranked 2 themes",
+    )
+    expect tab.texts(css(".figures dd")) == ["R$479.17", "R$9.58"]
+    expect tab.texts(css(".share h3")) == ["Drainage", "Paving"]
+    expect tab.texts(css(".share .points-sum b")).join(" ") == "4 1 4 9 3 1 3 7"
+    expect tab.texts(css(".share .bar span")).join(" ") == "9 9 6 6 7 11"
+    expect tab.texts(css(".share .own")) == ["9", "7"]
+    expect tab.texts(css(".working"))
+      == ["R$500.00 × 9 ÷ 24 = R$187.50", "R$1,000.00 × 7 ÷ 24 = R$291.66"]
+    expect tab.texts(css(".share p"))[2..] == [
+      "That comes out exactly, with nothing to round.",
+      "The assembly put this second. Out of 4, the district was graded 1 for population and 3 for lack of this service.",
+      "3 districts ranked this theme, with 24 points between them. This one has 7.",
+      "That's rounded down, with a remainder of 16/24 of a centavo. The pot had 1 centavo left for the largest remainders. This one was large enough, which adds a centavo.",
+    ]
+    expect tab.texts(css(".share .amount")) == ["R$187.50", "R$291.67"]
+    unranked = "Not ranked, so no share"
+    expect tab.texts(css(".sum .number"))
+      == ["R$187.50", "R$291.67", unranked, unranked, unranked, "R$479.17"]
+  })
+}
+
+test "a tie, a smaller remainder and a pot with no rivals are each explained" {
+  play(() => {
+    (_, centro, restinga) = (published_city(), follow("Centro"), follow("Restinga"))
+    expect centro.texts(css(".share .amount")) == ["R$50.01", "R$187.50", "R$30.00", "R$250.00"]
+    expect centro.texts(css(".share p"))[2].contains("tied with another and came first")
+    expect centro.texts(css(".share p"))[7].contains("gets the whole pot")
+    expect restinga.texts(css(".share .amount")) == ["R$458.33", "R$50.00", "R$125.00"]
+    expect restinga.texts(css(".share p"))[2].ends_with("This one wasn't large enough.")
+    expect restinga.texts(css(".share p"))[5].contains("tied with another, which came first")
+  })
+}
+
+test "a district's page has its grades, and says if it got nothing for want of a ranking" {
+  play(() => {
+    ((city, _), tab) = (ranking_city(), follow("Ilhas"))
+    expect tab.texts(css(".grade")).join(" ") == "1 3 4 2 4 2" and tab.count(css(".figures")) == 0
+    wait(11m)
+    city.publish()
+    expect becomes_true(5s, () => tab.texts(css(".figures dd")) == ["R$0.00", "R$0.00"])
+    expect tab.is_visible("This district didn't send a ranking, so it has no share of any pot.")
+    tab.visit("/budgets/2028/districts/atlantis")
+    expect tab.is_visible("This budget has no such district.")
   })
 }

@@ -10,6 +10,7 @@ import ./delegates/ranking_screen
 import ./people_screen
 import ./reset_screens
 import ./residents/budget_screen
+import ./residents/district_screen
 import ./sign_in { SignInForm }
 import ../../src/account
 

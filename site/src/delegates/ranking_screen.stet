@@ -60,6 +60,13 @@ view FinalRanking(budget: Budget, district: District, sent: Ranking?) {
   } else {
     <p class="empty">{say(:none_sent)}</p>
   }
+  if budget.stage is :published {
+    <p>
+      <a class="button primary" href="/budgets/{budget.year}/districts/{district.id}">
+        {say(:see_amount)}
+      </a>
+    </p>
+  }
 }
 
 table Say                        | text: Literal? {
@@ -70,6 +77,7 @@ table Say                        | text: Literal? {
   closed(time: Text)             | `Ranking closed on {time}.`
   published                      | `The results have been published.`
   see_grades                     | `See the pots and grades`
+  see_amount                     | `See your district's amount`
   none_sent                      | `Your district didn't send a ranking.`
   no_district                    | `You aren't a district's delegate. A coordinator can appoint you.`
 }

@@ -64,6 +64,10 @@ view Totals(budget: Budget) {
   </dl>
 }
 
+pub view BudgetLink(year: Int) {
+  <nav><a href="/budgets/{year}">"← " {say(:title("{year}"))}</a></nav>
+}
+
 // Says where a budget stands, in a sentence or two.
 pub fn situation(budget: Budget) -> Text {
   say(match budget.stage {
