@@ -103,3 +103,31 @@ test "a district's page has its grades, and says if it got nothing for want of a
     expect tab.is_visible("This budget has no such district.")
   })
 }
+
+// ## A theme's page
+
+test "a pot's page has everyone's working, which adds up to the pot" {
+  play(() => {
+    (_, tab) = (published_city(), follow("Paving"))
+    expect tab.texts(css(".figures dd")) == ["R$1,000.00", "24"]
+    expect table_rows(tab, ".shares") == [
+      "Restinga | 4 | 3 | 4 | 11 | R$458.33 | 8/24 | – | R$458.33",
+      "Ilhas | 3 | 1 | 3 | 7 | R$291.66 | 16/24 | +R$0.01 | R$291.67",
+      "Centro | 1 | 4 | 1 | 6 | R$250.00 | 0/24 | – | R$250.00",
+    ]
+    expect tab.is_visible(
+      "R$999.99 rounded down, plus R$0.01 left over, makes R$1,000.00: the whole pot."
+    )
+    expect table_rows(follow("Housing"), ".shares").size == 2
+    expect follow("Lighting")
+      .is_visible("No district ranked this theme, so its pot wasn't divided.")
+  })
+}
+
+test "before the results, a pot's page has only the grades that count for it" {
+  play(() => {
+    (_, tab) = (ranking_city(), follow("Drainage"))
+    expect table_rows(tab, ".grades")
+      == ["Centro | 400 | 4 | 2", "Ilhas | 50 | 1 | 4", "Restinga | 300 | 3 | 1"]
+  })
+}

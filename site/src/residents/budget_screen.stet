@@ -1,5 +1,6 @@
 // The first screen: a year's budget for the whole city.
 import messages
+import /share/plan { Plan }
 import /src/budgets { Budget }
 import ../format { deadline_text, money }
 import ../grade_table { GradeBadge, GradeTable }
@@ -36,15 +37,17 @@ view Overview(budget: Budget) {
     <section class="wide"><DistrictList budget={budget}/></section>
     <section><PotList budget={budget}/></section>
   </div>
-  if not budget.plan.districts.is_empty() {
-    <section>
-      <h2>{say(:grades)}</h2>
-      <GradeTable plan={budget.plan}>
-        view district(row) { {row.name} }
-        view grade(cell) { <GradeBadge grade={cell.grade}/> }
-      </GradeTable>
-    </section>
-  }
+  if not budget.plan.districts.is_empty() { <PublicGrades plan={budget.plan}/> }
+}
+
+pub view PublicGrades(plan: Plan) {
+  <section>
+    <h2>{say(:grades)}</h2>
+    <GradeTable plan={plan}>
+      view district(row) { {row.name} }
+      view grade(cell) { <GradeBadge grade={cell.grade}/> }
+    </GradeTable>
+  </section>
 }
 
 view Totals(budget: Budget) {
