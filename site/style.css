@@ -71,6 +71,9 @@ select.grade option { background: var(--background); color: var(--foreground) }
 .figures { display: flex; flex-wrap: wrap; align-items: last baseline; gap: 1rem 2.5rem }
 .figures dd { margin: 0; font-size: 1.25rem; font-weight: 600; font-variant-numeric: tabular-nums }
 .figures > :first-child dd { color: #ffdf6b; font-size: clamp(1.6rem, 5vw, 2.1rem); line-height: 1.2 }
+.explainer { --column-width: 15rem; --gap: 1rem; align-items: stretch }
+.entrant { display: grid; gap: .6rem }
+.entrant legend { font-weight: 600 }
 .bar { display: flex; height: .7rem }
 .bar > span { border-radius: 3px; background: var(--tint); box-shadow: inset -2px 0 var(--background); print-color-adjust: exact }
 

@@ -131,3 +131,17 @@ test "before the results, a pot's page has only the grades that count for it" {
       == ["Centro | 400 | 4 | 2", "Ilhas | 50 | 1 | 4", "Restinga | 300 | 3 | 1"]
   })
 }
+
+// ## The formula
+
+test "a resident tries the formula out, with no budget at all" {
+  play(() => {
+    tab = follow("The formula")
+    expect tab.texts(css(".shares strong")).join(" ")
+      == "10 R$434,782.61 7 R$304,347.83 6 R$260,869.56"
+    tab.type("Pot, in reais", "100")
+    tab.type("Priority for Centro", "Not ranked")
+    tab.type("Shortage grade: 4", "1")
+    expect tab.texts(css(".shares strong")).join(" ") == "7 R$50.00 7 R$50.00"
+  })
+}

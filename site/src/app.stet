@@ -11,6 +11,7 @@ import ./people_screen
 import ./reset_screens
 import ./residents/budget_screen
 import ./residents/district_screen
+import ./residents/formula_screen
 import ./residents/theme_screen
 import ./sign_in { SignInForm }
 import ../../src/account

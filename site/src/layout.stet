@@ -34,25 +34,30 @@ pub view Layout(children: view()) {
 }
 
 view Navigation(viewer: Viewer?) {
-  live section = router.segments().first() else "budgets"
-
   <nav>
-    <a href="/" aria-current={if @section == "budgets" { "page" }}>
-      <Icon name={icons.landmark}/>{say(:budget)}
-    </a>
+    <NavLink section="budgets" href="/"><Icon name={icons.landmark}/>{say(:budget)}</NavLink>
+    <NavLink section="formula" href="/formula">
+      <Icon name={icons.calculator}/>{say(:formula)}
+    </NavLink>
     if viewer?.is_coordinator == true {
-      <a href="/manage" aria-current={if @section == "manage" { "page" }}>
+      <NavLink section="manage" href="/manage">
         <Icon name={icons.sliders_horizontal}/>{say(:manage)}
-      </a>
-      <a href="/people" aria-current={if @section == "people" { "page" }}>
-        <Icon name={icons.users}/>{say(:people)}
-      </a>
+      </NavLink>
+      <NavLink section="people" href="/people"><Icon name={icons.users}/>{say(:people)}</NavLink>
     } else if viewer is not none {
-      <a href="/ranking" aria-current={if @section == "ranking" { "page" }}>
+      <NavLink section="ranking" href="/ranking">
         <Icon name={icons.list_ordered}/>{say(:ranking)}
-      </a>
+      </NavLink>
     }
   </nav>
+}
+
+view NavLink(section: Str, children: view(), ...a) {
+  live is_current = (router.segments().first() else "budgets") == section
+
+  <a aria-current={if @is_current { "page" }} ...>
+    children()
+  </a>
 }
 
 view AccountLinks(viewer: Viewer?) {
@@ -72,6 +77,7 @@ pub view Field(label: Str, ...input) {<div><label>{label} <input .../></label></
 
 table Say       | text: Literal? {
   budget        | `Budget`
+  formula       | `The formula`
   ranking       | `Our ranking`
   manage        | `Coordinate`
   people        | `People`
