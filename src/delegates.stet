@@ -2,6 +2,8 @@
 import calls { Seen }
 import server/backend { Staff, Tx }
 import ./access
+import ./account
+import ./record
 import ./roles
 import ./state { State }
 
@@ -24,14 +26,17 @@ export mutation appoint(
   person_id: Text?,
 ) {
   Seat { year, district_id, .. } = seen.value
-  _ = access.district_to_appoint_for(db, staff, year, district_id)
+  district = access.district_to_appoint_for(db, staff, year, district_id)
   seen.check_unchanged(seat(db, year, district_id))
   if person_id == seen.value.person_id { return }
   if person_id is some(id) {
     check_is_available(db, tx, year, id)
     db.delegates.put((year, district_id), id)
+    name = account.name_of(db, id)
+    record.add(edit db, edit tx, year, :appointed(district.name, name))
   } else {
     db.delegates.remove((year, district_id))
+    record.add(edit db, edit tx, year, :vacated(district.name))
   }
 }
 

@@ -4,6 +4,7 @@ import server/backend { Tx, User }
 import server/private_rows { Private }
 import ../share/ranking { Ranking }
 import ./access
+import ./record
 import ./state { SentRanking, State }
 
 pub data Assignment { year: Int, district_id: Text, ranking: Ranking? }
@@ -32,10 +33,9 @@ export mutation save(
     fail calls.invalid("One of those themes isn't in this year's budget.")
   }
 
-  db.rankings.put((year, district_id), Private(district_id, SentRanking {
-    ranking: typed,
-    at: tx.now,
-  }))
-
+  district = plan.district(district_id) else panic("a delegate's district is in the plan")
+  sent = SentRanking { ranking: typed, at: tx.now }
+  db.rankings.put((year, district_id), Private(district_id, sent))
+  record.add(edit db, edit tx, year, :ranked(district.name))
   typed
 }

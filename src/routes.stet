@@ -8,6 +8,7 @@ import ./delegates
 import ./districts
 import ./people
 import ./rankings
+import ./record
 import ./reset
 import ./stages
 import ./themes
@@ -28,6 +29,7 @@ pub fn add(edit router: backend.Router) {
   districts.add_routes(edit router)
   people.add_routes(edit router)
   rankings.add_routes(edit router)
+  record.add_routes(edit router)
   reset.add_routes(edit router)
   stages.add_routes(edit router)
   themes.add_routes(edit router)

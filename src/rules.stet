@@ -80,3 +80,7 @@ fn has_right_results(db: State, year: Int) -> Bool {
 pub fn results_stay(before: State, after: State) -> Bool {
   after.publications.all_old_rows(before.publications, _ => false)
 }
+
+pub fn record_stays(before: State, after: State) -> Bool {
+  after.record.all_old_rows(before.record, _ => false)
+}

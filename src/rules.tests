@@ -3,6 +3,7 @@
 import server/private_rows { Private }
 import ../share/plan { District, Plan, Theme }
 import ../share/ranking { Ranking }
+import ./record { Entry }
 import ./roles { Role }
 import ./round { Round, Stage }
 import ./state { Publication, SentRanking }
@@ -158,4 +159,16 @@ test "results are what the formula gives, and never change" {
 
   publish(edit before)
   expect broken_rule(before, "carla", add_a_centavo) == "published results never change"
+}
+
+test "the public record is only added to" {
+  entry = Entry { at: Moment.epoch(), author_id: "carla", author: "Carla", event: :unlocked }
+  var before = State {}
+  before.record.put((2028, "1"), entry)
+  expect broken_rule(before, "carla", db => db.record.put((2028, "2"), entry)) is none
+  expect broken_rule(before, "carla", db => db.record.remove((2028, "1"))) is not none
+  expect broken_rule(before, "carla", db => db.record.put((2028, "1"), Entry {
+    ..entry,
+    event: :locked,
+  })) is not none
 }

@@ -5,6 +5,7 @@ import server/backend { Now, Staff, Tx }
 import ../share/formula { Results }
 import ../share/plan { Plan }
 import ./access
+import ./record
 import ./round { Round }
 import ./state { Publication, State }
 
@@ -15,16 +16,17 @@ export query next_year(_: Staff, db: State, now: Now) -> Int {
   (db.latest_year() else time.date(now).year) + 1
 }
 
-export mutation start(_: Staff, edit db: State, year: Year) {
+export mutation start(_: Staff, edit db: State, edit tx: Tx, year: Year) {
   if db.rounds.size() > 0 {
     fail calls.invalid("Another budget is still under way. Publish that one first.")
   }
 
   db.rounds.insert(year, Round {})
+  record.add(edit db, edit tx, year, :started)
 }
 
 // This locks the plan that the coordinator saw, and not one that someone has changed since.
-export mutation lock(staff: Staff, edit db: State, year: Int, seen: Seen<Plan>) {
+export mutation lock(staff: Staff, edit db: State, edit tx: Tx, year: Int, seen: Seen<Plan>) {
   draft = access.plan_to_edit(db, staff, year)
   seen.check_unchanged(draft)
   if not draft.is_ready() {
@@ -32,15 +34,18 @@ export mutation lock(staff: Staff, edit db: State, year: Int, seen: Seen<Plan>) 
   }
 
   db.rounds.put(year, Round { stage: :locked, plan: draft })
+  record.add(edit db, edit tx, year, :locked)
 }
 
-export mutation unlock(_: Staff, edit db: State, year: Int) {
+export mutation unlock(_: Staff, edit db: State, edit tx: Tx, year: Int) {
   saved = access.round(db, year)
-  match saved.stage {
-    :locked => db.rounds.put(year, Round { ..saved, stage: :grading })
-    :grading => fail calls.invalid("The grades aren't locked.")
-    else => fail calls.invalid("Ranking has opened, so the grades are locked for good.")
+  if saved.stage is :grading { fail calls.invalid("The grades aren't locked.") }
+  if saved.stage is not :locked {
+    fail calls.invalid("Ranking has opened, so the grades are locked for good.")
   }
+
+  db.rounds.put(year, Round { ..saved, stage: :grading })
+  record.add(edit db, edit tx, year, :unlocked)
 }
 
 export mutation open_ranking(
@@ -60,6 +65,7 @@ export mutation open_ranking(
   seen.check_unchanged(saved.plan)
   check_deadline(deadline, tx.now)
   db.rounds.put(year, Round { ..saved, stage: :ranking(deadline) })
+  record.add(edit db, edit tx, year, :opened(deadline))
 }
 
 export mutation extend(_: Staff, edit db: State, edit tx: Tx, year: Int, deadline: Moment) {
@@ -71,6 +77,7 @@ export mutation extend(_: Staff, edit db: State, edit tx: Tx, year: Int, deadlin
   }
 
   db.rounds.put(year, Round { ..saved, stage: :ranking(deadline) })
+  record.add(edit db, edit tx, year, :extended(deadline))
 }
 
 // A deadline can't be brought forward, so a slip in its year would hold the budget up for good.
@@ -100,4 +107,5 @@ export mutation publish(_: Staff, edit db: State, edit tx: Tx, year: Int) {
   db.rounds.put(year, Round { ..saved, stage: :published })
   results = Results(saved.plan, access.published_rankings(db, year))
   db.publications.insert(year, Publication { results, at: tx.now })
+  record.add(edit db, edit tx, year, :published)
 }

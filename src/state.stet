@@ -6,6 +6,7 @@ import server/saved_state
 import server/store
 import ../share/formula { Results }
 import ../share/ranking { Ranking }
+import ./record { Entry }
 import ./roles { Role }
 import ./round { Round }
 import ./rules
@@ -38,6 +39,7 @@ pub type State {
   // These have the same keys. Each is owned by its district, and sealed until it's published.
   pub rankings: store.Table<(Int, Text), Private<SentRanking>> = store.Table(),
   pub publications: store.Table<Int, Publication> = store.Table(),  // by year
+  pub record: store.Table<(Int, Text), Entry> = store.Table(),      // by year, and then in order
 }
 
 pub State is store.Tables
@@ -76,7 +78,7 @@ pub State is saved_state.Stored {
   // nothing is saved. A `proved require` shows that no mutation can break its rule.
   fn rules(before: State, after: State, edit tx: saved_state.Tx) {
     // A new table won't compile until it's listed here, which is a reminder to give it a rule.
-    State { names: _, rounds: _, delegates: _, rankings: _, publications: _ } = after
+    State { names: _, rounds: _, delegates: _, rankings: _, publications: _, record: _ } = after
 
     kept_coordinators = tx.keeps_rule(
       "only a coordinator changes a budget",
@@ -115,6 +117,10 @@ pub State is saved_state.Stored {
     kept_results =
       tx.keeps_rule("published results never change", rules.results_stay(before, after))
     proved require kept_results
+
+    kept_record =
+      tx.keeps_rule("the public record is only added to", rules.record_stays(before, after))
+    proved require kept_record
 
     // These are checked on every change too, but aren't proved.
     tx.guard_rule(

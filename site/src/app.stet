@@ -12,6 +12,7 @@ import ./reset_screens
 import ./residents/budget_screen
 import ./residents/district_screen
 import ./residents/formula_screen
+import ./residents/record_screen
 import ./residents/theme_screen
 import ./sign_in { SignInForm }
 import ../../src/account

@@ -1,4 +1,5 @@
 // The first screen: a year's budget for the whole city.
+import icons { Icon }
 import messages
 import /share/plan { Plan }
 import /src/budgets { Budget }
@@ -32,7 +33,12 @@ view Overview(budget: Budget) {
     <Totals budget={budget}/>
   </div>
   <StageSteps stage={budget.stage}/>
-  <p>{situation(budget)}</p>
+  <div class="row">
+    <p>{situation(budget)}</p>
+    <a class="button end" href="/budgets/{budget.year}/record">
+      <Icon name={icons.scroll_text}/>{say(:record)}
+    </a>
+  </div>
   <div class="columns">
     <section class="wide"><DistrictList budget={budget}/></section>
     <section><PotList budget={budget}/></section>
@@ -87,6 +93,7 @@ table Say                        | text: Literal? {
   idea                           | `Neighborhood assemblies rank what they need most, and a published formula turns that into money for each district.`
   no_budget                      | `No budget has been started yet.`
   title(year: Text)              | `The {year} budget`
+  record                         | `Public record`
   in_pots                        | `In the pots`
   undivided                      | `Not divided`
   have_ranked                    | `Districts that ranked`

@@ -1,0 +1,56 @@
+// A budget's public record, with the newest entry first.
+import locale
+import messages
+import /src/record { Line }
+import ../format { deadline_text }
+import ../layout { Layout }
+import ./budget_screen { BudgetLink }
+
+view RecordScreen(year: Int, before: Text? = none) at "/budgets/{year}/record" in Layout {
+  live page = await Server.record.newest(year, before)
+
+  <title>{say(:title)}</title>
+  <BudgetLink year={year}/>
+  <hgroup><h1>{say(:title)}</h1><p>{say(:help)}</p></hgroup>
+  if @page.lines.is_empty() { <p class="empty">{say(:empty)}</p> }
+  <ul class="list record">
+    for line in @page.lines {
+      <li><p>{say(sentence(line))}</p><time class="muted">{locale.date_time(line.at)}</time></li>
+    }
+  </ul>
+  if @page.next is some(next) {
+    <nav><a href="/budgets/{year}/record?before={next}">{say(:older)}</a></nav>
+  }
+}
+
+fn sentence(line: Line) -> Say {
+  match line.event {
+    :started => :started(line.author)
+    :locked => :locked(line.author)
+    :unlocked => :unlocked(line.author)
+    :opened(deadline) => :opened(line.author, deadline_text(deadline))
+    :extended(deadline) => :extended(line.author, deadline_text(deadline))
+    :appointed(district, delegate) => :appointed(line.author, district, delegate)
+    :vacated(district) => :vacated(line.author, district)
+    :ranked(district) => :ranked(line.author, district)
+    :published => :published(line.author)
+  }
+}
+
+table Say                         | text: Literal? {
+  title                           | `Public record`
+  help                            | `Who did what, and when. Nobody can change or remove an entry.`
+  empty                           | `Nothing has happened yet.`
+  older                           | `Older entries`
+  started(who: Text)              | `{who} started the budget.`
+  locked(who: Text)               | `{who} locked the grades.`
+  unlocked(who: Text)             | `{who} unlocked the grades.`
+  opened(who: Text, time: Text)   | `{who} opened ranking until {time}.`
+  extended(who: Text, time: Text) | `{who} extended the deadline to {time}.`
+  appointed(who: Text, place: Text, delegate: Text) | `{who} made {delegate} the delegate of {place}.`
+  vacated(who: Text, place: Text) | `{who} left {place} without a delegate.`
+  ranked(who: Text, place: Text)  | `{who} sent the ranking of {place}.`
+  published(who: Text)            | `{who} published the results.`
+}
+
+Say is translated

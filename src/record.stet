@@ -1,0 +1,46 @@
+// The public record of who did what to a budget, and when. It never says what a ranking holds.
+import server/backend { Tx }
+import ./account
+import ./state { State }
+
+pub type Event =
+  | started
+  | locked
+  | unlocked
+  | opened(deadline: Moment)
+  | extended(deadline: Moment)
+  | appointed(district: Text, delegate: Text)
+  | vacated(district: Text)
+  | ranked(district: Text)
+  | published
+
+pub data Entry { at: Moment, author_id: Text, author: Text, event: Event }
+
+pub fn add(edit db: State, edit tx: Tx, year: Int, take event: Event) {
+  entry = Entry {
+    at: tx.now,
+    author_id: tx.user_id,
+    author: account.name_of(db, tx.user_id),
+    event,
+  }
+
+  db.record.insert((year, tx.new_id()), entry)
+}
+
+pub data Line { key id: Text, at: Moment, author: Text, event: Event }
+
+// `next` is what to pass as `before` for the following page, if there is one.
+pub data RecordPage { lines: List<Line>, next: Text? }
+
+const page_size = 50
+
+export query newest(db: State, year: Int, before: Text?) -> RecordPage by anyone {
+  page = db.record.all()
+    .under(year)
+    .reversed()
+    .page(before else "", page_size, ((_, id), entry) => {
+      Line { id, at: entry.at, author: entry.author, event: entry.event }
+    })
+
+  RecordPage { lines: page.items, next: page.next }
+}

@@ -1,0 +1,52 @@
+import calls { Seen }
+import test_tabs { css, open_tab }
+import server/scenarios
+import ./city { graded_city, year }
+import ./delegates
+import ./main { play }
+import ./stages
+
+with scenarios, test_tabs
+
+test "a resident reads who did what, with the newest first" {
+  play(() => {
+    city = graded_city()
+    ana = city.appoint("ana", "Ilhas")
+    city.lock()
+    city.open_ranking(time: 2m)
+    _ = ana.send(city.ranks("Ilhas", ["Paving"]))
+    city.admin.send(Server.stages.extend(year, Clock.now() + 5m))
+    city.admin.send(Server.delegates.appoint(Seen.of(city.seat("Ilhas")), none))
+    scenarios.wait(5m)
+    city.publish()
+
+    tab = open_tab("/")
+    tab.click("Public record")
+    expect tab.texts(css(".record p")) == [
+      "Admin published the results.",
+      "Admin left Ilhas without a delegate.",
+      "Admin extended the deadline to March 1, 2027 at 9:05 AM.",
+      "ana sent the ranking of Ilhas.",
+      "Admin opened ranking until March 1, 2027 at 9:02 AM.",
+      "Admin locked the grades.",
+      "Admin made ana the delegate of Ilhas.",
+      "Admin started the budget.",
+    ]
+  })
+}
+
+test "a long record goes on over a second page" {
+  play(() => {
+    city = graded_city()
+    for _ in 0..26 {
+      city.lock()
+      city.admin.send(Server.stages.unlock(year))
+    }
+
+    tab = open_tab("/budgets/2028/record")
+    expect tab.count(css(".record li")) == 50
+    tab.click("Older entries")
+    expect tab.texts(css(".record p"))
+      == ["Admin unlocked the grades.", "Admin locked the grades.", "Admin started the budget."]
+  })
+}
