@@ -23,6 +23,8 @@ export query latest(db: State, now: Now) -> Budget? by anyone {
 
 export query of_year(db: State, now: Now, year: Int) -> Budget by anyone { describe(db, year, now) }
 
+export query years(db: State) -> List<Int> by anyone { db.rounds.all().reversed().keys() }
+
 fn describe(db: State, year: Int, now: Moment) -> Budget {
   saved = access.round(db, year)
   Budget {

@@ -12,6 +12,7 @@ import ./people { invited }
 import ./rankings
 import ./stages
 import ./themes
+import ./years
 
 pub const year = 2028
 
@@ -20,7 +21,7 @@ pub data City { admin: TestClient }
 // The city has its themes and its districts, and every grade has been entered.
 pub fn graded_city() -> City {
   city = City { admin: signed_in("admin") }
-  city.admin.send(Server.stages.start(year))
+  city.admin.send(Server.years.start(year))
   city.add_theme(Theme { name: "Paving", pot: 1_000, symbol: :road })
   city.add_theme(Theme { name: "Drainage", pot: 500, symbol: :water })
   city.add_theme(Theme { name: "Housing", pot: 100.01, symbol: :house })

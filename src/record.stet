@@ -5,6 +5,7 @@ import ./state { State }
 
 pub type Event =
   | started
+  | discarded
   | locked
   | unlocked
   | opened(deadline: Moment)

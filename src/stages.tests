@@ -10,6 +10,7 @@ import ./districts { Details, Slot }
 import ./main { play }
 import ./rankings
 import ./themes
+import ./years
 
 with scenarios
 
@@ -17,7 +18,7 @@ test "a coordinator starts the first budget, and a resident sees it" with test_t
   play(() => {
     resident = open_tab("/", browser: "resident")
     expect resident.is_visible("No budget has been started yet.")
-    signed_in("admin").send(Server.stages.start(2028))
+    signed_in("admin").send(Server.years.start(2028))
     resident.reload()
     expect resident.is_visible("The 2028 budget")
   })

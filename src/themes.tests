@@ -3,7 +3,7 @@ import server/scenarios { kill, start, wait }
 import ./account { signed_in }
 import ./budgets
 import ./main { play }
-import ./stages
+import ./years
 
 with scenarios
 
@@ -67,7 +67,7 @@ test "a theme is added once, whatever the network does, and outlasts a restart" 
 test "a screen that's out of date can't overwrite or remove a changed pot" {
   play(() => {
     admin = signed_in("admin")
-    admin.send(Server.stages.start(2028))
+    admin.send(Server.years.start(2028))
     id = admin.send(Server.themes.add(2028, Theme { name: "Paving", pot: 10 }))
     seen = Theme { id, name: "Paving", pot: 10 }
     _ = admin.send(Server.themes.update(2028, id, Edit.of(seen, Theme {

@@ -2,35 +2,35 @@
 import messages
 import widgets/tabs
 import /src/budgets { Budget }
-import /src/stages
-import ../layout { Field, Layout }
+import /src/years
+import ../layout { Layout }
 import ../stage_steps { StageSteps }
 import ./delegates_panel { DelegatesPanel }
 import ./grades_panel { GradesPanel }
-import ./next_step { NextStep }
+import ./next_step { NextStep, StartForm }
 import ./themes_panel { ThemesPanel }
 
 type Part = themes | grades | delegates
 
 view ManageScreen(edit part: Part = :themes) at "/manage" in Layout {
-  live next_year = await Server.stages.next_year()
+  live next_year = await Server.years.suggest()
   live latest = await Server.budgets.latest()
 
   <title>{say(:page_title)}</title>
   if @latest is some(budget) {
-    <Desk budget={budget} part={edit @part} key={budget.year}/>
+    <Desk budget={budget} next_year={@next_year} part={edit @part} key={budget.year}/>
   } else {
     <hgroup><h1>{say(:first_title)}</h1><p>{say(:first_help)}</p></hgroup>
     <StartForm year={@next_year}/>
   }
 }
 
-view Desk(budget: Budget, edit part: Part) {
+view Desk(budget: Budget, next_year: Int, edit part: Part) {
   live may_edit = budget.stage is :grading
 
   <h1>{say(:title("{budget.year}"))}</h1>
   <StageSteps stage={budget.stage}/>
-  <NextStep budget={budget}/>
+  <NextStep budget={budget} next_year={next_year}/>
   <tabs.Tabs
     id="desk"
     aria-label={say(:page_title)}
@@ -55,21 +55,11 @@ table part_name(part: Part) -> Say {
   :delegates => :delegates
 }
 
-view StartForm(year: Int) {
-  // allow(unchecked-edit): the year is only a suggestion, and replaces nothing.
-  <form class="row fields" on.submit={await Server.stages.start(form)}>
-    <Field label={say(:year)} name="year" inputmode="numeric" value="{year}" required/>
-    <button class="primary">{say(:start)}</button>
-  </form>
-}
-
 table Say           | text: Literal? {
   page_title        | `Coordinate`
   title(year: Text) | `Coordinate the {year} budget`
   first_title       | `Start the first budget`
   first_help        | `You'll enter the themes and their pots, grade the districts, and then open ranking to the delegates.`
-  year              | `Budget year`
-  start             | `Start the budget`
   themes            | `Themes and pots`
   grades            | `Districts and grades`
   delegates         | `Delegates`

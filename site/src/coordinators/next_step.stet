@@ -1,28 +1,46 @@
 // Tells the coordinator what comes next, and lets them do it.
-import calls { Seen }
+import calls
 import locale
 import messages
 import widgets/dialog
 import /share/plan { Plan }
 import /src/budgets { Budget }
 import /src/stages
+import /src/years
 import ../format { deadline_text }
 import ../layout { Field }
 import ./publish_step { PublishStep }
 
-pub view NextStep(budget: Budget) {
+pub view NextStep(budget: Budget, next_year: Int) {
   <div class="card stack next-step">
     match budget.stage {
       :grading => <LockStep year={budget.year} plan={budget.plan}/>
       :locked => <OpenStep budget={budget}/>
       :ranking(deadline) => <PublishStep budget={budget} deadline={deadline}/>
-      :published => {}
+      :published => {
+        <hgroup><h2>{say(:done_title)}</h2><p>{say(:done_help)}</p></hgroup>
+        <StartForm year={next_year}/>
+      }
     }
   </div>
 }
 
+pub view StartForm(year: Int) {
+  // allow(unchecked-edit): the year is only a suggestion, and replaces nothing.
+  <form class="row fields" on.submit={await Server.years.start(form)}>
+    <Field label={say(:year)} name="year" inputmode="numeric" value="{year}" required/>
+    <button class="primary">{say(:start)}</button>
+  </form>
+}
+
 view LockStep(year: Int, plan: Plan) {
   live decision = calls.deciding_on(plan)
+
+  fn discard() {
+    if await dialog.confirm(say(:ask_discard), accept: say(:yes_discard), is_destructive: true) {
+      await Server.years.discard(year, @decision.seen)
+    }
+  }
 
   <hgroup><h2>{say(:lock_title)}</h2><p>{say(:lock_help)}</p></hgroup>
   <div class="row">
@@ -38,6 +56,7 @@ view LockStep(year: Int, plan: Plan) {
     } else if not plan.is_ready() {
       <span class="muted">{say(:grades_to_go(plan.missing_grades()))}</span>
     }
+    <button class="ghost end" on.click={await discard()}>{say(:discard)}</button>
   </div>
 }
 
@@ -71,6 +90,9 @@ table Say                  | text: Literal? {
   lock                     | `Lock the grades`
   nothing_to_lock          | `Add a theme and a district first.`
   grades_to_go(count: Int) | `{count, plural, one {# grade is} other {# grades are}} still to be entered.`
+  discard                  | `Discard this draft`
+  ask_discard              | `Discard this draft, with all of its pots and grades?`
+  yes_discard              | `Discard`
   open_title               | `Open ranking when the grades have been checked`
   open_help                | `If someone finds a mistake before then, you can still unlock them.`
   vacant(places: Text)     | `There's no delegate yet for {places}.`
@@ -80,6 +102,10 @@ table Say                  | text: Literal? {
   ask_open                 | `Open ranking?`
   open_detail(time: Text)  | `The grades and pots can never be changed again. Delegates will have until {time}.`
   yes_open                 | `Open it`
+  done_title               | `The results are published`
+  done_help                | `When it's time, start the next budget. It begins as a copy of this one's districts, themes, pots, grades and delegates.`
+  year                     | `Budget year`
+  start                    | `Start the budget`
 }
 
 Say is translated

@@ -11,8 +11,10 @@ import ./budget_lists { DistrictList, PotList }
 
 view Home() at "/" in Layout {
   live latest = await Server.budgets.latest()
+  live years = await Server.budgets.years()
 
   if @latest is some(budget) {
+    <YearLinks years={@years} shown={budget.year}/>
     <Overview budget={budget}/>
   } else {
     <div class="banner"><hgroup><h1>{say(:welcome)}</h1><p>{say(:idea)}</p></hgroup></div>
@@ -22,8 +24,27 @@ view Home() at "/" in Layout {
 
 view BudgetScreen(year: Int) at "/budgets/{year}" in Layout {
   live budget = await Server.budgets.of_year(year)
+  live years = await Server.budgets.years()
 
+  <YearLinks years={@years} shown={year}/>
   <Overview budget={@budget}/>
+}
+
+view YearLinks(years: List<Int>, shown: Int) {
+  if years.size > 1 {
+    <nav class="row" aria-label={say(:years)}>
+      for year in years {
+        <a
+          class="button"
+          class.ghost={year != shown}
+          href="/budgets/{year}"
+          aria-current={if year == shown { "page" }}
+        >
+          "{year}"
+        </a>
+      }
+    </nav>
+  }
 }
 
 view Overview(budget: Budget) {
@@ -94,6 +115,7 @@ table Say                        | text: Literal? {
   no_budget                      | `No budget has been started yet.`
   title(year: Text)              | `The {year} budget`
   record                         | `Public record`
+  years                          | `Years`
   in_pots                        | `In the pots`
   undivided                      | `Not divided`
   have_ranked                    | `Districts that ranked`

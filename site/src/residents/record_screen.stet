@@ -26,6 +26,7 @@ view RecordScreen(year: Int, before: Text? = none) at "/budgets/{year}/record" i
 fn sentence(line: Line) -> Say {
   match line.event {
     :started => :started(line.author)
+    :discarded => :discarded(line.author)
     :locked => :locked(line.author)
     :unlocked => :unlocked(line.author)
     :opened(deadline) => :opened(line.author, deadline_text(deadline))
@@ -43,6 +44,7 @@ table Say                         | text: Literal? {
   empty                           | `Nothing has happened yet.`
   older                           | `Older entries`
   started(who: Text)              | `{who} started the budget.`
+  discarded(who: Text)            | `{who} discarded the draft.`
   locked(who: Text)               | `{who} locked the grades.`
   unlocked(who: Text)             | `{who} unlocked the grades.`
   opened(who: Text, time: Text)   | `{who} opened ranking until {time}.`
