@@ -16,6 +16,7 @@ test "each route keeps users apart" with scenarios {
     :shared("/_calls/reset/*"),
     :shared("/_calls/budgets/*"),
     :shared("/_calls/record/newest"),
+    :shared("GET /budgets/:year/results.csv"),
   ])
 }
 

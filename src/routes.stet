@@ -10,6 +10,7 @@ import ./people
 import ./rankings
 import ./record
 import ./reset
+import ./spreadsheet
 import ./stages
 import ./themes
 import ./years
@@ -32,6 +33,7 @@ pub fn add(edit router: backend.Router) {
   rankings.add_routes(edit router)
   record.add_routes(edit router)
   reset.add_routes(edit router)
+  spreadsheet.add_routes(edit router)
   stages.add_routes(edit router)
   themes.add_routes(edit router)
   years.add_routes(edit router)

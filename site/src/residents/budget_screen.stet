@@ -59,6 +59,11 @@ view Overview(budget: Budget) {
     <a class="button end" href="/budgets/{budget.year}/record">
       <Icon name={icons.scroll_text}/>{say(:record)}
     </a>
+    if budget.stage is :published {
+      <a class="button" href="/budgets/{budget.year}/results.csv" rel="external">
+        <Icon name={icons.download}/>{say(:spreadsheet)}
+      </a>
+    }
   </div>
   <div class="columns">
     <section class="wide"><DistrictList budget={budget}/></section>
@@ -116,6 +121,7 @@ table Say                        | text: Literal? {
   title(year: Text)              | `The {year} budget`
   record                         | `Public record`
   years                          | `Years`
+  spreadsheet                    | `Spreadsheet`
   in_pots                        | `In the pots`
   undivided                      | `Not divided`
   have_ranked                    | `Districts that ranked`
