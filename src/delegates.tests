@@ -74,3 +74,12 @@ test "removing a district frees its delegate" {
     city.admin.send(Server.delegates.appoint(Seen.of(city.seat("Ilhas")), ana_id))
   })
 }
+
+test "a delegate can't take a seat, or empty one" {
+  play(() => {
+    (city, (mal, mal_id)) = (graded_city(), invited("mal"))
+    _ = city.appoint("ana", "Ilhas")
+    appointing = Server.delegates.appoint(Seen.of(city.seat("Ilhas")), each(some(mal_id), none))
+    expect mal.send(appointing) fails e and e.kind is :forbidden
+  })
+}
