@@ -1,4 +1,4 @@
-// The table of grades, which the coordinator edits and residents read.
+// The table of grades that residents read, and the parts that the coordinator's shares with it.
 import fields
 import locale
 import messages
@@ -13,26 +13,33 @@ pub data DistrictRow { id: Text, name: Text, residents: Int }
 
 pub DistrictRow is fields.Fields
 
-pub view GradeTable(plan: Plan, district: view(DistrictRow), grade: view(GradeCell)) {
-  live rows =
-    plan.districts.map(it => DistrictRow { id: it.id, name: it.name, residents: it.residents })
+pub view GradeTable(plan: Plan) {
+  live rows = district_rows(plan)
   live columns = grade_columns(plan.themes)
   live table = data_table.table(@rows, row => row.id, @columns)
 
-  <p class="muted">{say(:scale)}</p>
+  <GradeScale/>
   <data_table.Table table={@table} label={say(:grades)} class="grades pin-first" cards={false}>
     view cell(row, field) {
-      match field {
-        "name" => district(row)
-        "residents" => "{locale.number(row.residents)}"
-        else => if cell_at(plan, row.id, field) is some(found) { grade(found) }
+      if cell_at(plan, row.id, field) is some(found) {
+        <GradeBadge grade={found.grade}/>
+      } else if field == "name" {
+        {row.name}
+      } else {
+        {locale.number(row.residents)}
       }
     }
   </data_table.Table>
   <TablePages table={@table}/>
 }
 
-fn grade_columns(themes: [Theme]) -> List<Column> {
+pub view GradeScale() { <p class="muted">{say(:scale)}</p> }
+
+pub fn district_rows(budget: Plan) -> List<DistrictRow> {
+  budget.districts.map(it => DistrictRow { id: it.id, name: it.name, residents: it.residents })
+}
+
+pub fn grade_columns(themes: [Theme]) -> List<Column> {
   first: List<Column> = [
     data_table.column("name", say(:district)),
     data_table.column("residents", say(:residents)),
@@ -42,7 +49,8 @@ fn grade_columns(themes: [Theme]) -> List<Column> {
   first + themes.map(theme => data_table.column(theme.id, theme.name, has_data: false))
 }
 
-fn cell_at(budget: Plan, district_id: Str, field: Str) -> GradeCell? {
+// This is none for a column that has no grades.
+pub fn cell_at(budget: Plan, district_id: Str, field: Str) -> GradeCell? {
   district = try budget.district(district_id)
   if field == "population" {
     label = say(:population_of(district.name))

@@ -1,9 +1,12 @@
 // The districts and their grades.
 import icons { Icon }
+import locale
 import messages
+import extra/data_table
 import /share/plan { Grade, Plan }
 import /src/districts { Slot }
-import ../grade_table { GradeBadge, GradeCell, GradeTable }
+import ../grade_table { GradeCell, GradeScale, GradeTable }
+import ../table_pages { TablePages }
 import ./district_forms { DistrictEditor, NewDistrictDialog }
 
 pub view GradesPanel(year: Int, plan: Plan, may_edit: Bool) {
@@ -18,25 +21,10 @@ pub view GradesPanel(year: Int, plan: Plan, may_edit: Bool) {
   </div>
   if plan.districts.is_empty() {
     <p class="empty">{say(:empty)}</p>
+  } else if may_edit {
+    <GradeEditor year={year} plan={plan} on.open={@edited_id = value}/>
   } else {
-    <GradeTable plan={plan}>
-      view district(row) {
-        if may_edit {
-          <button class="link" aria-label={say(:change(row.name))} on.click={@edited_id = row.id}>
-            {row.name}
-          </button>
-        } else {
-          {row.name}
-        }
-      }
-      view grade(cell) {
-        if may_edit {
-          <GradePicker year={year} cell={cell}/>
-        } else {
-          <GradeBadge grade={cell.grade}/>
-        }
-      }
-    </GradeTable>
+    <GradeTable plan={plan}/>
   }
   if @is_adding {
     <NewDistrictDialog year={year} on.close={@is_adding = false}/>
@@ -44,6 +32,28 @@ pub view GradesPanel(year: Int, plan: Plan, may_edit: Bool) {
   if plan.district(@edited_id) is some(district) {
     <DistrictEditor year={year} district={district} on.close={@edited_id = ""}/>
   }
+}
+
+view GradeEditor(year: Int, plan: Plan, on.open: Text) {
+  live rows = grade_table.district_rows(plan)
+  live columns = grade_table.grade_columns(plan.themes)
+  live table = data_table.table(@rows, row => row.id, @columns)
+
+  <GradeScale/>
+  <data_table.Table table={@table} label={say(:grades)} class="grades pin-first" cards={false}>
+    view cell(row, field) {
+      if field == "name" {
+        <button class="link" aria-label={say(:change(row.name))} on.click={on.open(row.id)}>
+          {row.name}
+        </button>
+      } else if grade_table.cell_at(plan, row.id, field) is some(found) {
+        <GradePicker year={year} cell={found}/>
+      } else {
+        {locale.number(row.residents)}
+      }
+    }
+  </data_table.Table>
+  <TablePages table={@table}/>
 }
 
 view GradePicker(year: Int, cell: GradeCell) {
@@ -71,6 +81,7 @@ table Say                            | text: Literal? {
   progress(count: Int, missing: Int) | `{count, plural, one {# district} other {# districts}}, {missing, plural, =0 {no grades} one {# grade} other {# grades}} missing`
   add                                | `Add a district`
   empty                              | `Add the city's districts, and then grade each one.`
+  grades                             | `Grades`
   change(name: Text)                 | `Edit {name}`
 }
 

@@ -4,7 +4,7 @@ import messages
 import /share/plan { Plan }
 import /src/budgets { Budget }
 import ../format { deadline_text, money }
-import ../grade_table { GradeBadge, GradeTable }
+import ../grade_table { GradeTable }
 import ../layout { Layout }
 import ../stage_steps { StageSteps }
 import ./budget_lists { DistrictList, PotList }
@@ -75,10 +75,7 @@ view Overview(budget: Budget) {
 pub view PublicGrades(plan: Plan) {
   <section>
     <h2>{say(:grades)}</h2>
-    <GradeTable plan={plan}>
-      view district(row) { {row.name} }
-      view grade(cell) { <GradeBadge grade={cell.grade}/> }
-    </GradeTable>
+    <GradeTable plan={plan}/>
   </section>
 }
 
