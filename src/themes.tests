@@ -83,3 +83,20 @@ test "a screen that's out of date can't overwrite or remove a changed pot" {
     expect admin.send(Server.budgets.of_year(2028)).plan.themes == [Theme { ..seen, pot: 20 }]
   })
 }
+
+test "in Portuguese, a pot is typed and shown as Brazilians write it, and so is a refusal"
+    with test_tabs {
+  play(() => {
+    tab = new_desk()
+    tab.click("Português")
+    for _ in 0..2 {
+      tab.click("Adicionar tema")
+      tab.type("Nome", "Saúde")
+      tab.type("Verba, em reais", "1500000,5")
+      tab.click("Salvar")
+    }
+
+    expect tab.texts(css(".pots strong")) == ["R$ 1.500.000,50"]
+    expect tab.is_visible("Já existe um tema com esse nome.")
+  })
+}

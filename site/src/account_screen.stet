@@ -1,4 +1,5 @@
 // A user's own account.
+import messages
 import ../../src/account
 import ./layout { Field, Layout }
 
@@ -6,8 +7,8 @@ view AccountScreen() at "/account" in Layout {
   live name = await Server.account.my_name()
   var is_changed = false
 
-  <title>"Your account"</title>
-  <hgroup><h1>"Your account"</h1><p>{@name}</p></hgroup>
+  <title>{say(:title)}</title>
+  <hgroup><h1>{say(:title)}</h1><p>{@name}</p></hgroup>
   <form
     class="card"
     on.submit={
@@ -18,22 +19,32 @@ view AccountScreen() at "/account" in Layout {
     }
   >
     <Field
-      label="Current password"
+      label={say(:old_password)}
       name="old_password"
       type="password"
       required
       autocomplete="current-password"
     />
     <Field
-      label="New password"
+      label={say(:new_password)}
       name="new_password"
       type="password"
       required
       autocomplete="new-password"
     />
-    <button class="primary">"Change password"</button>
+    <button class="primary">{say(:change)}</button>
     <p role="status">
-      if @is_changed { "Your password has been changed." }
+      if @is_changed { {say(:changed)} }
     </p>
   </form>
 }
+
+table Say      | text: Literal? {
+  title        | `Your account`
+  old_password | `Current password`
+  new_password | `New password`
+  change       | `Change password`
+  changed      | `Your password has been changed.`
+}
+
+Say is translated

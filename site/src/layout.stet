@@ -1,10 +1,10 @@
 // What the screens share.
 import avatar { Avatar }
 import icons { Icon }
+import locale
 import messages
 import router
 import widgets/dialog
-import widgets/toasts
 import ../../src/account { Viewer }
 import ./sign_in { SignInAgain }
 
@@ -22,12 +22,11 @@ pub view Layout(children: view()) {
     <header>
       <a class="brand" href="/"><Icon name={icons.chart_pie}/>"Partilha"</a>
       <Navigation viewer={@viewer}/>
-      <div class="row"><AccountLinks viewer={@viewer}/></div>
+      <div class="row"><LanguageLink/><AccountLinks viewer={@viewer}/></div>
     </header>
     <main class="flow">children()</main>
   </div>
   <dialog.ConfirmDialog/>
-  <toasts.ToastList/>
 
   // The last title wins, and the screen's may be private.
   if Server.session_ended { <title>{say(:sign_in)}</title> }
@@ -58,6 +57,14 @@ view NavLink(section: Str, children: view(), ...a) {
   <a aria-current={if @is_current { "page" }} ...>
     children()
   </a>
+}
+
+view LanguageLink() {
+  if locale.language() == "pt-BR" {
+    <a class="button ghost" href="?lang=en" lang="en" aria-label="English">"EN"</a>
+  } else {
+    <a class="button ghost" href="?lang=pt-BR" lang="pt-BR" aria-label="Português">"PT"</a>
+  }
 }
 
 view AccountLinks(viewer: Viewer?) {

@@ -1,4 +1,6 @@
-// The staff's list of accounts. For anyone else the query is refused, and they get the error page.
+// The coordinators' list of accounts. For anyone else the query is refused, and they get the error
+// page.
+import messages
 import ../../src/account
 import ../../src/people { Person }
 import ../../src/roles { Role }
@@ -8,12 +10,12 @@ view PeopleScreen() at "/people" in Layout {
   live everyone = await Server.people.list()
   live is_admin = await Server.account.is_admin()
 
-  <title>"People"</title>
-  <h1>"People"</h1>
+  <title>{say(:title)}</title>
+  <h1>{say(:title)}</h1>
   <ul class="list">
     for person in @everyone { <PersonRow person={person} is_admin={@is_admin}/> }
   </ul>
-  <h2>"Invite someone"</h2>
+  <h2>{say(:invite_title)}</h2>
   <form
     class="card"
     on.submit={
@@ -21,20 +23,20 @@ view PeopleScreen() at "/people" in Layout {
       form.reset()
     }
   >
-    <Field label="Their name" name="name" required autocomplete="off"/>
-    <Field label="Their email" name="email" type="email" required autocomplete="off"/>
+    <Field label={say(:their_name)} name="name" required autocomplete="off"/>
+    <Field label={say(:their_email)} name="email" type="email" required autocomplete="off"/>
     <label>
-      "Their role"
+      {say(:their_role)}
       <select name="role">
         for role in Role.all.filter(it => @is_admin or it is :delegate) key role {
-          <option value={role}>{role.name}</option>
+          <option value={role}>{role_name(role)}</option>
         }
       </select>
     </label>
     if @is_admin {
-      <p class="muted">"An admin can demote or disable any other admin, including you."</p>
+      <p class="muted">{say(:admin_warning)}</p>
     }
-    <button class="primary">"Invite"</button>
+    <button class="primary">{say(:invite)}</button>
   </form>
 }
 
@@ -43,21 +45,23 @@ view PersonRow(person: Person, is_admin: Bool) {
     <div>
       "{person.name} ({person.email})"
       <small>
-        {person.role.name}
-        if person.is_invited { ", invited" }
+        {role_name(person.role)}
+        if person.is_invited { ", {say(:invited)}" }
       </small>
     </div>
     if person.may_change {
       for role in Role.all.filter(it => is_admin and it != person.role) key role {
         <button
-          aria-label="Make {person.email} {role.name}"
+          class="ghost small"
+          aria-label={say(:make_person(person.email, role_name(role)))}
           on.click={await Server.people.set_role(person.id, role)}
         >
-          "Make {role.name}"
+          {say(:make(role_name(role)))}
         </button>
       }
-      verb = if person.is_disabled { "Enable" } else { "Disable" }
+      verb = say(if person.is_disabled { :enable } else { :disable })
       <button
+        class="ghost small"
         aria-label="{verb} {person.email}"
         on.click={await Server.people.set_disabled(person.id, not person.is_disabled)}
       >
@@ -65,12 +69,42 @@ view PersonRow(person: Person, is_admin: Bool) {
       </button>
       if person.is_invited {
         <button
-          aria-label="Delete {person.email}"
+          class="ghost small"
+          aria-label="{say(:delete)} {person.email}"
           on.click={await Server.people.withdraw(person.id)}
         >
-          "Delete"
+          {say(:delete)}
         </button>
       }
     }
   </li>
 }
+
+fn role_name(role: Role) -> Text {
+  say(match role {
+    :delegate => :delegate
+    :coordinator => :coordinator
+    :admin => :admin
+  })
+}
+
+table Say                              | text: Literal? {
+  title                                | `People`
+  invite_title                         | `Invite someone`
+  their_name                           | `Their name`
+  their_email                          | `Their email`
+  their_role                           | `Their role`
+  admin_warning                        | `An admin can demote or disable any other admin, including you.`
+  invite                               | `Invite`
+  delete                               | `Delete`
+  enable                               | `Enable`
+  disable                              | `Disable`
+  make(role: Text)                     | `Make {role}`
+  make_person(email: Text, role: Text) | `Make {email} {role}`
+  invited                              | `invited`
+  delegate                             | `delegate`
+  coordinator                          | `coordinator`
+  admin                                | `admin`
+}
+
+Say is translated
