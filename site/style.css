@@ -6,6 +6,7 @@
 :root { --font-size: 15px }
 .columns { --column-width: 21rem }
 
+form.card { max-width: 30rem }
 .sign-in { width: 100%; max-width: 24rem; margin-inline: auto }
 .signed-out { visibility: hidden }
 .sign-in-again { width: 26rem; border: 0; background: none; box-shadow: none }
@@ -71,6 +72,10 @@ select.grade option { background: var(--background); color: var(--foreground) }
 .figures { display: flex; flex-wrap: wrap; align-items: last baseline; gap: 1rem 2.5rem }
 .figures dd { margin: 0; font-size: 1.25rem; font-weight: 600; font-variant-numeric: tabular-nums }
 .figures > :first-child dd { color: #ffdf6b; font-size: clamp(1.6rem, 5vw, 2.1rem); line-height: 1.2 }
+.assembly { margin-top: 2rem }
+blockquote { border-inline-start: 3px solid var(--primary); font-style: italic; white-space: pre-line; overflow-wrap: anywhere }
+.sum { max-width: 36rem }
+.sum .number { align-self: center }
 .explainer { --column-width: 15rem; --gap: 1rem; align-items: stretch }
 .entrant { display: grid; gap: .6rem }
 .entrant legend { font-weight: 600 }
