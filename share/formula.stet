@@ -50,11 +50,16 @@ pub fn divide(theme: Theme, districts: [District], rankings: Map<Text, Ranking>)
   claim result.shares.is_empty()
     or result.shares.map(share => share.part).sum(part => part.amount()) == theme.pot.units
 
+  // The parts are `apportion`'s, so all that it claims holds for them.
+  claim result.shares.map(share => share.part)
+    == apportion.apportion(theme.pot.units, result.shares.map(share => share.score.points()))
+
   ranked = districts.filter(it => has_ranked(rankings, it.id, theme.id))
   scores = ranked.map(district => ranked_score(district, theme.id, rankings))
   parts = apportion.apportion(theme.pot.units, scores.map(it => it.points()))
   shares = List.filled_by(scores.size, i => Share { score: scores[i], part: parts[i] })
   prove shares.map(share => share.part) == parts
+  prove shares.map(share => share.score.points()) == scores.map(it => it.points())
   Division { theme, shares }
 }
 
