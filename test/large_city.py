@@ -1,0 +1,109 @@
+#!/usr/bin/env python3
+"""Takes a city with as many districts as São Paulo through the built server, and compares every
+published amount with one that's worked out here, in exact fractions."""
+import csv, io, json, os, pathlib, random, re, subprocess, time, urllib.error, urllib.request
+from datetime import datetime, timedelta, timezone
+from fractions import Fraction
+
+URL, YEAR, PASSWORD = os.environ["URL"], 2028, "a-long-password"
+LOG = pathlib.Path("server.log")
+
+random.seed(1989)
+POTS = {f"Theme {n:02}": random.randrange(10**6, 10**9) for n in range(16)}  # in reais
+DISTRICTS = [f"District {n:02}" for n in range(96)]
+# With None for its theme, a grade is for population.
+GRADES = {(name, theme): random.randint(1, 4) for name in DISTRICTS for theme in [None, *POTS]}
+RANKINGS = {name: random.sample(list(POTS), random.randint(1, 4)) for name in DISTRICTS}
+
+
+class Client:
+    def __init__(self):
+        self.opener = urllib.request.build_opener(urllib.request.HTTPCookieProcessor())
+
+    def call(self, path, **arguments):
+        body, headers = json.dumps(arguments).encode(), {"content-type": "application/json"}
+        request = urllib.request.Request(f"{URL}/_calls/{path}", body, headers)
+        try:
+            return json.load(self.opener.open(request, timeout=30))
+        except urllib.error.HTTPError as refusal:
+            raise SystemExit(f"{path}: {refusal.read().decode()}")
+
+
+def wait_for_log(pattern):
+    for _ in range(600):
+        if found := re.search(pattern, LOG.read_text(errors="replace")):
+            return found
+        time.sleep(0.05)
+    raise SystemExit(f"the server never logged {pattern}")
+
+
+def enter_plan(admin):
+    """Returns the id of each theme and district, by name."""
+    admin.call("years/start", year=YEAR)
+    ids = {None: None}
+    for name, pot in POTS.items():
+        ids[name] = admin.call("themes/add", year=YEAR, typed={"name": name, "pot": pot})
+    for name in reversed(DISTRICTS):
+        ids[name] = admin.call("districts/add", year=YEAR, typed={"name": name, "residents": 9000})
+    for (name, theme), grade in GRADES.items():
+        slot = {"year": YEAR, "district_id": ids[name], "theme_id": ids[theme]}
+        admin.call("districts/set_grade", slot=slot, grade=grade)
+    return ids
+
+
+def collect_rankings(admin, ids):
+    """One delegate takes each seat in turn, which saves 95 invitations."""
+    email, delegate = "ana@example.com", Client()
+    person_id = admin.call("people/invite", name="Ana", email=email, role="delegate")
+    delegate.call("reset/set_password", code=wait_for_log(r'/reset#(\w+)"')[1], password=PASSWORD)
+    delegate.call("account/sign_in", email=email, password=PASSWORD)
+    for name, themes in RANKINGS.items():
+        seat = {"year": YEAR, "district_id": ids[name]}
+        admin.call("delegates/appoint", seen=seat, person_id=person_id)
+        ranking = {"priorities": [ids[theme] for theme in themes]}
+        delegate.call("rankings/save", **seat, change={"was": None, "now": ranking})
+        admin.call("delegates/appoint", seen={**seat, "person_id": person_id})
+
+
+def published_amounts():
+    admin = Client()
+    admin.call("account/sign_in", email="admin@example.com", password=PASSWORD)
+    ids = enter_plan(admin)
+    plan = admin.call("budgets/of_year", year=YEAR)["plan"]
+    admin.call("stages/lock", year=YEAR, seen=plan)
+    deadline = (datetime.now(timezone.utc) + timedelta(days=1)).isoformat(timespec="seconds")
+    admin.call("stages/open_ranking", year=YEAR, seen=plan, deadline=deadline)
+    collect_rankings(admin, ids)
+    admin.call("stages/publish", year=YEAR)
+
+    sheet = urllib.request.urlopen(f"{URL}/budgets/{YEAR}/results.csv", timeout=30).read()
+    _, *rows = csv.reader(io.StringIO(sheet.decode("utf-8-sig")), delimiter=";")
+    return {(row[0], row[1]): int(row[-1].replace(",", "")) for row in rows}
+
+
+def expected_amounts():
+    amounts = {}
+    for theme, pot in POTS.items():
+        points = {
+            name: 4 - themes.index(theme) + GRADES[name, None] + GRADES[name, theme]
+            for name, themes in RANKINGS.items()
+            if theme in themes
+        }
+        exact = {name: Fraction(pot * 100 * n, sum(points.values())) for name, n in points.items()}
+        leftover = sum(share % 1 for share in exact.values())
+        queue = sorted(points, key=lambda name: (-(exact[name] % 1), -points[name], name))
+        for turn, name in enumerate(queue):
+            amounts[name, theme] = int(exact[name]) + (turn < leftover)
+    return amounts
+
+
+settings = dict(DATA="data", SMTP="log", ADMIN_EMAIL="admin@example.com", ADMIN_PASSWORD=PASSWORD)
+with LOG.open("w") as log:
+    server = subprocess.Popen(os.environ["PROGRAM"], env=os.environ | settings, stdout=log, stderr=log)
+try:
+    wait_for_log(r"ready \d+")
+    published, expected = published_amounts(), expected_amounts()
+    assert published == expected, sorted(published.items() ^ expected.items())
+finally:
+    server.terminate()
+    server.wait()
