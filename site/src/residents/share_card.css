@@ -13,3 +13,6 @@ p { color: var(--muted-foreground) }
 .bar > span { display: grid; place-items: center; overflow: hidden; font-size: .8rem }
 .bar > :not(.own) { background: color-mix(in srgb, var(--tint) 18%, transparent) }
 .own { color: var(--background); font-weight: 700 }
+
+/* With this many districts, their numbers no longer fit. */
+.bar:has(> :nth-child(19)) > span { font-size: 0 }
