@@ -10,6 +10,7 @@ The brief is silent on these. Each line says what the app does until the owner d
 - **What does a district get if it sends no ranking?** Nothing. The coordinator is warned before publishing, and can extend the deadline.
 - **Who wins a tie for a leftover centavo?** The district with more points, and then the one that's first in the alphabet.
 - **May people see rankings as they come in?** No, since the last delegate could then pick the least contested pots. The price is that residents can't check their delegate's entry online until it's final.
+- **May a coordinator replace a delegate while ranking is open?** Yes, since one may fall ill. The new one can read and change that ranking, so a dishonest coordinator could appoint an accomplice. The public record would show it.
 - **Can published results be corrected?** No.
 
 ## Rules that must always hold
@@ -42,3 +43,21 @@ The brief is silent on these. Each line says what the app does until the owner d
 14. Results aren't published before the deadline while a district has yet to send its ranking.
 15. Nothing in the public record is changed or removed.
 16. Only coordinators see people's email addresses.
+
+## Other rules
+
+- Only one budget is under way at a time, and each is for a later year than the last.
+- A new budget starts as a copy of the last one's districts, themes, pots, grades and delegates, without anyone who has since been disabled or made a coordinator.
+- Residents can see a draft. It can be discarded, but its entries in the public record stay, at that year's address.
+- Grades can be unlocked until ranking opens, and the public record says so.
+- A district's number of residents is only shown. The coordinator chooses its population grade.
+- A pot is from one centavo to a trillion reais.
+- No two districts, and no two themes, have the same name in a year, whatever their capitals.
+- A deadline is at most 180 days away when it's set. It can be extended even after it has passed, until the results are published.
+- Times are entered and shown in the device's time zone.
+- A ranking can be changed and sent again, but not withdrawn. Its attendance and its note are optional, and are published with it.
+- Results aren't published by themselves. A coordinator does that, and can't preview them.
+- Nobody joins without an invitation.
+- A district has at most one delegate, and a person speaks for at most one district in a year.
+- While a budget is under way, a district's delegate can't be made a coordinator, and their invitation can't be withdrawn.
+- A delegate who is replaced loses sight of the district's ranking, which stands until the new one changes it.
