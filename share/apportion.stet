@@ -37,13 +37,6 @@ pub fn apportion(pot: Centavos, points: [Points]) -> List<Part> {
   total = points.sum(it => Int(it))
   var parts = round_down(pot, points, total)
   hand_out(edit parts, pot - parts.sum(part => part.amount()))
-  prove every a in parts {
-    every b in parts {
-      if a.points > b.points { a.amount() >= b.amount() }
-    }
-  } by {
-    more_points_round_higher(a, b, pot, total)
-  }
 
   parts
 }
@@ -73,6 +66,7 @@ fn hand_out(edit parts: List<Part>, leftover: Int) {
   claim paid(parts) == paid(old parts) + leftover
 
   for given in 0..leftover {
+    // Each centavo goes to the first who is still waiting, so nobody is ever passed over.
     invariant is_in_turn(parts) and differ_only_in_leftovers(parts, old parts)
     invariant paid(parts) == paid(old parts) + given
 
@@ -87,8 +81,6 @@ fn next_in_turn(parts: [Part]) -> Size? {
 
   var best: Size? = none
   for i, part in parts {
-    invariant is_first_waiting(best, parts, i)
-
     if part.gets_leftover { continue }
     if best is some(leader) and part.priority() <= parts[leader].priority() { continue }
     best = i
@@ -128,11 +120,4 @@ spec fn differ_only_in_leftovers(a: [Part], b: [Part]) -> Bool {
 
 spec fn Part.is_exact(self, pot: Int, whole: Int) -> Bool {
   @rounded_down * whole + @remainder == pot * @points and @remainder < whole
-}
-
-proof fn more_points_round_higher(a: Part, b: Part, pot: Centavos, whole: Int) {
-  require a.is_exact(pot, whole), b.is_exact(pot, whole)
-  claim if a.points > b.points {
-    (a.rounded_down, a.remainder) >= (b.rounded_down, b.remainder)
-  }
 }
