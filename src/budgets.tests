@@ -64,6 +64,7 @@ test "a district's amount is explained point by point, in the order that it rank
     expect tab.texts(css(".share .points-sum b")).join(" ") == "4 1 4 9 3 1 3 7"
     expect tab.texts(css(".share .bar span")).join(" ") == "9 9 6 6 7 11"
     expect tab.texts(css(".share .own")) == ["9", "7"]
+    expect tab.attribute(css(".own", text: "9"), "style")?.contains("37.5%") == true
     expect tab.texts(css(".working"))
       == ["R$500.00 × 9 ÷ 24 = R$187.50", "R$1,000.00 × 7 ÷ 24 = R$291.66"]
     expect tab.texts(css(".share p"))[2..] == [

@@ -87,3 +87,14 @@ test "of three changes to one grade at the same time, only one is saved" {
     expect city.plan().districts[0].population == Grade.of(winner + 1)
   })
 }
+
+test "in a city with many districts, the last can be graded too" with test_tabs {
+  play(() => {
+    city = graded_city()
+    for number in 1..=23 { city.add_district("Zona {number}", 10) }
+    tab = city.admin.open_tab("/manage?part=grades")
+    tab.click("Next page")
+    tab.type("Paving grade of Zona 23", "4")
+    expect shown_grades(tab, "Zona 23") == "1 4 0 0 0 0"
+  })
+}

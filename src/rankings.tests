@@ -2,7 +2,7 @@
 import test_tabs { css, open_tab }
 import server/scenarios { anonymous, wait }
 import ./account { joined, sign_in_by_form }
-import ./city { graded_city, ranking_city, year }
+import ./city { graded_city, published_city, ranking_city, year }
 import ./main { play }
 import ./stages
 
@@ -142,5 +142,15 @@ test "someone with no district, or who is early, is told why they can't rank" wi
     expect joined("mal")
       .open_tab("/ranking")
       .has_text(css("main"), "You aren't a district's delegate.")
+  })
+}
+
+test "afterwards, a delegate sees what they sent, and goes on to their amount" with test_tabs {
+  play(() => {
+    tab = published_city().1.ilhas.open_tab("/ranking")
+    expect tab.texts(css(".priority strong")) == ["1. Drainage", "2. Paving"]
+    expect tab.texts(css(".points-sum b")).join(" ") == "4 1 4 9 3 1 3 7"
+    tab.click("See your district's amount")
+    expect tab.texts(css(".figures dd"))[0] == "R$479.17"
   })
 }

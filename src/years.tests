@@ -1,11 +1,14 @@
+import calls { Edit }
 import test_tabs { css, open_tab }
 import server/scenarios
+import ../share/ranking { Ranking }
 import ./budgets
 import ./city { graded_city, published_city, year }
 import ./districts { Slot }
 import ./main { play }
 import ./people
 import ./rankings { Assignment }
+import ./stages
 
 with scenarios, test_tabs
 
@@ -61,5 +64,20 @@ test "a locked budget can't be discarded" {
     city.lock()
     expect city.admin.send(Server.years.discard(year, Seen.of(city.plan()))) fails e
       and e.message.contains("The grades are locked")
+  })
+}
+
+test "last year's rankings don't count toward this year's results" {
+  play(() => {
+    (city, team) = published_city()
+    (admin, seen, ilhas) = (copy city.admin, Seen.of(city.plan()), city.id("Ilhas"))
+    admin.send(Server.years.start(2029))
+    admin.send(Server.stages.lock(2029, seen))
+    admin.send(Server.stages.open_ranking(2029, seen, Clock.now() + 1m))
+    sent: Ranking? = Ranking { priorities: [city.id("Paving")] }
+    _ = team.ilhas.send(Server.rankings.save(2029, ilhas, Edit.of(none, sent)))
+    scenarios.wait(1m)
+    admin.send(Server.stages.publish(2029))
+    expect open_tab("/").texts(css(".districts strong")) == ["R$0.00", "R$1,000.00", "R$0.00"]
   })
 }
