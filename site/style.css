@@ -55,7 +55,8 @@ select.grade option { background: var(--background); color: var(--foreground) }
 /* A delegate's ranking */
 .priority { display: flex; flex: 1; flex-wrap: wrap; align-items: center; justify-content: space-between; gap: .5rem 1rem }
 .priorities .priority { padding-block: .35rem }
-.offers small { white-space: normal }
+.ranking { --column-width: 25rem }
+.offers small { white-space: normal; text-wrap: pretty }
 .ranking input { max-width: 10rem }
 .ranking > section { padding-top: 0; border: 0 }
 .place { vertical-align: middle; display: inline-block; width: 1.5rem; color: var(--muted-foreground) }
