@@ -16,6 +16,8 @@ pub fn Part.amount(self) -> Int { @rounded_down + Int(@gets_leftover) }
 pub fn apportion(pot: Centavos, points: [Points]) -> List<Part> {
   spec whole = points.sum(it => Int(it))
   claim result.size == points.size
+  claim never panics
+  claim terminates
 
   // No centavo is lost or made up.
   claim if not points.is_empty() { result.sum(part => part.amount()) == pot }
@@ -43,7 +45,10 @@ pub fn apportion(pot: Centavos, points: [Points]) -> List<Part> {
 
 fn round_down(pot: Centavos, points: [Points], total: Int) -> List<Part> {
   proved require total == points.sum(it => Int(it)), total > 0
-  claim result.size == points.size and paid(result) <= pot
+  claim result.size == points.size
+
+  // Rounding takes less than a centavo from each part, so one each is enough to make it up.
+  claim 0 <= pot - paid(result) <= points.size
   claim every i, part in result {
     part.points == points[i] and part.is_exact(pot, total) and not part.gets_leftover
   }
@@ -51,6 +56,7 @@ fn round_down(pot: Centavos, points: [Points], total: Int) -> List<Part> {
   var parts = List<Part>()
   for at, own in points {
     invariant paid(parts) * total <= pot * points[..at].sum(it => Int(it))
+    invariant (paid(parts) + at) * total >= pot * points[..at].sum(it => Int(it))
 
     parts.push(Part { points: own, rounded_down: pot * own / total, remainder: pot * own % total })
   }
@@ -59,9 +65,10 @@ fn round_down(pot: Centavos, points: [Points], total: Int) -> List<Part> {
 }
 
 spec fn paid(parts: [Part]) -> Int { parts.sum(part => part.amount()) }
+spec fn waiting(parts: [Part]) -> Int { parts.count(part => not part.gets_leftover) }
 
 fn hand_out(edit parts: List<Part>, leftover: Int) {
-  proved require leftover >= 0, is_in_turn(parts)
+  proved require 0 <= leftover <= waiting(parts), is_in_turn(parts)
   claim is_in_turn(parts) and differ_only_in_leftovers(parts, old parts)
   claim paid(parts) == paid(old parts) + leftover
 
@@ -69,6 +76,7 @@ fn hand_out(edit parts: List<Part>, leftover: Int) {
     // Each centavo goes to the first who is still waiting, so nobody is ever passed over.
     invariant is_in_turn(parts) and differ_only_in_leftovers(parts, old parts)
     invariant paid(parts) == paid(old parts) + given
+    invariant waiting(parts) == waiting(old parts) - given
 
     next = next_in_turn(parts) else panic("fewer centavos are left over than there are parts")
     parts[next].gets_leftover = true

@@ -36,7 +36,13 @@ pub fn Division.share_of(self, district_id: Str) -> Share? {
 
 // `rankings` is by district id.
 pub fn divide(theme: Theme, districts: [District], rankings: Map<Text, Ranking>) -> Division {
+  proved require every district in districts {
+    district.population is not none and district.shortages.has(theme.id)
+  }
+
   spec entrants = districts.filter(it => has_ranked(rankings, it.id, theme.id))
+  claim never panics
+  claim terminates
 
   // The districts that ranked the theme each have a share, and no others do.
   claim result.theme == theme and result.shares.size == entrants.size
@@ -87,6 +93,12 @@ spec fn Score.is_of(self, district: District, theme_id: Str, rankings: Map<Text,
 pub data Results { rankings: Map<Text, Ranking>, divisions: List<Division> }
 
 pub fn Results.new(locked: Plan, rankings: Map<Text, Ranking>) -> Results {
+  proved require locked.is_ready()
+
+  // Publishing is the only way out of ranking, so this always has to give an answer.
+  claim never panics
+  claim terminates
+
   Results { rankings, divisions: locked.themes.map(it => divide(it, locked.districts, rankings)) }
 }
 
