@@ -1,5 +1,6 @@
 // The published formula, which turns rankings and grades into money.
 import ./apportion { Part, Points }
+import ./audit
 import ./plan { District, Grade, Plan, Theme }
 import ./ranking { Place, Ranking, ranking_points }
 
@@ -98,6 +99,21 @@ pub fn Results.new(locked: Plan, rankings: Map<Text, Ranking>) -> Results {
   // Publishing is the only way out of ranking, so this always has to give an answer.
   claim never panics
   claim terminates
+
+  // Every theme's pot is divided, among all of the plan's districts, and by these rankings.
+  claim identical(result.rankings, rankings) and result.divisions.size == locked.themes.size
+  claim every i, theme in locked.themes {
+    result.divisions[i] == divide(theme, locked.districts, rankings)
+  }
+
+  // The server saves only results that pass the audit, and these always do.
+  claim audit.passes(result, locked)
+
+  prove every theme in locked.themes {
+    audit.is_right(divide(theme, locked.districts, rankings), locked.districts, rankings)
+  } by {
+    audit.division_passes(theme, locked.districts, rankings)
+  }
 
   Results { rankings, divisions: locked.themes.map(it => divide(it, locked.districts, rankings)) }
 }

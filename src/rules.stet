@@ -1,7 +1,7 @@
 // The rules that every change has to follow. `State.rules` gives each one its name.
 import server/private_rows
 import server/saved_state { Tx }
-import ../share/formula { Results }
+import ../share/audit
 import ./access
 import ./roles
 import ./round
@@ -71,7 +71,8 @@ pub fn results_follow_the_formula(before: State, after: State) -> Bool {
 
 fn has_right_results(db: State, year: Int) -> Bool {
   if db.rounds.get(year) is some(saved) and saved.stage is :published {
-    db.publications.get(year)?.results == Results(saved.plan, access.published_rankings(db, year))
+    results = db.publications.get(year)?.results else return false
+    results.rankings == access.published_rankings(db, year) and audit.passes(results, saved.plan)
   } else {
     not db.publications.has(year)
   }

@@ -1,6 +1,7 @@
 // These tests break each rule in `State.rules` on purpose. The mutations never do, so nothing else
 // would notice if a rule were weakened or removed.
 import server/private_rows { Private }
+import ../share/formula { Results }
 import ../share/plan { District, Plan, Theme }
 import ../share/ranking { Ranking }
 import ./record { Entry }
