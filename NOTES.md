@@ -49,6 +49,7 @@ The brief is silent on these. Each line says what the app does until the owner d
 - Only one budget is under way at a time, and each is for a later year than the last.
 - A new budget starts as a copy of the last one's districts, themes, pots, grades and delegates, without anyone who has since been disabled or made a coordinator.
 - Residents can see a draft. It can be discarded, but its entries in the public record stay, at that year's address.
+- The public record has an entry for each delegate who is carried into a new year, and for each who loses their seat because its district is removed or its draft is discarded.
 - Grades can be unlocked until ranking opens, and the public record says so.
 - A district's number of residents is only shown. The coordinator chooses its population grade.
 - A pot is from one centavo to a trillion reais.

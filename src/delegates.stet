@@ -1,6 +1,7 @@
 // Who speaks for each district.
 import calls { Seen }
 import server/backend { Staff, Tx }
+import ../share/plan { District }
 import ./access
 import ./account
 import ./record
@@ -31,13 +32,22 @@ export mutation appoint(
   if person_id == seen.value.person_id { return }
   if person_id is some(id) {
     check_is_available(db, tx, year, id)
-    db.delegates.put((year, district_id), id)
-    name = account.name_of(db, id)
-    record.add(edit db, edit tx, year, :appointed(district.name, name))
+    fill_seat(edit db, edit tx, year, district, id)
   } else {
-    db.delegates.remove((year, district_id))
-    record.add(edit db, edit tx, year, :vacated(district.name))
+    vacate_seat(edit db, edit tx, year, district)
   }
+}
+
+pub fn fill_seat(edit db: State, edit tx: Tx, year: Int, district: District, person_id: Str) {
+  db.delegates.put((year, district.id), person_id)
+  name = account.name_of(db, person_id)
+  record.add(edit db, edit tx, year, :appointed(district.name, name))
+}
+
+pub fn vacate_seat(edit db: State, edit tx: Tx, year: Int, district: District) {
+  if not db.delegates.has((year, district.id)) { return }
+  db.delegates.remove((year, district.id))
+  record.add(edit db, edit tx, year, :vacated(district.name))
 }
 
 pub fn may_serve(tx: Tx, person_id: Str) -> Bool {

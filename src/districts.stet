@@ -5,6 +5,7 @@ import extra/text_order
 import server/backend { Staff, Tx }
 import ../share/plan { District, Grade, Name, Plan, Residents }
 import ./access
+import ./delegates
 import ./round { Round }
 import ./state { State }
 
@@ -37,11 +38,11 @@ export mutation update(
   details
 }
 
-export mutation remove(staff: Staff, edit db: State, year: Int, seen: Seen<District>) {
+export mutation remove(staff: Staff, edit db: State, edit tx: Tx, year: Int, seen: Seen<District>) {
   var draft = access.plan_to_edit(db, staff, year)
   removed = draft.districts.remove(position(draft, seen.value.id))
   seen.check_unchanged(removed)
-  db.delegates.remove((year, removed.id))
+  delegates.vacate_seat(edit db, edit tx, year, removed)
   db.rounds.put(year, Round { plan: draft })
 }
 

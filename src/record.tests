@@ -1,10 +1,13 @@
 import calls { Seen }
 import test_tabs { css, open_tab }
-import server/scenarios
-import ./city { graded_city, year }
+import server/scenarios { anonymous }
+import ./city { graded_city, published_city, year }
 import ./delegates
+import ./districts
 import ./main { play }
+import ./people
 import ./stages
+import ./years
 
 with scenarios, test_tabs
 
@@ -48,5 +51,30 @@ test "a long record goes on over a second page" {
     tab.click("Older entries")
     expect tab.texts(css(".record p"))
       == ["Admin unlocked the grades.", "Admin locked the grades.", "Admin started the budget."]
+  })
+}
+
+// With the newest first.
+fn events(of_year: Int) -> List<Event> {
+  anonymous().send(Server.record.newest(of_year, none)).lines.map(line => line.event)
+}
+
+test "a seat that goes with its district, or with a draft, is recorded" {
+  play(() => {
+    city = graded_city()
+    _ = (city.appoint("bia", "Centro"), city.appoint("ana", "Ilhas"))
+    city.admin.send(Server.districts.remove(year, Seen.of(city.plan().districts[0])))
+    city.admin.send(Server.years.discard(year, Seen.of(city.plan())))
+    expect events(year)[..4]
+      == [:discarded, :vacated("Ilhas"), :vacated("Centro"), :appointed("Ilhas", "ana")]
+  })
+}
+
+test "a new year's record names each delegate who was carried over" {
+  play(() => {
+    (city, _) = published_city()
+    city.admin.send(Server.people.set_disabled(city.seat("Centro").person_id else never, true))
+    city.admin.send(Server.years.start(2029))
+    expect events(2029) == [:appointed("Restinga", "rui"), :appointed("Ilhas", "ana"), :started]
   })
 }

@@ -22,29 +22,29 @@ export mutation start(_: Staff, edit db: State, edit tx: Tx, year: Year) {
     fail calls.invalid("Another budget is still under way. Publish that one first.")
   }
 
-  var draft = Plan {}
-  if db.latest_year() is some(last) {
-    if year <= last {
-      fail calls.invalid("Choose a year after the last budget's.", field: "year")
-    }
-
-    draft = access.round(db, last).plan
-    carry_delegates_over(edit db, tx, last, year)
+  latest = db.latest_year()
+  if latest is some(last) and year <= last {
+    fail calls.invalid("Choose a year after the last budget's.", field: "year")
   }
 
+  draft = if latest is some(last) { access.round(db, last).plan } else { Plan {} }
   db.rounds.insert(year, Round { plan: draft })
   record.add(edit db, edit tx, year, :started)
+  if latest is some(last) { carry_delegates_over(edit db, edit tx, draft, last, year) }
 }
 
-fn carry_delegates_over(edit db: State, tx: Tx, last: Int, year: Int) {
-  for ((_, district_id), person_id) in db.delegates.all().under(last).to_list() {
-    if delegates.may_serve(tx, person_id) { db.delegates.put((year, district_id), person_id) }
+fn carry_delegates_over(edit db: State, edit tx: Tx, draft: Plan, last: Int, year: Int) {
+  for district in draft.districts {
+    if db.delegates.get((last, district.id)) is some(id) and delegates.may_serve(tx, id) {
+      delegates.fill_seat(edit db, edit tx, year, district, id)
+    }
   }
 }
 
 export mutation discard(staff: Staff, edit db: State, edit tx: Tx, year: Int, seen: Seen<Plan>) {
-  seen.check_unchanged(access.plan_to_edit(db, staff, year))
-  for key in db.delegates.all().under(year).keys() { db.delegates.remove(key) }
+  draft = access.plan_to_edit(db, staff, year)
+  seen.check_unchanged(draft)
+  for district in draft.districts { delegates.vacate_seat(edit db, edit tx, year, district) }
   db.rounds.remove(year)
   record.add(edit db, edit tx, year, :discarded)
 }
