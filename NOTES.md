@@ -43,6 +43,7 @@ The brief is silent on these. Each line says what the app does until the owner d
 14. Results aren't published before the deadline while a district has yet to send its ranking.
 15. Nothing in the public record is changed or removed.
 16. Only coordinators see people's email addresses.
+17. Each change of a stage, a deadline, a delegate's seat or a ranking adds an entry to that year's public record, which says what changed, who changed it and when.
 
 ## Other rules
 

@@ -6,6 +6,7 @@ import ./access
 import ./account
 import ./record
 import ./roles
+import ./rules
 import ./state { State }
 
 pub data Seat { year: Int, key district_id: Text, person_id: Text? }
@@ -48,6 +49,28 @@ pub fn vacate_seat(edit db: State, edit tx: Tx, year: Int, district: District) {
   if not db.delegates.has((year, district.id)) { return }
   db.delegates.remove((year, district.id))
   record.add(edit db, edit tx, year, :vacated(district.name))
+}
+
+// Each seat that has changed is one of these districts', and has its new entry in the record.
+pub spec fn changes_are_recorded(
+  before: State,
+  after: State,
+  year: Int,
+  districts: [District],
+) -> Bool {
+  every key: (Int, Text) {
+    if after.delegates.row(key) != before.delegates.row(key) {
+      key.0 == year and any district in districts {
+        district.id == key.1
+          and record.has_gained(
+            before,
+            after,
+            year,
+            rules.seat_event(after, district, after.delegates.row(key)),
+          )
+      }
+    }
+  }
 }
 
 pub fn may_serve(tx: Tx, person_id: Str) -> Bool {

@@ -28,6 +28,18 @@ pub fn add(edit db: State, edit tx: Tx, year: Int, take event: Event) {
   db.record.insert((year, tx.new_id()), entry)
 }
 
+pub spec fn has_only_grown(before: State, after: State) -> Bool {
+  after.record.has_same_origin(before.record) and every key: (Int, Text) {
+    if before.record.row(key) is some(entry) { after.record.row(key) == entry }
+  }
+}
+
+pub spec fn has_gained(before: State, after: State, year: Int, event: Event) -> Bool {
+  any key: (Int, Text) {
+    key.0 == year and before.record.row(key) is none and after.record.row(key)?.event == event
+  }
+}
+
 pub data Line { key id: Text, at: Moment, author: Text, event: Event }
 
 // `next` is what to pass as `before` for the following page, if there is one.

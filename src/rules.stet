@@ -2,9 +2,11 @@
 import server/private_rows
 import server/saved_state { Tx }
 import ../share/audit
+import ../share/plan { District }
 import ./access
+import ./record { Event }
 import ./roles
-import ./round
+import ./round { Stage }
 import ./state { State }
 
 pub fn names_are_own(before: State, after: State, tx: Tx) -> Bool {
@@ -84,4 +86,61 @@ pub fn results_stay(before: State, after: State) -> Bool {
 
 pub fn record_stays(before: State, after: State) -> Bool {
   after.record.all_old_rows(before.record, _ => false)
+}
+
+// ## What has to go in the public record
+
+pub fn entries_are_signed(before: State, after: State, tx: Tx) -> Bool {
+  author = after.names.get(tx.user_id) else ""
+  after.record.all_changes(before.record, (_, _, now) => {
+    entry = now else return true
+    entry.author_id == tx.user_id and entry.author == author and entry.at == tx.now
+  })
+}
+
+pub fn stages_are_recorded(before: State, after: State) -> Bool {
+  after.rounds.all_changes(before.rounds, (year, was, now) => {
+    was?.stage == now?.stage or adds_entry(before, after, year, step_taken(was?.stage, now?.stage))
+  })
+}
+
+fn step_taken(from: Stage?, to: Stage?) -> Event {
+  match to {
+    none => :discarded
+    some(:grading) => if from is none { :started } else { :unlocked }
+    some(:locked) => :locked
+    some(:ranking(deadline)) => if from is some(:locked) {
+      :opened(deadline)
+    } else {
+      :extended(deadline)
+    }
+    some(:published) => :published
+  }
+}
+
+pub fn seats_are_recorded(before: State, after: State) -> Bool {
+  after.delegates.all_changes(before.delegates, ((year, id), _, now) => {
+    districts = districts_of(after, year) + districts_of(before, year)
+    districts.any(it => it.id == id and adds_entry(before, after, year, seat_event(after, it, now)))
+  })
+}
+
+pub fn seat_event(db: State, district: District, person_id: Text?) -> Event {
+  id = person_id else return :vacated(district.name)
+  :appointed(district.name, db.names.get(id) else "")
+}
+
+pub fn rankings_are_recorded(before: State, after: State) -> Bool {
+  after.rankings.all_changes(before.rankings, ((year, id), _, _) => {
+    districts_of(after, year)
+      .any(it => it.id == id and adds_entry(before, after, year, :ranked(it.name)))
+  })
+}
+
+fn districts_of(db: State, year: Int) -> List<District> {
+  db.rounds.get(year)?.plan.districts else []
+}
+
+fn adds_entry(before: State, after: State, year: Int, event: Event) -> Bool {
+  not after.record.all_changes(before.record, (key, _, now) => key.0 != year or now?.event != event)
 }

@@ -10,10 +10,17 @@ import ./round { Round, Stage }
 import ./state { Publication, SentRanking }
 
 // Returns the rule that stops this edit, if any does. Carla is a coordinator, and nobody else is.
-fn broken_rule(before: State, user_id: Str, make_edit: fn(edit State)) -> Text? {
+// `events` go in the public record as part of the same change.
+fn broken_rule(
+  before: State,
+  user_id: Str,
+  make_edit: fn(edit State),
+  events: [Event] = [],
+) -> Text? {
   role: Role = if user_id == "carla" { :coordinator } else { :delegate }
   var after = copy before, tx = saved_state.fake_tx(user_id, Moment.epoch(), role.rank())
   make_edit(edit after)
+  for event in events { record.add(edit after, edit tx, 2028, event) }
   saved_state.run_rules(before, after, edit tx)
   tx.broken_rule.map(rule => "{rule.text()}")
 }
@@ -25,7 +32,8 @@ test "only a coordinator can set someone else's name" {
 }
 
 test "only a coordinator changes a budget" {
-  expect broken_rule(State {}, "carla", db => db.rounds.put(2028, Round {})) is none
+  expect broken_rule(State {}, "carla", db => db.rounds.put(2028, Round {}), events: [:started])
+    is none
   expect broken_rule(State {}, "ana", db => db.rounds.put(2028, Round {}))
     == "only a coordinator changes a budget"
 }
@@ -64,8 +72,12 @@ fn set_stage(edit db: State, stage: Stage) {
 }
 
 test "a budget goes through its stages in order" {
-  expect broken_rule(sample(:locked), "carla", db => set_stage(edit db, :ranking(in_an_hour)))
-    is none
+  expect broken_rule(
+    sample(:locked),
+    "carla",
+    db => set_stage(edit db, :ranking(in_an_hour)),
+    events: [:opened(in_an_hour)],
+  ) is none
   wrong_steps: [(Stage, Stage)] = [
     (:grading, :ranking(in_an_hour)),
     (:ranking(in_an_hour), :grading),
@@ -102,7 +114,8 @@ fn rank(edit db: State, district_id: Str, theme_id: Str = "paving") {
 test "only a district's own delegate changes its ranking" {
   refusal = "only a district's own delegate changes its ranking"
   var before = sample(:ranking(in_an_hour))
-  expect broken_rule(before, "ana", db => rank(edit db, "ilhas")) is none
+  expect broken_rule(before, "ana", db => rank(edit db, "ilhas"), events: [:ranked("Ilhas")])
+    is none
   expect broken_rule(before, each("bia", "carla", ""), db => rank(edit db, "ilhas")) == refusal
 
   rank(edit before, "ilhas")
@@ -123,6 +136,7 @@ test "a ranking names only that year's themes" {
     sample(:ranking(in_an_hour)),
     "ana",
     db => rank(edit db, "ilhas", theme_id: "stadium"),
+    events: [:ranked("Ilhas")],
   ) == "a ranking names only that year's themes"
 }
 
@@ -144,19 +158,26 @@ test "results wait for the deadline, or for every district" {
   expect broken_rule(before, "carla", publish)
     == "results wait for the deadline, or for every district"
   rank(edit before, "centro")
-  expect broken_rule(before, "carla", publish) is none
-  expect broken_rule(sample(:ranking(Moment.epoch())), "carla", publish) is none
+  expect broken_rule(before, "carla", publish, events: [:published]) is none
+  expect broken_rule(sample(:ranking(Moment.epoch())), "carla", publish, events: [:published])
+    is none
 }
 
 test "results are what the formula gives, and never change" {
   var before = sample(:ranking(Moment.epoch()))
   rank(edit before, "ilhas")
   refusal = "results are what the formula gives"
-  expect broken_rule(before, "carla", db => set_stage(edit db, :published)) == refusal
-  expect broken_rule(before, "carla", db => {
-    publish(edit db)
-    add_a_centavo(edit db)
-  }) == refusal
+  expect broken_rule(before, "carla", db => set_stage(edit db, :published), events: [:published])
+    == refusal
+  expect broken_rule(
+    before,
+    "carla",
+    db => {
+      publish(edit db)
+      add_a_centavo(edit db)
+    },
+    events: [:published],
+  ) == refusal
 
   publish(edit before)
   expect broken_rule(before, "carla", add_a_centavo) == "published results never change"
@@ -165,6 +186,7 @@ test "results are what the formula gives, and never change" {
 test "the public record is only added to" {
   entry = Entry { at: Moment.epoch(), author_id: "carla", author: "Carla", event: :unlocked }
   var before = State {}
+  before.names.put("carla", "Carla")
   before.record.put((2028, "1"), entry)
   expect broken_rule(before, "carla", db => db.record.put((2028, "2"), entry)) is none
   expect broken_rule(before, "carla", db => db.record.remove((2028, "1"))) is not none
@@ -172,4 +194,79 @@ test "the public record is only added to" {
     ..entry,
     event: :locked,
   })) is not none
+}
+
+test "an entry can't be put in another's name, or given another time" {
+  entry = Entry { at: Moment.epoch(), author_id: "carla", author: "Carla", event: :unlocked }
+  forged = each(
+    Entry { ..entry, author_id: "ana" },
+    Entry { ..entry, author: "Ana" },
+    Entry { ..entry, at: in_an_hour },
+  )
+  var before = State {}
+  before.names.put("carla", "Carla")
+  expect broken_rule(before, "carla", db => db.record.put((2028, "1"), forged))
+    == "each entry has its true author and time"
+}
+
+test "each change of stage is recorded, as the step that it was" {
+  refusal = "each change of stage is recorded"
+  later = in_an_hour + 1h
+  steps: [(Stage, Stage, Event)] = [
+    (:grading, :locked, :locked),
+    (:locked, :grading, :unlocked),
+    (:locked, :ranking(in_an_hour), :opened(in_an_hour)),
+    (:locked, :ranking(later), :opened(later)),
+    (:ranking(in_an_hour), :ranking(later), :extended(later)),
+  ]
+
+  for (from, to, right) in steps {
+    expect broken_rule(sample(from), "carla", db => set_stage(edit db, to)) == refusal
+    for (_, _, event) in steps {
+      broken = broken_rule(sample(from), "carla", db => set_stage(edit db, to), events: [event])
+      expect if event == right { broken is none } else { broken == refusal }
+    }
+  }
+
+  var empty_draft = State {}
+  empty_draft.rounds.put(2028, Round {})
+  expect broken_rule(State {}, "carla", db => db.rounds.put(2028, Round {})) == refusal
+  expect broken_rule(empty_draft, "carla", db => db.rounds.remove(2028)) == refusal
+  expect broken_rule(sample(:ranking(Moment.epoch())), "carla", publish) == refusal
+}
+
+fn seat_davi(edit db: State) { db.delegates.put((2028, "ilhas"), "davi") }
+fn unseat_ana(edit db: State) { db.delegates.remove((2028, "ilhas")) }
+
+test "each change of a seat is recorded, with its district and its new delegate" {
+  refusal = "each change of a seat is recorded"
+  var before = sample(:ranking(in_an_hour))
+  before.names.put("davi", "Davi")
+
+  // An earlier entry doesn't count, and nor does one in another year's record.
+  entry = Entry {
+    at: Moment.epoch(),
+    author_id: "carla",
+    author: "",
+    event: :appointed("Ilhas", "Davi"),
+  }
+
+  before.record.put((2028, "1"), entry)
+  expect broken_rule(before, "carla", seat_davi) == refusal
+  expect broken_rule(before, "carla", db => {
+    seat_davi(edit db)
+    db.record.put((2027, "2"), entry)
+  }) == refusal
+
+  expect broken_rule(before, "carla", seat_davi, events: [entry.event]) is none
+  wrong: [Event] = [:appointed("Centro", "Davi"), :appointed("Ilhas", "Ana"), :vacated("Ilhas")]
+  expect broken_rule(before, "carla", seat_davi, events: wrong) == refusal
+  expect broken_rule(before, "carla", unseat_ana, events: [:vacated("Ilhas")]) is none
+  expect broken_rule(before, "carla", unseat_ana, events: [:vacated("Centro")]) == refusal
+}
+
+test "each ranking that's sent is recorded, under its own district" {
+  expect broken_rule(sample(:ranking(in_an_hour)), "ana", db => rank(edit db, "ilhas"), events: [
+    :ranked("Centro"),
+  ]) == "each ranking that's sent is recorded"
 }

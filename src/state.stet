@@ -122,6 +122,26 @@ pub State is saved_state.Stored {
       tx.keeps_rule("the public record is only added to", rules.record_stays(before, after))
     proved require kept_record
 
+    kept_authors = tx.keeps_rule(
+      "each entry has its true author and time",
+      rules.entries_are_signed(before, after, tx),
+    )
+    proved require kept_authors
+
+    kept_stage_entries =
+      tx.keeps_rule("each change of stage is recorded", rules.stages_are_recorded(before, after))
+    proved require kept_stage_entries
+
+    kept_seat_entries =
+      tx.keeps_rule("each change of a seat is recorded", rules.seats_are_recorded(before, after))
+    proved require kept_seat_entries
+
+    kept_ranking_entries = tx.keeps_rule(
+      "each ranking that's sent is recorded",
+      rules.rankings_are_recorded(before, after),
+    )
+    proved require kept_ranking_entries
+
     // These are checked on every change too, but aren't proved.
     tx.guard_rule(
       "only a coordinator can set someone else's name",

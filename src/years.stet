@@ -35,6 +35,10 @@ export mutation start(_: Staff, edit db: State, edit tx: Tx, year: Year) {
 
 fn carry_delegates_over(edit db: State, edit tx: Tx, draft: Plan, last: Int, year: Int) {
   for district in draft.districts {
+    invariant record.has_only_grown(old db, db)
+
+    invariant delegates.changes_are_recorded(old db, db, year, draft.districts)
+
     if db.delegates.get((last, district.id)) is some(id) and delegates.may_serve(tx, id) {
       delegates.fill_seat(edit db, edit tx, year, district, id)
     }
@@ -44,7 +48,17 @@ fn carry_delegates_over(edit db: State, edit tx: Tx, draft: Plan, last: Int, yea
 export mutation discard(staff: Staff, edit db: State, edit tx: Tx, year: Int, seen: Seen<Plan>) {
   draft = access.plan_to_edit(db, staff, year)
   seen.check_unchanged(draft)
-  for district in draft.districts { delegates.vacate_seat(edit db, edit tx, year, district) }
+  dismiss_delegates(edit db, edit tx, draft, year)
   db.rounds.remove(year)
   record.add(edit db, edit tx, year, :discarded)
+}
+
+fn dismiss_delegates(edit db: State, edit tx: Tx, draft: Plan, year: Int) {
+  for district in draft.districts {
+    invariant record.has_only_grown(old db, db)
+
+    invariant delegates.changes_are_recorded(old db, db, year, draft.districts)
+
+    delegates.vacate_seat(edit db, edit tx, year, district)
+  }
 }
