@@ -44,6 +44,7 @@ The brief is silent on these. Each line says what the app does until the owner d
 15. Nothing in the public record is changed or removed.
 16. Only coordinators see people's email addresses.
 17. Each change of a stage, a deadline, a delegate's seat or a ranking adds an entry to that year's public record, which says what changed, who changed it and when.
+18. A delegate's seat is for a district in that year's plan.
 
 ## Other rules
 

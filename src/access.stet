@@ -42,6 +42,9 @@ pub fn plan_to_rank(db: State, tx: Tx, year: Int, district_id: Str) -> Plan {
       and db.rounds.get(year)?.stage is some(:ranking(closing))
       and tx.now < closing)
 
+  // `rankings.save` would panic otherwise.
+  claim if succeeds and db.is_valid() { result.district(district_id) is not none }
+
   if roles.coordinates(tx.role) or db.delegates.get((year, district_id)) != tx.user_id {
     fail calls.forbidden("Only a district's own delegate can change its ranking.")
   }

@@ -81,5 +81,5 @@ fn insert(edit draft: Plan, take district: District) {
   }
 
   draft.districts.push(district)
-  text_order.sort_by(edit draft.districts, it => it.name)
+  draft.districts.sort_by(it => text_order.sort_key(it.name))
 }

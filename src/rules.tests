@@ -270,3 +270,25 @@ test "each ranking that's sent is recorded, under its own district" {
     :ranked("Centro"),
   ]) == "each ranking that's sent is recorded"
 }
+
+// ## State.invariants
+
+test "a seat is for a district in that year's plan" {
+  refusal = "a seat is for a district in that year's plan"
+  before = sample(:grading)
+  expect broken_rule(before, "carla", remove_ilhas) == refusal
+  expect broken_rule(before, "carla", db => db.rounds.remove(2028), events: [:discarded]) == refusal
+  expect broken_rule(
+    before,
+    "carla",
+    db => {
+      unseat_ana(edit db)
+      remove_ilhas(edit db)
+    },
+    events: [:vacated("Ilhas")],
+  ) is none
+}
+
+fn remove_ilhas(edit db: State) {
+  _ = db.rounds.update(2028, it => it.plan.districts.truncate(1))
+}

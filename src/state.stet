@@ -1,5 +1,7 @@
 // What the server saves, and the rules that it follows. Rows are held in memory, and each change is
 // synced to a log on disk before the reply is sent.
+part invariants
+
 import server/members
 import server/private_rows { Private }
 import server/saved_state
@@ -155,5 +157,18 @@ pub State is saved_state.Stored {
       "results are what the formula gives",
       rules.results_follow_the_formula(before, after),
     )
+  }
+
+  // These are true of all the rows, whoever saved them. A release won't start if one is false.
+  fn invariants(before: State, after: State, edit checks: saved_state.Checks) {
+    kept_seats = checks.keeps_rule(
+      "a seat is for a district in that year's plan",
+      seats_are_in_plans(before, after),
+    )
+    proved require kept_seats
+
+    // A start has an empty `before`, and its proof needs every row to be read.
+    if before.rounds.size() == 0 { after.check_all_rows(edit checks) }
+    proved require if before.is_valid() and checks.have_passed() { after.is_valid() }
   }
 }

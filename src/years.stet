@@ -54,7 +54,8 @@ export mutation discard(staff: Staff, edit db: State, edit tx: Tx, year: Int, se
 }
 
 fn dismiss_delegates(edit db: State, edit tx: Tx, draft: Plan, year: Int) {
-  for district in draft.districts {
+  for done, district in draft.districts {
+    invariant every i in 0..done { db.delegates.row((year, draft.districts[i].id)) is none }
     invariant record.has_only_grown(old db, db)
 
     invariant delegates.changes_are_recorded(old db, db, year, draft.districts)
