@@ -45,6 +45,7 @@ The brief is silent on these. Each line says what the app does until the owner d
 16. Only coordinators see people's email addresses.
 17. Each change of a stage, a deadline, a delegate's seat or a ranking adds an entry to that year's public record, which says what changed, who changed it and when.
 18. A delegate's seat is for a district in that year's plan.
+19. A plan's districts are in alphabetical order, and no district or theme is in it twice.
 
 ## Other rules
 
@@ -56,6 +57,7 @@ The brief is silent on these. Each line says what the app does until the owner d
 - A district's number of residents is only shown. The coordinator chooses its population grade.
 - A pot is from one centavo to a trillion reais.
 - No two districts, and no two themes, have the same name in a year, whatever their capitals.
+- The alphabet ignores capitals and accents, and puts Zona 2 before Zona 10. Names that it can't tell apart go by their characters' codes, so Se comes before Sé.
 - A deadline is at most 180 days away when it's set. It can be extended even after it has passed, until the results are published.
 - Times are entered and shown in the device's time zone.
 - A ranking can be changed and sent again, but not withdrawn. Its attendance and its note are optional, and are published with it.

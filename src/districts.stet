@@ -81,5 +81,7 @@ fn insert(edit draft: Plan, take district: District) {
   }
 
   draft.districts.push(district)
-  draft.districts.sort_by(it => text_order.sort_key(it.name))
+
+  // "Sé" and "Se" have the same key, and their order mustn't depend on which was edited last.
+  draft.districts.sort_by(it => (text_order.sort_key(it.name), it.name[..]))
 }

@@ -98,3 +98,16 @@ test "in a city with many districts, the last can be graded too" with test_tabs 
     expect shown_grades(tab, "Zona 23") == "1 4 0 0 0 0"
   })
 }
+
+test "editing a district doesn't move it past one that's spelled almost the same" {
+  play(() => {
+    city = graded_city()
+    city.add_district("Sé", 10)
+    city.add_district("Se", 10)
+    (order, name) = (city.plan().districts.map(it => it.name), each("Se", "Sé"))
+    change = Edit.of(Details { name, residents: 10 }, Details { name, residents: 20 })
+    _ = city.admin.send(Server.districts.update(year, city.id(name), change))
+    expect city.plan().districts.map(it => it.name) == order
+    expect order == ["Centro", "Ilhas", "Restinga", "Se", "Sé"]
+  })
+}

@@ -40,3 +40,34 @@ fn seats_are_in_plans(before: State, after: State) -> Bool {
 fn has_district(saved: Round?, id: Str) -> Bool {
   saved is some(budget) and budget.plan.districts.any(district => district.id == id)
 }
+
+// The order settles a tie for a leftover centavo.
+fn districts_are_alphabetical(before: State, after: State) -> Bool {
+  after.rounds.all_new_values(
+    before.rounds,
+    saved => saved.plan.districts.map(it => it.name),
+    names => {
+      keys = names.map(name => text_order.sort_key(name))
+      keys == keys.sorted()
+    },
+  )
+}
+
+// A district that was listed twice would get two shares for one ranking.
+fn nothing_is_listed_twice(before: State, after: State) -> Bool {
+  after.rounds.all_new_values(
+    before.rounds,
+    saved => saved.plan.districts.map(it => (it.id, it.name)),
+    labels => are_distinct(labels),
+  )
+    and after.rounds.all_new_values(
+      before.rounds,
+      saved => saved.plan.themes.map(it => (it.id, it.name)),
+      labels => are_distinct(labels),
+    )
+}
+
+fn are_distinct(labels: [(Text, Name)]) -> Bool {
+  Set.of(labels.map(((id, _)) => id)).size == labels.size
+    and Set.of(labels.map(((_, name)) => unicode.name_key(name))).size == labels.size
+}

@@ -292,3 +292,29 @@ test "a seat is for a district in that year's plan" {
 fn remove_ilhas(edit db: State) {
   _ = db.rounds.update(2028, it => it.plan.districts.truncate(1))
 }
+
+fn rule_against(edit_plan: fn(edit Plan)) -> Text? {
+  broken_rule(sample(:grading), "carla", db => {
+    _ = db.rounds.update(2028, it => edit_plan(edit it.plan))
+  })
+}
+
+test "districts are in alphabetical order, whatever their capitals and accents" {
+  expect rule_against(plan => { plan.districts[0].name = "água Branca" }) is none
+  expect rule_against(plan => { plan.districts[0].name = "Sul" })
+    == "districts are in alphabetical order"
+}
+
+test "no district or theme is listed twice, by its id or by its name" {
+  refusal = "no district or theme is listed twice"
+  (sul, parks) = (
+    District { id: "sul", name: "Sul", residents: 1 },
+    Theme { id: "parks", name: "Parks", pot: 1 },
+  )
+  expect rule_against(plan => plan.districts.push(sul)) is none
+  expect rule_against(plan => plan.districts.push(District { ..sul, id: "centro" })) == refusal
+  expect rule_against(plan => plan.districts.push(District { ..sul, name: "ILHAS" })) == refusal
+  expect rule_against(plan => plan.themes.push(parks)) is none
+  expect rule_against(plan => plan.themes.push(Theme { ..parks, id: "paving" })) == refusal
+  expect rule_against(plan => plan.themes.push(Theme { ..parks, name: "PAVING" })) == refusal
+}

@@ -2,11 +2,14 @@
 // synced to a log on disk before the reply is sent.
 part invariants
 
+import unicode
+import extra/text_order
 import server/members
 import server/private_rows { Private }
 import server/saved_state
 import server/store
 import ../share/formula { Results }
+import ../share/plan { Name }
 import ../share/ranking { Ranking }
 import ./record { Entry }
 import ./roles { Role }
@@ -166,6 +169,16 @@ pub State is saved_state.Stored {
       seats_are_in_plans(before, after),
     )
     proved require kept_seats
+
+    // These aren't proved. They can only refuse a change to a draft.
+    checks.guard_rule(
+      "districts are in alphabetical order",
+      districts_are_alphabetical(before, after),
+    )
+    checks.guard_rule(
+      "no district or theme is listed twice",
+      nothing_is_listed_twice(before, after),
+    )
 
     // A start has an empty `before`, and its proof needs every row to be read.
     if before.rounds.size() == 0 { after.check_all_rows(edit checks) }
