@@ -29,7 +29,7 @@ The brief is silent on these. Each line says what the app does until the owner d
 3. A district's points for a theme are its ranking points, plus its population grade, plus its shortage grade for that theme.
 4. Each district gets its proportion of the pot, rounded down. The leftover centavos go, one each, to the largest remainders.
 5. A district never gets less from a pot than one that has fewer points.
-6. What's published is what the formula gives, and it never changes afterwards.
+6. What's published is what the formula gives for that year's plan and all of its rankings, and it never changes afterwards.
 
 ### The process
 

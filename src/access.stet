@@ -60,6 +60,9 @@ pub fn plan_to_rank(db: State, tx: Tx, year: Int, district_id: Str) -> Plan {
 
 pub fn own_ranking(db: State, user: User, year: Int, district_id: Str) -> Ranking? {
   claim if result is not none { db.delegates.get((year, district_id)) == user.id }
+  claim if db.delegates.get((year, district_id)) == user.id {
+    result == sent_ranking(db, year, district_id)
+  }
 
   if db.delegates.get((year, district_id)) != user.id { return none }
   sealed = try db.rankings.get((year, district_id))
@@ -70,12 +73,31 @@ pub fn own_ranking(db: State, user: User, year: Int, district_id: Str) -> Rankin
 pub fn published_rankings(db: State, year: Int) -> Map<Text, Ranking> {
   claim result.size == 0 or db.rounds.get(year)?.stage == :published
 
+  // Each district has just what it sent that year, and none is left out.
+  claim if db.rounds.get(year)?.stage == :published {
+    every id: Text {
+      result.has(id) == db.rankings.has((year, id)) and result.get(id) == sent_ranking(db, year, id)
+    }
+  }
+
   var opened = Map<Text, Ranking>()
   if db.rounds.get(year)?.stage != :published { return opened }
-  for sealed in db.rankings.all().under(year).values() {
-    sent = sealed.read(private_rows.read_as(sealed.owner)) else panic("its owner can read it")
-    opened[sealed.owner] = sent.ranking
+  keys = db.rankings.all().under(year).keys()
+  for done, key in keys {
+    invariant every id: Text {
+      opened.has(id) == keys[..done].has((year, id))
+        and if opened.has(id) { opened.get(id) == sent_ranking(db, year, id) }
+    }
+
+    sealed = db.rankings.get(key) else panic("it was just listed")
+    sent = sealed.read(private_rows.read_as(key.1)) else panic("its district owns it")
+    opened[key.1] = sent.ranking
   }
 
   opened
+}
+
+pub spec fn sent_ranking(db: State, year: Int, district_id: Str) -> Ranking? {
+  sealed = try db.rankings.row((year, district_id))
+  sealed.read(private_rows.read_as(district_id))?.ranking
 }

@@ -34,6 +34,10 @@ export mutation update(
   typed = change.over(Details { name: saved.name, residents: saved.residents })
   details = Details { ..typed, name: unicode.trim(typed.name) }
   insert(edit draft, District { ..saved, name: details.name, residents: details.residents })
+  prove every was in access.round(db, year).plan.districts {
+    any now in draft.districts { now.id == was.id }
+  }
+
   db.rounds.put(year, Round { plan: draft })
   details
 }

@@ -7,6 +7,14 @@ pub spec fn State.is_valid(self) -> Bool {
   every key: (Int, Text) {
     if @delegates.row(key) is not none { has_district(@rounds.row(key.0), key.1) }
   }
+    and every key: (Int, Text) {
+      if @rankings.row(key) is some(sealed) {
+        sealed.owner == key.1 and may_have_ranked(@rounds.row(key.0), key.1)
+      }
+    }
+    and every year: Int {
+      (@publications.row(year) is not none) == (@rounds.row(year)?.stage == :published)
+    }
 }
 
 pub proof fn new_state_is_valid() { claim State {}.is_valid() }
@@ -22,6 +30,11 @@ fn State.all_rows_are_valid(self) -> Bool {
   claim result == @is_valid()
 
   @delegates.all().keys().all(key => has_district(@rounds.get(key.0), key.1))
+    and @rankings.all()
+      .keys()
+      .all(key => @rankings.get(key)?.owner == key.1 and may_have_ranked(@rounds.get(key.0), key.1))
+    and @rounds.all().keys().all(year => @results_match_stage(year))
+    and @publications.all().keys().all(year => @results_match_stage(year))
 }
 
 // A change could break this by saving a seat, or by removing a district or a budget.
@@ -39,6 +52,38 @@ fn seats_are_in_plans(before: State, after: State) -> Bool {
 
 fn has_district(saved: Round?, id: Str) -> Bool {
   saved is some(budget) and budget.plan.districts.any(district => district.id == id)
+}
+
+// Otherwise publishing couldn't unseal a ranking, or wouldn't count it.
+fn rankings_are_in_plans(before: State, after: State) -> Bool {
+  after.rankings.all_changes(before.rankings, ((year, id), _, now) => {
+    sealed = now else return true
+    sealed.owner == id and may_have_ranked(after.rounds.get(year), id)
+  })
+    and after.rounds.all_changes(before.rounds, (_, was, now) => {
+      previous = was else return true
+      previous.stage is :grading | :locked
+        or previous.plan.districts.all(it => may_have_ranked(now, it.id))
+    })
+}
+
+fn may_have_ranked(saved: Round?, id: Str) -> Bool {
+  saved?.stage is some(:ranking(_)) | some(:published) and has_district(saved, id)
+}
+
+// A year that was already wrong is let off, for the proof's sake. At a start, none is.
+fn results_match_stages(before: State, after: State) -> Bool {
+  after.rounds.all_changes(before.rounds, (year, _, _) => {
+    after.results_match_stage(year) or not before.results_match_stage(year)
+  })
+    and after.publications.all_changes(
+      before.publications,
+      (year, _, _) => after.results_match_stage(year),
+    )
+}
+
+fn State.results_match_stage(self, year: Int) -> Bool {
+  @publications.has(year) == (@rounds.get(year)?.stage == :published)
 }
 
 // The order settles a tie for a leftover centavo.

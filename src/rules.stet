@@ -64,20 +64,20 @@ pub fn nobody_is_cut_off(before: State, after: State, tx: Tx) -> Bool {
 }
 
 pub fn results_follow_the_formula(before: State, after: State) -> Bool {
-  after.rounds.all_changes(before.rounds, (year, _, _) => has_right_results(after, year))
-    and after.publications.all_changes(
-      before.publications,
-      (year, _, _) => has_right_results(after, year),
-    )
+  after.publications.all_changes(before.publications, (year, _, now) => {
+    published = now else return true
+    after.rounds.get(year) is some(saved) and audit.passes(published.results, saved.plan)
+  })
 }
 
-fn has_right_results(db: State, year: Int) -> Bool {
-  if db.rounds.get(year) is some(saved) and saved.stage is :published {
-    results = db.publications.get(year)?.results else return false
-    results.rankings == access.published_rankings(db, year) and audit.passes(results, saved.plan)
-  } else {
-    not db.publications.has(year)
-  }
+// This looks up the senders itself, so that it wouldn't agree with a slip in `published_rankings`.
+pub fn every_ranking_is_counted(before: State, after: State) -> Bool {
+  after.publications.all_changes(before.publications, (year, _, now) => {
+    counted = now?.results.rankings else return true
+    after.rankings.all().under(year).keys().all(key => counted.has(key.1))
+      and counted.all((id, _) => after.rankings.has((year, id)))
+      and counted == access.published_rankings(after, year)
+  })
 }
 
 pub fn results_stay(before: State, after: State) -> Bool {

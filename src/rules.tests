@@ -46,7 +46,7 @@ test "nobody makes themselves a delegate" {
 const in_an_hour = Moment.epoch() + 1h
 
 // Ana is the delegate of Ilhas, and Bia of Centro.
-fn sample(stage: Stage) -> State {
+pub fn sample(stage: Stage) -> State {
   ilhas = District {
     id: "ilhas",
     name: "Ilhas",
@@ -106,7 +106,7 @@ test "locked grades and pots don't change" {
     == "locked grades and pots don't change"
 }
 
-fn rank(edit db: State, district_id: Str, theme_id: Str = "paving") {
+pub fn rank(edit db: State, district_id: Str, theme_id: Str = "paving") {
   sent = SentRanking { ranking: Ranking { priorities: [theme_id] }, at: Moment.epoch() }
   db.rankings.put((2028, district_id), Private(district_id, sent))
 }
@@ -168,7 +168,7 @@ test "results are what the formula gives, and never change" {
   rank(edit before, "ilhas")
   refusal = "results are what the formula gives"
   expect broken_rule(before, "carla", db => set_stage(edit db, :published), events: [:published])
-    == refusal
+    == "a budget has results once it's published, and not before"
   expect broken_rule(
     before,
     "carla",
@@ -181,6 +181,29 @@ test "results are what the formula gives, and never change" {
 
   publish(edit before)
   expect broken_rule(before, "carla", add_a_centavo) == "published results never change"
+}
+
+test "results go by just the rankings that were sent that year" {
+  var before = sample(:ranking(Moment.epoch()))
+  rank(edit before, "ilhas")
+  sent = Ranking { priorities: ["paving"] }
+  var counted = Map.of(["ilhas"], id => (Text(id), sent))
+  match each("left out", "made up", "altered") {
+    "left out" => counted.clear()
+    "made up" => counted["centro"] = sent
+    else => counted["ilhas"] = Ranking { ..sent, attendance: 9 }
+  }
+
+  results = Results(before.rounds.get(2028)?.plan else never, counted)
+  expect broken_rule(
+    before,
+    "carla",
+    db => {
+      set_stage(edit db, :published)
+      db.publications.put(2028, Publication { results, at: Moment.epoch() })
+    },
+    events: [:published],
+  ) == "results go by just the rankings that were sent that year"
 }
 
 test "the public record is only added to" {
@@ -291,6 +314,17 @@ test "a seat is for a district in that year's plan" {
 
 fn remove_ilhas(edit db: State) {
   _ = db.rounds.update(2028, it => it.plan.districts.truncate(1))
+}
+
+test "there are no results before a budget is published" {
+  before = sample(:ranking(in_an_hour))
+  early = Publication {
+    results: Results(before.rounds.get(2028)?.plan else never, Map()),
+    at: Moment.epoch(),
+  }
+
+  expect broken_rule(before, each("carla", "ana"), db => db.publications.put(2028, early))
+    == "a budget has results once it's published, and not before"
 }
 
 fn rule_against(edit_plan: fn(edit Plan)) -> Text? {

@@ -85,6 +85,12 @@ pub State is saved_state.Stored {
     // A new table won't compile until it's listed here, which is a reminder to give it a rule.
     State { names: _, rounds: _, delegates: _, rankings: _, publications: _, record: _ } = after
 
+    kept_names = tx.keeps_rule(
+      "only a coordinator can set someone else's name",
+      rules.names_are_own(before, after, tx),
+    )
+    proved require kept_names
+
     kept_coordinators = tx.keeps_rule(
       "only a coordinator changes a budget",
       rules.only_coordinators_change_budgets(before, after, tx),
@@ -147,19 +153,23 @@ pub State is saved_state.Stored {
     )
     proved require kept_ranking_entries
 
-    // These are checked on every change too, but aren't proved.
-    tx.guard_rule(
-      "only a coordinator can set someone else's name",
-      rules.names_are_own(before, after, tx),
-    )
-    tx.guard_rule(
+    kept_themes = tx.keeps_rule(
       "a ranking names only that year's themes",
       rules.ranked_themes_exist(before, after),
     )
-    tx.guard_rule(
+    proved require kept_themes
+
+    kept_formula = tx.keeps_rule(
       "results are what the formula gives",
       rules.results_follow_the_formula(before, after),
     )
+    proved require kept_formula
+
+    kept_count = tx.keeps_rule(
+      "results go by just the rankings that were sent that year",
+      rules.every_ranking_is_counted(before, after),
+    )
+    proved require kept_count
   }
 
   // These are true of all the rows, whoever saved them. A release won't start if one is false.
@@ -169,6 +179,18 @@ pub State is saved_state.Stored {
       seats_are_in_plans(before, after),
     )
     proved require kept_seats
+
+    kept_rankings = checks.keeps_rule(
+      "a ranking belongs to its district, in a budget that has opened",
+      rankings_are_in_plans(before, after),
+    )
+    proved require kept_rankings
+
+    kept_publications = checks.keeps_rule(
+      "a budget has results once it's published, and not before",
+      results_match_stages(before, after),
+    )
+    proved require kept_publications
 
     // These aren't proved. They can only refuse a change to a draft.
     checks.guard_rule(
