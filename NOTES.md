@@ -40,7 +40,7 @@ The brief is silent on these. Each line says what the app does until the owner d
 11. A ranking changes only while ranking is open and before the deadline, which is never brought forward.
 12. A ranking names one to four of that year's themes, and none of them twice.
 13. Nobody but a district's delegate sees its ranking until the results are published.
-14. Results aren't published before the deadline while a district has yet to send its ranking.
+14. Results aren't published before the deadline while a district has yet to send its ranking. After the deadline, or once every district has sent one, a coordinator can always publish.
 15. Nothing in the public record is changed or removed.
 16. Only coordinators see people's email addresses.
 17. Each change of a stage, a deadline, a delegate's seat or a ranking adds an entry to that year's public record, which says what changed, who changed it and when.

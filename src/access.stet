@@ -60,7 +60,7 @@ pub fn plan_to_rank(db: State, tx: Tx, year: Int, district_id: Str) -> Plan {
 
 pub fn own_ranking(db: State, user: User, year: Int, district_id: Str) -> Ranking? {
   claim if result is not none { db.delegates.get((year, district_id)) == user.id }
-  claim if db.delegates.get((year, district_id)) == user.id {
+  claim if db.is_valid() and db.delegates.get((year, district_id)) == user.id {
     result == sent_ranking(db, year, district_id)
   }
 
@@ -90,14 +90,14 @@ pub fn published_rankings(db: State, year: Int) -> Map<Text, Ranking> {
     }
 
     sealed = db.rankings.get(key) else panic("it was just listed")
-    sent = sealed.read(private_rows.read_as(key.1)) else panic("its district owns it")
+    sent = sealed.read(private_rows.read_as(sealed.owner)) else panic("its owner can read it")
     opened[key.1] = sent.ranking
   }
 
   opened
 }
 
-pub spec fn sent_ranking(db: State, year: Int, district_id: Str) -> Ranking? {
+spec fn sent_ranking(db: State, year: Int, district_id: Str) -> Ranking? {
   sealed = try db.rankings.row((year, district_id))
-  sealed.read(private_rows.read_as(district_id))?.ranking
+  sealed.read(private_rows.read_as(sealed.owner))?.ranking
 }

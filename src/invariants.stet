@@ -54,7 +54,7 @@ fn has_district(saved: Round?, id: Str) -> Bool {
   saved is some(budget) and budget.plan.districts.any(district => district.id == id)
 }
 
-// Otherwise publishing couldn't unseal a ranking, or wouldn't count it.
+// Otherwise a ranking would earn no share, or its delegate couldn't read it.
 fn rankings_are_in_plans(before: State, after: State) -> Bool {
   after.rankings.all_changes(before.rankings, ((year, id), _, now) => {
     sealed = now else return true

@@ -1,6 +1,7 @@
 // How a coordinator moves a year's budget from one stage to the next.
 import calls { Seen }
 import server/backend { Staff, Tx }
+import server/store
 import ../share/formula { Results }
 import ../share/plan { Plan }
 import ./access
@@ -76,6 +77,21 @@ fn check_deadline(deadline: Moment, now: Moment) {
 
 // The results are saved, so that no later change to the formula can rewrite them.
 export mutation publish(_: Staff, edit db: State, edit tx: Tx, year: Int) {
+  // This is the only way out of ranking, so it mustn't refuse a budget that's due.
+  claim succeeds == is_due(old db, year, old tx.now)
+  claim if succeeds {
+    db.rounds.row(year)?.stage == :published and db.publications.row(year) is not none
+  }
+
+  // The panics that are left are the store's own. `State.is_valid` says that this year has no
+  // results yet, so a key is only taken if the store gives out the same id twice.
+  claim never panics except [
+    store.panic_key_is_taken,
+    store.panic_too_many_rows,
+    store.panic_key_has_wrong_type,
+  ]
+  claim terminates
+
   saved = access.round(db, year)
   if saved.stage is :published {
     fail calls.invalid("The results have already been published.")
@@ -91,4 +107,12 @@ export mutation publish(_: Staff, edit db: State, edit tx: Tx, year: Int) {
   results = Results(saved.plan, access.published_rankings(db, year))
   db.publications.insert(year, Publication { results, at: tx.now })
   record.add(edit db, edit tx, year, :published)
+}
+
+spec fn is_due(db: State, year: Int, now: Moment) -> Bool {
+  db.rounds.row(year) is some(saved)
+    and saved.stage is :ranking(deadline)
+    and (now >= deadline or every district in saved.plan.districts {
+      db.rankings.row((year, district.id)) is not none
+    })
 }

@@ -150,3 +150,16 @@ test "a ranking that races with publishing is either counted or refused" {
       == if replies[delegate_turn].status() == 200 { second } else { first }
   })
 }
+
+test "publishing goes through once, even if the server crashes or its disk fails" {
+  set_time_limit(5m)
+  play(() => {
+    (city, _) = ranked_city()
+    same_call = city.admin.with_header("idempotency-key", "publishing")
+    _ = simulate(() => same_call.post_call(Server.stages.publish(year)))
+    same_call.send(Server.stages.publish(year))
+    expect city.budget().results?.total_for(city.id("Ilhas")) == 47_917
+    lines = city.admin.send(Server.record.newest(year, none)).lines
+    expect lines.count(line => line.event is :published) == 1
+  })
+}

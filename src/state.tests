@@ -10,7 +10,7 @@ test "a start refuses a seat that has no district" {
   expect not seats_are_in_plans(State {}, db)
 }
 
-test "a start refuses a ranking that wouldn't be counted for its district" {
+test "a start refuses a ranking that's out of place" {
   var db = sample(:ranking(Moment.epoch()))
   rank(edit db, "ilhas")
   expect rankings_are_in_plans(State {}, db)
