@@ -10,7 +10,11 @@ pub type Points = Int where 3 <= it <= 12
 // over the total of everyone's points.
 pub data Part { points: Points, rounded_down: Size, remainder: Size, gets_leftover: Bool = false }
 
-pub fn Part.amount(self) -> Int { @rounded_down + Int(@gets_leftover) }
+pub fn Part.amount(self) -> Int {
+  claim result == if @gets_leftover { @rounded_down + 1 } else { @rounded_down }
+
+  @rounded_down + Int(@gets_leftover)
+}
 
 // Returns a part for each of `points`, in the same order.
 pub fn apportion(pot: Centavos, points: [Points]) -> List<Part> {
@@ -34,6 +38,9 @@ pub fn apportion(pot: Centavos, points: [Points]) -> List<Part> {
       if a.points > b.points { a.amount() >= b.amount() }
     }
   }
+
+  // Whatever the rounding, nobody ends up as much as a centavo short of their exact proportion.
+  claim every i, part in result { (part.amount() + 1) * whole > pot * points[i] }
 
   if points.is_empty() { return [] }
   total = points.sum(it => Int(it))

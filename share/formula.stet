@@ -1,4 +1,6 @@
 // The published formula, which turns rankings and grades into money.
+part totals
+
 import ./apportion { Part, Points }
 import ./audit
 import ./plan { District, Grade, Plan, Theme }
@@ -124,5 +126,9 @@ pub fn Results.division_of(self, theme_id: Str) -> Division? {
 
 // In centavos.
 pub fn Results.total_for(self, district_id: Str) -> Int {
+  claim if every division in @divisions { division.has_no_repeats() } {
+    result == paid_from_all(@divisions, district_id)
+  }
+
   @divisions.sum(division => division.share_of(district_id)?.part.amount() else 0)
 }

@@ -38,6 +38,10 @@ pub fn Plan.district(self, id: Str) -> District? {
 }
 
 pub fn Plan.has_themes(self, ids: [Text]) -> Bool {
+  claim result == every id in ids {
+    any theme in @themes { theme.id == id }
+  }
+
   ids.all(id => @themes.any(theme => theme.id == id))
 }
 
@@ -48,12 +52,12 @@ pub fn Plan.missing_grades(self) -> Int {
 }
 
 pub fn Plan.is_ready(self) -> Bool {
-  claim if result {
-    every district in @districts {
+  // It has to say yes to a complete plan too, or the grades could never be locked.
+  claim result
+    == (@themes.size > 0 and @districts.size > 0 and every district in @districts {
       district.population is not none
         and every theme in @themes { district.shortages.has(theme.id) }
-    }
-  }
+    })
 
   not @themes.is_empty()
     and not @districts.is_empty()

@@ -18,6 +18,9 @@ pub fn with_rank(rank: Int) -> Role {
 
 pub fn coordinates(rank: Int) -> Bool { rank >= Role.coordinator.rank() }
 
+// The rules and the code both call `coordinates`, so they'd agree with a slip in it.
+claim every role: Role { coordinates(role.rank()) == (role != :delegate) }
+
 pub fn check_at_least(rank: Int, least: Role) {
   if rank < least.rank() { fail calls.forbidden("You aren't allowed to do that.") }
 }
