@@ -1,10 +1,17 @@
+import calls { Edit, Seen }
 import server/access_test { Customer }
-import server/scenarios { anonymous }
+import server/scenarios { TestClient, anonymous }
 import server/two_worlds
 import ./account { joined, signed_in }
-import ./city { City, graded_city, ranking_city }
+import ./city { City, Delegates, graded_city, published_city, ranking_city }
+import ./delegates
+import ./districts { Details, Slot }
 import ./main { play }
 import ./people { invited }
+import ./rankings
+import ./stages
+import ./themes
+import ./years
 
 // This fails if a delegate can see or change what's another's, or use what's only for coordinators.
 // It finds each export by itself. What's meant for everyone is listed here.
@@ -24,29 +31,86 @@ test "each route keeps users apart" with scenarios {
 test "only a coordinator can tell what someone's email address is" with scenarios {
   set_time_limit(5m)
   two_worlds.run(play, worlds => {
-    (admin, (bo, _)) = (signed_in("admin"), invited("bo"))
+    (city, team) = ranking_city()
+    (admin, (bo, _)) = (copy city.admin, invited("bo"))
     _ = worlds.secretly_either(
       owner: admin,
-      outsiders: [bo, anonymous()],
+      outsiders: [copy bo, copy team.centro, anonymous()],
       () => admin.post_call(Server.people.invite("Ann", "ann@example.com", :delegate)),
       () => admin.post_call(Server.people.invite("Ann", "amy@example.com", :delegate)),
     )
+
+    // As a delegate, she's named on the public pages and in the record.
+    ann = admin.send(Server.people.list()).first_where(it => it.name == "Ann")
+      else panic("she was invited")
+    admin.send(Server.delegates.appoint(Seen.of(city.seat("Ilhas")), ann.id))
+    for outsider in [copy bo, copy team.centro, anonymous()] { try_coordinating(outsider, city) }
   })
 }
 
-test "nobody else can tell what a district has ranked, even a coordinator" with scenarios {
-  set_time_limit(5m)
+test "nobody else can tell what a district sent, even a coordinator or its last delegate"
+    with scenarios {
+  set_time_limit(15m)
+  is_alike = each(false, true)
   two_worlds.run(play, worlds => {
-    (city, team) = ranking_city()
-    (one, other) = (city.ranks("Ilhas", ["Paving"]), city.ranks("Ilhas", ["Health", "Housing"]))
+    (city, team) = city_in_its_second_year()
+    first = team.ilhas.send(city.ranks("Ilhas", ["Paving"]))
+    (successor, ilhas) = (city.appoint("davi", "Ilhas"), city.id("Ilhas"))
+
+    // The worlds differ in all three of the themes, the attendance and the note. Either one just
+    // sends the bare first ranking again, or both fill in everything, with the same themes.
+    one: Ranking? = city.ranking(["Health", "Housing"], 37, "We flood.")
+    other: Ranking? = if is_alike {
+      city.ranking(["Housing", "Health"], 412, "No clinic.")
+    } else {
+      first
+    }
+
     _ = worlds.secretly_either(
-      owner: team.ilhas,
-      outsiders: [copy team.centro, copy city.admin, anonymous()],
-      () => team.ilhas.post_call(one),
-      () => team.ilhas.post_call(other),
+      owner: successor,
+      outsiders: [copy team.ilhas, copy team.centro, copy city.admin, anonymous()],
+      () => successor.post_call(Server.rankings.save(city.year, ilhas, Edit.of(first, one))),
+      () => successor.post_call(Server.rankings.save(city.year, ilhas, Edit.of(first, other))),
     )
+
     _ = team.centro.send(city.ranks("Centro", ["Paving"]))
+    for outsider in [copy team.ilhas, copy team.centro, copy city.admin, anonymous()] {
+      // An edit says what it began from, so its refusal could confirm a guess.
+      _ = outsider.post_call(Server.rankings.save(city.year, ilhas, Edit.of(one, first)))
+      try_coordinating(outsider, city)
+    }
   })
+}
+
+// Ranking is open, and last year's results are public. On the way, each of the coordinator's
+// mutations has worked once, which is how two_worlds learns to call it.
+fn city_in_its_second_year() -> (City, Delegates) {
+  (last, team) = published_city()
+  city = City { ..last, year: 2029 }
+  city.admin.send(Server.years.start(city.year))
+  try_coordinating(city.admin, city)  // This ends by discarding the draft, and starting it again.
+  city.lock()
+  city.admin.send(Server.stages.unlock(city.year))
+  city.lock()
+  city.open_ranking()
+  (city, team)
+}
+
+// These are the mutations that two_worlds can't make up arguments for. They name Ilhas and Health.
+fn try_coordinating(caller: TestClient, city: City) {
+  plan = city.plan()
+  (district, theme) = (copy plan.districts[1], copy plan.themes[3])
+  details = Details { name: district.name, residents: district.residents }
+  slot = Slot { year: city.year, district_id: district.id, theme_id: theme.id }
+  _ = caller.post_call(Server.districts.set_grade(slot, 4, 4))
+  _ = caller.post_call(Server.districts.update(city.year, district.id, Edit.of(details, details)))
+  _ = caller.post_call(Server.themes.update(city.year, theme.id, Edit.of(theme, theme)))
+  _ = caller.post_call(Server.districts.remove(city.year, Seen.of(district)))
+  _ = caller.post_call(Server.themes.remove(city.year, Seen.of(theme)))
+  _ = caller.post_call(Server.stages.unlock(city.year))
+  _ = caller.post_call(Server.stages.publish(city.year))
+  _ = caller.post_call(Server.years.discard(city.year, Seen.of(city.plan())))
+  _ = caller.post_call(Server.years.start(city.year))
 }
 
 // List what a lower role may use after `except`, so that a route that's added later is refused too.
@@ -68,13 +132,16 @@ fn play_while_ranking(scene: fn()) {
 // prints a line to add here, and a release waits for that.
 fn set_up_users(name: Str) -> Customer {
   (signed_out, admin) = (joined("old-{name}"), signed_in("admin"))
+  expect signed_out.post("/_calls/sign_out", "").status() == 204
+  ((clerk, _), (leaver, leaver_id)) =
+    (invited("clerk-{name}", :coordinator), invited("left-{name}", :coordinator))
   city = City { admin }
   district = if city.budget().have_ranked.is_empty() { "Ilhas" } else { "Centro" }
   user = city.appoint(name, district)
   _ = user.send(city.ranks(district, ["Paving"], note: "A note from {name}"))
-  expect signed_out.post("/_calls/sign_out", "").status() == 204
-  ((clerk, _), (leaver, leaver_id)) =
-    (invited("clerk-{name}", :coordinator), invited("left-{name}", :coordinator))
+
+  // The test repeats the set-up's calls, and only an appointment that changes nothing works twice.
+  admin.send(Server.delegates.appoint(Seen.of(city.seat("Restinga")), none))
   Customer {
     people: [user],
     staff: [copy admin, copy clerk],  // They may see every user's data.

@@ -12,11 +12,11 @@ import ./people { invited }
 import ./rankings
 import ./stages
 import ./themes
-import ./years
+import ./years { Year }
 
 pub const year = 2028
 
-pub data City { admin: TestClient }
+pub data City { admin: TestClient, year: Year = year }
 
 // The city has its themes and its districts, and every grade has been entered.
 pub fn graded_city() -> City {
@@ -81,11 +81,15 @@ pub fn City.ranks(
   attendance: Attendance? = none,
   note: Str = "",
 ) -> ExportCall<Ranking?> {
-  sent: Ranking? = Ranking { priorities: theme_names.map(name => @id(name)), attendance, note }
-  Server.rankings.save(year, @id(district), Edit.of(none, sent))
+  sent: Ranking? = @ranking(theme_names, attendance, note)
+  Server.rankings.save(@year, @id(district), Edit.of(none, sent))
 }
 
-pub fn City.add_theme(self, theme: Theme) { _ = @admin.send(Server.themes.add(year, theme)) }
+pub fn City.ranking(self, theme_names: [Str], attendance: Attendance?, note: Str) -> Ranking {
+  Ranking { priorities: theme_names.map(name => @id(name)), attendance, note }
+}
+
+pub fn City.add_theme(self, theme: Theme) { _ = @admin.send(Server.themes.add(@year, theme)) }
 
 pub fn City.add_district(
   self,
@@ -94,8 +98,8 @@ pub fn City.add_district(
   population: Grade = 1,
   shortages: [Grade] = [],
 ) {
-  district_id = @admin.send(Server.districts.add(year, Details { name, residents }))
-  slot = Slot { year, district_id, theme_id: none }
+  district_id = @admin.send(Server.districts.add(@year, Details { name, residents }))
+  slot = Slot { year: @year, district_id, theme_id: none }
   @admin.send(Server.districts.set_grade(slot, none, population))
   theme_ids = @plan().themes.map(theme => theme.id)
   for i, grade in shortages {
@@ -105,7 +109,7 @@ pub fn City.add_district(
 
 pub fn City.seat(self, district: Str) -> Seat {
   id = @id(district)
-  @admin.send(Server.delegates.seats(year)).first_where(it => it.district_id == id)
+  @admin.send(Server.delegates.seats(@year)).first_where(it => it.district_id == id)
     else panic("it has no seat")
 }
 
@@ -116,15 +120,15 @@ pub fn City.appoint(self, name: Str, district: Str) -> TestClient {
   delegate
 }
 
-pub fn City.lock(self) { @admin.send(Server.stages.lock(year, Seen.of(@plan()))) }
+pub fn City.lock(self) { @admin.send(Server.stages.lock(@year, Seen.of(@plan()))) }
 
 pub fn City.open_ranking(self, time: Duration = 10m) {
-  @admin.send(Server.stages.open_ranking(year, Seen.of(@plan()), Clock.now() + time))
+  @admin.send(Server.stages.open_ranking(@year, Seen.of(@plan()), Clock.now() + time))
 }
 
-pub fn City.publish(self) { @admin.send(Server.stages.publish(year)) }
+pub fn City.publish(self) { @admin.send(Server.stages.publish(@year)) }
 
-pub fn City.budget(self) -> Budget { @admin.send(Server.budgets.of_year(year)) }
+pub fn City.budget(self) -> Budget { @admin.send(Server.budgets.of_year(@year)) }
 pub fn City.plan(self) -> Plan { @budget().plan }
 
 // The id of the district or the theme that has this name.
