@@ -136,12 +136,12 @@ fn set_up_users(name: Str) -> Customer {
   ((clerk, _), (leaver, leaver_id)) =
     (invited("clerk-{name}", :coordinator), invited("left-{name}", :coordinator))
   city = City { admin }
-  district = if city.budget().have_ranked.is_empty() { "Ilhas" } else { "Centro" }
-  user = city.appoint(name, district)
-  _ = user.send(city.ranks(district, ["Paving"], note: "A note from {name}"))
 
   // The test repeats the set-up's calls, and only an appointment that changes nothing works twice.
   admin.send(Server.delegates.appoint(Seen.of(city.seat("Restinga")), none))
+  district = if city.budget().have_ranked.is_empty() { "Ilhas" } else { "Centro" }
+  user = city.appoint(name, district)
+  _ = user.send(city.ranks(district, ["Paving"], note: "A note from {name}"))
   Customer {
     people: [user],
     staff: [copy admin, copy clerk],  // They may see every user's data.
