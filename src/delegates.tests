@@ -1,6 +1,7 @@
+import tasks
 import test_tabs { css }
 import server/scenarios
-import ./city { graded_city, year }
+import ./city { graded_city, ranking_city, year }
 import ./main { play }
 import ./people { invited }
 import ./districts
@@ -81,5 +82,40 @@ test "a delegate can't take a seat, or empty one" {
     _ = city.appoint("ana", "Ilhas")
     appointing = Server.delegates.appoint(Seen.of(city.seat("Ilhas")), each(some(mal_id), none))
     expect mal.send(appointing) fails e and e.kind is :forbidden
+  })
+}
+
+// Either would be a way round the public record, which goes by seats and names.
+test "a second invitation can't promote a delegate, or rename someone who has joined" {
+  play(() => {
+    city = graded_city()
+    bia_id = city.admin.send(Server.people.invite("Bia", "bia@example.com", :delegate))
+    city.admin.send(Server.delegates.appoint(Seen.of(city.seat("Centro")), bia_id))
+    expect city.admin.send(Server.people.invite("Bia", "bia@example.com", :coordinator)) fails e
+      and e.message.contains("Replace them")
+
+    _ = city.appoint("ana", "Ilhas")
+    expect city.admin.send(Server.people.invite("Mal", "ana@example.com", :delegate)) fails e
+      and e.kind is :invalid
+    expect city.budget().delegates.values().sorted() == ["Bia", "ana"]
+  })
+}
+
+test "a ranking that races with its delegate's replacement is refused, or is recorded before it" {
+  play(() => {
+    ((city, team), (_, davi_id)) = (ranking_city(), invited("davi"))
+    saving = city.ranks("Ilhas", ["Paving"])
+    replacing = Server.delegates.appoint(Seen.of(city.seat("Ilhas")), davi_id)
+    ana_turn = each(0, 1)
+    replies = tasks.map_index(2, turn => {
+      if turn == ana_turn { team.ilhas.post_call(saving) } else { city.admin.post_call(replacing) }
+    })
+
+    is_saved = replies[ana_turn].status() == 200
+    expect is_saved or replies[ana_turn].contains("Only a district's own delegate")
+    lines = city.admin.send(Server.record.newest(year, none)).lines
+    expect lines[0].event == :appointed("Ilhas", "davi")
+    expect (lines[1].event == :ranked("Ilhas")) == is_saved
+    expect city.budget().have_ranked.size == Int(is_saved)
   })
 }

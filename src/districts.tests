@@ -1,9 +1,11 @@
 import tasks
 import test_tabs { BrowserTab, css }
 import server/scenarios { wait }
-import ./city { graded_city, year }
+import ./account { signed_in }
+import ./city { City, graded_city, year }
 import ./main { play }
 import ./themes
+import ./years
 
 with scenarios
 
@@ -111,3 +113,50 @@ test "editing a district doesn't move it past one that's spelled almost the same
     expect order == ["Centro", "Ilhas", "Restinga", "Se", "Sé"]
   })
 }
+
+// These are in alphabetical order, which isn't the order of their bytes.
+const names: [Str] = ["Água Branca", "bela Vista", "Centro", "Se", "Sé", "Zona 2", "Zona 10"]
+
+type Pick = Int where 0 <= it < 7
+type Step = add(Pick) | rename(at: Pick, to: Pick) | remove(at: Pick)
+type Steps = List<Step> where it.size <= 16
+
+// The rules about order and repeats aren't proved, so this looks for a fair edit that they refuse.
+test "after any edits, the districts are those in a plain sorted list" (steps: Steps) {
+  set_time_limit(2m)
+  play(() => {
+    city = City { admin: signed_in("admin") }
+    city.admin.send(Server.years.start(year))
+    var model: List<Pick> = [1, 4, 6]
+    for pick in model.reversed() { city.add_district(names[pick], 1) }
+
+    for step in steps {
+      listed = city.plan().districts
+      if listed.is_empty() and step is not :add(_) { continue }
+      match step {
+        :add(pick) => {
+          reply = city.admin.post_call(Server.districts.add(year, named(pick)))
+          expect reply.contains("already a district") == model.has(pick)
+          if not model.has(pick) { model.push(pick) }
+        }
+        :rename(at, to) => {
+          i = at % listed.size
+          change = Edit.of(named(model[i]), named(to))
+          reply = city.admin.post_call(Server.districts.update(year, listed[i].id, change))
+          is_taken = model.has(to) and model[i] != to
+          expect reply.contains("already a district") == is_taken
+          if not is_taken { model[i] = to }
+        }
+        :remove(at) => {
+          city.admin.send(Server.districts.remove(year, Seen.of(listed[at % listed.size])))
+          model.remove(at % listed.size)
+        }
+      }
+
+      model.sort()
+      expect city.plan().districts.map(it => it.name) == model.map(pick => named(pick).name)
+    }
+  })
+}
+
+fn named(pick: Pick) -> Details { Details { name: names[pick], residents: 1 } }
