@@ -3,6 +3,7 @@ import server/private_rows
 import server/saved_state { Tx }
 import ../share/audit
 import ../share/plan { District }
+import ../share/ranking { Ranking }
 import ./access
 import ./record { Event }
 import ./roles
@@ -70,14 +71,19 @@ pub fn results_follow_the_formula(before: State, after: State) -> Bool {
   })
 }
 
-// This looks up the senders itself, so that it wouldn't agree with a slip in `published_rankings`.
 pub fn every_ranking_is_counted(before: State, after: State) -> Bool {
   after.publications.all_changes(before.publications, (year, _, now) => {
     counted = now?.results.rankings else return true
-    after.rankings.all().under(year).keys().all(key => counted.has(key.1))
-      and counted.all((id, _) => after.rankings.has((year, id)))
-      and counted == access.published_rankings(after, year)
+    has_just_the_senders(counted, after, year) and counted == access.published_rankings(after, year)
   })
+}
+
+// This looks them up itself, so that it wouldn't agree with a slip in `published_rankings`.
+fn has_just_the_senders(counted: Map<Text, Ranking>, db: State, year: Int) -> Bool {
+  claim if every id: Text { counted.has(id) == db.rankings.has((year, id)) } { result }
+
+  db.rankings.all().under(year).keys().all(key => counted.has(key.1))
+    and counted.all((id, _) => db.rankings.has((year, id)))
 }
 
 pub fn results_stay(before: State, after: State) -> Bool {
