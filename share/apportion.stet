@@ -83,6 +83,8 @@ fn hand_out(edit parts: List<Part>, leftover: Int) {
     // Each centavo goes to the first who is still waiting, so nobody is ever passed over.
     invariant is_in_turn(parts) and differ_only_in_leftovers(parts, old parts)
     invariant paid(parts) == paid(old parts) + given
+
+    // Someone is still waiting, so the panic below is never reached.
     invariant waiting(parts) == waiting(old parts) - given
 
     next = next_in_turn(parts) else panic("fewer centavos are left over than there are parts")

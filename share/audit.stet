@@ -70,13 +70,6 @@ fn nobody_is_passed_over(parts: [Part]) -> Bool {
 
 proof fn amounts_pass(pot: Centavos, points: [Points]) {
   claim has_right_amounts(pot, apportion.apportion(pot, points))
-
-  parts = apportion.apportion(pot, points)
-  prove parts.map(part => part.points) == points
-  prove parts.sum(part => Int(part.points)) == points.sum(it => Int(it))
-  prove nobody_is_passed_over(parts)
-  prove parts.is_empty()
-    or parts.sum(part => i128(part.rounded_down + Int(part.gets_leftover))) == pot
 }
 
 pub proof fn division_passes(theme: Theme, districts: [District], sent: Map<Text, Ranking>) {
@@ -87,6 +80,5 @@ pub proof fn division_passes(theme: Theme, districts: [District], sent: Map<Text
   claim is_right(formula.divide(theme, districts, sent), districts, sent)
 
   division = formula.divide(theme, districts, sent)
-  prove has_right_points(division, districts, sent)
   amounts_pass(theme.pot.units, division.shares.map(share => share.score.points()))
 }

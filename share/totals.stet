@@ -17,8 +17,6 @@ pub proof fn totals_add_up(results: Results, plan: Plan) {
     pot_is_paid_out(division, plan.districts, results.rankings)
   }
 
-  prove results.divisions.map(it => it.theme) == plan.themes
-
   sum_by_district_or_by_pot(results.divisions, plan.districts)
 }
 

@@ -34,6 +34,8 @@ export mutation update(
   typed = change.over(Details { name: saved.name, residents: saved.residents })
   details = Details { ..typed, name: unicode.trim(typed.name) }
   insert(edit draft, District { ..saved, name: details.name, residents: details.residents })
+
+  // The order may have changed, but every seat still has its district.
   prove every was in access.round(db, year).plan.districts {
     any now in draft.districts { now.id == was.id }
   }
