@@ -51,21 +51,17 @@ test "only a coordinator can tell what someone's email address is" with scenario
 test "nobody else can tell what a district sent, even a coordinator or its last delegate"
     with scenarios {
   set_time_limit(15m)
-  is_alike = each(false, true)
+  is_a_change = each(false, true)
   two_worlds.run(play, worlds => {
     (city, team) = city_in_its_second_year()
-    first = team.ilhas.send(city.ranks("Ilhas", ["Paving"]))
+    sending = city.ranks("Ilhas", ["Housing", "Health"], attendance: 412, note: "No clinic.")
+    first = if is_a_change { team.ilhas.send(sending) } else { none }
     (successor, ilhas) = (city.appoint("davi", "Ilhas"), city.id("Ilhas"))
 
-    // The worlds differ in all three of the themes, the attendance and the note. Either one just
-    // sends the bare first ranking again, or both fill in everything, with the same themes.
+    // The worlds differ in the themes, the attendance and the note. In the second, the successor
+    // sends a bare ranking, or else repeats the one that the last delegate sent.
     one: Ranking? = city.ranking(["Health", "Housing"], 37, "We flood.")
-    other: Ranking? = if is_alike {
-      city.ranking(["Housing", "Health"], 412, "No clinic.")
-    } else {
-      first
-    }
-
+    other: Ranking? = first else city.ranking(["Paving"], none, "")
     _ = worlds.secretly_either(
       owner: successor,
       outsiders: [copy team.ilhas, copy team.centro, copy city.admin, anonymous()],
