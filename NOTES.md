@@ -10,7 +10,8 @@ The brief is silent on these. Each line says what the app does until the owner d
 - **What does a district get if it sends no ranking?** Nothing. The coordinator is warned before publishing, and can extend the deadline.
 - **Who wins a tie for a leftover centavo?** The district with more points, and then the one that's first in the alphabet.
 - **May people see rankings as they come in?** No, since the last delegate could then pick the least contested pots. The price is that residents can't check their delegate's entry online until it's final.
-- **May a coordinator replace a delegate while ranking is open?** Yes, since one may fall ill. The new one can read and change that ranking, so a dishonest coordinator could appoint an accomplice. The public record would show it.
+- **May a coordinator replace a delegate while ranking is open?** Yes, since one may fall ill. The new one can read and change that ranking, so a dishonest coordinator could appoint an accomplice. The public record would show the appointment, though only by name, and two accounts can have the same name.
+- **May a coordinator disable a delegate's account while ranking is open?** Yes, since a password may be stolen. But the delegate keeps the seat, so the public record shows nothing, and a dishonest coordinator could keep a district from ranking, which leaves it with no money. Recording it, or having the seat emptied first, would close that.
 - **Can published results be corrected?** No.
 
 ## Rules that must always hold

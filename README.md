@@ -14,32 +14,47 @@ Open http://127.0.0.1:8081/manage, sign in, and start a budget. With no mail set
 
 ## What's proved, and what's only tested
 
-**Proved for the function that divides a pot,** whenever it returns:
-- The shares add up to the pot exactly, unless nobody ranked its theme.
+**Proved for the formula,** for any fully graded plan and any rankings:
+- It always gives an answer, with no panic, and divides every theme's pot.
+- A pot's shares add up to it exactly, unless nobody ranked its theme.
 - Every district that ranked the theme has a share, and no other does.
 - A share's points are its own district's ranking points plus its two grades.
 - Each share is its proportion rounded down, plus at most one centavo. Those centavos go to the largest remainders, then to more points, and then to the district that's listed first.
-- A district never gets less than one with fewer points.
+- A district never gets less from a pot than one with fewer points.
+- The districts' totals add up to the pots of the themes that were ranked, as long as no district is listed twice.
 
-That it doesn't panic, that it's handed the right year's rankings and every theme, and that districts are listed alphabetically are only tested.
-
-**Proved for every change that the server can make,** taking the word of Stet's store:
-- Only a coordinator changes a budget's plan or stage, or its delegates.
+**Proved for every change that the server can make,** and checked on each one too:
+- Only a coordinator changes a budget's plan or stage, its delegates, or someone else's name.
 - Ranking opens only after the grades are locked, and they can't be unlocked from then on. While they're locked, no grade, pot, theme or district changes.
 - Only a district's own delegate changes its ranking, and only while ranking is open and before the deadline. The deadline is never brought forward.
+- Each seat and each ranking is for a district in that year's plan, and a ranking names only that year's themes.
 - A budget isn't published before the deadline while a district has yet to rank.
+- A budget has results once it's published, and not before. They go by all of the rankings that were saved that year, and no others, and they pass an audit against that year's plan. The audit shares no code with the formula.
+- Each change of a stage, a deadline, a seat or a ranking adds an entry to that year's public record, which says what changed, and has its true author and time.
 - Saved results and entries in the public record are never changed or removed.
 
-**Checked on every change, but not proved:** locked grades are complete, a ranking has one to four different themes of that year, and what's published equals what the formula gives.
+**Proved for publishing:** a coordinator's call is accepted exactly when the budget is at the ranking stage, and either the deadline has come or every district has ranked. It ends, none of this app's code in it panics, and what it saves keeps the rules above. The store can still fail, as on a full disk, and that the rules' own checks don't panic is only tested.
 
-**Sealed rankings.** The compiler lets only three functions look inside one. One is proved to answer only that district's delegate, one only once the budget is published, and the third is a rule's check. That no reply gives away a ranking or an email address is tested, by comparing two worlds that differ only in that secret. That test doesn't reach a few of the coordinator's mutations, which it lists.
+These proofs take the word of Stet's store and libraries, and suppose that memory and time don't run out. They don't cover signing in, so they believe the server about who is calling.
 
-**Only tested:** everything that the page and the spreadsheet show, that each step is written to the public record, accounts, and what happens with stale screens, races, lost replies and crashes. test/large_city.py checks 96 districts on the built server against sums of its own.
+**Checked on every change, but not proved:** locked grades are complete, a ranking has one to four different themes, a person has one seat in a year, districts are in alphabetical order, and no district or theme is listed twice. A new release also checks the rows that it finds against `State.invariants`, and won't start if they disagree.
+
+**Sealed rankings.** The compiler lets only three functions look inside one. One is proved to answer only that district's delegate, one only once the budget is published, and the third is a rule's check. That no reply gives away a ranking's themes, attendance or note is only tested, by comparing two worlds that differ just in those. A resident, another delegate, a replaced delegate and an admin each call the app's queries and mutations in both. Email addresses are tested in the same way. Neither test looks at timing or at mail.
+
+**Only tested:**
+- Everything that the page and the spreadsheet show.
+- That what's saved is what was typed, and that fair requests other than publishing are accepted.
+- That each rule, and the audit, refuses a bad change.
+- That the public record has no entries for things that didn't happen.
+- That budgets come one at a time, what a new year copies, and accounts.
+- What happens with stale screens, races, lost replies and crashes.
+
+test/large_city.py checks 96 districts on the built server against sums of its own.
 
 ## Where things are
 
-- share/ has the formula, which both sides use. Start at formula.stet and apportion.stet.
-- src/ is the server. state.stet has the data, rules.stet the rules, and access.stet who may do what. city.tests sets up the small city that the scenes use.
+- share/ has the formula, which both sides use. Start at formula.stet and apportion.stet. audit.stet checks their results.
+- src/ is the server. state.stet has the data, rules.stet and invariants.stet the rules, and access.stet who may do what. city.tests sets up the small city that the scenes use.
 - site/src/ is the page, with a folder each for residents, delegates and coordinators. A file's words are in a table at its end, and their Portuguese is in site/catalogs/. `stet build` lists any that are missing.
 
 The page uses Stet's look, data_table, sortable, dialog, tabs, avatar and icons. It leaves out data_table's grid, which can only edit a record's fixed fields, while the grades have a column for each theme. It also leaves out the combobox, since the few people who have no district yet fit in a plain select.
