@@ -1,7 +1,7 @@
 import calls { Seen }
 import test_tabs { css, open_tab }
 import server/scenarios { anonymous }
-import ./city { graded_city, published_city, year }
+import ./city { graded_city, published_city, ranking_city, year }
 import ./delegates
 import ./districts
 import ./main { play }
@@ -76,5 +76,22 @@ test "a new year's record names each delegate who was carried over" {
     city.admin.send(Server.people.set_disabled(city.seat("Centro").person_id else never, true))
     city.admin.send(Server.years.start(2029))
     expect events(2029) == [:appointed("Restinga", "rui"), :appointed("Ilhas", "ana"), :started]
+  })
+}
+
+test "a resident sees that a delegate was shut out, even if they were let in again afterwards" {
+  play(() => {
+    (city, _) = ranking_city()
+    ana_id = city.seat("Ilhas").person_id else panic("she was appointed")
+    city.admin.send(Server.people.set_disabled(ana_id, true))
+    scenarios.wait(11m)
+    city.admin.send(Server.people.set_disabled(ana_id, false))
+    city.publish()
+
+    expect open_tab("/budgets/2028/record").texts(css(".record p"))[..3] == [
+      "Admin published the results.",
+      "Admin enabled the account of ana, the delegate of Ilhas.",
+      "Admin disabled the account of ana, the delegate of Ilhas.",
+    ]
   })
 }
