@@ -1,11 +1,13 @@
-import calls { Seen }
+import calls { Edit, Seen }
 import test_tabs { css, open_tab }
-import server/scenarios { anonymous }
-import ./city { graded_city, published_city, ranking_city, year }
+import server/scenarios { anonymous, as_user }
+import ./city { City, graded_city, published_city, ranking_city, year }
 import ./delegates
 import ./districts
 import ./main { play }
 import ./people
+import ./rankings
+import ./roles { Role }
 import ./stages
 import ./years
 
@@ -94,4 +96,49 @@ test "a resident sees that a delegate was shut out, even if they were let in aga
       "Admin disabled the account of ana, the delegate of Ilhas.",
     ]
   })
+}
+
+// All that can be done to someone else's account.
+type AccountStep = disable | enable | set_role(Role) | invite_again(Role) | withdraw
+type AccountSteps = List<AccountStep> where it.size <= 6
+
+// `State.rules` can't see an account change, so no rule covers this.
+test "the record gains an entry exactly when a delegate is shut out or let back in" (
+  steps: AccountSteps,
+) {
+  set_time_limit(2m)
+  play(() => {
+    city = graded_city()
+    _ = city.appoint("ana", "Ilhas")
+    id = city.seat("Ilhas").person_id else panic("she was appointed")
+    city.lock()
+    city.open_ranking()
+
+    var could_rank = true
+    for step in steps {
+      entries = events(year).size
+      _ = match step {
+        :disable => city.admin.post_call(Server.people.set_disabled(id, true))
+        :enable => city.admin.post_call(Server.people.set_disabled(id, false))
+        :set_role(role) => city.admin.post_call(Server.people.set_role(id, role))
+        :invite_again(role) =>
+          city.admin.post_call(Server.people.invite("ana", "ana@example.com", role))
+        :withdraw => city.admin.post_call(Server.people.withdraw(id))
+      }
+
+      added = events(year).size - entries
+      can_rank = ana_can_rank(city)
+      expect added == Int(can_rank != could_rank)
+      could_rank = can_rank
+    }
+  })
+}
+
+fn ana_can_rank(city: City) -> Bool {
+  login = anonymous().post_call(Server.account.sign_in("ana@example.com", "a-password"))
+  if login.status() != 200 { return false }
+  ana = as_user("ana").with_login(login)
+  mine = ana.send(Server.rankings.mine()) else return false
+  change = Edit.of(mine.ranking, some(city.ranking(["Paving"], none, "")))
+  ana.post_call(Server.rankings.save(year, mine.district_id, change)).status() == 200
 }
