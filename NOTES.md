@@ -11,7 +11,7 @@ The brief is silent on these. Each line says what the app does until the owner d
 - **Who wins a tie for a leftover centavo?** The district with more points, and then the one that's first in the alphabet.
 - **May people see rankings as they come in?** No, since the last delegate could then pick the least contested pots. The price is that residents can't check their delegate's entry online until it's final.
 - **May a coordinator replace a delegate while ranking is open?** Yes, since one may fall ill. The new one can read and change that ranking, so a dishonest coordinator could appoint an accomplice. The public record would show the appointment, though only by name, and two accounts can have the same name.
-- **May a coordinator disable a delegate's account while ranking is open?** Yes, since a password may be stolen. But the delegate keeps the seat, so the public record shows nothing, and a dishonest coordinator could keep a district from ranking, which leaves it with no money. Recording it, or having the seat emptied first, would close that.
+- **May a coordinator disable a delegate's account while ranking is open?** Yes, since a password may be stolen. The public record shows it. But a dishonest coordinator could still keep a district from ranking, by that or by emptying its seat, and publish at the deadline, which leaves it with no money.
 - **Can published results be corrected?** No.
 
 ## Rules that must always hold
@@ -44,7 +44,7 @@ The brief is silent on these. Each line says what the app does until the owner d
 14. Results aren't published before the deadline while a district has yet to send its ranking. After the deadline, or once every district has sent one, a coordinator can always publish.
 15. Nothing in the public record is changed or removed.
 16. Only coordinators see people's email addresses.
-17. Each change of a stage, a deadline, a delegate's seat or a ranking adds an entry to that year's public record, which says what changed, who changed it and when.
+17. Each change of a stage, a deadline, a delegate's seat or a ranking adds an entry to that year's public record, which says what changed, who changed it and when. So does disabling or enabling a delegate's account while their budget is under way.
 18. A delegate's seat is for a district in that year's plan.
 19. A plan's districts are in alphabetical order, and no district or theme is in it twice.
 

@@ -4,7 +4,7 @@ import server/backend { Staff, Tx }
 import ../share/plan { District }
 import ./access
 import ./account
-import ./record
+import ./record { Event }
 import ./roles
 import ./rules
 import ./state { State }
@@ -94,4 +94,20 @@ pub fn check_has_no_seat(db: State, person_id: Str) {
   if db.year_under_way() is some(year) and db.district_of(year, person_id) is not none {
     fail calls.invalid("That person is a district's delegate. Replace them there first.")
   }
+}
+
+// A disabled delegate keeps the seat but can't rank, which could cost the district all its money.
+pub fn record_disabling(edit db: State, edit tx: Tx, person_id: Str, is_disabled: Bool) {
+  year = db.year_under_way() else return
+  district_id = db.district_of(year, person_id) else return
+  district = access.round(db, year).plan.district(district_id)
+    else panic("a delegate's district is in the plan")
+  name = account.name_of(db, person_id)
+  event: Event = if is_disabled {
+    :disabled(district.name, name)
+  } else {
+    :enabled(district.name, name)
+  }
+
+  record.add(edit db, edit tx, year, event)
 }

@@ -14,6 +14,8 @@ pub type Event =
   | vacated(district: Text)
   | ranked(district: Text)
   | published
+  | disabled(district: Text, delegate: Text)
+  | enabled(district: Text, delegate: Text)
 
 pub data Entry { at: Moment, author_id: Text, author: Text, event: Event }
 

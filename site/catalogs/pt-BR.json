@@ -275,8 +275,10 @@
   "site/src/residents/formula_screen.Say.unranked: A pot that nobody ranked isn't divided.": "A verba que ninguém priorizou não é dividida.",
   "site/src/residents/formula_screen.Say.who_shares: Only the districts that ranked a theme share its pot.": "Só as regiões que priorizaram um tema dividem a sua verba.",
   "site/src/residents/record_screen.Say.appointed: {who} made {delegate} the delegate of {place}.": "{who} nomeou {delegate} para representar {place}.",
+  "site/src/residents/record_screen.Say.disabled: {who} disabled the account of {delegate}, the delegate of {place}.": "{who} desativou a conta de {delegate}, que representa {place}.",
   "site/src/residents/record_screen.Say.discarded: {who} discarded the draft.": "{who} descartou o rascunho.",
   "site/src/residents/record_screen.Say.empty: Nothing has happened yet.": "Nada aconteceu ainda.",
+  "site/src/residents/record_screen.Say.enabled: {who} enabled the account of {delegate}, the delegate of {place}.": "{who} reativou a conta de {delegate}, que representa {place}.",
   "site/src/residents/record_screen.Say.extended: {who} extended the deadline to {time}.": "{who} prorrogou o prazo até {time}.",
   "site/src/residents/record_screen.Say.help: Who did what, and when. Nobody can change or remove an entry.": "Quem fez o quê, e quando. Ninguém pode alterar nem apagar um registro.",
   "site/src/residents/record_screen.Say.locked: {who} locked the grades.": "{who} travou as notas.",

@@ -33,6 +33,8 @@ fn sentence(line: Line) -> Say {
     :extended(deadline) => :extended(line.author, deadline_text(deadline))
     :appointed(district, delegate) => :appointed(line.author, district, delegate)
     :vacated(district) => :vacated(line.author, district)
+    :disabled(district, delegate) => :disabled(line.author, district, delegate)
+    :enabled(district, delegate) => :enabled(line.author, district, delegate)
     :ranked(district) => :ranked(line.author, district)
     :published => :published(line.author)
   }
@@ -51,6 +53,8 @@ table Say                         | text: Literal? {
   extended(who: Text, time: Text) | `{who} extended the deadline to {time}.`
   appointed(who: Text, place: Text, delegate: Text) | `{who} made {delegate} the delegate of {place}.`
   vacated(who: Text, place: Text) | `{who} left {place} without a delegate.`
+  disabled(who: Text, place: Text, delegate: Text) | `{who} disabled the account of {delegate}, the delegate of {place}.`
+  enabled(who: Text, place: Text, delegate: Text) | `{who} enabled the account of {delegate}, the delegate of {place}.`
   ranked(who: Text, place: Text)  | `{who} sent the ranking of {place}.`
   published(who: Text)            | `{who} published the results.`
 }
