@@ -1,7 +1,7 @@
 import tasks
 import test_tabs { css }
 import server/scenarios
-import ./city { graded_city, ranking_city, year }
+import ./city { City, graded_city, ranking_city, year }
 import ./main { play }
 import ./people { invited }
 import ./districts
@@ -89,8 +89,7 @@ test "a delegate can't take a seat, or empty one" {
 test "a second invitation can't promote a delegate, or rename someone who has joined" {
   play(() => {
     city = graded_city()
-    bia_id = city.admin.send(Server.people.invite("Bia", "bia@example.com", :delegate))
-    city.admin.send(Server.delegates.appoint(Seen.of(city.seat("Centro")), bia_id))
+    _ = seat_an_invitee(city)
     expect city.admin.send(Server.people.invite("Bia", "bia@example.com", :coordinator)) fails e
       and e.message.contains("Replace them")
 
@@ -99,6 +98,45 @@ test "a second invitation can't promote a delegate, or rename someone who has jo
       and e.kind is :invalid
     expect city.budget().delegates.values().sorted() == ["Bia", "ana"]
   })
+}
+
+test "inviting another district's delegate by mistake doesn't rename them" with test_tabs {
+  play(() => {
+    city = graded_city()
+    _ = seat_an_invitee(city)
+    tab = city.admin.open_tab("/manage?part=delegates")
+    tab.click("Choose a delegate for Ilhas")
+    tab.type("Their name", "Ana")
+    tab.type("Their email", "bia@example.com")
+    tab.click("Invite and appoint")
+    expect city.budget().delegates.values() == ["Bia"]
+    expect tab.is_visible("That address is a delegate's, and was invited under another name.")
+  })
+}
+
+test "a published budget goes on naming a delegate who never joined" {
+  play(() => {
+    city = graded_city()
+    bia_id = seat_an_invitee(city)
+    city.lock()
+    city.open_ranking(time: 1m)
+    scenarios.wait(1m)
+    city.publish()
+    if each(true, false) {
+      city.admin.send(Server.people.withdraw(bia_id))
+    } else {
+      _ = city.admin.post_call(Server.people.invite("Mal", "bia@example.com", :delegate))
+    }
+
+    expect city.budget().delegates.values() == ["Bia"]
+  })
+}
+
+// Makes Bia the delegate of Centro before she has accepted her invitation, and returns her id.
+fn seat_an_invitee(city: City) -> Text {
+  id = city.admin.send(Server.people.invite("Bia", "bia@example.com", :delegate))
+  city.admin.send(Server.delegates.appoint(Seen.of(city.seat("Centro")), id))
+  id
 }
 
 test "a ranking that races with its delegate's replacement is refused, or is recorded before it" {
