@@ -15,6 +15,14 @@ pub fn names_are_own(before: State, after: State, tx: Tx) -> Bool {
     or after.names.all_changes(before.names, (id, _, _) => id == tx.user_id)
 }
 
+// Residents know a delegate only by name, so a new name would pass for a new delegate.
+pub fn delegates_keep_their_names(before: State, after: State) -> Bool {
+  after.names.all_changes(
+    before.names,
+    (id, was, now) => was is none or now == was or not after.has_a_seat_in_any_year(id),
+  )
+}
+
 pub fn only_coordinators_change_budgets(before: State, after: State, tx: Tx) -> Bool {
   after.rounds.all_changes(before.rounds, (_, _, _) => roles.coordinates(tx.role))
     and after.delegates.all_changes(before.delegates, (_, _, _) => roles.coordinates(tx.role))

@@ -31,6 +31,16 @@ test "only a coordinator can set someone else's name" {
     == "only a coordinator can set someone else's name"
 }
 
+test "a delegate's name doesn't change, even once their budget is published" {
+  refusal = "a delegate's name doesn't change"
+  var before = sample(each(Stage.grading, Stage.published))
+  before.names.put("ana", "Ana")
+  before.names.put("davi", "Davi")
+  expect broken_rule(before, "carla", db => db.names.put("ana", "Mal")) == refusal
+  expect broken_rule(before, "carla", db => db.names.remove("ana")) == refusal
+  expect broken_rule(before, "carla", db => db.names.put("davi", "David")) is none
+}
+
 test "only a coordinator changes a budget" {
   expect broken_rule(State {}, "carla", db => db.rounds.put(2028, Round {}), events: [:started])
     is none

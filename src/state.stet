@@ -61,6 +61,13 @@ pub fn State.district_of(self, year: Int, person_id: Str) -> Text? {
   district_id
 }
 
+pub fn State.has_a_seat_in_any_year(self, person_id: Str) -> Bool {
+  // A rule and the code both call this, so they'd agree with a slip in it.
+  claim result == any key: (Int, Text) { @delegates.row(key) == person_id }
+
+  @delegates.all().keys().any(key => @delegates.get(key) == person_id)
+}
+
 pub const database = saved_state.Database<State>.new()
 
 // Users sign in with an email address that they've shown is theirs. Their session is in a cookie.
@@ -90,6 +97,12 @@ pub State is saved_state.Stored {
       rules.names_are_own(before, after, tx),
     )
     proved require kept_names
+
+    kept_delegate_names = tx.keeps_rule(
+      "a delegate's name doesn't change",
+      rules.delegates_keep_their_names(before, after),
+    )
+    proved require kept_delegate_names
 
     kept_coordinators = tx.keeps_rule(
       "only a coordinator changes a budget",
