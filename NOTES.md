@@ -47,6 +47,7 @@ The brief is silent on these. Each line says what the app does until the owner d
 17. Each change of a stage, a deadline, a delegate's seat or a ranking adds an entry to that year's public record, which says what changed, who changed it and when. So does disabling or enabling a delegate's account while their budget is under way.
 18. A delegate's seat is for a district in that year's plan.
 19. A plan's districts are in alphabetical order, and no district or theme is in it twice.
+20. The name of someone who has a seat, in any year, doesn't change.
 
 ## Other rules
 
@@ -66,4 +67,5 @@ The brief is silent on these. Each line says what the app does until the owner d
 - Nobody joins without an invitation.
 - A district has at most one delegate, and a person speaks for at most one district in a year.
 - While a budget is under way, a district's delegate can't be made a coordinator, and their invitation can't be withdrawn.
+- Inviting someone again before they've joined replaces their link, their role and their name. If they have a seat, another name is refused, so to correct one, empty the seat first.
 - A delegate who is replaced loses sight of the district's ranking, which stands until the new one changes it.

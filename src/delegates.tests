@@ -132,6 +132,20 @@ test "a published budget goes on naming a delegate who never joined" {
   })
 }
 
+test "a delegate's invitation can be sent again, and a name can be corrected off the seat" {
+  play(() => {
+    city = graded_city()
+    bia_id = seat_an_invitee(city)
+    expect city.admin.send(Server.people.invite("bia ", "bia@example.com", :delegate)) == bia_id
+    expect city.budget().delegates.values() == ["Bia"]
+
+    city.admin.send(Server.delegates.appoint(Seen.of(city.seat("Centro")), none))
+    expect city.admin.send(Server.people.invite("Beatriz", "bia@example.com", :delegate)) == bia_id
+    city.admin.send(Server.delegates.appoint(Seen.of(city.seat("Centro")), bia_id))
+    expect city.budget().delegates.values() == ["Beatriz"]
+  })
+}
+
 // Makes Bia the delegate of Centro before she has accepted her invitation, and returns her id.
 fn seat_an_invitee(city: City) -> Text {
   id = city.admin.send(Server.people.invite("Bia", "bia@example.com", :delegate))

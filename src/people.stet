@@ -4,6 +4,8 @@
 //
 // Nothing here sets a password or an address, since whoever can do that can sign in as anyone, and
 // read what's private to them. People choose their own passwords, by a link that's mailed to them.
+import calls
+import unicode
 import server/backend { After, Staff, Tx }
 import server/members
 import server/password_reset
@@ -71,7 +73,15 @@ Invitation is backend.Change {
     member = password_reset.invite(edit tx, @email, members.as_staff(staff), database)
     if @role is not :delegate { delegates.check_has_no_seat(db, member.id) }
     members.set_role(edit tx, member.id, @role.rank(), members.as_staff(staff), database)
-    db.names.put(member.id, @name)
+    if not db.has_a_seat_in_any_year(member.id) {
+      db.names.put(member.id, @name)
+    } else if unicode.name_key(@name) != unicode.name_key(account.name_of(db, member.id)) {
+      fail calls.invalid(
+        "That address is a delegate's, and was invited under another name.",
+        field: "email",
+      )
+    }
+
     member.id
   }
 }
@@ -80,7 +90,9 @@ Invitation is backend.Change {
 export mutation withdraw(staff: Staff, edit db: State, edit tx: Tx, id: Text) {
   delegates.check_has_no_seat(db, id)
   members.withdraw_invitation(edit tx, id, members.as_staff(staff), database)
-  db.names.remove(id)
+
+  // A published budget goes on naming its delegates.
+  if not db.has_a_seat_in_any_year(id) { db.names.remove(id) }
 }
 
 export mutation set_role(staff: Staff, edit db: State, edit tx: Tx, id: Text, role: Role) {
@@ -105,5 +117,7 @@ export mutation set_disabled(
     members.enable(edit tx, id, members.as_staff(staff), database)
   }
 
-  if was_disabled != is_disabled { delegates.record_disabling(edit db, edit tx, id, is_disabled) }
+  if was_disabled != is_disabled {
+    delegates.record_disabling(edit db, edit tx, id, is_disabled)
+  }
 }

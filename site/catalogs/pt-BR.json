@@ -375,6 +375,7 @@
   "text: Something went wrong.": "Algo deu errado.",
   "text: That account has been disabled.": "Essa conta foi desativada.",
   "text: That account needs a code to sign in, and this page can't take one.": "Essa conta exige um código para entrar, e esta página não aceita códigos.",
+  "text: That address is a delegate's, and was invited under another name.": "Esse e-mail é de um delegado, e foi convidado com outro nome.",
   "text: That budget has been published, and can't change.": "Esse orçamento foi publicado e não pode mudar.",
   "text: That changed just as you pressed it, so nothing was done. Please check it and press again.": "Isto mudou bem na hora do clique, por isso nada foi feito. Confira e clique de novo.",
   "text: That code is wrong or has expired.": "Esse código está errado ou venceu.",
