@@ -114,6 +114,16 @@ test "editing a district doesn't move it past one that's spelled almost the same
   })
 }
 
+test "a stray space doesn't list a district twice, or put it ahead in the alphabet" {
+  play(() => {
+    city = graded_city()
+    city.add_district("Vila Alta", 10)
+    expect city.add_district("Vila  Alta", 10) fails e and e.message.contains("already a district")
+    city.add_district("Vila  Zeta", 10)
+    expect city.plan().districts.map(it => it.name)[3..] == ["Vila Alta", "Vila Zeta"]
+  })
+}
+
 // These are in alphabetical order, which isn't the order of their bytes.
 const names: [Str] = ["Água Branca", "bela Vista", "Centro", "Se", "Sé", "Zona 2", "Zona 10"]
 
