@@ -1,0 +1,76 @@
+// The invariants compare names as they're saved, so a name has to be saved as it reads.
+import calls { Edit }
+import server/scenarios { Reply }
+import ../share/plan { Name, Theme }
+import ./city { City, graded_city, year }
+import ./districts { Details }
+import ./main { play }
+import ./themes
+
+with scenarios
+
+table Unseen         | text: Str {
+  space              | " "
+  tab                | "\t"
+  line_break         | "\n"
+  no_break_space     | "\u{a0}"
+  thin_space         | "\u{2009}"
+  soft_hyphen        | "\u{ad}"
+  zero_width_space   | "\u{200b}"
+  left_to_right_mark | "\u{200e}"
+  byte_order_mark    | "\u{feff}"
+}
+
+type Gap = List<Unseen> where it.size <= 3
+
+fn written(gap: Gap) -> Text { gap.map(it => it.text).join("") }
+
+// Each way in which a plan gets a name.
+type Way = add_district | rename_district | add_theme | rename_theme
+
+fn send_name(city: City, way: Way, name: Name) -> Reply {
+  (district, theme) = (copy city.plan().districts[0], copy city.plan().themes[0])
+  details = Details { name: district.name, residents: district.residents }
+  match way {
+    :add_district => city.admin.post_call(Server.districts.add(year, Details { ..details, name }))
+    :rename_district => {
+      change = Edit.of(details, Details { ..details, name })
+      city.admin.post_call(Server.districts.update(year, district.id, change))
+    }
+    :add_theme => city.admin.post_call(Server.themes.add(year, Theme { ..theme, name }))
+    :rename_theme => {
+      change = Edit.of(theme, Theme { ..theme, name })
+      city.admin.post_call(Server.themes.update(year, theme.id, change))
+    }
+  }
+}
+
+test "a name is saved as it reads, and can't then be listed again" (
+  way: Way,
+  before: Gap,
+  between: Gap,
+  after: Gap,
+) {
+  set_time_limit(2m)
+  play(() => {
+    city = graded_city()
+    typed: Name = "{written(before)}Vila {written(between)}Nova{written(after)}"
+    expect send_name(city, way, typed).status() == 200
+    if way is :add_district | :rename_district {
+      expect city.plan().districts.last()?.name == "Vila Nova"
+      expect send_name(city, :add_district, typed).contains("already a district")
+    } else {
+      expect city.plan().themes.any(it => it.name == "Vila Nova")
+      expect send_name(city, :add_theme, typed).contains("already a theme")
+    }
+  })
+}
+
+test "a name that shows nothing is refused" {
+  play(() => {
+    city = graded_city()
+    for way in Way.all {
+      expect send_name(city, way, "\u{200b} \u{ad}").contains("Enter a name")
+    }
+  })
+}
