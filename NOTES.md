@@ -58,7 +58,7 @@ The brief is silent on these. Each line says what the app does until the owner d
 - Grades can be unlocked until ranking opens, and the public record says so.
 - A district's number of residents is only shown. The coordinator chooses its population grade.
 - A pot is from one centavo to a trillion reais.
-- No two districts, and no two themes, have the same name in a year, whatever their capitals.
+- A district's or a theme's name is saved as it reads, with single spaces and no invisible characters. No two districts, and no two themes, have the same name in a year, whatever their capitals.
 - The alphabet ignores capitals and accents, and puts Zona 2 before Zona 10. Names that it can't tell apart go by their characters' codes, so Se comes before Sé.
 - A deadline is at most 180 days away when it's set. It can be extended even after it has passed, until the results are published.
 - Times are entered and shown in the device's time zone.

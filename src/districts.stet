@@ -1,11 +1,11 @@
 // A coordinator's changes to the districts and their grades.
 import calls { Edit, Seen }
-import unicode
 import extra/text_order
 import server/backend { Staff, Tx }
 import ../share/plan { District, Grade, Name, Plan, Residents }
 import ./access
 import ./delegates
+import ./names
 import ./round { Round }
 import ./state { State }
 
@@ -17,7 +17,7 @@ pub data Slot { year: Int, district_id: Text, theme_id: Text? }
 export mutation add(staff: Staff, edit db: State, edit tx: Tx, year: Int, typed: Details) -> Text {
   var draft = access.plan_to_edit(db, staff, year)
   id = tx.new_id()
-  insert(edit draft, District { id, name: unicode.trim(typed.name), residents: typed.residents })
+  insert(edit draft, District { id, name: names.tidy(typed.name), residents: typed.residents })
   db.rounds.put(year, Round { plan: draft })
   id
 }
@@ -32,7 +32,7 @@ export mutation update(
   var draft = access.plan_to_edit(db, staff, year)
   saved = draft.districts.remove(position(draft, id))
   typed = change.over(Details { name: saved.name, residents: saved.residents })
-  details = Details { ..typed, name: unicode.trim(typed.name) }
+  details = Details { ..typed, name: names.tidy(typed.name) }
   insert(edit draft, District { ..saved, name: details.name, residents: details.residents })
 
   // The order may have changed, but every seat still has its district.
@@ -81,8 +81,7 @@ fn position(draft: Plan, id: Str) -> Size {
 }
 
 fn insert(edit draft: Plan, take district: District) {
-  key = unicode.name_key(district.name)
-  if draft.districts.any(other => unicode.name_key(other.name) == key) {
+  if draft.districts.any(other => names.are_same(other.name, district.name)) {
     fail calls.invalid("There's already a district with that name.", field: "name")
   }
 

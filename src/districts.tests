@@ -125,7 +125,7 @@ test "a stray space doesn't list a district twice, or put it ahead in the alphab
 }
 
 // These are in alphabetical order, which isn't the order of their bytes.
-const names: [Str] = ["Água Branca", "bela Vista", "Centro", "Se", "Sé", "Zona 2", "Zona 10"]
+const sorted_names: [Str] = ["Água Branca", "bela Vista", "Centro", "Se", "Sé", "Zona 2", "Zona 10"]
 
 type Pick = Int where 0 <= it < 7
 type Step = add(Pick) | rename(at: Pick, to: Pick) | remove(at: Pick)
@@ -138,7 +138,7 @@ test "after any edits, the districts are those in a plain sorted list" (steps: S
     city = City { admin: signed_in("admin") }
     city.admin.send(Server.years.start(year))
     var model: List<Pick> = [1, 4, 6]
-    for pick in model.reversed() { city.add_district(names[pick], 1) }
+    for pick in model.reversed() { city.add_district(sorted_names[pick], 1) }
 
     for step in steps {
       listed = city.plan().districts
@@ -169,4 +169,4 @@ test "after any edits, the districts are those in a plain sorted list" (steps: S
   })
 }
 
-fn named(pick: Pick) -> Details { Details { name: names[pick], residents: 1 } }
+fn named(pick: Pick) -> Details { Details { name: sorted_names[pick], residents: 1 } }

@@ -74,3 +74,8 @@ test "a name that shows nothing is refused" {
     }
   })
 }
+
+test "a name that was saved untidy still counts as taken" {
+  expect are_same("Vila\u{a0} Nova\u{200b}", "VILA NOVA")
+  expect not are_same("Vila Nova", "Vilanova") and not are_same("Sé", "Se")
+}

@@ -5,7 +5,6 @@
 // Nothing here sets a password or an address, since whoever can do that can sign in as anyone, and
 // read what's private to them. People choose their own passwords, by a link that's mailed to them.
 import calls
-import unicode
 import server/backend { After, Staff, Tx }
 import server/members
 import server/password_reset
@@ -13,6 +12,7 @@ import ./account
 import ./account { UserName }
 import ./account_mail
 import ./delegates
+import ./names
 import ./roles
 import ./roles { Role }
 import ./state { database, State }
@@ -75,7 +75,7 @@ Invitation is backend.Change {
     members.set_role(edit tx, member.id, @role.rank(), members.as_staff(staff), database)
     if not db.has_a_seat_in_any_year(member.id) {
       db.names.put(member.id, @name)
-    } else if unicode.name_key(@name) != unicode.name_key(account.name_of(db, member.id)) {
+    } else if not names.are_same(@name, account.name_of(db, member.id)) {
       fail calls.invalid(
         "That address is a delegate's, and was invited under another name.",
         field: "email",

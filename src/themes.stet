@@ -1,15 +1,15 @@
 // A coordinator's changes to the themes and their pots.
 import calls { Edit, Seen }
-import unicode
 import server/backend { Staff, Tx }
 import ../share/plan { Plan, Theme }
 import ./access
+import ./names
 import ./round { Round }
 import ./state { State }
 
 export mutation add(staff: Staff, edit db: State, edit tx: Tx, year: Int, typed: Theme) -> Text {
   var draft = access.plan_to_edit(db, staff, year)
-  theme = Theme { ..typed, id: tx.new_id(), name: unicode.trim(typed.name) }
+  theme = Theme { ..typed, id: tx.new_id(), name: names.tidy(typed.name) }
   check_name_is_free(draft, theme)
   draft.themes.push(theme)
   db.rounds.put(year, Round { plan: draft })
@@ -26,7 +26,7 @@ export mutation update(
   var draft = access.plan_to_edit(db, staff, year)
   at = position(draft, id)
   typed = change.over(draft.themes[at])
-  theme = Theme { ..typed, id, name: unicode.trim(typed.name) }
+  theme = Theme { ..typed, id, name: names.tidy(typed.name) }
   check_name_is_free(draft, theme)
   draft.themes[at] = theme
   db.rounds.put(year, Round { plan: draft })
@@ -47,8 +47,7 @@ fn position(draft: Plan, id: Str) -> Size {
 }
 
 fn check_name_is_free(draft: Plan, theme: Theme) {
-  key = unicode.name_key(theme.name)
-  if draft.themes.any(other => other.id != theme.id and unicode.name_key(other.name) == key) {
+  if draft.themes.any(other => other.id != theme.id and names.are_same(other.name, theme.name)) {
     fail calls.invalid("There's already a theme with that name.", field: "name")
   }
 }

@@ -1,0 +1,20 @@
+// Names that people type or paste. Two that read the same on the page mustn't count as different.
+import calls
+import unicode
+import ../share/plan { Name }
+
+// The name to save for a district or a theme.
+pub fn tidy(typed: Name) -> Name {
+  Name.of(as_it_reads(typed))
+    else fail calls.invalid("Enter a name of up to 60 characters.", field: "name")
+}
+
+// Capitals make no difference. A name that an earlier release saved may not be tidy.
+pub fn are_same(a: Str, b: Str) -> Bool {
+  unicode.name_key(as_it_reads(a)) == unicode.name_key(as_it_reads(b))
+}
+
+fn as_it_reads(name: Str) -> Text {
+  visible = unicode.split_where(name, unicode.is_default_ignorable).join("")
+  unicode.words(visible).join(" ")
+}
