@@ -1,10 +1,11 @@
 // The first of these call the server directly, as anyone could.
-import test_tabs { css, open_tab }
-import server/scenarios { anonymous, wait }
+import test_tabs { BrowserTab, css, open_tab }
+import server/scenarios { anonymous, becomes_true, wait }
 import ./account { joined, sign_in_by_form }
-import ./city { graded_city, published_city, ranking_city, year }
+import ./city { City, graded_city, published_city, ranked_city, ranking_city, year }
 import ./main { play }
 import ./stages
+import ./years
 
 with scenarios
 
@@ -132,6 +133,39 @@ test "a second device doesn't overwrite a ranking unasked" with test_tabs {
       == Ranking { priorities: [city.id("Health")] }
   })
 }
+
+test "a page that slept since last year doesn't carry that ranking into this one" with test_tabs {
+  play(() => {
+    (last, team) = ranked_city()
+    tab = team.ilhas.open_tab("/ranking")
+    tab.click("Add Lighting")
+    tab.set_network(:offline)
+    last.publish()
+    open_next_year(last)
+    tab.set_network(:ok)
+
+    expect becomes_true(1m, () => tab.is_visible("Ilhas: priorities for 2029"))
+    expect shown_ranking(tab) == blank_form
+  })
+}
+
+fn open_next_year(last: City) {
+  city = City { ..last, year: 2029 }
+  city.admin.send(Server.years.start(city.year))
+  city.lock()
+  city.open_ranking()
+}
+
+// The form's themes, attendance and note.
+fn shown_ranking(tab: BrowserTab) -> (Text, Text, Text) {
+  (
+    tab.texts(css(".priority strong")).join(" "),
+    tab.value("People at the assembly (optional)"),
+    tab.value("A note for residents (optional)"),
+  )
+}
+
+const blank_form: (Text, Text, Text) = ("", "", "")
 
 test "someone with no district, or who is early, is told why they can't rank" with test_tabs {
   play(() => {
