@@ -24,7 +24,7 @@ pub view RankingForm(year: Int, themes: List<Theme>, district: District, saved: 
   <form
     class="columns ranking"
     edits={edit @draft}
-    key={district.id}
+    key={(year, district.id)}
     on.submit={await Server.rankings.save(year, district.id, form)}
   >
     <section>
