@@ -134,6 +134,32 @@ test "a second device doesn't overwrite a ranking unasked" with test_tabs {
   })
 }
 
+test "a ranking that hasn't been sent outlasts a look at the formula, or a reload" with test_tabs {
+  play(() => {
+    (city, team) = ranking_city()
+    is_a_change = each(false, true)
+    if is_a_change { _ = team.ilhas.send(city.ranks("Ilhas", ["Lighting"])) }
+    tab = team.ilhas.open_tab("/ranking")
+    if is_a_change { tab.click("Remove Lighting") }
+    for name in ["Health", "Paving"] { tab.click("Add {name}") }
+    tab.type("People at the assembly (optional)", "37")
+    tab.type("A note for residents (optional)", "We flood.")
+
+    if each(true, false) {
+      tab.click("The formula")
+      tab.click("Our ranking")
+    } else {
+      tab.reload()
+    }
+
+    expect shown_ranking(tab) == ("1. Health 2. Paving", "37", "We flood.")
+    expect not tab.is_visible("Sent")
+    tab.click("Send the ranking")
+    expect team.ilhas.send(Server.rankings.mine())?.ranking
+      == city.ranking(["Health", "Paving"], 37, "We flood.")
+  })
+}
+
 test "a page that slept since last year doesn't carry that ranking into this one" with test_tabs {
   play(() => {
     (last, team) = ranked_city()
