@@ -63,6 +63,7 @@ The brief is silent on these. Each line says what the app does until the owner d
 - A deadline is at most 180 days away when it's set. It can be extended even after it has passed, until the results are published.
 - Times are entered and shown in the device's time zone.
 - A ranking can be changed and sent again, but not withdrawn. Its attendance and its note are optional, and are published with it.
+- A ranking that hasn't been sent stays on the delegate's device until they send it, discard it or sign out. It doesn't count until it's sent.
 - Results aren't published by themselves. A coordinator does that, and can't preview them.
 - Nobody joins without an invitation.
 - A district has at most one delegate, and a person speaks for at most one district in a year.

@@ -1,8 +1,10 @@
 // The first of these call the server directly, as anyone could.
+import calls { Seen }
 import test_tabs { BrowserTab, css, open_tab }
 import server/scenarios { anonymous, becomes_true, wait }
 import ./account { joined, sign_in_by_form }
 import ./city { City, graded_city, published_city, ranked_city, ranking_city, year }
+import ./delegates
 import ./main { play }
 import ./stages
 import ./years
@@ -157,6 +159,32 @@ test "a ranking that hasn't been sent outlasts a look at the formula, or a reloa
     tab.click("Send the ranking")
     expect team.ilhas.send(Server.rankings.mine())?.ranking
       == city.ranking(["Health", "Paving"], 37, "We flood.")
+  })
+}
+
+test "a ranking that hasn't been sent is erased when its delegate signs out" with test_tabs {
+  play(() => {
+    tab = ranking_city().1.ilhas.open_tab("/ranking")
+    tab.click("Add Paving")
+    tab.type("A note for residents (optional)", "We flood.")
+    tab.click("Sign out")
+    tab.visit("/ranking")
+    sign_in_by_form(tab, each("ana", "bia"), "a-password")
+    expect shown_ranking(tab) == blank_form
+  })
+}
+
+test "a ranking that hasn't been sent doesn't follow its delegate to another district"
+    with test_tabs {
+  play(() => {
+    (city, team) = ranking_city()
+    tab = team.ilhas.open_tab("/ranking")
+    tab.click("Add Paving")
+    ilhas = city.seat("Ilhas")
+    city.admin.send(Server.delegates.appoint(Seen.of(ilhas), none))
+    city.admin.send(Server.delegates.appoint(Seen.of(city.seat("Centro")), ilhas.person_id))
+    tab.reload()
+    expect tab.is_visible("Centro: priorities for 2028") and shown_ranking(tab) == blank_form
   })
 }
 

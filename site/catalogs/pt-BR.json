@@ -333,12 +333,17 @@
   "text: A row": "Uma linha",
   "text: A service that this site needs isn't available. Please try again.": "Um serviço de que este site precisa está indisponível. Tente de novo.",
   "text: Another budget is still under way. Publish that one first.": "Há outro orçamento em andamento. Publique-o primeiro.",
+  "text: Another tab is sending this.": "Outra aba está enviando isto.",
   "text: Cancel": "Cancelar",
   "text: Choose a time that's after the current deadline.": "Escolha um horário depois do prazo atual.",
   "text: Choose a time within the next 180 days.": "Escolha um horário dentro dos próximos 180 dias.",
   "text: Choose a year after the last budget's.": "Escolha um ano posterior ao do último orçamento.",
   "text: Choose from one to four different themes.": "Escolha de um a quatro temas diferentes.",
   "text: Choose one of the options.": "Escolha uma das opções.",
+  "text: Continue here": "Continuar aqui",
+  "text: Discard": "Descartar",
+  "text: Discard all of your changes, including the ones that you've just made?": "Descartar todas as suas alterações, inclusive as que você acabou de fazer?",
+  "text: Discard them all": "Descartar todas",
   "text: Dismiss": "Fechar",
   "text: Done": "Pronto",
   "text: Enter a date and a time.": "Informe a data e a hora.",
@@ -351,9 +356,12 @@
   "text: Enter how many people came, or leave this blank.": "Informe quantas pessoas foram, ou deixe em branco.",
   "text: Enter how many people live there.": "Informe quantas pessoas moram lá.",
   "text: Enter the year in full.": "Informe o ano completo.",
+  "text: It was saved": "Foi salvo",
+  "text: It wasn't saved": "Não foi salvo",
   "text: It will keep trying.": "Ela continuará tentando.",
   "text: Keep mine": "Manter a minha versão",
   "text: Keep the note to 500 characters.": "O recado pode ter até 500 caracteres.",
+  "text: Keep them": "Manter",
   "text: Lock the grades before you open ranking.": "Trave as notas antes de abrir a priorização.",
   "text: OK": "OK",
   "text: One of those themes isn't in this year's budget.": "Um desses temas não está no orçamento deste ano.",
@@ -366,11 +374,14 @@
   "text: Ranking hasn't opened yet.": "A priorização ainda não foi aberta.",
   "text: Ranking isn't open.": "A priorização não está aberta.",
   "text: Reload": "Recarregar",
+  "text: See it": "Ver",
   "text: Sign in again first.": "Entre de novo primeiro.",
   "text: Signing out. Please keep this page open while your changes are sent.": "Saindo. Deixe esta página aberta enquanto suas alterações são enviadas.",
   "text: Some changes haven't been saved. Sign out anyway?": "Algumas alterações não foram salvas. Sair assim mesmo?",
   "text: Some of what you typed was missed while the form was busy. Please check the form before you send it.": "Parte do que você digitou se perdeu enquanto o formulário estava ocupado. Confira antes de enviar.",
   "text: Someone else has just changed that grade. Check it, and try again.": "Outra pessoa acabou de alterar essa nota. Confira e tente de novo.",
+  "text: Something that you sent earlier may not have been saved.": "Algo que você enviou antes pode não ter sido salvo.",
+  "text: Something that you sent earlier wasn't saved.": "Algo que você enviou antes não foi salvo.",
   "text: Something wasn't saved, because you were being signed in or out. Please try again.": "Algo não foi salvo, porque você estava entrando ou saindo. Tente de novo.",
   "text: Something went wrong.": "Algo deu errado.",
   "text: That account has been disabled.": "Essa conta foi desativada.",
@@ -403,6 +414,7 @@
   "text: That wasn't saved, because this has changed since you opened it. Please check it and try again.": "Não foi salvo, porque isto mudou desde que você abriu. Confira e tente de novo.",
   "text: The change that this page was checking on was saved after all.": "A alteração que esta página verificava foi salva, afinal.",
   "text: The deadline has passed, so the ranking can't change.": "O prazo terminou, por isso as prioridades não podem mudar.",
+  "text: The form that you sent before this page loaded was saved.": "O formulário que você enviou antes de esta página carregar foi salvo.",
   "text: The form was busy, so it didn't take what you typed: “{text}”": "O formulário estava ocupado e não recebeu o que você digitou: “{text}”",
   "text: The form was busy, so your last press didn't count.": "O formulário estava ocupado, e seu último clique não contou.",
   "text: The grades are locked, so districts, themes, pots and grades can't change.": "As notas estão travadas, por isso regiões, temas, verbas e notas não podem mudar.",
@@ -423,23 +435,30 @@
   "text: There's already a theme with that name.": "Já existe um tema com esse nome.",
   "text: There's no budget for that year.": "Não há orçamento para esse ano.",
   "text: There's nothing at this address.": "Não há nada neste endereço.",
+  "text: These couldn't be put back:": "Não foi possível recuperar:",
   "text: These were put in another order while you were editing.": "A ordem mudou enquanto você editava.",
   "text: This browser is too old for this page, so parts of it may not work.": "Este navegador é antigo demais, e partes da página podem não funcionar.",
   "text: This changed to “{text}” while you were editing.": "Isto mudou para “{text}” enquanto você editava.",
   "text: This changed while you were editing.": "Isto mudou enquanto você editava.",
+  "text: This device can't store all of your changes, so keep this page open.": "Este aparelho não consegue guardar todas as suas alterações, por isso deixe esta página aberta.",
   "text: This form hasn't finished loading. Please try again.": "Este formulário ainda não terminou de carregar. Tente de novo.",
   "text: This is required.": "Este campo é obrigatório.",
   "text: This isn't valid.": "Isto não é válido.",
   "text: This link has been used or has expired.": "Este link já foi usado ou venceu.",
+  "text: This may already have been saved. Please check once you have a connection, and then say which.": "Isto pode já ter sido salvo. Confira quando tiver conexão e depois diga se foi.",
   "text: This may or may not have been saved. Please check.": "Isto pode ou não ter sido salvo. Confira.",
   "text: This page changed as it loaded, so nothing was done. Please try again.": "Esta página mudou ao carregar, por isso nada foi feito. Tente de novo.",
   "text: This page changed before you could answer “{text}”": "Esta página mudou antes de você responder a “{text}”",
   "text: This page couldn't be brought up to date. It will keep trying.": "Não foi possível atualizar esta página. Ela continuará tentando.",
   "text: This page did not load fully.": "Esta página não carregou por completo.",
   "text: This page has changed, and your text may not have been saved. You had typed: “{text}”": "Esta página mudou, e seu texto pode não ter sido salvo. Você tinha digitado: “{text}”",
+  "text: This page is finding out whether this was saved.": "Esta página está verificando se isto foi salvo.",
   "text: This page is out of date. Please reload it.": "Esta página está desatualizada. Recarregue-a.",
   "text: This site can't send email yet.": "Este site ainda não pode enviar e-mails.",
   "text: This site has no room to save that. Please try again later.": "Este site está sem espaço para salvar isso. Tente mais tarde.",
+  "text: This wasn't saved. Please send it again.": "Isto não foi salvo. Envie de novo.",
+  "text: This wasn't sent, because what you sent before may have been saved.": "Isto não foi enviado, porque o seu envio anterior pode ter sido salvo.",
+  "text: This wasn't sent, because you've continued it in another tab.": "Isto não foi enviado, porque você continuou em outra aba.",
   "text: Those details don't match an account.": "Esses dados não correspondem a nenhuma conta.",
   "text: To lock the grades, add a theme and a district, and enter every grade.": "Para travar as notas, adicione um tema e uma região, e informe todas as notas.",
   "text: Use theirs": "Usar a outra versão",
@@ -450,7 +469,10 @@
   "text: You don't have enough storage left for that.": "Você não tem espaço suficiente para isso.",
   "text: You don't have permission to do that.": "Você não tem permissão para isso.",
   "text: You need an invitation to join.": "Você precisa de um convite para se cadastrar.",
+  "text: You removed a row.": "Você removeu uma linha.",
   "text: You sign in with your organization's account, so you can't add another way to sign in.": "Você entra com a conta da sua organização, por isso não pode adicionar outra forma de entrar.",
+  "text: You typed this earlier, and it hasn't been saved.": "Você digitou isto antes, e ainda não foi salvo.",
+  "text: You typed this in another tab, and it hasn't been saved.": "Você digitou isto em outra aba, e ainda não foi salvo.",
   "text: You typed {typed}, which this field would take for {value}.": "Você digitou {typed}, que este campo leria como {value}.",
   "text: You're signed in now. Please try again.": "Você já entrou. Tente de novo.",
   "text: You're signed out on this device. Waiting for the server.": "Você saiu neste aparelho. Aguardando o servidor.",

@@ -17,7 +17,8 @@ import ./residents/theme_screen
 import ./sign_in { SignInForm }
 import ../../src/account
 
-const config = site.Config {}
+// A ranking is sealed, and delegates may share a computer.
+const config = site.Config { erase_unsent_at_sign_out: true }
 
 // Signing in loads this address afresh, and it then passes the person on to their work.
 view SignInScreen() at "/sign-in" in Layout {

@@ -1,5 +1,6 @@
 // What the screens share.
 import avatar { Avatar }
+import drafts
 import icons { Icon }
 import locale
 import messages
@@ -24,7 +25,7 @@ pub view Layout(children: view()) {
       <Navigation viewer={@viewer}/>
       <div class="row"><LanguageLink/><AccountLinks viewer={@viewer}/></div>
     </header>
-    <main class="flow">children()</main>
+    <main class="flow">children()<drafts.UnsavedDrafts/></main>
   </div>
   <dialog.ConfirmDialog/>
 

@@ -1,4 +1,5 @@
 // The form in which a delegate picks themes and puts them in order.
+import drafts
 import editing { Draft }
 import icons { Icon }
 import messages
@@ -50,6 +51,7 @@ pub view RankingForm(year: Int, themes: List<Theme>, district: District, saved: 
       />
       <Field label={say(:attendance)} inputmode="numeric" value={edit @draft.attendance}/>
       <label>{say(:note)}<textarea value={edit @draft.note}></textarea></label>
+      <drafts.Autosave name="ranking {year} {district.id}"/>
       <div class="row">
         <button class="primary" disabled={@chosen.is_empty()}>{say(:send)}</button>
         <SendingStatus saved={saved} is_unchanged={@draft.value() == saved}/>
