@@ -38,7 +38,8 @@ test "changing the language doesn't spoil an invitation's link" with scenarios, 
 
 test "changing the language keeps the rest of the address" with scenarios, test_tabs {
   play(() => {
-    tab = graded_city().admin.open_tab("/manage?part=grades")
+    tab = graded_city().admin.open_tab("/manage")
+    tab.click("Districts and grades")
     tab.click("Português")
     expect tab.is_visible("Adicionar região")
   })

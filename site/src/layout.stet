@@ -62,10 +62,18 @@ view NavLink(section: Str, children: view(), ...a) {
 
 view LanguageLink() {
   if locale.language() == "pt-BR" {
-    <a class="button ghost" href="?lang=en" lang="en" aria-label="English">"EN"</a>
+    <a class="button ghost" href={in_language("en")} lang="en" aria-label="English">"EN"</a>
   } else {
-    <a class="button ghost" href="?lang=pt-BR" lang="pt-BR" aria-label="Português">"PT"</a>
+    <a class="button ghost" href={in_language("pt-BR")} lang="pt-BR" aria-label="Português">"PT"</a>
   }
+}
+
+// The rest of the address stays, since an invitation's code is after its #.
+fn in_language(language: Str) -> Href {
+  fragment = router.fragment()
+  router.with_current_query(
+    if fragment.is_empty() { "?lang={language}" } else { "?lang={language}#{fragment}" }
+  )
 }
 
 view AccountLinks(viewer: Viewer?) {
