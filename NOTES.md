@@ -4,14 +4,16 @@
 
 The brief is silent on these. Each line says what the app does until the owner decides otherwise.
 
+- **May one coordinator alone replace a delegate while ranking is open?** Yes, since one may fall ill. But a dishonest coordinator can then seat a second account of their own, read that district's sealed ranking, change it, and publish at once if every district has sent one. The public record shows the appointment only by name, and the second account can have the real delegate's name. The alternatives are to have a second coordinator approve, to hide the old ranking from the new delegate, or to wait for the deadline after a replacement. This needs an answer before real money depends on the app.
 - **How large are the points?** An assembly ranks one to four themes, worth 4, 3, 2 and 1 points. Both grades run from 1 to 4. The three are added, with no weights.
 - **What happens to a pot that nobody ranked?** It isn't divided or moved. Residents see it listed as not divided.
 - **Should one district be able to take a whole pot?** It does if it alone ranked the theme, even in fourth place. That follows from the brief, and there's no cap.
 - **What does a district get if it sends no ranking?** Nothing. The coordinator is warned before publishing, and can extend the deadline.
 - **Who wins a tie for a leftover centavo?** The district with more points, and then the one that's first in the alphabet.
 - **May people see rankings as they come in?** No, since the last delegate could then pick the least contested pots. The price is that residents can't check their delegate's entry online until it's final.
-- **May a coordinator replace a delegate while ranking is open?** Yes, since one may fall ill. The new one can read and change that ranking, so a dishonest coordinator could appoint an accomplice. The public record would show the appointment, though only by name, and two accounts can have the same name.
 - **May a coordinator disable a delegate's account while ranking is open?** Yes, since a password may be stolen. The public record shows it. But a dishonest coordinator could still keep a district from ranking, by that or by emptying its seat, and publish at the deadline, which leaves it with no money.
+- **How often may a delegate send a ranking?** Without limit. Each time adds a lasting entry to the public record, so a script could bury an appointment under hundreds of pages, or slowly fill the server. The alternative is a daily limit.
+- **Should the first admin have a name of their own?** Every admin that ADMIN_EMAIL adds is "Admin" in the public record, and nobody can be renamed once they've joined. To be named, an admin can invite themselves at another address.
 - **Can published results be corrected?** No.
 
 ## Rules that must always hold

@@ -25,6 +25,7 @@ Open http://127.0.0.1:8081/manage, sign in, and start a budget. With no mail set
 
 **Proved for every change that the server can make,** and checked on each one too:
 - Only a coordinator changes a budget's plan or stage, its delegates, or someone else's name.
+- A delegate's name doesn't change while they have a seat, even one in a published budget.
 - Ranking opens only after the grades are locked, and they can't be unlocked from then on. While they're locked, no grade, pot, theme or district changes.
 - Only a district's own delegate changes its ranking, and only while ranking is open and before the deadline. The deadline is never brought forward.
 - Each seat and each ranking is for a district in that year's plan, and a ranking names only that year's themes.
@@ -35,7 +36,7 @@ Open http://127.0.0.1:8081/manage, sign in, and start a budget. With no mail set
 
 **Proved for publishing:** a coordinator's call is accepted exactly when the budget is at the ranking stage, and either the deadline has come or every district has ranked. It ends, none of this app's code in it panics, and what it saves keeps the rules above. The store can still fail, as on a full disk, and that the rules' own checks don't panic is only tested.
 
-These proofs take the word of Stet's store and libraries, and suppose that memory and time don't run out. They don't cover signing in, so they believe the server about who is calling.
+These proofs take the word of Stet's store and libraries, and suppose that memory and time don't run out. They don't cover signing in, so they believe the server about who is calling. And a district's delegate is whichever account a coordinator has seated. So nothing here stops a coordinator from seating a second account of their own, and reading or changing a ranking with it. NOTES.md puts that to the owner.
 
 **Checked on every change, but not proved:** locked grades are complete, a ranking has one to four different themes, a person has one seat in a year, districts are in alphabetical order, and no district or theme is listed twice. A new release also checks the rows that it finds against `State.invariants`, and won't start if they disagree.
 
@@ -45,7 +46,8 @@ These proofs take the word of Stet's store and libraries, and suppose that memor
 - Everything that the page and the spreadsheet show.
 - That what's saved is what was typed, and that fair requests other than publishing are accepted.
 - That each rule, and the audit, refuses a bad change.
-- That the public record has no entries for things that didn't happen.
+- That the public record has no entries for things that didn't happen, and has one when a delegate's account is disabled or enabled.
+- That names are saved without stray spaces or invisible characters, which the checks on order and repeats rely on.
 - That budgets come one at a time, what a new year copies, and accounts.
 - What happens with stale screens, races, lost replies and crashes.
 
