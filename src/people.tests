@@ -6,10 +6,10 @@ import ./people
 import ./reset
 import ./roles { Role }
 
-// Returns someone whom the admin has invited, and their account's id.
-pub fn invited(name: Str, role: Role = :delegate) -> (TestClient, Text) {
+// Returns someone whom the admin has invited, and their account's id. `name` begins their address.
+pub fn invited(name: Str, role: Role = :delegate, shown_as: Str? = none) -> (TestClient, Text) {
   (admin, since) = (signed_in("admin"), checkpoint())
-  id = admin.send(Server.people.invite(name, "{name}@example.com", role))
+  id = admin.send(Server.people.invite(shown_as else name, "{name}@example.com", role))
   anonymous().send(Server.reset.set_password(mailed_code(name, since), "a-password"))
   (signed_in(name), id)
 }

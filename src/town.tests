@@ -1,0 +1,81 @@
+// A town of two districts, for the scenes in which days pass and seats change hands.
+import calls { Edit, Seen }
+import time
+import server/scenarios { TestClient, checkpoint, move_clock }
+import ../share/plan { Theme }
+import ../share/ranking { Ranking }
+import ./account { signed_in }
+import ./city { City, year }
+import ./delegates
+import ./people { invited }
+import ./rankings
+import ./stages
+import ./years
+
+pub data Account { client: TestClient, id: Text }
+
+// `other_ana` has the same name as `ana`, and no seat.
+pub data Town { city: City, ana: Account, bia: Account, other_ana: Account }
+
+// Every grade is 2, and they're locked. Ana is seated for Ilhas, and Bia for Sul.
+pub fn locked_town() -> Town {
+  city = City { admin: signed_in("admin") }
+  city.admin.send(Server.years.start(year))
+  city.add_theme(Theme { name: "Paving", pot: 1_000 })
+  city.add_theme(Theme { name: "Housing", pot: 600 })
+  for name in ["Ilhas", "Sul"] {
+    city.add_district(name, 100, population: 2, shortages: [2, 2])
+  }
+
+  town = Town {
+    city,
+    ana: new_account("ana", "Ana"),
+    bia: new_account("bia", "Bia"),
+    other_ana: new_account("ana2", "Ana"),
+  }
+
+  town.seat("Ilhas", town.ana.id)
+  town.seat("Sul", town.bia.id)
+  town.city.lock()
+  town
+}
+
+// Ranking opened on 1 March at 09:00, and both districts sent theirs at 09:30.
+pub fn ranked_town() -> Town {
+  town = locked_town()
+  town.open_and_rank()
+  town
+}
+
+pub fn Town.open_and_rank(self, bia_sends: Bool = true) {
+  @city.admin.send(Server.stages.open_ranking(year, Seen.of(@city.plan()), march(11, "09:00")))
+  set_clock(march(1, "09:30"))
+  @send(@ana, ["Paving", "Housing"], note: "Rua 7")
+  if bia_sends { @send(@bia, ["Paving"]) }
+}
+
+pub fn new_account(mailbox: Str, name: Str) -> Account {
+  (client, id) = invited(mailbox, shown_as: name)
+  Account { client, id }
+}
+
+// With no person, this empties the seat.
+pub fn Town.seat(self, district: Str, person_id: Text?) {
+  @city.admin.send(Server.delegates.appoint(Seen.of(@city.seat(district)), person_id))
+}
+
+// Sends a ranking for the sender's own district, over whatever they're shown.
+pub fn Town.send(self, sender: Account, theme_names: [Str], note: Str = "") {
+  mine = sender.client.send(Server.rankings.mine()) else panic("they have no seat")
+  change = Edit.of(mine.ranking, some(@city.ranking(theme_names, none, note)))
+  _ = sender.client.send(Server.rankings.save(mine.year, mine.district_id, change))
+}
+
+pub fn Account.shown_ranking(self) -> Ranking? { @client.send(Server.rankings.mine())?.ranking }
+
+// A time in UTC, which is also the zone of a scene's browsers.
+pub fn march(day: Int, hour: Str) -> Moment {
+  time.parse("2027-03-{day.zero_pad(2)}T{hour}:00Z") else panic("that isn't a time")
+}
+
+pub fn set_clock(to: Moment) { move_clock(to - Moment.from_ms(checkpoint().at)) }
