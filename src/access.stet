@@ -5,6 +5,7 @@ import server/backend { Staff, Tx, User }
 import server/private_rows
 import ../share/plan { District, Plan }
 import ../share/ranking { Ranking }
+import ./record
 import ./roles
 import ./round { Round }
 import ./state { State }
@@ -59,14 +60,21 @@ pub fn plan_to_rank(db: State, tx: Tx, year: Int, district_id: Str) -> Plan {
 }
 
 pub fn own_ranking(db: State, user: User, year: Int, district_id: Str) -> Ranking? {
-  claim if result is not none { db.delegates.get((year, district_id)) == user.id }
-  claim if db.is_valid() and db.delegates.get((year, district_id)) == user.id {
-    result == sent_ranking(db, year, district_id)
-  }
+  spec may_read = db.delegates.get((year, district_id)) == user.id
+    and (db.rounds.get(year)?.stage == :published or is_sender(db, year, district_id, user.id))
+  claim if result is not none { may_read }
+  claim if db.is_valid() and may_read { result == sent_ranking(db, year, district_id) }
 
   if db.delegates.get((year, district_id)) != user.id { return none }
   sealed = try db.rankings.get((year, district_id))
   sealed.read(private_rows.read_as(district_id))?.ranking
+}
+
+spec fn is_sender(db: State, year: Int, district_id: Str, person_id: Str) -> Bool {
+  db.rounds.get(year)?.plan.district(district_id) is some(district) and any id: Text {
+    record.is_last_send(db, year, district.name, id)
+      and db.record.row((year, id))?.author_id == person_id
+  }
 }
 
 // Anyone may read a year's rankings once it's published. They're by district id.

@@ -48,7 +48,7 @@ test "only a coordinator can tell what someone's email address is" with scenario
   })
 }
 
-test "nobody else can tell what a district sent, even a coordinator or its last delegate"
+test "nobody but its sender can tell what a district sent, even its last or its next delegate"
     with scenarios {
   set_time_limit(15m)
   is_a_change = each(false, true)
@@ -56,6 +56,7 @@ test "nobody else can tell what a district sent, even a coordinator or its last 
     (city, team) = city_in_its_second_year()
     sending = city.ranks("Ilhas", ["Housing", "Health"], attendance: 412, note: "No clinic.")
     first = if is_a_change { team.ilhas.send(sending) } else { none }
+    ana_id = city.seat("Ilhas").person_id
     (successor, ilhas) = (city.appoint("davi", "Ilhas"), city.id("Ilhas"))
 
     // The worlds differ in the themes, the attendance and the note. In the second, the successor
@@ -75,6 +76,10 @@ test "nobody else can tell what a district sent, even a coordinator or its last 
       _ = outsider.post_call(Server.rankings.save(city.year, ilhas, Edit.of(one, first)))
       try_coordinating(outsider, city)
     }
+
+    // Ana gets the seat back, and guesses from there. She still has it when every route is tried.
+    city.admin.send(Server.delegates.appoint(Seen.of(city.seat("Ilhas")), ana_id))
+    _ = team.ilhas.post_call(Server.rankings.save(city.year, ilhas, Edit.of(one, none)))
   })
 }
 

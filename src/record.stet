@@ -30,6 +30,13 @@ pub fn add(edit db: State, edit tx: Tx, year: Int, take event: Event) {
   db.record.insert((year, tx.new_id()), entry)
 }
 
+// This entry says that the district's ranking was sent, and no later one does.
+pub spec fn is_last_send(db: State, year: Int, district: Text, id: Text) -> Bool {
+  db.record.row((year, id))?.event == :ranked(district) and every other: Text {
+    if db.record.row((year, other))?.event == :ranked(district) { other <= id }
+  }
+}
+
 pub spec fn has_only_grown(before: State, after: State) -> Bool {
   after.record.has_same_origin(before.record) and every key: (Int, Text) {
     if before.record.row(key) is some(entry) { after.record.row(key) == entry }
