@@ -21,7 +21,7 @@ The brief is silent on these. Each line says what the app does until the owner d
 ### Who may see and do what
 
 - **A resident** needs no account. They see every year's themes, pots, grades, delegates' names, public record and published results, and which districts have sent a ranking. They change nothing.
-- **A delegate** also sees and changes their own district's ranking.
+- **A delegate** also sends their own district's ranking, and sees it if they were the last to send one.
 - **A coordinator** starts a year's budget, enters its districts, themes, pots and grades, invites and appoints delegates, and moves the budget through its stages.
 - **An admin** is a coordinator who also gives out roles.
 
@@ -42,7 +42,7 @@ The brief is silent on these. Each line says what the app does until the owner d
 10. Only a district's own delegate changes its ranking. A coordinator never does.
 11. A ranking changes only while ranking is open and before the deadline, which is never brought forward.
 12. A ranking names one to four of that year's themes, and none of them twice.
-13. Nobody but a district's delegate sees its ranking until the results are published.
+13. Until the results are published, no reply, not even a refusal, gives away a ranking's themes, attendance or note to anyone but the account that sent it, while that account holds the seat.
 14. Results aren't published before the deadline while a district has yet to send its ranking. After the deadline, or once every district has sent one, a coordinator can always publish.
 15. Nothing in the public record is changed or removed.
 16. Only coordinators see people's email addresses.
@@ -71,4 +71,4 @@ The brief is silent on these. Each line says what the app does until the owner d
 - A district has at most one delegate, and a person speaks for at most one district in a year.
 - While a budget is under way, a district's delegate can't be made a coordinator, and their invitation can't be withdrawn.
 - Inviting someone again before they've joined replaces their link, their role and their name. If they have a seat, another name is refused, so to correct one, empty the seat first.
-- A delegate who is replaced loses sight of the district's ranking, which stands until the new one changes it.
+- A successor is told that a ranking was sent, and when, and starts from a blank form. The old ranking counts until they send their own, which replaces it whole.

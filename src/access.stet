@@ -59,6 +59,7 @@ pub fn plan_to_rank(db: State, tx: Tx, year: Int, district_id: Str) -> Plan {
   }
 }
 
+// Holding the seat isn't enough while it's sealed, since a coordinator can seat anyone.
 pub fn own_ranking(db: State, user: User, year: Int, district_id: Str) -> Ranking? {
   spec may_read = db.delegates.get((year, district_id)) == user.id
     and (db.rounds.get(year)?.stage == :published or is_sender(db, year, district_id, user.id))
@@ -66,6 +67,8 @@ pub fn own_ranking(db: State, user: User, year: Int, district_id: Str) -> Rankin
   claim if db.is_valid() and may_read { result == sent_ranking(db, year, district_id) }
 
   if db.delegates.get((year, district_id)) != user.id { return none }
+  is_sealed = db.rounds.get(year)?.stage != :published
+  if is_sealed and record.last_send(db, year, district_id)?.author_id != user.id { return none }
   sealed = try db.rankings.get((year, district_id))
   sealed.read(private_rows.read_as(district_id))?.ranking
 }

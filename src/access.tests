@@ -1,6 +1,6 @@
 import calls { Edit, Seen }
 import server/access_test { Customer }
-import server/scenarios { TestClient, anonymous }
+import server/scenarios { Reply, TestClient, anonymous }
 import server/two_worlds
 import ./account { joined, signed_in }
 import ./city { City, Delegates, graded_city, published_city, ranking_city }
@@ -60,16 +60,19 @@ test "nobody but its sender can tell what a district sent, even its last or its 
     (successor, ilhas) = (city.appoint("davi", "Ilhas"), city.id("Ilhas"))
 
     // The worlds differ in the themes, the attendance and the note. In the second, the successor
-    // sends a bare ranking, or else repeats the one that the last delegate sent.
+    // sends a bare ranking, or else repeats the one that the last delegate sent. He then sends it
+    // again, which is a change only in the first.
     one: Ranking? = city.ranking(["Health", "Housing"], 37, "We flood.")
     other: Ranking? = first else city.ranking(["Paving"], none, "")
+    draft: Ranking? = city.ranking(["Lighting"], 5, "It's dark.")
     _ = worlds.secretly_either(
       owner: successor,
       outsiders: [copy team.ilhas, copy team.centro, copy city.admin, anonymous()],
-      () => successor.post_call(Server.rankings.save(city.year, ilhas, Edit.of(first, one))),
-      () => successor.post_call(Server.rankings.save(city.year, ilhas, Edit.of(first, other))),
+      () => send_twice(successor, city.year, ilhas, draft, one),
+      () => send_twice(successor, city.year, ilhas, other, other),
     )
 
+    _ = successor.send(Server.rankings.mine())  // This shows the test that the worlds differ.
     _ = team.centro.send(city.ranks("Centro", ["Paving"]))
     for outsider in [copy team.ilhas, copy team.centro, copy city.admin, anonymous()] {
       // An edit says what it began from, so its refusal could confirm a guess.
@@ -81,6 +84,11 @@ test "nobody but its sender can tell what a district sent, even its last or its 
     city.admin.send(Server.delegates.appoint(Seen.of(city.seat("Ilhas")), ana_id))
     _ = team.ilhas.post_call(Server.rankings.save(city.year, ilhas, Edit.of(one, none)))
   })
+}
+
+fn send_twice(sender: TestClient, year: Int, id: Str, first: Ranking?, second: Ranking?) -> Reply {
+  _ = sender.send(Server.rankings.save(year, id, Edit.of(none, first)))
+  sender.post_call(Server.rankings.save(year, id, Edit.of(first, second)))
 }
 
 // Ranking is open, and last year's results are public. On the way, each of the coordinator's

@@ -31,6 +31,9 @@ export mutation appoint(
   district = access.district_to_appoint_for(db, staff, year, district_id)
   seen.check_unchanged(seat(db, year, district_id))
   if person_id == seen.value.person_id { return }
+
+  // The stored reply to their last send has the ranking in it.
+  if seen.value.person_id is some(leaver) { tx.withhold_stored_responses(leaver) }
   if person_id is some(id) {
     check_is_available(db, tx, year, id)
     fill_seat(edit db, edit tx, year, district, id)

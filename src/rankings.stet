@@ -7,17 +7,23 @@ import ./access
 import ./record
 import ./state { SentRanking, State }
 
-pub data Assignment { year: Int, district_id: Text, ranking: Ranking? }
+// With `sent_at` and no `ranking`, another account sent the district's ranking, and it's sealed.
+pub data Assignment { year: Int, district_id: Text, ranking: Ranking?, sent_at: Moment? }
 
 // This is none for someone who has no district in the newest budget.
 export query mine(user: User, db: State) -> Assignment? {
   year = try db.latest_year()
   district_id = try db.district_of(year, user.id)
-  Assignment { year, district_id, ranking: access.own_ranking(db, user, year, district_id) }
+  Assignment {
+    year,
+    district_id,
+    ranking: access.own_ranking(db, user, year, district_id),
+    sent_at: record.last_send(db, year, district_id)?.at,
+  }
 }
 
 // The page names the district, so that a delegate who has just been moved to another can't save
-// one assembly's choices as the other's. The edit begins from none if nothing has been sent yet.
+// one assembly's choices as the other's. The edit begins from none unless they sent the last one.
 export mutation save(
   user: User,
   edit db: State,

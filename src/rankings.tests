@@ -25,13 +25,15 @@ test "nobody but a district's own delegate changes its ranking" {
   })
 }
 
-test "a delegate who is replaced loses the ranking, and the new one takes it over" {
+test "a delegate who is replaced loses the ranking, and the new one sends their own" {
   play(() => {
     (city, team) = ranking_city()
-    sent = team.ilhas.send(city.ranks("Ilhas", ["Paving"]))
+    _ = team.ilhas.send(city.ranks("Ilhas", ["Paving"]))
     successor = city.appoint("davi", "Ilhas")
     expect team.ilhas.send(Server.rankings.mine()) is none
     expect team.ilhas.send(city.ranks("Ilhas", ["Health"])) fails e and e.kind is :forbidden
+    expect successor.send(Server.rankings.mine())?.ranking is none
+    sent = successor.send(city.ranks("Ilhas", ["Health"]))
     expect successor.send(Server.rankings.mine())?.ranking == sent
   })
 }

@@ -30,6 +30,13 @@ pub fn add(edit db: State, edit tx: Tx, year: Int, take event: Event) {
   db.record.insert((year, tx.new_id()), entry)
 }
 
+// Says who sent the ranking that a district has, and when. Its name can't have changed since.
+pub fn last_send(db: State, year: Int, district_id: Str) -> Entry? {
+  district = try db.rounds.get(year)?.plan.district(district_id)
+  sends = db.record.all_with_key(it => it.sends, (year, district.name))
+  db.record.get(try sends.keys().last())
+}
+
 // This entry says that the district's ranking was sent, and no later one does.
 pub spec fn is_last_send(db: State, year: Int, district: Text, id: Text) -> Bool {
   db.record.row((year, id))?.event == :ranked(district) and every other: Text {

@@ -33,6 +33,16 @@ pub DelegateIndexes is store.Indexes<(Int, Text), Text> {
   }
 }
 
+pub data RecordIndexes {
+  sends: store.Index<(Int, Text)>,  // by year and district name
+}
+
+pub RecordIndexes is store.Indexes<(Int, Text), Entry> {
+  fn add_keys(edit self, key: (Int, Text), entry: Entry) {
+    if entry.event is :ranked(district) { @sends.add((key.0, district)) }
+  }
+}
+
 pub type State {
   // By user id. Show these to others, and not email addresses.
   pub names: store.Table<Text, UserName> = store.Table(),
@@ -44,7 +54,9 @@ pub type State {
   // These have the same keys. Each is owned by its district, and sealed until it's published.
   pub rankings: store.Table<(Int, Text), Private<SentRanking>> = store.Table(),
   pub publications: store.Table<Int, Publication> = store.Table(),  // by year
-  pub record: store.Table<(Int, Text), Entry> = store.Table(),      // by year, and then in order
+
+  // By year, and then in order.
+  pub record: store.Table<(Int, Text), Entry, store.InMemory, RecordIndexes> = store.Table(),
 }
 
 pub State is store.Tables

@@ -1,7 +1,7 @@
 // A town of two districts, for the scenes in which days pass and seats change hands.
 import calls { Edit, Seen }
 import time
-import server/scenarios { TestClient, checkpoint, move_clock }
+import server/scenarios { TestClient, move_clock }
 import ../share/plan { Theme }
 import ../share/ranking { Ranking }
 import ./account { signed_in }
@@ -78,4 +78,4 @@ pub fn march(day: Int, hour: Str) -> Moment {
   time.parse("2027-03-{day.zero_pad(2)}T{hour}:00Z") else panic("that isn't a time")
 }
 
-pub fn set_clock(to: Moment) { move_clock(to - Moment.from_ms(checkpoint().at)) }
+pub fn set_clock(to: Moment) { move_clock(to - Clock.now()) }

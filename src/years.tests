@@ -23,7 +23,7 @@ test "next year starts as a copy with no rankings, and leaves last year's result
     expect next.plan == last.plan and next.stage is :grading and next.have_ranked.is_empty()
     expect next.delegates.values().sorted() == ["ana", "rui"]
     expect team.ilhas.send(Server.rankings.mine())
-      == Assignment { year: 2029, district_id: ilhas, ranking: none }
+      == Assignment { year: 2029, district_id: ilhas, ranking: none, sent_at: none }
 
     city.admin.send(
       Server.districts.set_grade(Slot { year: 2029, district_id: ilhas, theme_id: none }, 1, 4)

@@ -150,12 +150,14 @@
   "site/src/delegates/ranking_form.Say.send: Send the ranking": "Enviar as prioridades",
   "site/src/delegates/ranking_form.Say.sent: Sent": "Enviadas",
   "site/src/delegates/ranking_screen.Say.closed: Ranking closed on {time}.": "A priorização terminou em {time}.",
+  "site/src/delegates/ranking_screen.Say.inherited: Another account sent this district's ranking on {time}. You can't see it until the results are published.": "Outra conta enviou as prioridades desta região em {time}. Você só poderá vê-las depois da publicação do resultado.",
   "site/src/delegates/ranking_screen.Say.no_district: You aren't a district's delegate. A coordinator can appoint you.": "Você não representa nenhuma região. A coordenação pode nomear você.",
   "site/src/delegates/ranking_screen.Say.none_sent: Your district didn't send a ranking.": "Sua região não enviou prioridades.",
   "site/src/delegates/ranking_screen.Say.not_open: Ranking hasn't opened yet.": "A priorização ainda não foi aberta.",
   "site/src/delegates/ranking_screen.Say.open: Send your assembly's ranking by {time}. Results may be published sooner, once every district has sent one.": "Envie as prioridades da sua assembleia até {time}. O resultado pode sair antes, quando todas as regiões tiverem enviado as suas.",
   "site/src/delegates/ranking_screen.Say.page_title: Our ranking": "Prioridades",
   "site/src/delegates/ranking_screen.Say.published: The results have been published.": "O resultado foi publicado.",
+  "site/src/delegates/ranking_screen.Say.replace_it: It counts until you send your own, which replaces all of it.": "Elas valem até você enviar as suas, que as substituem por inteiro.",
   "site/src/delegates/ranking_screen.Say.see_amount: See your district's amount": "Ver o valor da sua região",
   "site/src/delegates/ranking_screen.Say.see_grades: See the pots and grades": "Ver as verbas e as notas",
   "site/src/delegates/ranking_screen.Say.title: {place}: priorities for {year}": "{place}: prioridades para {year}",

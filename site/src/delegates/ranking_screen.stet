@@ -3,7 +3,7 @@ import messages
 import /share/plan { District }
 import /share/ranking { Ranking }
 import /src/budgets { Budget }
-import /src/rankings
+import /src/rankings { Assignment }
 import ../format { deadline_text }
 import ../layout { Layout }
 import ../stage_steps { StageSteps }
@@ -23,6 +23,9 @@ view RankingScreen() at "/ranking" in Layout {
     </hgroup>
     <StageSteps stage={budget.stage}/>
     if budget.stage is :ranking(_) and not budget.is_past_deadline {
+      if sent_by_another(mine) is some(time) {
+        <p class="alert warning">"{say(:inherited(time))} {say(:replace_it)}"</p>
+      }
       <RankingForm
         year={budget.year}
         themes={budget.plan.themes}
@@ -31,6 +34,8 @@ view RankingScreen() at "/ranking" in Layout {
       />
     } else if budget.stage is :grading | :locked {
       <p><a href="/">{say(:see_grades)}</a></p>
+    } else if sent_by_another(mine) is some(time) {
+      <p class="empty">{say(:inherited(time))}</p>
     } else {
       <FinalRanking budget={budget} district={district} sent={mine.ranking}/>
     }
@@ -38,6 +43,10 @@ view RankingScreen() at "/ranking" in Layout {
     <h1>{say(:page_title)}</h1>
     <p class="empty">{say(:no_district)}</p>
   }
+}
+
+fn sent_by_another(mine: Assignment) -> Text? {
+  if mine.ranking is none { deadline_text(try mine.sent_at) } else { none }
 }
 
 fn situation(budget: Budget) -> Say {
@@ -76,6 +85,8 @@ table Say                        | text: Literal? {
   open(time: Text)               | `Send your assembly's ranking by {time}. Results may be published sooner, once every district has sent one.`
   closed(time: Text)             | `Ranking closed on {time}.`
   published                      | `The results have been published.`
+  inherited(time: Text)          | `Another account sent this district's ranking on {time}. You can't see it until the results are published.`
+  replace_it                     | `It counts until you send your own, which replaces all of it.`
   see_grades                     | `See the pots and grades`
   see_amount                     | `See your district's amount`
   none_sent                      | `Your district didn't send a ranking.`
