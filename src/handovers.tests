@@ -1,4 +1,4 @@
-import test_tabs { css }
+import test_tabs { css, open_tab }
 import server/scenarios { becomes_true }
 import ./city { ranking_city }
 import ./main { play }
@@ -38,5 +38,38 @@ test "a delegate who has lost the seat can't get her ranking by repeating her la
     for _ in 0..2 { expect same_call.post_call(saving).contains("Rua 7") }
     _ = city.appoint("davi", "Ilhas")
     expect not same_call.post_call(saving).contains("Rua 7")
+  })
+}
+
+// ## What residents are told
+
+// With the newest first.
+fn record_sentences() -> List<Text> { open_tab("/budgets/2028/record").texts(css(".record p")) }
+
+const ana_for_ana = "Admin made Ana, another account, the delegate of Ilhas in place of Ana."
+const ana_removed = "Admin removed Ana, and left Ilhas without a delegate."
+
+test "the record says that another account was seated, though the names match" with test_tabs {
+  play(() => {
+    town = ranked_town()
+    town.seat("Ilhas", town.other_ana.id)
+    expect record_sentences()[0] == ana_for_ana
+  })
+}
+
+test "a seat that stands empty in between doesn't hide a change of account" with test_tabs {
+  play(() => {
+    town = ranked_town()
+    set_clock(march(2, "10:00"))
+    town.seat("Ilhas", none)
+    set_clock(march(2, "11:00"))
+    if each(true, false) {
+      town.seat("Ilhas", town.other_ana.id)
+      expect record_sentences()[..2] == [ana_for_ana, ana_removed]
+    } else {
+      town.seat("Ilhas", town.ana.id)
+      expect record_sentences()[..2] == ["Admin made Ana the delegate of Ilhas.", ana_removed]
+      expect town.ana.shown_ranking() == town.city.ranking(["Paving", "Housing"], none, "Rua 7")
+    }
   })
 }
