@@ -16,6 +16,14 @@ pub type Event =
   | published
   | disabled(district: Text, delegate: Text)
   | enabled(district: Text, delegate: Text)
+  | handover(district: Text, change: Handover)
+
+// What a coordinator did to a seat, between the opening of ranking and the results.
+pub type Handover =
+  | seated(delegate: Text)  // The seat's first holder that year, or its last one again.
+  | replaced(delegate: Text, last_holder: Text)  // Another account than the last holder's.
+  | unseated(delegate: Text)
+  | disabled(delegate: Text)
 
 pub data Entry { at: Moment, author_id: Text, author: Text, event: Event }
 

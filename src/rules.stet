@@ -5,10 +5,10 @@ import ../share/audit
 import ../share/plan { District }
 import ../share/ranking { Ranking }
 import ./access
-import ./record { Event }
+import ./record { Event, Handover }
 import ./roles
 import ./round { Stage }
-import ./state { State }
+import ./state { Holder, State }
 
 pub fn names_are_own(before: State, after: State, tx: Tx) -> Bool {
   roles.coordinates(tx.role)
@@ -135,8 +135,38 @@ fn step_taken(from: Stage?, to: Stage?) -> Event {
 pub fn seats_are_recorded(before: State, after: State) -> Bool {
   after.delegates.all_changes(before.delegates, ((year, id), _, now) => {
     districts = districts_of(after, year) + districts_of(before, year)
-    districts.any(it => it.id == id and adds_entry(before, after, year, seat_event(after, it, now)))
+    districts.any(it => {
+      event: Event = if before.rounds.get(year)?.stage is some(:ranking(_)) {
+        :handover(it.name, handover_to(before, (year, id), now))
+      } else {
+        seat_event(after, it, now)
+      }
+
+      it.id == id and adds_entry(before, after, year, event)
+    })
   })
+}
+
+fn handover_to(before: State, seat: (Int, Text), person_id: Text?) -> Handover {
+  last = before.last_holder(seat)
+  id = person_id else return :unseated(last?.name else "")
+  name = before.names.get(id) else ""
+  if last is some(holder) and holder.id != id {
+    :replaced(name, holder.name)
+  } else {
+    :seated(name)
+  }
+}
+
+// Otherwise a coordinator could empty a seat first, and a new account would pass for the old one.
+pub fn leavers_are_remembered(before: State, after: State) -> Bool {
+  after.delegates.all_changes(before.delegates, (seat, was, now) => {
+    id = was else return true
+    now is not none or after.leavers.get(seat) == Holder { id, name: before.names.get(id) else "" }
+  })
+    and after.leavers.all_changes(before.leavers, (seat, _, _) => {
+      before.delegates.has(seat) and not after.delegates.has(seat)
+    })
 }
 
 pub fn seat_event(db: State, district: District, person_id: Text?) -> Event {

@@ -7,7 +7,7 @@ import ../share/ranking { Ranking }
 import ./record { Entry }
 import ./roles { Role }
 import ./round { Round, Stage }
-import ./state { Publication, SentRanking }
+import ./state { Holder, Publication, SentRanking }
 
 // Returns the rule that stops this edit, if any does. Carla is a coordinator, and nobody else is.
 // `events` go in the public record as part of the same change.
@@ -269,11 +269,15 @@ test "each change of stage is recorded, as the step that it was" {
 }
 
 fn seat_davi(edit db: State) { db.delegates.put((2028, "ilhas"), "davi") }
-fn unseat_ana(edit db: State) { db.delegates.remove((2028, "ilhas")) }
+
+fn unseat_ana(edit db: State) {
+  db.delegates.remove((2028, "ilhas"))
+  db.leavers.put((2028, "ilhas"), Holder { id: "ana", name: db.names.get("ana") else "" })
+}
 
 test "each change of a seat is recorded, with its district and its new delegate" {
   refusal = "each change of a seat is recorded"
-  var before = sample(:ranking(in_an_hour))
+  var before = sample(each(Stage.grading, Stage.locked))
   before.names.put("davi", "Davi")
 
   // An earlier entry doesn't count, and nor does one in another year's record.
@@ -296,6 +300,50 @@ test "each change of a seat is recorded, with its district and its new delegate"
   expect broken_rule(before, "carla", seat_davi, events: wrong) == refusal
   expect broken_rule(before, "carla", unseat_ana, events: [:vacated("Ilhas")]) is none
   expect broken_rule(before, "carla", unseat_ana, events: [:vacated("Centro")]) == refusal
+}
+
+test "once ranking has opened, a seat's entry names who lost it, and tells accounts apart" {
+  var seated = sample(:ranking(in_an_hour))
+  for id in ["ana", "davi"] { seated.names.put(id, "Ana") }
+  var emptied = copy seated
+  unseat_ana(edit emptied)
+  var never_filled = copy emptied
+  never_filled.leavers.clear()
+
+  expect entries_that_pass(seated, seat_davi) == [:handover("Ilhas", :replaced("Ana", "Ana"))]
+  expect entries_that_pass(seated, unseat_ana) == [:handover("Ilhas", :unseated("Ana"))]
+  expect entries_that_pass(emptied, seat_davi) == [:handover("Ilhas", :replaced("Ana", "Ana"))]
+  expect entries_that_pass(never_filled, seat_davi) == [:handover("Ilhas", :seated("Ana"))]
+  expect entries_that_pass(emptied, db => db.delegates.put((2028, "ilhas"), "ana"))
+    == [:handover("Ilhas", :seated("Ana"))]
+}
+
+fn entries_that_pass(before: State, make_edit: fn(edit State)) -> List<Event> {
+  candidates: [Event] = [
+    :appointed("Ilhas", "Ana"),
+    :vacated("Ilhas"),
+    :handover("Ilhas", :seated("Ana")),
+    :handover("Ilhas", :replaced("Ana", "Ana")),
+    :handover("Ilhas", :replaced("Ana", "Bia")),
+    :handover("Centro", :replaced("Ana", "Ana")),
+    :handover("Ilhas", :unseated("Ana")),
+    :handover("Ilhas", :unseated("Bia")),
+  ]
+
+  candidates.filter(event => broken_rule(before, "carla", make_edit, events: [event]) is none)
+}
+
+test "an empty seat remembers its last holder" {
+  refusal = "an empty seat remembers its last holder"
+  var before = sample(:locked)
+  expect broken_rule(before, "carla", db => db.delegates.remove((2028, "ilhas")), events: [
+    :vacated("Ilhas"),
+  ]) == refusal
+
+  unseat_ana(edit before)
+  davi = Holder { id: "davi", name: "" }
+  expect broken_rule(before, "carla", db => db.leavers.put((2028, "ilhas"), davi)) == refusal
+  expect broken_rule(before, "carla", db => db.leavers.clear()) == refusal
 }
 
 test "each ranking that's sent is recorded, under its own district" {

@@ -24,6 +24,9 @@ pub data SentRanking { ranking: Ranking, at: Moment }
 
 pub data Publication { results: Results, at: Moment }
 
+// The name is kept too, since an invitation can be renamed or withdrawn once it's off its seat.
+pub data Holder { id: Text, name: Text }
+
 pub data DelegateIndexes { person: store.Index<(Int, Text)> }
 
 // In any one year, a person speaks for only one district.
@@ -50,6 +53,9 @@ pub type State {
 
   // The user id of each delegate, by year and district id.
   pub delegates: store.Table<(Int, Text), Text, store.InMemory, DelegateIndexes> = store.Table(),
+
+  // Who had each seat when it was last emptied.
+  pub leavers: store.Table<(Int, Text), Holder> = store.Table(),
 
   // These have the same keys. Each is owned by its district, and sealed until it's published.
   pub rankings: store.Table<(Int, Text), Private<SentRanking>> = store.Table(),
@@ -80,6 +86,12 @@ pub fn State.has_a_seat_in_any_year(self, person_id: Str) -> Bool {
   @delegates.all().keys().any(key => @delegates.get(key) == person_id)
 }
 
+// Who has the seat, or else had it last that year.
+pub fn State.last_holder(self, seat: (Int, Text)) -> Holder? {
+  id = @delegates.get(seat) else return @leavers.get(seat)
+  Holder { id, name: @names.get(id) else "" }
+}
+
 pub const database = saved_state.Database<State>.new()
 
 // Users sign in with an email address that they've shown is theirs. Their session is in a cookie.
@@ -102,7 +114,7 @@ pub State is saved_state.Stored {
   // nothing is saved. A `proved require` shows that no mutation can break its rule.
   fn rules(before: State, after: State, edit tx: saved_state.Tx) {
     // A new table won't compile until it's listed here, which is a reminder to give it a rule.
-    State { names: _, rounds: _, delegates: _, rankings: _, publications: _, record: _ } = after
+    State { names: _, rounds: _, delegates: _, leavers: _, rankings: _, publications: _, record: _ } = after
 
     kept_names = tx.keeps_rule(
       "only a coordinator can set someone else's name",
@@ -171,6 +183,12 @@ pub State is saved_state.Stored {
     kept_seat_entries =
       tx.keeps_rule("each change of a seat is recorded", rules.seats_are_recorded(before, after))
     proved require kept_seat_entries
+
+    kept_leavers = tx.keeps_rule(
+      "an empty seat remembers its last holder",
+      rules.leavers_are_remembered(before, after),
+    )
+    proved require kept_leavers
 
     kept_ranking_entries = tx.keeps_rule(
       "each ranking that's sent is recorded",

@@ -288,9 +288,11 @@
   "site/src/residents/record_screen.Say.opened: {who} opened ranking until {time}.": "{who} abriu a priorização até {time}.",
   "site/src/residents/record_screen.Say.published: {who} published the results.": "{who} publicou o resultado.",
   "site/src/residents/record_screen.Say.ranked: {who} sent the ranking of {place}.": "{who} enviou as prioridades de {place}.",
+  "site/src/residents/record_screen.Say.replaced: {who} made {delegate}, another account, the delegate of {place} in place of {last}.": "{who} nomeou {delegate}, outra conta, para representar {place} no lugar de {last}.",
   "site/src/residents/record_screen.Say.started: {who} started the budget.": "{who} iniciou o orçamento.",
   "site/src/residents/record_screen.Say.title: Public record": "Registro público",
   "site/src/residents/record_screen.Say.unlocked: {who} unlocked the grades.": "{who} destravou as notas.",
+  "site/src/residents/record_screen.Say.unseated: {who} removed {delegate}, and left {place} without a delegate.": "{who} retirou {delegate} e deixou {place} sem delegado.",
   "site/src/residents/record_screen.Say.vacated: {who} left {place} without a delegate.": "{who} deixou {place} sem delegado.",
   "site/src/residents/share_card.Say.alone: No other district ranked this theme, so this one gets the whole pot.": "Nenhuma outra região priorizou este tema, por isso esta fica com a verba inteira.",
   "site/src/residents/share_card.Say.compare: {count} districts ranked this theme, with {total} points between them. This one has {own}.": "{count} regiões priorizaram este tema, somando {total} pontos. Esta tem {own}.",

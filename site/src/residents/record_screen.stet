@@ -35,6 +35,10 @@ fn sentence(line: Line) -> Say {
     :vacated(district) => :vacated(line.author, district)
     :disabled(district, delegate) => :disabled(line.author, district, delegate)
     :enabled(district, delegate) => :enabled(line.author, district, delegate)
+    :handover(district, :seated(delegate)) => :appointed(line.author, district, delegate)
+    :handover(district, :replaced(delegate, last)) => :replaced(line.author, district, delegate, last)
+    :handover(district, :unseated(delegate)) => :unseated(line.author, district, delegate)
+    :handover(district, :disabled(delegate)) => :disabled(line.author, district, delegate)
     :ranked(district) => :ranked(line.author, district)
     :published => :published(line.author)
   }
@@ -53,6 +57,8 @@ table Say                         | text: Literal? {
   extended(who: Text, time: Text) | `{who} extended the deadline to {time}.`
   appointed(who: Text, place: Text, delegate: Text) | `{who} made {delegate} the delegate of {place}.`
   vacated(who: Text, place: Text) | `{who} left {place} without a delegate.`
+  replaced(who: Text, place: Text, delegate: Text, last: Text) | `{who} made {delegate}, another account, the delegate of {place} in place of {last}.`
+  unseated(who: Text, place: Text, delegate: Text) | `{who} removed {delegate}, and left {place} without a delegate.`
   disabled(who: Text, place: Text, delegate: Text) | `{who} disabled the account of {delegate}, the delegate of {place}.`
   enabled(who: Text, place: Text, delegate: Text) | `{who} enabled the account of {delegate}, the delegate of {place}.`
   ranked(who: Text, place: Text)  | `{who} sent the ranking of {place}.`
