@@ -51,6 +51,13 @@ The brief is silent on these. Each line says what the app does until the owner d
 19. A plan's districts are in alphabetical order, and no district or theme is in it twice.
 20. The name of someone who has a seat, in any year, doesn't change.
 
+### Handovers
+
+A *handover* is filling a seat, emptying it, replacing its holder, or disabling a seated delegate's account, from when ranking opens until the results are published, even after the deadline. Enabling an account isn't one, and nor is a request that changes nothing. One coordinator can make one, with no second approval.
+
+21. A handover never changes or drops the ranking that a district has sent.
+22. A handover's entry names whoever lost the seat. If the account that's seated isn't the seat's last holder that year, the entry names that holder and says that this is another account, even if the names match or the seat stood empty between.
+
 ## Other rules
 
 - Only one budget is under way at a time, and each is for a later year than the last.
@@ -71,4 +78,5 @@ The brief is silent on these. Each line says what the app does until the owner d
 - A district has at most one delegate, and a person speaks for at most one district in a year.
 - While a budget is under way, a district's delegate can't be made a coordinator, and their invitation can't be withdrawn.
 - Inviting someone again before they've joined replaces their link, their role and their name. If they have a seat, another name is refused, so to correct one, empty the seat first.
+- Where a seat was emptied before the app kept track of last holders, the record gives only a name. The last holder's account is known if they sent a ranking, or if no other has that name. Otherwise whoever is seated next is called another account.
 - A successor is told that a ranking was sent, and when, and starts from a blank form. The old ranking counts until they send their own, which replaces it whole.

@@ -4,6 +4,7 @@ import server/backend { Staff, Tx }
 import ../share/plan { District }
 import ./access
 import ./account
+import ./handovers
 import ./record { Event }
 import ./roles
 import ./rules
@@ -31,11 +32,10 @@ export mutation appoint(
   district = access.district_to_appoint_for(db, staff, year, district_id)
   seen.check_unchanged(seat(db, year, district_id))
   if person_id == seen.value.person_id { return }
-
-  // The stored reply to their last send has the ranking in it.
-  if seen.value.person_id is some(leaver) { tx.withhold_stored_responses(leaver) }
-  if person_id is some(id) {
-    check_is_available(db, tx, year, id)
+  if person_id is some(id) { check_is_available(db, tx, year, id) }
+  if access.round(db, year).stage is :ranking(_) {
+    handovers.change_seat(edit db, edit tx, year, district, person_id)
+  } else if person_id is some(id) {
     fill_seat(edit db, edit tx, year, district, id)
   } else {
     vacate_seat(edit db, edit tx, year, district)
@@ -50,7 +50,7 @@ pub fn fill_seat(edit db: State, edit tx: Tx, year: Int, district: District, per
 
 pub fn vacate_seat(edit db: State, edit tx: Tx, year: Int, district: District) {
   if not db.delegates.has((year, district.id)) { return }
-  db.delegates.remove((year, district.id))
+  db.empty_seat((year, district.id))
   record.add(edit db, edit tx, year, :vacated(district.name))
 }
 
@@ -103,13 +103,15 @@ pub fn check_has_no_seat(db: State, person_id: Str) {
 pub fn record_disabling(edit db: State, edit tx: Tx, person_id: Str, is_disabled: Bool) {
   year = db.year_under_way() else return
   district_id = db.district_of(year, person_id) else return
-  district = access.round(db, year).plan.district(district_id)
-    else panic("a delegate's district is in the plan")
+  saved = access.round(db, year)
+  district = saved.plan.district(district_id) else panic("a delegate's district is in the plan")
   name = account.name_of(db, person_id)
-  event: Event = if is_disabled {
-    :disabled(district.name, name)
-  } else {
+  event: Event = if not is_disabled {
     :enabled(district.name, name)
+  } else if saved.stage is :ranking(_) {
+    :handover(district.name, :disabled(name))
+  } else {
+    :disabled(district.name, name)
   }
 
   record.add(edit db, edit tx, year, event)

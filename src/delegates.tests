@@ -166,7 +166,7 @@ test "a ranking that races with its delegate's replacement is refused, or is rec
     is_saved = replies[ana_turn].status() == 200
     expect is_saved or replies[ana_turn].contains("Only a district's own delegate")
     lines = city.admin.send(Server.record.newest(year, none)).lines
-    expect lines[0].event == :appointed("Ilhas", "davi")
+    expect lines[0].event == :handover("Ilhas", :replaced("davi", "ana"))
     expect (lines[1].event == :ranked("Ilhas")) == is_saved
     expect city.budget().have_ranked.size == Int(is_saved)
   })

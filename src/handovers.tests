@@ -2,7 +2,7 @@ import test_tabs { css, open_tab }
 import server/scenarios { becomes_true }
 import ./city { ranking_city }
 import ./main { play }
-import ./town { march, ranked_town, set_clock }
+import ./town { locked_town, march, ranked_town, set_clock }
 
 with scenarios
 
@@ -71,5 +71,17 @@ test "a seat that stands empty in between doesn't hide a change of account" with
       expect record_sentences()[..2] == ["Admin made Ana the delegate of Ilhas.", ana_removed]
       expect town.ana.shown_ranking() == town.city.ranking(["Paving", "Housing"], none, "Rua 7")
     }
+  })
+}
+
+test "a seat's last holder is named even if she left before ranking opened" with test_tabs {
+  play(() => {
+    town = locked_town()
+    town.seat("Sul", none)
+    town.open_and_rank(bia_sends: false)
+    town.seat("Sul", town.other_ana.id)
+    sentences = record_sentences()
+    expect sentences[0] == "Admin made Ana, another account, the delegate of Sul in place of Bia."
+    expect sentences[3] == "Admin left Sul without a delegate."
   })
 }

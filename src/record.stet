@@ -1,7 +1,7 @@
 // The public record of who did what to a budget, and when. It never says what a ranking holds.
 import server/backend { Tx }
 import ./account
-import ./state { State }
+import ./state { Holder, State }
 
 pub type Event =
   | started
@@ -25,6 +25,17 @@ pub type Handover =
   | unseated(delegate: Text)
   | disabled(delegate: Text)
 
+// The district's name, if this changes who can speak for it. Enabling an account doesn't count.
+pub fn Event.seat(self) -> Text? {
+  match self {
+    :appointed(district, _)
+      | :vacated(district)
+      | :disabled(district, _)
+      | :handover(district, _) => district
+    else => none
+  }
+}
+
 pub data Entry { at: Moment, author_id: Text, author: Text, event: Event }
 
 pub fn add(edit db: State, edit tx: Tx, year: Int, take event: Event) {
@@ -43,6 +54,26 @@ pub fn last_send(db: State, year: Int, district_id: Str) -> Entry? {
   district = try db.rounds.get(year)?.plan.district(district_id)
   sends = db.record.all_with_key(it => it.sends, (year, district.name))
   db.record.get(try sends.keys().last())
+}
+
+// The last holder of a seat that an earlier release emptied, which kept only their name. Their
+// account is known if they sent a ranking, or if no other has that name.
+pub fn leaver(db: State, seat: (Int, Text)) -> Holder? {
+  (year, district_id) = seat
+  district = try db.rounds.get(year)?.plan.district(district_id)
+  entries = db.record
+    .all_with_key(it => it.seats, year)
+    .values()
+    .filter(it => it.event.seat() == district.name)
+  if entries.last()?.event is not some(:vacated(_)) { return none }
+  appointment = try entries.last_where(it => it.event is :appointed(_, _))
+  :appointed(_, name) = appointment.event else return none
+  if last_send(db, year, district_id) is some(send) and send.at >= appointment.at {
+    return Holder { id: send.author_id, name }
+  }
+
+  namesakes = db.names.all().keys().filter(id => db.names.get(id) == name)
+  Holder { id: if namesakes is [only] { only } else { none }, name }
 }
 
 // This entry says that the district's ranking was sent, and no later one does.

@@ -29,7 +29,7 @@ test "a resident reads who did what, with the newest first" {
     tab.click("Public record")
     expect tab.texts(css(".record p")) == [
       "Admin published the results.",
-      "Admin left Ilhas without a delegate.",
+      "Admin removed ana, and left Ilhas without a delegate.",
       "Admin extended the deadline to March 1, 2027 at 9:05 AM.",
       "ana sent the ranking of Ilhas.",
       "Admin opened ranking until March 1, 2027 at 9:02 AM.",

@@ -25,7 +25,8 @@ pub data SentRanking { ranking: Ranking, at: Moment }
 pub data Publication { results: Results, at: Moment }
 
 // The name is kept too, since an invitation can be renamed or withdrawn once it's off its seat.
-pub data Holder { id: Text, name: Text }
+// The id is none only if `record.leaver` can't tell it.
+pub data Holder { id: Text?, name: Text }
 
 pub data DelegateIndexes { person: store.Index<(Int, Text)> }
 
@@ -38,11 +39,13 @@ pub DelegateIndexes is store.Indexes<(Int, Text), Text> {
 
 pub data RecordIndexes {
   sends: store.Index<(Int, Text)>,  // by year and district name
+  seats: store.Index<Int>,          // by year
 }
 
 pub RecordIndexes is store.Indexes<(Int, Text), Entry> {
   fn add_keys(edit self, key: (Int, Text), entry: Entry) {
     if entry.event is :ranked(district) { @sends.add((key.0, district)) }
+    if entry.event.seat() is not none { @seats.add(key.0) }
   }
 }
 
@@ -88,8 +91,14 @@ pub fn State.has_a_seat_in_any_year(self, person_id: Str) -> Bool {
 
 // Who has the seat, or else had it last that year.
 pub fn State.last_holder(self, seat: (Int, Text)) -> Holder? {
-  id = @delegates.get(seat) else return @leavers.get(seat)
+  id = @delegates.get(seat) else return @leavers.get(seat) else record.leaver(self, seat)
   Holder { id, name: @names.get(id) else "" }
+}
+
+pub fn State.empty_seat(edit self, seat: (Int, Text)) {
+  id = @delegates.get(seat) else return
+  @leavers.put(seat, Holder { id, name: @names.get(id) else "" })
+  @delegates.remove(seat)
 }
 
 pub const database = saved_state.Database<State>.new()
@@ -114,7 +123,15 @@ pub State is saved_state.Stored {
   // nothing is saved. A `proved require` shows that no mutation can break its rule.
   fn rules(before: State, after: State, edit tx: saved_state.Tx) {
     // A new table won't compile until it's listed here, which is a reminder to give it a rule.
-    State { names: _, rounds: _, delegates: _, leavers: _, rankings: _, publications: _, record: _ } = after
+    State {
+      names: _,
+      rounds: _,
+      delegates: _,
+      leavers: _,
+      rankings: _,
+      publications: _,
+      record: _,
+    } = after
 
     kept_names = tx.keeps_rule(
       "only a coordinator can set someone else's name",

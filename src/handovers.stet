@@ -1,0 +1,26 @@
+// A handover is a change of seat, or the disabling of a delegate, between the opening of ranking
+// and the results. One coordinator can make one, so it has to happen in the open.
+import server/backend { Tx }
+import ../share/plan { District }
+import ./account
+import ./record { Handover }
+import ./state { State }
+
+// With no person, this empties the seat.
+pub fn change_seat(edit db: State, edit tx: Tx, year: Int, district: District, person_id: Text?) {
+  seat = (year, district.id)
+  if db.delegates.get(seat) is some(leaver_id) {
+    // The stored reply to their last send has the ranking in it.
+    tx.withhold_stored_responses(leaver_id)
+  }
+
+  last = db.last_holder(seat)
+  change: Handover = match (person_id, last) {
+    (none, _) => :unseated(last?.name else panic("an empty seat isn't emptied"))
+    (some(id), some(holder)) if holder.id != id => :replaced(account.name_of(db, id), holder.name)
+    (some(id), _) => :seated(account.name_of(db, id))
+  }
+
+  if person_id is some(id) { db.delegates.put(seat, id) } else { db.empty_seat(seat) }
+  record.add(edit db, edit tx, year, :handover(district.name, change))
+}
