@@ -1,8 +1,13 @@
+import calls { Seen }
+import tasks
 import test_tabs { css, open_tab }
-import server/scenarios { becomes_true }
-import ./city { ranking_city }
+import server/scenarios { becomes_true, kill }
+import ./account { signed_in }
+import ./city { ranking_city, year }
+import ./delegates
 import ./main { play }
-import ./town { locked_town, march, ranked_town, set_clock }
+import ./stages
+import ./town { Account, Town, locked_town, march, new_account, ranked_town, set_clock }
 
 with scenarios
 
@@ -83,5 +88,142 @@ test "a seat's last holder is named even if she left before ranking opened" with
     sentences = record_sentences()
     expect sentences[0] == "Admin made Ana, another account, the delegate of Sul in place of Bia."
     expect sentences[3] == "Admin left Sul without a delegate."
+  })
+}
+
+// ## The wait
+
+// A call takes some milliseconds, so a handover is just after the time that its scene set.
+fn expect_publishing_from(town: Town, end: Moment) {
+  set_clock(end - 1s)
+  expect town.city.publish() fails e and e.code == "handover_wait"
+  set_clock(end + 500ms)
+  town.city.publish()
+}
+
+test "a change of seat before ranking opens isn't a handover" {
+  play(() => {
+    town = locked_town()
+    town.seat("Sul", new_account("davi", "Davi").id)
+    town.seat("Sul", town.bia.id)
+    town.open_and_rank()
+    set_clock(march(1, "09:31"))
+    town.city.publish()
+    expect town.totals() == (110_000, 50_000)
+  })
+}
+
+// The second Ana was seated for Ilhas on 2 March at 10:00.
+fn taken_over_town() -> Town {
+  town = ranked_town()
+  set_clock(march(2, "10:00"))
+  town.seat("Ilhas", town.other_ana.id)
+  town
+}
+
+test "results wait 72 hours after a handover, and the old ranking still counts" {
+  play(() => {
+    town = taken_over_town()
+    expect_publishing_from(town, march(5, "10:00"))
+    expect town.totals() == (110_000, 50_000)
+  })
+}
+
+test "a successor's ranking replaces the old one whole, and doesn't add to the wait" {
+  play(() => {
+    town = taken_over_town()
+    set_clock(march(4, "09:00"))
+    town.send(town.other_ana, ["Housing"])
+    housing = town.city.ranking(["Housing"], none, "")
+    expect town.other_ana.shown_ranking() == housing
+
+    expect_publishing_from(town, march(5, "10:00"))
+    expect town.totals() == (60_000, 100_000)
+    expect town.city.budget().results?.rankings.get(town.city.id("Ilhas")) == housing
+  })
+}
+
+test "giving the seat back is a handover too, and doesn't show her what her successor sent"
+    with test_tabs {
+  play(() => {
+    town = taken_over_town()
+    set_clock(march(4, "09:00"))
+    town.send(town.other_ana, ["Housing"])
+    set_clock(march(4, "12:00"))
+    town.seat("Ilhas", town.ana.id)
+
+    tab = town.ana.client.open_tab("/ranking")
+    expect tab.has_text(css(".alert"), "sent this district's ranking on March 4, 2027 at 9:00 AM.")
+    expect tab.count(css(".priority")) == 0 and tab.value("A note for residents (optional)") == ""
+    for name in ["Paving", "Housing"] { tab.click("Add {name}") }
+    tab.click("Send the ranking")
+    expect tab.is_visible("Sent") and tab.count(css(".alert")) == 0
+
+    expect_publishing_from(town, march(7, "12:00"))
+    expect town.totals() == (110_000, 50_000)
+  })
+}
+
+test "emptying a seat starts the wait, and filling it starts it again" {
+  play(() => {
+    town = ranked_town()
+    set_clock(march(2, "10:00"))
+    town.seat("Ilhas", none)
+    expect town.city.publish() fails e and e.code == "handover_wait"
+    set_clock(march(2, "11:00"))
+    town.seat("Ilhas", each(town.ana.id, town.other_ana.id))
+    expect_publishing_from(town, march(5, "11:00"))
+  })
+}
+
+// Bia sent nothing. She was disabled an hour before the deadline, and enabled the next day.
+fn town_that_shut_bia_out() -> Town {
+  town = locked_town()
+  town.open_and_rank(bia_sends: false)
+  set_clock(march(11, "08:00"))
+  town.set_disabled(town.bia, true)
+  set_clock(march(11, "09:00"))
+  expect town.city.publish() fails e and e.code == "handover_wait"
+  set_clock(march(12, "09:00"))
+  town.set_disabled(town.bia, false)
+  kill()
+  scenarios.start([])
+  town
+}
+
+test "disabling a delegate holds the results past the deadline, and past a restart" {
+  play(() => {
+    town = town_that_shut_bia_out()
+    expect town.city.budget().stage == :ranking(march(11, "09:00"))
+    expect_publishing_from(town, march(14, "08:00"))
+    expect town.totals() == (160_000, 0)
+  })
+}
+
+test "once the wait is over, results still wait for a deadline that was extended" {
+  play(() => {
+    town = town_that_shut_bia_out()
+    town.city.admin.send(Server.stages.extend(year, march(20, "09:00")))
+    set_clock(march(14, "08:00") + 500ms)
+    expect town.city.publish() fails e and e.message.contains("Wait for the deadline")
+    town.send(Account { ..town.bia, client: signed_in("bia") }, ["Paving"])
+    town.city.publish()
+  })
+}
+
+test "a handover that races with publishing either holds it up or is refused" {
+  play(() => {
+    town = ranked_town()
+    replacing = Server.delegates.appoint(Seen.of(town.city.seat("Ilhas")), town.other_ana.id)
+    publishing_turn = each(0, 1)
+    replies = tasks.map_index(2, turn => {
+      if turn == publishing_turn {
+        return town.city.admin.post_call(Server.stages.publish(year))
+      }
+
+      town.city.admin.post_call(replacing)
+    })
+
+    expect replies.count(reply => reply.status() == 200) == 1
   })
 }

@@ -71,6 +71,16 @@ pub fn Town.send(self, sender: Account, theme_names: [Str], note: Str = "") {
   _ = sender.client.send(Server.rankings.save(mine.year, mine.district_id, change))
 }
 
+pub fn Town.set_disabled(self, person: Account, is_disabled: Bool) {
+  @city.admin.send(Server.people.set_disabled(person.id, is_disabled))
+}
+
+// The published totals of Ilhas and Sul, in centavos.
+pub fn Town.totals(self) -> (Int, Int) {
+  results = @city.budget().results else panic("it isn't published")
+  (results.total_for(@city.id("Ilhas")), results.total_for(@city.id("Sul")))
+}
+
 pub fn Account.shown_ranking(self) -> Ranking? { @client.send(Server.rankings.mine())?.ranking }
 
 // A time in UTC, which is also the zone of a scene's browsers.
