@@ -24,3 +24,14 @@ pub fn change_seat(edit db: State, edit tx: Tx, year: Int, district: District, p
   if person_id is some(id) { db.delegates.put(seat, id) } else { db.empty_seat(seat) }
   record.add(edit db, edit tx, year, :handover(district.name, change))
 }
+
+// An earlier release recorded a handover like any other change of seat, so its place tells.
+pub spec fn is_handover(db: State, year: Int, id: Text) -> Bool {
+  match db.record.row((year, id))?.event {
+    some(:handover(_, _)) => true
+    some(:appointed(_, _)) | some(:vacated(_)) | some(:disabled(_, _)) => any opening: Text {
+      opening < id and db.record.row((year, opening))?.event is some(:opened(_))
+    }
+    else => false
+  }
+}

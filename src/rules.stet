@@ -72,6 +72,15 @@ pub fn nobody_is_cut_off(before: State, after: State, tx: Tx) -> Bool {
   })
 }
 
+pub fn there_is_time_to_object(before: State, after: State, tx: Tx) -> Bool {
+  after.publications.all_changes(before.publications, (year, _, _) => {
+    after.record.all().under(year).keys().all(key => {
+      entry = after.record.get(key) else return true
+      entry.event is not :handover(_, _) or tx.now >= entry.at + 72h
+    })
+  })
+}
+
 pub fn results_follow_the_formula(before: State, after: State) -> Bool {
   after.publications.all_changes(before.publications, (year, _, now) => {
     published = now else return true

@@ -173,6 +173,26 @@ test "results wait for the deadline, or for every district" {
     is none
 }
 
+test "results wait 72 hours after each of that year's handovers, even past the deadline" {
+  var before = sample(:ranking(Moment.epoch()))
+  entry = Entry {
+    at: Moment.epoch() - 72h,
+    author_id: "carla",
+    author: "",
+    event: :handover("Ilhas", :disabled("Ana")),
+  }
+
+  recent = Entry { ..entry, at: entry.at + 1ms }
+  before.record.put((2028, "2"), entry)
+  before.record.put((2027, "3"), recent)
+  expect broken_rule(before, "carla", publish, events: [:published]) is none
+
+  // It may come earlier in the record, if the clock has been set back.
+  before.record.put((2028, each("1", "3")), recent)
+  expect broken_rule(before, "carla", publish, events: [:published])
+    == "results wait 72 hours after a handover"
+}
+
 test "results are what the formula gives, and never change" {
   var before = sample(:ranking(Moment.epoch()))
   rank(edit before, "ilhas")

@@ -5,6 +5,7 @@ import server/store
 import ../share/formula { Results }
 import ../share/plan { Plan }
 import ./access
+import ./handovers
 import ./record
 import ./round { Round }
 import ./state { Publication, State }
@@ -78,7 +79,7 @@ fn check_deadline(deadline: Moment, now: Moment) {
 // The results are saved, so that no later change to the formula can rewrite them.
 export mutation publish(_: Staff, edit db: State, edit tx: Tx, year: Int) {
   // This is the only way out of ranking, so it mustn't refuse a budget that's due.
-  claim succeeds == is_due(old db, year, old tx.now)
+  claim succeeds == (is_due(old db, year, old tx.now) and has_waited(old db, year, old tx.now))
   claim if succeeds {
     db.rounds.row(year)?.stage == :published and db.publications.row(year) is not none
   }
@@ -115,4 +116,12 @@ spec fn is_due(db: State, year: Int, now: Moment) -> Bool {
     and (now >= deadline or every district in saved.plan.districts {
       db.rankings.row((year, district.id)) is not none
     })
+}
+
+spec fn has_waited(db: State, year: Int, now: Moment) -> Bool {
+  every id: Text {
+    if handovers.is_handover(db, year, id) and db.record.row((year, id)) is some(entry) {
+      now >= entry.at + 72h
+    }
+  }
 }

@@ -179,6 +179,12 @@ pub State is saved_state.Stored {
     )
     proved require kept_waiting
 
+    kept_objections = tx.keeps_rule(
+      "results wait 72 hours after a handover",
+      rules.there_is_time_to_object(before, after, tx),
+    )
+    proved require kept_objections
+
     kept_results =
       tx.keeps_rule("published results never change", rules.results_stay(before, after))
     proved require kept_results
