@@ -43,7 +43,7 @@ The brief is silent on these. Each line says what the app does until the owner d
 11. A ranking changes only while ranking is open and before the deadline, which is never brought forward.
 12. A ranking names one to four of that year's themes, and none of them twice.
 13. Until the results are published, no reply, not even a refusal, gives away a ranking's themes, attendance or note to anyone but the account that sent it, while that account holds the seat.
-14. Results aren't published before the deadline while a district has yet to send its ranking. After the deadline, or once every district has sent one, a coordinator can always publish.
+14. Results aren't published before the deadline while a district has yet to send its ranking. After the deadline, or once every district has sent one, a coordinator can always publish, unless rule 23 holds them up.
 15. Nothing in the public record is changed or removed.
 16. Only coordinators see people's email addresses.
 17. Each change of a stage, a deadline, a delegate's seat or a ranking adds an entry to that year's public record, which says what changed, who changed it and when. So does disabling or enabling a delegate's account while their budget is under way.
@@ -57,6 +57,7 @@ A *handover* is filling a seat, emptying it, replacing its holder, or disabling 
 
 21. A handover never changes or drops the ranking that a district has sent.
 22. A handover's entry names whoever lost the seat. If the account that's seated isn't the seat's last holder that year, the entry names that holder and says that this is another account, even if the names match or the seat stood empty between.
+23. Results are never published less than 72 hours after a handover in that year, including one that an earlier release recorded.
 
 ## Other rules
 
@@ -79,4 +80,5 @@ A *handover* is filling a seat, emptying it, replacing its holder, or disabling 
 - While a budget is under way, a district's delegate can't be made a coordinator, and their invitation can't be withdrawn.
 - Inviting someone again before they've joined replaces their link, their role and their name. If they have a seat, another name is refused, so to correct one, empty the seat first.
 - Where a seat was emptied before the app kept track of last holders, the record gives only a name. The last holder's account is known if they sent a ranking, or if no other has that name. Otherwise whoever is seated next is called another account.
+- While results wait after a handover, the refusal, the coordinator's page and the budget's public page say when the wait ends, to the second. The deadline doesn't move by itself.
 - A successor is told that a ranking was sent, and when, and starts from a blank form. The old ranking counts until they send their own, which replaces it whole.

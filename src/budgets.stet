@@ -3,6 +3,7 @@ import server/backend { Now, User }
 import ../share/formula { Results }
 import ../share/plan { Plan }
 import ./access
+import ./handovers
 import ./round { Stage }
 import ./state { State }
 
@@ -10,6 +11,7 @@ pub data Budget {
   year: Int,
   stage: Stage,
   is_past_deadline: Bool,
+  held_until: Moment?,  // When the wait after a handover ends, while there is one.
   plan: Plan,
   delegates: Map<Text, Text>,  // Their names, by district id.
   have_ranked: List<Text>,     // The ids of the districts that have sent a ranking.
@@ -31,6 +33,7 @@ fn describe(db: State, year: Int, now: Moment) -> Budget {
     year,
     stage: saved.stage,
     is_past_deadline: saved.stage is :ranking(deadline) and now >= deadline,
+    held_until: if saved.stage is :ranking(_) and handovers.wait_end(db, year) is some(end) and now < end { end } else { none },
     plan: saved.plan,
     delegates: delegate_names(db, year),
     have_ranked: db.rankings.all().under(year).keys().map(key => key.1),

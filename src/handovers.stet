@@ -3,8 +3,10 @@
 import server/backend { Tx }
 import ../share/plan { District }
 import ./account
-import ./record { Handover }
+import ./record { Entry, Handover }
 import ./state { State }
+
+const time_to_object = 72h
 
 // With no person, this empties the seat.
 pub fn change_seat(edit db: State, edit tx: Tx, year: Int, district: District, person_id: Text?) {
@@ -23,6 +25,34 @@ pub fn change_seat(edit db: State, edit tx: Tx, year: Int, district: District, p
 
   if person_id is some(id) { db.delegates.put(seat, id) } else { db.empty_seat(seat) }
   record.add(edit db, edit tx, year, :handover(district.name, change))
+}
+
+// Results can't be published before this. It's none if the year has had no handover.
+pub fn wait_end(db: State, year: Int) -> Moment? {
+  claim every id: Text {
+    if is_handover(db, year, id) and db.record.row((year, id)) is some(entry) {
+      result is some(end) and end >= entry.at + 72h
+    }
+  }
+
+  claim if result is some(end) {
+    any id: Text {
+      is_handover(db, year, id)
+        and db.record.row((year, id)) is some(entry)
+        and end == entry.at + 72h
+    }
+  }
+
+  (try entries(db, year).map(((_, entry)) => entry.at).max()) + time_to_object
+}
+
+// The year's handovers, with their keys in the record, and the oldest first.
+fn entries(db: State, year: Int) -> List<((Int, Text), Entry)> {
+  openings = db.record.all_with_key(it => it.openings, year).keys()
+  db.record
+    .all_with_key(it => it.seats, year)
+    .to_list()
+    .filter(((key, entry)) => entry.event is :handover(_, _) or openings.any(it => it.1 < key.1))
 }
 
 // An earlier release recorded a handover like any other change of seat, so its place tells.

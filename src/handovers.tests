@@ -7,7 +7,9 @@ import ./city { ranking_city, year }
 import ./delegates
 import ./main { play }
 import ./stages
-import ./town { Account, Town, locked_town, march, new_account, ranked_town, set_clock }
+import ./town {
+  Account, Town, tab_in_manaus, locked_town, march, new_account, ranked_town, set_clock,
+}
 
 with scenarios
 
@@ -208,6 +210,36 @@ test "once the wait is over, results still wait for a deadline that was extended
     expect town.city.publish() fails e and e.message.contains("Wait for the deadline")
     town.send(Account { ..town.bia, client: signed_in("bia") }, ["Paving"])
     town.city.publish()
+  })
+}
+
+test "the coordinator and the residents are told when the wait ends, until it does" with test_tabs {
+  play(() => {
+    town = taken_over_town()
+    (desk, home) = (town.city.admin.open_tab("/manage"), open_tab("/"))
+    for tab in [copy desk, copy home] {
+      expect tab.has_text(css(".alert"), "until March 5, 2027 at 10:00:00 AM.")
+    }
+
+    expect desk.is_disabled("Publish the results")
+    set_clock(march(5, "10:00"))
+    expect becomes_true(10s, () => desk.count(css(".alert")) + home.count(css(".alert")) == 0)
+    expect desk.is_enabled("Publish the results")
+  })
+}
+
+test "a refusal to publish gives the wait's end in the device's zone and language" with test_tabs {
+  play(() => {
+    town = ranked_town()
+    set_clock(march(2, "10:00"))
+    desk = tab_in_manaus("admin", "/manage")
+    desk.click("Publicar o resultado")
+    town.seat("Ilhas", town.other_ana.id)
+    desk.click("Publicar")
+    expect desk.has_text(
+      css("body"),
+      "o resultado só pode ser publicado a partir de 5 de março de 2027 às 06:00:00.",
+    )
   })
 }
 

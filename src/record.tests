@@ -22,7 +22,7 @@ test "a resident reads who did what, with the newest first" {
     _ = ana.send(city.ranks("Ilhas", ["Paving"]))
     city.admin.send(Server.stages.extend(year, Clock.now() + 5m))
     city.admin.send(Server.delegates.appoint(Seen.of(city.seat("Ilhas")), none))
-    scenarios.wait(5m)
+    scenarios.move_clock(72h)
     city.publish()
 
     tab = open_tab("/")
@@ -88,6 +88,7 @@ test "a resident sees that a delegate was shut out, even if they were let in aga
     city.admin.send(Server.people.set_disabled(ana_id, true))
     scenarios.wait(11m)
     city.admin.send(Server.people.set_disabled(ana_id, false))
+    scenarios.move_clock(72h)
     city.publish()
 
     expect open_tab("/budgets/2028/record").texts(css(".record p"))[..3] == [

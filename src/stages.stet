@@ -99,6 +99,12 @@ export mutation publish(_: Staff, edit db: State, edit tx: Tx, year: Int) {
   }
 
   :ranking(deadline) = saved.stage else fail calls.invalid("Ranking hasn't opened yet.")
+  if handovers.wait_end(db, year) is some(end) and tx.now < end {
+    fail calls.invalid(`After a handover, results can't be published until {time}.`)
+      .with_value("time", "{end}")
+      .with_code("handover_wait")
+  }
+
   is_anyone_awaited = saved.plan.districts.any(it => not db.rankings.has((year, it.id)))
   if tx.now < deadline and is_anyone_awaited {
     fail calls.invalid("Wait for the deadline, or until every district has sent its ranking.")

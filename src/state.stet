@@ -40,12 +40,14 @@ pub DelegateIndexes is store.Indexes<(Int, Text), Text> {
 pub data RecordIndexes {
   sends: store.Index<(Int, Text)>,  // by year and district name
   seats: store.Index<Int>,          // by year
+  openings: store.Index<Int>,       // by year
 }
 
 pub RecordIndexes is store.Indexes<(Int, Text), Entry> {
   fn add_keys(edit self, key: (Int, Text), entry: Entry) {
     if entry.event is :ranked(district) { @sends.add((key.0, district)) }
     if entry.event.seat() is not none { @seats.add(key.0) }
+    if entry.event is :opened(_) { @openings.add(key.0) }
   }
 }
 

@@ -1,6 +1,7 @@
 // No change can save these rows, since `State.rules` stops it first. But a backup or another
 // release could have them, so the invariants have to notice them at a start, when `before` is
 // empty.
+import ./handovers
 import ./record { Event }
 import ./rules { rank, sample }
 
@@ -56,4 +57,13 @@ test "the last holder of a seat that was emptied without a trace is found in the
 
   // This Ilhas was never emptied, so it has been renamed, and another district has its name.
   expect last_holder_after([ana]) is none
+}
+
+test "a handover that an earlier release recorded holds up the results, counting from the opening" {
+  change: Event =
+    each(Event.appointed("Ilhas", "Ana"), Event.vacated("Ilhas"), Event.disabled("Ilhas", "Ana"))
+  (opened, enabled): (Event, Event) = (:opened(Moment.epoch() + 240h), :enabled("Ilhas", "Ana"))
+  expect handovers.wait_end(with_old_record([change, opened, enabled]), 2028) is none
+  expect handovers.wait_end(with_old_record([opened, change, change, enabled]), 2028)
+    == Moment.epoch() + 2m + 72h
 }

@@ -1,10 +1,11 @@
 // A town of two districts, for the scenes in which days pass and seats change hands.
 import calls { Edit, Seen }
+import test_tabs { BrowserTab, open_blank_tab }
 import time
 import server/scenarios { TestClient, move_clock }
 import ../share/plan { Theme }
 import ../share/ranking { Ranking }
-import ./account { signed_in }
+import ./account { sign_in_by_form, signed_in }
 import ./city { City, year }
 import ./delegates
 import ./people { invited }
@@ -82,6 +83,16 @@ pub fn Town.totals(self) -> (Int, Int) {
 }
 
 pub fn Account.shown_ranking(self) -> Ranking? { @client.send(Server.rankings.mine())?.ranking }
+
+// A browser that's in Portuguese, and four hours behind UTC.
+pub fn tab_in_manaus(mailbox: Str, path: Str) -> BrowserTab {
+  tab = open_blank_tab(browser: "manaus")
+  tab.set_time_zone("America/Manaus")
+  tab.visit(path)
+  sign_in_by_form(tab, mailbox, "a-password")
+  tab.click("Português")
+  tab
+}
 
 // A time in UTC, which is also the zone of a scene's browsers.
 pub fn march(day: Int, hour: Str) -> Moment {

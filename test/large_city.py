@@ -51,29 +51,34 @@ def enter_plan(admin):
     return ids
 
 
-def collect_rankings(admin, ids):
-    """One delegate takes each seat in turn, which saves 95 invitations."""
-    email, delegate = "ana@example.com", Client()
+def seat_delegate(admin, district_id):
+    """Returns the district's new delegate, signed in."""
+    email, delegate = f"{district_id}@example.com", Client()
     person_id = admin.call("people/invite", name="Ana", email=email, role="delegate")
-    delegate.call("reset/set_password", code=wait_for_log(r'/reset#(\w+)"')[1], password=PASSWORD)
+    code = wait_for_log(email + r'.*\n.*/reset#(\w+)"')[1]
+    delegate.call("reset/set_password", code=code, password=PASSWORD)
     delegate.call("account/sign_in", email=email, password=PASSWORD)
+    seat = {"year": YEAR, "district_id": district_id}
+    admin.call("delegates/appoint", seen=seat, person_id=person_id)
+    return delegate
+
+
+def collect_rankings(delegates, ids):
     for name, themes in RANKINGS.items():
-        seat = {"year": YEAR, "district_id": ids[name]}
-        admin.call("delegates/appoint", seen=seat, person_id=person_id)
-        ranking = {"priorities": [ids[theme] for theme in themes]}
-        delegate.call("rankings/save", **seat, change={"was": None, "now": ranking})
-        admin.call("delegates/appoint", seen={**seat, "person_id": person_id})
+        change = {"was": None, "now": {"priorities": [ids[theme] for theme in themes]}}
+        delegates[name].call("rankings/save", year=YEAR, district_id=ids[name], change=change)
 
 
 def published_amounts():
     admin = Client()
     admin.call("account/sign_in", email="admin@example.com", password=PASSWORD)
     ids = enter_plan(admin)
+    delegates = {name: seat_delegate(admin, ids[name]) for name in DISTRICTS}
     plan = admin.call("budgets/of_year", year=YEAR)["plan"]
     admin.call("stages/lock", year=YEAR, seen=plan)
     deadline = (datetime.now(timezone.utc) + timedelta(days=1)).isoformat(timespec="seconds")
     admin.call("stages/open_ranking", year=YEAR, seen=plan, deadline=deadline)
-    collect_rankings(admin, ids)
+    collect_rankings(delegates, ids)
     admin.call("stages/publish", year=YEAR)
 
     sheet = urllib.request.urlopen(f"{URL}/budgets/{YEAR}/results.csv", timeout=30).read()

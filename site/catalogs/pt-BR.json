@@ -103,6 +103,7 @@
   "site/src/coordinators/publish_step.Say.awaited: No ranking has come from {places}.": "Não chegaram as prioridades de {places}.",
   "site/src/coordinators/publish_step.Say.closed: Ranking closed on {time}": "A priorização terminou em {time}",
   "site/src/coordinators/publish_step.Say.extend: Extend": "Prorrogar",
+  "site/src/coordinators/publish_step.Say.held: After a handover there are 72 hours to object, so you can't publish until {time}.": "Depois de uma troca de delegado, há 72 horas para contestação. Por isso, você só pode publicar a partir de {time}.",
   "site/src/coordinators/publish_step.Say.is_final: This ends ranking and divides the pots. It can't be undone.": "Isso encerra a priorização e divide as verbas. Não pode ser desfeito.",
   "site/src/coordinators/publish_step.Say.left_out: No money will go to {places}. This can't be undone.": "Nenhum dinheiro irá para {places}. Isso não pode ser desfeito.",
   "site/src/coordinators/publish_step.Say.new_deadline: Later deadline": "Novo prazo",
@@ -221,6 +222,7 @@
   "site/src/residents/budget_screen.Say.draft: These pots and grades are a draft. They'll be locked before ranking opens.": "Estas verbas e notas são um rascunho. Elas serão travadas antes de a priorização abrir.",
   "site/src/residents/budget_screen.Say.grades: Every district's grades": "As notas de cada região",
   "site/src/residents/budget_screen.Say.have_ranked: Districts that ranked": "Regiões que priorizaram",
+  "site/src/residents/budget_screen.Say.held: A coordinator has appointed, removed or disabled a delegate. So that there's time to object, the results can't be published until {time}.": "A coordenação nomeou, retirou ou desativou um delegado. Para que haja tempo de contestar, o resultado só pode ser publicado a partir de {time}.",
   "site/src/residents/budget_screen.Say.idea: Neighborhood assemblies rank what they need most, and a published formula turns that into money for each district.": "As assembleias de bairro escolhem o que mais precisam, e uma fórmula pública transforma isso em dinheiro para cada região.",
   "site/src/residents/budget_screen.Say.in_pots: In the pots": "Total das verbas",
   "site/src/residents/budget_screen.Say.locked: The pots and grades are locked. Tell the coordinator about any mistake before ranking opens.": "As verbas e as notas estão travadas. Avise a coordenação de qualquer erro antes de a priorização abrir.",
@@ -336,6 +338,7 @@
   "text: A password has to be 1 to 4,096 bytes.": "A senha precisa ter de 1 a 4.096 bytes.",
   "text: A row": "Uma linha",
   "text: A service that this site needs isn't available. Please try again.": "Um serviço de que este site precisa está indisponível. Tente de novo.",
+  "text: After a handover, results can't be published until {time}.": "Depois de uma troca de delegado, o resultado só pode ser publicado a partir de {time}.",
   "text: Another budget is still under way. Publish that one first.": "Há outro orçamento em andamento. Publique-o primeiro.",
   "text: Another tab is sending this.": "Outra aba está enviando isto.",
   "text: Cancel": "Cancelar",

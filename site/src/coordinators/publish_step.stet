@@ -4,19 +4,19 @@ import messages
 import widgets/dialog
 import /src/budgets { Budget }
 import /src/stages
-import ../format { deadline_text }
+import ../format { deadline_text, in_local_time, wait_end_text }
 import ../layout { Field }
 
 pub view PublishStep(budget: Budget, deadline: Moment) {
   live time = deadline_text(deadline)
   live awaited = budget.plan.districts.filter(it => not budget.have_ranked.has(it.id))
   live awaited_names = locale.list(@awaited.map(it => Text(it.name)))
-  live may_publish = budget.is_past_deadline or @awaited.is_empty()
+  live is_due = budget.is_past_deadline or @awaited.is_empty()
 
   fn publish() {
     detail = say(if @awaited.is_empty() { :is_final } else { :left_out(@awaited_names) })
     if await dialog.confirm(say(:ask_publish), detail: detail, accept: say(:yes)) {
-      await Server.stages.publish(budget.year)
+      await Server.stages.publish(budget.year) catch e { fail in_local_time(e) }
     }
   }
 
@@ -40,13 +40,14 @@ pub view PublishStep(budget: Budget, deadline: Moment) {
     <button
       type="button"
       class="primary end"
-      disabled={not @may_publish}
+      disabled={not @is_due or budget.held_until is not none}
       on.click={await publish()}
     >
       {say(:publish)}
     </button>
   </form>
-  if not @may_publish { <p class="muted">{say(:not_yet)}</p> }
+  if budget.held_until is some(end) { <p class="alert warning">{say(:held(wait_end_text(end)))}</p> }
+  if not @is_due { <p class="muted">{say(:not_yet)}</p> }
 }
 
 table Say                | text: Literal? {
@@ -58,6 +59,7 @@ table Say                | text: Literal? {
   extend                 | `Extend`
   publish                | `Publish the results`
   not_yet                | `You can publish after the deadline, or once every district has sent its ranking.`
+  held(time: Text) | `After a handover there are 72 hours to object, so you can't publish until {time}.`
   ask_publish            | `Publish the results?`
   is_final               | `This ends ranking and divides the pots. It can't be undone.`
   left_out(places: Text) | `No money will go to {places}. This can't be undone.`

@@ -3,7 +3,7 @@ import icons { Icon }
 import messages
 import /share/plan { Plan }
 import /src/budgets { Budget }
-import ../format { deadline_text, money }
+import ../format { deadline_text, money, wait_end_text }
 import ../grade_table { GradeTable }
 import ../layout { Layout }
 import ../stage_steps { StageSteps }
@@ -65,6 +65,7 @@ view Overview(budget: Budget) {
       </a>
     }
   </div>
+  if budget.held_until is some(end) { <p class="alert warning">{say(:held(wait_end_text(end)))}</p> }
   <div class="columns">
     <section class="wide"><DistrictList budget={budget}/></section>
     <section><PotList budget={budget}/></section>
@@ -128,6 +129,7 @@ table Say                        | text: Literal? {
   locked                         | `The pots and grades are locked. Tell the coordinator about any mistake before ranking opens.`
   open(time: Text)               | `Delegates have until {time} to send their rankings, which stay sealed until the results are published.`
   closed(time: Text)             | `Ranking closed on {time}. The results haven't been published yet.`
+  held(time: Text) | `A coordinator has appointed, removed or disabled a delegate. So that there's time to object, the results can't be published until {time}.`
   published                      | `The results are final. Open your district to see its amount explained, point by point.`
 }
 
