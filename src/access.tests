@@ -21,6 +21,7 @@ test "each route keeps users apart" with scenarios {
     :shared("/_calls/account/join"),
     :shared("/_calls/reset/*"),
     :shared("/_calls/budgets/*"),
+    :shared("/_calls/handovers/of_district"),
     :shared("/_calls/record/newest"),
     :shared("GET /budgets/:year/results.csv"),
   ])

@@ -2,8 +2,9 @@
 // and the results. One coordinator can make one, so it has to happen in the open.
 import server/backend { Tx }
 import ../share/plan { District }
+import ./access
 import ./account
-import ./record { Entry, Handover }
+import ./record { Entry, Handover, Line }
 import ./state { State }
 
 const time_to_object = 72h
@@ -44,6 +45,15 @@ pub fn wait_end(db: State, year: Int) -> Moment? {
   }
 
   (try entries(db, year).map(((_, entry)) => entry.at).max()) + time_to_object
+}
+
+// With the newest first.
+export query of_district(db: State, year: Int, district_id: Text) -> List<Line> by anyone {
+  district = access.round(db, year).plan.district(district_id) else return []
+  entries(db, year)
+    .filter(((_, entry)) => entry.event.seat() == district.name)
+    .map((((_, id), entry)) => entry.line(id))
+    .reversed()
 }
 
 // The year's handovers, with their keys in the record, and the oldest first.

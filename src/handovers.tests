@@ -93,6 +93,34 @@ test "a seat's last holder is named even if she left before ranking opened" with
   })
 }
 
+fn listed_handovers(district: Str) -> List<Text> {
+  tab = open_tab("/")
+  tab.click(district)
+  tab.texts(css(".record li > *"))
+}
+
+test "a district's page lists its own handovers, before and after publication" with test_tabs {
+  play(() => {
+    town = taken_over_town()
+    expect listed_handovers("Ilhas") == [ana_for_ana, "Mar 2, 2027, 10:00 AM"]
+    set_clock(march(4, "12:00"))
+    town.seat("Ilhas", town.ana.id)
+    set_clock(march(4, "13:00"))
+    for is_disabled in [true, false] { town.set_disabled(town.ana, is_disabled) }
+    expect_publishing_from(town, march(7, "13:00"))
+
+    expect listed_handovers("Sul") == []
+    expect listed_handovers("Ilhas") == [
+      "Admin disabled the account of Ana, the delegate of Ilhas.",
+      "Mar 4, 2027, 1:00 PM",
+      ana_for_ana,
+      "Mar 4, 2027, 12:00 PM",
+      ana_for_ana,
+      "Mar 2, 2027, 10:00 AM",
+    ]
+  })
+}
+
 // ## The wait
 
 // A call takes some milliseconds, so a handover is just after the time that its scene set.

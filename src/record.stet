@@ -97,6 +97,8 @@ pub spec fn has_gained(before: State, after: State, year: Int, event: Event) -> 
 
 pub data Line { key id: Text, at: Moment, author: Text, event: Event }
 
+pub fn Entry.line(self, id: Str) -> Line { Line { id, at: @at, author: @author, event: @event } }
+
 // `next` is what to pass as `before` for the following page, if there is one.
 pub data RecordPage { lines: List<Line>, next: Text? }
 
@@ -106,9 +108,7 @@ export query newest(db: State, year: Int, before: Text?) -> RecordPage by anyone
   page = db.record.all()
     .under(year)
     .reversed()
-    .page(before else "", page_size, ((_, id), entry) => {
-      Line { id, at: entry.at, author: entry.author, event: entry.event }
-    })
+    .page(before else "", page_size, ((_, id), entry) => entry.line(id))
 
   RecordPage { lines: page.items, next: page.next }
 }

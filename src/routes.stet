@@ -6,6 +6,7 @@ import ./account_mail
 import ./budgets
 import ./delegates
 import ./districts
+import ./handovers
 import ./people
 import ./rankings
 import ./record
@@ -29,6 +30,7 @@ pub fn add(edit router: backend.Router) {
   budgets.add_routes(edit router)
   delegates.add_routes(edit router)
   districts.add_routes(edit router)
+  handovers.add_routes(edit router)
   people.add_routes(edit router)
   rankings.add_routes(edit router)
   record.add_routes(edit router)

@@ -242,6 +242,8 @@
   "site/src/residents/district_screen.Say.explained: Where this amount comes from": "De onde vem este valor",
   "site/src/residents/district_screen.Say.grades: This district's grades": "As notas desta região",
   "site/src/residents/district_screen.Say.grades_help: Each is from 1 to 4. More people, or a worse shortage of a service, means a higher grade.": "Cada uma vai de 1 a 4. Quanto maior a população ou a carência de um serviço, maior a nota.",
+  "site/src/residents/district_screen.Say.handovers: Handovers": "Trocas de delegado",
+  "site/src/residents/district_screen.Say.handovers_help: What coordinators did to this district's seat after ranking opened.": "O que a coordenação mudou na representação desta região depois de aberta a priorização.",
   "site/src/residents/district_screen.Say.no_ranking: This district didn't send a ranking, so it has no share of any pot.": "Esta região não enviou prioridades, por isso não participa de nenhuma verba.",
   "site/src/residents/district_screen.Say.not_ranked: Not ranked, so no share": "Não priorizado, sem parte",
   "site/src/residents/district_screen.Say.per_resident: Per resident": "Por morador",

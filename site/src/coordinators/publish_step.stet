@@ -46,7 +46,9 @@ pub view PublishStep(budget: Budget, deadline: Moment) {
       {say(:publish)}
     </button>
   </form>
-  if budget.held_until is some(end) { <p class="alert warning">{say(:held(wait_end_text(end)))}</p> }
+  if budget.held_until is some(end) {
+    <p class="alert warning">{say(:held(wait_end_text(end)))}</p>
+  }
   if not @is_due { <p class="muted">{say(:not_yet)}</p> }
 }
 
@@ -59,7 +61,7 @@ table Say                | text: Literal? {
   extend                 | `Extend`
   publish                | `Publish the results`
   not_yet                | `You can publish after the deadline, or once every district has sent its ranking.`
-  held(time: Text) | `After a handover there are 72 hours to object, so you can't publish until {time}.`
+  held(time: Text)       | `After a handover there are 72 hours to object, so you can't publish until {time}.`
   ask_publish            | `Publish the results?`
   is_final               | `This ends ranking and divides the pots. It can't be undone.`
   left_out(places: Text) | `No money will go to {places}. This can't be undone.`

@@ -65,7 +65,9 @@ view Overview(budget: Budget) {
       </a>
     }
   </div>
-  if budget.held_until is some(end) { <p class="alert warning">{say(:held(wait_end_text(end)))}</p> }
+  if budget.held_until is some(end) {
+    <p class="alert warning">{say(:held(wait_end_text(end)))}</p>
+  }
   <div class="columns">
     <section class="wide"><DistrictList budget={budget}/></section>
     <section><PotList budget={budget}/></section>
@@ -129,7 +131,7 @@ table Say                        | text: Literal? {
   locked                         | `The pots and grades are locked. Tell the coordinator about any mistake before ranking opens.`
   open(time: Text)               | `Delegates have until {time} to send their rankings, which stay sealed until the results are published.`
   closed(time: Text)             | `Ranking closed on {time}. The results haven't been published yet.`
-  held(time: Text) | `A coordinator has appointed, removed or disabled a delegate. So that there's time to object, the results can't be published until {time}.`
+  held(time: Text)               | `A coordinator has appointed, removed or disabled a delegate. So that there's time to object, the results can't be published until {time}.`
   published                      | `The results are final. Open your district to see its amount explained, point by point.`
 }
 

@@ -4,16 +4,19 @@ import /share/formula { Results }
 import /share/plan { District, Theme }
 import /share/ranking { Ranking }
 import /src/budgets { Budget }
+import /src/handovers
 import ../format { money }
 import ../grade_table { GradeBadge }
 import ../layout { Layout }
 import ../stage_steps { StageSteps }
 import ../theme_label { ThemeLabel }
 import ./budget_screen { BudgetLink, situation }
+import ./record_screen { RecordLines }
 import ./share_card { ShareCard }
 
 view DistrictScreen(year: Int, id: Text) at "/budgets/{year}/districts/{id}" in Layout {
   live budget = await Server.budgets.of_year(year)
+  live changes = await Server.handovers.of_district(year, id)
 
   <BudgetLink year={year}/>
   if @budget.plan.district(id) is some(district) {
@@ -25,6 +28,12 @@ view DistrictScreen(year: Int, id: Text) at "/budgets/{year}/districts/{id}" in 
       <StageSteps stage={@budget.stage}/>
       <p>{situation(@budget)}</p>
       <Grades district={district} themes={@budget.plan.themes}/>
+    }
+    if not @changes.is_empty() {
+      <section>
+        <hgroup><h2>{say(:handovers)}</h2><p>{say(:handovers_help)}</p></hgroup>
+        <RecordLines lines={@changes}/>
+      </section>
     }
   } else {
     <h1>{say(:unknown)}</h1>
@@ -131,6 +140,8 @@ table Say                | text: Literal? {
   sum                    | `Total`
   grades                 | `This district's grades`
   grades_help            | `Each is from 1 to 4. More people, or a worse shortage of a service, means a higher grade.`
+  handovers              | `Handovers`
+  handovers_help         | `What coordinators did to this district's seat after ranking opened.`
   population             | `Population`
 }
 

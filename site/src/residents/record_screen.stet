@@ -13,14 +13,18 @@ view RecordScreen(year: Int, before: Text? = none) at "/budgets/{year}/record" i
   <BudgetLink year={year}/>
   <hgroup><h1>{say(:title)}</h1><p>{say(:help)}</p></hgroup>
   if @page.lines.is_empty() { <p class="empty">{say(:empty)}</p> }
-  <ul class="list record">
-    for line in @page.lines {
-      <li><p>{say(sentence(line))}</p><time class="muted">{locale.date_time(line.at)}</time></li>
-    }
-  </ul>
+  <RecordLines lines={@page.lines}/>
   if @page.next is some(next) {
     <nav><a href="/budgets/{year}/record?before={next}">{say(:older)}</a></nav>
   }
+}
+
+pub view RecordLines(lines: List<Line>) {
+  <ul class="list record">
+    for line in lines {
+      <li><p>{say(sentence(line))}</p><time class="muted">{locale.date_time(line.at)}</time></li>
+    }
+  </ul>
 }
 
 fn sentence(line: Line) -> Say {
@@ -36,7 +40,8 @@ fn sentence(line: Line) -> Say {
     :disabled(district, delegate) => :disabled(line.author, district, delegate)
     :enabled(district, delegate) => :enabled(line.author, district, delegate)
     :handover(district, :seated(delegate)) => :appointed(line.author, district, delegate)
-    :handover(district, :replaced(delegate, last)) => :replaced(line.author, district, delegate, last)
+    :handover(district, :replaced(delegate, last)) =>
+      :replaced(line.author, district, delegate, last)
     :handover(district, :unseated(delegate)) => :unseated(line.author, district, delegate)
     :handover(district, :disabled(delegate)) => :disabled(line.author, district, delegate)
     :ranked(district) => :ranked(line.author, district)
