@@ -1,0 +1,90 @@
+import server/scenarios { Checkpoint, checkpoint, kill, set_peer, wait }
+import ./main { play }
+import ./people { invited }
+import ./town { locked_town, march, ranked_town, set_clock }
+
+with scenarios
+
+// The address of each mail that has gone out, once there has been time for it.
+pub fn recipients(since: Checkpoint) -> List<Text> {
+  wait(5s)
+  since.outgoing_calls("MAIL").map(mail => mail.header("to"))
+}
+
+test "a delegate who is replaced is told by whom, and until when the results wait" {
+  play(() => {
+    (town, since) = (ranked_town(), checkpoint())
+    set_clock(march(2, "10:00"))
+    town.seat("Ilhas", town.other_ana.id)
+
+    expect recipients(since) == ["ana@example.com"]
+    expect since.outgoing_calls("MAIL")[0].body.lines() == [
+      "Admin nomeou outra conta para representar Ilhas no seu lugar, no orçamento de 2028.",
+      "",
+      "O resultado não pode ser publicado antes de 05/03/2027 às 07:00:00, no horário de Brasília (UTC-03:00). Se você não concorda, procure a coordenação até lá.",
+    ]
+  })
+}
+
+test "emptying a seat sends one mail, and filling it sends no more" {
+  play(() => {
+    (town, since) = (ranked_town(), checkpoint())
+    town.seat("Ilhas", none)
+    town.seat("Ilhas", each(town.ana.id, town.other_ana.id))
+    expect recipients(since) == ["ana@example.com"]
+    expect since.outgoing_calls("MAIL")[0].contains("Admin retirou você da representação de Ilhas")
+  })
+}
+
+test "a delegate who is disabled gets one mail" {
+  play(() => {
+    (town, since) = (ranked_town(), checkpoint())
+    for is_disabled in [true, true, false] { town.set_disabled(town.bia, is_disabled) }
+    expect recipients(since) == ["bia@example.com"]
+    expect since.outgoing_calls("MAIL")[0]
+      .contains("Admin desativou a sua conta, que representa Sul")
+  })
+}
+
+test "no mail goes out before ranking opens, or to someone who hasn't joined" {
+  play(() => {
+    town = locked_town()
+    invitee_id = town.city.admin.send(Server.people.invite("Leo", "leo@example.com", :delegate))
+    wait(5s)
+    since = checkpoint()
+    town.seat("Sul", invitee_id)
+    town.open_and_rank(bia_sends: false)
+    town.seat("Sul", none)
+    town.seat("Ilhas", none)
+    expect recipients(since) == ["ana@example.com"]
+  })
+}
+
+test "a handover goes through while mail is down, and its mail follows, even after a restart" {
+  play(() => {
+    town = ranked_town()
+    is_set_up = each(true, false)
+    if is_set_up { set_peer("smtp", :down) } else { scenarios.start(["MAIL_FROM="]) }
+    town.seat("Ilhas", town.other_ana.id)
+    expect town.city.seat("Ilhas").person_id == town.other_ana.id
+
+    wait(1m)
+    kill()
+    since = checkpoint()
+    if is_set_up { set_peer("smtp", :ok) }
+    scenarios.start(["MAIL_FROM=app@example.com"])
+    wait(5m)
+    expect recipients(since) == ["ana@example.com"]
+  })
+}
+
+test "a coordinator can't spoil the mail with an odd name" {
+  play(() => {
+    town = ranked_town()
+    (carla, _) = invited("carla", :coordinator, shown_as: each("C\r\n.\r\nC", "C\u{0}\rC\n"))
+    since = checkpoint()
+    carla.send(Server.people.set_disabled(town.ana.id, true))
+    expect recipients(since) == ["ana@example.com"]
+    expect since.outgoing_calls("MAIL")[0].contains("O resultado não pode ser publicado antes de")
+  })
+}
