@@ -81,5 +81,6 @@ A *handover* is filling a seat, emptying it, replacing its holder, or disabling 
 - Inviting someone again before they've joined replaces their link, their role and their name. If they have a seat, another name is refused, so to correct one, empty the seat first.
 - Where a seat was emptied before the app kept track of last holders, the record gives only a name. The last holder's account is known if they sent a ranking, or if no other has that name. Otherwise whoever is seated next is called another account.
 - While results wait after a handover, the refusal, the coordinator's page and the budget's public page say when the wait ends, to the second. The deadline doesn't move by itself.
+- Whoever loses a seat or is disabled in a handover gets one mail, in Portuguese, if they have joined. It gives the district, what was done, by whom, and when the wait ends, in Brasília time. It has nothing of the ranking. If mail can't be sent, the handover still goes through, and the mail is tried again for three days.
 - A district's public page lists its handovers that year, with who made each and when, also after publication.
 - A successor is told that a ranking was sent, and when, and starts from a blank form. The old ranking counts until they send their own, which replaces it whole.

@@ -5,7 +5,7 @@ import ../share/plan { District }
 import ./access
 import ./account
 import ./handovers
-import ./record { Event }
+import ./record
 import ./roles
 import ./rules
 import ./state { State }
@@ -106,13 +106,11 @@ pub fn record_disabling(edit db: State, edit tx: Tx, person_id: Str, is_disabled
   saved = access.round(db, year)
   district = saved.plan.district(district_id) else panic("a delegate's district is in the plan")
   name = account.name_of(db, person_id)
-  event: Event = if not is_disabled {
-    :enabled(district.name, name)
+  if not is_disabled {
+    record.add(edit db, edit tx, year, :enabled(district.name, name))
   } else if saved.stage is :ranking(_) {
-    :handover(district.name, :disabled(name))
+    handovers.announce(edit db, edit tx, year, district, :disabled(name), person_id)
   } else {
-    :disabled(district.name, name)
+    record.add(edit db, edit tx, year, :disabled(district.name, name))
   }
-
-  record.add(edit db, edit tx, year, event)
 }

@@ -6,6 +6,7 @@ import ./account_mail
 import ./budgets
 import ./delegates
 import ./districts
+import ./handover_mail
 import ./handovers
 import ./people
 import ./rankings
@@ -42,6 +43,7 @@ pub fn add(edit router: backend.Router) {
   backend.add_sign_out(edit router, database)
   router.background(() => account_mail.send_codes(database))
   router.background(() => account_mail.send_links(database))
+  router.background(() => handover_mail.send_notices())
 }
 
 // Says who sent each request.
