@@ -1,0 +1,91 @@
+// An account sends at most 20 rankings in any 24 hours.
+import calls { Edit }
+import tasks
+import test_tabs { css }
+import server/scenarios { anonymous, kill }
+import ./city { year }
+import ./main { play }
+import ./rankings
+import ./record
+import ./town { Town, march, ranked_town, set_clock, tab_in_manaus }
+
+with scenarios
+
+// On 2 March, Bia sent a ranking each minute from 10:00 to 10:19. It's now 10:20.
+fn flooded_town() -> Town {
+  town = ranked_town()
+  for minute in 0..20 {
+    set_clock(march(2, "10:00") + 1m * minute)
+    town.send(town.bia, ["Paving"], note: "Minute {minute}")
+  }
+
+  set_clock(march(2, "10:20"))
+  town
+}
+
+fn expect_refusal(town: Town, until: Str) {
+  (before, ranking) = (anonymous().send(Server.record.newest(year, none)), town.bia.shown_ranking())
+  expect town.send(town.bia, ["Housing"], note: "Refused") fails e
+    and e.message.contains("You can send again on {until}")
+  expect anonymous().send(Server.record.newest(year, none)) == before
+  expect town.bia.shown_ranking() == ranking
+}
+
+test "a 21st send changes nothing, even after a restart, until the first is 24 hours old" {
+  play(() => {
+    town = flooded_town()
+    expect_refusal(town, until: "2027-03-03T10:00:00")
+    kill()
+    scenarios.start([])
+    expect_refusal(town, until: "2027-03-03T10:00:00")
+    expect town.bia.shown_ranking()?.note == "Minute 19"
+
+    // A call takes some milliseconds, so each send was just after its minute.
+    set_clock(march(3, "10:00") - 1s)
+    expect_refusal(town, until: "2027-03-03T10:00:00")
+    set_clock(march(3, "10:00") + 500ms)
+    town.send(town.bia, ["Housing"])
+    expect_refusal(town, until: "2027-03-03T10:01:00")
+    set_clock(march(3, "10:01") + 500ms)
+    town.send(town.bia, ["Paving"])
+  })
+}
+
+test "the limit goes with the account, so a successor can send at once" {
+  play(() => {
+    town = flooded_town()
+    set_clock(march(2, "10:30"))
+    town.seat("Sul", town.other_ana.id)
+    town.send(town.other_ana, ["Housing"])
+    town.seat("Ilhas", town.bia.id)
+    expect_refusal(town, until: "2027-03-03T10:00:00")
+  })
+}
+
+test "sends that race are counted one by one" {
+  play(() => {
+    town = ranked_town()
+    sent = town.bia.shown_ranking()
+    saving = Server.rankings.save(year, town.city.id("Sul"), Edit.of(sent, sent))
+    replies = tasks.map_index(30, _ => town.bia.client.post_call(saving))
+    expect replies.count(reply => reply.status() == 200) == 19
+    expect replies.count(reply => reply.contains("You can send again")) == 11
+  })
+}
+
+test "one send too many says when to try again, and stays in the form" with test_tabs {
+  play(() => {
+    town = flooded_town()
+    tab = tab_in_manaus("bia", "/ranking")
+    tab.click("Adicionar Housing")
+    tab.type("Um recado para os moradores (opcional)", "Rua 9")
+    tab.click("Enviar as prioridades")
+    expect tab.has_text(css("form"), "Você pode enviar de novo em 3 de março de 2027 às 06:00:00.")
+    expect tab.texts(css(".priority strong")) == ["1. Paving", "2. Housing"]
+    expect tab.value("Um recado para os moradores (opcional)") == "Rua 9"
+
+    set_clock(march(3, "10:00") + 500ms)
+    tab.click("Enviar as prioridades")
+    expect town.bia.shown_ranking() == town.city.ranking(["Paving", "Housing"], none, "Rua 9")
+  })
+}
