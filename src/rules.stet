@@ -190,6 +190,16 @@ pub fn rankings_are_recorded(before: State, after: State) -> Bool {
   })
 }
 
+// A send is the only entry that anyone but a coordinator can add, and they come one at a time.
+pub fn record_is_not_flooded(before: State, after: State, tx: Tx) -> Bool {
+  roles.coordinates(tx.role) or after.record.all_changes(before.record, (_, _, now) => {
+    sends = before.record.all_with_key(it => it.senders, tx.user_id).values()
+    now?.event is some(:ranked(_))
+      and after.record.size() == before.record.size() + 1
+      and sends.count(send => tx.now < send.at + 24h) < 20
+  })
+}
+
 fn districts_of(db: State, year: Int) -> List<District> {
   db.rounds.get(year)?.plan.districts else []
 }

@@ -372,6 +372,22 @@ test "each ranking that's sent is recorded, under its own district" {
   ]) == "each ranking that's sent is recorded"
 }
 
+test "a delegate adds at most 20 entries to the record in 24 hours, whatever their year" {
+  refusal = "a delegate adds at most 20 entries to the record in 24 hours"
+  sent = Event.ranked("Ilhas")
+  entry = Entry { at: Moment.epoch() - 24h + 1ms, author_id: "ana", author: "", event: sent }
+  var before = sample(:ranking(in_an_hour))
+  for i in 0..19 { before.record.put((2027, "{i}"), entry) }
+  before.record.put((2028, "expired"), Entry { ..entry, at: Moment.epoch() - 24h })
+  before.record.put((2028, "another's"), Entry { ..entry, author_id: "bia" })
+  expect broken_rule(before, "ana", db => rank(edit db, "ilhas"), events: [sent]) is none
+  expect broken_rule(before, "ana", db => rank(edit db, "ilhas"), events: [sent, sent]) == refusal
+  expect broken_rule(before, "ana", _ => {}, events: [:locked]) == refusal
+
+  before.record.put((2028, "twentieth"), entry)
+  expect broken_rule(before, "ana", db => rank(edit db, "ilhas"), events: [sent]) == refusal
+}
+
 // ## State.invariants
 
 test "a seat is for a district in that year's plan" {

@@ -39,13 +39,18 @@ pub DelegateIndexes is store.Indexes<(Int, Text), Text> {
 
 pub data RecordIndexes {
   sends: store.Index<(Int, Text)>,  // by year and district name
+  senders: store.Index<Text>,       // the same entries, by user id
   seats: store.Index<Int>,          // by year
   openings: store.Index<Int>,       // by year
 }
 
 pub RecordIndexes is store.Indexes<(Int, Text), Entry> {
   fn add_keys(edit self, key: (Int, Text), entry: Entry) {
-    if entry.event is :ranked(district) { @sends.add((key.0, district)) }
+    if entry.event is :ranked(district) {
+      @sends.add((key.0, district))
+      @senders.add(entry.author_id)
+    }
+
     if entry.event.seat() is not none { @seats.add(key.0) }
     if entry.event is :opened(_) { @openings.add(key.0) }
   }
@@ -220,6 +225,12 @@ pub State is saved_state.Stored {
       rules.rankings_are_recorded(before, after),
     )
     proved require kept_ranking_entries
+
+    kept_limit = tx.keeps_rule(
+      "a delegate adds at most 20 entries to the record in 24 hours",
+      rules.record_is_not_flooded(before, after, tx),
+    )
+    proved require kept_limit
 
     kept_themes = tx.keeps_rule(
       "a ranking names only that year's themes",
