@@ -43,21 +43,22 @@ The brief is silent on these. Each line says what the app does until the owner d
 11. A ranking changes only while ranking is open and before the deadline, which is never brought forward.
 12. A ranking names one to four of that year's themes, and none of them twice.
 13. Until the results are published, no reply, not even a refusal, gives away a ranking's themes, attendance or note to anyone but the account that sent it, while that account holds the seat.
-14. Results aren't published before the deadline while a district has yet to send its ranking. After the deadline, or once every district has sent one, a coordinator can always publish, unless rule 23 holds them up.
+14. Results aren't published before the deadline while a district has yet to send its ranking. After the deadline, or once every district has sent one, a coordinator can always publish, unless rule 24 holds them up.
 15. Nothing in the public record is changed or removed.
 16. Only coordinators see people's email addresses.
 17. Each change of a stage, a deadline, a delegate's seat or a ranking adds an entry to that year's public record, which says what changed, who changed it and when. So does disabling or enabling a delegate's account while their budget is under way.
 18. A delegate's seat is for a district in that year's plan.
 19. A plan's districts are in alphabetical order, and no district or theme is in it twice.
 20. The name of someone who has a seat, in any year, doesn't change.
+21. At most 20 sends are accepted from one account in any 24 hours, whatever the district or the year.
 
 ### Handovers
 
 A *handover* is filling a seat, emptying it, replacing its holder, or disabling a seated delegate's account, from when ranking opens until the results are published, even after the deadline. Enabling an account isn't one, and nor is a request that changes nothing. One coordinator can make one, with no second approval.
 
-21. A handover never changes or drops the ranking that a district has sent.
-22. A handover's entry names whoever lost the seat. If the account that's seated isn't the seat's last holder that year, the entry names that holder and says that this is another account, even if the names match or the seat stood empty between.
-23. Results are never published less than 72 hours after a handover in that year, including one that an earlier release recorded.
+22. A handover never changes or drops the ranking that a district has sent.
+23. A handover's entry names whoever lost the seat. If the account that's seated isn't the seat's last holder that year, the entry names that holder and says that this is another account, even if the names match or the seat stood empty between.
+24. Results are never published less than 72 hours after a handover in that year, including one that an earlier release recorded.
 
 ## Other rules
 
@@ -73,6 +74,7 @@ A *handover* is filling a seat, emptying it, replacing its holder, or disabling 
 - A deadline is at most 180 days away when it's set. It can be extended even after it has passed, until the results are published.
 - Times are entered and shown in the device's time zone.
 - A ranking can be changed and sent again, but not withdrawn. Its attendance and its note are optional, and are published with it.
+- A send stops counting toward the limit exactly 24 hours later, and a refused one never counts. One too many changes nothing, adds no entry, and tells the delegate when they can send again. What they typed stays in the form.
 - A ranking that hasn't been sent stays on the delegate's device until they send it, discard it or sign out. It doesn't count until it's sent.
 - Results aren't published by themselves. A coordinator does that, and can't preview them.
 - Nobody joins without an invitation.

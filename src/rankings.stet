@@ -33,6 +33,7 @@ export mutation save(
   change: Edit<Ranking?>,
 ) -> Ranking? {
   plan = access.plan_to_rank(db, tx, year, district_id)
+  check_send_limit(db, tx)
   typed = change.over(access.own_ranking(db, user, year, district_id))
     else fail calls.invalid("Choose from one to four different themes.")
   if not plan.has_themes(typed.priorities) {
@@ -44,4 +45,19 @@ export mutation save(
   db.rankings.put((year, district_id), Private(district_id, sent))
   record.add(edit db, edit tx, year, :ranked(district.name))
   typed
+}
+
+const most_sends = 20
+const send_period = 24h
+
+// Each send adds a lasting entry to the public record, which a flood of them would bury.
+fn check_send_limit(db: State, tx: Tx) {
+  sends = db.record.all_with_key(it => it.senders, tx.user_id).values()
+  counted = sends.filter(send => tx.now < send.at + send_period)
+  if counted.size < most_sends { return }
+
+  // An earlier release may have let more in, so the oldest isn't always the one to wait for.
+  blocking = counted.map(send => send.at).sorted()[counted.size - most_sends]
+  fail calls.invalid(`The limit is 20 sends in 24 hours. You can send again on {time}.`)
+    .with_value("time", "{blocking + send_period}")
 }

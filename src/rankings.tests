@@ -1,12 +1,15 @@
 // The first of these call the server directly, as anyone could.
 import calls { Seen }
 import test_tabs { BrowserTab, css, open_tab }
+import server/saved_state
 import server/scenarios { anonymous, becomes_true, wait }
 import ./account { joined, sign_in_by_form }
 import ./city { City, graded_city, published_city, ranked_city, ranking_city, year }
 import ./delegates
 import ./main { play }
+import ./record { Event }
 import ./stages
+import ./state { with_old_record }
 import ./years
 
 with scenarios
@@ -75,6 +78,17 @@ test "a ranking that's sent again is saved, even if the server crashes or its di
     _ = same_call.send(saving)
     expect team.ilhas.send(Server.rankings.mine())?.ranking == Ranking { priorities: [paving] }
   })
+}
+
+test "a send stops counting exactly 24 hours later, even among more than the limit" {
+  db = with_old_record(List.filled(25, Event.ranked("Ilhas")))
+  end = Moment.epoch() + 5m + 24h
+  for now in [Moment.epoch() + 1h, end - 1ms] {
+    expect check_send_limit(db, saved_state.fake_tx("ana", now)) fails e
+      and e.message.ends_with("1970-01-02T00:05:00.000Z.")
+  }
+
+  check_send_limit(db, saved_state.fake_tx("ana", end))
 }
 
 // ## Through the page

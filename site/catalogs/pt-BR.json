@@ -428,6 +428,7 @@
   "text: The form was busy, so your last press didn't count.": "O formulário estava ocupado, e seu último clique não contou.",
   "text: The grades are locked, so districts, themes, pots and grades can't change.": "As notas estão travadas, por isso regiões, temas, verbas e notas não podem mudar.",
   "text: The grades aren't locked.": "As notas não estão travadas.",
+  "text: The limit is 20 sends in 24 hours. You can send again on {time}.": "O limite é de 20 envios em 24 horas. Você pode enviar de novo em {time}.",
   "text: The password can't be the name that you sign in with.": "A senha não pode ser o nome com que você entra.",
   "text: The password is too long. It can be at most {count} bytes.": "A senha é longa demais. Pode ter até {count} bytes.",
   "text: The password is too long. It can have at most {count} characters.": "A senha é longa demais. Pode ter até {count} caracteres.",

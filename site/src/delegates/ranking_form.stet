@@ -8,7 +8,7 @@ import /share/formula
 import /share/plan { District, Theme }
 import /share/ranking { Place, Ranking, most_priorities }
 import /src/rankings
-import ../format { money }
+import ../format { in_local_time, money }
 import ../layout { Field }
 import ../points_sum { PointsSum }
 import ../theme_label { ThemeLabel }
@@ -26,7 +26,9 @@ pub view RankingForm(year: Int, themes: List<Theme>, district: District, saved: 
     class="columns ranking"
     edits={edit @draft}
     key={(year, district.id)}
-    on.submit={await Server.rankings.save(year, district.id, form)}
+    on.submit={await Server.rankings.save(year, district.id, form) catch e {
+      fail in_local_time(e)
+    }}
   >
     <section>
       <h2>{say(:on_offer)}</h2>
