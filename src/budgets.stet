@@ -33,13 +33,7 @@ fn describe(db: State, year: Int, now: Moment) -> Budget {
     year,
     stage: saved.stage,
     is_past_deadline: saved.stage is :ranking(deadline) and now >= deadline,
-    held_until: if saved.stage is :ranking(_)
-        and handovers.wait_end(db, year) is some(end)
-        and now < end {
-      end
-    } else {
-      none
-    },
+    held_until: if saved.stage is :ranking(_) { handovers.held_until(db, year, now) } else { none },
     plan: saved.plan,
     delegates: delegate_names(db, year),
     have_ranked: db.rankings.all().under(year).keys().map(key => key.1),

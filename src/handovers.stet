@@ -6,7 +6,7 @@ import ../share/plan { District }
 import ./access
 import ./account
 import ./handover_mail { Notice, Notices }
-import ./record { Entry, Handover, Line }
+import ./record { Handover, Line }
 import ./state { State }
 
 const time_to_object = 72h
@@ -46,53 +46,81 @@ pub fn announce(
     district: district.name,
     change,
     author: account.name_of(db, tx.user_id),
-    wait_end: wait_end(db, year) else panic("there has just been a handover"),
+    wait_end: tx.now + time_to_object,
   })
 }
 
-// Results can't be published before this. It's none if the year has had no handover.
+type Key = (Int, Text)  // in the record
+
+// Results can't be published before this. It's none if the year has had no handover. This reads all
+// of the year's record, since a walk over an index isn't proved not to panic.
 pub fn wait_end(db: State, year: Int) -> Moment? {
-  claim every id: Text {
-    if is_handover(db, year, id) and db.record.row((year, id)) is some(entry) {
+  claim every key: Key {
+    if key.0 == year and is_handover(db, key) and db.record.row(key) is some(entry) {
       result is some(end) and end >= entry.at + 72h
     }
   }
 
   claim if result is some(end) {
-    any id: Text {
-      is_handover(db, year, id)
-        and db.record.row((year, id)) is some(entry)
+    any key: Key {
+      key.0 == year
+        and is_handover(db, key)
+        and db.record.row(key) is some(entry)
         and end == entry.at + 72h
     }
   }
 
-  (try entries(db, year).map(((_, entry)) => entry.at).max()) + time_to_object
+  keys = db.record.all().under(year).keys()
+  prove every key: Key {
+    keys.has(key) == (key.0 == year and db.record.row(key) is not none)
+  }
+
+  handovers = handovers_among(db, keys)
+  prove every key in handovers { key.0 == year and is_handover(db, key) }
+  prove every key in keys {
+    if is_handover(db, key) { handovers.has(key) }
+  }
+
+  end_of_wait(db, handovers)
+}
+
+// The same time, if it's still to come. Every visitor's page asks for this.
+pub fn held_until(db: State, year: Int, now: Moment) -> Moment? {
+  end = try end_of_wait(db, handovers_among(db, seat_keys(db, year)))
+  if now < end { end } else { none }
 }
 
 // With the newest first.
 export query of_district(db: State, year: Int, district_id: Text) -> List<Line> by anyone {
   district = access.round(db, year).plan.district(district_id) else return []
-  entries(db, year)
-    .filter(((_, entry)) => entry.event.seat() == district.name)
-    .map((((_, id), entry)) => entry.line(id))
+  handovers_among(db, seat_keys(db, year))
+    .filter_map(key => db.record.get(key)?.line(key.1))
+    .filter(line => line.event.seat() == district.name)
     .reversed()
 }
 
-// The year's handovers, with their keys in the record, and the oldest first.
-fn entries(db: State, year: Int) -> List<((Int, Text), Entry)> {
-  openings = db.record.all_with_key(it => it.openings, year).keys()
-  db.record
-    .all_with_key(it => it.seats, year)
-    .to_list()
-    .filter(((key, entry)) => entry.event is :handover(_, _) or openings.any(it => it.1 < key.1))
+fn seat_keys(db: State, year: Int) -> List<Key> {
+  db.record.all_with_key(it => it.seats, year).keys()
 }
 
 // An earlier release recorded a handover like any other change of seat, so its place tells.
-pub spec fn is_handover(db: State, year: Int, id: Text) -> Bool {
-  match db.record.row((year, id))?.event {
+fn handovers_among(db: State, keys: [Key]) -> List<Key> {
+  openings = keys.filter(key => db.record.get(key)?.event is some(:opened(_)))
+  keys.filter(key => {
+    event = db.record.get(key)?.event else return false
+    event is :handover(_, _) or (event.seat() is not none and openings.any(it => it.1 < key.1))
+  })
+}
+
+fn end_of_wait(db: State, handovers: [Key]) -> Moment? {
+  (try handovers.filter_map(key => db.record.get(key)?.at).max()) + time_to_object
+}
+
+pub spec fn is_handover(db: State, key: Key) -> Bool {
+  match db.record.row(key)?.event {
     some(:handover(_, _)) => true
-    some(:appointed(_, _)) | some(:vacated(_)) | some(:disabled(_, _)) => any opening: Text {
-      opening < id and db.record.row((year, opening))?.event is some(:opened(_))
+    some(:appointed(_, _)) | some(:vacated(_)) | some(:disabled(_, _)) => any opening: Key {
+      opening.0 == key.0 and opening.1 < key.1 and db.record.row(opening)?.event is some(:opened(_))
     }
     else => false
   }

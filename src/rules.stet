@@ -73,11 +73,22 @@ pub fn nobody_is_cut_off(before: State, after: State, tx: Tx) -> Bool {
 }
 
 pub fn there_is_time_to_object(before: State, after: State, tx: Tx) -> Bool {
-  after.publications.all_changes(before.publications, (year, _, _) => {
-    after.record.all().under(year).keys().all(key => {
-      entry = after.record.get(key) else return true
-      entry.event is not :handover(_, _) or tx.now >= entry.at + 72h
-    })
+  after.publications.all_changes(
+    before.publications,
+    (year, _, _) => has_no_recent_handover(after, year, tx.now),
+  )
+}
+
+fn has_no_recent_handover(db: State, year: Int, now: Moment) -> Bool {
+  claim result == every key: (Int, Text) {
+    if key.0 == year and db.record.row(key) is some(entry) and entry.event is :handover(_, _) {
+      now >= entry.at + 72h
+    }
+  }
+
+  db.record.all().under(year).keys().all(key => {
+    entry = db.record.get(key) else return true
+    entry.event is not :handover(_, _) or now >= entry.at + 72h
   })
 }
 

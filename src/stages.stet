@@ -125,8 +125,8 @@ spec fn is_due(db: State, year: Int, now: Moment) -> Bool {
 }
 
 spec fn has_waited(db: State, year: Int, now: Moment) -> Bool {
-  every id: Text {
-    if handovers.is_handover(db, year, id) and db.record.row((year, id)) is some(entry) {
+  every key: (Int, Text) {
+    if key.0 == year and handovers.is_handover(db, key) and db.record.row(key) is some(entry) {
       now >= entry.at + 72h
     }
   }

@@ -40,8 +40,7 @@ pub DelegateIndexes is store.Indexes<(Int, Text), Text> {
 pub data RecordIndexes {
   sends: store.Index<(Int, Text)>,  // by year and district name
   senders: store.Index<Text>,       // the same entries, by user id
-  seats: store.Index<Int>,          // by year
-  openings: store.Index<Int>,       // by year
+  seats: store.Index<Int>,          // by year, with the opening of ranking among them
 }
 
 pub RecordIndexes is store.Indexes<(Int, Text), Entry> {
@@ -51,8 +50,7 @@ pub RecordIndexes is store.Indexes<(Int, Text), Entry> {
       @senders.add(entry.author_id)
     }
 
-    if entry.event.seat() is not none { @seats.add(key.0) }
-    if entry.event is :opened(_) { @openings.add(key.0) }
+    if entry.event.seat() is not none or entry.event is :opened(_) { @seats.add(key.0) }
   }
 }
 

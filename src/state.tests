@@ -64,6 +64,8 @@ test "a handover that an earlier release recorded holds up the results, counting
     each(Event.appointed("Ilhas", "Ana"), Event.vacated("Ilhas"), Event.disabled("Ilhas", "Ana"))
   (opened, enabled): (Event, Event) = (:opened(Moment.epoch() + 240h), :enabled("Ilhas", "Ana"))
   expect handovers.wait_end(with_old_record([change, opened, enabled]), 2028) is none
-  expect handovers.wait_end(with_old_record([opened, change, change, enabled]), 2028)
-    == Moment.epoch() + 2m + 72h
+
+  (db, end) = (with_old_record([opened, change, change, enabled]), Moment.epoch() + 2m + 72h)
+  expect handovers.wait_end(db, 2028) == end and handovers.held_until(db, 2028, end - 1ms) == end
+  expect handovers.held_until(db, 2028, end) is none
 }

@@ -56,6 +56,14 @@ export mutation discard(staff: Staff, edit db: State, edit tx: Tx, year: Int, se
 fn dismiss_delegates(edit db: State, edit tx: Tx, draft: Plan, year: Int) {
   for done, district in draft.districts {
     invariant every i in 0..done { db.delegates.row((year, draft.districts[i].id)) is none }
+    invariant every seat: (Int, Text) {
+      if db.delegates.row(seat) == (old db).delegates.row(seat) {
+        db.leavers.row(seat) == (old db).leavers.row(seat)
+      } else {
+        db.delegates.row(seat) is none and db.leavers.row(seat) == (old db).last_holder(seat)
+      }
+    }
+
     invariant record.has_only_grown(old db, db)
 
     invariant delegates.changes_are_recorded(old db, db, year, draft.districts)
