@@ -48,6 +48,20 @@ test "a delegate who has lost the seat can't get her ranking by repeating her la
   })
 }
 
+test "a page that slept through two handovers ends up with a blank form" with test_tabs {
+  play(() => {
+    town = ranked_town()
+    tab = town.ana.client.open_tab("/ranking")
+    tab.set_network(:offline)
+    town.seat("Ilhas", town.other_ana.id)
+    town.send(town.other_ana, ["Housing"])
+    town.seat("Ilhas", town.ana.id)
+    tab.set_network(:ok)
+    expect becomes_true(1m, () => tab.has_text(css("main"), "Another account sent"))
+    expect tab.count(css(".priority")) == 0 and tab.value("A note for residents (optional)") == ""
+  })
+}
+
 // ## What residents are told
 
 // With the newest first.

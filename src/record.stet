@@ -53,7 +53,7 @@ pub fn add(edit db: State, edit tx: Tx, year: Int, take event: Event) {
 pub fn last_send(db: State, year: Int, district_id: Str) -> Entry? {
   district = try db.rounds.get(year)?.plan.district(district_id)
   sends = db.record.all_with_key(it => it.sends, (year, district.name))
-  db.record.get(try sends.keys().last())
+  db.record.get(try sends.reversed().limit(1).keys().first())
 }
 
 // The last holder of a seat that an earlier release emptied, which kept only their name. Their
