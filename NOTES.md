@@ -2,19 +2,7 @@
 
 ## Open questions
 
-The brief is silent on these. Each line says what the app does until the owner decides otherwise.
-
-- **May one coordinator alone replace a delegate while ranking is open?** Yes, since one may fall ill. But a dishonest coordinator can then seat a second account of their own, read that district's sealed ranking, change it, and publish at once if every district has sent one. The public record shows the appointment only by name, and the second account can have the real delegate's name. The alternatives are to have a second coordinator approve, to hide the old ranking from the new delegate, or to wait for the deadline after a replacement. This needs an answer before real money depends on the app.
-- **How large are the points?** An assembly ranks one to four themes, worth 4, 3, 2 and 1 points. Both grades run from 1 to 4. The three are added, with no weights.
-- **What happens to a pot that nobody ranked?** It isn't divided or moved. Residents see it listed as not divided.
-- **Should one district be able to take a whole pot?** It does if it alone ranked the theme, even in fourth place. That follows from the brief, and there's no cap.
-- **What does a district get if it sends no ranking?** Nothing. The coordinator is warned before publishing, and can extend the deadline.
-- **Who wins a tie for a leftover centavo?** The district with more points, and then the one that's first in the alphabet.
-- **May people see rankings as they come in?** No, since the last delegate could then pick the least contested pots. The price is that residents can't check their delegate's entry online until it's final.
-- **May a coordinator disable a delegate's account while ranking is open?** Yes, since a password may be stolen. The public record shows it. But a dishonest coordinator could still keep a district from ranking, by that or by emptying its seat, and publish at the deadline, which leaves it with no money.
-- **How often may a delegate send a ranking?** Without limit. Each time adds a lasting entry to the public record, so a script could bury an appointment under hundreds of pages, or slowly fill the server. The alternative is a daily limit.
-- **Should the first admin have a name of their own?** Every admin that ADMIN_EMAIL adds is "Admin" in the public record, and nobody can be renamed once they've joined. To be named, an admin can invite themselves at another address.
-- **Can published results be corrected?** No.
+None.
 
 ## Rules that must always hold
 
@@ -29,10 +17,10 @@ The brief is silent on these. Each line says what the app does until the owner d
 
 1. Each pot is divided to the last centavo: none is lost, and none is made up.
 2. Only the districts that ranked a theme share its pot, and every one of them does.
-3. A district's points for a theme are its ranking points, plus its population grade, plus its shortage grade for that theme.
-4. Each district gets its proportion of the pot, rounded down. The leftover centavos go, one each, to the largest remainders.
+3. A district's points for a theme are its ranking points, plus its population grade, plus its shortage grade for that theme, with no weights. The ranking points are 4, 3, 2 and 1, and both grades run from 1 to 4.
+4. Each district gets its proportion of the pot, rounded down. The leftover centavos go, one each, to the largest remainders. A tie goes to the district with more points, and then to the one that's first in the alphabet.
 5. A district never gets less from a pot than one that has fewer points.
-6. What's published is what the formula gives for that year's plan and all of its rankings, and it never changes afterwards.
+6. What's published is what the formula gives for that year's plan and all of its rankings, and it never changes afterwards, even to correct it.
 
 ### The process
 
@@ -69,15 +57,20 @@ A *handover* is filling a seat, emptying it, replacing its holder, or disabling 
 - Grades can be unlocked until ranking opens, and the public record says so.
 - A district's number of residents is only shown. The coordinator chooses its population grade.
 - A pot is from one centavo to a trillion reais.
+- A pot that nobody ranked isn't divided or moved. Residents see it listed as not divided.
+- A district that alone ranked a theme takes its whole pot, even from fourth place. There's no cap.
+- A district that sends no ranking gets nothing. The coordinator is warned before publishing, and can extend the deadline.
 - A district's or a theme's name is saved as it reads, with single spaces and no invisible characters. No two districts, and no two themes, have the same name in a year, whatever their capitals.
 - The alphabet ignores capitals and accents, and puts Zona 2 before Zona 10. Names that it can't tell apart go by their characters' codes, so Se comes before Sé.
 - A deadline is at most 180 days away when it's set. It can be extended even after it has passed, until the results are published.
-- Times are entered and shown in the device's time zone.
+- On the page, times are entered and shown in the device's time zone.
 - A ranking can be changed and sent again, but not withdrawn. Its attendance and its note are optional, and are published with it.
 - A send stops counting toward the limit exactly 24 hours later, and a refused one never counts. One too many changes nothing, adds no entry, and tells the delegate when they can send again. What they typed stays in the form.
 - A ranking that hasn't been sent stays on the delegate's device until they send it, discard it or sign out. It doesn't count until it's sent.
 - Results aren't published by themselves. A coordinator does that, and can't preview them.
 - Nobody joins without an invitation.
+- Every admin that ADMIN_EMAIL adds is "Admin" in the public record, and nobody can be renamed once they've joined. To be named, an admin can invite themselves at another address.
+- A coordinator may disable a delegate's account at any stage, since a password may be stolen.
 - A district has at most one delegate, and a person speaks for at most one district in a year.
 - While a budget is under way, a district's delegate can't be made a coordinator, and their invitation can't be withdrawn.
 - Inviting someone again before they've joined replaces their link, their role and their name. If they have a seat, another name is refused, so to correct one, empty the seat first.

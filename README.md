@@ -2,7 +2,11 @@
 
 Participatory budgeting for a Brazilian city. A coordinator enters each theme's pot, grades every district for population and shortages, and locks the grades. Each district's delegate then sends the themes that their assembly ranked highest. The app adds the grades to the ranking points and divides each pot to the centavo. Residents need no account to see their district's amount explained point by point, try the formula, read the public record or download the results.
 
-The page is in Portuguese or English, as the browser asks. Mail and the spreadsheet are in Portuguese. NOTES.md has the rules and the open questions.
+The page is in Portuguese or English, as the browser asks. Mail and the spreadsheet are in Portuguese. NOTES.md has the rules.
+
+## What a coordinator can still do
+
+A coordinator still chooses the delegates, and the app makes an abuse visible without judging it. Once ranking has opened, changing a seat or disabling its delegate is a *handover*. It goes in the public record and on the district's page, whoever was shut out gets a mail, and the results wait 72 hours. The new delegate can't read the old ranking, but can replace it. If nobody acts in that time, the results are published with whatever was sent last. Who is seated before ranking opens is in the record too, but brings no mail and no wait.
 
 ## Starting it
 
@@ -30,23 +34,27 @@ Open http://127.0.0.1:8081/manage, sign in, and start a budget. With no mail set
 - Only a district's own delegate changes its ranking, and only while ranking is open and before the deadline. The deadline is never brought forward.
 - Each seat and each ranking is for a district in that year's plan, and a ranking names only that year's themes.
 - A budget isn't published before the deadline while a district has yet to rank.
+- Results aren't saved less than 72 hours after a handover in that year's record.
+- A change that a coordinator makes, such as a handover, never changes or drops a ranking.
 - A budget has results once it's published, and not before. They go by all of the rankings that were saved that year, and no others, and they pass an audit against that year's plan. The audit shares no code with the formula.
 - Each change of a stage, a deadline, a seat or a ranking adds an entry to that year's public record, which says what changed, and has its true author and time.
+- While ranking is open, a change of seat is recorded as a handover. Its entry names whoever lost the seat, and says so if the new account isn't the last holder's. Finding the last holder of a seat that an earlier release emptied is only tested.
+- A delegate adds no entry to the record but a send, and none if they have 20 from the last 24 hours.
 - Saved results and entries in the public record are never changed or removed.
 
-**Proved for publishing:** a coordinator's call is accepted exactly when the budget is at the ranking stage, and either the deadline has come or every district has ranked. It ends, none of this app's code in it panics, and what it saves keeps the rules above. The store can still fail, as on a full disk, and that the rules' own checks don't panic is only tested.
+**Proved for publishing:** a coordinator's call is accepted exactly when the budget is at the ranking stage, 72 hours have passed since each of that year's handovers, including any that an earlier release recorded, and either the deadline has come or every district has ranked. It ends, none of this app's code in it panics, and what it saves keeps the rules above. The store can still fail, as on a full disk, and that the rules' own checks don't panic is only tested.
 
-These proofs take the word of Stet's store and libraries, and suppose that memory and time don't run out. They don't cover signing in, so they believe the server about who is calling. And a district's delegate is whichever account a coordinator has seated. So nothing here stops a coordinator from seating a second account of their own, and reading or changing a ranking with it. NOTES.md puts that to the owner.
+These proofs take the word of Stet's store and libraries, and suppose that memory and time don't run out. They don't cover signing in, so they believe the server about who is calling, and they go by the server's clock. A district's delegate is whichever account a coordinator has seated.
 
 **Checked on every change, but not proved:** locked grades are complete, a ranking has one to four different themes, a person has one seat in a year, districts are in alphabetical order, and no district or theme is listed twice. A new release also checks the rows that it finds against `State.invariants`, and won't start if they disagree.
 
-**Sealed rankings.** The compiler lets only three functions look inside one. One is proved to answer only that district's delegate, one only once the budget is published, and the third is a rule's check. That no reply gives away a ranking's themes, attendance or note is only tested, by comparing two worlds that differ just in those. A resident, another delegate, a replaced delegate and an admin each call the app's queries and mutations in both. Email addresses are tested in the same way. Neither test looks at timing or at mail.
+**Sealed rankings.** The compiler lets only three functions look inside one. One is proved to answer only that district's delegate, and before publication only if the record has them as its last sender. One answers only once the budget is published, and the third is a rule's check. That no reply gives away a ranking's themes, attendance or note is only tested, by comparing two worlds that differ just in those. A resident, another delegate, a delegate who is replaced and then seated again, and an admin each call the app's queries and mutations in both. Email addresses are tested in the same way. Neither test looks at timing or at mail.
 
 **Only tested:**
-- Everything that the page and the spreadsheet show.
+- Everything that the page, the spreadsheet and the mail show, and who gets a mail.
 - That what's saved is what was typed, and that fair requests other than publishing are accepted.
 - That each rule, and the audit, refuses a bad change.
-- That the public record has no entries for things that didn't happen, and has one when a delegate's account is disabled or enabled.
+- That the public record has no entries for things that didn't happen, and has one when a delegate's account is disabled or enabled. So it's only tested that disabling a delegate starts the wait.
 - That names are saved without stray spaces or invisible characters, which the checks on order and repeats rely on.
 - That budgets come one at a time, what a new year copies, and accounts.
 - What happens with stale screens, races, lost replies and crashes.
@@ -56,7 +64,7 @@ test/large_city.py checks 96 districts on the built server against sums of its o
 ## Where things are
 
 - share/ has the formula, which both sides use. Start at formula.stet and apportion.stet. audit.stet checks their results.
-- src/ is the server. state.stet has the data, rules.stet and invariants.stet the rules, and access.stet who may do what. city.tests sets up the small city that the scenes use.
+- src/ is the server. state.stet has the data, rules.stet and invariants.stet the rules, access.stet who may do what, and handovers.stet the wait. city.tests and town.tests set up the places that the scenes use.
 - site/src/ is the page, with a folder each for residents, delegates and coordinators. A file's words are in a table at its end, and their Portuguese is in site/catalogs/. `stet build` lists any that are missing.
 
 The page uses Stet's look, data_table, sortable, dialog, tabs, avatar and icons. It leaves out data_table's grid, which can only edit a record's fixed fields, while the grades have a column for each theme. It also leaves out the combobox, since the few people who have no district yet fit in a plain select.
@@ -69,4 +77,4 @@ For a hosting service, run `stet release --verify --target x86_64-linux-gnu` and
 - STET_BEHIND_PROXY=https says that a proxy in front of it handles TLS. With no proxy, as on a local network, set it to `none`. Passwords and cookies then travel unencrypted.
 - DATA is the folder that it saves in, which has to be on a disk that lasts. After the first start, set DATA_THERE=1, so that it won't start empty if that disk is missing. Back it up with `out/backup --from FOLDER --to NEW_FOLDER`, and never with cp.
 - ADMIN_EMAIL and ADMIN_PASSWORD add an admin. Use an address that's yours, since its mail can reset the password. If no admin can sign in, a new address adds another.
-- SMTP is the mail relay's HOST:PORT, and SMTP_LOGIN is user:password@HOST if it needs a login. MAIL_FROM is the sender's address, and SITE_URL is where a mail's links lead.
+- SMTP is the mail relay's HOST:PORT, and SMTP_LOGIN is user:password@HOST if it needs a login. MAIL_FROM is the sender's address, and SITE_URL is where a mail's links lead. Without mail, handovers still go through, and nobody is told by mail until it works.
