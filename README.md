@@ -39,7 +39,7 @@ Open http://127.0.0.1:8081/manage, sign in, and start a budget. With no mail set
 - A budget has results once it's published, and not before. They go by all of the rankings that were saved that year, and no others, and they pass an audit against that year's plan. The audit shares no code with the formula.
 - Each change of a stage, a deadline, a seat or a ranking adds an entry to that year's public record, which says what changed, and has its true author and time.
 - While ranking is open, a change of seat is recorded as a handover. Its entry names whoever lost the seat, and says so if the new account isn't the last holder's. Finding the last holder of a seat that an earlier release emptied is only tested.
-- A delegate adds no entry to the record but a send, and none if they have 20 from the last 24 hours.
+- A delegate adds no entry to the record but a send, and none if 20 of theirs are found in the last 24 hours. That the index finds them all is only tested.
 - Saved results and entries in the public record are never changed or removed.
 
 **Proved for publishing:** a coordinator's call is accepted exactly when the budget is at the ranking stage, 72 hours have passed since each of that year's handovers, including any that an earlier release recorded, and either the deadline has come or every district has ranked. It ends, none of this app's code in it panics, and what it saves keeps the rules above. The store can still fail, as on a full disk, and that the rules' own checks don't panic is only tested.

@@ -96,6 +96,13 @@ pub fn State.has_a_seat_in_any_year(self, person_id: Str) -> Bool {
 
 // Who has the seat, or else had it last that year.
 pub fn State.last_holder(self, seat: (Int, Text)) -> Holder? {
+  // A rule and the code both call this, so they'd agree with a slip in it.
+  claim if @delegates.row(seat) is some(holder_id) {
+    result == Holder { id: holder_id, name: @names.row(holder_id) else "" }
+  } else if @leavers.row(seat) is some(leaver) {
+    result == leaver
+  }
+
   id = @delegates.get(seat) else return @leavers.get(seat) else record.leaver(self, seat)
   Holder { id, name: @names.get(id) else "" }
 }
