@@ -105,12 +105,18 @@ fn Model.visible_to(self, person: Person) -> Ranking? {
   if sender == person { ranking } else { none }
 }
 
+// A run can outlast a session, which ends after 30 days.
+fn pass_time(edit town: Town, time: Duration) {
+  move_clock(time)
+  town.city.admin = signed_in("admin")
+}
+
 test "each handover is recorded, mailed and waited for, and leaves the rankings alone" (
   steps: Steps,
 ) with scenarios {
   set_time_limit(5m)
   play(() => {
-    town = ranked_town()
+    var town = ranked_town()
     holders = Map.of([(Place.ilhas, Person.ana), (Place.sul, Person.bia)], pair => pair)
     var model = Model { holders, last_holders: holders, sent: Map() }
     model.sent[:ilhas] = (:ana, town.city.ranking(["Paving", "Housing"], none, "Rua 7"))
@@ -126,7 +132,7 @@ test "each handover is recorded, mailed and waited for, and leaves the rankings 
         :enable(person) => model.set_disabled(town, person, false)
         :send(place) => model.send(town, place, "Step {i}")
         :pass(hours) => {
-          move_clock(1h * hours)
+          pass_time(edit town, 1h * hours)
           Outcome {}
         }
       }
@@ -152,7 +158,7 @@ test "each handover is recorded, mailed and waited for, and leaves the rankings 
       }
     }
 
-    move_clock(72h)
+    pass_time(edit town, 72h)
     town.city.publish()
     for place, (_, ranking) in model.sent {
       expect town.city.budget().results?.rankings.get(town.city.id(place.title)) == ranking
