@@ -8,9 +8,9 @@ None.
 
 ### Who may see and do what
 
-- **A resident** needs no account. They see every year's themes, pots, grades, delegates' names, public record and published results, and which districts have sent a ranking. They change nothing.
+- **A resident** needs no account. They see every year's themes, pots, scales, figures, grades, delegates' names, public record and published results, and which districts have sent a ranking. They change nothing.
 - **A delegate** also sends their own district's ranking, and sees it if they were the last to send one.
-- **A coordinator** starts a year's budget, enters its districts, themes, pots and grades, invites and appoints delegates, and moves the budget through its stages.
+- **A coordinator** starts a year's budget, enters its districts, themes, pots, scales, figures and grades, invites and appoints delegates, and moves the budget through its stages.
 - **An admin** is a coordinator who also gives out roles.
 
 ### The money
@@ -26,7 +26,7 @@ None.
 
 7. Only a coordinator changes a budget or appoints a delegate.
 8. Grades can't be locked while one is missing, and ranking can't open until they're locked.
-9. While grades are locked, no grade, pot, theme or district changes. Once ranking has opened, they're locked for good.
+9. While grades are locked, no grade, scale, figure, pot, theme or district changes. Once ranking has opened, they're locked for good.
 10. Only a district's own delegate changes its ranking. A coordinator never does.
 11. A ranking changes only while ranking is open and before the deadline, which is never brought forward.
 12. A ranking names one to four of that year's themes, and none of them twice.
@@ -48,14 +48,23 @@ A *handover* is filling a seat, emptying it, replacing its holder, or disabling 
 23. A handover's entry names whoever lost the seat. If the account that's seated isn't the seat's last holder that year, the entry names that holder and says that this is another account, even if the names match or the seat stood empty between.
 24. Results are never published less than 72 hours after a handover in that year, including one that an earlier release recorded.
 
+### Scales and figures
+
+Population, or any theme, may have a *scale*, with three strictly rising *cuts* and a source. A theme's scale also says what's measured, and whether higher or lower figures mean more need. Population's figure is the number of residents, and higher means more.
+
+25. Under a scale, every grade is exactly what its published figure and cuts give: 1, plus one for each cut that the figure is at or above, or at or below where lower means more need. A missing figure is a missing grade, and none is chosen by hand.
+26. Every cut, and every theme's figure, is from 0 to a billion, with at most two decimals. Nothing is rounded.
+27. Only a theme that has a scale has figures.
+28. An upload is saved whole, exactly as previewed, or not at all.
+
 ## Other rules
 
 - Only one budget is under way at a time, and each is for a later year than the last.
-- A new budget starts as a copy of the last one's districts, themes, pots, grades and delegates, without anyone who has since been disabled or made a coordinator.
+- A new budget starts as a copy of the last one's districts, themes, pots, scales, grades and delegates, without anyone who has since been disabled or made a coordinator. It keeps the numbers of residents but no theme's figures, so the grades under a theme's scale are missing.
 - Residents can see a draft. It can be discarded, but its entries in the public record stay, at that year's address.
 - The public record has an entry for each delegate who is carried into a new year, and for each who loses their seat because its district is removed or its draft is discarded.
 - Grades can be unlocked until ranking opens, and the public record says so.
-- A district's number of residents is only shown. The coordinator chooses its population grade.
+- Where there's no scale, the coordinator chooses the grade, and a district's number of residents is only shown.
 - A pot is from one centavo to a trillion reais.
 - A pot that nobody ranked isn't divided or moved. Residents see it listed as not divided.
 - A district that alone ranked a theme takes its whole pot, even from fourth place. There's no cap.
@@ -79,3 +88,20 @@ A *handover* is filling a seat, emptying it, replacing its holder, or disabling 
 - Whoever loses a seat or is disabled in a handover gets one mail, in Portuguese, if they have joined. It gives the district, what was done, by whom, and when the wait ends, in Brasília time. It has nothing of the ranking. If mail can't be sent, the handover still goes through, and the mail is tried again for three days.
 - A district's public page lists its handovers that year, with who made each and when, also after publication.
 - A successor is told that a ranking was sent, and when, and starts from a blank form. The old ranking counts until they send their own, which replaces it whole.
+
+### Scales
+
+- Adding a scale drops the grades that were chosen by hand there, after a warning. Changing it keeps the figures. Removing it keeps the grades, as chosen by hand, and drops the theme's figures.
+- A scale's source, and what it measures, have 1 to 200 characters, and are saved as they read, as names are.
+- Emptying a figure's field on the page removes the figure, and so its grade.
+- At every stage, a district's page gives each grade's figure, what's measured, the source and the four bands with its own marked, or else says that the coordinator chose it.
+
+### The spreadsheet of figures
+
+- Anyone can download a year's figures, as CSV with semicolons. The columns are Região, Moradores and each theme that has a scale, with a row for each district, in order. A name that a spreadsheet would run or convert gets a `'`, which an upload takes off again.
+- While grades are unlocked, a coordinator can upload one, in UTF-8 or Windows-1252. Região and Moradores come first, and then any of the themes that have a scale, in any order. Names match as repeated names do, and keep their saved spelling.
+- Its numbers are Brazilian, whatever the page's language: 1.500 is fifteen hundred, and 12.5, 0.500 and 1,500 are refused. A number of residents is whole, though it may be written as 1.500,00.
+- An unknown district is added, and needs its residents. Empty cells, and districts or themes that are left out, change nothing. Rows with only empty cells, and spaces around cells, are ignored.
+- Any fault refuses the whole file: a bad name or number, a repeated district or column, a column that's no theme with a scale, a row of the wrong length, a broken quotation, over 500 districts in the file, or over 1 MB, which is 1,000,000 bytes.
+- The first 20 faults are listed. Rows have the numbers that a spreadsheet shows, so empty ones count. If the first two columns are wrong, the rows below aren't looked at.
+- An upload is previewed first, and nothing is saved until it's confirmed. That's refused, and a fresh preview is offered, if the draft's districts, themes, scales, figures or grades are no longer as they were. A pot counts as part of its theme, and a change of delegates doesn't count.
