@@ -1,5 +1,8 @@
 // What the coordinator enters for a year. All of it is public, so the page gets it as it's saved.
+part grading
+
 import unicode
+import ./scale { Figure, Scale }
 
 pub type Reais = Decimal(2)
 
@@ -19,17 +22,23 @@ pub type Symbol = road | water | house | health | school | light | bus | park | 
 // The server gives each theme its id, and ignores any that a form sends.
 pub data Theme { key id: Text = "", name: Name, pot: Pot, symbol: Symbol = :other }
 
-// `population` is a grade, and `residents` is the head count that the coordinator goes by.
+// `population` is a grade, and `residents` is the head count behind it.
 pub data District {
   key id: Text,
   name: Name,
   residents: Residents,
   population: Grade? = none,
   shortages: Map<Text, Grade> = Map(),  // by theme id
+  figures: Map<Text, Figure> = Map(),  // by theme id, for the themes that have a scale
 }
 
 // The districts are in alphabetical order, which settles a tie for a leftover centavo.
-pub data Plan { themes: List<Theme> = [], districts: List<District> = [] }
+pub data Plan {
+  themes: List<Theme> = [],
+  districts: List<District> = [],
+  population_scale: Scale? = none,
+  theme_scales: Map<Text, Scale> = Map(),  // by theme id
+}
 
 pub fn Plan.theme(self, id: Str) -> Theme? { @themes.first_where(theme => theme.id == id) }
 

@@ -2,6 +2,7 @@ import calls { Edit, Seen }
 import server/access_test { Customer }
 import server/scenarios { Reply, TestClient, anonymous }
 import server/two_worlds
+import ../share/scale { Measure, Scale }
 import ./account { joined, signed_in }
 import ./city { City, Delegates, graded_city, published_city, ranking_city }
 import ./delegates
@@ -9,6 +10,8 @@ import ./districts { Details, Slot }
 import ./main { play }
 import ./people { invited }
 import ./rankings
+import ./scaled_city { census }
+import ./scales
 import ./stages
 import ./themes
 import ./years
@@ -115,6 +118,11 @@ fn try_coordinating(caller: TestClient, city: City) {
   _ = caller.post_call(Server.districts.set_grade(slot, 4, 4))
   _ = caller.post_call(Server.districts.update(city.year, district.id, Edit.of(details, details)))
   _ = caller.post_call(Server.themes.update(city.year, theme.id, Edit.of(theme, theme)))
+  scale = Scale { ..census, measure: Measure { name: "Clinics" } }
+  _ = caller.post_call(Server.scales.add(city.year, theme.id, scale))
+  _ = caller.post_call(Server.scales.update(city.year, theme.id, Edit.of(scale, scale)))
+  _ = caller.post_call(Server.districts.set_figure(slot, none, 90_000))
+  _ = caller.post_call(Server.scales.remove(city.year, theme.id, Seen.of(scale)))
   _ = caller.post_call(Server.districts.remove(city.year, Seen.of(district)))
   _ = caller.post_call(Server.themes.remove(city.year, Seen.of(theme)))
   _ = caller.post_call(Server.stages.unlock(city.year))
@@ -157,7 +165,7 @@ fn set_up_users(name: Str) -> Customer {
     staff: [copy admin, copy clerk],  // They may see every user's data.
     staff_only: [
       "/_calls/people/*", "/_calls/delegates/*", "/_calls/districts/*", "/_calls/stages/*",
-      "/_calls/themes/*", "/_calls/years/*",
+      "/_calls/themes/*", "/_calls/scales/*", "/_calls/years/*",
     ],
     refused: [(signed_out, "/_calls/account/my_name"), (clerk, only_for_admins)],
     leavers: [(leaver, admin.new_call(Server.people.set_disabled(leaver_id, true)))],

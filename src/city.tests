@@ -133,7 +133,7 @@ pub fn City.plan(self) -> Plan { @budget().plan }
 
 // The id of the district or the theme that has this name.
 pub fn City.id(self, name: Str) -> Text {
-  Plan { districts: places, themes: topics } = @plan()
+  Plan { districts: places, themes: topics, .. } = @plan()
   places.first_where(it => it.name == name)?.id
     else topics.first_where(it => it.name == name)?.id
     else panic("nothing has that name")

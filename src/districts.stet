@@ -1,12 +1,12 @@
-// A coordinator's changes to the districts and their grades.
+// A coordinator's changes to the districts, their grades and their figures.
 import calls { Edit, Seen }
 import extra/text_order
 import server/backend { Staff, Tx }
 import ../share/plan { District, Grade, Name, Plan, Residents }
+import ../share/scale { Figure }
 import ./access
 import ./delegates
 import ./names
-import ./round { Round }
 import ./state { State }
 
 pub data Details { name: Name, residents: Residents }
@@ -18,7 +18,7 @@ export mutation add(staff: Staff, edit db: State, edit tx: Tx, year: Int, typed:
   var draft = access.plan_to_edit(db, staff, year)
   id = tx.new_id()
   insert(edit draft, District { id, name: names.tidy(typed.name), residents: typed.residents })
-  db.rounds.put(year, Round { plan: draft })
+  db.save_draft(year, draft)
   id
 }
 
@@ -40,7 +40,7 @@ export mutation update(
     any now in draft.districts { now.id == was.id }
   }
 
-  db.rounds.put(year, Round { plan: draft })
+  db.save_draft(year, draft)
   details
 }
 
@@ -49,7 +49,7 @@ export mutation remove(staff: Staff, edit db: State, edit tx: Tx, year: Int, see
   removed = draft.districts.remove(position(draft, seen.value.id))
   seen.check_unchanged(removed)
   delegates.vacate_seat(edit db, edit tx, year, removed)
-  db.rounds.put(year, Round { plan: draft })
+  db.save_draft(year, draft)
 }
 
 // `was` is the grade that the coordinator's screen showed.
@@ -59,13 +59,17 @@ export mutation set_grade(staff: Staff, edit db: State, slot: Slot, was: Grade?,
     fail calls.not_found("That theme has been removed.")
   }
 
+  if draft.scale_of(slot.theme_id) is not none {
+    fail calls.invalid("That grade comes from a scale, so it can't be chosen by hand.")
+  }
+
   at = position(draft, slot.district_id)
   replaced = replace_grade(edit draft.districts[at], slot.theme_id, grade)
   if replaced != was and replaced != grade {
     fail calls.invalid("Someone else has just changed that grade. Check it, and try again.")
   }
 
-  db.rounds.put(slot.year, Round { plan: draft })
+  db.save_draft(slot.year, draft)
 }
 
 fn replace_grade(edit district: District, theme_id: Text?, grade: Grade) -> Grade? {
@@ -73,6 +77,30 @@ fn replace_grade(edit district: District, theme_id: Text?, grade: Grade) -> Grad
   replaced = district.shortages.swap_remove(id)
   district.shortages[id] = grade
   replaced
+}
+
+// `was` is the figure that the coordinator's screen showed. With no figure, this removes it.
+export mutation set_figure(
+  staff: Staff,
+  edit db: State,
+  slot: Slot,
+  was: Figure?,
+  figure: Figure?,
+) {
+  var draft = access.plan_to_edit(db, staff, slot.year)
+  theme_id = slot.theme_id else fail calls.invalid("Only a theme that has a scale takes figures.")
+  if not draft.theme_scales.has(theme_id) {
+    fail calls.invalid("Only a theme that has a scale takes figures.")
+  }
+
+  at = position(draft, slot.district_id)
+  replaced = draft.districts[at].figures.swap_remove(theme_id)
+  if replaced != was and replaced != figure {
+    fail calls.invalid("Someone else has just changed that figure. Check it, and try again.")
+  }
+
+  if figure is some(typed) { draft.districts[at].figures[theme_id] = typed }
+  db.save_draft(slot.year, draft)
 }
 
 fn position(draft: Plan, id: Str) -> Size {

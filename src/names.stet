@@ -2,11 +2,18 @@
 import calls
 import unicode
 import ../share/plan { Name }
+import ../share/scale { Caption }
 
 // The name to save for a district or a theme.
 pub fn tidy(typed: Name) -> Name {
   Name.of(as_it_reads(typed))
     else fail calls.invalid("Enter a name of up to 60 characters.", field: "name")
+}
+
+// The same for one of a scale's texts.
+pub fn tidy_caption(typed: Caption, field: Str) -> Caption {
+  Caption.of(as_it_reads(typed))
+    else fail calls.invalid("Enter from 1 to 200 characters.", field: field)
 }
 
 // Capitals make no difference. A name that an earlier release saved may not be tidy.

@@ -12,6 +12,7 @@ import ./people
 import ./rankings
 import ./record
 import ./reset
+import ./scales
 import ./spreadsheet
 import ./stages
 import ./themes
@@ -36,6 +37,7 @@ pub fn add(edit router: backend.Router) {
   rankings.add_routes(edit router)
   record.add_routes(edit router)
   reset.add_routes(edit router)
+  scales.add_routes(edit router)
   spreadsheet.add_routes(edit router)
   stages.add_routes(edit router)
   themes.add_routes(edit router)

@@ -9,7 +9,7 @@ import server/private_rows { Private }
 import server/saved_state
 import server/store
 import ../share/formula { Results }
-import ../share/plan { Name }
+import ../share/plan { Name, Plan }
 import ../share/ranking { Ranking }
 import ./record { Entry }
 import ./roles { Role }
@@ -105,6 +105,11 @@ pub fn State.last_holder(self, seat: (Int, Text)) -> Holder? {
 
   id = @delegates.get(seat) else return @leavers.get(seat) else record.leaver(self, seat)
   Holder { id, name: @names.get(id) else "" }
+}
+
+// Edits to a draft are saved by this, so that its grades follow each figure and scale at once.
+pub fn State.save_draft(edit self, year: Int, draft: Plan) {
+  @rounds.put(year, Round { plan: draft.regraded() })
 }
 
 pub fn State.empty_seat(edit self, seat: (Int, Text)) {

@@ -4,7 +4,6 @@ import server/backend { Staff, Tx }
 import ../share/plan { Plan, Theme }
 import ./access
 import ./names
-import ./round { Round }
 import ./state { State }
 
 export mutation add(staff: Staff, edit db: State, edit tx: Tx, year: Int, typed: Theme) -> Text {
@@ -12,7 +11,7 @@ export mutation add(staff: Staff, edit db: State, edit tx: Tx, year: Int, typed:
   theme = Theme { ..typed, id: tx.new_id(), name: names.tidy(typed.name) }
   check_name_is_free(draft, theme)
   draft.themes.push(theme)
-  db.rounds.put(year, Round { plan: draft })
+  db.save_draft(year, draft)
   theme.id
 }
 
@@ -29,7 +28,7 @@ export mutation update(
   theme = Theme { ..typed, id, name: names.tidy(typed.name) }
   check_name_is_free(draft, theme)
   draft.themes[at] = theme
-  db.rounds.put(year, Round { plan: draft })
+  db.save_draft(year, draft)
   theme
 }
 
@@ -37,8 +36,9 @@ export mutation remove(staff: Staff, edit db: State, year: Int, seen: Seen<Theme
   var draft = access.plan_to_edit(db, staff, year)
   removed = draft.themes.remove(position(draft, seen.value.id))
   seen.check_unchanged(removed)
+  draft.remove_scale(removed.id)
   for edit district in draft.districts { _ = district.shortages.swap_remove(removed.id) }
-  db.rounds.put(year, Round { plan: draft })
+  db.save_draft(year, draft)
 }
 
 fn position(draft: Plan, id: Str) -> Size {

@@ -16,7 +16,8 @@ export query suggest(_: Staff, db: State, now: Now) -> Int {
   (db.latest_year() else time.date(now).year) + 1
 }
 
-// The new draft is a copy of the last budget, since most of a city stays the same.
+// The new draft is a copy of the last budget, since most of a city stays the same. The themes'
+// figures go stale, so they're left out.
 export mutation start(_: Staff, edit db: State, edit tx: Tx, year: Year) {
   if db.year_under_way() is not none {
     fail calls.invalid("Another budget is still under way. Publish that one first.")
@@ -28,7 +29,7 @@ export mutation start(_: Staff, edit db: State, edit tx: Tx, year: Year) {
   }
 
   draft = if latest is some(last) { access.round(db, last).plan } else { Plan {} }
-  db.rounds.insert(year, Round { plan: draft })
+  db.rounds.insert(year, Round { plan: draft.without_figures().regraded() })
   record.add(edit db, edit tx, year, :started)
   if latest is some(last) { carry_delegates_over(edit db, edit tx, draft, last, year) }
 }
