@@ -1,9 +1,10 @@
-// Checks a year's results against the rules in NOTES.md, as an auditor would. It mustn't call the
-// formula or its helpers, or it would agree with a slip in them.
+// Checks a year's results and grades against the rules in NOTES.md, as an auditor would. It mustn't
+// call the formula, the grading or their helpers, or it would agree with a slip in them.
 import ./apportion { Centavos, Part, Points }
 import ./formula { Division, Results, Share }
-import ./plan { District, Plan, Theme }
+import ./plan { District, Grade, Plan, Theme }
 import ./ranking { Ranking }
+import ./scale { Cuts, Scale }
 
 pub fn passes(results: Results, plan: Plan) -> Bool {
   claim never panics
@@ -64,6 +65,42 @@ fn nobody_is_passed_over(parts: [Part]) -> Bool {
   }
 
   true
+}
+
+// ## Grades that are under a scale
+
+pub fn grades_follow_scales(plan: Plan) -> Bool {
+  plan.districts.all(district => {
+    has_population_grade_due(district, plan.population_scale)
+      and plan.theme_scales.all((id, published) => has_shortage_grade_due(district, id, published))
+  })
+}
+
+fn has_population_grade_due(district: District, population_scale: Scale?) -> Bool {
+  published = population_scale else return true
+  district.population == rising_band(i128(district.residents) * 100, published.cuts)
+}
+
+fn has_shortage_grade_due(district: District, theme_id: Str, published: Scale) -> Bool {
+  grade = district.shortages.get(theme_id)
+  figure = district.figures.get(theme_id) else return grade is none
+  if published.measure?.more_need == :lower {
+    grade == falling_band(figure.units, published.cuts)
+  } else {
+    grade == rising_band(figure.units, published.cuts)
+  }
+}
+
+fn rising_band(hundredths: i128, cuts: Cuts) -> Grade {
+  if hundredths < cuts.first.units { return 1 }
+  if hundredths < cuts.second.units { return 2 }
+  if hundredths < cuts.third.units { 3 } else { 4 }
+}
+
+fn falling_band(hundredths: i128, cuts: Cuts) -> Grade {
+  if hundredths > cuts.third.units { return 1 }
+  if hundredths > cuts.second.units { return 2 }
+  if hundredths > cuts.first.units { 3 } else { 4 }
 }
 
 // ## The formula always passes

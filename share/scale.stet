@@ -23,16 +23,17 @@ pub data Scale { cuts: Cuts, source: Caption, measure: Measure? = none }
 
 pub fn Scale.more_need(self) -> Direction { @measure?.more_need else :higher }
 
-pub fn Scale.grade(self, figure: Figure) -> Grade { @grade_of_hundredths(figure.units) }
+pub fn Scale.grade(self, figure: Figure) -> Grade { @cuts.grade(figure.units, @more_need()) }
 
 // A number of residents has no upper limit, so it may not fit in a Figure.
 pub fn Scale.grade_of_residents(self, residents: Int) -> Grade {
-  @grade_of_hundredths(i128(residents) * 100)
+  @cuts.grade(i128(residents) * 100, :higher)
 }
 
-fn Scale.grade_of_hundredths(self, figure: i128) -> Grade {
-  (first, second, third) = (@cuts.first.units, @cuts.second.units, @cuts.third.units)
-  match @more_need() {
+// The figure is in hundredths.
+fn Cuts.grade(self, figure: i128, more_need: Direction) -> Grade {
+  (first, second, third) = (@first.units, @second.units, @third.units)
+  match more_need {
     :higher => 1 + Int(figure >= first) + Int(figure >= second) + Int(figure >= third)
     :lower => 1 + Int(figure <= first) + Int(figure <= second) + Int(figure <= third)
   }
@@ -48,6 +49,6 @@ pub proof fn more_need_never_lowers_a_grade(scale: Scale, low: Figure, high: Fig
 }
 
 pub proof fn more_residents_never_lower_a_grade(scale: Scale, few: Int, many: Int) {
-  require scale.measure is none and few <= many
+  require few <= many
   claim scale.grade_of_residents(few) <= scale.grade_of_residents(many)
 }

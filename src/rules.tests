@@ -4,6 +4,7 @@ import server/private_rows { Private }
 import ../share/formula { Results }
 import ../share/plan { District, Plan, Theme }
 import ../share/ranking { Ranking }
+import ../share/scale { Cuts, Measure, Scale }
 import ./record { Entry }
 import ./roles { Role }
 import ./round { Round, Stage }
@@ -110,6 +111,30 @@ test "locked grades and pots don't change" {
     edited.plan.districts[0].population = 4
   } else {
     edited.plan.themes[0].pot = 1
+  }
+
+  expect broken_rule(before, "carla", db => db.rounds.put(2028, edited))
+    == "locked grades and pots don't change"
+}
+
+const by_heads = Scale { cuts: Cuts { first: 50.01, second: 60, third: 70 }, source: "Censo" }
+const by_holes = Scale { ..by_heads, measure: Measure { name: "Potholes" } }
+
+// The figures give the grades that `sample` has.
+fn add_scales(edit plan: Plan) {
+  plan.population_scale = by_heads
+  plan.theme_scales["paving"] = by_holes
+  for edit district in plan.districts { district.figures["paving"] = 60 }
+}
+
+test "locked scales and figures don't change, even if the grades would stay the same" {
+  var before = sample(each(Stage.locked, Stage.ranking(in_an_hour), Stage.published))
+  _ = before.rounds.update(2028, it => add_scales(edit it.plan))
+  var edited = before.rounds.get(2028) else never
+  match each("figure", "source", "removal") {
+    "figure" => edited.plan.districts[0].figures["paving"] = 61
+    "source" => edited.plan.theme_scales["paving"] = Scale { ..by_holes, source: "Obras" }
+    else => edited.plan.population_scale = none
   }
 
   expect broken_rule(before, "carla", db => db.rounds.put(2028, edited))
@@ -445,4 +470,34 @@ test "no district or theme is listed twice, by its id or by its name" {
   expect rule_against(plan => plan.themes.push(parks)) is none
   expect rule_against(plan => plan.themes.push(Theme { ..parks, id: "paving" })) == refusal
   expect rule_against(plan => plan.themes.push(Theme { ..parks, name: "PAVING" })) == refusal
+}
+
+fn rule_against_scaled(edit_plan: fn(edit Plan)) -> Text? {
+  rule_against(plan => {
+    add_scales(edit plan)
+    edit_plan(edit plan)
+  })
+}
+
+test "under a scale, each grade is what its figure and the cuts give" {
+  refusal = "under a scale, each grade is what its figure and the cuts give"
+  reversed = Scale { ..by_holes, measure: Measure { name: "Clinics", more_need: :lower } }
+  expect rule_against_scaled(plan => { plan.districts[1].figures["paving"] = 69.99 }) is none
+  expect rule_against_scaled(plan => { plan.districts[1].figures["paving"] = 70 }) == refusal
+  expect rule_against_scaled(plan => plan.districts[1].figures.clear()) == refusal
+  expect rule_against_scaled(plan => plan.districts[1].shortages.clear()) == refusal
+  expect rule_against_scaled(plan => { plan.districts[1].residents = 51 }) == refusal
+  expect rule_against_scaled(plan => { plan.districts[1].population = none }) == refusal
+  expect rule_against_scaled(plan => {
+    plan.theme_scales["paving"] = reversed
+    plan.districts[1].figures["paving"] = 60.01
+  }) == refusal
+}
+
+test "each figure has its scale, and each scale fits its theme or population" {
+  refusal = "each figure has its scale, and each scale fits its theme or population"
+  expect rule_against_scaled(plan => plan.theme_scales.clear()) == refusal
+  expect rule_against_scaled(plan => { plan.theme_scales["parks"] = by_holes }) == refusal
+  expect rule_against_scaled(plan => { plan.theme_scales["paving"] = by_heads }) == refusal
+  expect rule_against_scaled(plan => { plan.population_scale = by_holes }) == refusal
 }

@@ -8,6 +8,7 @@ import server/members
 import server/private_rows { Private }
 import server/saved_state
 import server/store
+import ../share/audit
 import ../share/formula { Results }
 import ../share/plan { Name, Plan }
 import ../share/ranking { Ranking }
@@ -281,6 +282,12 @@ pub State is saved_state.Stored {
     )
     proved require kept_publications
 
+    kept_grades = checks.keeps_rule(
+      "under a scale, each grade is what its figure and the cuts give",
+      grades_follow_scales(before, after),
+    )
+    proved require kept_grades
+
     // These aren't proved. They can only refuse a change to a draft.
     checks.guard_rule(
       "districts are in alphabetical order",
@@ -289,6 +296,10 @@ pub State is saved_state.Stored {
     checks.guard_rule(
       "no district or theme is listed twice",
       nothing_is_listed_twice(before, after),
+    )
+    checks.guard_rule(
+      "each figure has its scale, and each scale fits its theme or population",
+      scales_are_in_place(before, after),
     )
 
     // A start has an empty `before`, and its proof needs every row to be read.
