@@ -39,6 +39,11 @@ fn District.regraded(self, for_population: Scale?, for_themes: Map<Text, Scale>)
     }
   }
 
-  population = if for_population is some(it) { some(it.grade_of_residents(@residents)) } else { @population }
+  population = if for_population is some(it) {
+    some(it.grade_of_residents(@residents))
+  } else {
+    @population
+  }
+
   District { ..self, population, shortages }
 }

@@ -29,7 +29,7 @@ pub data District {
   residents: Residents,
   population: Grade? = none,
   shortages: Map<Text, Grade> = Map(),  // by theme id
-  figures: Map<Text, Figure> = Map(),  // by theme id, for the themes that have a scale
+  figures: Map<Text, Figure> = Map(),   // by theme id, for the themes that have a scale
 }
 
 // The districts are in alphabetical order, which settles a tie for a leftover centavo.

@@ -1,8 +1,10 @@
 // What residents read. The points behind these figures are listed at `ranked_city`.
 import test_tabs { BrowserTab, css, open_tab }
 import server/scenarios { becomes_true, wait }
+import ../share/plan { Theme }
 import ./city { published_city, ranking_city, table_rows }
 import ./main { play }
+import ./scaled_city { rank_everywhere, scaled_city, sets_figure }
 
 with scenarios, test_tabs
 
@@ -102,6 +104,47 @@ test "a district's page has its grades, and says if it got nothing for want of a
     expect tab.is_visible("This district didn't send a ranking, so it has no share of any pot.")
     tab.visit("/budgets/2028/districts/atlantis")
     expect tab.is_visible("This budget has no such district.")
+  })
+}
+
+test "a district's page gives each grade's reason, at every stage" {
+  play(() => {
+    (city, stage) = (scaled_city(), each("draft", "ranking", "published"))
+    if stage != "draft" { rank_everywhere(city) }
+    if stage == "published" { city.publish() }
+    tab = follow("Glória")
+    expect tab.texts(css(".reason .grade")) == ["2", "3", "3", "2"]
+    expect tab.texts(css(".reason p")) == [
+      "Number of residents: 25,000", "Source: Censo 2022",
+      "% de ruas sem pavimento: 25", "Source: Obras 2026",
+      "postos por 10 mil moradores: 1", "Source: Saúde 2026",
+      "The coordinator chose this grade.",
+    ]
+    expect tab.texts(css(".bands span")).chunks(4).map(bands => bands.join(" | ")) == [
+      "Under 25,000 | From 25,000 to under 45,000 | From 45,000 to under 90,000 | 90,000 or more",
+      "Under 10 | From 10 to under 25 | From 25 to under 50 | 50 or more",
+      "Over 2 | Over 1 and up to 2 | Over 0.5 and up to 1 | 0.5 or less",
+    ]
+    expect tab.texts(css(".bands [aria-current] > *")) == [
+      "Grade 2: this district", "From 25,000 to under 45,000",
+      "Grade 3: this district", "From 25 to under 50",
+      "Grade 3: this district", "Over 0.5 and up to 1",
+    ]
+  })
+}
+
+test "a grade that's missing marks no band, and isn't called the coordinator's choice" {
+  play(() => {
+    city = scaled_city()
+    city.add_theme(Theme { name: "Parks", pot: 1 })
+    city.admin.send(sets_figure(city, "Centro", "Paving", none))
+    tab = follow("Centro")
+    expect tab.is_visible("% de ruas sem pavimento: no figure yet")
+    expect tab.texts(css(".reason p")).last() == "The coordinator hasn't chosen this grade yet."
+    tab.click("Português")
+    expect tab.is_visible("postos por 10 mil moradores: 2,01")
+    expect tab.texts(css(".bands [aria-current] span"))
+      == ["De 45.000 a menos de 90.000", "Mais de 2"]
   })
 }
 

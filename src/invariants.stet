@@ -92,11 +92,17 @@ fn grades_follow_scales(before: State, after: State) -> Bool {
 
 // A figure that outlived its scale would come back under the next one.
 fn scales_are_in_place(before: State, after: State) -> Bool {
-  after.rounds.all_new_values(before.rounds, saved => saved.plan, it => {
-    it.population_scale?.measure is none
-      and it.theme_scales.all((id, scale) => it.theme(id) is not none and scale.measure is not none)
-      and it.districts.all(district => district.figures.all((id, _) => it.theme_scales.has(id)))
-  })
+  after.rounds.all_new_values(
+    before.rounds,
+    saved => saved.plan,
+    it => {
+      it.population_scale?.measure is none
+        and it.theme_scales.all(
+          (id, scale) => it.theme(id) is not none and scale.measure is not none
+        )
+        and it.districts.all(district => district.figures.all((id, _) => it.theme_scales.has(id)))
+    },
+  )
 }
 
 // The order settles a tie for a leftover centavo.

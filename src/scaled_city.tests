@@ -37,8 +37,9 @@ pub fn scaled_city() -> City {
   city.add_theme(Theme { name: "Paving", pot: 1_000, symbol: :road })
   city.add_theme(Theme { name: "Health", pot: 600, symbol: :health })
   city.add_theme(Theme { name: "Housing", pot: 300, symbol: :house })
-  rows: [(Str, Int, Figure, Figure)] =
-    [("Centro", 60_000, 9.99, 2.01), ("Glória", 25_000, 25, 1), ("Ilhas", 9_000, 62.5, 0)]
+  rows: [(Str, Int, Figure, Figure)] = [
+    ("Centro", 60_000, 9.99, 2.01), ("Glória", 25_000, 25, 1), ("Ilhas", 9_000, 62.5, 0),
+  ]
   for (name, residents, _, _) in rows { city.add_district(name, residents, shortages: [2, 2, 2]) }
   city.admin.send(adds_scale(city, "Population", census))
   city.admin.send(adds_scale(city, "Paving", unpaved))
@@ -74,10 +75,12 @@ pub fn slot(city: City, district: Str, column: Str) -> Slot {
 // Each district's grade, in order, as in "3 - 1".
 pub fn grades(city: City, column: Str) -> Text {
   theme_id = theme_of(city, column)
-  city.plan().districts.map(it => {
-    grade = if theme_id is some(id) { it.shortages.get(id) } else { it.population }
-    grade.map(given => "{given}") else "-"
-  }).join(" ")
+  city.plan().districts
+    .map(it => {
+      grade = if theme_id is some(id) { it.shortages.get(id) } else { it.population }
+      grade.map(given => "{given}") else "-"
+    })
+    .join(" ")
 }
 
 pub fn adds_scale(city: City, column: Str, typed: Scale) -> ExportCall<()> {

@@ -240,14 +240,11 @@
   "site/src/residents/district_screen.Say.attendance: {count, plural, one {# person} other {# people}} came to the assembly.": "{count, plural, one {# pessoa foi} other {# pessoas foram}} à assembleia.",
   "site/src/residents/district_screen.Say.delegate: Delegate: {name}": "Representante: {name}",
   "site/src/residents/district_screen.Say.explained: Where this amount comes from": "De onde vem este valor",
-  "site/src/residents/district_screen.Say.grades: This district's grades": "As notas desta região",
-  "site/src/residents/district_screen.Say.grades_help: Each is from 1 to 4. More people, or a worse shortage of a service, means a higher grade.": "Cada uma vai de 1 a 4. Quanto maior a população ou a carência de um serviço, maior a nota.",
   "site/src/residents/district_screen.Say.handovers: Handovers": "Trocas de delegado",
   "site/src/residents/district_screen.Say.handovers_help: What coordinators did to this district's seat after ranking opened.": "O que a coordenação mudou na representação desta região depois de aberta a priorização.",
   "site/src/residents/district_screen.Say.no_ranking: This district didn't send a ranking, so it has no share of any pot.": "Esta região não enviou prioridades, por isso não participa de nenhuma verba.",
   "site/src/residents/district_screen.Say.not_ranked: Not ranked, so no share": "Não priorizado, sem parte",
   "site/src/residents/district_screen.Say.per_resident: Per resident": "Por morador",
-  "site/src/residents/district_screen.Say.population: Population": "População",
   "site/src/residents/district_screen.Say.ranked: The district ranked {count, plural, one {# theme, and has a share of that pot} other {# themes, and has a share of each of those pots}}.": "A região priorizou {count, plural, one {# tema e tem uma parte dessa verba} other {# temas e tem uma parte de cada uma dessas verbas}}.",
   "site/src/residents/district_screen.Say.residents: {count, plural, one {# resident} other {# residents}}": "{count, plural, one {# morador} other {# moradores}}",
   "site/src/residents/district_screen.Say.sum: Total": "Total",
@@ -280,6 +277,14 @@
   "site/src/residents/formula_screen.Say.try_it: Try it with three imaginary districts": "Experimente com três regiões imaginárias",
   "site/src/residents/formula_screen.Say.unranked: A pot that nobody ranked isn't divided.": "A verba que ninguém priorizou não é dividida.",
   "site/src/residents/formula_screen.Say.who_shares: Only the districts that ranked a theme share its pot.": "Só as regiões que priorizaram um tema dividem a sua verba.",
+  "site/src/residents/grade_reasons.Say.chosen: The coordinator chose this grade.": "A coordenação escolheu esta nota.",
+  "site/src/residents/grade_reasons.Say.grades: This district's grades": "As notas desta região",
+  "site/src/residents/grade_reasons.Say.grades_help: Each is from 1 to 4. More people, or a worse shortage of a service, means a higher grade.": "Cada uma vai de 1 a 4. Quanto maior a população ou a carência de um serviço, maior a nota.",
+  "site/src/residents/grade_reasons.Say.no_figure: no figure yet": "ainda sem dado",
+  "site/src/residents/grade_reasons.Say.not_chosen: The coordinator hasn't chosen this grade yet.": "A coordenação ainda não escolheu esta nota.",
+  "site/src/residents/grade_reasons.Say.population: Population": "População",
+  "site/src/residents/grade_reasons.Say.residents: Number of residents": "Número de moradores",
+  "site/src/residents/grade_reasons.Say.source: Source: {source}": "Fonte: {source}",
   "site/src/residents/record_screen.Say.appointed: {who} made {delegate} the delegate of {place}.": "{who} nomeou {delegate} para representar {place}.",
   "site/src/residents/record_screen.Say.disabled: {who} disabled the account of {delegate}, the delegate of {place}.": "{who} desativou a conta de {delegate}, que representa {place}.",
   "site/src/residents/record_screen.Say.discarded: {who} discarded the draft.": "{who} descartou o rascunho.",
@@ -317,6 +322,14 @@
   "site/src/residents/theme_screen.Say.rule: This pot is divided in proportion to points, among only the districts that ranked it.": "Esta verba é dividida na proporção dos pontos, só entre as regiões que a priorizaram.",
   "site/src/residents/theme_screen.Say.unknown: This budget has no such theme.": "Esse tema não existe neste orçamento.",
   "site/src/residents/theme_screen.Say.unranked: No district ranked this theme, so its pot wasn't divided.": "Nenhuma região priorizou este tema, por isso a verba não foi dividida.",
+  "site/src/scale_bands.Say.between: Over {low} and up to {high}": "Mais de {low} e até {high}",
+  "site/src/scale_bands.Say.from: From {low} to under {high}": "De {low} a menos de {high}",
+  "site/src/scale_bands.Say.grade: Grade {grade}": "Nota {grade}",
+  "site/src/scale_bands.Say.or_less: {cut} or less": "{cut} ou menos",
+  "site/src/scale_bands.Say.or_more: {cut} or more": "{cut} ou mais",
+  "site/src/scale_bands.Say.over: Over {cut}": "Mais de {cut}",
+  "site/src/scale_bands.Say.own_grade: Grade {grade}: this district": "Nota {grade}: esta região",
+  "site/src/scale_bands.Say.under: Under {cut}": "Menos de {cut}",
   "site/src/sign_in.Say.again: Sign in again": "Entre de novo",
   "site/src/sign_in.Say.as_visitor: Continue as a visitor": "Continuar como visitante",
   "site/src/sign_in.Say.code: Code": "Código",
@@ -340,6 +353,7 @@
   "text: A password has to be 1 to 4,096 bytes.": "A senha precisa ter de 1 a 4.096 bytes.",
   "text: A row": "Uma linha",
   "text: A service that this site needs isn't available. Please try again.": "Um serviço de que este site precisa está indisponível. Tente de novo.",
+  "text: A theme's scale has to say what's measured, and population's can't.": "A escala de um tema precisa dizer o que é medido, e a da população não pode dizer.",
   "text: After a handover, results can't be published until {time}.": "Depois de uma troca de delegado, o resultado só pode ser publicado a partir de {time}.",
   "text: Another budget is still under way. Publish that one first.": "Há outro orçamento em andamento. Publique-o primeiro.",
   "text: Another tab is sending this.": "Outra aba está enviando isto.",
@@ -362,6 +376,7 @@
   "text: Enter a whole number.": "Informe um número inteiro.",
   "text: Enter a year such as 2028.": "Informe um ano, como 2028.",
   "text: Enter an amount from one centavo to a trillion reais.": "Informe um valor entre um centavo e um trilhão de reais.",
+  "text: Enter from 1 to 200 characters.": "Informe de 1 a 200 caracteres.",
   "text: Enter how many people came, or leave this blank.": "Informe quantas pessoas foram, ou deixe em branco.",
   "text: Enter how many people live there.": "Informe quantas pessoas moram lá.",
   "text: Enter the year in full.": "Informe o ano completo.",
@@ -375,6 +390,7 @@
   "text: OK": "OK",
   "text: One of those themes isn't in this year's budget.": "Um desses temas não está no orçamento deste ano.",
   "text: Only a district's own delegate can change its ranking.": "Só o delegado da própria região pode alterar as prioridades dela.",
+  "text: Only a theme that has a scale takes figures.": "Só um tema com escala recebe dados.",
   "text: Part of it may have been done, so please check.": "Uma parte pode ter sido feita. Confira.",
   "text: Part of this form may not have loaded. Continue anyway?": "Parte deste formulário pode não ter carregado. Continuar assim mesmo?",
   "text: Please sign in.": "Entre na sua conta.",
@@ -388,6 +404,8 @@
   "text: Signing out. Please keep this page open while your changes are sent.": "Saindo. Deixe esta página aberta enquanto suas alterações são enviadas.",
   "text: Some changes haven't been saved. Sign out anyway?": "Algumas alterações não foram salvas. Sair assim mesmo?",
   "text: Some of what you typed was missed while the form was busy. Please check the form before you send it.": "Parte do que você digitou se perdeu enquanto o formulário estava ocupado. Confira antes de enviar.",
+  "text: Someone else has just added a scale there. Check it, and try again.": "Outra pessoa acabou de adicionar uma escala aí. Confira e tente de novo.",
+  "text: Someone else has just changed that figure. Check it, and try again.": "Outra pessoa acabou de alterar esse dado. Confira e tente de novo.",
   "text: Someone else has just changed that grade. Check it, and try again.": "Outra pessoa acabou de alterar essa nota. Confira e tente de novo.",
   "text: Something that you sent earlier may not have been saved.": "Algo que você enviou antes pode não ter sido salvo.",
   "text: Something that you sent earlier wasn't saved.": "Algo que você enviou antes não foi salvo.",
@@ -404,6 +422,7 @@
   "text: That didn't go through, because this has changed since you saw it. Please check it and try again.": "Não foi feito, porque isto mudou desde que você viu. Confira e tente de novo.",
   "text: That district has been removed.": "Essa região foi removida.",
   "text: That email address already has an account. If it's yours, sign in.": "Esse e-mail já tem uma conta. Se for sua, entre.",
+  "text: That grade comes from a scale, so it can't be chosen by hand.": "Essa nota vem de uma escala, por isso não pode ser escolhida à mão.",
   "text: That isn't a valid email address.": "Esse e-mail não é válido.",
   "text: That isn't a valid name or email address.": "Esse nome ou e-mail não é válido.",
   "text: That isn't your current password.": "Essa não é a sua senha atual.",
@@ -413,6 +432,7 @@
   "text: That password is too common.": "Essa senha é comum demais.",
   "text: That person is a district's delegate. Replace them there first.": "Essa pessoa representa uma região. Substitua-a lá primeiro.",
   "text: That person is already another district's delegate.": "Essa pessoa já representa outra região.",
+  "text: That scale has been removed.": "Essa escala foi removida.",
   "text: That theme has been removed.": "Esse tema foi removido.",
   "text: That time has already passed.": "Esse horário já passou.",
   "text: That was saved, but the server's reply was lost. Please reload the page.": "Foi salvo, mas a resposta do servidor se perdeu. Recarregue a página.",

@@ -1,16 +1,16 @@
 // One district's amount, explained point by point.
 import messages
 import /share/formula { Results }
-import /share/plan { District, Theme }
+import /share/plan { District }
 import /share/ranking { Ranking }
 import /src/budgets { Budget }
 import /src/handovers
 import ../format { money }
-import ../grade_table { GradeBadge }
 import ../layout { Layout }
 import ../stage_steps { StageSteps }
 import ../theme_label { ThemeLabel }
 import ./budget_screen { BudgetLink, situation }
+import ./grade_reasons { GradeReasons }
 import ./record_screen { RecordLines }
 import ./share_card { ShareCard }
 
@@ -27,8 +27,8 @@ view DistrictScreen(year: Int, id: Text) at "/budgets/{year}/districts/{id}" in 
     } else {
       <StageSteps stage={@budget.stage}/>
       <p>{situation(@budget)}</p>
-      <Grades district={district} themes={@budget.plan.themes}/>
     }
+    <GradeReasons plan={@budget.plan} district={district}/>
     if not @changes.is_empty() {
       <section>
         <hgroup><h2>{say(:handovers)}</h2><p>{say(:handovers_help)}</p></hgroup>
@@ -70,7 +70,6 @@ view Explanation(budget: Budget, district: District, results: Results) {
     <Sum results={results} district_id={district.id} priorities={sent.priorities}/>
   } else {
     <p class="alert warning">{say(:no_ranking)}</p>
-    <Grades district={district} themes={budget.plan.themes}/>
   }
 }
 
@@ -110,21 +109,6 @@ view Sum(results: Results, district_id: Str, priorities: List<Text>) {
   </section>
 }
 
-view Grades(district: District, themes: List<Theme>) {
-  <section>
-    <hgroup><h2>{say(:grades)}</h2><p>{say(:grades_help)}</p></hgroup>
-    <ul class="list sum">
-      <li><div>{say(:population)}</div><GradeBadge grade={district.population}/></li>
-      for theme in themes {
-        <li>
-          <div><ThemeLabel theme={theme}/></div>
-          <GradeBadge grade={district.shortages.get(theme.id)}/>
-        </li>
-      }
-    </ul>
-  </section>
-}
-
 table Say                | text: Literal? {
   unknown                | `This budget has no such district.`
   residents(count: Int)  | `{count, plural, one {# resident} other {# residents}}`
@@ -138,11 +122,8 @@ table Say                | text: Literal? {
   adding_up              | `Adding it up`
   not_ranked             | `Not ranked, so no share`
   sum                    | `Total`
-  grades                 | `This district's grades`
-  grades_help            | `Each is from 1 to 4. More people, or a worse shortage of a service, means a higher grade.`
   handovers              | `Handovers`
   handovers_help         | `What coordinators did to this district's seat after ranking opened.`
-  population             | `Population`
 }
 
 Say is translated
