@@ -38,6 +38,9 @@ fieldset[name=code] { display: contents }
 .fields > div { flex: 0 1 16rem }
 .symbols { display: grid; grid-template-columns: repeat(5, auto); gap: .75rem }
 .symbols label { display: flex; align-items: center; gap: .35rem }
+.cuts { display: grid; grid-template-columns: repeat(3, minmax(0, 1fr)); gap: .75rem }
+.cuts > .field-error { grid-column: 1 / -1 }
+.scales dialog small { white-space: normal }
 
 /* A higher grade is darker, so that the table reads as a map of need. */
 .grade {

@@ -1,4 +1,5 @@
 import tasks
+import test_tabs { BrowserTab, css }
 import server/scenarios
 import ../share/scale { Cuts, Measure }
 import ./city { City, year }
@@ -199,5 +200,81 @@ test "a new year copies the scales and the residents, but no theme's figures" {
     _ = city.admin.send(changes_scale(next, "Paving", clinics))
     city.admin.send(sets_figure(next, "Centro", "Paving", 0))
     expect grades(next, "Paving") == "4 - -" and city.budget() == last
+  })
+}
+
+// ## The coordinator's page
+
+fn type_cuts(tab: BrowserTab, first: Str, second: Str, third: Str) {
+  tab.type("First cut", first)
+  tab.type("Second cut", second)
+  tab.type("Third cut", third)
+}
+
+test "a coordinator adds a theme's scale, after a warning" with test_tabs {
+  play(() => {
+    city = scaled_city()
+    tab = city.admin.open_tab("/manage?part=scales")
+    tab.click("Add a scale for Housing")
+    tab.type("What's measured", " postos  por 10 mil moradores")
+    tab.type("More need is shown by", "Lower figures")
+    tab.type("Source", "Saúde 2026")
+    type_cuts(tab, "1", "1", "2")
+    tab.click("Save")
+    expect tab.is_visible("Each cut has to be higher than the one before.")
+
+    tab.type("First cut", "0.5")
+    tab.click("Save")
+    expect tab.screen().contains("The grades that were chosen by hand there will be dropped.")
+    tab.press("escape")
+    expect grades(city, "Housing") == "2 2 2"
+    tab.click("Save")
+    tab.click("Add the scale")
+    expect city.plan().scale_of(city.id("Housing")) == clinics
+    expect tab.is_visible("3 grades are still to be entered.")
+      and tab.is_disabled("Lock the grades")
+    expect tab.texts(css(".bands span"))[12..]
+      == ["Over 2", "Over 1 and up to 2", "Over 0.5 and up to 1", "0.5 or less"]
+  })
+}
+
+test "a coordinator changes, removes and adds population's scale, until it's locked"
+    with test_tabs {
+  play(() => {
+    city = scaled_city()
+    tab = city.admin.open_tab("/manage?part=scales")
+    tab.click("Edit the scale for Population")
+    tab.type("Third cut", "60000")
+    tab.click("Save")
+    tab.click("Remove the scale for Population")
+    tab.click("Remove")
+    expect grades(city, "Population") == "4 2 1" and city.plan().population_scale is none
+
+    tab.click("Add a scale for Population")
+    type_cuts(tab, "25,000", "45000", "90000")
+    tab.type("Source", "Censo 2022")
+    tab.click("Save")
+    tab.click("Add the scale")
+    expect grades(city, "Population") == "3 2 1" and city.plan().population_scale == census
+
+    tab.click("Lock the grades")
+    expect tab.is_visible("Number of residents · Source: Censo 2022")
+    expect tab.count(css(".scales button")) == 0
+  })
+}
+
+test "a cut that's typed in Portuguese with a dot for thousands isn't taken for a small one"
+    with test_tabs {
+  play(() => {
+    city = scaled_city()
+    tab = city.admin.open_tab("/manage?part=scales&lang=pt-BR")
+    tab.click("Editar a escala de População")
+    tab.type("Primeiro corte", "20.000")
+    tab.click("Salvar")
+    expect tab.is_visible("Isso pode ser lido como dois números. Escreva 20000 ou 20.")
+    expect city.plan().population_scale == census
+    tab.type("Primeiro corte", "20000,5")
+    tab.click("Salvar")
+    expect city.plan().population_scale?.cuts.first == 20_000.5
   })
 }

@@ -75,13 +75,14 @@
   "site/src/coordinators/manage_screen.Say.first_title: Start the first budget": "Comece o primeiro orçamento",
   "site/src/coordinators/manage_screen.Say.grades: Districts and grades": "Regiões e notas",
   "site/src/coordinators/manage_screen.Say.page_title: Coordinate": "Coordenar",
+  "site/src/coordinators/manage_screen.Say.scales: Scales": "Escalas",
   "site/src/coordinators/manage_screen.Say.themes: Themes and pots": "Temas e verbas",
   "site/src/coordinators/manage_screen.Say.title: Coordinate the {year} budget": "Coordenar o orçamento de {year}",
   "site/src/coordinators/next_step.Say.ask_discard: Discard this draft, with all of its pots and grades?": "Descartar este rascunho, com todas as suas verbas e notas?",
   "site/src/coordinators/next_step.Say.ask_open: Open ranking?": "Abrir a priorização?",
   "site/src/coordinators/next_step.Say.deadline: Deadline for rankings": "Prazo para as prioridades",
   "site/src/coordinators/next_step.Say.discard: Discard this draft": "Descartar este rascunho",
-  "site/src/coordinators/next_step.Say.done_help: When it's time, start the next budget. It begins as a copy of this one's districts, themes, pots, grades and delegates.": "Quando chegar a hora, comece o próximo orçamento. Ele parte de uma cópia das regiões, temas, verbas, notas e delegados deste.",
+  "site/src/coordinators/next_step.Say.done_help: When it's time, start the next budget. It begins as a copy of this one's districts, themes, pots, scales, grades and delegates, but needs fresh figures for each theme that has a scale.": "Quando for a hora, comece o próximo orçamento. Ele começa como uma cópia das regiões, temas, verbas, escalas, notas e delegados deste, mas precisa de dados novos para cada tema com escala.",
   "site/src/coordinators/next_step.Say.done_title: The results are published": "O resultado está publicado",
   "site/src/coordinators/next_step.Say.grades_to_go: {count, plural, one {# grade is} other {# grades are}} still to be entered.": "Ainda {count, plural, one {falta # nota} other {faltam # notas}}.",
   "site/src/coordinators/next_step.Say.lock: Lock the grades": "Travar as notas",
@@ -111,6 +112,32 @@
   "site/src/coordinators/publish_step.Say.open_until: Ranking is open until {time}": "A priorização está aberta até {time}",
   "site/src/coordinators/publish_step.Say.publish: Publish the results": "Publicar o resultado",
   "site/src/coordinators/publish_step.Say.yes: Publish": "Publicar",
+  "site/src/coordinators/scale_forms.Say.add_detail: The grades that were chosen by hand there will be dropped. Each will come from the district's figure, and be missing until there is one.": "As notas escolhidas à mão ali serão descartadas. Cada uma virá do dado da região e ficará faltando enquanto não houver um.",
+  "site/src/coordinators/scale_forms.Say.ask_add: Grade {name} by this scale?": "Dar as notas de {name} por esta escala?",
+  "site/src/coordinators/scale_forms.Say.cuts_hint: Go from the lowest to the highest, and leave out the thousands separators, as in 25000 or 0.5.": "Vá do menor para o maior, sem separador de milhar, como em 25000 ou 0,5.",
+  "site/src/coordinators/scale_forms.Say.direction: More need is shown by": "Mais carência é indicada por",
+  "site/src/coordinators/scale_forms.Say.first: First cut": "Primeiro corte",
+  "site/src/coordinators/scale_forms.Say.higher: Higher figures": "Valores mais altos",
+  "site/src/coordinators/scale_forms.Say.lower: Lower figures": "Valores mais baixos",
+  "site/src/coordinators/scale_forms.Say.measure: What's measured": "O que é medido",
+  "site/src/coordinators/scale_forms.Say.second: Second cut": "Segundo corte",
+  "site/src/coordinators/scale_forms.Say.source: Source": "Fonte",
+  "site/src/coordinators/scale_forms.Say.third: Third cut": "Terceiro corte",
+  "site/src/coordinators/scale_forms.Say.title: The scale for {name}": "A escala de {name}",
+  "site/src/coordinators/scale_forms.Say.yes: Add the scale": "Adicionar a escala",
+  "site/src/coordinators/scales_panel.Say.add: Add a scale": "Adicionar escala",
+  "site/src/coordinators/scales_panel.Say.add_for: Add a scale for {name}": "Adicionar escala para {name}",
+  "site/src/coordinators/scales_panel.Say.ask_remove: Remove the scale for {name}?": "Remover a escala de {name}?",
+  "site/src/coordinators/scales_panel.Say.by_hand: No scale, so its grades are chosen by hand.": "Sem escala, por isso as notas são escolhidas à mão.",
+  "site/src/coordinators/scales_panel.Say.change: Edit the scale for {name}": "Editar a escala de {name}",
+  "site/src/coordinators/scales_panel.Say.figures_go: Its grades stay, as if they had been chosen by hand, but every district's figure for it is dropped.": "As notas ficam, como se tivessem sido escolhidas à mão, mas os dados de todas as regiões para esse tema são descartados.",
+  "site/src/coordinators/scales_panel.Say.grades_stay: Its grades stay, as if they had been chosen by hand.": "As notas ficam, como se tivessem sido escolhidas à mão.",
+  "site/src/coordinators/scales_panel.Say.help: A scale works the grades out from published figures, and residents are shown how. Type or upload the figures with the districts.": "Uma escala calcula as notas a partir de dados publicados, e os moradores veem como. Digite ou envie os dados junto às regiões.",
+  "site/src/coordinators/scales_panel.Say.population: Population": "População",
+  "site/src/coordinators/scales_panel.Say.remove: Remove the scale for {name}": "Remover a escala de {name}",
+  "site/src/coordinators/scales_panel.Say.residents: Number of residents": "Número de moradores",
+  "site/src/coordinators/scales_panel.Say.summary: {measure} · Source: {source}": "{measure} · Fonte: {source}",
+  "site/src/coordinators/scales_panel.Say.yes: Remove": "Remover",
   "site/src/coordinators/theme_forms.Say.culture: Culture": "Cultura",
   "site/src/coordinators/theme_forms.Say.edit_title: Edit the theme": "Editar o tema",
   "site/src/coordinators/theme_forms.Say.health: Health": "Saúde",
@@ -369,9 +396,11 @@
   "text: Discard them all": "Descartar todas",
   "text: Dismiss": "Fechar",
   "text: Done": "Pronto",
+  "text: Each cut has to be higher than the one before.": "Cada corte precisa ser maior que o anterior.",
   "text: Enter a date and a time.": "Informe a data e a hora.",
   "text: Enter a name of up to 100 characters.": "Informe um nome de até 100 caracteres.",
   "text: Enter a name of up to 60 characters.": "Informe um nome de até 60 caracteres.",
+  "text: Enter a number from 0 to a billion.": "Informe um número de 0 a um bilhão.",
   "text: Enter a plain number such as {example}, with at most {count} decimal places.": "Informe um número simples, como {example}, com até {count} casas decimais.",
   "text: Enter a whole number.": "Informe um número inteiro.",
   "text: Enter a year such as 2028.": "Informe um ano, como 2028.",

@@ -8,9 +8,10 @@ import ../stage_steps { StageSteps }
 import ./delegates_panel { DelegatesPanel }
 import ./grades_panel { GradesPanel }
 import ./next_step { NextStep, StartForm }
+import ./scales_panel { ScalesPanel }
 import ./themes_panel { ThemesPanel }
 
-type Part = themes | grades | delegates
+type Part = themes | scales | grades | delegates
 
 view ManageScreen(edit part: Part = :themes) at "/manage" in Layout {
   live next_year = await Server.years.suggest()
@@ -43,6 +44,7 @@ view Desk(budget: Budget, next_year: Int, edit part: Part) {
   <tabs.Panel id="desk" class="stack">
     match @part {
       :themes => <ThemesPanel year={budget.year} themes={budget.plan.themes} may_edit={@may_edit}/>
+      :scales => <ScalesPanel year={budget.year} plan={budget.plan} may_edit={@may_edit}/>
       :grades => <GradesPanel year={budget.year} plan={budget.plan} may_edit={@may_edit}/>
       :delegates => <DelegatesPanel budget={budget}/>
     }
@@ -51,6 +53,7 @@ view Desk(budget: Budget, next_year: Int, edit part: Part) {
 
 table part_name(part: Part) -> Say {
   :themes    => :themes
+  :scales    => :scales
   :grades    => :grades
   :delegates => :delegates
 }
@@ -61,6 +64,7 @@ table Say           | text: Literal? {
   first_title       | `Start the first budget`
   first_help        | `You'll enter the themes and their pots, grade the districts, and then open ranking to the delegates.`
   themes            | `Themes and pots`
+  scales            | `Scales`
   grades            | `Districts and grades`
   delegates         | `Delegates`
 }

@@ -103,7 +103,7 @@ table Say                  | text: Literal? {
   open_detail(time: Text)  | `The grades and pots can never be changed again. Delegates will have until {time}.`
   yes_open                 | `Open it`
   done_title               | `The results are published`
-  done_help                | `When it's time, start the next budget. It begins as a copy of this one's districts, themes, pots, grades and delegates.`
+  done_help                | `When it's time, start the next budget. It begins as a copy of this one's districts, themes, pots, scales, grades and delegates, but needs fresh figures for each theme that has a scale.`
   year                     | `Budget year`
   start                    | `Start the budget`
 }
