@@ -54,6 +54,9 @@ fieldset[name=code] { display: contents }
 .grade-0 { --strength: 0%; border: 1px dashed var(--destructive); color: var(--muted-foreground) }
 select.grade { appearance: none; width: 2.75rem; padding: 0; text-align: center; cursor: pointer }
 select.grade option { background: var(--background); color: var(--foreground) }
+.figure { display: flex; align-items: center; gap: .4rem }
+.figure input { width: 7rem; min-height: 0; height: 1.8rem; padding-block: 0; text-align: end }
+.figure .grade { flex: none }
 
 /* A delegate's ranking */
 .priority { display: flex; flex: 1; flex-wrap: wrap; align-items: center; justify-content: space-between; gap: .5rem 1rem }

@@ -278,3 +278,41 @@ test "a cut that's typed in Portuguese with a dot for thousands isn't taken for 
     expect city.plan().population_scale?.cuts.first == 20_000.5
   })
 }
+
+test "a coordinator types figures, and each grade follows" with test_tabs {
+  play(() => {
+    city = scaled_city()
+    tab = city.admin.open_tab("/manage?part=grades")
+    expect tab.count(css("select.grade")) == 3 and tab.value("Paving figure of Centro") == "9.99"
+    typed: [(Str, Str)] = [
+      ("Paving figure of Centro", "10"),
+      ("Paving figure of Glória", "1.005"),
+      ("Paving figure of Ilhas", "-1"),
+      ("Health figure of Glória", ""),
+      ("Health figure of Ilhas", "0.51"),
+    ]
+    for (field, text) in typed {
+      tab.type(field, text)
+      tab.press("tab")
+    }
+
+    expect all_grades(city) == ["3 2 1", "2 3 4", "1 - 3", "2 2 2"]
+    expect tab.value("Paving figure of Glória") == "25.00"
+      and tab.value("Paving figure of Ilhas") == "62.50"
+    expect tab.texts(css(".grades span.grade")).join(" ") == "3 2 1 2 3 – 1 4 3"
+    expect tab.is_visible("3 districts, 1 grade missing")
+  })
+}
+
+test "a screen that was opened before a scale was added can't choose a grade there" with test_tabs {
+  play(() => {
+    city = scaled_city()
+    tab = city.admin.open_tab("/manage?part=grades")
+    tab.set_network(:late_request(5s))
+    tab.type("Housing grade of Centro", "4")
+    city.admin.send(adds_scale(city, "Housing", unpaved))
+    scenarios.wait(6s)
+    expect tab.screen().contains("That grade comes from a scale, so it can't be chosen by hand.")
+    expect grades(city, "Housing") == "- - -"
+  })
+}

@@ -68,6 +68,7 @@
   "site/src/coordinators/grades_panel.Say.add: Add a district": "Adicionar região",
   "site/src/coordinators/grades_panel.Say.change: Edit {name}": "Editar {name}",
   "site/src/coordinators/grades_panel.Say.empty: Add the city's districts, and then grade each one.": "Adicione as regiões da cidade e depois dê as notas de cada uma.",
+  "site/src/coordinators/grades_panel.Say.figure_of: {theme} figure of {place}": "Dado de {theme} em {place}",
   "site/src/coordinators/grades_panel.Say.grades: Grades": "Notas",
   "site/src/coordinators/grades_panel.Say.progress: {count, plural, one {# district} other {# districts}}, {missing, plural, =0 {no grades} one {# grade} other {# grades}} missing": "{count, plural, =0 {Nenhuma região} one {# região} other {# regiões}}, {missing, plural, =0 {nenhuma nota} one {# nota} other {# notas}} faltando",
   "site/src/coordinators/manage_screen.Say.delegates: Delegates": "Delegados",
@@ -82,7 +83,7 @@
   "site/src/coordinators/next_step.Say.ask_open: Open ranking?": "Abrir a priorização?",
   "site/src/coordinators/next_step.Say.deadline: Deadline for rankings": "Prazo para as prioridades",
   "site/src/coordinators/next_step.Say.discard: Discard this draft": "Descartar este rascunho",
-  "site/src/coordinators/next_step.Say.done_help: When it's time, start the next budget. It begins as a copy of this one's districts, themes, pots, scales, grades and delegates, but needs fresh figures for each theme that has a scale.": "Quando for a hora, comece o próximo orçamento. Ele começa como uma cópia das regiões, temas, verbas, escalas, notas e delegados deste, mas precisa de dados novos para cada tema com escala.",
+  "site/src/coordinators/next_step.Say.done_help: When it's time, start the next budget. It begins as a copy of this one's districts, themes, pots, scales, grades and delegates, but needs fresh figures for each theme that has a scale.": "Quando chegar a hora, comece o próximo orçamento. Ele parte de uma cópia das regiões, temas, verbas, escalas, notas e delegados deste, mas precisa de dados novos para cada tema com escala.",
   "site/src/coordinators/next_step.Say.done_title: The results are published": "O resultado está publicado",
   "site/src/coordinators/next_step.Say.grades_to_go: {count, plural, one {# grade is} other {# grades are}} still to be entered.": "Ainda {count, plural, one {falta # nota} other {faltam # notas}}.",
   "site/src/coordinators/next_step.Say.lock: Lock the grades": "Travar as notas",

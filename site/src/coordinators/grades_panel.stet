@@ -4,8 +4,9 @@ import locale
 import messages
 import extra/data_table
 import /share/plan { Grade, Plan }
+import /share/scale { Figure }
 import /src/districts { Slot }
-import ../grade_table { GradeCell, GradeScale, GradeTable }
+import ../grade_table { GradeBadge, GradeCell, GradeScale, GradeTable }
 import ../table_pages { TablePages }
 import ./district_forms { DistrictEditor, NewDistrictDialog }
 
@@ -47,7 +48,20 @@ view GradeEditor(year: Int, plan: Plan, on.open: Text) {
           {row.name}
         </button>
       } else if grade_table.cell_at(plan, row.id, field) is some(found) {
-        <GradePicker year={year} cell={found}/>
+        if plan.scale_of(found.theme_id) is none {
+          <GradePicker year={year} cell={found}/>
+        } else if plan.theme(field) is some(theme) {
+          <div class="figure">
+            <FigureField
+              slot={Slot { year, district_id: row.id, theme_id: theme.id }}
+              saved={plan.district(row.id)?.figures.get(theme.id)}
+              aria-label={say(:figure_of(theme.name, row.name))}
+            />
+            <GradeBadge grade={found.grade}/>
+          </div>
+        } else {
+          <GradeBadge grade={found.grade}/>
+        }
       } else {
         {locale.number(row.residents)}
       }
@@ -77,11 +91,25 @@ view GradePicker(year: Int, cell: GradeCell) {
   </select>
 }
 
+view FigureField(slot: Slot, saved: Figure?, ...input) {
+  // A figure stays as it's typed, and goes back if the server refuses it.
+  live figure: Figure? =
+    if Server.districts.set_figure.pending_for(slot) is some(sent) { sent.figure } else { saved }
+
+  <input
+    inputmode="decimal"
+    value={@figure}
+    on.change={Server.districts.set_figure(slot, @figure, value)}
+    ...
+  />
+}
+
 table Say                            | text: Literal? {
   progress(count: Int, missing: Int) | `{count, plural, one {# district} other {# districts}}, {missing, plural, =0 {no grades} one {# grade} other {# grades}} missing`
   add                                | `Add a district`
   empty                              | `Add the city's districts, and then grade each one.`
   grades                             | `Grades`
+  figure_of(theme: Text, place: Text) | `{theme} figure of {place}`
   change(name: Text)                 | `Edit {name}`
 }
 
