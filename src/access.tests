@@ -27,6 +27,7 @@ test "each route keeps users apart" with scenarios {
     :shared("/_calls/handovers/of_district"),
     :shared("/_calls/record/newest"),
     :shared("GET /budgets/:year/results.csv"),
+    :shared("GET /budgets/:year/figures.csv"),
   ])
 }
 

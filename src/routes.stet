@@ -6,6 +6,7 @@ import ./account_mail
 import ./budgets
 import ./delegates
 import ./districts
+import ./figure_sheet
 import ./handover_mail
 import ./handovers
 import ./people
@@ -32,6 +33,7 @@ pub fn add(edit router: backend.Router) {
   budgets.add_routes(edit router)
   delegates.add_routes(edit router)
   districts.add_routes(edit router)
+  figure_sheet.add_routes(edit router)
   handovers.add_routes(edit router)
   people.add_routes(edit router)
   rankings.add_routes(edit router)

@@ -190,6 +190,7 @@
   "site/src/delegates/ranking_screen.Say.see_amount: See your district's amount": "Ver o valor da sua região",
   "site/src/delegates/ranking_screen.Say.see_grades: See the pots and grades": "Ver as verbas e as notas",
   "site/src/delegates/ranking_screen.Say.title: {place}: priorities for {year}": "{place}: prioridades para {year}",
+  "site/src/figures_link.Say.download: Download the figures": "Baixar os dados",
   "site/src/grade_table.Say.district: District": "Região",
   "site/src/grade_table.Say.grades: Grades": "Notas",
   "site/src/grade_table.Say.missing: Not graded yet": "Ainda sem nota",

@@ -6,6 +6,7 @@ import extra/data_table
 import /share/plan { Grade, Plan }
 import /share/scale { Figure }
 import /src/districts { Slot }
+import ../figures_link { FiguresLink }
 import ../grade_table { GradeBadge, GradeCell, GradeScale, GradeTable }
 import ../table_pages { TablePages }
 import ./district_forms { DistrictEditor, NewDistrictDialog }
@@ -16,9 +17,12 @@ pub view GradesPanel(year: Int, plan: Plan, may_edit: Bool) {
 
   <div class="row">
     <p>{say(:progress(plan.districts.size, plan.missing_grades()))}</p>
-    if may_edit {
-      <button class="end" on.click={@is_adding = true}><Icon name={icons.plus}/>{say(:add)}</button>
-    }
+    <div class="row end">
+      <FiguresLink year={year}/>
+      if may_edit {
+        <button on.click={@is_adding = true}><Icon name={icons.plus}/>{say(:add)}</button>
+      }
+    </div>
   </div>
   if plan.districts.is_empty() {
     <p class="empty">{say(:empty)}</p>

@@ -3,6 +3,7 @@ import icons { Icon }
 import messages
 import /share/plan { Plan }
 import /src/budgets { Budget }
+import ../figures_link { FiguresLink }
 import ../format { deadline_text, money, wait_end_text }
 import ../grade_table { GradeTable }
 import ../layout { Layout }
@@ -59,6 +60,7 @@ view Overview(budget: Budget) {
     <a class="button end" href="/budgets/{budget.year}/record">
       <Icon name={icons.scroll_text}/>{say(:record)}
     </a>
+    <FiguresLink year={budget.year}/>
     if budget.stage is :published {
       <a class="button" href="/budgets/{budget.year}/results.csv" rel="external">
         <Icon name={icons.download}/>{say(:spreadsheet)}
