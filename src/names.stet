@@ -6,20 +6,21 @@ import ../share/scale { Caption }
 
 // The name to save for a district or a theme.
 pub fn tidy(typed: Name) -> Name {
-  Name.of(as_it_reads(typed))
-    else fail calls.invalid("Enter a name of up to 60 characters.", field: "name")
+  read(typed) else fail calls.invalid("Enter a name of up to 60 characters.", field: "name")
 }
 
-// The same for one of a scale's texts.
+pub fn read(written: Str) -> Name? { Name.of(as_it_reads(written)) }
+
+// The text to save for a scale's source, or for what it measures.
 pub fn tidy_caption(typed: Caption, field: Str) -> Caption {
   Caption.of(as_it_reads(typed))
     else fail calls.invalid("Enter from 1 to 200 characters.", field: field)
 }
 
 // Capitals make no difference. A name that an earlier release saved may not be tidy.
-pub fn are_same(a: Str, b: Str) -> Bool {
-  unicode.name_key(as_it_reads(a)) == unicode.name_key(as_it_reads(b))
-}
+pub fn are_same(a: Str, b: Str) -> Bool { key(a) == key(b) }
+
+pub fn key(name: Str) -> Text { unicode.name_key(as_it_reads(name)) }
 
 fn as_it_reads(name: Str) -> Text {
   visible = unicode.split_where(name, unicode.is_default_ignorable).join("")

@@ -1,0 +1,163 @@
+// Reads a spreadsheet of figures that a coordinator has uploaded, or finds its faults.
+import csv
+import unicode
+import ../share/plan { District, Name, Plan, Residents }
+import ../share/scale { Figure }
+import ../share/upload_limits { most_bytes, most_districts, most_faults_listed }
+import ./brazilian
+import ./figure_sheet { district_column, residents_column }
+import ./names
+import ./windows_1252
+
+// One district's row. The name is the plan's spelling, if the plan has that district, and an empty
+// cell for residents has been filled in from the plan. The figures are by theme id.
+pub data Row { name: Name, residents: Residents, figures: Map<Text, Figure> }
+
+pub type Problem =
+  | too_large
+  | too_many_districts
+  | bad_quotes
+  | wrong_header
+  | unknown_column
+  | repeated_column
+  | wrong_length
+  | bad_name
+  | repeated_district
+  | bad_residents
+  | needs_residents
+  | bad_figure
+
+// A column goes by its heading, or by its number if that's blank.
+pub data Fault { row: Int?, column: Text?, problem: Problem }
+
+pub data Faults { listed: List<Fault> }
+
+// This fails with `Faults` if the file has any.
+pub fn read(file: [u8], draft: Plan) -> List<Row> {
+  if file.size > most_bytes {
+    fail Faults { listed: [Fault { row: none, column: none, problem: :too_large }] }
+  }
+
+  text =
+    csv.repair(decode(file), ';', csv.Leniency { quotes: :allow_bare, trim_around_quotes: true })
+  var reading = Reading { lines: csv.reader(text, ';') }
+  columns = reading.read_header(draft)
+  rows = reading.read_rows(draft, columns)
+  if not reading.faults.is_empty() { fail Faults { listed: reading.faults } }
+  rows
+}
+
+// The ã of Região isn't UTF-8 in Windows-1252, so a file can't be taken for the wrong one.
+fn decode(file: [u8]) -> Text {
+  text = file.utf8() else return windows_1252.decode(file)
+  text.strip_prefix("\u{feff}") else text
+}
+
+// The theme is none in the first two columns, and in one that's unknown.
+data Column { label: Text, theme_id: Text? }
+
+type Reading { lines: csv.Reader, faults: List<Fault> = [] }
+
+// Notes a fault in the row that was just read, and goes on to look for more.
+fn Reading.note(edit self, problem: Problem, column: Text? = none) {
+  @faults.push(Fault { row: @lines.row_number, column, problem })
+  if @faults.size == most_faults_listed { fail Faults { listed: @faults } }
+}
+
+// After this kind of fault, the rest of the file can't be made sense of.
+fn Reading.give_up(edit self, problem: Problem, row: Int?) -> Faults {
+  @faults.push(Fault { row, column: none, problem })
+  Faults { listed: @faults }
+}
+
+// The cells of the next row that has anything in it.
+fn Reading.next_cells(edit self) -> List<Text>? {
+  loop {
+    has_row = @lines.next() catch _ { fail @give_up(:bad_quotes, @lines.row_number) }
+    if not has_row { return none }
+    if @lines.row.any(cell => not unicode.trim(cell).is_empty()) {
+      return @lines.row.map(cell => csv.unescape_formula(unicode.trim(cell)))
+    }
+  }
+}
+
+fn Reading.read_header(edit self, draft: Plan) -> List<Column> {
+  headings = @next_cells() else fail @give_up(:wrong_header, 1)
+  [first, second, ..] = headings else fail @give_up(:wrong_header, @lines.row_number)
+  if not names.are_same(first, district_column) or not names.are_same(second, residents_column) {
+    fail @give_up(:wrong_header, @lines.row_number)
+  }
+
+  themes = Map.of(draft.themes_with_scales(), theme => (names.key(theme.name), theme.id))
+  var columns = headings[..2].map(label => Column { label, theme_id: none })
+  for heading in headings[2..] {
+    label = if heading.is_empty() { "{columns.size + 1}" } else { Text(heading.first_bytes(240)) }
+    theme_id = themes.get(names.key(heading))
+    if theme_id is none {
+      @note(:unknown_column, label)
+    } else if columns.any(earlier => earlier.theme_id == theme_id) {
+      @note(:repeated_column, label)
+    }
+
+    columns.push(Column { label, theme_id })
+  }
+
+  columns
+}
+
+fn Reading.read_rows(edit self, draft: Plan, columns: [Column]) -> List<Row> {
+  known = Map.of(draft.districts, district => (names.key(district.name), district))
+  var rows = List<Row>(), listed = Set<Text>(), count = 0
+  while @next_cells() is some(cells) {
+    count += 1
+    if count > most_districts { fail @give_up(:too_many_districts, none) }
+    if cells.size != columns.size {
+      @note(:wrong_length)
+      continue
+    }
+
+    key = names.key(cells[0])
+    saved: read District? = known.get(key)
+    is_repeat = listed.has(key)
+    name: Name? = saved?.name else names.read(cells[0])
+    listed.add(key)
+    if name is none {
+      @note(:bad_name, district_column)
+    } else if is_repeat {
+      @note(:repeated_district, district_column)
+    }
+
+    residents = if cells[1].is_empty() {
+      saved?.residents
+    } else {
+      brazilian.read_residents(cells[1])
+    }
+
+    if residents is none and not cells[1].is_empty() {
+      @note(:bad_residents, residents_column)
+    } else if residents is none and name is not none and not is_repeat {
+      @note(:needs_residents, residents_column)
+    }
+
+    figures = @read_figures(cells, columns)
+    if name is some(place) and residents is some(people) {
+      rows.push(Row { name: place, residents: people, figures })
+    }
+  }
+
+  rows
+}
+
+fn Reading.read_figures(edit self, cells: [Text], columns: [Column]) -> Map<Text, Figure> {
+  var figures = Map<Text, Figure>()
+  for i, column in columns {
+    theme_id = column.theme_id else continue
+    if brazilian.read_figure(cells[i]) is some(figure) {
+      figures[theme_id] = figure
+    } else if not cells[i].is_empty() {
+      @note(:bad_figure, column.label)
+    }
+  }
+
+  figures
+}
