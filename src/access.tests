@@ -7,6 +7,7 @@ import ./account { joined, signed_in }
 import ./city { City, Delegates, graded_city, published_city, ranking_city }
 import ./delegates
 import ./districts { Details, Slot }
+import ./figure_uploads { Preview }
 import ./main { play }
 import ./people { invited }
 import ./rankings
@@ -123,6 +124,10 @@ fn try_coordinating(caller: TestClient, city: City) {
   _ = caller.post_call(Server.scales.add(city.year, theme.id, scale))
   _ = caller.post_call(Server.scales.update(city.year, theme.id, Edit.of(scale, scale)))
   _ = caller.post_call(Server.districts.set_figure(slot, none, 90_000))
+  file = concat(["Região;Moradores"])
+  unchanged = Seen.of(Preview.ready(city.plan(), city.plan()))
+  _ = caller.post_call(Server.figure_uploads.preview(city.year, file))
+  _ = caller.post_call(Server.figure_uploads.confirm(city.year, file, unchanged))
   _ = caller.post_call(Server.scales.remove(city.year, theme.id, Seen.of(scale)))
   _ = caller.post_call(Server.districts.remove(city.year, Seen.of(district)))
   _ = caller.post_call(Server.themes.remove(city.year, Seen.of(theme)))
@@ -166,7 +171,7 @@ fn set_up_users(name: Str) -> Customer {
     staff: [copy admin, copy clerk],  // They may see every user's data.
     staff_only: [
       "/_calls/people/*", "/_calls/delegates/*", "/_calls/districts/*", "/_calls/stages/*",
-      "/_calls/themes/*", "/_calls/scales/*", "/_calls/years/*",
+      "/_calls/themes/*", "/_calls/scales/*", "/_calls/figure_uploads/*", "/_calls/years/*",
     ],
     refused: [(signed_out, "/_calls/account/my_name"), (clerk, only_for_admins)],
     leavers: [(leaver, admin.new_call(Server.people.set_disabled(leaver_id, true)))],

@@ -114,7 +114,10 @@ fn insert(edit draft: Plan, take district: District) {
   }
 
   draft.districts.push(district)
+  alphabetize(edit draft.districts)
+}
 
+pub fn alphabetize(edit listed: List<District>) {
   // "Sé" and "Se" have the same key, and their order mustn't depend on which was edited last.
-  draft.districts.sort_by(it => (text_order.sort_key(it.name), it.name[..]))
+  listed.sort_by(it => (text_order.sort_key(it.name), it.name[..]))
 }

@@ -7,6 +7,7 @@ import ./budgets
 import ./delegates
 import ./districts
 import ./figure_sheet
+import ./figure_uploads
 import ./handover_mail
 import ./handovers
 import ./people
@@ -27,6 +28,9 @@ pub fn config() -> http.Config {
   }
 }
 
+// Confirming an upload sends the file, and the plan as it is before and after.
+const carries_a_file = http.Options { max_body: 16 << 20 }
+
 // A file's add_routes serves its queries and mutations.
 pub fn add(edit router: backend.Router) {
   account.add_routes(edit router)
@@ -34,6 +38,7 @@ pub fn add(edit router: backend.Router) {
   delegates.add_routes(edit router)
   districts.add_routes(edit router)
   figure_sheet.add_routes(edit router)
+  router.with(carries_a_file, group => figure_uploads.add_routes(edit group))
   handovers.add_routes(edit router)
   people.add_routes(edit router)
   rankings.add_routes(edit router)

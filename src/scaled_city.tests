@@ -83,6 +83,10 @@ pub fn grades(city: City, column: Str) -> Text {
     .join(" ")
 }
 
+pub fn all_grades(city: City) -> List<Text> {
+  ["Population", "Paving", "Health", "Housing"].map(column => grades(city, column))
+}
+
 pub fn adds_scale(city: City, column: Str, typed: Scale) -> ExportCall<()> {
   Server.scales.add(city.year, theme_of(city, column), typed)
 }

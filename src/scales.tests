@@ -6,17 +6,13 @@ import ./city { City, year }
 import ./districts
 import ./main { play }
 import ./scaled_city {
-  adds_scale, census, changes_scale, clinics, grades, rank_everywhere, removes_scale, scaled_city,
+  adds_scale, all_grades, census, changes_scale, clinics, grades, rank_everywhere, removes_scale, scaled_city,
   set_residents, sets_figure, slot, unpaved,
 }
 import ./themes
 import ./years
 
 with scenarios
-
-fn all_grades(city: City) -> List<Text> {
-  ["Population", "Paving", "Health", "Housing"].map(column => grades(city, column))
-}
 
 test "the figures decide the grades, and so the money" {
   play(() => {

@@ -1,0 +1,173 @@
+import calls { ExportCall }
+import tasks
+import server/scenarios { anonymous, kill, start }
+import ../share/plan { Theme }
+import ../share/scale { Cuts, Scale }
+import ./city { City, year }
+import ./main { play }
+import ./scaled_city {
+  adds_scale, all_grades, changes_scale, rank_everywhere, scaled_city, set_residents, sets_figure,
+  slot, unpaved,
+}
+import ./stages
+import ./years
+
+with scenarios
+
+// As Excel saves it, in Windows-1252.
+const good_file = concat([
+  "Regi",
+  [0xe3],
+  "o;Moradores;health;Paving\r\nGL",
+  [0xd3],
+  "RIA;45.000;;24,99\r\nS",
+  [0xe9],
+  ";1.500;;50\r\n;;;\r\nIlhas;;0,51;\r\n",
+])
+
+const bad_file = "Região;Moradores;Paving\nCentro;61.000;12.5\nIlhas;0;0.500\ncentro;;30\nNorte;;10"
+
+fn previewed(city: City, file: [u8]) -> Preview {
+  city.admin.send(Server.figure_uploads.preview(city.year, file))
+}
+
+// This previews the file now, and returns the call that would confirm it.
+fn confirms(city: City, file: [u8]) -> ExportCall<()> {
+  Server.figure_uploads.confirm(city.year, file, Seen.of(previewed(city, file)))
+}
+
+fn download(of_year: Int, name: Str = "figures") -> List<u8> {
+  anonymous().get("/budgets/{of_year}/{name}.csv").body.into_bytes()
+}
+
+test "an upload changes nothing until it's confirmed, and is then saved as it was previewed" {
+  play(() => {
+    city = scaled_city()
+    _ = city.appoint("gil", "Glória")
+    first = city.budget()
+    :ready(before, after) = previewed(city, good_file) else panic("it has no faults")
+    expect before == first.plan and city.budget() == first
+
+    city.admin.send(confirms(city, good_file))
+    kill()
+    start([])
+    var expected = copy after
+    expected.districts[3].id = city.id("Sé")
+    expect city.plan() == expected and city.budget().delegates == first.delegates
+    expect city.plan().districts[0] == before.districts[0]
+    expect all_grades(city) == ["3 3 1 1", "1 2 4 4", "1 3 3 -", "2 2 2 -"]
+    expect download(year).utf8_lossy().lines()[1..]
+      == ["Centro;60000;9,99;2,01", "Glória;45000;24,99;1", "Ilhas;9000;62,5;0,51", "Sé;1500;50;"]
+    expect city.lock() fails e and e.message.contains("enter every grade")
+  })
+}
+
+test "a file with any fault changes nothing, even if it's confirmed" {
+  play(() => {
+    (city, file) = (scaled_city(), each(bad_file, "Região;Moradores;Housing\nCentro;61.000;3"))
+    before = city.plan()
+    expect previewed(city, file) is :refused(_)
+    expect city.admin.send(confirms(city, file)) fails e and e.message.contains("has faults")
+    expect city.plan() == before
+  })
+}
+
+type Meanwhile = cuts | figure | grade | residents | district | theme | scale
+
+test "a preview can't be confirmed once the draft has changed, but a fresh one can" {
+  play(() => {
+    city = scaled_city()
+    late = confirms(city, good_file)
+    match Meanwhile.all[each(0..7)] {
+      :cuts => {
+        cuts = Cuts { first: 10, second: 25, third: 50.01 }
+        _ = city.admin.send(changes_scale(city, "Paving", Scale { ..unpaved, cuts }))
+      }
+      :figure => city.admin.send(sets_figure(city, "Glória", "Paving", 24.99))
+      :grade => city.admin.send(Server.districts.set_grade(slot(city, "Centro", "Housing"), 2, 3))
+      :residents => set_residents(city, "Centro", 60_001)
+      :district => _ = city.admin.send(Server.districts.add(year, districts.Details {
+        name: "Norte",
+        residents: 5,
+      }))
+      :theme => city.add_theme(Theme { name: "Parks", pot: 1 })
+      :scale => city.admin.send(adds_scale(city, "Housing", unpaved))
+    }
+
+    before = city.plan()
+    expect city.admin.send(late) fails e and e.code == "changed_elsewhere"
+    expect city.plan() == before
+    city.admin.send(confirms(city, good_file))
+    expect city.plan().districts.last()?.name == "Sé"
+  })
+}
+
+test "only the file that was previewed can be confirmed, and only with the outcome that it had" {
+  play(() => {
+    city = scaled_city()
+    (shown, other) = (previewed(city, good_file), concat(["Região;Moradores\nCentro;1"]))
+    forged = Preview.ready(city.plan(), Plan { ..city.plan(), population_scale: none })
+    for (file, seen) in [(copy other, shown), (copy other, forged)] {
+      expect city.admin.send(Server.figure_uploads.confirm(year, file, Seen.of(seen))) fails e
+        and e.code == "changed_elsewhere"
+    }
+  })
+}
+
+test "a delegate can't upload, and nobody can while the grades are locked" {
+  play(() => {
+    city = scaled_city()
+    (late, delegate, before) =
+      (confirms(city, good_file), city.appoint("gil", "Glória"), city.plan())
+    expect delegate.post_call(Server.figure_uploads.preview(year, good_file)).status() == 403
+    expect delegate.post_call(late).status() == 403
+
+    city.lock()
+    expect city.admin.send(late) fails e and e.message.contains("The grades are locked")
+    expect previewed(city, good_file) fails e and e.message.contains("The grades are locked")
+    expect city.plan() == before
+
+    city.admin.send(Server.stages.unlock(year))
+    city.admin.send(confirms(city, good_file))
+    expect city.plan().districts.size == 4
+  })
+}
+
+test "of three uploads that are confirmed at the same time, one is saved whole" {
+  play(() => {
+    city = scaled_city()
+    ready = [1, 2, 3].map(n => confirms(city, "Região;Moradores\nCentro;{n}\nZona {n};{n}"))
+    replies = tasks.map_index(3, i => city.admin.post_call(ready[i]))
+    n = (replies.find_where(reply => reply.status() == 200) else panic("none was saved")) + 1
+    expect replies.count(reply => reply.contains("The draft has changed")) == 2
+    expect city.plan().districts.map(it => "{it.name} {it.residents}")
+      == ["Centro {n}", "Glória 25000", "Ilhas 9000", "Zona {n} {n}"]
+  })
+}
+
+test "uploading the file that was downloaded previews no change" {
+  play(() => {
+    city = scaled_city()
+    city.admin.send(confirms(city, "Região;Moradores;Health\n=Sul;7;\n\"Vila \"\"A\"\"; B\";8;3"))
+    expect city.plan().districts.map(it => it.name)
+      == ["=Sul", "Centro", "Glória", "Ilhas", `Vila "A"; B`]
+    expect previewed(city, download(year)) == :ready(city.plan(), city.plan())
+  })
+}
+
+test "last year's file brings its grades back, and this year's changes leave last year alone" {
+  play(() => {
+    city = scaled_city()
+    rank_everywhere(city)
+    city.publish()
+    (last, figures, results) = (city.budget(), download(year), download(year, name: "results"))
+    next = City { ..city, year: 2029 }
+    city.admin.send(Server.years.start(2029))
+    city.admin.send(confirms(next, figures))
+    expect next.plan() == last.plan
+
+    city.admin.send(confirms(next, good_file))
+    expect city.budget() == last and download(year) == figures and download(2029) != figures
+    expect download(year, name: "results") == results
+  })
+}
