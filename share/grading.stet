@@ -6,7 +6,9 @@ pub fn Plan.scale_of(self, theme_id: Text?) -> Scale? {
   @theme_scales.get(id)
 }
 
-pub fn Plan.themes_with_scales(self) -> List<Theme> { @themes.filter(it => @theme_scales.has(it.id)) }
+pub fn Plan.themes_with_scales(self) -> List<Theme> {
+  @themes.filter(it => @theme_scales.has(it.id))
+}
 
 pub fn Plan.set_scale(edit self, theme_id: Text?, take chosen: Scale) {
   if theme_id is some(id) { @theme_scales[id] = chosen } else { @population_scale = chosen }

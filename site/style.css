@@ -41,6 +41,9 @@ fieldset[name=code] { display: contents }
 .cuts { display: grid; grid-template-columns: repeat(3, minmax(0, 1fr)); gap: .75rem }
 .cuts > .field-error { grid-column: 1 / -1 }
 .scales dialog small { white-space: normal }
+dialog.upload { width: 46rem; overflow-wrap: anywhere }
+dialog.upload[open] { display: grid; grid-template-columns: minmax(0, 1fr); gap: 1rem }
+dialog.upload > * { margin-block: 0 }
 
 /* A higher grade is darker, so that the table reads as a map of need. */
 .grade {

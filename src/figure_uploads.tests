@@ -1,9 +1,10 @@
 import calls { ExportCall }
 import tasks
-import server/scenarios { anonymous, kill, start }
+import test_tabs { BrowserTab, css, open_tab }
+import server/scenarios { anonymous, kill, start, wait }
 import ../share/plan { Theme }
 import ../share/scale { Cuts, Scale }
-import ./city { City, year }
+import ./city { City, table_rows, year }
 import ./main { play }
 import ./scaled_city {
   adds_scale, all_grades, changes_scale, rank_everywhere, scaled_city, set_residents, sets_figure,
@@ -169,5 +170,103 @@ test "last year's file brings its grades back, and this year's changes leave las
     city.admin.send(confirms(next, good_file))
     expect city.budget() == last and download(year) == figures and download(2029) != figures
     expect download(year, name: "results") == results
+  })
+}
+
+// ## The coordinator's page
+
+fn upload_by_page(city: City, file: [u8], language: Str = "en") -> BrowserTab {
+  tab = city.admin.open_tab("/manage?part=grades&lang={language}")
+  tab.add_file("dados.csv", "text/csv", file)
+  tab.type(css("input[type=file]"), "dados.csv")
+  tab
+}
+
+test "the preview has the new districts, and each figure and grade that would change"
+    with test_tabs {
+  play(() => {
+    city = scaled_city()
+    (tab, resident) = (upload_by_page(city, good_file), open_tab("/"))
+    expect tab.is_visible("New district: Sé")
+    expect table_rows(tab, ".changes") == [
+      "Glória | Population | 25,000 → 45,000 | 2 → 3",
+      "Glória | Paving | 25 → 24.99 | 3 → 2",
+      "Ilhas | Health | 0 → 0.51 | 4 → 3",
+      "Sé | Population | – → 1,500 | – → 1",
+      "Sé | Paving | – → 50 | – → 4",
+    ]
+    expect table_rows(resident, ".grades")[1] == "Glória | 25,000 | 2 | 3 | 3 | 2"
+
+    tab.set_network(each(:ok, :lost_reply(1)))
+    tab.click("Confirm and save")
+    wait(45s)
+    expect table_rows(resident, ".grades")[1] == "Glória | 45,000 | 3 | 2 | 3 | 2"
+    expect tab.count(css("dialog")) == 0 and tab.is_visible("4 districts, 2 grades missing")
+  })
+}
+
+test "the preview has a figure whose grade stays, and says if nothing would change" with test_tabs {
+  play(() => {
+    city = scaled_city()
+    before = city.plan()
+    tab = upload_by_page(city, "Região;Moradores\nCentro;60.001")
+    expect table_rows(tab, ".changes") == ["Centro | Population | 60,000 → 60,001 | 3 (no change)"]
+    tab.click("Cancel")
+    expect city.plan() == before
+    expect upload_by_page(city, download(year)).is_visible("This file would change nothing.")
+  })
+}
+
+test "a refused file's faults are listed, with their rows and columns" with test_tabs {
+  play(() => {
+    city = scaled_city()
+    tab = upload_by_page(city, bad_file)
+    expect tab.texts(css(".faults strong")) == [
+      "Row 2, column Paving:", "Row 3, column Moradores:", "Row 3, column Paving:",
+      "Row 4, column Região:", "Row 5, column Moradores:",
+    ]
+    expect tab.texts(css(".faults li"))[3..] == [
+      "Row 4, column Região: This district is repeated.",
+      "Row 5, column Moradores: A new district needs its number of residents.",
+    ]
+    expect not tab.is_visible("Confirm and save")
+
+    huge = concat([good_file, " ".repeat(3_000_000)])
+    expect upload_by_page(city, huge, language: "pt-BR").texts(css(".faults li"))
+      == ["O arquivo tem mais de 1 MB."]
+  })
+}
+
+test "a preview that's out of date is refused, and a fresh one is offered" with test_tabs {
+  play(() => {
+    (city, is_locked) = (scaled_city(), each(false, true))
+    tab = upload_by_page(city, good_file)
+    cuts = Cuts { first: 10, second: 25, third: 51 }
+    _ = city.admin.send(changes_scale(city, "Paving", Scale { ..unpaved, cuts }))
+    if is_locked { city.lock() }
+    wait(5s)
+    tab.click("Confirm and save")
+    expect tab.has_text(
+      css("dialog .alert"),
+      if is_locked { "The grades are locked" } else { "The draft has changed" },
+    )
+    expect city.plan().districts.size == 3
+
+    if is_locked { city.admin.send(Server.stages.unlock(year)) }
+    tab.click("Preview again")
+    expect table_rows(tab, ".changes").last() == "Sé | Paving | – → 50 | – → 3"
+    tab.click("Confirm and save")
+    expect all_grades(city)[1] == "1 2 4 3"
+  })
+}
+
+test "in Portuguese, so are the preview's numbers and a refusal" with test_tabs {
+  play(() => {
+    city = scaled_city()
+    tab = upload_by_page(city, good_file, language: "pt-BR")
+    expect table_rows(tab, ".changes")[1] == "Glória | Paving | 25 → 24,99 | 3 → 2"
+    set_residents(city, "Centro", 60_001)
+    tab.click("Confirmar e salvar")
+    expect tab.is_visible("O rascunho mudou desde esta prévia, por isso nada foi salvo.")
   })
 }

@@ -6,8 +6,8 @@ import ./city { City, year }
 import ./districts
 import ./main { play }
 import ./scaled_city {
-  adds_scale, all_grades, census, changes_scale, clinics, grades, rank_everywhere, removes_scale, scaled_city,
-  set_residents, sets_figure, slot, unpaved,
+  adds_scale, all_grades, census, changes_scale, clinics, grades, rank_everywhere, removes_scale,
+  scaled_city, set_residents, sets_figure, slot, unpaved,
 }
 import ./themes
 import ./years

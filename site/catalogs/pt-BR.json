@@ -65,6 +65,12 @@
   "site/src/coordinators/district_forms.Say.remove: Remove it": "Remover a região",
   "site/src/coordinators/district_forms.Say.residents: Number of residents": "Número de moradores",
   "site/src/coordinators/district_forms.Say.yes: Remove": "Remover",
+  "site/src/coordinators/figure_upload.Say.again: Preview again": "Gerar nova prévia",
+  "site/src/coordinators/figure_upload.Say.close: Close": "Fechar",
+  "site/src/coordinators/figure_upload.Say.confirm: Confirm and save": "Confirmar e salvar",
+  "site/src/coordinators/figure_upload.Say.title: Preview of {file}": "Prévia de {file}",
+  "site/src/coordinators/figure_upload.Say.unreadable: That file couldn't be read. Choose it again.": "Não foi possível ler esse arquivo. Escolha-o de novo.",
+  "site/src/coordinators/figure_upload.Say.upload: Upload figures": "Enviar dados",
   "site/src/coordinators/grades_panel.Say.add: Add a district": "Adicionar região",
   "site/src/coordinators/grades_panel.Say.change: Edit {name}": "Editar {name}",
   "site/src/coordinators/grades_panel.Say.empty: Add the city's districts, and then grade each one.": "Adicione as regiões da cidade e depois dê as notas de cada uma.",
@@ -163,6 +169,31 @@
   "site/src/coordinators/themes_panel.Say.remove_detail: Its pot goes too, and so does every district's grade for it.": "A verba também sai, assim como a nota de cada região nesse tema.",
   "site/src/coordinators/themes_panel.Say.total: {count, plural, one {# theme} other {# themes}}, with {sum} in all": "{count, plural, =0 {Nenhum tema} one {# tema} other {# temas}}, com {sum} ao todo",
   "site/src/coordinators/themes_panel.Say.yes: Remove": "Remover",
+  "site/src/coordinators/upload_changes.Say.added: {count, plural, one {New district} other {# new districts}}: {names}": "{count, plural, one {Região nova} other {# regiões novas}}: {names}",
+  "site/src/coordinators/upload_changes.Say.changes: Changes": "Mudanças",
+  "site/src/coordinators/upload_changes.Say.figure: Figure": "Dado",
+  "site/src/coordinators/upload_changes.Say.grade: Grade": "Nota",
+  "site/src/coordinators/upload_changes.Say.no_change: This file would change nothing.": "Este arquivo não mudaria nada.",
+  "site/src/coordinators/upload_changes.Say.population: Population": "População",
+  "site/src/coordinators/upload_changes.Say.same: {grade} (no change)": "{grade} (não muda)",
+  "site/src/coordinators/upload_changes.Say.subject: Graded for": "Critério",
+  "site/src/coordinators/upload_changes.Say.summary: {count, plural, one {# figure} other {# figures}} would change. Nothing is saved until you confirm.": "{count, plural, one {# dado mudaria} other {# dados mudariam}}. Nada é salvo até você confirmar.",
+  "site/src/coordinators/upload_faults.Say.at_cell: Row {row}, column {column}:": "Linha {row}, coluna {column}:",
+  "site/src/coordinators/upload_faults.Say.at_row: Row {row}:": "Linha {row}:",
+  "site/src/coordinators/upload_faults.Say.bad_figure: Write a number from 0 to a billion, with a comma before at most two decimals, such as 12,5 or 1.500.": "Escreva um número de 0 a um bilhão, com vírgula antes de até duas casas decimais, como 12,5 ou 1.500.",
+  "site/src/coordinators/upload_faults.Say.bad_name: A district needs a name of up to 60 characters.": "Uma região precisa de um nome de até 60 caracteres.",
+  "site/src/coordinators/upload_faults.Say.bad_quotes: A quotation mark or a line break is out of place, so the rest of the file can't be read.": "Há aspas ou uma quebra de linha fora do lugar, por isso o resto do arquivo não pode ser lido.",
+  "site/src/coordinators/upload_faults.Say.bad_residents: Write a whole number from 1 up, such as 1500 or 1.500.": "Escreva um número inteiro a partir de 1, como 1500 ou 1.500.",
+  "site/src/coordinators/upload_faults.Say.cut_short: Only the first {count, plural, one {fault is} other {# faults are}} listed.": "{count, plural, one {Só o primeiro erro está listado} other {Só os # primeiros erros estão listados}}.",
+  "site/src/coordinators/upload_faults.Say.needs_residents: A new district needs its number of residents.": "Uma região nova precisa do número de moradores.",
+  "site/src/coordinators/upload_faults.Say.refused: This file was refused, and nothing has changed. Correct it, and upload it again.": "Este arquivo foi recusado, e nada mudou. Corrija-o e envie de novo.",
+  "site/src/coordinators/upload_faults.Say.repeated_column: This column is repeated.": "Esta coluna está repetida.",
+  "site/src/coordinators/upload_faults.Say.repeated_district: This district is repeated.": "Esta região está repetida.",
+  "site/src/coordinators/upload_faults.Say.too_large: The file is over 1 MB.": "O arquivo tem mais de 1 MB.",
+  "site/src/coordinators/upload_faults.Say.too_many: The file has over {most, plural, one {# district} other {# districts}}.": "O arquivo tem mais de {most, plural, one {# região} other {# regiões}}.",
+  "site/src/coordinators/upload_faults.Say.unknown_column: This isn't a theme that has a scale.": "Este não é um tema com escala.",
+  "site/src/coordinators/upload_faults.Say.wrong_header: The first two columns have to be Região and Moradores. Save the file as CSV, with semicolons.": "As duas primeiras colunas precisam ser Região e Moradores. Salve o arquivo como CSV, com ponto e vírgula.",
+  "site/src/coordinators/upload_faults.Say.wrong_length: This row doesn't have as many cells as the header.": "Esta linha não tem o mesmo número de células que o cabeçalho.",
   "site/src/delegates/ranking_form.Say.add: Add": "Adicionar",
   "site/src/delegates/ranking_form.Say.add_theme: Add {name}": "Adicionar {name}",
   "site/src/delegates/ranking_form.Say.attendance: People at the assembly (optional)": "Pessoas na assembleia (opcional)",
@@ -453,6 +484,7 @@
   "text: That didn't go through, because this has changed since you saw it. Please check it and try again.": "Não foi feito, porque isto mudou desde que você viu. Confira e tente de novo.",
   "text: That district has been removed.": "Essa região foi removida.",
   "text: That email address already has an account. If it's yours, sign in.": "Esse e-mail já tem uma conta. Se for sua, entre.",
+  "text: That file has faults, so nothing was saved.": "Esse arquivo tem erros, por isso nada foi salvo.",
   "text: That grade comes from a scale, so it can't be chosen by hand.": "Essa nota vem de uma escala, por isso não pode ser escolhida à mão.",
   "text: That isn't a valid email address.": "Esse e-mail não é válido.",
   "text: That isn't a valid name or email address.": "Esse nome ou e-mail não é válido.",
@@ -474,6 +506,7 @@
   "text: That wasn't saved, because this has changed since you opened it. Please check it and try again.": "Não foi salvo, porque isto mudou desde que você abriu. Confira e tente de novo.",
   "text: The change that this page was checking on was saved after all.": "A alteração que esta página verificava foi salva, afinal.",
   "text: The deadline has passed, so the ranking can't change.": "O prazo terminou, por isso as prioridades não podem mudar.",
+  "text: The draft has changed since this preview, so nothing was saved.": "O rascunho mudou desde esta prévia, por isso nada foi salvo.",
   "text: The form that you sent before this page loaded was saved.": "O formulário que você enviou antes de esta página carregar foi salvo.",
   "text: The form was busy, so it didn't take what you typed: “{text}”": "O formulário estava ocupado e não recebeu o que você digitou: “{text}”",
   "text: The form was busy, so your last press didn't count.": "O formulário estava ocupado, e seu último clique não contou.",

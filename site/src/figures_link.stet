@@ -8,7 +8,7 @@ pub view FiguresLink(year: Int) {
   </a>
 }
 
-table Say | text: Literal? {
+table Say  | text: Literal? {
   download | `Download the figures`
 }
 

@@ -10,6 +10,7 @@ import ../figures_link { FiguresLink }
 import ../grade_table { GradeBadge, GradeCell, GradeScale, GradeTable }
 import ../table_pages { TablePages }
 import ./district_forms { DistrictEditor, NewDistrictDialog }
+import ./figure_upload { FigureUpload }
 
 pub view GradesPanel(year: Int, plan: Plan, may_edit: Bool) {
   var is_adding = false
@@ -19,6 +20,7 @@ pub view GradesPanel(year: Int, plan: Plan, may_edit: Bool) {
     <p>{say(:progress(plan.districts.size, plan.missing_grades()))}</p>
     <div class="row end">
       <FiguresLink year={year}/>
+      <FigureUpload year={year} may_edit={may_edit}/>
       if may_edit {
         <button on.click={@is_adding = true}><Icon name={icons.plus}/>{say(:add)}</button>
       }
@@ -97,8 +99,11 @@ view GradePicker(year: Int, cell: GradeCell) {
 
 view FigureField(slot: Slot, saved: Figure?, ...input) {
   // A figure stays as it's typed, and goes back if the server refuses it.
-  live figure: Figure? =
-    if Server.districts.set_figure.pending_for(slot) is some(sent) { sent.figure } else { saved }
+  live figure: Figure? = if Server.districts.set_figure.pending_for(slot) is some(sent) {
+    sent.figure
+  } else {
+    saved
+  }
 
   <input
     inputmode="decimal"
@@ -108,13 +113,13 @@ view FigureField(slot: Slot, saved: Figure?, ...input) {
   />
 }
 
-table Say                            | text: Literal? {
-  progress(count: Int, missing: Int) | `{count, plural, one {# district} other {# districts}}, {missing, plural, =0 {no grades} one {# grade} other {# grades}} missing`
-  add                                | `Add a district`
-  empty                              | `Add the city's districts, and then grade each one.`
-  grades                             | `Grades`
+table Say                             | text: Literal? {
+  progress(count: Int, missing: Int)  | `{count, plural, one {# district} other {# districts}}, {missing, plural, =0 {no grades} one {# grade} other {# grades}} missing`
+  add                                 | `Add a district`
+  empty                               | `Add the city's districts, and then grade each one.`
+  grades                              | `Grades`
   figure_of(theme: Text, place: Text) | `{theme} figure of {place}`
-  change(name: Text)                 | `Edit {name}`
+  change(name: Text)                  | `Edit {name}`
 }
 
 Say is translated
