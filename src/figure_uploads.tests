@@ -270,3 +270,19 @@ test "in Portuguese, so are the preview's numbers and a refusal" with test_tabs 
     expect tab.is_visible("O rascunho mudou desde esta prévia, por isso nada foi salvo.")
   })
 }
+
+test "the largest numbers get to the page and back unrounded" with test_tabs {
+  play(() => {
+    (city, row) = (
+      scaled_city(),
+      "Centro;{each(9_007_199_254_740_993, Int.max_value())};999999999,99;1000000000",
+    )
+    tab = upload_by_page(city, "Região;Moradores;Paving;Health\n{row}")
+    tab.click("Confirm and save")
+    expect download(year).utf8_lossy().lines()[1] == row
+    rank_everywhere(city)
+    city.publish()
+    tab.visit("/budgets/2028/districts/{city.id("Centro")}")
+    expect tab.is_visible("% de ruas sem pavimento: 999,999,999.99")
+  })
+}

@@ -1,7 +1,7 @@
 import tasks
 import test_tabs { BrowserTab, css }
 import server/scenarios
-import ../share/scale { Cuts, Measure }
+import ../share/scale { Cuts, Figure, Measure }
 import ./city { City, year }
 import ./districts
 import ./main { play }
@@ -310,5 +310,24 @@ test "a screen that was opened before a scale was added can't choose a grade the
     scenarios.wait(6s)
     expect tab.screen().contains("That grade comes from a scale, so it can't be chosen by hand.")
     expect grades(city, "Housing") == "- - -"
+  })
+}
+
+test "a figure that's typed in Portuguese has a comma, and 1.500 isn't taken for one and a half"
+    with test_tabs {
+  play(() => {
+    city = scaled_city()
+    tab = city.admin.open_tab("/manage?part=grades&lang=pt-BR")
+    for (field, text) in [
+      ("Dado de Paving em Centro", "49,99"),
+      ("Dado de Paving em Ilhas", "1.500"),
+    ] {
+      tab.type(field, text)
+      tab.press("tab")
+    }
+
+    figures: List<Figure> = [49.99, 25, 62.5]
+    expect city.plan().districts.filter_map(it => it.figures.get(city.id("Paving"))) == figures
+    expect tab.screen().contains("Dado de Paving em Ilhas: ")
   })
 }

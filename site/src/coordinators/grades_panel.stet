@@ -47,6 +47,7 @@ view GradeEditor(year: Int, plan: Plan, on.open: Text) {
   live table = data_table.table(@rows, row => row.id, @columns)
 
   <GradeScale/>
+  if plan.theme_scales.size > 0 { <p class="muted">{say(:figures_help)}</p> }
   <data_table.Table table={@table} label={say(:grades)} class="grades pin-first" cards={false}>
     view cell(row, field) {
       if field == "name" {
@@ -119,6 +120,7 @@ table Say                             | text: Literal? {
   empty                               | `Add the city's districts, and then grade each one.`
   grades                              | `Grades`
   figure_of(theme: Text, place: Text) | `{theme} figure of {place}`
+  figures_help | `Under a theme's scale, type the figure and the grade follows. It's from 0 to a billion, with at most two decimals and no thousands separators.`
   change(name: Text)                  | `Edit {name}`
 }
 
