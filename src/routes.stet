@@ -28,8 +28,9 @@ pub fn config() -> http.Config {
   }
 }
 
-// Confirming an upload sends the file, and the plan as it is before and after.
-const carries_a_file = http.Options { max_body: 16 << 20 }
+// Confirming an upload sends the file, and the plan as it is before and after. Locking, opening or
+// discarding that plan sends it too, with all of its figures.
+const carries_a_plan = http.Options { max_body: 16 << 20 }
 
 // A file's add_routes serves its queries and mutations.
 pub fn add(edit router: backend.Router) {
@@ -38,7 +39,6 @@ pub fn add(edit router: backend.Router) {
   delegates.add_routes(edit router)
   districts.add_routes(edit router)
   figure_sheet.add_routes(edit router)
-  router.with(carries_a_file, group => figure_uploads.add_routes(edit group))
   handovers.add_routes(edit router)
   people.add_routes(edit router)
   rankings.add_routes(edit router)
@@ -46,9 +46,13 @@ pub fn add(edit router: backend.Router) {
   reset.add_routes(edit router)
   scales.add_routes(edit router)
   spreadsheet.add_routes(edit router)
-  stages.add_routes(edit router)
   themes.add_routes(edit router)
-  years.add_routes(edit router)
+  router.with(carries_a_plan, group => {
+    figure_uploads.add_routes(edit group)
+    stages.add_routes(edit group)
+    years.add_routes(edit group)
+  })
+
   backend.add_sign_out(edit router, database)
   router.background(() => account_mail.send_codes(database))
   router.background(() => account_mail.send_links(database))

@@ -120,7 +120,7 @@ table Say                             | text: Literal? {
   empty                               | `Add the city's districts, and then grade each one.`
   grades                              | `Grades`
   figure_of(theme: Text, place: Text) | `{theme} figure of {place}`
-  figures_help | `Under a theme's scale, type the figure and the grade follows. It's from 0 to a billion, with at most two decimals and no thousands separators.`
+  figures_help                        | `Under a theme's scale, type the figure and the grade follows. It's from 0 to a billion, with at most two decimals and no thousands separators.`
   change(name: Text)                  | `Edit {name}`
 }
 
