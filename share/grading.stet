@@ -30,12 +30,34 @@ pub fn Plan.without_figures(self) -> Plan {
 
 // Each grade that's under a scale is worked out afresh, and the others are left alone.
 pub fn Plan.regraded(self) -> Plan {
+  claim audit.grades_follow_scales(result)
+
   Plan { ..self, districts: @districts.map(it => it.regraded(@population_scale, @theme_scales)) }
 }
 
 fn District.regraded(self, for_population: Scale?, for_themes: Map<Text, Scale>) -> District {
+  // No figure changes, and nor does a grade that was chosen by hand.
+  claim identical(result, District {
+    ..self,
+    population: result.population,
+    shortages: result.shortages,
+  })
+
+  claim if for_population is some(it) {
+    result.population == it.grade_of_residents(@residents)
+  } else {
+    result.population == @population
+  }
+
+  claim every id: Text { result.shortages.get(id) == @shortage_due(id, for_themes) }
+
   var shortages = copy @shortages
   for id, theme_scale in for_themes {
+    invariant every other: Text {
+      shortages.get(other)
+        == if _rest.has(other) { @shortages.get(other) } else { @shortage_due(other, for_themes) }
+    }
+
     if @figures.get(id) is some(figure) {
       shortages[id] = theme_scale.grade(figure)
     } else {
@@ -50,4 +72,9 @@ fn District.regraded(self, for_population: Scale?, for_themes: Map<Text, Scale>)
   }
 
   District { ..self, population, shortages }
+}
+
+spec fn District.shortage_due(self, theme_id: Text, for_themes: Map<Text, Scale>) -> Grade? {
+  theme_scale = for_themes.get(theme_id) else return @shortages.get(theme_id)
+  theme_scale.grade(try @figures.get(theme_id))
 }

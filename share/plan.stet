@@ -2,6 +2,7 @@
 part grading
 
 import unicode
+import ./audit
 import ./scale { Figure, Scale }
 
 pub type Reais = Decimal(2)

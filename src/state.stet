@@ -108,7 +108,7 @@ pub fn State.last_holder(self, seat: (Int, Text)) -> Holder? {
   Holder { id, name: @names.get(id) else "" }
 }
 
-// Edits to a draft are saved by this, so that its grades follow each figure and scale at once.
+// Saves an edited draft, whose grades then follow each figure and scale at once.
 pub fn State.save_draft(edit self, year: Int, draft: Plan) {
   @rounds.put(year, Round { plan: draft.regraded() })
 }
