@@ -2,7 +2,7 @@
 import test_tabs { BrowserTab, css, open_tab }
 import server/scenarios { becomes_true, wait }
 import ../share/plan { Theme }
-import ./city { published_city, ranking_city, table_rows }
+import ./city { graded_city, published_city, ranking_city, table_rows }
 import ./main { play }
 import ./scaled_city { rank_everywhere, scaled_city, sets_figure }
 
@@ -130,6 +130,21 @@ test "a district's page gives each grade's reason, at every stage" {
       "Grade 3: this district", "From 25 to under 50",
       "Grade 3: this district", "Over 0.5 and up to 1",
     ]
+  })
+}
+
+// These are all the grades that a release from before there were scales can have saved.
+test "with no scales, each grade is shown as the coordinator's choice, at every stage" {
+  play(() => {
+    _ = match each("draft", "ranking", "published") {
+      "draft" => graded_city()
+      "ranking" => ranking_city().0
+      else => published_city().0
+    }
+
+    tab = follow("Ilhas")
+    expect tab.texts(css(".reason .grade")).join(" ") == "1 3 4 2 4 2"
+    expect tab.count(css(".reason p", text: "The coordinator chose this grade.")) == 6
   })
 }
 

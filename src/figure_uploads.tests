@@ -286,3 +286,17 @@ test "the largest numbers get to the page and back unrounded" with test_tabs {
     expect tab.is_visible("% de ruas sem pavimento: 999,999,999.99")
   })
 }
+
+test "every change of a long preview can be reached, and all are saved" with test_tabs {
+  set_time_limit(2m)
+  play(() => {
+    city = scaled_city()
+    rows = List.filled_by(500, i => "Zona {i + 1};{i + 1};{i},5;0")
+    tab = upload_by_page(city, "Região;Moradores;Paving;Health\n{rows.join("\n")}")
+    expect tab.is_visible("1,500 figures would change. Nothing is saved until you confirm.")
+    tab.click("Page 60")
+    expect table_rows(tab, ".changes").last() == "Zona 500 | Health | – → 0 | – → 4"
+    tab.click("Confirm and save")
+    expect tab.is_visible("503 districts, 500 grades missing")
+  })
+}
