@@ -2,7 +2,7 @@
 
 ## Open questions
 
-None.
+- Is the limit of 500 districts for one file, or for the whole draft? It's taken to be for the file, since a draft had no limit before. So a draft can grow past 500, and its own download then has to be uploaded in parts.
 
 ## Rules that must always hold
 
@@ -93,6 +93,7 @@ Population, or any theme, may have a *scale*, with three strictly rising *cuts* 
 
 - Adding a scale drops the grades that were chosen by hand there, after a warning. Changing it keeps the figures. Removing it keeps the grades, as chosen by hand, and drops the theme's figures.
 - A scale's source, and what it measures, have 1 to 200 characters, and are saved as they read, as names are.
+- A number that's typed on the page is read in the reader's language, and refused if it could be two numbers, as 1.500 could.
 - Emptying a figure's field on the page removes the figure, and so its grade.
 - At every stage, a district's page gives each grade's figure, what's measured, the source and the four bands with its own marked, or else says that the coordinator chose it.
 

@@ -1,12 +1,14 @@
 # Partilha
 
-Participatory budgeting for a Brazilian city. A coordinator enters each theme's pot, grades every district for population and shortages, and locks the grades. Each district's delegate then sends the themes that their assembly ranked highest. The app adds the grades to the ranking points and divides each pot to the centavo. Residents need no account to see their district's amount explained point by point, try the formula, read the public record or download the results.
+Participatory budgeting for a Brazilian city. A coordinator enters each theme's pot, grades every district for population and shortages, and locks the grades. Where population or a theme has a scale, its grades are worked out from published figures, which are typed in or uploaded from the city's spreadsheet. Each district's delegate then sends the themes that their assembly ranked highest. The app adds the grades to the ranking points and divides each pot to the centavo. Residents need no account to see their district's amount explained point by point and the reason for each grade, try the formula, read the public record or download the figures and the results.
 
-The page is in Portuguese or English, as the browser asks. Mail and the spreadsheet are in Portuguese. NOTES.md has the rules.
+The page is in Portuguese or English, as the browser asks. Mail and the spreadsheets are in Portuguese. NOTES.md has the rules.
 
 ## What a coordinator can still do
 
 A coordinator still chooses the delegates, and the app makes an abuse visible without judging it. Once ranking has opened, changing a seat or disabling its delegate is a *handover*. It goes in the public record and on the district's page, whoever was shut out gets a mail, and the results wait 72 hours. The new delegate can't read the old ranking, but can replace it. If nobody acts in that time, the results are published with whatever was sent last. Who is seated before ranking opens is in the record too, but brings no mail and no wait.
+
+A coordinator also chooses the scales and enters the figures. The app shows them with their source, but can't check them against it, and changes to a draft don't go in the public record.
 
 ## Starting it
 
@@ -30,7 +32,8 @@ Open http://127.0.0.1:8081/manage, sign in, and start a budget. With no mail set
 **Proved for every change that the server can make,** and checked on each one too:
 - Only a coordinator changes a budget's plan or stage, its delegates, or someone else's name.
 - A delegate's name doesn't change while they have a seat, even one in a published budget.
-- Ranking opens only after the grades are locked, and they can't be unlocked from then on. While they're locked, no grade, pot, theme or district changes.
+- Ranking opens only after the grades are locked, and they can't be unlocked from then on. While they're locked, no grade, scale, figure, pot, theme or district changes.
+- Under a scale, every grade is what its figure and the cuts give, and a missing figure is a missing grade. The check shares no code with the grading.
 - Only a district's own delegate changes its ranking, and only while ranking is open and before the deadline. The deadline is never brought forward.
 - Each seat and each ranking is for a district in that year's plan, and a ranking names only that year's themes.
 - A budget isn't published before the deadline while a district has yet to rank.
@@ -44,30 +47,35 @@ Open http://127.0.0.1:8081/manage, sign in, and start a budget. With no mail set
 
 **Proved for publishing:** a coordinator's call is accepted exactly when the budget is at the ranking stage, 72 hours have passed since each of that year's handovers, including any that an earlier release recorded, and either the deadline has come or every district has ranked. It ends, none of this app's code in it panics, and what it saves keeps the rules above. The store can still fail, as on a full disk, and that the rules' own checks don't panic is only tested.
 
+**Proved for scales:** a district never gets a lower grade for having more residents or a needier figure. Working out a district's grades changes none of its figures, and none of its grades that have no scale.
+
+**Proved for an upload:** if it's confirmed, the draft was just as the preview had it before, and is now just as the preview had it after, apart from the new districts' ids. No district is lost. That holds because the preview is worked out again, and compared, on every call. Reading the file, and listing the differences on the page, are only tested.
+
 These proofs take the word of Stet's store and libraries, and suppose that memory and time don't run out. They don't cover signing in, so they believe the server about who is calling, and they go by the server's clock. A district's delegate is whichever account a coordinator has seated.
 
-**Checked on every change, but not proved:** locked grades are complete, a ranking has one to four different themes, a person has one seat in a year, districts are in alphabetical order, and no district or theme is listed twice. A new release also checks the rows that it finds against `State.invariants`, and won't start if they disagree.
+**Checked on every change, but not proved:** locked grades are complete, a ranking has one to four different themes, a person has one seat in a year, districts are in alphabetical order, no district or theme is listed twice, only a theme with a scale has figures, and each scale is for population or for one of the plan's themes. A new release also checks the rows that it finds against `State.invariants`, and won't start if they disagree.
 
 **Sealed rankings.** The compiler lets only three functions look inside one. One is proved to answer only that district's delegate, and before publication only if the record has them as its last sender. One answers only once the budget is published, and the third is a rule's check. That no reply gives away a ranking's themes, attendance or note is only tested, by comparing two worlds that differ just in those. A resident, another delegate, a delegate who is replaced and then seated again, and an admin each call the app's queries and mutations in both. Email addresses are tested in the same way. Neither test looks at timing or at mail.
 
 **Only tested:**
-- Everything that the page, the spreadsheet and the mail show, and who gets a mail.
+- Everything that the page, the spreadsheets and the mail show, and who gets a mail.
 - That what's saved is what was typed, and that fair requests other than publishing are accepted.
+- How a spreadsheet's numbers, names and faults are read, and what adding, changing or removing a scale keeps.
 - That each rule, and the audit, refuses a bad change.
 - That the public record has no entries for things that didn't happen, and has one when a delegate's account is disabled or enabled. So it's only tested that disabling a delegate starts the wait.
 - That names are saved without stray spaces or invisible characters, which the checks on order and repeats rely on.
 - That budgets come one at a time, what a new year copies, and accounts.
 - What happens with stale screens, races, lost replies and crashes.
 
-test/large_city.py checks 96 districts on the built server against sums of its own.
+test/large_city.py checks 96 districts on the built server against sums of its own, and test/large_upload.py does the same for the grades from a 1 MB file with 500 districts and 120 themes.
 
 ## Where things are
 
-- share/ has the formula, which both sides use. Start at formula.stet and apportion.stet. audit.stet checks their results.
-- src/ is the server. state.stet has the data, rules.stet and invariants.stet the rules, access.stet who may do what, and handovers.stet the wait. city.tests and town.tests set up the places that the scenes use.
+- share/ has the formula, which both sides use. Start at formula.stet and apportion.stet. scale.stet and grading.stet turn figures into grades, and audit.stet checks what they all give.
+- src/ is the server. state.stet has the data, rules.stet and invariants.stet the rules, access.stet who may do what, and handovers.stet the wait. figure_sheet.stet writes the spreadsheet of figures, sheet_reader.stet reads one, and figure_uploads.stet previews and saves it. city.tests, scaled_city.tests and town.tests set up the places that the scenes use.
 - site/src/ is the page, with a folder each for residents, delegates and coordinators. A file's words are in a table at its end, and their Portuguese is in site/catalogs/. `stet build` lists any that are missing.
 
-The page uses Stet's look, data_table, sortable, dialog, tabs, avatar and icons. It leaves out data_table's grid, which can only edit a record's fixed fields, while the grades have a column for each theme. It also leaves out the combobox, since the few people who have no district yet fit in a plain select.
+The page uses Stet's look, data_table, sortable, dialog, tabs, avatar, icons and the file button from uploads. It leaves out data_table's grid, which can only edit a record's fixed fields, while the grades have a column for each theme. It also leaves out the combobox, since the few people who have no district yet fit in a plain select, and the queue from uploads, which follows mutations, while a file first goes to a query that saves nothing.
 
 ## Putting it online
 Stet's pages are experimental, and `stet doc KNOWN.pages` lists their known bugs.
