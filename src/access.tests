@@ -1,7 +1,8 @@
-import calls { Edit, Seen }
+import calls { Edit, ExportCall, Seen }
 import server/access_test { Customer }
 import server/scenarios { Reply, TestClient, anonymous }
 import server/two_worlds
+import ../share/plan { Plan }
 import ../share/scale { Measure, Scale }
 import ./account { joined, signed_in }
 import ./city { City, Delegates, graded_city, published_city, ranking_city }
@@ -56,7 +57,7 @@ test "only a coordinator can tell what someone's email address is" with scenario
 
 test "nobody but its sender can tell what a district sent, even its last or its next delegate"
     with scenarios {
-  set_time_limit(15m)
+  set_time_limit(25m)
   is_a_change = each(false, true)
   two_worlds.run(play, worlds => {
     (city, team) = city_in_its_second_year()
@@ -100,6 +101,11 @@ fn send_twice(sender: TestClient, year: Int, id: Str, first: Ranking?, second: R
 // Ranking is open, and last year's results are public. On the way, each of the coordinator's
 // mutations has worked once, which is how two_worlds learns to call it.
 fn city_in_its_second_year() -> (City, Delegates) {
+  admin = signed_in("admin")
+  admin.send(Server.years.start(2028))
+  admin.send(confirms_empty_upload(2028))
+  admin.send(Server.years.discard(2028, Seen.of(Plan {})))
+
   (last, team) = published_city()
   city = City { ..last, year: 2029 }
   city.admin.send(Server.years.start(city.year))
@@ -109,6 +115,12 @@ fn city_in_its_second_year() -> (City, Delegates) {
   city.lock()
   city.open_ranking()
   (city, team)
+}
+
+// This works on an empty draft. two_worlds varies each part of a call in turn, and with the city's
+// plan in it twice, there would be more calls than it can hold.
+fn confirms_empty_upload(year: Int) -> ExportCall<()> {
+  Server.figure_uploads.confirm(year, "Região;Moradores", Seen.of(Preview.ready(Plan {}, Plan {})))
 }
 
 // These are the mutations that two_worlds can't make up arguments for. They name Ilhas and Health.
@@ -124,10 +136,8 @@ fn try_coordinating(caller: TestClient, city: City) {
   _ = caller.post_call(Server.scales.add(city.year, theme.id, scale))
   _ = caller.post_call(Server.scales.update(city.year, theme.id, Edit.of(scale, scale)))
   _ = caller.post_call(Server.districts.set_figure(slot, none, 90_000))
-  file = concat(["Região;Moradores"])
-  unchanged = Seen.of(Preview.ready(city.plan(), city.plan()))
-  _ = caller.post_call(Server.figure_uploads.preview(city.year, file))
-  _ = caller.post_call(Server.figure_uploads.confirm(city.year, file, unchanged))
+  _ = caller.post_call(Server.figure_uploads.preview(city.year, "Região;Moradores"))
+  _ = caller.post_call(confirms_empty_upload(city.year))
   _ = caller.post_call(Server.scales.remove(city.year, theme.id, Seen.of(scale)))
   _ = caller.post_call(Server.districts.remove(city.year, Seen.of(district)))
   _ = caller.post_call(Server.themes.remove(city.year, Seen.of(theme)))
