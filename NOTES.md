@@ -2,7 +2,7 @@
 
 ## Open questions
 
-- Is the limit of 500 districts for one file, or for the whole draft? It's taken to be for the file, since a draft had no limit before. So a draft can grow past 500, and its own download then has to be uploaded in parts.
+- Should a theme's demand count the rankings of a year that isn't published yet? The ticket asks for the newest year "that has any rankings to count", but live counts would break rule 13. The record says who sent a ranking and when, so each change in the counts would show that district's themes and its first choice. So sealed rankings are taken not to count, even after the deadline. Until a year is published, its pages show an earlier year's demand, and the first budget has none.
 
 ## Rules that must always hold
 
@@ -57,6 +57,14 @@ Population, or any theme, may have a *scale*, with three strictly rising *cuts* 
 27. Only a theme that has a scale has figures.
 28. An upload is saved whole, exactly as previewed, or not at all.
 
+### Demand
+
+A theme's *demand* is how many districts ranked it in one year, and how many put it first, out of those that sent a ranking.
+
+29. Every count is exactly what the rankings of the year that it names give. Each district that sent one counts once, by its last, even if it has since been removed. Any place from first to fourth counts as ranked.
+30. Only a published year's rankings are counted, since counts of sealed ones would break rule 13.
+31. Showing demand changes no ranking, grade or amount.
+
 ## Other rules
 
 - Only one budget is under way at a time, and each is for a later year than the last.
@@ -97,6 +105,13 @@ Population, or any theme, may have a *scale*, with three strictly rising *cuts* 
 - Emptying a figure's field on the page removes the figure, and so its grade.
 - At every stage, a district's page gives each grade's figure, what's measured, the source and the four bands with its own marked, or else says that the coordinator chose it.
 
+### The line on a theme's demand
+
+- It reads like "In 2028, ranked by 2 of 3 districts, and put first by 1." It's in the budget's list of pots, on the theme's page, and beside each theme that a delegate can still add to their ranking. It's the same for everyone, at every stage.
+- It goes by the newest published year, up to and including the budget's own, in which any district sent a ranking. If there's no such year, there's no line.
+- A theme that none of them ranked says "In 2028, ranked by none of 3 districts."
+- A theme that was carried into a new year is the same theme, even if it's renamed. One that was added since says "Not on offer in 2028.", even if it has an old one's name.
+
 ### The spreadsheet of figures
 
 - Anyone can download a year's figures, as CSV with semicolons. The columns are Região, Moradores and each theme that has a scale, with a row for each district, in order. A name that a spreadsheet would run or convert gets a `'`, which an upload takes off again.
@@ -104,5 +119,6 @@ Population, or any theme, may have a *scale*, with three strictly rising *cuts* 
 - Its numbers are Brazilian, whatever the page's language: 1.500 is fifteen hundred, and 12.5, 0.500 and 1,500 are refused. A number of residents is whole, though it may be written as 1.500,00.
 - An unknown district is added, and needs its residents. Empty cells, and districts or themes that are left out, change nothing. Rows with only empty cells, and spaces around cells, are ignored.
 - Any fault refuses the whole file: a bad name or number, a repeated district or column, a column that's no theme with a scale, a row of the wrong length, a broken quotation, over 500 districts in the file, or over 1 MB, which is 1,000,000 bytes.
+- The limit of 500 districts is for one file. A draft can grow past it, and its own download then has to be uploaded in parts.
 - The first 20 faults are listed. Rows have the numbers that a spreadsheet shows, so empty ones count. If the first two columns are wrong, the rows below aren't looked at.
 - An upload is previewed first, and nothing is saved until it's confirmed. That's refused, and a fresh preview is offered, if the draft's districts, themes, scales, figures or grades are no longer as they were. A pot counts as part of its theme, and a change of delegates doesn't count.
