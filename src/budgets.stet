@@ -3,6 +3,7 @@ import server/backend { Now, User }
 import ../share/formula { Results }
 import ../share/plan { Plan }
 import ./access
+import ./demand { Demand }
 import ./handovers
 import ./round { Stage }
 import ./state { State }
@@ -16,6 +17,7 @@ pub data Budget {
   delegates: Map<Text, Text>,  // Their names, by district id.
   have_ranked: List<Text>,     // The ids of the districts that have sent a ranking.
   results: Results?,
+  demand: Demand?,
 }
 
 // The newest year's budget, which is the only one that can be under way.
@@ -38,6 +40,7 @@ fn describe(db: State, year: Int, now: Moment) -> Budget {
     delegates: delegate_names(db, year),
     have_ranked: db.rankings.all().under(year).keys().map(key => key.1),
     results: db.publications.get(year)?.results,
+    demand: demand.for_budget(db, year),
   }
 }
 

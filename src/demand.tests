@@ -1,0 +1,162 @@
+// The demand for each theme, in a city whose themes and districts change from year to year.
+import calls { Edit, Seen }
+import server/scenarios { TestClient, anonymous, move_clock }
+import ../share/plan { Theme }
+import ./account { signed_in }
+import ./budgets
+import ./city { City }
+import ./districts { Slot }
+import ./main { play }
+import ./rankings
+import ./themes
+import ./years { Year }
+
+with scenarios
+
+data Team { centro: TestClient, gloria: TestClient, ilhas: TestClient, norte: TestClient }
+
+fn draft_of_2028() -> (City, Team) {
+  city = City { admin: signed_in("admin"), year: 2028 }
+  city.admin.send(Server.years.start(city.year))
+  city.add_theme(Theme { name: "Paving", pot: 1_000, symbol: :road })
+  city.add_theme(Theme { name: "Health", pot: 600, symbol: :health })
+  city.add_theme(Theme { name: "Housing", pot: 300, symbol: :house })
+  city.add_theme(Theme { name: "Culture", pot: 100, symbol: :culture })
+  for name in ["Centro", "Glória", "Ilhas", "Norte"] {
+    city.add_district(name, 100, shortages: [2, 2, 2, 2])
+  }
+
+  team = Team {
+    centro: city.appoint("bia", "Centro"),
+    gloria: city.appoint("gil", "Glória"),
+    ilhas: city.appoint("ana", "Ilhas"),
+    norte: city.appoint("nina", "Norte"),
+  }
+
+  (city, team)
+}
+
+// Ilhas changes its mind, and Norte sends nothing.
+fn published_2028() -> (City, Team) {
+  (city, team) = draft_of_2028()
+  lock_and_open(city)
+  send(city, team.centro, ["Paving", "Health"])
+  send(city, team.gloria, ["Health", "Paving", "Housing"])
+  send(city, team.ilhas, ["Culture"])
+  send(city, team.ilhas, ["Paving"])
+  publish_after_deadline(city)
+  (city, team)
+}
+
+// Paving is renamed and Ilhas is removed. Health gives way to a new theme with the same name, so
+// the themes are Roads, Housing, Culture and Health.
+fn draft_of_2029() -> (City, Team) {
+  (last, team) = published_2028()
+  city = start(last, 2029)
+  plan = city.plan()
+  (paving, health, ilhas) = (copy plan.themes[0], copy plan.themes[1], copy plan.districts[2])
+  renaming = Edit.of(paving, Theme { ..paving, name: "Roads" })
+  _ = city.admin.send(Server.themes.update(city.year, paving.id, renaming))
+  city.admin.send(Server.districts.remove(city.year, Seen.of(ilhas)))
+  city.admin.send(Server.themes.remove(city.year, Seen.of(health)))
+  city.add_theme(Theme { name: "Health", pot: 600, symbol: :health })
+  for district in city.plan().districts {
+    slot = Slot { year: city.year, district_id: district.id, theme_id: city.id("Health") }
+    city.admin.send(Server.districts.set_grade(slot, none, 2))
+  }
+
+  (city, team)
+}
+
+fn rank_in_2029(city: City, team: Team) {
+  send(city, team.centro, ["Housing", "Roads"])
+  send(city, team.gloria, ["Housing"])
+  send(city, team.norte, ["Health", "Housing", "Culture", "Roads"])
+}
+
+fn start(last: City, year: Year) -> City {
+  last.admin.send(Server.years.start(year))
+  City { ..last, year }
+}
+
+fn lock_and_open(city: City) {
+  city.lock()
+  city.open_ranking()
+}
+
+// Sends a ranking for the delegate's own district, over any that they sent before.
+fn send(city: City, delegate: TestClient, theme_names: [Str]) {
+  mine = delegate.send(Server.rankings.mine()) else panic("they have no seat")
+  change = Edit.of(mine.ranking, some(city.ranking(theme_names, none, "")))
+  _ = delegate.send(Server.rankings.save(city.year, mine.district_id, change))
+}
+
+fn publish_after_deadline(city: City) {
+  move_clock(11m)
+  city.publish()
+}
+
+// ## What the server counts
+
+fn demand_shown(reader: TestClient, year: Int) -> Demand? {
+  reader.send(Server.budgets.of_year(year)).demand
+}
+
+// Each row has a theme's name, how many ranked it, and how many put it first.
+fn three_sent(city: City, rows: [(Str, Int, Int)]) -> Demand {
+  tallies = Map.of(rows, ((name, ranked, first)) => (city.id(name), Tally { ranked, first }))
+  Demand { year: city.year, senders: 3, themes: tallies }
+}
+
+test "each district that sent a ranking counts once, by its last one" {
+  play(() => {
+    (city, _) = published_2028()
+    expect demand_shown(anonymous(), 2028) == three_sent(city, [
+      ("Paving", 3, 2), ("Health", 2, 1), ("Housing", 1, 0), ("Culture", 0, 0),
+    ])
+  })
+}
+
+test "the first year's rankings aren't counted while they're sealed, even for their sender" {
+  play(() => {
+    (city, team) = draft_of_2028()
+    lock_and_open(city)
+    send(city, team.gloria, ["Health"])
+    move_clock(each(0m, 11m))
+    for reader in [anonymous(), copy team.gloria, copy team.centro, copy city.admin] {
+      expect demand_shown(reader, 2028) is none
+    }
+  })
+}
+
+test "last year's counts stay until this year's are published, even once every district has sent" {
+  play(() => {
+    (city, team) = draft_of_2029()
+    last = demand_shown(anonymous(), 2028) else panic("it was published with rankings")
+    lock_and_open(city)
+    rank_in_2029(city, team)
+    move_clock(each(0m, 11m))
+    for reader in [anonymous(), copy team.norte, copy city.admin] {
+      expect demand_shown(reader, 2029) == last
+    }
+
+    city.publish()
+    expect demand_shown(anonymous(), 2029)
+      == three_sent(city, [("Roads", 2, 0), ("Housing", 3, 2), ("Culture", 1, 0), ("Health", 1, 1)])
+    expect demand_shown(anonymous(), 2028) == last
+  })
+}
+
+test "a first year in which nobody sent a ranking has no demand, even after a later one has" {
+  play(() => {
+    (first, team) = draft_of_2028()
+    lock_and_open(first)
+    publish_after_deadline(first)
+    city = start(first, 2029)
+    expect demand_shown(anonymous(), 2029) is none
+    lock_and_open(city)
+    send(city, team.centro, ["Paving"])
+    publish_after_deadline(city)
+    expect demand_shown(anonymous(), 2029)?.year == 2029 and demand_shown(anonymous(), 2028) is none
+  })
+}
