@@ -16,8 +16,11 @@ test "a resident sees each district's total, each pot, and what wasn't divided" 
     expect tab.texts(css(".districts strong")) == ["R$517.51", "R$479.17", "R$633.33"]
     expect tab.texts(css(".pots strong"))
       == ["R$1,000.00", "R$500.00", "R$100.01", "R$30.00", "R$70.00"]
-    expect tab.texts(css(".pots small"))[2..]
-      == ["Ranked by 2 districts", "Ranked by 1 district", "Nobody ranked it"]
+    expect tab.texts(css(".pots small"))[2..] == [
+      "In 2028, ranked by 2 of 3 districts, and put first by 1.",
+      "In 2028, ranked by 1 of 3 districts, and put first by none.",
+      "In 2028, ranked by none of 3 districts.",
+    ]
     expect table_rows(tab, ".grades")[2] == "Restinga | 300 | 3 | 4 | 1 | 4 | 2 | 3"
 
     // Ilhas's 291.67 for paving is 46.05% of Restinga's 633.33.

@@ -1,5 +1,6 @@
 // The demand for each theme, in a city whose themes and districts change from year to year.
 import calls { Edit, Seen }
+import test_tabs { BrowserTab, css, open_tab }
 import server/scenarios { TestClient, anonymous, move_clock }
 import ../share/plan { Theme }
 import ./account { signed_in }
@@ -11,7 +12,7 @@ import ./rankings
 import ./themes
 import ./years { Year }
 
-with scenarios
+with scenarios, test_tabs
 
 data Team { centro: TestClient, gloria: TestClient, ilhas: TestClient, norte: TestClient }
 
@@ -158,5 +159,110 @@ test "a first year in which nobody sent a ranking has no demand, even after a la
     send(city, team.centro, ["Paving"])
     publish_after_deadline(city)
     expect demand_shown(anonymous(), 2029)?.year == 2029 and demand_shown(anonymous(), 2028) is none
+  })
+}
+
+// ## What residents read
+
+const lines_of_2028: List<Text> = [
+  "In 2028, ranked by 3 of 3 districts, and put first by 2.",
+  "In 2028, ranked by 2 of 3 districts, and put first by 1.",
+  "In 2028, ranked by 1 of 3 districts, and put first by none.",
+  "In 2028, ranked by none of 3 districts.",
+]
+
+const lines_carried_over: List<Text> = [
+  "In 2028, ranked by 3 of 3 districts, and put first by 2.",
+  "In 2028, ranked by 1 of 3 districts, and put first by none.",
+  "In 2028, ranked by none of 3 districts.",
+  "Not on offer in 2028.",
+]
+
+// Returns the lines in the list of pots, after checking that the themes' own pages have the same.
+fn lines_shown(tab: BrowserTab, city: City) -> List<Text> {
+  var on_own_pages = List<Text>()
+  for theme in city.plan().themes {
+    tab.visit("/budgets/{city.year}/themes/{theme.id}")
+    expect tab.texts(css("h1")) == [theme.name]
+    on_own_pages += tab.texts(css(".demand"))
+  }
+
+  tab.visit("/budgets/{city.year}")
+  expect tab.texts(css(".pots .demand")) == on_own_pages
+  on_own_pages
+}
+
+test "no theme has a line until the first rankings are published" {
+  play(() => {
+    ((city, team), tab) = (draft_of_2028(), open_tab("/"))
+    expect lines_shown(tab, city).is_empty()
+    city.lock()
+    expect lines_shown(tab, city).is_empty()
+    city.open_ranking()
+    send(city, team.gloria, ["Health"])
+    expect lines_shown(tab, city).is_empty()
+  })
+}
+
+test "a published year's lines are the same with or without an account" {
+  play(() => {
+    (city, team) = published_2028()
+    for tab in [open_tab("/"), team.norte.open_tab("/"), city.admin.open_tab("/")] {
+      expect lines_shown(tab, city) == lines_of_2028
+    }
+  })
+}
+
+test "a renamed theme keeps its demand, and a new one with an old name has none" {
+  play(() => {
+    ((city, _), tab) = (draft_of_2029(), open_tab("/"))
+    expect lines_shown(tab, city) == lines_carried_over
+    expect tab.texts(css(".pots a")) == ["Roads", "Housing", "Culture", "Health"]
+    city.lock()
+    expect lines_shown(tab, city) == lines_carried_over
+  })
+}
+
+test "a year's own rankings take over once they're published, and the year before keeps its own" {
+  play(() => {
+    ((city, team), tab) = (draft_of_2029(), open_tab("/"))
+    lock_and_open(city)
+    rank_in_2029(city, team)
+    expect lines_shown(tab, city) == lines_carried_over
+    city.publish()
+    expect lines_shown(tab, city) == [
+      "In 2029, ranked by 2 of 3 districts, and put first by none.",
+      "In 2029, ranked by 3 of 3 districts, and put first by 2.",
+      "In 2029, ranked by 1 of 3 districts, and put first by none.",
+      "In 2029, ranked by 1 of 3 districts, and put first by 1.",
+    ]
+    expect lines_shown(tab, City { ..city, year: 2028 }) == lines_of_2028
+  })
+}
+
+test "a year in which nobody sent a ranking is passed over" {
+  play(() => {
+    ((city, _), tab) = (draft_of_2029(), open_tab("/"))
+    lock_and_open(city)
+    publish_after_deadline(city)
+    expect lines_shown(tab, city) == lines_carried_over
+    expect lines_shown(tab, start(city, 2031)) == lines_carried_over
+  })
+}
+
+test "one district is singular, in both languages" {
+  play(() => {
+    (city, team) = draft_of_2028()
+    lock_and_open(city)
+    send(city, team.gloria, ["Health"])
+    publish_after_deadline(city)
+    (tab, unranked) = (open_tab("/"), "In 2028, ranked by none of 1 district.")
+    expect lines_shown(tab, city)
+      == [unranked, "In 2028, ranked by 1 of 1 district, and put first by 1.", unranked, unranked]
+    tab.click("Português")
+    expect lines_shown(tab, city)[..2] == [
+      "Em 2028, priorizado por 0 de 1 região.",
+      "Em 2028, priorizado por 1 de 1 região, e posto em primeiro lugar por 1.",
+    ]
   })
 }

@@ -222,6 +222,9 @@
   "site/src/delegates/ranking_screen.Say.see_amount: See your district's amount": "Ver o valor da sua região",
   "site/src/delegates/ranking_screen.Say.see_grades: See the pots and grades": "Ver as verbas e as notas",
   "site/src/delegates/ranking_screen.Say.title: {place}: priorities for {year}": "{place}: prioridades para {year}",
+  "site/src/demand_line.Say.not_on_offer: Not on offer in {year}.": "Não era uma opção em {year}.",
+  "site/src/demand_line.Say.ranked: In {year}, ranked by {count} of {senders, plural, one {# district} other {# districts}}, and put first by {first, plural, =0 {none} other {#}}.": "Em {year}, priorizado por {count} de {senders, plural, one {# região} other {# regiões}}, e posto em primeiro lugar por {first, plural, =0 {nenhuma} other {#}}.",
+  "site/src/demand_line.Say.unranked: In {year}, ranked by none of {senders, plural, one {# district} other {# districts}}.": "Em {year}, {senders, plural, one {priorizado por 0 de # região} other {não foi priorizado por nenhuma das # regiões}}.",
   "site/src/figures_link.Say.download: Download the figures": "Baixar os dados",
   "site/src/grade_table.Say.district: District": "Região",
   "site/src/grade_table.Say.grades: Grades": "Notas",
@@ -276,7 +279,6 @@
   "site/src/residents/budget_lists.Say.no_themes: No themes have been added yet.": "Nenhum tema foi adicionado ainda.",
   "site/src/residents/budget_lists.Say.not_sent: No ranking yet": "Ainda sem prioridades",
   "site/src/residents/budget_lists.Say.pots: Pots": "Verbas",
-  "site/src/residents/budget_lists.Say.ranked_by: {count, plural, =0 {Nobody ranked it} one {Ranked by # district} other {Ranked by # districts}}": "{count, plural, =0 {Ninguém priorizou} one {# região priorizou} other {# regiões priorizaram}}",
   "site/src/residents/budget_lists.Say.residents: {count, plural, one {# resident} other {# residents}}": "{count, plural, one {# morador} other {# moradores}}",
   "site/src/residents/budget_lists.Say.sent: Ranking sent": "Prioridades enviadas",
   "site/src/residents/budget_screen.Say.closed: Ranking closed on {time}. The results haven't been published yet.": "A priorização terminou em {time}. O resultado ainda não foi publicado.",

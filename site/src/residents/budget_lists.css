@@ -10,5 +10,4 @@ a { color: inherit; font-weight: 500; text-decoration: none }
 
 /* The link covers its whole row. */
 a::after { content: ""; position: absolute; inset: 0 }
-.bar { grid-column: 1 / -1 }
-.pots div { display: grid; text-align: end }
+.bar, .demand { grid-column: 1 / -1 }

@@ -4,6 +4,7 @@ import text_search
 import /share/formula { Results }
 import /share/plan { District }
 import /src/budgets { Budget }
+import ../demand_line { demand_line }
 import ../format { money, percent_of }
 import ../theme_label { ThemeLabel }
 
@@ -66,12 +67,10 @@ pub view PotList(budget: Budget) {
     for theme in budget.plan.themes {
       <li>
         <a href="/budgets/{budget.year}/themes/{theme.id}"><ThemeLabel theme={theme}/></a>
-        <div>
-          <strong class="number">{money(theme.pot.units)}</strong>
-          if budget.results?.division_of(theme.id) is some(division) {
-            <small class="muted">{say(:ranked_by(division.shares.size))}</small>
-          }
-        </div>
+        <strong class="number">{money(theme.pot.units)}</strong>
+        if budget.demand is some(demand) {
+          <small class="demand muted">{demand_line(demand, theme.id)}</small>
+        }
       </li>
     }
   </ul>
@@ -87,7 +86,6 @@ table Say               | text: Literal? {
   residents(count: Int) | `{count, plural, one {# resident} other {# residents}}`
   pots                  | `Pots`
   no_themes             | `No themes have been added yet.`
-  ranked_by(count: Int) | `{count, plural, =0 {Nobody ranked it} one {Ranked by # district} other {Ranked by # districts}}`
 }
 
 Say is translated

@@ -3,6 +3,7 @@ import messages
 import /share/formula { Division }
 import /share/plan { Plan, Theme }
 import /src/budgets
+import ../demand_line { demand_line }
 import ../format { money }
 import ../layout { Layout }
 import ./budget_screen { BudgetLink, PublicGrades, situation }
@@ -16,6 +17,7 @@ view ThemeScreen(year: Int, id: Text) at "/budgets/{year}/themes/{id}" in Layout
   if @budget.plan.theme(id) is some(theme) {
     <title>"{theme.name}, {year}"</title>
     <ThemeBanner theme={theme} division={@division}/>
+    if @budget.demand is some(demand) { <p class="demand">{demand_line(demand, id)}</p> }
     match @division {
       none => {
         <p>{situation(@budget)}</p>
