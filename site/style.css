@@ -65,7 +65,9 @@ select.grade option { background: var(--background); color: var(--foreground) }
 .priority { display: flex; flex: 1; flex-wrap: wrap; align-items: center; justify-content: space-between; gap: .5rem 1rem }
 .priorities .priority { padding-block: .35rem }
 .ranking { --column-width: 25rem }
+.offers li { display: grid; grid-template-columns: minmax(0, 1fr) auto; row-gap: .3rem }
 .offers small { white-space: normal; text-wrap: pretty }
+.offers .demand { grid-column: 1 / -1 }
 .ranking input { max-width: 10rem }
 .ranking > section { padding-top: 0; border: 0 }
 .place { vertical-align: middle; display: inline-block; width: 1.5rem; color: var(--muted-foreground) }

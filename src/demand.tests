@@ -261,8 +261,49 @@ test "one district is singular, in both languages" {
       == [unranked, "In 2028, ranked by 1 of 1 district, and put first by 1.", unranked, unranked]
     tab.click("Português")
     expect lines_shown(tab, city)[..2] == [
-      "Em 2028, priorizado por 0 de 1 região.",
-      "Em 2028, priorizado por 1 de 1 região, e posto em primeiro lugar por 1.",
+      "Em 2028, 0 de 1 região priorizou este tema.",
+      "Em 2028, 1 de 1 região priorizou este tema, e 1 o pôs em primeiro lugar.",
     ]
+  })
+}
+
+// ## A delegate's form
+
+test "a delegate sees each theme's line beside it, in both languages" {
+  play(() => {
+    (city, team) = draft_of_2029()
+    lock_and_open(city)
+    tab = team.centro.open_tab("/ranking")
+    expect tab.texts(css(".offers .theme-label")) == ["Roads", "Housing", "Culture", "Health"]
+    expect tab.texts(css(".offers .demand")) == lines_carried_over
+    tab.click("Português")
+    expect tab.texts(css(".offers .demand")) == [
+      "Em 2028, 3 de 3 regiões priorizaram este tema, e 2 o puseram em primeiro lugar.",
+      "Em 2028, 1 de 3 regiões priorizou este tema, e nenhuma o pôs em primeiro lugar.",
+      "Em 2028, nenhuma das 3 regiões priorizou este tema.",
+      "Este tema não era uma opção em 2028.",
+    ]
+  })
+}
+
+test "the form's lines don't move as rankings are sent, and each stays with its theme" {
+  play(() => {
+    (city, team) = draft_of_2029()
+    lock_and_open(city)
+    send(city, team.gloria, ["Culture", "Health"])
+    tab = team.centro.open_tab("/ranking")
+    tab.click("Add Roads")
+    tab.click("Send the ranking")
+    expect tab.is_visible("Sent") and tab.texts(css(".offers .demand")) == lines_carried_over[1..]
+  })
+}
+
+test "the first year's form has no lines" {
+  play(() => {
+    (city, team) = draft_of_2028()
+    lock_and_open(city)
+    send(city, team.gloria, ["Health"])
+    tab = team.centro.open_tab("/ranking")
+    expect tab.count(css(".offers li")) == 4 and tab.count(css(".demand")) == 0
   })
 }

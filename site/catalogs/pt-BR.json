@@ -222,9 +222,9 @@
   "site/src/delegates/ranking_screen.Say.see_amount: See your district's amount": "Ver o valor da sua região",
   "site/src/delegates/ranking_screen.Say.see_grades: See the pots and grades": "Ver as verbas e as notas",
   "site/src/delegates/ranking_screen.Say.title: {place}: priorities for {year}": "{place}: prioridades para {year}",
-  "site/src/demand_line.Say.not_on_offer: Not on offer in {year}.": "Não era uma opção em {year}.",
-  "site/src/demand_line.Say.ranked: In {year}, ranked by {count} of {senders, plural, one {# district} other {# districts}}, and put first by {first, plural, =0 {none} other {#}}.": "Em {year}, priorizado por {count} de {senders, plural, one {# região} other {# regiões}}, e posto em primeiro lugar por {first, plural, =0 {nenhuma} other {#}}.",
-  "site/src/demand_line.Say.unranked: In {year}, ranked by none of {senders, plural, one {# district} other {# districts}}.": "Em {year}, {senders, plural, one {priorizado por 0 de # região} other {não foi priorizado por nenhuma das # regiões}}.",
+  "site/src/demand_line.Say.not_on_offer: Not on offer in {year}.": "Este tema não era uma opção em {year}.",
+  "site/src/demand_line.Say.ranked: In {year}, ranked by {count} of {senders, plural, one {# district} other {# districts}}, and put first by {first, plural, =0 {none} other {#}}.": "Em {year}, {count} de {senders, plural, one {# região} other {# regiões}} {count, plural, one {priorizou} other {priorizaram}} este tema, e {first, plural, =0 {nenhuma o pôs} one {# o pôs} other {# o puseram}} em primeiro lugar.",
+  "site/src/demand_line.Say.unranked: In {year}, ranked by none of {senders, plural, one {# district} other {# districts}}.": "Em {year}, {senders, plural, one {0 de # região} other {nenhuma das # regiões}} priorizou este tema.",
   "site/src/figures_link.Say.download: Download the figures": "Baixar os dados",
   "site/src/grade_table.Say.district: District": "Região",
   "site/src/grade_table.Say.grades: Grades": "Notas",

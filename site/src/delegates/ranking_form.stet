@@ -7,13 +7,15 @@ import extra/sortable { Move, Sortable }
 import /share/formula
 import /share/plan { District, Theme }
 import /share/ranking { Place, Ranking, most_priorities }
+import /src/demand { Demand }
 import /src/rankings
+import ../demand_line { demand_line }
 import ../format { in_local_time, money }
 import ../layout { Field }
 import ../points_sum { PointsSum }
 import ../theme_label { ThemeLabel }
 
-pub view RankingForm(year: Int, themes: List<Theme>, district: District, saved: Ranking?) {
+pub view RankingForm(year: Int, themes: List<Theme>, demand: Demand?, district: District, saved: Ranking?) {
   var draft = Draft.of(saved)
   live chosen = @draft.priorities.filter_map(id => themes.first_where(it => it.id == id.text()))
 
@@ -36,6 +38,7 @@ pub view RankingForm(year: Int, themes: List<Theme>, district: District, saved: 
         for theme in themes if not @chosen.has(theme) {
           <OfferRow
             theme={theme}
+            demand={demand}
             district={district}
             is_full={@chosen.size >= most_priorities}
             on.add={@draft.priorities.add().set(theme.id)}
@@ -63,7 +66,7 @@ pub view RankingForm(year: Int, themes: List<Theme>, district: District, saved: 
   </form>
 }
 
-view OfferRow(theme: Theme, district: District, is_full: Bool, on.add) {
+view OfferRow(theme: Theme, demand: Demand?, district: District, is_full: Bool, on.add) {
   <li>
     <div>
       <ThemeLabel theme={theme}/>
@@ -80,6 +83,7 @@ view OfferRow(theme: Theme, district: District, is_full: Bool, on.add) {
     >
       <Icon name={icons.plus}/>{say(:add)}
     </button>
+    if demand is some(counted) { <small class="demand">{demand_line(counted, theme.id)}</small> }
   </li>
 }
 

@@ -29,6 +29,7 @@ view RankingScreen() at "/ranking" in Layout {
       <RankingForm
         year={budget.year}
         themes={budget.plan.themes}
+        demand={budget.demand}
         district={district}
         saved={mine.ranking}
       />
