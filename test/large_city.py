@@ -1,6 +1,6 @@
 #!/usr/bin/env python3
 """Takes a city with as many districts as São Paulo through the built server, and compares every
-published amount with one that's worked out here, in exact fractions."""
+published amount with one that's worked out here, in exact fractions, and each theme's demand too."""
 import csv, io, json, os, pathlib, random, re, subprocess, time, urllib.error, urllib.request
 from datetime import datetime, timedelta, timezone
 from fractions import Fraction
@@ -79,11 +79,22 @@ def published_amounts():
     deadline = (datetime.now(timezone.utc) + timedelta(days=1)).isoformat(timespec="seconds")
     admin.call("stages/open_ranking", year=YEAR, seen=plan, deadline=deadline)
     collect_rankings(delegates, ids)
+    assert "demand" not in Client().call("budgets/of_year", year=YEAR)  # The rankings are sealed.
     admin.call("stages/publish", year=YEAR)
+    assert Client().call("budgets/of_year", year=YEAR)["demand"] == expected_demand(ids)
 
     sheet = urllib.request.urlopen(f"{URL}/budgets/{YEAR}/results.csv", timeout=30).read()
     _, *rows = csv.reader(io.StringIO(sheet.decode("utf-8-sig")), delimiter=";")
     return {(row[0], row[1]): int(row[-1].replace(",", "")) for row in rows}
+
+
+def expected_demand(ids):
+    tallies = {ids[theme]: {"ranked": 0, "first": 0} for theme in POTS}
+    for themes in RANKINGS.values():
+        tallies[ids[themes[0]]]["first"] += 1
+        for theme in themes:
+            tallies[ids[theme]]["ranked"] += 1
+    return {"year": YEAR, "senders": len(DISTRICTS), "themes": tallies}
 
 
 def expected_amounts():
