@@ -15,7 +15,13 @@ import ../layout { Field }
 import ../points_sum { PointsSum }
 import ../theme_label { ThemeLabel }
 
-pub view RankingForm(year: Int, themes: List<Theme>, demand: Demand?, district: District, saved: Ranking?) {
+pub view RankingForm(
+  year: Int,
+  themes: List<Theme>,
+  demand: Demand?,
+  district: District,
+  saved: Ranking?,
+) {
   var draft = Draft.of(saved)
   live chosen = @draft.priorities.filter_map(id => themes.first_where(it => it.id == id.text()))
 
@@ -83,7 +89,9 @@ view OfferRow(theme: Theme, demand: Demand?, district: District, is_full: Bool, 
     >
       <Icon name={icons.plus}/>{say(:add)}
     </button>
-    if demand is some(counted) { <small class="demand">{demand_line(counted, theme.id)}</small> }
+    if demand is some(counted) {
+      <small class="demand">{demand_line(counted, theme.id)}</small>
+    }
   </li>
 }
 
