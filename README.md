@@ -1,6 +1,6 @@
 # Partilha
 
-Participatory budgeting for a Brazilian city. A coordinator enters each theme's pot, grades every district for population and shortages, and locks the grades. Where population or a theme has a scale, its grades are worked out from published figures, which are typed in or uploaded from the city's spreadsheet. Each district's delegate then sends the themes that their assembly ranked highest. The app adds the grades to the ranking points and divides each pot to the centavo. Residents need no account to see their district's amount explained point by point and the reason for each grade, try the formula, read the public record or download the figures and the results.
+Participatory budgeting for a Brazilian city. A coordinator enters each theme's pot, grades every district for population and shortages, and locks the grades. Where population or a theme has a scale, its grades are worked out from published figures, which are typed in or uploaded from the city's spreadsheet. Each district's delegate then sends the themes that their assembly ranked highest. The app adds the grades to the ranking points and divides each pot to the centavo. Residents need no account to see their district's amount explained point by point and the reason for each grade, try the formula, read the public record or download the figures and the results. Each theme has a line on how many districts ranked it in the newest year that was published with rankings, which delegates also see as they choose.
 
 The page is in Portuguese or English, as the browser asks. Mail and the spreadsheets are in Portuguese. NOTES.md has the rules.
 
@@ -51,6 +51,8 @@ Open http://127.0.0.1:8081/manage, sign in, and start a budget. With no mail set
 
 **Proved for an upload:** if it's confirmed, the draft was just as the preview had it before, and is now just as the preview had it after, apart from the new districts' ids. No district is lost. That holds because the preview is worked out again, and compared, on every call. Reading the file, and listing the differences on the page, are only tested.
 
+**Proved for demand:** the counts go by the newest published year, up to the budget's own, whose results have any rankings, and there are none only if there's no such year. So they never go by a year that's still sealed. They cover just the themes in that year's results, and are exactly how many of its rankings there are, how many name each theme, and how many put it first. They're worked out by a query, which the compiler doesn't let change anything. That a theme stays the same one from year to year, and the line that the page makes of its counts, are only tested.
+
 These proofs take the word of Stet's store and libraries, and suppose that memory and time don't run out. They don't cover signing in, so they believe the server about who is calling, and they go by the server's clock. A district's delegate is whichever account a coordinator has seated.
 
 **Checked on every change, but not proved:** locked grades are complete, a ranking has one to four different themes, a person has one seat in a year, districts are in alphabetical order, no district or theme is listed twice, only a theme with a scale has figures, and each scale is for population or for one of the plan's themes. A new release also checks the rows that it finds against `State.invariants`, and won't start if they disagree.
@@ -67,12 +69,12 @@ These proofs take the word of Stet's store and libraries, and suppose that memor
 - That budgets come one at a time, what a new year copies, and accounts.
 - What happens with stale screens, races, lost replies and crashes.
 
-test/large_city.py checks 96 districts on the built server against sums of its own, and test/large_upload.py does the same for the grades from a 1 MB file with 500 districts and 120 themes.
+test/large_city.py checks 96 districts on the built server against sums and counts of its own, and test/large_upload.py does the same for the grades from a 1 MB file with 500 districts and 120 themes.
 
 ## Where things are
 
 - share/ has the formula, which both sides use. Start at formula.stet and apportion.stet. scale.stet and grading.stet turn figures into grades, and audit.stet checks what they all give.
-- src/ is the server. state.stet has the data, rules.stet and invariants.stet the rules, access.stet who may do what, and handovers.stet the wait. figure_sheet.stet writes the spreadsheet of figures, sheet_reader.stet reads one, and figure_uploads.stet previews and saves it. city.tests, scaled_city.tests and town.tests set up the places that the scenes use.
+- src/ is the server. state.stet has the data, rules.stet and invariants.stet the rules, access.stet who may do what, handovers.stet the wait, and demand.stet each theme's demand. figure_sheet.stet writes the spreadsheet of figures, sheet_reader.stet reads one, and figure_uploads.stet previews and saves it. city.tests, scaled_city.tests and town.tests set up the places that the scenes use.
 - site/src/ is the page, with a folder each for residents, delegates and coordinators. A file's words are in a table at its end, and their Portuguese is in site/catalogs/. `stet build` lists any that are missing.
 
 The page uses Stet's look, data_table, sortable, dialog, tabs, avatar, icons and the file button from uploads. It leaves out data_table's grid, which can only edit a record's fixed fields, while the grades have a column for each theme. It also leaves out the combobox, since the few people who have no district yet fit in a plain select, and the queue from uploads, which follows mutations, while a file first goes to a query that saves nothing.
