@@ -74,7 +74,7 @@ A theme's *demand* is how many districts ranked it in one year, and how many put
 - Grades can be unlocked until ranking opens, and the public record says so.
 - Where there's no scale, the coordinator chooses the grade, and a district's number of residents is only shown.
 - A pot is from one centavo to a trillion reais.
-- A pot that nobody ranked isn't divided or moved. Residents see it listed as not divided.
+- A pot that nobody ranked isn't divided or moved. Its theme's page says so, and the budget's page gives the total that wasn't divided.
 - A district that alone ranked a theme takes its whole pot, even from fourth place. There's no cap.
 - A district that sends no ranking gets nothing. The coordinator is warned before publishing, and can extend the deadline.
 - A district's or a theme's name is saved as it reads, with single spaces and no invisible characters. No two districts, and no two themes, have the same name in a year, whatever their capitals.
