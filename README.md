@@ -41,7 +41,7 @@ Open http://127.0.0.1:8081/manage, sign in, and start a budget. With no mail set
 - A change that a coordinator makes, such as a handover, never changes or drops a ranking.
 - A budget has results once it's published, and not before. They go by all of the rankings that were saved that year, and no others, and they pass an audit against that year's plan. The audit shares no code with the formula.
 - Each change of a stage, a deadline, a seat or a ranking adds an entry to that year's public record, which says what changed, and has its true author and time.
-- While ranking is open, a change of seat is recorded as a handover. Its entry names whoever lost the seat, and says so if the new account isn't the last holder's. Finding the last holder of a seat that an earlier release emptied is only tested.
+- From when ranking opens until the results are published, a change of seat is recorded as a handover. Its entry names whoever lost the seat, and says so if the new account isn't the last holder's. If the seat was never filled, or an earlier release emptied it, the app looks for a last holder by name. That isn't proved, and can be wrong (see REVIEWS.md).
 - A delegate adds no entry to the record but a send, and none if 20 of theirs are found in the last 24 hours. That the index finds them all is only tested.
 - Saved results and entries in the public record are never changed or removed.
 
@@ -49,15 +49,15 @@ Open http://127.0.0.1:8081/manage, sign in, and start a budget. With no mail set
 
 **Proved for scales:** a district never gets a lower grade for having more residents or a needier figure. Working out a district's grades changes none of its figures, and none of its grades that have no scale.
 
-**Proved for an upload:** if it's confirmed, the draft was just as the preview had it before, and is now just as the preview had it after, apart from the new districts' ids. No district is lost. That holds because the preview is worked out again, and compared, on every call. Reading the file, and listing the differences on the page, are only tested.
+**Proved for an upload:** it's saved only if the draft is still as it was in the preview, and what's saved is just what was previewed. That's checked on every call, by working the preview out again. No district is lost. That the preview has the file's figures, and that the page lists every difference, are only tested.
 
-**Proved for demand:** the counts go by the newest published year, up to the budget's own, whose results have any rankings, and there are none only if there's no such year. So they never go by a year that's still sealed. They cover just the themes in that year's results, and are exactly how many of its rankings there are, how many name each theme, and how many put it first. They're worked out by a query, which the compiler doesn't let change anything. That a theme stays the same one from year to year, and the line that the page makes of its counts, are only tested.
+**Proved for demand:** the counts come from the newest year that was published with rankings, up to the budget's own, whenever there is one. Sealed rankings are never counted. For each of that year's themes, they say exactly how many districts sent a ranking, how many ranked the theme, and how many put it first. Counting changes nothing that's saved. That each page gets its own budget's counts and words them rightly, and that a theme stays the same one from year to year, are only tested.
 
 These proofs take the word of Stet's store and libraries, and suppose that memory and time don't run out. They don't cover signing in, so they believe the server about who is calling, and they go by the server's clock. A district's delegate is whichever account a coordinator has seated.
 
 **Checked on every change, but not proved:** locked grades are complete, a ranking has one to four different themes, a person has one seat in a year, districts are in alphabetical order, no district or theme is listed twice, only a theme with a scale has figures, and each scale is for population or for one of the plan's themes. A new release also checks the rows that it finds against `State.invariants`, and won't start if they disagree.
 
-**Sealed rankings.** The compiler lets only three functions look inside one. One is proved to answer only that district's delegate, and before publication only if the record has them as its last sender. One answers only once the budget is published, and the third is a rule's check. That no reply gives away a ranking's themes, attendance or note is only tested, by comparing two worlds that differ just in those. A resident, another delegate, a delegate who is replaced and then seated again, and an admin each call the app's queries and mutations in both. Email addresses are tested in the same way. Neither test looks at timing or at mail.
+**Sealed rankings.** Three functions look inside one. One is proved to answer only that district's delegate, and before publication only if the record has them as its last sender. One is proved to answer only once the budget is published, and the third is a rule's check. The compiler stops other code from opening one as they do, but it wouldn't stop an index on the rankings from reading them. There's no such index today. That no reply gives away a ranking's themes, attendance or note is only tested, by comparing two worlds that differ just in those. A resident, another delegate, a delegate who is replaced and then seated again, and an admin each call the app's queries and mutations in both. Email addresses are tested in the same way. Neither test looks at timing or at mail.
 
 **Only tested:**
 - Everything that the page, the spreadsheets and the mail show, and who gets a mail.
