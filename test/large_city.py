@@ -37,6 +37,12 @@ def wait_for_log(pattern):
     raise SystemExit(f"the server never logged {pattern}")
 
 
+def invitation_to(email):
+    """A pattern for the code in an invitation's link, which is the mail's next line after its
+    address. The server logs from several cores, so lines that aren't mail can come between them."""
+    return email + r'.*\n(?:(?!.* mail: ).*\n)*.* mail: .*/reset#(\w+)"'
+
+
 def enter_plan(admin):
     """Returns the id of each theme and district, by name."""
     admin.call("years/start", year=YEAR)
@@ -55,7 +61,7 @@ def seat_delegate(admin, district_id):
     """Returns the district's new delegate, signed in."""
     email, delegate = f"{district_id}@example.com", Client()
     person_id = admin.call("people/invite", name="Ana", email=email, role="delegate")
-    code = wait_for_log(email + r'.*\n.*/reset#(\w+)"')[1]
+    code = wait_for_log(invitation_to(email))[1]
     delegate.call("reset/set_password", code=code, password=PASSWORD)
     delegate.call("account/sign_in", email=email, password=PASSWORD)
     seat = {"year": YEAR, "district_id": district_id}
