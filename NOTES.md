@@ -2,7 +2,7 @@
 
 ## Open questions
 
-- Should a theme's demand count the rankings of a year that isn't published yet? The ticket asks for the newest year "that has any rankings to count", but live counts would break rule 13. The record says who sent a ranking and when, so each change in the counts would show that district's themes and its first choice. So sealed rankings are taken not to count, even after the deadline. Until a year is published, its pages show an earlier year's demand, and the first budget has none.
+There are none.
 
 ## Rules that must always hold
 
@@ -62,7 +62,7 @@ Population, or any theme, may have a *scale*, with three strictly rising *cuts* 
 A theme's *demand* is how many districts ranked it in one year, and how many put it first, out of those that sent a ranking.
 
 29. Every count is exactly what the rankings of the year that it names give. Each district that sent one counts once, by its last, even if it has since been removed. Any place from first to fourth counts as ranked.
-30. Only a published year's rankings are counted, since counts of sealed ones would break rule 13.
+30. Only a published year's rankings are counted, since counts of sealed ones would break rule 13. That holds even after the deadline.
 31. Showing demand changes no ranking, grade or amount.
 
 ## Other rules
@@ -88,10 +88,11 @@ A theme's *demand* is how many districts ranked it in one year, and how many put
 - Nobody joins without an invitation.
 - Every admin that ADMIN_EMAIL adds is "Admin" in the public record, and nobody can be renamed once they've joined. To be named, an admin can invite themselves at another address.
 - A coordinator may disable a delegate's account at any stage, since a password may be stolen.
-- A district has at most one delegate, and a person speaks for at most one district in a year.
+- A district has at most one delegate, and a person holds one seat at a time. Someone who is moved may send a ranking for the new district too.
 - While a budget is under way, a district's delegate can't be made a coordinator, and their invitation can't be withdrawn.
 - Inviting someone again before they've joined replaces their link, their role and their name. If they have a seat, another name is refused, so to correct one, empty the seat first.
 - Where a seat was emptied before the app kept track of last holders, the record gives only a name. The last holder's account is known if they sent a ranking, or if no other has that name. Otherwise whoever is seated next is called another account.
+- The wait runs from the handover. Neither a late mail nor a successor's send restarts it.
 - While results wait after a handover, the refusal, the coordinator's page and the budget's public page say when the wait ends, to the second. The deadline doesn't move by itself.
 - Whoever loses a seat or is disabled in a handover gets one mail, in Portuguese, if they have joined. It gives the district, what was done, by whom, and when the wait ends, in Brasília time. It has nothing of the ranking. If mail can't be sent, the handover still goes through, and the mail is tried again for three days.
 - A district's public page lists its handovers that year, with who made each and when, also after publication.
@@ -120,5 +121,6 @@ A theme's *demand* is how many districts ranked it in one year, and how many put
 - An unknown district is added, and needs its residents. Empty cells, and districts or themes that are left out, change nothing. Rows with only empty cells, and spaces around cells, are ignored.
 - Any fault refuses the whole file: a bad name or number, a repeated district or column, a column that's no theme with a scale, a row of the wrong length, a broken quotation, over 500 districts in the file, or over 1 MB, which is 1,000,000 bytes.
 - The limit of 500 districts is for one file. A draft can grow past it, and its own download then has to be uploaded in parts.
+- A very large draft can't take every upload. README.md gives the limit.
 - The first 20 faults are listed. Rows have the numbers that a spreadsheet shows, so empty ones count. If the first two columns are wrong, the rows below aren't looked at.
 - An upload is previewed first, and nothing is saved until it's confirmed. That's refused, and a fresh preview is offered, if the draft's districts, themes, scales, figures or grades are no longer as they were. A pot counts as part of its theme, and a change of delegates doesn't count.

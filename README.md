@@ -6,9 +6,13 @@ The page is in Portuguese or English, as the browser asks. Mail and the spreadsh
 
 ## What a coordinator can still do
 
-A coordinator still chooses the delegates, and the app makes an abuse visible without judging it. Once ranking has opened, changing a seat or disabling its delegate is a *handover*. It goes in the public record and on the district's page, whoever was shut out gets a mail, and the results wait 72 hours. The new delegate can't read the old ranking, but can replace it. If nobody acts in that time, the results are published with whatever was sent last. Who is seated before ranking opens is in the record too, but brings no mail and no wait.
+A coordinator still chooses the delegates, and the app makes an abuse visible without judging it. Once ranking has opened, changing a seat or disabling its delegate is a *handover*. It goes in the public record and on the district's page, whoever was shut out gets a mail, and the results wait 72 hours from the handover, however late that mail arrives. The new delegate can't read the old ranking, but can replace it. If nobody acts in that time, the results are published with whatever was sent last. Who is seated before ranking opens is in the record too, but brings no mail and no wait.
 
 A coordinator also chooses the scales and enters the figures. The app shows them with their source, but can't check them against it, and changes to a draft don't go in the public record.
+
+## Limits
+
+- Confirming an upload sends the file and two copies of the draft, which together can't be over 16 MiB. With 120 themes and every figure filled in, that's about 700 districts. Past that, an upload is previewed but may be refused as too large, and nothing is saved.
 
 ## Starting it
 
@@ -55,7 +59,7 @@ Open http://127.0.0.1:8081/manage, sign in, and start a budget. With no mail set
 
 These proofs take the word of Stet's store and libraries, and suppose that memory and time don't run out. They don't cover signing in, so they believe the server about who is calling, and they go by the server's clock. A district's delegate is whichever account a coordinator has seated.
 
-**Checked on every change, but not proved:** locked grades are complete, a ranking has one to four different themes, a person has one seat in a year, districts are in alphabetical order, no district or theme is listed twice, only a theme with a scale has figures, and each scale is for population or for one of the plan's themes. A new release also checks the rows that it finds against `State.invariants`, and won't start if they disagree.
+**Checked on every change, but not proved:** locked grades are complete, a ranking has one to four different themes, a person holds one seat at a time, districts are in alphabetical order, no district or theme is listed twice, only a theme with a scale has figures, and each scale is for population or for one of the plan's themes. A new release also checks the rows that it finds against `State.invariants`, and won't start if they disagree.
 
 **Sealed rankings.** Three functions look inside one. One is proved to answer only that district's delegate, and before publication only if the record has them as its last sender. One is proved to answer only once the budget is published, and the third is a rule's check. The compiler stops other code from opening one as they do, but it wouldn't stop an index on the rankings from reading them. There's no such index today. That no reply gives away a ranking's themes, attendance or note is only tested, by comparing two worlds that differ just in those. A resident, another delegate, a delegate who is replaced and then seated again, and an admin each call the app's queries and mutations in both. Email addresses are tested in the same way. Neither test looks at timing or at mail.
 
