@@ -16,6 +16,7 @@ import ./scaled_city { census }
 import ./scales
 import ./stages
 import ./themes
+import ./town { march }
 import ./years
 
 // This fails if a delegate can see or change what's another's, or use what's only for coordinators.
@@ -142,6 +143,7 @@ fn try_coordinating(caller: TestClient, city: City) {
   _ = caller.post_call(Server.districts.remove(city.year, Seen.of(district)))
   _ = caller.post_call(Server.themes.remove(city.year, Seen.of(theme)))
   _ = caller.post_call(Server.stages.unlock(city.year))
+  _ = caller.post_call(Server.stages.extend(city.year, march(20, "09:00")))
   _ = caller.post_call(Server.stages.publish(city.year))
   _ = caller.post_call(Server.years.discard(city.year, Seen.of(city.plan())))
   _ = caller.post_call(Server.years.start(city.year))
@@ -157,7 +159,7 @@ fn play_while_ranking(scene: fn()) {
   play(() => {
     city = graded_city()
     city.lock()
-    city.open_ranking(time: 24h)
+    city.open_ranking()
     scene()
   })
 }

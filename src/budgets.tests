@@ -101,7 +101,7 @@ test "a district's page has its grades, and says if it got nothing for want of a
   play(() => {
     ((city, _), tab) = (ranking_city(), follow("Ilhas"))
     expect tab.texts(css(".grade")).join(" ") == "1 3 4 2 4 2" and tab.count(css(".figures")) == 0
-    wait(11m)
+    city.wait_for_deadline()
     city.publish()
     expect becomes_true(5s, () => tab.texts(css(".figures dd")) == ["R$0.00", "R$0.00"])
     expect tab.is_visible("This district didn't send a ranking, so it has no share of any pot.")

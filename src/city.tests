@@ -1,7 +1,7 @@
 // A small city for the scenes, with figures that are easy to work out by hand.
 import calls { Edit, ExportCall, Seen }
 import test_tabs { BrowserTab, css }
-import server/scenarios { TestClient }
+import server/scenarios { TestClient, move_clock, wait }
 import ../share/plan { Grade, Plan, Theme }
 import ../share/ranking { Attendance, Ranking }
 import ./account { signed_in }
@@ -35,7 +35,7 @@ pub fn graded_city() -> City {
 
 pub data Delegates { centro: TestClient, ilhas: TestClient, restinga: TestClient }
 
-// Each district has its delegate, and ranking is open for ten minutes.
+// Each district has its delegate, and ranking is open for four days.
 pub fn ranking_city() -> (City, Delegates) {
   city = graded_city()
   team = Delegates {
@@ -122,8 +122,15 @@ pub fn City.appoint(self, name: Str, district: Str) -> TestClient {
 
 pub fn City.lock(self) { @admin.send(Server.stages.lock(@year, Seen.of(@plan()))) }
 
-pub fn City.open_ranking(self, time: Duration = 10m) {
-  @admin.send(Server.stages.open_ranking(@year, Seen.of(@plan()), Clock.now() + time))
+pub fn City.open_ranking(self) {
+  @admin.send(Server.stages.open_ranking(@year, Seen.of(@plan()), Clock.now() + 96h))
+}
+
+// The clock jumps most of the way, and an open page sees the last seconds go by.
+pub fn City.wait_for_deadline(self, plus: Duration = 1s) {
+  :ranking(deadline) = @budget().stage else panic("ranking isn't open")
+  move_clock(deadline - 10s - Clock.now())
+  wait(10s + plus)
 }
 
 pub fn City.publish(self) { @admin.send(Server.stages.publish(@year)) }

@@ -119,8 +119,8 @@ test "a published budget goes on naming a delegate who never joined" {
     city = graded_city()
     bia_id = seat_an_invitee(city)
     city.lock()
-    city.open_ranking(time: 1m)
-    scenarios.wait(1m)
+    city.open_ranking()
+    city.wait_for_deadline()
     city.publish()
     if each(true, false) {
       city.admin.send(Server.people.withdraw(bia_id))

@@ -93,7 +93,7 @@ fn send(city: City, delegate: TestClient, theme_names: [Str]) {
 }
 
 fn publish_after_deadline(city: City) {
-  move_clock(11m)
+  city.wait_for_deadline()
   city.publish()
 }
 
@@ -123,7 +123,7 @@ test "the first year's rankings aren't counted while they're sealed, even for th
     (city, team) = draft_of_2028()
     lock_and_open(city)
     send(city, team.gloria, ["Health"])
-    move_clock(each(0m, 11m))
+    if each(false, true) { city.wait_for_deadline() }
     for reader in [anonymous(), copy team.gloria, copy team.centro, copy city.admin] {
       expect demand_shown(reader, 2028) is none
     }
@@ -136,7 +136,7 @@ test "last year's counts stay until this year's are published, even once every d
     last = demand_shown(anonymous(), 2028) else panic("it was published with rankings")
     lock_and_open(city)
     rank_in_2029(city, team)
-    move_clock(each(0m, 11m))
+    if each(false, true) { city.wait_for_deadline() }
     for reader in [anonymous(), copy team.norte, copy city.admin] {
       expect demand_shown(reader, 2029) == last
     }

@@ -48,8 +48,8 @@ test "a ranking is only taken between the opening and the deadline, which can be
     expect ana.send(saving) fails e and e.message == "Ranking hasn't opened yet."
     city.lock()
     expect ana.send(saving) fails e and e.message == "Ranking hasn't opened yet."
-    city.open_ranking(time: 1m)
-    wait(1m)
+    city.open_ranking()
+    city.wait_for_deadline()
     expect ana.send(saving) fails e and e.message.contains("The deadline has passed")
     city.admin.send(Server.stages.extend(year, Clock.now() + 1m))
     expect ana.send(saving) is not none
@@ -123,9 +123,10 @@ test "a delegate picks four themes, reorders them, and sees each one's points" w
 
 test "a ranking that arrives after the deadline is refused, and the page says so" with test_tabs {
   play(() => {
-    tab = ranking_city().1.ilhas.open_tab("/ranking")
+    (city, team) = ranking_city()
+    tab = team.ilhas.open_tab("/ranking")
     tab.click("Add Paving")
-    wait(9m + 58s)
+    city.wait_for_deadline(plus: -2s)
     tab.set_network(:late_request(4s), only: "/_calls/rankings/save")
     tab.click("Send the ranking")
     wait(20s)

@@ -18,11 +18,11 @@ test "a resident reads who did what, with the newest first" {
     city = graded_city()
     ana = city.appoint("ana", "Ilhas")
     city.lock()
-    city.open_ranking(time: 2m)
+    city.open_ranking()
     _ = ana.send(city.ranks("Ilhas", ["Paving"]))
-    city.admin.send(Server.stages.extend(year, Clock.now() + 5m))
+    city.admin.send(Server.stages.extend(year, Clock.now() + 96h + 5m))
     city.admin.send(Server.delegates.appoint(Seen.of(city.seat("Ilhas")), none))
-    scenarios.move_clock(72h)
+    city.wait_for_deadline()
     city.publish()
 
     tab = open_tab("/")
@@ -30,9 +30,9 @@ test "a resident reads who did what, with the newest first" {
     expect tab.texts(css(".record p")) == [
       "Admin published the results.",
       "Admin removed ana, and left Ilhas without a delegate.",
-      "Admin extended the deadline to March 1, 2027 at 9:05 AM.",
+      "Admin extended the deadline to March 5, 2027 at 9:05 AM.",
       "ana sent the ranking of Ilhas.",
-      "Admin opened ranking until March 1, 2027 at 9:02 AM.",
+      "Admin opened ranking until March 5, 2027 at 9:00 AM.",
       "Admin locked the grades.",
       "Admin made ana the delegate of Ilhas.",
       "Admin started the budget.",
@@ -86,7 +86,7 @@ test "a resident sees that a delegate was shut out, even if they were let in aga
     (city, _) = ranking_city()
     ana_id = city.seat("Ilhas").person_id else panic("she was appointed")
     city.admin.send(Server.people.set_disabled(ana_id, true))
-    scenarios.wait(11m)
+    city.wait_for_deadline()
     city.admin.send(Server.people.set_disabled(ana_id, false))
     scenarios.move_clock(72h)
     city.publish()

@@ -109,7 +109,7 @@ test "results wait for the deadline, and the coordinator is told who gets nothin
     expect tab.is_disabled("Publish the results")
     expect city.publish() fails e and e.message.contains("Wait for the deadline")
 
-    wait(11m)
+    city.wait_for_deadline()
     tab.click("Publish the results")
     expect tab.is_visible("No money will go to Centro and Restinga. This can't be undone.")
     tab.click("Publish")

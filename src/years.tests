@@ -73,10 +73,10 @@ test "last year's rankings don't count toward this year's results" {
     (admin, seen, ilhas) = (copy city.admin, Seen.of(city.plan()), city.id("Ilhas"))
     admin.send(Server.years.start(2029))
     admin.send(Server.stages.lock(2029, seen))
-    admin.send(Server.stages.open_ranking(2029, seen, Clock.now() + 1m))
+    admin.send(Server.stages.open_ranking(2029, seen, Clock.now() + 96h))
     sent: Ranking? = Ranking { priorities: [city.id("Paving")] }
     _ = team.ilhas.send(Server.rankings.save(2029, ilhas, Edit.of(none, sent)))
-    scenarios.wait(1m)
+    scenarios.move_clock(96h)
     admin.send(Server.stages.publish(2029))
     expect open_tab("/").texts(css(".districts strong")) == ["R$0.00", "R$1,000.00", "R$0.00"]
   })

@@ -82,7 +82,7 @@ def published_amounts():
     delegates = {name: seat_delegate(admin, ids[name]) for name in DISTRICTS}
     plan = admin.call("budgets/of_year", year=YEAR)["plan"]
     admin.call("stages/lock", year=YEAR, seen=plan)
-    deadline = (datetime.now(timezone.utc) + timedelta(days=1)).isoformat(timespec="seconds")
+    deadline = (datetime.now(timezone.utc) + timedelta(days=4)).isoformat(timespec="seconds")
     admin.call("stages/open_ranking", year=YEAR, seen=plan, deadline=deadline)
     collect_rankings(delegates, ids)
     assert "demand" not in Client().call("budgets/of_year", year=YEAR)  # The rankings are sealed.
