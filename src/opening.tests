@@ -1,0 +1,100 @@
+// Every district has at least 72 hours to send its ranking.
+import calls { Seen }
+import test_tabs { css }
+import server/scenarios { anonymous }
+import ./account { signed_in }
+import ./city { year }
+import ./main { play }
+import ./record
+import ./stages
+import ./town { Account, Town, locked_town, march, set_clock, tab_in_manaus }
+
+with scenarios
+
+fn open_until(town: Town, deadline: Moment) {
+  town.city.admin.send(Server.stages.open_ranking(year, Seen.of(town.city.plan()), deadline))
+}
+
+// Grades are locked, and Ana is disabled. A call takes some milliseconds, so it's just before
+// 09:00.
+fn town_without_ana() -> Town {
+  town = locked_town()
+  town.set_disabled(town.ana, true)
+  set_clock(march(1, "09:00") - 500ms)
+  town
+}
+
+test "a deadline that's under 72 hours away is refused, and changes nothing" {
+  play(() => {
+    town = town_without_ana()
+    before = anonymous().send(Server.record.newest(year, none))
+    expect open_until(town, each(march(1, "09:00") + 4s, march(4, "08:59"))) fails e
+      and e.message.contains("at least 72 hours")
+    expect town.city.budget().stage == :locked
+    expect anonymous().send(Server.record.newest(year, none)) == before
+  })
+}
+
+fn town_where_bia_has_sent() -> Town {
+  town = town_without_ana()
+  open_until(town, march(4, "09:00"))
+  town.send(town.bia, ["Paving", "Housing"])
+  town
+}
+
+test "a district that sends nothing is waited for until its 72 hours are over" {
+  play(() => {
+    town = town_where_bia_has_sent()
+    set_clock(march(4, "08:59"))
+    expect town.city.publish() fails e and e.message.contains("Wait for the deadline")
+    set_clock(march(4, "09:00") + 500ms)
+    town.city.publish()
+    expect town.totals() == (0, 160_000)
+  })
+}
+
+test "once every district has sent its ranking, the results needn't wait out the 72 hours" {
+  play(() => {
+    town = town_where_bia_has_sent()
+    set_clock(march(2, "09:00"))
+    town.set_disabled(town.ana, false)
+    town.send(Account { ..town.ana, client: signed_in("ana") }, ["Housing"])
+    town.city.publish()
+    expect town.totals() == (32_000, 128_000)
+  })
+}
+
+test "the form states the minimum, and warns of each delegate who is disabled" with test_tabs {
+  play(() => {
+    town = town_without_ana()
+    desk = town.city.admin.open_tab("/manage")
+    expect desk.has_text(css(".next-step"), "The deadline has to be at least 72 hours away.")
+    expect desk.texts(css(".alert")) == ["The delegate's account is disabled for Ilhas."]
+    desk.type("Deadline for rankings", "2027-03-04T08:59")
+    desk.click("Open ranking")
+    desk.click("Open it")
+    expect desk.is_visible("Choose a time that's at least 72 hours from now.")
+
+    town.set_disabled(town.bia, true)
+    expect shows_warnings(desk, ["The delegate's account is disabled for Ilhas and Sul."])
+    town.seat("Sul", none)
+    town.set_disabled(town.ana, false)
+    expect shows_warnings(desk, ["There's no delegate yet for Sul."])
+  })
+}
+
+fn shows_warnings(desk: test_tabs.BrowserTab, warnings: [Text]) -> Bool {
+  scenarios.becomes_true(5s, () => desk.texts(css(".alert.warning")) == warnings)
+}
+
+test "the form says the same in Portuguese" with test_tabs {
+  play(() => {
+    (_, desk) = (town_without_ana(), tab_in_manaus("admin", "/manage"))
+    expect desk.has_text(css(".next-step"), "O prazo precisa ser de pelo menos 72 horas.")
+    expect desk.texts(css(".alert")) == ["A conta do delegado está desativada para Ilhas."]
+    desk.type("Prazo para as prioridades", "2027-03-04T04:59")
+    desk.click("Abrir a priorização")
+    desk.click("Abrir")
+    expect desk.is_visible("Escolha um horário daqui a pelo menos 72 horas.")
+  })
+}
