@@ -65,6 +65,10 @@ A theme's *demand* is how many districts ranked it in one year, and how many put
 30. Only a published year's rankings are counted, since counts of sealed ones would break rule 13. That holds even after the deadline.
 31. Showing demand changes no ranking, grade or amount.
 
+### Time to rank
+
+32. When ranking opens, its deadline is at least 72 hours away, so a district that hasn't sent has that long to do so. A ranking that an earlier release opened keeps its deadline.
+
 ## Other rules
 
 - Only one budget is under way at a time, and each is for a later year than the last.

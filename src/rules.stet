@@ -62,6 +62,15 @@ pub fn ranked_themes_exist(before: State, after: State) -> Bool {
   })
 }
 
+// A deadline is never brought forward, and the rule below waits for it, so every district has this
+// long.
+pub fn there_is_time_to_rank(before: State, after: State, tx: Tx) -> Bool {
+  after.rounds.all_changes(before.rounds, (_, was, now) => {
+    some(:ranking(deadline)) = now?.stage else return true
+    was?.stage is some(:ranking(_)) or deadline >= tx.now + 72h
+  })
+}
+
 pub fn nobody_is_cut_off(before: State, after: State, tx: Tx) -> Bool {
   after.rounds.all_changes(before.rounds, (year, was, now) => {
     some(:ranking(deadline)) = was?.stage else return true

@@ -55,6 +55,7 @@ test "nobody makes themselves a delegate" {
 }
 
 const in_an_hour = Moment.epoch() + 1h
+const in_72_hours = Moment.epoch() + 72h
 
 // Ana is the delegate of Ilhas, and Bia of Centro.
 pub fn sample(stage: Stage) -> State {
@@ -86,8 +87,8 @@ test "a budget goes through its stages in order" {
   expect broken_rule(
     sample(:locked),
     "carla",
-    db => set_stage(edit db, :ranking(in_an_hour)),
-    events: [:opened(in_an_hour)],
+    db => set_stage(edit db, :ranking(in_72_hours)),
+    events: [:opened(in_72_hours)],
   ) is none
   wrong_steps: [(Stage, Stage)] = [
     (:grading, :ranking(in_an_hour)),
@@ -185,6 +186,19 @@ fn add_a_centavo(edit db: State) {
   _ = db.publications.update(2028, it => {
     it.results.divisions[0].shares[0].part.gets_leftover = true
   })
+}
+
+test "ranking opens for at least 72 hours, and one that's open can be extended by less" {
+  early = in_72_hours - 1ms
+  expect broken_rule(sample(:locked), "carla", db => set_stage(edit db, :ranking(early)), events: [
+    :opened(early),
+  ]) == "ranking opens for at least 72 hours"
+  expect broken_rule(
+    sample(:ranking(in_an_hour)),
+    "carla",
+    db => set_stage(edit db, :ranking(early)),
+    events: [:extended(early)],
+  ) is none
 }
 
 test "results wait for the deadline, or for every district" {
@@ -289,11 +303,11 @@ test "an entry can't be put in another's name, or given another time" {
 
 test "each change of stage is recorded, as the step that it was" {
   refusal = "each change of stage is recorded"
-  later = in_an_hour + 1h
+  later = in_72_hours + 1h
   steps: [(Stage, Stage, Event)] = [
     (:grading, :locked, :locked),
     (:locked, :grading, :unlocked),
-    (:locked, :ranking(in_an_hour), :opened(in_an_hour)),
+    (:locked, :ranking(in_72_hours), :opened(in_72_hours)),
     (:locked, :ranking(later), :opened(later)),
     (:ranking(in_an_hour), :ranking(later), :extended(later)),
   ]

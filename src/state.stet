@@ -191,6 +191,12 @@ pub State is saved_state.Stored {
     )
     proved require kept_deadline
 
+    kept_time = tx.keeps_rule(
+      "ranking opens for at least 72 hours",
+      rules.there_is_time_to_rank(before, after, tx),
+    )
+    proved require kept_time
+
     kept_waiting = tx.keeps_rule(
       "results wait for the deadline, or for every district",
       rules.nobody_is_cut_off(before, after, tx),
