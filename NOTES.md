@@ -83,7 +83,8 @@ A theme's *demand* is how many districts ranked it in one year, and how many put
 - A district that sends no ranking gets nothing. The coordinator is warned before publishing, and can extend the deadline.
 - A district's or a theme's name is saved as it reads, with single spaces and no invisible characters. No two districts, and no two themes, have the same name in a year, whatever their capitals.
 - The alphabet ignores capitals and accents, and puts Zona 2 before Zona 10. Names that it can't tell apart go by their characters' codes, so Se comes before Sé.
-- A deadline is at most 180 days away when it's set. It can be extended even after it has passed, until the results are published.
+- A deadline is at most 180 days away when it's set. It can be extended by any amount, even after it has passed, until the results are published.
+- The 72 hours run from the instant that ranking opens, so at 09:00:30 a deadline of 09:00 three days later is refused. The form states the minimum, and warns of each district whose delegate is missing or disabled. Ranking can still be opened then.
 - On the page, times are entered and shown in the device's time zone.
 - A ranking can be changed and sent again, but not withdrawn. Its attendance and its note are optional, and are published with it.
 - A send stops counting toward the limit exactly 24 hours later, and a refused one never counts. One too many changes nothing, adds no entry, and tells the delegate when they can send again. What they typed stays in the form.

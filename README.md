@@ -6,7 +6,7 @@ The page is in Portuguese or English, as the browser asks. Mail and the spreadsh
 
 ## What a coordinator can still do
 
-A coordinator still chooses the delegates, and the app makes an abuse visible without judging it. Once ranking has opened, changing a seat or disabling its delegate is a *handover*. It goes in the public record and on the district's page, whoever was shut out gets a mail, and the results wait 72 hours from the handover, however late that mail arrives. The new delegate can't read the old ranking, but can replace it. If nobody acts in that time, the results are published with whatever was sent last. Who is seated before ranking opens is in the record too, but brings no mail and no wait.
+A coordinator still chooses the delegates, and the app makes an abuse visible without judging it. Once ranking has opened, changing a seat or disabling its delegate is a *handover*. It goes in the public record and on the district's page, whoever was shut out gets a mail, and the results wait 72 hours from the handover, however late that mail arrives. The new delegate can't read the old ranking, but can replace it. If nobody acts in that time, the results are published with whatever was sent last. Who is seated before ranking opens is in the record too, but brings no mail and no wait. Ranking stays open for at least 72 hours, unless every district has sent.
 
 A coordinator also chooses the scales and enters the figures. The app shows them with their source, but can't check them against it, and changes to a draft don't go in the public record.
 
@@ -40,6 +40,7 @@ Open http://127.0.0.1:8081/manage, sign in, and start a budget. With no mail set
 - Under a scale, every grade is what its figure and the cuts give, and a missing figure is a missing grade. The check shares no code with the grading.
 - Only a district's own delegate changes its ranking, and only while ranking is open and before the deadline. The deadline is never brought forward.
 - Each seat and each ranking is for a district in that year's plan, and a ranking names only that year's themes.
+- When ranking opens, its deadline is at least 72 hours away. Any from then to 180 days is accepted for the locked plan.
 - A budget isn't published before the deadline while a district has yet to rank.
 - Results aren't saved less than 72 hours after a handover in that year's record.
 - A change that a coordinator makes, such as a handover, never changes or drops a ranking.

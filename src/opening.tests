@@ -18,6 +18,7 @@ fn open_until(town: Town, deadline: Moment) {
 // Grades are locked, and Ana is disabled. A call takes some milliseconds, so it's just before
 // 09:00.
 fn town_without_ana() -> Town {
+  set_clock(march(1, "08:00"))
   town = locked_town()
   town.set_disabled(town.ana, true)
   set_clock(march(1, "09:00") - 500ms)

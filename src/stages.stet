@@ -33,6 +33,8 @@ export mutation unlock(_: Staff, edit db: State, edit tx: Tx, year: Int) {
   record.add(edit db, edit tx, year, :unlocked)
 }
 
+const time_to_rank = 72h
+
 export mutation open_ranking(
   _: Staff,
   edit db: State,
@@ -41,6 +43,11 @@ export mutation open_ranking(
   seen: Seen<Plan>,
   deadline: Moment,
 ) {
+  // The rules would hold if every deadline were refused, so this says exactly which are taken.
+  claim if (old db).rounds.row(year) is some(was) and was.stage is :locked and was.plan == seen.value {
+    succeeds == (old tx.now + 72h <= deadline <= old tx.now + 24h * 180)
+  }
+
   saved = access.round(db, year)
   if saved.stage is :grading {
     fail calls.invalid("Lock the grades before you open ranking.")
@@ -49,6 +56,10 @@ export mutation open_ranking(
   if saved.stage is not :locked { fail calls.invalid("Ranking has already been opened.") }
   seen.check_unchanged(saved.plan)
   check_deadline(deadline, tx.now)
+  if deadline < tx.now + time_to_rank {
+    fail calls.invalid("Choose a time that's at least 72 hours from now.", field: "deadline")
+  }
+
   db.rounds.put(year, Round { ..saved, stage: :ranking(deadline) })
   record.add(edit db, edit tx, year, :opened(deadline))
 }

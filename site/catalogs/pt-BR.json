@@ -96,11 +96,13 @@
   "site/src/coordinators/next_step.Say.lock: Lock the grades": "Travar as notas",
   "site/src/coordinators/next_step.Say.lock_help: Residents can already see this draft. Locking fixes the districts, themes, pots and grades, so that every assembly knows them before it ranks.": "Os moradores já podem ver este rascunho. Travar fixa regiões, temas, verbas e notas, para que toda assembleia os conheça antes de priorizar.",
   "site/src/coordinators/next_step.Say.lock_title: Enter the pots and grades, and then lock them": "Informe as verbas e as notas, e depois trave tudo",
+  "site/src/coordinators/next_step.Say.minimum: The deadline has to be at least 72 hours away.": "O prazo precisa ser de pelo menos 72 horas.",
   "site/src/coordinators/next_step.Say.nothing_to_lock: Add a theme and a district first.": "Adicione primeiro um tema e uma região.",
   "site/src/coordinators/next_step.Say.open: Open ranking": "Abrir a priorização",
   "site/src/coordinators/next_step.Say.open_detail: The grades and pots can never be changed again. Delegates will have until {time}.": "As notas e as verbas nunca mais poderão ser alteradas. Os delegados terão até {time}.",
   "site/src/coordinators/next_step.Say.open_help: If someone finds a mistake before then, you can still unlock them.": "Se alguém achar um erro antes disso, você ainda pode destravá-las.",
   "site/src/coordinators/next_step.Say.open_title: Open ranking when the grades have been checked": "Abra a priorização quando as notas tiverem sido conferidas",
+  "site/src/coordinators/next_step.Say.shut_out: The delegate's account is disabled for {places}.": "A conta do delegado está desativada para {places}.",
   "site/src/coordinators/next_step.Say.start: Start the budget": "Começar o orçamento",
   "site/src/coordinators/next_step.Say.unlock: Unlock the grades": "Destravar as notas",
   "site/src/coordinators/next_step.Say.vacant: There's no delegate yet for {places}.": "Ainda não há delegado para {places}.",
@@ -422,6 +424,7 @@
   "text: Another tab is sending this.": "Outra aba está enviando isto.",
   "text: Cancel": "Cancelar",
   "text: Choose a time that's after the current deadline.": "Escolha um horário depois do prazo atual.",
+  "text: Choose a time that's at least 72 hours from now.": "Escolha um horário daqui a pelo menos 72 horas.",
   "text: Choose a time within the next 180 days.": "Escolha um horário dentro dos próximos 180 dias.",
   "text: Choose a year after the last budget's.": "Escolha um ano posterior ao do último orçamento.",
   "text: Choose from one to four different themes.": "Escolha de um a quatro temas diferentes.",

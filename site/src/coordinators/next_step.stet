@@ -3,8 +3,10 @@ import calls
 import locale
 import messages
 import widgets/dialog
-import /share/plan { Plan }
+import /share/plan { District, Plan }
 import /src/budgets { Budget }
+import /src/delegates { Seat }
+import /src/people { Person }
 import /src/stages
 import /src/years
 import ../format { deadline_text }
@@ -63,6 +65,9 @@ view LockStep(year: Int, plan: Plan) {
 view OpenStep(budget: Budget) {
   live decision = calls.deciding_on(budget.plan)
   live vacant = budget.plan.districts.filter(it => not budget.delegates.has(it.id))
+  live seats = Server.delegates.seats(budget.year)
+  live everyone = Server.people.list()
+  live shut_out = with_disabled_delegates(budget.plan, @seats else [], @everyone else [])
 
   fn open(deadline: Moment) {
     detail = say(:open_detail(deadline_text(deadline)))
@@ -75,6 +80,9 @@ view OpenStep(budget: Budget) {
   if not @vacant.is_empty() {
     <p class="alert warning">{say(:vacant(locale.list(@vacant.map(it => Text(it.name)))))}</p>
   }
+  if not @shut_out.is_empty() {
+    <p class="alert warning">{say(:shut_out(locale.list(@shut_out.map(it => Text(it.name)))))}</p>
+  }
   <form class="row fields" on.submit={await open(form)}>
     <Field label={say(:deadline)} name="deadline" type="datetime-local" required/>
     <button class="primary">{say(:open)}</button>
@@ -82,6 +90,14 @@ view OpenStep(budget: Budget) {
       {say(:unlock)}
     </button>
   </form>
+  <p class="muted">{say(:minimum)}</p>
+}
+
+fn with_disabled_delegates(budget: Plan, seats: [Seat], everyone: [Person]) -> List<District> {
+  disabled = everyone.filter(it => it.is_disabled)
+  seats
+    .filter(seat => disabled.any(person => person.id == seat.person_id))
+    .filter_map(seat => budget.district(seat.district_id))
 }
 
 table Say                  | text: Literal? {
@@ -96,7 +112,9 @@ table Say                  | text: Literal? {
   open_title               | `Open ranking when the grades have been checked`
   open_help                | `If someone finds a mistake before then, you can still unlock them.`
   vacant(places: Text)     | `There's no delegate yet for {places}.`
+  shut_out(places: Text) | `The delegate's account is disabled for {places}.`
   deadline                 | `Deadline for rankings`
+  minimum | `The deadline has to be at least 72 hours away.`
   open                     | `Open ranking`
   unlock                   | `Unlock the grades`
   ask_open                 | `Open ranking?`
