@@ -1,11 +1,16 @@
 // The invariants compare names as they're saved, so a name has to be saved as it reads.
-import calls { Edit }
+import calls { Edit, Seen }
+import test_tabs { css, open_tab }
 import server/scenarios { Reply }
 import ../share/plan { Name, Theme }
 import ./city { City, graded_city, year }
 import ./districts { Details }
+import ./figure_uploads { Preview }
 import ./main { play }
+import ./people
+import ./stages
 import ./themes
+import ./town { locked_town, new_account, ranked_town }
 
 with scenarios
 
@@ -78,4 +83,45 @@ test "a name that shows nothing is refused" {
 test "a name that was saved untidy still counts as taken" {
   expect are_same("Vila\u{a0} Nova\u{200b}", "VILA NOVA")
   expect not are_same("Vila Nova", "Vilanova") and not are_same("Sé", "Se")
+}
+
+fn invite(city: City, name: Text) -> Reply {
+  city.admin.post_call(Server.people.invite(name, "rui@example.com", :delegate))
+}
+
+fn names_of_people(city: City) -> List<Text> {
+  city.admin.send(Server.people.list()).map(person => person.name)
+}
+
+test "an invisible character in a new delegate's name can't hide the takeover" with test_tabs {
+  play(() => {
+    town = ranked_town()
+    town.seat("Sul", new_account("bia2", "Bia\u{202e}").id)
+    expect town.city.budget().delegates.get(town.city.id("Sul")) == "Bia"
+    expect open_tab("/budgets/2028/record").texts(css(".record p"))[0]
+      == "Admin made Bia, another account, the delegate of Sul in place of Bia."
+
+    expect invite(town.city, "\u{2800}").contains("Enter a name of up to 100 characters.")
+    expect invite(town.city, "Rui\nLima").status() == 200
+    expect names_of_people(town.city).has("Rui Lima")
+  })
+}
+
+fn upload(city: City, row: Str) -> Reply {
+  file: Text = "Região;Moradores\n{row}"
+  preview = city.admin.send(Server.figure_uploads.preview(year, file.bytes))
+  city.admin.post_call(Server.figure_uploads.confirm(year, file.bytes, Seen.of(preview)))
+}
+
+test "a blank or a control character doesn't make a second Sul, or put Zumbi first" {
+  play(() => {
+    city = locked_town().city
+    city.admin.send(Server.stages.unlock(year))
+    sul: Name = each("Sul\u{2800}", "Sul\u{2}")
+    expect send_name(city, :add_district, sul).contains("already a district")
+    expect upload(city, "{sul};250").status() == 200
+    for name in ["\u{2}Zumbi", "Vila\u{2800}Nova"] { city.add_district(name, 100) }
+    expect city.plan().districts.map(it => "{it.name} {it.residents}")
+      == ["Ilhas 100", "Sul 250", "Vila Nova 100", "Zumbi 100"]
+  })
 }
