@@ -24,14 +24,18 @@ table Unseen         | text: Str {
   zero_width_space   | "\u{200b}"
   left_to_right_mark | "\u{200e}"
   byte_order_mark    | "\u{feff}"
+  reversing_override | "\u{202e}"
+  braille_blank      | "\u{2800}"
+  start_of_text      | "\u{2}"
+  delete             | "\u{7f}"
 }
 
 type Gap = List<Unseen> where it.size <= 3
 
-fn written(gap: Gap) -> Text { gap.map(it => it.text).join("") }
+fn written(gap: [Unseen]) -> Text { gap.map(it => it.text).join("") }
 
-// Each way in which a plan gets a name.
-type Way = add_district | rename_district | add_theme | rename_theme
+// Each way in which a name is saved. Nobody can join without an invitation.
+type Way = add_district | rename_district | upload_district | add_theme | rename_theme | invite
 
 fn send_name(city: City, way: Way, name: Name) -> Reply {
   (district, theme) = (copy city.plan().districts[0], copy city.plan().themes[0])
@@ -42,6 +46,8 @@ fn send_name(city: City, way: Way, name: Name) -> Reply {
       change = Edit.of(details, Details { ..details, name })
       city.admin.post_call(Server.districts.update(year, district.id, change))
     }
+    :upload_district => upload(city, "\"{name}\";100")
+    :invite => invite(city, name)
     :add_theme => city.admin.post_call(Server.themes.add(year, Theme { ..theme, name }))
     :rename_theme => {
       change = Edit.of(theme, Theme { ..theme, name })
@@ -61,7 +67,9 @@ test "a name is saved as it reads, and can't then be listed again" (
     city = graded_city()
     typed: Name = "{written(before)}Vila {written(between)}Nova{written(after)}"
     expect send_name(city, way, typed).status() == 200
-    if way is :add_district | :rename_district {
+    if way is :invite {
+      expect names_of_people(city).has("Vila Nova")
+    } else if way is :add_district | :rename_district | :upload_district {
       expect city.plan().districts.last()?.name == "Vila Nova"
       expect send_name(city, :add_district, typed).contains("already a district")
     } else {
@@ -75,9 +83,33 @@ test "a name that shows nothing is refused" {
   play(() => {
     city = graded_city()
     for way in Way.all {
-      expect send_name(city, way, "\u{200b} \u{ad}").contains("Enter a name")
+      reason = if way is :upload_district { "has faults" } else { "Enter a name" }
+      for name in ["\u{200b} \u{ad}", written(Unseen.all)] {
+        expect send_name(city, way, name).contains(reason)
+      }
     }
   })
+}
+
+// Chromium draws nothing for these, though Unicode doesn't list them as invisible.
+const undrawn = "\u{fff9}\u{fffa}\u{fffb}\u{fffc}"
+
+test "every character is kept if it shows, and otherwise becomes a space or is dropped" {
+  set_time_limit(2m)
+  for code in 0..=0x10ffff {
+    character = Char.of(code) else continue
+    expected: Text = if character.is_space() or code == 0x2800 {
+      "a b"
+    } else if unicode.category(character) is :control
+        or unicode.is_default_ignorable(character)
+        or undrawn.contains("{character}") {
+      "ab"
+    } else {
+      "a{character}b"
+    }
+
+    expect read("a{character}b") == expected
+  }
 }
 
 test "a name that was saved untidy still counts as taken" {
