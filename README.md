@@ -12,6 +12,7 @@ A coordinator also chooses the scales and enters the figures. The app shows them
 
 ## Limits
 
+- Letters that only look alike aren't caught. Centro with a Cyrillic С is saved as a second district.
 - Confirming an upload sends the file and two copies of the draft, which together can't be over 16 MiB. With 120 themes and every figure filled in, that's about 700 districts. Past that, an upload is previewed but may be refused as too large, and nothing is saved.
 
 ## Starting it

@@ -3,6 +3,7 @@ import calls
 import unicode
 import ../share/plan { Name }
 import ../share/scale { Caption }
+import ./state { UserName }
 
 // The name to save for a district or a theme.
 pub fn tidy(typed: Name) -> Name {
@@ -10,6 +11,11 @@ pub fn tidy(typed: Name) -> Name {
 }
 
 pub fn read(written: Str) -> Name? { Name.of(as_it_reads(written)) }
+
+pub fn tidy_person(typed: UserName) -> UserName {
+  UserName.of(as_it_reads(typed))
+    else fail calls.invalid("Enter a name of up to 100 characters.", field: "name")
+}
 
 // The text to save for a scale's source, or for what it measures.
 pub fn tidy_caption(typed: Caption, field: Str) -> Caption {
@@ -23,6 +29,15 @@ pub fn are_same(a: Str, b: Str) -> Bool { key(a) == key(b) }
 pub fn key(name: Str) -> Text { unicode.name_key(as_it_reads(name)) }
 
 fn as_it_reads(name: Str) -> Text {
-  visible = unicode.split_where(name, unicode.is_default_ignorable).join("")
-  unicode.words(visible).join(" ")
+  visible = unicode.split_where(name, is_invisible).join("")
+  unicode.words(visible.replace(braille_blank, " ")).join(" ")
+}
+
+const braille_blank = "\u{2800}"
+
+// Tabs and line breaks are control characters too, but they show as gaps. Browsers draw nothing for
+// the marks from U+FFF9, which stand for annotations and embedded objects.
+fn is_invisible(character: Char) -> Bool {
+  is_control = Int(character) is 0..=0x1f | 0x7f..=0x9f | 0xfff9..=0xfffc
+  (is_control and not character.is_space()) or unicode.is_default_ignorable(character)
 }

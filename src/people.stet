@@ -62,7 +62,7 @@ export mutation invite(
   role: Role,
 ) -> After<Invitation, Text> {
   account_mail.check_can_send()
-  After(Invitation { name, email, role })
+  After(Invitation { name: names.tidy_person(name), email, role })
 }
 
 data Invitation { name: UserName, email: Text, role: Role }
