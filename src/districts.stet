@@ -17,7 +17,9 @@ pub data Slot { year: Int, district_id: Text, theme_id: Text? }
 export mutation add(staff: Staff, edit db: State, edit tx: Tx, year: Int, typed: Details) -> Text {
   var draft = access.plan_to_edit(db, staff, year)
   id = tx.new_id()
-  insert(edit draft, District { id, name: names.tidy(typed.name), residents: typed.residents })
+  name = names.tidy(typed.name)
+  check_name_is_free(draft, name)
+  insert(edit draft, District { id, name, residents: typed.residents })
   db.save_draft(year, draft)
   id
 }
@@ -33,6 +35,7 @@ export mutation update(
   saved = draft.districts.remove(position(draft, id))
   typed = change.over(Details { name: saved.name, residents: saved.residents })
   details = Details { ..typed, name: names.tidy(typed.name) }
+  if details.name != saved.name { check_name_is_free(draft, details.name) }
   insert(edit draft, District { ..saved, name: details.name, residents: details.residents })
 
   // The order may have changed, but every seat still has its district.
@@ -108,11 +111,13 @@ fn position(draft: Plan, id: Str) -> Size {
     else fail calls.not_found("That district has been removed.")
 }
 
-fn insert(edit draft: Plan, take district: District) {
-  if draft.districts.any(other => names.are_same(other.name, district.name)) {
+fn check_name_is_free(draft: Plan, name: Name) {
+  if draft.districts.any(other => names.are_same(other.name, name)) {
     fail calls.invalid("There's already a district with that name.", field: "name")
   }
+}
 
+fn insert(edit draft: Plan, take district: District) {
   draft.districts.push(district)
   alphabetize(edit draft.districts)
 }

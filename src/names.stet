@@ -28,6 +28,25 @@ pub fn are_same(a: Str, b: Str) -> Bool { key(a) == key(b) }
 
 pub fn key(name: Str) -> Text { unicode.name_key(as_it_reads(name)) }
 
+// Finds a saved name by any of its spellings. If an earlier release saved two that read the same,
+// each is found by its exact spelling, and any other spelling finds the tidy one.
+pub type Finder { positions: Map<Text, Int> }
+
+pub fn Finder.new(saved: [Name]) -> Finder {
+  var positions = Map<Text, Int>()
+  for position, name in saved {
+    positions[name] = position
+    tidied = read(name) else continue
+    if tidied == name or not positions.has(key(name)) { positions[key(name)] = position }
+  }
+
+  Finder { positions }
+}
+
+pub fn Finder.position_of(self, written: Str) -> Int? {
+  @positions.get(written) else @positions.get(key(written))
+}
+
 fn as_it_reads(name: Str) -> Text {
   visible = unicode.split_where(name, is_invisible).join("")
   unicode.words(visible.replace(braille_blank, " ")).join(" ")

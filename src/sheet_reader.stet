@@ -88,11 +88,12 @@ fn Reading.read_header(edit self, draft: Plan) -> List<Column> {
     fail @give_up(:wrong_header, @lines.row_number)
   }
 
-  themes = Map.of(draft.themes_with_scales(), theme => (names.key(theme.name), theme.id))
+  themes = draft.themes_with_scales()
+  known = names.Finder(themes.map(theme => theme.name))
   var columns = headings[..2].map(label => Column { label, theme_id: none })
   for heading in headings[2..] {
     label = if heading.is_empty() { "{columns.size + 1}" } else { Text(heading.first_bytes(240)) }
-    theme_id = themes.get(names.key(heading))
+    theme_id = known.position_of(heading).map(at => themes[at].id)
     if theme_id is none {
       @note(:unknown_column, label)
     } else if columns.any(earlier => earlier.theme_id == theme_id) {
@@ -106,7 +107,7 @@ fn Reading.read_header(edit self, draft: Plan) -> List<Column> {
 }
 
 fn Reading.read_rows(edit self, draft: Plan, columns: [Column]) -> List<Row> {
-  known = Map.of(draft.districts, district => (names.key(district.name), district))
+  known = names.Finder(draft.districts.map(district => district.name))
   var rows = List<Row>(), listed = Set<Text>(), count = 0
   while @next_cells() is some(cells) {
     count += 1
@@ -116,8 +117,8 @@ fn Reading.read_rows(edit self, draft: Plan, columns: [Column]) -> List<Row> {
       continue
     }
 
-    key = names.key(cells[0])
-    saved: read District? = known.get(key)
+    saved: District? = known.position_of(cells[0]).map(at => draft.districts[at])
+    key: Text = saved?.name else names.key(cells[0])
     is_repeat = listed.has(key)
     name: Name? = saved?.name else names.read(cells[0])
     listed.add(key)

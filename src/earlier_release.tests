@@ -1,0 +1,22 @@
+// Stands in for an earlier release, which saved rows that today's mutations wouldn't.
+import system { FakeEnv }
+import server/members
+import server/saved_state
+import server/scenarios { kill, main_host, start }
+import ./roles { Role }
+import ./state { database, State }
+
+// Stops the server, changes its data, and starts it again. The rules only let a coordinator do
+// that, so the change is part of adding another admin, and works once in a scene.
+pub fn as_saved_earlier(change: pure fn(edit State)) {
+  kill()
+  main_host().run_function(() => {
+    vars = Map.of([("EMAIL", "earlier@example.com"), ("PASSWORD", "a-password")], ((name, value)) => (Text(name), Text(value)))
+    with Env = FakeEnv { vars }, saved_state.Store = database.open(state.store_options) {
+      members.add_admin_from_env_with("EMAIL", "PASSWORD", database, Role.admin.rank(), (draft, _) => change(edit draft.state))
+      database.close()
+    }
+  })
+
+  start([])
+}

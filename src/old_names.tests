@@ -1,0 +1,97 @@
+// Names that an earlier release saved untidy. They stay as they are.
+import calls { Edit, Seen }
+import server/scenarios { anonymous, kill, start }
+import ../share/plan { Theme }
+import ./city { City, year }
+import ./districts { Details }
+import ./earlier_release { as_saved_earlier }
+import ./figure_uploads
+import ./main { play }
+import ./stages
+import ./themes
+import ./town { Town, locked_town, march, set_clock }
+import ./years
+
+with scenarios
+
+const second_sul = "Sul\u{2800}"
+
+// The results are published. Besides Sul there's a district that reads the same, and besides Paving
+// a theme. Bia was replaced by an account whose name ends in a right-to-left override.
+fn town_with_twins() -> Town {
+  town = locked_town()
+  town.city.admin.send(Server.stages.unlock(year))
+  town.city.add_district("Twin", 50, population: 2, shortages: [2, 2])
+  successor_id = town.other_ana.id
+  as_saved_earlier(db => {
+    db.names.put(successor_id, "Bia\u{202e}")
+    _ = db.rounds.update(year, it => {
+      it.plan.districts[2].name = second_sul
+      it.plan.themes[1].name = "Paving\u{2800}"
+    })
+  })
+
+  town.city.lock()
+  town.city.open_ranking()
+  town.send(town.ana, ["Paving", "Paving\u{2800}"])
+  town.send(town.bia, ["Paving"])
+  town.seat("Sul", successor_id)
+  town.city.wait_for_deadline()
+  town.city.publish()
+  town
+}
+
+fn next_year(town: Town) -> City {
+  town.city.admin.send(Server.years.start(2029))
+  City { ..town.city, year: 2029 }
+}
+
+test "a budget with names that read the same still opens, and the next year's can be started" {
+  play(() => {
+    town = town_with_twins()
+    published = town.city.budget()
+    kill()
+    start([])
+    expect next_year(town).plan() == published.plan
+    expect town.city.budget() == published and town.totals() == (110_000, 50_000)
+  })
+}
+
+fn residents(city: City) -> List<Int> { city.plan().districts.map(it => Int(it.residents)) }
+
+fn upload(city: City, file: [u8]) {
+  preview = city.admin.send(Server.figure_uploads.preview(city.year, file))
+  city.admin.send(Server.figure_uploads.confirm(city.year, file, Seen.of(preview)))
+}
+
+test "an upload tells two such districts apart, and any other spelling means the tidy one" {
+  play(() => {
+    city = next_year(town_with_twins())
+    upload(city, anonymous().get("/budgets/2029/figures.csv").body.bytes)
+    upload(city, "Região;Moradores\n{second_sul};7\nSul;8".bytes)
+    expect residents(city) == [100, 8, 7]
+    upload(city, "Região;Moradores\nSUL\u{2};9".bytes)
+    expect residents(city) == [100, 9, 7]
+  })
+}
+
+fn edit_district(city: City, position: Int, typed: Details) {
+  saved = copy city.plan().districts[position]
+  change = Edit.of(Details { name: saved.name, residents: saved.residents }, typed)
+  _ = city.admin.send(Server.districts.update(city.year, saved.id, change))
+}
+
+test "the tidy one of two such names can still be edited, and the other once it's renamed" {
+  play(() => {
+    city = next_year(town_with_twins())
+    edit_district(city, 1, Details { name: "Sul", residents: 8 })
+    expect edit_district(city, 2, Details { name: second_sul, residents: 7 }) fails e
+      and e.message.contains("already a district")
+    edit_district(city, 2, Details { name: "Sul 2", residents: 7 })
+    expect residents(city) == [100, 8, 7]
+
+    paving = copy city.plan().themes[0]
+    change = Edit.of(paving, Theme { ..paving, pot: 5 })
+    expect city.admin.send(Server.themes.update(city.year, paving.id, change)).pot == 5
+  })
+}
