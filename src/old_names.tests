@@ -1,15 +1,19 @@
 // Names that an earlier release saved untidy. They stay as they are.
 import calls { Edit, Seen }
-import server/scenarios { anonymous, kill, start }
+import test_tabs { css, open_tab }
+import server/scenarios { anonymous, checkpoint, kill, start }
 import ../share/plan { Theme }
 import ./city { City, year }
 import ./districts { Details }
 import ./earlier_release { as_saved_earlier }
 import ./figure_uploads
+import ./handover_mail { recipients }
 import ./main { play }
+import ./people
+import ./record
 import ./stages
 import ./themes
-import ./town { Town, locked_town, march, set_clock }
+import ./town { Town, locked_town, ranked_town }
 import ./years
 
 with scenarios
@@ -54,6 +58,35 @@ test "a budget with names that read the same still opens, and the next year's ca
     start([])
     expect next_year(town).plan() == published.plan
     expect town.city.budget() == published and town.totals() == (110_000, 50_000)
+  })
+}
+
+test "an entry with an override in a name stays as it was saved, and reads from left to right"
+    with test_tabs {
+  play(() => {
+    _ = town_with_twins()
+    expect anonymous().send(Server.record.newest(year, none)).lines[1].event
+      == :handover("Sul", :replaced("Bia\u{202e}", "Bia"))
+    tab = open_tab("/budgets/2028/record")
+    expect tab.texts(css(".record p"))[1]
+      == "Admin made Bia, another account, the delegate of Sul in place of Bia."
+    tab.click("Português")
+    expect tab.texts(css(".record p"))[1]
+      == "Admin nomeou Bia, outra conta, para representar Sul no lugar de Bia."
+  })
+}
+
+test "a coordinator's untidy name doesn't scramble or break up a handover's mail" {
+  play(() => {
+    town = ranked_town()
+    (carla, id) = people.invited("carla", :coordinator)
+    name: Text = each("C D\u{202e}", "C\r\nD", "C\u{0}\rD\n")
+    as_saved_earlier(db => db.names.put(id, name))
+    since = checkpoint()
+    carla.send(Server.people.set_disabled(town.ana.id, true))
+    expect recipients(since) == ["ana@example.com"]
+    expect since.outgoing_calls("MAIL")[0].body.lines()[0]
+      == "C D desativou a sua conta, que representa Ilhas, no orçamento de 2028."
   })
 }
 
