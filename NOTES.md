@@ -65,9 +65,10 @@ A theme's *demand* is how many districts ranked it in one year, and how many put
 30. Only a published year's rankings are counted, since counts of sealed ones would break rule 13. That holds even after the deadline.
 31. Showing demand changes no ranking, grade or amount.
 
-### Time to rank
+### Time to rank, and names
 
 32. When ranking opens, its deadline is at least 72 hours away, so a district that hasn't sent has that long to do so. A ranking that an earlier release opened keeps its deadline.
+33. No saved name scrambles the words around it, on a page or in a mail, so a handover's entry can be read as it was written.
 
 ## Other rules
 
@@ -84,6 +85,7 @@ A theme's *demand* is how many districts ranked it in one year, and how many put
 - A name is saved as it reads, whether it's a district's, a theme's or a person's, and whether it's typed or uploaded. U+2800, tabs and line breaks count as spaces, which are single and only between words. Other control characters and invisible ones are dropped. A name with nothing left is refused.
 - No two districts, and no two themes, have the same name in a year, whatever their capitals.
 - A name that an earlier release saved stays as it is, also in a new year's copy, until its district or theme is edited. If two of them read the same, the untidy one has to be renamed when it's edited. In an upload each goes by its exact spelling, and any other spelling means the tidy one.
+- Pages and mail show such a name as it reads, or as � if nothing is left. The spreadsheets, and the field that edits it, have it as it was saved.
 - The alphabet ignores capitals and accents, and puts Zona 2 before Zona 10. Names that it can't tell apart go by their characters' codes, so Se comes before Sé.
 - A deadline is at most 180 days away when it's set. It can be extended by any amount, even after it has passed, until the results are published.
 - The 72 hours run from the instant that ranking opens, so at 09:00:30 a deadline of 09:00 three days later is refused. The form states the minimum, and warns of each district whose delegate is missing or disabled. Ranking can still be opened then.

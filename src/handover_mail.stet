@@ -6,6 +6,7 @@ import smtp
 import tzdata
 import server/jobs
 import server/mail
+import ../share/legible { shown }
 import ./mail_settings { Mailer }
 import ./record { Handover }
 import ./state { database }
@@ -54,15 +55,16 @@ fn send(mailer: Mailer, job: jobs.Job<Notice>) {
 }
 
 fn Notice.body(self) -> Text {
+  district = shown(@district)
   deed: Text = match @change {
-    :seated(_) | :replaced(_, _) => "nomeou outra conta para representar {@district} no seu lugar"
-    :unseated(_) => "retirou você da representação de {@district}"
-    :disabled(_) => "desativou a sua conta, que representa {@district}"
+    :seated(_) | :replaced(_, _) => "nomeou outra conta para representar {district} no seu lugar"
+    :unseated(_) => "retirou você da representação de {district}"
+    :disabled(_) => "desativou a sua conta, que representa {district}"
   }
 
   brasilia = tzdata.load("America/Sao_Paulo") else panic("that zone is built in")
   end = brasilia.format("%d/%m/%Y às %H:%M:%S, no horário de Brasília (UTC%:z)", @wait_end)
-  "{@author} {deed}, no orçamento de {@year}.\n\n"
+  "{shown(@author)} {deed}, no orçamento de {@year}.\n\n"
     + "O resultado não pode ser publicado antes de {end}. "
     + "Se você não concorda, procure a coordenação até lá.\n"
 }

@@ -1,6 +1,7 @@
 // Names that people type or paste. Two that read the same on the page mustn't count as different.
 import calls
 import unicode
+import ../share/legible { as_it_reads }
 import ../share/plan { Name }
 import ../share/scale { Caption }
 import ./state { UserName }
@@ -45,18 +46,4 @@ pub fn Finder.new(saved: [Name]) -> Finder {
 
 pub fn Finder.position_of(self, written: Str) -> Int? {
   @positions.get(written) else @positions.get(key(written))
-}
-
-fn as_it_reads(name: Str) -> Text {
-  visible = unicode.split_where(name, is_invisible).join("")
-  unicode.words(visible.replace(braille_blank, " ")).join(" ")
-}
-
-const braille_blank = "\u{2800}"
-
-// Tabs and line breaks are control characters too, but they show as gaps. Browsers draw nothing for
-// the marks from U+FFF9, which stand for annotations and embedded objects.
-fn is_invisible(character: Char) -> Bool {
-  is_control = Int(character) is 0..=0x1f | 0x7f..=0x9f | 0xfff9..=0xfffc
-  (is_control and not character.is_space()) or unicode.is_default_ignorable(character)
 }

@@ -1,5 +1,6 @@
 // A user's own account.
 import messages
+import /share/legible { shown }
 import ../../src/account
 import ./layout { Field, Layout }
 
@@ -8,7 +9,7 @@ view AccountScreen() at "/account" in Layout {
   var is_changed = false
 
   <title>{say(:title)}</title>
-  <hgroup><h1>{say(:title)}</h1><p>{@name}</p></hgroup>
+  <hgroup><h1>{say(:title)}</h1><p>{shown(@name)}</p></hgroup>
   <form
     class="card"
     on.submit={

@@ -3,6 +3,7 @@ import fields
 import locale
 import messages
 import extra/data_table { Column }
+import /share/legible { shown }
 import /share/plan { Grade, Plan, Theme }
 import ./table_pages { TablePages }
 
@@ -36,7 +37,7 @@ pub view GradeTable(plan: Plan) {
 pub view GradeScale() { <p class="muted">{say(:scale)}</p> }
 
 pub fn district_rows(budget: Plan) -> List<DistrictRow> {
-  budget.districts.map(it => DistrictRow { id: it.id, name: it.name, residents: it.residents })
+  budget.districts.map(it => DistrictRow { id: it.id, name: shown(it.name), residents: it.residents })
 }
 
 pub fn grade_columns(themes: [Theme]) -> List<Column> {
@@ -46,19 +47,19 @@ pub fn grade_columns(themes: [Theme]) -> List<Column> {
     data_table.column("population", say(:population), has_data: false),
   ]
 
-  first + themes.map(theme => data_table.column(theme.id, theme.name, has_data: false))
+  first + themes.map(theme => data_table.column(theme.id, shown(theme.name), has_data: false))
 }
 
 // This is none for a column that has no grades.
 pub fn cell_at(budget: Plan, district_id: Str, field: Str) -> GradeCell? {
   district = try budget.district(district_id)
   if field == "population" {
-    label = say(:population_of(district.name))
+    label = say(:population_of(shown(district.name)))
     return GradeCell { district_id, theme_id: none, label, grade: district.population }
   }
 
   theme = try budget.theme(field)
-  label = say(:shortage_of(theme.name, district.name))
+  label = say(:shortage_of(shown(theme.name), shown(district.name)))
   GradeCell { district_id, theme_id: theme.id, label, grade: district.shortages.get(theme.id) }
 }
 

@@ -6,6 +6,7 @@ import locale
 import messages
 import router
 import widgets/dialog
+import /share/legible { as_it_reads, shown }
 import ../../src/account { Viewer }
 import ./sign_in { SignInAgain }
 
@@ -78,8 +79,8 @@ fn in_language(language: Str) -> Href {
 
 view AccountLinks(viewer: Viewer?) {
   if viewer is some(person) {
-    <a href="/account" aria-label={say(:account)} title={person.name}>
-      <Avatar name={person.name}/>
+    <a href="/account" aria-label={say(:account)} title={shown(person.name)}>
+      <Avatar name={as_it_reads(person.name)}/>
     </a>
     <button class="ghost" on.click={Server.sign_out("/")}>{say(:sign_out)}</button>
   } else {

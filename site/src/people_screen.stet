@@ -1,6 +1,7 @@
 // The coordinators' list of accounts. For anyone else the query is refused, and they get the error
 // page.
 import messages
+import /share/legible { shown }
 import ../../src/account
 import ../../src/people { Person }
 import ../../src/roles { Role }
@@ -43,7 +44,7 @@ view PeopleScreen() at "/people" in Layout {
 view PersonRow(person: Person, is_admin: Bool) {
   <li tabindex="-1">
     <div>
-      "{person.name} ({person.email})"
+      "{shown(person.name)} ({person.email})"
       <small>
         {role_name(person.role)}
         if person.is_invited { ", {say(:invited)}" }

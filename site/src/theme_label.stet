@@ -1,9 +1,10 @@
 // A theme has the same icon and color wherever it's shown, and its symbol decides both.
 import icons { Icon }
+import /share/legible { shown }
 import /share/plan { Symbol, Theme }
 
 pub view ThemeLabel(theme: Theme) {
-  <span class="theme-label"><SymbolIcon symbol={theme.symbol}/>{theme.name}</span>
+  <span class="theme-label"><SymbolIcon symbol={theme.symbol}/>{shown(theme.name)}</span>
 }
 
 pub view SymbolIcon(symbol: Symbol) {

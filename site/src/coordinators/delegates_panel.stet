@@ -3,6 +3,7 @@ import calls
 import locale
 import messages
 import widgets/dialog
+import /share/legible { shown }
 import /share/plan { District }
 import /src/budgets { Budget }
 import /src/delegates { Seat }
@@ -49,9 +50,9 @@ view SeatRow(seat: Seat, district: District, holder: Person?, free: List<Person>
 
   <li>
     <div>
-      <strong>{district.name}</strong>
+      <strong>{shown(district.name)}</strong>
       <small>
-        if holder is some(person) { "{person.name} · {person.email}" } else { {say(:nobody)} }
+        if holder is some(person) { "{shown(person.name)} · {person.email}" } else { {say(:nobody)} }
       </small>
     </div>
     if holder?.is_disabled == true {
@@ -61,14 +62,14 @@ view SeatRow(seat: Seat, district: District, holder: Person?, free: List<Person>
     }
     <button
       class="small"
-      aria-label={say(:choose_for(district.name))}
+      aria-label={say(:choose_for(shown(district.name)))}
       on.click={@is_choosing = true}
     >
       {say(:choose)}
     </button>
     if @is_choosing {
       <AppointDialog
-        district={district.name}
+        district={shown(district.name)}
         holder={holder}
         free={free}
         on.choose={
@@ -115,7 +116,7 @@ view AppointDialog(district: Str, holder: Person?, free: List<Person>, on.choose
 }
 
 view PersonOption(person: Person) {
-  <option value={person.id}>"{person.name} ({person.email})"</option>
+  <option value={person.id}>"{shown(person.name)} ({person.email})"</option>
 }
 
 table Say                 | text: Literal? {

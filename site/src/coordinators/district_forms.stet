@@ -3,6 +3,7 @@ import calls
 import editing { Draft }
 import messages
 import widgets/dialog
+import /share/legible { shown }
 import /share/plan { District }
 import /src/districts { Details }
 import ../layout { Field }
@@ -32,7 +33,7 @@ pub view DistrictEditor(year: Int, district: District, on.close) {
   var draft = Draft.of(Details { name: district.name, residents: district.residents })
 
   fn remove() {
-    question = say(:ask_remove(district.name))
+    question = say(:ask_remove(shown(district.name)))
     if await dialog.confirm(question, accept: say(:yes), is_destructive: true) {
       await Server.districts.remove(year, @decision.seen)
     }

@@ -3,6 +3,7 @@ import icons { Icon }
 import locale
 import messages
 import extra/data_table
+import /share/legible { shown }
 import /share/plan { Grade, Plan }
 import /share/scale { Figure }
 import /src/districts { Slot }
@@ -62,7 +63,7 @@ view GradeEditor(year: Int, plan: Plan, on.open: Text) {
             <FigureField
               slot={Slot { year, district_id: row.id, theme_id: theme.id }}
               saved={plan.district(row.id)?.figures.get(theme.id)}
-              aria-label={say(:figure_of(theme.name, row.name))}
+              aria-label={say(:figure_of(shown(theme.name), row.name))}
             />
             <GradeBadge grade={found.grade}/>
           </div>

@@ -3,6 +3,7 @@ import calls
 import locale
 import messages
 import widgets/dialog
+import /share/legible { shown }
 import /share/plan { District, Plan }
 import /src/budgets { Budget }
 import /src/delegates { Seat }
@@ -78,10 +79,10 @@ view OpenStep(budget: Budget) {
 
   <hgroup><h2>{say(:open_title)}</h2><p>{say(:open_help)}</p></hgroup>
   if not @vacant.is_empty() {
-    <p class="alert warning">{say(:vacant(locale.list(@vacant.map(it => Text(it.name)))))}</p>
+    <p class="alert warning">{say(:vacant(locale.list(@vacant.map(it => shown(it.name)))))}</p>
   }
   if not @shut_out.is_empty() {
-    <p class="alert warning">{say(:shut_out(locale.list(@shut_out.map(it => Text(it.name)))))}</p>
+    <p class="alert warning">{say(:shut_out(locale.list(@shut_out.map(it => shown(it.name)))))}</p>
   }
   <form class="row fields" on.submit={await open(form)}>
     <Field label={say(:deadline)} name="deadline" type="datetime-local" required/>

@@ -2,6 +2,7 @@
 import locale
 import messages
 import widgets/dialog
+import /share/legible { shown }
 import /src/budgets { Budget }
 import /src/stages
 import ../format { deadline_text, in_local_time, wait_end_text }
@@ -10,7 +11,7 @@ import ../layout { Field }
 pub view PublishStep(budget: Budget, deadline: Moment) {
   live time = deadline_text(deadline)
   live awaited = budget.plan.districts.filter(it => not budget.have_ranked.has(it.id))
-  live awaited_names = locale.list(@awaited.map(it => Text(it.name)))
+  live awaited_names = locale.list(@awaited.map(it => shown(it.name)))
   live is_due = budget.is_past_deadline or @awaited.is_empty()
 
   fn publish() {

@@ -3,6 +3,7 @@ import calls
 import icons { Icon }
 import messages
 import widgets/dialog
+import /share/legible { shown }
 import /share/plan { Plan }
 import /share/scale { Scale }
 import /src/scales
@@ -26,7 +27,7 @@ pub view ScalesPanel(year: Int, plan: Plan, may_edit: Bool) {
       <ScaleRow
         year={year}
         theme_id={theme.id}
-        name={theme.name}
+        name={shown(theme.name)}
         scale={plan.theme_scales.get(theme.id)}
         may_edit={may_edit}
       >

@@ -3,6 +3,7 @@ import calls
 import icons { Icon }
 import messages
 import widgets/dialog
+import /share/legible { shown }
 import /share/plan { Theme }
 import /src/themes
 import ../format { money }
@@ -34,7 +35,7 @@ view ThemeRow(year: Int, theme: Theme, may_edit: Bool) {
   var is_editing = false
 
   fn remove() {
-    question = say(:ask_remove(theme.name))
+    question = say(:ask_remove(shown(theme.name)))
     if await dialog.confirm(
       question,
       detail: say(:remove_detail),
@@ -51,12 +52,12 @@ view ThemeRow(year: Int, theme: Theme, may_edit: Bool) {
     if may_edit {
       <button
         class="ghost icon"
-        aria-label={say(:change(theme.name))}
+        aria-label={say(:change(shown(theme.name)))}
         on.click={@is_editing = true}
       >
         <Icon name={icons.pencil}/>
       </button>
-      <button class="ghost icon" aria-label={say(:remove(theme.name))} on.click={await remove()}>
+      <button class="ghost icon" aria-label={say(:remove(shown(theme.name)))} on.click={await remove()}>
         <Icon name={icons.trash_2}/>
       </button>
     }

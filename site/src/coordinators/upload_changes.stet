@@ -3,6 +3,7 @@ import fields
 import locale
 import messages
 import extra/data_table
+import /share/legible { shown }
 import /share/plan { District, Grade, Plan }
 import ../table_pages { TablePages }
 
@@ -14,7 +15,7 @@ data Line { id: Text, district: Text, subject: Text, figure: Text, grade: Text }
 Line is fields.Fields
 
 pub view UploadChanges(before: Plan, after: Plan) {
-  live added = after.districts.filter(it => before.district(it.id) is none).map(it => Text(it.name))
+  live added = after.districts.filter(it => before.district(it.id) is none).map(it => shown(it.name))
   live lines = changes(before, after)
   live columns = [
     data_table.column("district", say(:district)),
@@ -35,7 +36,7 @@ pub view UploadChanges(before: Plan, after: Plan) {
 }
 
 fn changes(before: Plan, after: Plan) -> List<Line> {
-  subjects: List<Text> = [say(:population)] + after.themes.map(theme => Text(theme.name))
+  subjects: List<Text> = [say(:population)] + after.themes.map(theme => shown(theme.name))
   var lines = List<Line>()
   for district in after.districts {
     earlier = before.district(district.id).map(it => readings(it, before))
@@ -44,7 +45,7 @@ fn changes(before: Plan, after: Plan) -> List<Line> {
       if was == now { continue }
       lines.push(Line {
         id: "{lines.size}",
-        district: district.name,
+        district: shown(district.name),
         subject: subjects[i],
         figure: "{was.figure} → {now.figure}",
         grade: if was.grade == now.grade {

@@ -1,5 +1,6 @@
 // Why a spreadsheet of figures was refused.
 import messages
+import /share/legible { shown }
 import /share/upload_limits { most_districts, most_faults_listed }
 import /src/sheet_reader { Fault, Problem }
 
@@ -18,7 +19,7 @@ pub view UploadFaults(faults: List<Fault>) {
 
 fn place(fault: Fault) -> Say? {
   row = "{try fault.row}"
-  if fault.column is some(column) { Say.at_cell(row, column) } else { Say.at_row(row) }
+  if fault.column is some(column) { Say.at_cell(row, shown(column)) } else { Say.at_row(row) }
 }
 
 table explanation(problem: Problem) -> Say {

@@ -4,6 +4,7 @@ import editing { Draft }
 import icons { Icon }
 import messages
 import extra/sortable { Move, Sortable }
+import /share/legible { shown }
 import /share/formula
 import /share/plan { District, Theme }
 import /share/ranking { Place, Ranking, most_priorities }
@@ -83,7 +84,7 @@ view OfferRow(theme: Theme, demand: Demand?, district: District, is_full: Bool, 
     <button
       type="button"
       class="small"
-      aria-label={say(:add_theme(theme.name))}
+      aria-label={say(:add_theme(shown(theme.name)))}
       disabled={is_full}
       on.click={on.add()}
     >
@@ -103,7 +104,7 @@ view Priorities(chosen: List<Theme>, district: District, on.move: Move<Text>, on
       class="priorities"
       items={chosen}
       id={theme => theme.id}
-      name={theme => theme.name}
+      name={theme => shown(theme.name)}
       label={say(:chosen)}
       on.move={on.move(value)}
     >
@@ -112,7 +113,7 @@ view Priorities(chosen: List<Theme>, district: District, on.move: Move<Text>, on
         <button
           type="button"
           class="ghost icon"
-          aria-label={say(:remove(theme.name))}
+          aria-label={say(:remove(shown(theme.name)))}
           on.click={on.remove(theme.id)}
         >
           <Icon name={icons.x}/>

@@ -1,5 +1,6 @@
 // Where a delegate enters what their district's assembly decided.
 import messages
+import /share/legible { shown }
 import /share/plan { District }
 import /share/ranking { Ranking }
 import /src/budgets { Budget }
@@ -18,7 +19,7 @@ view RankingScreen() at "/ranking" in Layout {
       and @latest is some(budget)
       and budget.plan.district(mine.district_id) is some(district) {
     <hgroup>
-      <h1>{say(:title(district.name, "{budget.year}"))}</h1>
+      <h1>{say(:title(shown(district.name), "{budget.year}"))}</h1>
       <p>{say(situation(budget))}</p>
     </hgroup>
     <StageSteps stage={budget.stage}/>

@@ -1,6 +1,7 @@
 // A budget's two lists: its districts, and its pots.
 import messages
 import text_search
+import /share/legible { shown }
 import /share/formula { Results }
 import /share/plan { District }
 import /src/budgets { Budget }
@@ -10,7 +11,7 @@ import ../theme_label { ThemeLabel }
 
 pub view DistrictList(budget: Budget) {
   var search = ""
-  live shown = budget.plan.districts.filter(it => text_search.contains(it.name, @search))
+  live found = budget.plan.districts.filter(it => text_search.contains(it.name, @search))
   live largest =
     budget.plan.districts.map(it => budget.results?.total_for(it.id) else 0).max() else 0
 
@@ -18,13 +19,13 @@ pub view DistrictList(budget: Budget) {
     <h2>{say(:districts)}</h2>
     <input type="search" aria-label={say(:find)} placeholder={say(:find)} value={edit @search}/>
   </div>
-  if @shown.is_empty() {
+  if @found.is_empty() {
     <p class="empty">
       {say(if @search.is_empty() { :no_districts } else { :no_match })}
     </p>
   }
   <ul class="districts">
-    for district in @shown {
+    for district in @found {
       <DistrictRow budget={budget} district={district} largest={@largest}/>
     }
   </ul>
@@ -32,7 +33,7 @@ pub view DistrictList(budget: Budget) {
 
 view DistrictRow(budget: Budget, district: District, largest: Int) {
   <li>
-    <a href="/budgets/{budget.year}/districts/{district.id}">{district.name}</a>
+    <a href="/budgets/{budget.year}/districts/{district.id}">{shown(district.name)}</a>
     if budget.results is some(results) {
       <strong class="number">{money(results.total_for(district.id))}</strong>
       <MoneyBar results={results} district_id={district.id} largest={largest}/>
@@ -54,7 +55,7 @@ view MoneyBar(results: Results, district_id: Str, largest: Int) {
       <span
         class="tint-{division.theme.symbol.name}"
         style.width="{percent_of(amount, largest)}%"
-        title="{division.theme.name}: {money(amount)}"
+        title="{shown(division.theme.name)}: {money(amount)}"
       ></span>
     }
   </div>

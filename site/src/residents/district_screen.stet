@@ -1,5 +1,6 @@
 // One district's amount, explained point by point.
 import messages
+import /share/legible { shown }
 import /share/formula { Results }
 import /share/plan { District }
 import /share/ranking { Ranking }
@@ -20,7 +21,7 @@ view DistrictScreen(year: Int, id: Text) at "/budgets/{year}/districts/{id}" in 
 
   <BudgetLink year={year}/>
   if @budget.plan.district(id) is some(district) {
-    <title>"{district.name}, {year}"</title>
+    <title>"{shown(district.name)}, {year}"</title>
     <DistrictBanner budget={@budget} district={district}/>
     if @budget.results is some(results) {
       <Explanation budget={@budget} district={district} results={results}/>
@@ -43,10 +44,10 @@ view DistrictScreen(year: Int, id: Text) at "/budgets/{year}/districts/{id}" in 
 view DistrictBanner(budget: Budget, district: District) {
   <div class="banner">
     <hgroup>
-      <h1>{district.name}</h1>
+      <h1>{shown(district.name)}</h1>
       <p>
         {say(:residents(district.residents))}
-        if budget.delegates.get(district.id) is some(name) { " · {say(:delegate(name))}" }
+        if budget.delegates.get(district.id) is some(name) { " · {say(:delegate(shown(name)))}" }
       </p>
     </hgroup>
     if budget.results?.total_for(district.id) is some(total) {

@@ -2,6 +2,7 @@
 import fields
 import messages
 import extra/data_table { Column }
+import /share/legible { shown }
 import /share/formula { Division, Share }
 import /share/plan { District }
 import /share/ranking { ranking_points }
@@ -44,6 +45,7 @@ pub view DivisionTable(division: Division, districts: List<District>) {
   <data_table.Table table={@table} label={say(:shares)} class="shares">
     view cell(row, field) {
       match field {
+        "name" => "{shown(row.name)}"
         "points" => <strong>"{row.points}"</strong>
         "rounded_down" => "{money(row.rounded_down)}"
         "remainder" => "{row.remainder}/{division.total_points()}"

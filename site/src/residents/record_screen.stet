@@ -1,6 +1,7 @@
 // A budget's public record, with the newest entry first.
 import locale
 import messages
+import /share/legible { shown }
 import /src/record { Line }
 import ../format { deadline_text }
 import ../layout { Layout }
@@ -28,24 +29,25 @@ pub view RecordLines(lines: List<Line>) {
 }
 
 fn sentence(line: Line) -> Say {
+  who = shown(line.author)
   match line.event {
-    :started => :started(line.author)
-    :discarded => :discarded(line.author)
-    :locked => :locked(line.author)
-    :unlocked => :unlocked(line.author)
-    :opened(deadline) => :opened(line.author, deadline_text(deadline))
-    :extended(deadline) => :extended(line.author, deadline_text(deadline))
-    :appointed(district, delegate) => :appointed(line.author, district, delegate)
-    :vacated(district) => :vacated(line.author, district)
-    :disabled(district, delegate) => :disabled(line.author, district, delegate)
-    :enabled(district, delegate) => :enabled(line.author, district, delegate)
-    :handover(district, :seated(delegate)) => :appointed(line.author, district, delegate)
+    :started => :started(who)
+    :discarded => :discarded(who)
+    :locked => :locked(who)
+    :unlocked => :unlocked(who)
+    :opened(deadline) => :opened(who, deadline_text(deadline))
+    :extended(deadline) => :extended(who, deadline_text(deadline))
+    :appointed(district, delegate) => :appointed(who, shown(district), shown(delegate))
+    :vacated(district) => :vacated(who, shown(district))
+    :disabled(district, delegate) => :disabled(who, shown(district), shown(delegate))
+    :enabled(district, delegate) => :enabled(who, shown(district), shown(delegate))
+    :handover(district, :seated(delegate)) => :appointed(who, shown(district), shown(delegate))
     :handover(district, :replaced(delegate, last)) =>
-      :replaced(line.author, district, delegate, last)
-    :handover(district, :unseated(delegate)) => :unseated(line.author, district, delegate)
-    :handover(district, :disabled(delegate)) => :disabled(line.author, district, delegate)
-    :ranked(district) => :ranked(line.author, district)
-    :published => :published(line.author)
+      :replaced(who, shown(district), shown(delegate), shown(last))
+    :handover(district, :unseated(delegate)) => :unseated(who, shown(district), shown(delegate))
+    :handover(district, :disabled(delegate)) => :disabled(who, shown(district), shown(delegate))
+    :ranked(district) => :ranked(who, shown(district))
+    :published => :published(who)
   }
 }
 

@@ -1,5 +1,6 @@
 // The three steps from a district's ranking of a theme to its share of that pot.
 import messages
+import /share/legible { shown }
 import /share/apportion { Part }
 import /share/formula { Division, Share }
 import /src/budgets { Budget }
@@ -36,7 +37,7 @@ pub view ShareCard(budget: Budget, division: Division, share: Share) {
           )}
         </p>
         <a href="/budgets/{budget.year}/themes/{division.theme.id}">
-          {say(:see_all(division.theme.name))}
+          {say(:see_all(shown(division.theme.name)))}
         </a>
       </li>
       <li>
@@ -56,7 +57,7 @@ view PointsBar(budget: Budget, division: Division, district_id: Str) {
       <span
         class.own={share.score.district_id == district_id}
         style.width="{percent_of(share.part.points, division.total_points())}%"
-        title={budget.plan.district(share.score.district_id)?.name}
+        title={budget.plan.district(share.score.district_id).map(it => shown(it.name))}
       >
         "{share.part.points}"
       </span>

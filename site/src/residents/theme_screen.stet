@@ -1,5 +1,6 @@
 // One pot, and how it was divided among the districts that ranked its theme.
 import messages
+import /share/legible { shown }
 import /share/formula { Division }
 import /share/plan { Plan, Theme }
 import /src/budgets
@@ -15,7 +16,7 @@ view ThemeScreen(year: Int, id: Text) at "/budgets/{year}/themes/{id}" in Layout
 
   <BudgetLink year={year}/>
   if @budget.plan.theme(id) is some(theme) {
-    <title>"{theme.name}, {year}"</title>
+    <title>"{shown(theme.name)}, {year}"</title>
     <ThemeBanner theme={theme} division={@division}/>
     if @budget.demand is some(demand) { <p class="demand">{demand_line(demand, id)}</p> }
     match @division {
@@ -33,7 +34,7 @@ view ThemeScreen(year: Int, id: Text) at "/budgets/{year}/themes/{id}" in Layout
 
 view ThemeBanner(theme: Theme, division: Division?) {
   <div class="banner">
-    <hgroup><h1>{theme.name}</h1><p>{say(:rule)}</p></hgroup>
+    <hgroup><h1>{shown(theme.name)}</h1><p>{say(:rule)}</p></hgroup>
     <dl class="figures">
       <div><dt>{say(:pot)}</dt><dd>{money(theme.pot.units)}</dd></div>
       if division is some(divided) {
