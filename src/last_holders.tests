@@ -2,9 +2,11 @@
 import calls { Edit, Seen }
 import test_tabs { css, open_tab }
 import server/scenarios
+import server/scenarios { anonymous }
 import ./city { City, year }
 import ./districts { Details }
 import ./main { play }
+import ./record { Event }
 import ./stages
 import ./town { Town, locked_town, new_account }
 
@@ -65,5 +67,64 @@ test "a district that's removed and added again has no last holder" {
     lock_and_open(town.city)
     town.seat("Ilhas", town.ana.id)
     expect newest_entry() == "Admin made Ana the delegate of Ilhas."
+  })
+}
+
+type Place = ilhas | sul | norte
+type Step = add(Place) | remove(Place) | rename(Place, Place) | seat_ana(Place) | empty(Place)
+type Steps = List<Step> where 4 <= it.size <= 10
+
+table title(place: Place) -> Str {
+  :ilhas => "Ilhas"
+  :sul   => "Sul"
+  :norte => "Norte"
+}
+
+// Each district in the draft, with who last held its seat, if anyone has.
+type LastHolders = Map<Place, Text?>
+
+fn take_step(town: Town, edit held: LastHolders, step: Step) {
+  match step {
+    :add(place) if not held.has(place) => {
+      add(town.city, title(place))
+      held[place] = none
+    }
+    :remove(place) if held.has(place) and held.size > 1 => {
+      remove(town.city, title(place))
+      _ = held.swap_remove(place)
+    }
+    :rename(from, to) if held.has(from) and not held.has(to) => {
+      rename(town.city, title(from), title(to))
+      held[to] = held.swap_remove(from) else never
+    }
+    :seat_ana(place)
+        if held.has(place) and not town.city.budget().delegates.values().has("Ana") => {
+      town.seat(title(place), town.ana.id)
+      held[place] = "Ana"
+    }
+    :empty(place) if held.has(place) => town.seat(title(place), none)
+    else => {}
+  }
+}
+
+test "whatever is done to a draft, a handover names just whoever last held that district's seat" (
+  steps: Steps,
+) {
+  set_time_limit(3m)
+  play(() => {
+    town = draft_town()
+    var held: LastHolders = Map()
+    (held[:ilhas], held[:sul]) = ("Ana", "Bia")
+    for step in steps { take_step(town, edit held, step) }
+    lock_and_open(town.city)
+
+    for place, last in held {
+      town.seat(title(place), new_account(place.name, "Davi").id)
+      expected: Event = :handover(
+        title(place),
+        if last is some(name) { :replaced("Davi", name) } else { :seated("Davi") },
+      )
+      expect anonymous().send(Server.record.newest(year, none)).lines[0].event == expected
+    }
   })
 }

@@ -100,8 +100,8 @@ pub fn State.last_holder(self, seat: (Int, Text)) -> Holder? {
   // A rule and the code both call this, so they'd agree with a slip in it.
   claim if @delegates.row(seat) is some(holder_id) {
     result == Holder { id: holder_id, name: @names.row(holder_id) else "" }
-  } else if @leavers.row(seat) is some(leaver) {
-    result == leaver
+  } else {
+    result == @leavers.row(seat)
   }
 
   id = @delegates.get(seat) else return @leavers.get(seat) else record.leaver(self, seat)
