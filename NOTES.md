@@ -45,7 +45,7 @@ There are none.
 A *handover* is filling a seat, emptying it, replacing its holder, or disabling a seated delegate's account, from when ranking opens until the results are published, even after the deadline. Enabling an account isn't one, and nor is a request that changes nothing. One coordinator can make one, with no second approval.
 
 22. A handover never changes or drops the ranking that a district has sent.
-23. A handover's entry names whoever lost the seat. If the account that's seated isn't the seat's last holder that year, the entry names that holder and says that this is another account, even if the names match or the seat stood empty between.
+23. A handover's entry names whoever lost the seat. If the account that's seated isn't the seat's last holder that year, the entry names that holder and says that this is another account, even if the names match or the seat stood empty between. It names as last holder only someone who held that seat. A district that's added has a new seat, even under a name that was used before, and one that's renamed keeps its last holder.
 24. Results are never published less than 72 hours after a handover in that year, including one that an earlier release recorded.
 
 ### Scales and figures
@@ -100,7 +100,7 @@ A theme's *demand* is how many districts ranked it in one year, and how many put
 - A district has at most one delegate, and a person holds one seat at a time. Someone who is moved may send a ranking for the new district too.
 - While a budget is under way, a district's delegate can't be made a coordinator, and their invitation can't be withdrawn.
 - Inviting someone again before they've joined replaces their link, their role and their name. If they have a seat, another name is refused, so to correct one, empty the seat first.
-- Where a seat was emptied before the app kept track of last holders, the record gives only a name. The last holder's account is known if they sent a ranking, or if no other has that name. Otherwise whoever is seated next is called another account.
+- Where a seat was emptied before the app kept track of last holders, the record gives only names, and its last holder is guessed from them once, as README.md says. That holder's account is known if they sent a ranking, or if no other has that name. Otherwise whoever is seated next is called another account.
 - The wait runs from the handover. Neither a late mail nor a successor's send restarts it.
 - While results wait after a handover, the refusal, the coordinator's page and the budget's public page say when the wait ends, to the second. The deadline doesn't move by itself.
 - Whoever loses a seat or is disabled in a handover gets one mail, in Portuguese, if they have joined. It gives the district, what was done, by whom, and when the wait ends, in Brasília time. It has nothing of the ranking. If mail can't be sent, the handover still goes through, and the mail is tried again for three days.

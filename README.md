@@ -13,6 +13,7 @@ A coordinator also chooses the scales and enters the figures. The app shows them
 ## Limits
 
 - Letters that only look alike aren't caught. Centro with a Cyrillic С is saved as a second district.
+- An early release emptied seats without saving who had left. For the budget that's under way, the first start on such data looks for them in the public record, by the district's name. It leaves out entries from before the district was added, and those that a saved last holder accounts for. The guess can still be wrong if districts had been renamed before that start.
 - Confirming an upload sends the file and two copies of the draft, which together can't be over 16 MiB. With 120 themes and every figure filled in, that's about 700 districts. Past that, an upload is previewed but may be refused as too large, and nothing is saved.
 
 ## Starting it
@@ -47,7 +48,7 @@ Open http://127.0.0.1:8081/manage, sign in, and start a budget. With no mail set
 - A change that a coordinator makes, such as a handover, never changes or drops a ranking.
 - A budget has results once it's published, and not before. They go by all of the rankings that were saved that year, and no others, and they pass an audit against that year's plan. The audit shares no code with the formula.
 - Each change of a stage, a deadline, a seat or a ranking adds an entry to that year's public record, which says what changed, and has its true author and time.
-- From when ranking opens until the results are published, a change of seat is recorded as a handover. Its entry names whoever lost the seat, and says so if the new account isn't the last holder's. If the seat was never filled, or an earlier release emptied it, the app looks for a last holder by name. That isn't proved, and can be wrong (see REVIEWS.md).
+- From when ranking opens until the results are published, a change of seat is recorded as a handover. Its entry names whoever lost the seat, and says so if the new account isn't the last holder's. An empty seat's last holder is whoever last left that same seat that year, whatever its district has been called, and one that was never filled has none. The exception is a guess that's made once about old data (see Limits), which is only tested.
 - A delegate adds no entry to the record but a send, and none if 20 of theirs are found in the last 24 hours. That the index finds them all is only tested.
 - Saved results and entries in the public record are never changed or removed.
 
@@ -80,7 +81,7 @@ test/large_city.py checks 96 districts on the built server against sums and coun
 ## Where things are
 
 - share/ has the formula, which both sides use. Start at formula.stet and apportion.stet. scale.stet and grading.stet turn figures into grades, and audit.stet checks what they all give. legible.stet says how a name reads.
-- src/ is the server. state.stet has the data, rules.stet and invariants.stet the rules, access.stet who may do what, handovers.stet the wait, and demand.stet each theme's demand. figure_sheet.stet writes the spreadsheet of figures, sheet_reader.stet reads one, and figure_uploads.stet previews and saves it. city.tests, scaled_city.tests and town.tests set up the places that the scenes use, and earlier_release.tests gives them old data.
+- src/ is the server. state.stet has the data, rules.stet and invariants.stet the rules, access.stet who may do what, handovers.stet the wait, old_seats.stet the guess about old data, and demand.stet each theme's demand. figure_sheet.stet writes the spreadsheet of figures, sheet_reader.stet reads one, and figure_uploads.stet previews and saves it. city.tests, scaled_city.tests and town.tests set up the places that the scenes use, and earlier_release.tests gives them old data.
 - site/src/ is the page, with a folder each for residents, delegates and coordinators. A file's words are in a table at its end, and their Portuguese is in site/catalogs/. `stet build` lists any that are missing.
 
 The page uses Stet's look, data_table, sortable, dialog, tabs, avatar, icons and the file button from uploads. It leaves out data_table's grid, which can only edit a record's fixed fields, while the grades have a column for each theme. It also leaves out the combobox, since the few people who have no district yet fit in a plain select, and the queue from uploads, which follows mutations, while a file first goes to a query that saves nothing.

@@ -1,7 +1,7 @@
 // The public record of who did what to a budget, and when. It never says what a ranking holds.
 import server/backend { Tx }
 import ./account
-import ./state { Holder, State }
+import ./state { State }
 
 pub type Event =
   | started
@@ -54,26 +54,6 @@ pub fn last_send(db: State, year: Int, district_id: Str) -> Entry? {
   district = try db.rounds.get(year)?.plan.district(district_id)
   sends = db.record.all_with_key(it => it.sends, (year, district.name))
   db.record.get(try sends.reversed().limit(1).keys().first())
-}
-
-// The last holder of a seat that an earlier release emptied, which kept only their name. Their
-// account is known if they sent a ranking, or if no other has that name.
-pub fn leaver(db: State, seat: (Int, Text)) -> Holder? {
-  (year, district_id) = seat
-  district = try db.rounds.get(year)?.plan.district(district_id)
-  entries = db.record
-    .all_with_key(it => it.seats, year)
-    .values()
-    .filter(it => it.event.seat() == district.name)
-  if entries.last()?.event is not some(:vacated(_)) { return none }
-  appointment = try entries.last_where(it => it.event is :appointed(_, _))
-  :appointed(_, name) = appointment.event else return none
-  if last_send(db, year, district_id) is some(send) and send.at >= appointment.at {
-    return Holder { id: send.author_id, name }
-  }
-
-  namesakes = db.names.all().keys().filter(id => db.names.get(id) == name)
-  Holder { id: if namesakes is [only] { only } else { none }, name }
 }
 
 // This entry says that the district's ranking was sent, and no later one does.

@@ -188,13 +188,17 @@ fn handover_to(before: State, seat: (Int, Text), person_id: Text?) -> Handover {
 }
 
 // Otherwise a coordinator could empty a seat first, and a new account would pass for the old one.
+// Only once may a last holder be filled in, for a seat that has none.
 pub fn leavers_are_remembered(before: State, after: State) -> Bool {
+  if before.has_settled_old_seats and not after.has_settled_old_seats { return false }
+  is_settling = after.has_settled_old_seats and not before.has_settled_old_seats
   after.delegates.all_changes(before.delegates, (seat, was, now) => {
     id = was else return true
     now is not none or after.leavers.get(seat) == Holder { id, name: before.names.get(id) else "" }
   })
-    and after.leavers.all_changes(before.leavers, (seat, _, _) => {
-      before.delegates.has(seat) and not after.delegates.has(seat)
+    and after.leavers.all_changes(before.leavers, (seat, was, _) => {
+      (before.delegates.has(seat) or (is_settling and was is none))
+        and not after.delegates.has(seat)
     })
 }
 

@@ -405,6 +405,23 @@ test "an empty seat remembers its last holder" {
   expect broken_rule(before, "carla", db => db.leavers.clear()) == refusal
 }
 
+test "a last holder can be filled in just once, and only for a seat that has none" {
+  refusal = "an empty seat remembers its last holder"
+  var before = sample(:locked)
+  unseat_ana(edit before)
+  expect broken_rule(before, "", db => settle(edit db, "sul")) is none
+  expect broken_rule(before, "", db => settle(edit db, each("ilhas", "centro"))) == refusal
+
+  before.has_settled_old_seats = true
+  expect broken_rule(before, "", db => settle(edit db, "sul")) == refusal
+  expect broken_rule(before, "carla", db => { db.has_settled_old_seats = false }) == refusal
+}
+
+fn settle(edit db: State, district_id: Str) {
+  db.has_settled_old_seats = true
+  db.leavers.put((2028, district_id), Holder { id: "davi", name: "Davi" })
+}
+
 test "each ranking that's sent is recorded, under its own district" {
   expect broken_rule(sample(:ranking(in_an_hour)), "ana", db => rank(edit db, "ilhas"), events: [
     :ranked("Centro"),

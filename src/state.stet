@@ -26,7 +26,7 @@ pub data SentRanking { ranking: Ranking, at: Moment }
 pub data Publication { results: Results, at: Moment }
 
 // The name is kept too, since an invitation can be renamed or withdrawn once it's off its seat.
-// The id is none only if `record.leaver` can't tell it.
+// The id is none only if `old_seats.leaver` can't tell it.
 pub data Holder { id: Text?, name: Text }
 
 pub data DelegateIndexes { person: store.Index<(Int, Text)> }
@@ -65,6 +65,7 @@ pub type State {
 
   // Who had each seat when it was last emptied.
   pub leavers: store.Table<(Int, Text), Holder> = store.Table(),
+  pub has_settled_old_seats: Bool = false,
 
   // These have the same keys. Each is owned by its district, and sealed until it's published.
   pub rankings: store.Table<(Int, Text), Private<SentRanking>> = store.Table(),
@@ -104,7 +105,7 @@ pub fn State.last_holder(self, seat: (Int, Text)) -> Holder? {
     result == @leavers.row(seat)
   }
 
-  id = @delegates.get(seat) else return @leavers.get(seat) else record.leaver(self, seat)
+  id = @delegates.get(seat) else return @leavers.get(seat)
   Holder { id, name: @names.get(id) else "" }
 }
 
@@ -146,6 +147,7 @@ pub State is saved_state.Stored {
       rounds: _,
       delegates: _,
       leavers: _,
+      has_settled_old_seats: _,
       rankings: _,
       publications: _,
       record: _,

@@ -27,36 +27,18 @@ test "a start refuses a ranking that's out of place" {
 
 // ## Rows that an earlier release saved
 
-// Ana and Davi are both called Ana. Each event is a minute after the last, and only Ana sends.
+// Ana and Davi are both called Ana. Each event is a minute after the last, and only Ana sends. The
+// entries' ids sort after the districts'.
 pub fn with_old_record(events: [Event]) -> State {
   var db = sample(:ranking(Moment.epoch() + 240h))
   for (id, name) in [("ana", "Ana"), ("davi", "Ana"), ("bia", "Bia")] { db.names.put(id, name) }
   for i, event in events {
     (author_id, author) = if event is :ranked(_) { ("ana", "Ana") } else { ("carla", "Carla") }
     entry = Entry { at: Moment.epoch() + 1m * i, author_id, author, event }
-    db.record.insert((2028, i.zero_pad(4)), entry)
+    db.record.insert((2028, "later {i.zero_pad(4)}"), entry)
   }
 
   db
-}
-
-fn last_holder_after(events: [Event]) -> Holder? {
-  var db = with_old_record(events)
-  db.delegates.clear()
-  db.last_holder((2028, "ilhas"))
-}
-
-test "the last holder of a seat that was emptied without a trace is found in the record" {
-  (ana, bia, emptied): (Event, Event, Event) =
-    (:appointed("Ilhas", "Ana"), :appointed("Ilhas", "Bia"), :vacated("Ilhas"))
-  expect last_holder_after([:appointed("Centro", "Bia"), :vacated("Centro")]) is none
-  expect last_holder_after([ana, bia, emptied]) == Holder { id: "bia", name: "Bia" }
-  expect last_holder_after([ana, :ranked("Ilhas"), emptied]) == Holder { id: "ana", name: "Ana" }
-  expect last_holder_after([ana, :ranked("Ilhas"), ana, emptied])
-    == Holder { id: none, name: "Ana" }
-
-  // This Ilhas was never emptied, so it has been renamed, and another district has its name.
-  expect last_holder_after([ana]) is none
 }
 
 test "a handover that an earlier release recorded holds up the results, counting from the opening" {
