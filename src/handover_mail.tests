@@ -1,4 +1,6 @@
-import server/scenarios { Checkpoint, checkpoint, kill, set_peer, wait }
+import server/scenarios {
+  Behavior, Checkpoint, checkpoint, kill, set_peer, set_peer_behavior, wait,
+}
 import ./main { play }
 import ./people { invited }
 import ./town { locked_town, march, ranked_town, set_clock }
@@ -86,5 +88,30 @@ test "a coordinator can't spoil the mail with an odd name" {
     carla.send(Server.people.set_disabled(town.ana.id, true))
     expect recipients(since) == ["ana@example.com"]
     expect since.outgoing_calls("MAIL")[0].contains("O resultado não pode ser publicado antes de")
+  })
+}
+
+// Both seats are emptied while the relay answers Ana's address with this code.
+fn refuse_ana(code: Int) -> Checkpoint {
+  (town, since) = (ranked_town(), checkpoint())
+  set_peer_behavior("smtp", Behavior { response: :status(code), path: "ana@example.com" })
+  for district in ["Ilhas", "Sul"] { town.seat(district, none) }
+  since
+}
+
+fn restart() {
+  kill()
+  scenarios.start([])
+}
+
+test "a mail that's refused arrives once the relay is put right, two days and a restart later" {
+  play(() => {
+    since = refuse_ana(each(550, 552))
+    expect recipients(since) == ["bia@example.com"]
+    restart()
+    wait(48h)
+    set_peer_behavior("smtp", Behavior { path: "ana@example.com" })
+    wait(48h)
+    expect recipients(since) == ["bia@example.com", "ana@example.com"]
   })
 }
