@@ -115,3 +115,47 @@ test "a mail that's refused arrives once the relay is put right, two days and a 
     expect recipients(since) == ["bia@example.com", "ana@example.com"]
   })
 }
+
+fn tries(since: Checkpoint) -> Int { since.outgoing_calls("RCPT ana@example.com").size }
+
+// The refusals that SMTP's standards give, and two that they don't.
+const refusals = [
+  421, 450, 451, 452, 454, 455, 499, 500, 501, 502, 503, 504, 521, 530, 535, 550, 551, 552, 553,
+  554, 555, 556, 599,
+]
+
+test "whatever the relay answers, a mail is tried for three days, and holds up no other" {
+  set_time_limit(3m)
+  play(() => {
+    since = refuse_ana(each(refusals))
+    expect recipients(since) == ["bia@example.com"]
+    restart()
+    wait(71h + 59m)
+    expect not since.was_logged("gave up")
+
+    last_minute = checkpoint()
+    wait(1h)
+    expect tries(last_minute) > 0 and since.was_logged("gave up")
+
+    afterwards = checkpoint()
+    restart()
+    wait(24h)
+    expect tries(afterwards) == 0 and recipients(since) == ["bia@example.com"]
+  })
+}
+
+test "many mails that are refused hold up no other" {
+  play(() => {
+    town = ranked_town()
+    set_peer_behavior("smtp", Behavior {
+      response: :status(each(421, 452, 530, 550)),
+      path: "ana@example.com",
+    })
+
+    for turn in 0..40 { town.set_disabled(town.ana, turn % 2 == 0) }
+    wait(each(0s, 1m))
+    since = checkpoint()
+    town.seat("Sul", none)
+    expect recipients(since) == ["bia@example.com"]
+  })
+}
