@@ -103,7 +103,8 @@ A theme's *demand* is how many districts ranked it in one year, and how many put
 - Where a seat was emptied before the app kept track of last holders, the record gives only names, and its last holder is guessed from them once, as README.md says. That holder's account is known if they sent a ranking, or if no other has that name. Otherwise whoever is seated next is called another account.
 - The wait runs from the handover. Neither a late mail nor a successor's send restarts it.
 - While results wait after a handover, the refusal, the coordinator's page and the budget's public page say when the wait ends, to the second. The deadline doesn't move by itself.
-- Whoever loses a seat or is disabled in a handover gets one mail, in Portuguese, if they have joined. It gives the district, what was done, by whom, and when the wait ends, in Brasília time. It has nothing of the ranking. If mail can't be sent, the handover still goes through, and the mail is tried again for three days.
+- Whoever loses a seat or is disabled in a handover gets one mail, in Portuguese, if they have joined. It gives the district, what was done, by whom, and when the wait ends, in Brasília time. It has nothing of the ranking.
+- If that mail can't be sent, the handover still goes through. Whatever the relay answers, it's tried for at least three days from its first failure, also across restarts, and is then given up and logged. One that's refused holds up no other. One that the relay accepts isn't sent again, unless its answer is lost or the server is killed just then.
 - A district's public page lists its handovers that year, with who made each and when, also after publication.
 - A successor is told that a ranking was sent, and when, and starts from a blank form. The old ranking counts until they send their own, which replaces it whole.
 

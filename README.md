@@ -67,7 +67,7 @@ These proofs take the word of Stet's store and libraries, and suppose that memor
 **Sealed rankings.** Three functions look inside one. One is proved to answer only that district's delegate, and before publication only if the record has them as its last sender. One is proved to answer only once the budget is published, and the third is a rule's check. The compiler stops other code from opening one as they do, but it wouldn't stop an index on the rankings from reading them. There's no such index today. That no reply gives away a ranking's themes, attendance or note is only tested, by comparing two worlds that differ just in those. A resident, another delegate, a delegate who is replaced and then seated again, and an admin each call the app's queries and mutations in both. Email addresses are tested in the same way. Neither test looks at timing or at mail.
 
 **Only tested:**
-- Everything that the page, the spreadsheets and the mail show, and who gets a mail.
+- Everything that the page, the spreadsheets and the mail show, who gets a mail, and how long it's tried.
 - That what's saved is what was typed, and that fair requests other than publishing are accepted.
 - How a spreadsheet's numbers, names and faults are read, and what adding, changing or removing a scale keeps.
 - That each rule, and the audit, refuses a bad change.
@@ -94,4 +94,4 @@ For a hosting service, run `stet release --verify --target x86_64-linux-gnu` and
 - STET_BEHIND_PROXY=https says that a proxy in front of it handles TLS. With no proxy, as on a local network, set it to `none`. Passwords and cookies then travel unencrypted.
 - DATA is the folder that it saves in, which has to be on a disk that lasts. After the first start, set DATA_THERE=1, so that it won't start empty if that disk is missing. Back it up with `out/backup --from FOLDER --to NEW_FOLDER`, and never with cp.
 - ADMIN_EMAIL and ADMIN_PASSWORD add an admin. Use an address that's yours, since its mail can reset the password. If no admin can sign in, a new address adds another.
-- SMTP is the mail relay's HOST:PORT, and SMTP_LOGIN is user:password@HOST if it needs a login. MAIL_FROM is the sender's address, and SITE_URL is where a mail's links lead. Without mail, handovers still go through, and nobody is told by mail until it works.
+- SMTP is the mail relay's HOST:PORT, and SMTP_LOGIN is user:password@HOST if it needs a login. MAIL_FROM is the sender's address, and SITE_URL is where a mail's links lead. Without mail, handovers still go through. Their mail waits for these settings, and is then tried for three days, after which the log says "gave up".

@@ -37,7 +37,10 @@ pub fn send_notices() {
     return
   }
 
-  Notices {}.run_calls(database, :one_peer, job => send(mailer, job))
+  // At any other pace, some refusals of one address would pause all of the mail.
+  Notices {}.run_calls(database, :exact, job => send(mailer, job), options: jobs.Options {
+    give_up: :after(72h),
+  })
 }
 
 // If this fails, it's called again later.
@@ -51,7 +54,11 @@ fn send(mailer: Mailer, job: jobs.Job<Notice>) {
     text: job.value.body(),
   }
 
-  jobs.require_sent(mail.try_send_smtp(mailer.relay, job.idempotency_key, message))
+  // A full mailbox or a wrong setting can be worded as a final refusal, so none is taken for one.
+  jobs.require_sent(match mail.try_send_smtp(mailer.relay, job.idempotency_key, message) {
+    :give_up(refusal, _) => :retry(refusal)
+    verdict => verdict
+  })
 }
 
 fn Notice.body(self) -> Text {
