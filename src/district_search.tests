@@ -1,0 +1,40 @@
+// Find your district, on the budget's page.
+import test_tabs { BrowserTab, css, open_tab }
+import server/scenarios
+import ./account { signed_in }
+import ./city { City, year }
+import ./main { play }
+import ./years
+
+with scenarios, test_tabs
+
+fn page_with(districts: [Str]) -> BrowserTab {
+  city = City { admin: signed_in("admin") }
+  city.admin.send(Server.years.start(year))
+  for name in districts { city.add_district(name, 100) }
+  open_tab("/")
+}
+
+fn search(tab: BrowserTab, typed: Str) -> List<Text> {
+  tab.type("Find your district", typed)
+  tab.texts(css(".districts a"))
+}
+
+test "stray spaces don't tell a resident that their district doesn't exist" {
+  play(() => {
+    tab = page_with(["Ilhas", "Sul", "Vila Nova"])
+    for typed in ["Vila Nova ", " Vila Nova", "vila  nova"] {
+      expect search(tab, typed) == ["Vila Nova"]
+    }
+
+    expect search(tab, "   ") == ["Ilhas", "Sul", "Vila Nova"]
+    expect search(tab, "Norte ") == [] and tab.is_visible("No district has that name.")
+  })
+}
+
+test "spaces alone aren't a name that no district has" {
+  play(() => {
+    tab = page_with([])
+    expect search(tab, " ") == [] and tab.is_visible("No districts have been added yet.")
+  })
+}
