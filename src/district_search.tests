@@ -38,3 +38,27 @@ test "spaces alone aren't a name that no district has" {
     expect search(tab, " ") == [] and tab.is_visible("No districts have been added yet.")
   })
 }
+
+table Space | text: Str {
+  plain     | " "
+  no_break  | "\u{a0}"
+  wide      | "\u{3000}"
+}
+
+type Spaces = List<Space> where it.size <= 3
+
+fn written(spaces: Spaces) -> Text { spaces.map(it => it.text).join("") }
+
+test "a search finds the same districts, however it's spaced" (
+  before: Spaces,
+  between: Spaces,
+  after: Spaces,
+) {
+  set_time_limit(2m)
+  play(() => {
+    tab = page_with(["Nova Vila", "Vila Nova", "Vilanova"])
+    expect search(tab, "{written(before)}vila{written(after)}").size == 3
+    expect search(tab, "{written(before)}vila{written(between)}nova{written(after)}")
+      == if between.is_empty() { ["Vilanova"] } else { ["Vila Nova"] }
+  })
+}
