@@ -86,6 +86,7 @@ A theme's *demand* is how many districts ranked it in one year, and how many put
 - No two districts, and no two themes, have the same name in a year, whatever their capitals.
 - A name that an earlier release saved stays as it is, also in a new year's copy, until its district or theme is edited. If two of them read the same, the untidy one has to be renamed when it's edited. In an upload each goes by its exact spelling, and any other spelling means the tidy one.
 - Pages and mail show such a name as it reads, or as � if nothing is left. The spreadsheets, and the field that edits it, have it as it was saved.
+- Find your district ignores spaces at either end, and counts several in a row as one. Spaces alone list every district.
 - The alphabet ignores capitals and accents, and puts Zona 2 before Zona 10. Names that it can't tell apart go by their characters' codes, so Se comes before Sé.
 - A deadline is at most 180 days away when it's set. It can be extended by any amount, even after it has passed, until the results are published.
 - The 72 hours run from the instant that ranking opens, so at 09:00:30 a deadline of 09:00 three days later is refused. The form states the minimum, and warns of each district whose delegate is missing or disabled. Ranking can still be opened then.

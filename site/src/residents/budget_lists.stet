@@ -1,7 +1,7 @@
 // A budget's two lists: its districts, and its pots.
 import messages
 import text_search
-import /share/legible { shown }
+import /share/legible { as_it_reads, shown }
 import /share/formula { Results }
 import /share/plan { District }
 import /src/budgets { Budget }
@@ -11,7 +11,8 @@ import ../theme_label { ThemeLabel }
 
 pub view DistrictList(budget: Budget) {
   var search = ""
-  live found = budget.plan.districts.filter(it => text_search.contains(it.name, @search))
+  live wanted = as_it_reads(@search)
+  live found = budget.plan.districts.filter(it => text_search.contains(as_it_reads(it.name), @wanted))
   live largest =
     budget.plan.districts.map(it => budget.results?.total_for(it.id) else 0).max() else 0
 
@@ -21,7 +22,7 @@ pub view DistrictList(budget: Budget) {
   </div>
   if @found.is_empty() {
     <p class="empty">
-      {say(if @search.is_empty() { :no_districts } else { :no_match })}
+      {say(if @wanted.is_empty() { :no_districts } else { :no_match })}
     </p>
   }
   <ul class="districts">
