@@ -2,7 +2,7 @@
 
 ## Open questions
 
-There are none.
+- Should the 72 hours for ranking be counted in whole minutes? The ticket accepts a deadline of 4 March at 09:00 on 1 March at 09:00, but also promises every district at least 72 hours. The promise is taken to come first, so that deadline is accepted at 09:00:00 and refused at 09:00:30.
 
 ## Rules that must always hold
 
@@ -89,7 +89,7 @@ A theme's *demand* is how many districts ranked it in one year, and how many put
 - Find your district ignores spaces at either end, and counts several in a row as one. Spaces alone list every district.
 - The alphabet ignores capitals and accents, and puts Zona 2 before Zona 10. Names that it can't tell apart go by their characters' codes, so Se comes before Sé.
 - A deadline is at most 180 days away when it's set. It can be extended by any amount, even after it has passed, until the results are published.
-- The 72 hours run from the instant that ranking opens, so at 09:00:30 a deadline of 09:00 three days later is refused. The form states the minimum, and warns of each district whose delegate is missing or disabled. Ranking can still be opened then.
+- The form for opening ranking states the minimum of 72 hours, and warns of each district whose delegate is missing or disabled. Ranking can still be opened then.
 - On the page, times are entered and shown in the device's time zone.
 - A ranking can be changed and sent again, but not withdrawn. Its attendance and its note are optional, and are published with it.
 - A send stops counting toward the limit exactly 24 hours later, and a refused one never counts. One too many changes nothing, adds no entry, and tells the delegate when they can send again. What they typed stays in the form.

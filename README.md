@@ -42,7 +42,7 @@ Open http://127.0.0.1:8081/manage, sign in, and start a budget. With no mail set
 - Under a scale, every grade is what its figure and the cuts give, and a missing figure is a missing grade. The check shares no code with the grading.
 - Only a district's own delegate changes its ranking, and only while ranking is open and before the deadline. The deadline is never brought forward.
 - Each seat and each ranking is for a district in that year's plan, and a ranking names only that year's themes.
-- When ranking opens, its deadline is at least 72 hours away. Any from then to 180 days is accepted for the locked plan.
+- When ranking opens, its deadline is at least 72 hours away.
 - A budget isn't published before the deadline while a district has yet to rank.
 - Results aren't saved less than 72 hours after a handover in that year's record.
 - A change that a coordinator makes, such as a handover, never changes or drops a ranking.
@@ -51,6 +51,8 @@ Open http://127.0.0.1:8081/manage, sign in, and start a budget. With no mail set
 - From when ranking opens until the results are published, a change of seat is recorded as a handover. Its entry names whoever lost the seat, and says so if the new account isn't the last holder's. An empty seat's last holder is whoever last left that same seat that year, whatever its district has been called, and one that was never filled has none. The exception is a guess that's made once about old data (see Limits), which is only tested.
 - A delegate adds no entry to the record but a send, and none if 20 of theirs are found in the last 24 hours. That the index finds them all is only tested.
 - Saved results and entries in the public record are never changed or removed.
+
+**Proved for opening ranking:** on the locked plan that a coordinator saw, their call is accepted exactly when the deadline is from 72 hours to 180 days away.
 
 **Proved for publishing:** a coordinator's call is accepted exactly when the budget is at the ranking stage, 72 hours have passed since each of that year's handovers, including any that an earlier release recorded, and either the deadline has come or every district has ranked. It ends, none of this app's code in it panics, and what it saves keeps the rules above. The store can still fail, as on a full disk, and that the rules' own checks don't panic is only tested.
 

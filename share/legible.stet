@@ -33,7 +33,8 @@ const end_isolate = "\u{2069}"
 
 // These are the ranges that Unicode sets aside for such scripts, as Hebrew and Arabic.
 fn runs_right_to_left(character: Char) -> Bool {
-  Int(character) is 0x590..=0x8ff | 0xfb1d..=0xfdff | 0xfe70..=0xfeff | 0x10800..=0x10fff | 0x1e800..=0x1efff
+  Int(character) is 0x590..=0x8ff | 0xfb1d..=0xfdff | 0xfe70..=0xfeff | 0x10800..=0x10fff
+    | 0x1e800..=0x1efff
 }
 
 expect shown("Sé d’Água") == "Sé d’Água" and shown("\u{2800}") == "\u{fffd}"

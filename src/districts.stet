@@ -35,6 +35,8 @@ export mutation update(
   saved = draft.districts.remove(position(draft, id))
   typed = change.over(Details { name: saved.name, residents: saved.residents })
   details = Details { ..typed, name: names.tidy(typed.name) }
+
+  // An earlier release may have saved another name that reads the same.
   if details.name != saved.name { check_name_is_free(draft, details.name) }
   insert(edit draft, District { ..saved, name: details.name, residents: details.residents })
 

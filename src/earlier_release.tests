@@ -11,9 +11,18 @@ import ./state { database, State }
 pub fn as_saved_earlier(change: pure fn(edit State)) {
   kill()
   main_host().run_function(() => {
-    vars = Map.of([("EMAIL", "earlier@example.com"), ("PASSWORD", "a-password")], ((name, value)) => (Text(name), Text(value)))
+    vars = Map.of(
+      [("EMAIL", "earlier@example.com"), ("PASSWORD", "a-password")],
+      ((name, value)) => (Text(name), Text(value)),
+    )
     with Env = FakeEnv { vars }, saved_state.Store = database.open(state.store_options) {
-      members.add_admin_from_env_with("EMAIL", "PASSWORD", database, Role.admin.rank(), (draft, _) => change(edit draft.state))
+      members.add_admin_from_env_with(
+        "EMAIL",
+        "PASSWORD",
+        database,
+        Role.admin.rank(),
+        (draft, _) => change(edit draft.state),
+      )
       database.close()
     }
   })

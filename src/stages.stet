@@ -44,7 +44,9 @@ export mutation open_ranking(
   deadline: Moment,
 ) {
   // The rules would hold if every deadline were refused, so this says exactly which are taken.
-  claim if (old db).rounds.row(year) is some(was) and was.stage is :locked and was.plan == seen.value {
+  claim if (old db).rounds.row(year) is some(was)
+      and was.stage is :locked
+      and was.plan == seen.value {
     succeeds == (old tx.now + 72h <= deadline <= old tx.now + 24h * 180)
   }
 

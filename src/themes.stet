@@ -26,6 +26,8 @@ export mutation update(
   at = position(draft, id)
   typed = change.over(draft.themes[at])
   theme = Theme { ..typed, id, name: names.tidy(typed.name) }
+
+  // An earlier release may have saved another name that reads the same.
   if theme.name != draft.themes[at].name { check_name_is_free(draft, theme) }
   draft.themes[at] = theme
   db.save_draft(year, draft)

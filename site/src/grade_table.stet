@@ -37,7 +37,11 @@ pub view GradeTable(plan: Plan) {
 pub view GradeScale() { <p class="muted">{say(:scale)}</p> }
 
 pub fn district_rows(budget: Plan) -> List<DistrictRow> {
-  budget.districts.map(it => DistrictRow { id: it.id, name: shown(it.name), residents: it.residents })
+  budget.districts.map(it => DistrictRow {
+    id: it.id,
+    name: shown(it.name),
+    residents: it.residents,
+  })
 }
 
 pub fn grade_columns(themes: [Theme]) -> List<Column> {

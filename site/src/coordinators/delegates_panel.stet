@@ -52,7 +52,11 @@ view SeatRow(seat: Seat, district: District, holder: Person?, free: List<Person>
     <div>
       <strong>{shown(district.name)}</strong>
       <small>
-        if holder is some(person) { "{shown(person.name)} · {person.email}" } else { {say(:nobody)} }
+        if holder is some(person) {
+          "{shown(person.name)} · {person.email}"
+        } else {
+          {say(:nobody)}
+        }
       </small>
     </div>
     if holder?.is_disabled == true {

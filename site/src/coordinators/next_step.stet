@@ -113,9 +113,9 @@ table Say                  | text: Literal? {
   open_title               | `Open ranking when the grades have been checked`
   open_help                | `If someone finds a mistake before then, you can still unlock them.`
   vacant(places: Text)     | `There's no delegate yet for {places}.`
-  shut_out(places: Text) | `The delegate's account is disabled for {places}.`
+  shut_out(places: Text)   | `The delegate's account is disabled for {places}.`
   deadline                 | `Deadline for rankings`
-  minimum | `The deadline has to be at least 72 hours away.`
+  minimum                  | `The deadline has to be at least 72 hours away.`
   open                     | `Open ranking`
   unlock                   | `Unlock the grades`
   ask_open                 | `Open ranking?`

@@ -57,7 +57,11 @@ view ThemeRow(year: Int, theme: Theme, may_edit: Bool) {
       >
         <Icon name={icons.pencil}/>
       </button>
-      <button class="ghost icon" aria-label={say(:remove(shown(theme.name)))} on.click={await remove()}>
+      <button
+        class="ghost icon"
+        aria-label={say(:remove(shown(theme.name)))}
+        on.click={await remove()}
+      >
         <Icon name={icons.trash_2}/>
       </button>
     }

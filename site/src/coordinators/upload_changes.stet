@@ -15,7 +15,8 @@ data Line { id: Text, district: Text, subject: Text, figure: Text, grade: Text }
 Line is fields.Fields
 
 pub view UploadChanges(before: Plan, after: Plan) {
-  live added = after.districts.filter(it => before.district(it.id) is none).map(it => shown(it.name))
+  live added =
+    after.districts.filter(it => before.district(it.id) is none).map(it => shown(it.name))
   live lines = changes(before, after)
   live columns = [
     data_table.column("district", say(:district)),

@@ -12,7 +12,8 @@ import ../theme_label { ThemeLabel }
 pub view DistrictList(budget: Budget) {
   var search = ""
   live wanted = as_it_reads(@search)
-  live found = budget.plan.districts.filter(it => text_search.contains(as_it_reads(it.name), @wanted))
+  live found =
+    budget.plan.districts.filter(it => text_search.contains(as_it_reads(it.name), @wanted))
   live largest =
     budget.plan.districts.map(it => budget.results?.total_for(it.id) else 0).max() else 0
 
