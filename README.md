@@ -15,6 +15,8 @@ A coordinator also chooses the scales and enters the figures. The app shows them
 - Letters that only look alike aren't caught. Centro with a Cyrillic С is saved as a second district.
 - An early release emptied seats without saving who had left. For the budget that's under way, the first start on such data looks for them in the public record, by the district's name. It leaves out entries from before the district was added, and those that a saved last holder accounts for. The guess can still be wrong if districts had been renamed before that start.
 - Confirming an upload sends the file and two copies of the draft, which together can't be over 16 MiB. With 120 themes and every figure filled in, that's about 700 districts. Past that, an upload is previewed but may be refused as too large, and nothing is saved.
+- On a phone, one long district name can fill the table of grades, so that no grade shows however far it's scrolled. A name of 47 characters does that on a screen that's 360 pixels wide. Each district's own page still has its grades.
+- The table of grades can lose its page buttons. If it's set to 10 rows a page, and a district is removed so that 25 are left, only ten can be reached until the page is reloaded.
 
 ## Starting it
 
