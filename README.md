@@ -85,7 +85,7 @@ test/large_city.py checks 96 districts on the built server against sums and coun
 ## Where things are
 
 - share/ has the formula, which both sides use. Start at formula.stet and apportion.stet. scale.stet and grading.stet turn figures into grades, and audit.stet checks what they all give. legible.stet says how a name reads.
-- src/ is the server. state.stet has the data, rules.stet and invariants.stet the rules, access.stet who may do what, handovers.stet the wait, old_seats.stet the guess about old data, and demand.stet each theme's demand. figure_sheet.stet writes the spreadsheet of figures, sheet_reader.stet reads one, and figure_uploads.stet previews and saves it. city.tests, scaled_city.tests and town.tests set up the places that the scenes use, and earlier_release.tests gives them old data.
+- src/ is the server. state.stet has the data, rules.stet and invariants.stet the rules, access.stet who may do what, handovers.stet the wait, old_seats.stet the guess about old data, and demand.stet each theme's demand. figure_sheet.stet writes the spreadsheet of figures, sheet_reader.stet reads one, and figure_uploads.stet previews and saves it. test_helpers/ has what the tests share.
 - site/src/ is the page, with a folder each for residents, delegates and coordinators. A file's words are in a table at its end, and their Portuguese is in site/catalogs/. `stet build` lists any that are missing.
 
 The page uses Stet's look, data_table, sortable, dialog, tabs, avatar, icons and the file button from uploads. It leaves out data_table's grid, which can only edit a record's fixed fields, while the grades have a column for each theme. It also leaves out the combobox, since the few people who have no district yet fit in a plain select, and the queue from uploads, which follows mutations, while a file first goes to a query that saves nothing.

@@ -5,18 +5,18 @@ import server/two_worlds
 import ../share/plan { Plan }
 import ../share/scale { Measure, Scale }
 import ./account { joined, signed_in }
-import ./city { City, Delegates, graded_city, published_city, ranking_city }
 import ./delegates
 import ./districts { Details, Slot }
 import ./figure_uploads { Preview }
 import ./main { play }
 import ./people { invited }
 import ./rankings
-import ./scaled_city { census }
 import ./scales
 import ./stages
+import ./test_helpers/city { City, Delegates, graded_city, published_city, ranking_city }
+import ./test_helpers/scaled_city { census }
+import ./test_helpers/town { march }
 import ./themes
-import ./town { march }
 import ./years
 
 // This fails if a delegate can see or change what's another's, or use what's only for coordinators.

@@ -1,10 +1,10 @@
 // What residents read. The points behind these figures are listed at `ranked_city`.
 import test_tabs { BrowserTab, css, open_tab }
-import server/scenarios { becomes_true, wait }
+import server/scenarios { becomes_true }
 import ../share/plan { Theme }
-import ./city { graded_city, published_city, ranking_city, table_rows }
 import ./main { play }
-import ./scaled_city { rank_everywhere, scaled_city, sets_figure }
+import ./test_helpers/city { graded_city, published_city, ranking_city, table_rows }
+import ./test_helpers/scaled_city { rank_everywhere, scaled_city, sets_figure }
 
 with scenarios, test_tabs
 

@@ -1,10 +1,10 @@
 import tasks
 import test_tabs { css }
 import server/scenarios
-import ./city { City, graded_city, ranking_city, year }
+import ./districts
 import ./main { play }
 import ./people { invited }
-import ./districts
+import ./test_helpers/city { City, graded_city, ranking_city, year }
 
 with scenarios
 

@@ -1,14 +1,14 @@
 // The demand for each theme, in a city whose themes and districts change from year to year.
 import calls { Edit, Seen }
 import test_tabs { BrowserTab, css, open_tab }
-import server/scenarios { TestClient, anonymous, move_clock }
+import server/scenarios { TestClient, anonymous }
 import ../share/plan { Theme }
 import ./account { signed_in }
 import ./budgets
-import ./city { City }
 import ./districts { Slot }
 import ./main { play }
 import ./rankings
+import ./test_helpers/city { City }
 import ./themes
 import ./years { Year }
 

@@ -2,8 +2,8 @@
 import test_tabs { BrowserTab, css, open_tab }
 import server/scenarios
 import ./account { signed_in }
-import ./city { City, year }
 import ./main { play }
+import ./test_helpers/city { City, year }
 import ./years
 
 with scenarios, test_tabs

@@ -2,8 +2,8 @@ import tasks
 import test_tabs { BrowserTab, css }
 import server/scenarios { wait }
 import ./account { signed_in }
-import ./city { City, graded_city, year }
 import ./main { play }
+import ./test_helpers/city { City, graded_city, year }
 import ./themes
 import ./years
 

@@ -1,9 +1,9 @@
 import test_tabs { open_tab }
 import server/scenarios { anonymous }
 import ../share/plan { Theme }
-import ./city { graded_city }
 import ./main { play }
-import ./scaled_city { adds_scale, scaled_city, sets_figure, unpaved }
+import ./test_helpers/city { graded_city }
+import ./test_helpers/scaled_city { adds_scale, scaled_city, sets_figure, unpaved }
 
 with scenarios, test_tabs
 

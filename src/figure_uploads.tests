@@ -4,13 +4,13 @@ import test_tabs { BrowserTab, css, open_tab }
 import server/scenarios { anonymous, kill, start, wait }
 import ../share/plan { Theme }
 import ../share/scale { Cuts, Scale }
-import ./city { City, table_rows, year }
 import ./main { play }
-import ./scaled_city {
+import ./stages
+import ./test_helpers/city { City, table_rows, year }
+import ./test_helpers/scaled_city {
   adds_scale, all_grades, changes_scale, rank_everywhere, scaled_city, set_residents, sets_figure,
   slot, unpaved,
 }
-import ./stages
 import ./years
 
 with scenarios

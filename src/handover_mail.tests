@@ -3,15 +3,10 @@ import server/scenarios {
 }
 import ./main { play }
 import ./people { invited }
-import ./town { locked_town, march, ranked_town, set_clock }
+import ./test_helpers/mailbox { recipients }
+import ./test_helpers/town { locked_town, march, ranked_town, set_clock }
 
 with scenarios
-
-// The address of each mail that has gone out, once there has been time for it.
-pub fn recipients(since: Checkpoint) -> List<Text> {
-  wait(5s)
-  since.outgoing_calls("MAIL").map(mail => mail.header("to"))
-}
 
 test "a delegate who is replaced is told by whom, and until when the results wait" {
   play(() => {

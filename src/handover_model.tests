@@ -4,14 +4,14 @@ import calls { Edit, Seen }
 import server/scenarios { anonymous, checkpoint, move_clock }
 import ../share/ranking { Ranking }
 import ./account { signed_in }
-import ./city { year }
 import ./delegates
-import ./handover_mail { recipients }
 import ./main { play }
 import ./people
 import ./rankings
 import ./record { Event, Handover }
-import ./town { Town, march, ranked_town }
+import ./test_helpers/city { year }
+import ./test_helpers/mailbox { recipients }
+import ./test_helpers/town { Town, march, ranked_town }
 
 table Person | shown_as: Str {
   ana        | "Ana"

@@ -3,11 +3,11 @@ import tasks
 import test_tabs { css, open_tab }
 import server/scenarios { becomes_true, kill }
 import ./account { signed_in }
-import ./city { ranking_city, year }
 import ./delegates
 import ./main { play }
 import ./stages
-import ./town {
+import ./test_helpers/city { ranking_city, year }
+import ./test_helpers/town {
   Account, Town, tab_in_manaus, locked_town, march, new_account, ranked_town, set_clock,
 }
 

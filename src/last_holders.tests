@@ -3,12 +3,12 @@ import calls { Edit, Seen }
 import test_tabs { css, open_tab }
 import server/scenarios
 import server/scenarios { anonymous }
-import ./city { City, year }
 import ./districts { Details }
 import ./main { play }
 import ./record { Event }
 import ./stages
-import ./town { Town, locked_town, new_account }
+import ./test_helpers/city { City, year }
+import ./test_helpers/town { Town, locked_town, new_account }
 
 with scenarios, test_tabs
 

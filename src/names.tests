@@ -3,14 +3,14 @@ import calls { Edit, Seen }
 import test_tabs { css, open_tab }
 import server/scenarios { Reply }
 import ../share/plan { Name, Theme }
-import ./city { City, graded_city, year }
 import ./districts { Details }
-import ./figure_uploads { Preview }
+import ./figure_uploads
 import ./main { play }
 import ./people
 import ./stages
+import ./test_helpers/city { City, graded_city, year }
+import ./test_helpers/town { locked_town, new_account, ranked_town }
 import ./themes
-import ./town { locked_town, new_account, ranked_town }
 
 with scenarios
 

@@ -3,17 +3,17 @@ import calls { Edit, Seen }
 import test_tabs { css, open_tab }
 import server/scenarios { anonymous, checkpoint, kill, start }
 import ../share/plan { Theme }
-import ./city { City, year }
 import ./districts { Details }
-import ./earlier_release { as_saved_earlier }
 import ./figure_uploads
-import ./handover_mail { recipients }
 import ./main { play }
 import ./people
 import ./record
 import ./stages
+import ./test_helpers/city { City, year }
+import ./test_helpers/earlier_release { as_saved_earlier }
+import ./test_helpers/mailbox { recipients }
+import ./test_helpers/town { Town, locked_town, ranked_town }
 import ./themes
-import ./town { Town, locked_town, ranked_town }
 import ./years
 
 with scenarios

@@ -1,8 +1,7 @@
 import server/scenarios
-import ./earlier_release { as_saved_earlier }
 import ./main { play }
 import ./record { Event }
-import ./state { with_old_record }
+import ./test_helpers/earlier_release { as_saved_earlier, with_old_record }
 
 fn last_holder_after(events: [Event]) -> Holder? {
   var db = with_old_record(events)

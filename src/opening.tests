@@ -3,11 +3,11 @@ import calls { Seen }
 import test_tabs { css }
 import server/scenarios { anonymous }
 import ./account { signed_in }
-import ./city { year }
 import ./main { play }
 import ./record
 import ./stages
-import ./town { Account, Town, locked_town, march, set_clock, tab_in_manaus }
+import ./test_helpers/city { year }
+import ./test_helpers/town { Account, Town, locked_town, march, set_clock, tab_in_manaus }
 
 with scenarios
 

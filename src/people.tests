@@ -1,10 +1,11 @@
-import test_tabs { open_tab }
+import test_tabs
 import server/scenarios { TestClient, anonymous, checkpoint }
-import ./account { mailed_code, signed_in }
+import ./account { signed_in }
 import ./main { play }
 import ./people
 import ./reset
 import ./roles { Role }
+import ./test_helpers/mailbox { mailed_code }
 
 // Returns someone whom the admin has invited, and their account's id. `name` begins their address.
 pub fn invited(name: Str, role: Role = :delegate, shown_as: Str? = none) -> (TestClient, Text) {

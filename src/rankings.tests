@@ -4,12 +4,12 @@ import test_tabs { BrowserTab, css, open_tab }
 import server/saved_state
 import server/scenarios { anonymous, becomes_true, wait }
 import ./account { joined, sign_in_by_form }
-import ./city { City, graded_city, published_city, ranked_city, ranking_city, year }
 import ./delegates
 import ./main { play }
 import ./record { Event }
 import ./stages
-import ./state { with_old_record }
+import ./test_helpers/city { City, graded_city, published_city, ranked_city, ranking_city, year }
+import ./test_helpers/earlier_release { with_old_record }
 import ./years
 
 with scenarios

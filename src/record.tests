@@ -1,7 +1,6 @@
 import calls { Edit, Seen }
 import test_tabs { css, open_tab }
 import server/scenarios { anonymous, as_user }
-import ./city { City, graded_city, published_city, ranking_city, year }
 import ./delegates
 import ./districts
 import ./main { play }
@@ -9,6 +8,7 @@ import ./people
 import ./rankings
 import ./roles { Role }
 import ./stages
+import ./test_helpers/city { City, graded_city, published_city, ranking_city, year }
 import ./years
 
 with scenarios, test_tabs

@@ -1,6 +1,5 @@
 // These tests break each rule in `State.rules` on purpose. The mutations never do, so nothing else
 // would notice if a rule were weakened or removed.
-import server/private_rows { Private }
 import ../share/formula { Results }
 import ../share/plan { District, Plan, Theme }
 import ../share/ranking { Ranking }
@@ -8,7 +7,8 @@ import ../share/scale { Cuts, Measure, Scale }
 import ./record { Entry }
 import ./roles { Role }
 import ./round { Round, Stage }
-import ./state { Holder, Publication, SentRanking }
+import ./state { Holder, Publication }
+import ./test_helpers/sample_state { rank, sample }
 
 // Returns the rule that stops this edit, if any does. Carla is a coordinator, and nobody else is.
 // `events` go in the public record as part of the same change.
@@ -56,28 +56,6 @@ test "nobody makes themselves a delegate" {
 
 const in_an_hour = Moment.epoch() + 1h
 const in_72_hours = Moment.epoch() + 72h
-
-// Ana is the delegate of Ilhas, and Bia of Centro.
-pub fn sample(stage: Stage) -> State {
-  ilhas = District {
-    id: "ilhas",
-    name: "Ilhas",
-    residents: 50,
-    population: 1,
-    shortages: Map.of(["paving"], id => (Text(id), 3)),
-  }
-
-  plan = Plan {
-    themes: [Theme { id: "paving", name: "Paving", pot: 100 }],
-    districts: [District { ..ilhas, id: "centro", name: "Centro" }, ilhas],
-  }
-
-  var db = State {}
-  db.rounds.put(2028, Round { stage, plan })
-  db.delegates.put((2028, "ilhas"), "ana")
-  db.delegates.put((2028, "centro"), "bia")
-  db
-}
 
 fn set_stage(edit db: State, stage: Stage) {
   db.rounds.put(2028, sample(stage).rounds.get(2028) else never)
@@ -140,11 +118,6 @@ test "locked scales and figures don't change, even if the grades would stay the 
 
   expect broken_rule(before, "carla", db => db.rounds.put(2028, edited))
     == "locked grades and pots don't change"
-}
-
-pub fn rank(edit db: State, district_id: Str, theme_id: Str = "paving") {
-  sent = SentRanking { ranking: Ranking { priorities: [theme_id] }, at: Moment.epoch() }
-  db.rankings.put((2028, district_id), Private(district_id, sent))
 }
 
 test "only a district's own delegate changes its ranking" {

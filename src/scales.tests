@@ -2,10 +2,10 @@ import tasks
 import test_tabs { BrowserTab, css }
 import server/scenarios
 import ../share/scale { Cuts, Figure, Measure }
-import ./city { City, year }
 import ./districts
 import ./main { play }
-import ./scaled_city {
+import ./test_helpers/city { City, year }
+import ./test_helpers/scaled_city {
   adds_scale, all_grades, census, changes_scale, clinics, grades, rank_everywhere, removes_scale,
   scaled_city, set_residents, sets_figure, slot, unpaved,
 }

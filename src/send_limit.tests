@@ -3,11 +3,11 @@ import calls { Edit }
 import tasks
 import test_tabs { css }
 import server/scenarios { anonymous, kill }
-import ./city { year }
 import ./main { play }
 import ./rankings
 import ./record
-import ./town { Town, march, ranked_town, set_clock, tab_in_manaus }
+import ./test_helpers/city { year }
+import ./test_helpers/town { Town, march, ranked_town, set_clock, tab_in_manaus }
 
 with scenarios
 

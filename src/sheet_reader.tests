@@ -1,5 +1,5 @@
 import ../share/plan { District, Theme }
-import ./scaled_city { clinics, unpaved }
+import ./test_helpers/scaled_city { clinics, unpaved }
 
 fn draft() -> Plan {
   var made = Plan {

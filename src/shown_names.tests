@@ -1,16 +1,16 @@
 // Puts a character that changes the direction of text into every saved name, and then reads each
 // screen, dialog and mail that has a name in it.
-import calls { Seen }
+import calls
 import test_tabs { BrowserTab, css }
 import server/scenarios { checkpoint }
-import ./city { year }
-import ./earlier_release { as_saved_earlier }
-import ./handover_mail { recipients }
 import ./main { play }
-import ./scaled_city { census, unpaved }
 import ./scales
 import ./stages
-import ./town { Town, locked_town }
+import ./test_helpers/city { year }
+import ./test_helpers/earlier_release { as_saved_earlier }
+import ./test_helpers/mailbox { recipients }
+import ./test_helpers/scaled_city { unpaved }
+import ./test_helpers/town { Town, locked_town }
 
 with scenarios, test_tabs
 

@@ -1,7 +1,7 @@
 import test_tabs { open_tab }
 import server/scenarios { anonymous }
-import ./city { ranked_city }
 import ./main { play }
+import ./test_helpers/city { ranked_city }
 
 test "anyone can download the results, but only once they're published" with scenarios, test_tabs {
   play(() => {

@@ -1,14 +1,16 @@
 import calls { Edit }
 import tasks
 import test_tabs { css, open_tab }
-import server/scenarios { kill, wait }
+import server/scenarios { kill }
 import ../share/plan { Theme }
 import ../share/ranking { Ranking }
 import ./account { signed_in }
-import ./city { City, graded_city, published_city, ranked_city, ranking_city, table_rows, year }
 import ./districts { Details, Slot }
 import ./main { play }
 import ./rankings
+import ./test_helpers/city {
+  City, graded_city, published_city, ranked_city, ranking_city, table_rows, year,
+}
 import ./themes
 import ./years
 

@@ -3,7 +3,8 @@
 // empty.
 import ./handovers
 import ./record { Event }
-import ./rules { rank, sample }
+import ./test_helpers/earlier_release { with_old_record }
+import ./test_helpers/sample_state { rank, sample }
 
 test "a start refuses a seat that has no district" {
   var db = sample(:grading)
@@ -26,20 +27,6 @@ test "a start refuses a ranking that's out of place" {
 }
 
 // ## Rows that an earlier release saved
-
-// Ana and Davi are both called Ana. Each event is a minute after the last, and only Ana sends. The
-// entries' ids sort after the districts'.
-pub fn with_old_record(events: [Event]) -> State {
-  var db = sample(:ranking(Moment.epoch() + 240h))
-  for (id, name) in [("ana", "Ana"), ("davi", "Ana"), ("bia", "Bia")] { db.names.put(id, name) }
-  for i, event in events {
-    (author_id, author) = if event is :ranked(_) { ("ana", "Ana") } else { ("carla", "Carla") }
-    entry = Entry { at: Moment.epoch() + 1m * i, author_id, author, event }
-    db.record.insert((2028, "later {i.zero_pad(4)}"), entry)
-  }
-
-  db
-}
 
 test "a handover that an earlier release recorded holds up the results, counting from the opening" {
   change: Event =

@@ -3,12 +3,12 @@ import test_tabs { css, open_tab }
 import server/scenarios
 import ../share/ranking { Ranking }
 import ./budgets
-import ./city { graded_city, published_city, year }
 import ./districts { Slot }
 import ./main { play }
 import ./people
 import ./rankings { Assignment }
 import ./stages
+import ./test_helpers/city { graded_city, published_city, year }
 
 with scenarios, test_tabs
 

@@ -3,15 +3,15 @@ import calls { Edit, Seen }
 import test_tabs { BrowserTab, open_blank_tab }
 import time
 import server/scenarios { TestClient, move_clock }
-import ../share/plan { Theme }
-import ../share/ranking { Ranking }
-import ./account { sign_in_by_form, signed_in }
+import ../../share/plan { Theme }
+import ../../share/ranking { Ranking }
+import ../account { sign_in_by_form, signed_in }
+import ../delegates
+import ../people { invited }
+import ../rankings
+import ../stages
+import ../years
 import ./city { City, year }
-import ./delegates
-import ./people { invited }
-import ./rankings
-import ./stages
-import ./years
 
 pub data Account { client: TestClient, id: Text }
 

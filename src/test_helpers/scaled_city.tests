@@ -6,13 +6,13 @@
 //     Health        0.5  1  2 (lower is worse)  2.01     1        0
 //     Housing       none, so graded by hand     2        2        2
 import calls { Edit, ExportCall, Seen }
-import ../share/plan { Theme }
-import ../share/scale { Cuts, Figure, Measure, Scale }
-import ./account { signed_in }
+import ../../share/plan { Theme }
+import ../../share/scale { Cuts, Figure, Measure, Scale }
+import ../account { signed_in }
+import ../districts { Details, Slot }
+import ../scales
+import ../years
 import ./city { City, year }
-import ./districts { Details, Slot }
-import ./scales
-import ./years
 
 pub const census = Scale {
   cuts: Cuts { first: 25_000, second: 45_000, third: 90_000 },

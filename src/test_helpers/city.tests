@@ -2,17 +2,17 @@
 import calls { Edit, ExportCall, Seen }
 import test_tabs { BrowserTab, css }
 import server/scenarios { TestClient, move_clock, wait }
-import ../share/plan { Grade, Plan, Theme }
-import ../share/ranking { Attendance, Ranking }
-import ./account { signed_in }
-import ./budgets { Budget }
-import ./delegates { Seat }
-import ./districts { Details, Slot }
-import ./people { invited }
-import ./rankings
-import ./stages
-import ./themes
-import ./years { Year }
+import ../../share/plan { Grade, Plan, Theme }
+import ../../share/ranking { Attendance, Ranking }
+import ../account { signed_in }
+import ../budgets { Budget }
+import ../delegates { Seat }
+import ../districts { Details, Slot }
+import ../people { invited }
+import ../rankings
+import ../stages
+import ../themes
+import ../years { Year }
 
 pub const year = 2028
 
