@@ -5,7 +5,6 @@ import server/two_worlds
 import ../share/plan { Plan }
 import ../share/scale { Measure, Scale }
 import ./account { joined, signed_in }
-import ./delegates
 import ./districts { Details, Slot }
 import ./figure_uploads { Preview }
 import ./main { play }
@@ -51,7 +50,7 @@ test "only a coordinator can tell what someone's email address is" with scenario
     // As a delegate, she's named on the public pages and in the record.
     ann = admin.send(Server.people.list()).first_where(it => it.name == "Ann")
       else panic("she was invited")
-    admin.send(Server.delegates.appoint(Seen.of(city.seat("Ilhas")), ann.id))
+    city.appoint("Ilhas", ann.id)
     for outsider in [copy bo, copy team.centro, anonymous()] { try_coordinating(outsider, city) }
   })
 }
@@ -64,8 +63,8 @@ test "nobody but its sender can tell what a district sent, even its last or its 
     (city, team) = city_in_its_second_year()
     sending = city.ranks("Ilhas", ["Housing", "Health"], attendance: 412, note: "No clinic.")
     first = if is_a_change { team.ilhas.send(sending) } else { none }
-    ana_id = city.seat("Ilhas").person_id
-    (successor, ilhas) = (city.appoint("davi", "Ilhas"), city.id("Ilhas"))
+    ana_id = city.seat_of("Ilhas").person_id
+    (successor, ilhas) = (city.invite_delegate("davi", "Ilhas"), city.id("Ilhas"))
 
     // The worlds differ in the themes, the attendance and the note. In the second, the successor
     // sends a bare ranking, or else repeats the one that the last delegate sent. He then sends it
@@ -89,7 +88,7 @@ test "nobody but its sender can tell what a district sent, even its last or its 
     }
 
     // Ana gets the seat back, and guesses from there. She still has it when every route is tried.
-    city.admin.send(Server.delegates.appoint(Seen.of(city.seat("Ilhas")), ana_id))
+    city.appoint("Ilhas", ana_id)
     _ = team.ilhas.post_call(Server.rankings.save(city.year, ilhas, Edit.of(one, none)))
   })
 }
@@ -174,9 +173,9 @@ fn set_up_users(name: Str) -> Customer {
   city = City { admin }
 
   // The test repeats the set-up's calls, and only an appointment that changes nothing works twice.
-  admin.send(Server.delegates.appoint(Seen.of(city.seat("Restinga")), none))
+  city.appoint("Restinga", none)
   district = if city.budget().have_ranked.is_empty() { "Ilhas" } else { "Centro" }
-  user = city.appoint(name, district)
+  user = city.invite_delegate(name, district)
   _ = user.send(city.ranks(district, ["Paving"], note: "A note from {name}"))
   Customer {
     people: [user],

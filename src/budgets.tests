@@ -37,7 +37,7 @@ test "a resident sees each district's total, each pot, and what wasn't divided" 
 test "a resident follows which districts have ranked, and sees no money until it's published" {
   play(() => {
     ((city, team), tab) = (ranking_city(), open_tab("/"))
-    _ = team.ilhas.send(city.ranks("Ilhas", ["Paving"]))
+    city.send_ranking(team.ilhas, ["Paving"])
     expect becomes_true(5s, () => tab.texts(css(".figures dd")) == ["R$1,700.01", "1 of 3"])
     expect tab.texts(css(".districts .status"))
       == ["No ranking yet", "Ranking sent", "No ranking yet"]

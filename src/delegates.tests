@@ -29,7 +29,7 @@ test "a coordinator appoints one delegate, invites another and dismisses the fir
     tab.click("Choose a delegate for Ilhas")
     tab.type("Someone with an account", "No delegate")
     tab.click("Save")
-    expect city.seat("Ilhas").person_id is none
+    expect city.seat_of("Ilhas").person_id is none
   })
 }
 
@@ -37,16 +37,13 @@ test "a delegate has one district and an active account, and isn't a coordinator
   play(() => {
     (city, (_, coordinator_id), (_, leaver_id)) =
       (graded_city(), invited("carla", :coordinator), invited("leo"))
-    city.admin.send(Server.people.set_disabled(leaver_id, true))
-    _ = city.appoint("ana", "Ilhas")
-    ana_id = city.seat("Ilhas").person_id else panic("she was appointed")
-    centro = Seen.of(city.seat("Centro"))
+    city.set_disabled(leaver_id, true)
+    _ = city.invite_delegate("ana", "Ilhas")
+    ana_id = city.seat_of("Ilhas").person_id else panic("she was appointed")
 
-    expect city.admin.send(Server.delegates.appoint(centro, ana_id)) fails e
-      and e.message.contains("another district's")
+    expect city.appoint("Centro", ana_id) fails e and e.message.contains("another district's")
     for id in [coordinator_id, leaver_id, "nobody"] {
-      expect city.admin.send(Server.delegates.appoint(centro, id)) fails e
-        and e.message.contains("active account")
+      expect city.appoint("Centro", id) fails e and e.message.contains("active account")
     }
 
     expect city.admin.send(Server.people.set_role(ana_id, :coordinator)) fails e
@@ -59,28 +56,27 @@ test "a delegate has one district and an active account, and isn't a coordinator
 test "a screen that's out of date can't replace a delegate whom it doesn't show" {
   play(() => {
     (city, (_, bia_id)) = (graded_city(), invited("bia"))
-    vacant = Seen.of(city.seat("Ilhas"))
-    _ = city.appoint("ana", "Ilhas")
-    expect city.admin.send(Server.delegates.appoint(vacant, bia_id)) fails e
-      and e.code == "changed_elsewhere"
+    late = city.appoints("Ilhas", bia_id)
+    _ = city.invite_delegate("ana", "Ilhas")
+    expect city.admin.send(late) fails e and e.code == "changed_elsewhere"
   })
 }
 
 test "removing a district frees its delegate" {
   play(() => {
     city = graded_city()
-    _ = city.appoint("ana", "Centro")
-    ana_id = city.seat("Centro").person_id
+    _ = city.invite_delegate("ana", "Centro")
+    ana_id = city.seat_of("Centro").person_id
     city.admin.send(Server.districts.remove(year, Seen.of(city.plan().districts[0])))
-    city.admin.send(Server.delegates.appoint(Seen.of(city.seat("Ilhas")), ana_id))
+    city.appoint("Ilhas", ana_id)
   })
 }
 
 test "a delegate can't take a seat, or empty one" {
   play(() => {
     (city, (mal, mal_id)) = (graded_city(), invited("mal"))
-    _ = city.appoint("ana", "Ilhas")
-    appointing = Server.delegates.appoint(Seen.of(city.seat("Ilhas")), each(some(mal_id), none))
+    _ = city.invite_delegate("ana", "Ilhas")
+    appointing = city.appoints("Ilhas", each(some(mal_id), none))
     expect mal.send(appointing) fails e and e.kind is :forbidden
   })
 }
@@ -93,7 +89,7 @@ test "a second invitation can't promote a delegate, or rename someone who has jo
     expect city.admin.send(Server.people.invite("Bia", "bia@example.com", :coordinator)) fails e
       and e.message.contains("Replace them")
 
-    _ = city.appoint("ana", "Ilhas")
+    _ = city.invite_delegate("ana", "Ilhas")
     expect city.admin.send(Server.people.invite("Mal", "ana@example.com", :delegate)) fails e
       and e.kind is :invalid
     expect city.budget().delegates.values().sorted() == ["Bia", "ana"]
@@ -139,9 +135,9 @@ test "a delegate's invitation can be sent again, and a name can be corrected off
     expect city.admin.send(Server.people.invite("bia ", "bia@example.com", :delegate)) == bia_id
     expect city.budget().delegates.values() == ["Bia"]
 
-    city.admin.send(Server.delegates.appoint(Seen.of(city.seat("Centro")), none))
+    city.appoint("Centro", none)
     expect city.admin.send(Server.people.invite("Beatriz", "bia@example.com", :delegate)) == bia_id
-    city.admin.send(Server.delegates.appoint(Seen.of(city.seat("Centro")), bia_id))
+    city.appoint("Centro", bia_id)
     expect city.budget().delegates.values() == ["Beatriz"]
   })
 }
@@ -149,7 +145,7 @@ test "a delegate's invitation can be sent again, and a name can be corrected off
 // Makes Bia the delegate of Centro before she has accepted her invitation, and returns her id.
 fn seat_an_invitee(city: City) -> Text {
   id = city.admin.send(Server.people.invite("Bia", "bia@example.com", :delegate))
-  city.admin.send(Server.delegates.appoint(Seen.of(city.seat("Centro")), id))
+  city.appoint("Centro", id)
   id
 }
 
@@ -157,7 +153,7 @@ test "a ranking that races with its delegate's replacement is refused, or is rec
   play(() => {
     ((city, team), (_, davi_id)) = (ranking_city(), invited("davi"))
     saving = city.ranks("Ilhas", ["Paving"])
-    replacing = Server.delegates.appoint(Seen.of(city.seat("Ilhas")), davi_id)
+    replacing = city.appoints("Ilhas", davi_id)
     ana_turn = each(0, 1)
     replies = tasks.map_index(2, turn => {
       if turn == ana_turn { team.ilhas.post_call(saving) } else { city.admin.post_call(replacing) }

@@ -7,7 +7,6 @@ import ./account { signed_in }
 import ./budgets
 import ./districts { Slot }
 import ./main { play }
-import ./rankings
 import ./test_helpers/city { City }
 import ./themes
 import ./years { Year }
@@ -28,10 +27,10 @@ fn draft_of_2028() -> (City, Team) {
   }
 
   team = Team {
-    centro: city.appoint("bia", "Centro"),
-    gloria: city.appoint("gil", "Glória"),
-    ilhas: city.appoint("ana", "Ilhas"),
-    norte: city.appoint("nina", "Norte"),
+    centro: city.invite_delegate("bia", "Centro"),
+    gloria: city.invite_delegate("gil", "Glória"),
+    ilhas: city.invite_delegate("ana", "Ilhas"),
+    norte: city.invite_delegate("nina", "Norte"),
   }
 
   (city, team)
@@ -41,10 +40,10 @@ fn draft_of_2028() -> (City, Team) {
 fn published_2028() -> (City, Team) {
   (city, team) = draft_of_2028()
   lock_and_open(city)
-  send(city, team.centro, ["Paving", "Health"])
-  send(city, team.gloria, ["Health", "Paving", "Housing"])
-  send(city, team.ilhas, ["Culture"])
-  send(city, team.ilhas, ["Paving"])
+  city.send_ranking(team.centro, ["Paving", "Health"])
+  city.send_ranking(team.gloria, ["Health", "Paving", "Housing"])
+  city.send_ranking(team.ilhas, ["Culture"])
+  city.send_ranking(team.ilhas, ["Paving"])
   publish_after_deadline(city)
   (city, team)
 }
@@ -70,9 +69,9 @@ fn draft_of_2029() -> (City, Team) {
 }
 
 fn rank_in_2029(city: City, team: Team) {
-  send(city, team.centro, ["Housing", "Roads"])
-  send(city, team.gloria, ["Housing"])
-  send(city, team.norte, ["Health", "Housing", "Culture", "Roads"])
+  city.send_ranking(team.centro, ["Housing", "Roads"])
+  city.send_ranking(team.gloria, ["Housing"])
+  city.send_ranking(team.norte, ["Health", "Housing", "Culture", "Roads"])
 }
 
 fn start(last: City, year: Year) -> City {
@@ -83,13 +82,6 @@ fn start(last: City, year: Year) -> City {
 fn lock_and_open(city: City) {
   city.lock()
   city.open_ranking()
-}
-
-// Sends a ranking for the delegate's own district, over any that they sent before.
-fn send(city: City, delegate: TestClient, theme_names: [Str]) {
-  mine = delegate.send(Server.rankings.mine()) else panic("they have no seat")
-  change = Edit.of(mine.ranking, some(city.ranking(theme_names, none, "")))
-  _ = delegate.send(Server.rankings.save(city.year, mine.district_id, change))
 }
 
 fn publish_after_deadline(city: City) {
@@ -122,7 +114,7 @@ test "the first year's rankings aren't counted while they're sealed, even for th
   play(() => {
     (city, team) = draft_of_2028()
     lock_and_open(city)
-    send(city, team.gloria, ["Health"])
+    city.send_ranking(team.gloria, ["Health"])
     if each(false, true) { city.wait_for_deadline() }
     for reader in [anonymous(), copy team.gloria, copy team.centro, copy city.admin] {
       expect demand_shown(reader, 2028) is none
@@ -156,7 +148,7 @@ test "a first year in which nobody sent a ranking has no demand, even after a la
     city = start(first, 2029)
     expect demand_shown(anonymous(), 2029) is none
     lock_and_open(city)
-    send(city, team.centro, ["Paving"])
+    city.send_ranking(team.centro, ["Paving"])
     publish_after_deadline(city)
     expect demand_shown(anonymous(), 2029)?.year == 2029 and demand_shown(anonymous(), 2028) is none
   })
@@ -199,7 +191,7 @@ test "no theme has a line until the first rankings are published" {
     city.lock()
     expect lines_shown(tab, city).is_empty()
     city.open_ranking()
-    send(city, team.gloria, ["Health"])
+    city.send_ranking(team.gloria, ["Health"])
     expect lines_shown(tab, city).is_empty()
   })
 }
@@ -254,7 +246,7 @@ test "one district is singular, in both languages" {
   play(() => {
     (city, team) = draft_of_2028()
     lock_and_open(city)
-    send(city, team.gloria, ["Health"])
+    city.send_ranking(team.gloria, ["Health"])
     publish_after_deadline(city)
     (tab, unranked) = (open_tab("/"), "In 2028, ranked by none of 1 district.")
     expect lines_shown(tab, city)
@@ -290,7 +282,7 @@ test "the form's lines don't move as rankings are sent, and each stays with its 
   play(() => {
     (city, team) = draft_of_2029()
     lock_and_open(city)
-    send(city, team.gloria, ["Culture", "Health"])
+    city.send_ranking(team.gloria, ["Culture", "Health"])
     tab = team.centro.open_tab("/ranking")
     tab.click("Add Roads")
     tab.click("Send the ranking")
@@ -302,7 +294,7 @@ test "the first year's form has no lines" {
   play(() => {
     (city, team) = draft_of_2028()
     lock_and_open(city)
-    send(city, team.gloria, ["Health"])
+    city.send_ranking(team.gloria, ["Health"])
     tab = team.centro.open_tab("/ranking")
     expect tab.count(css(".offers li")) == 4 and tab.count(css(".demand")) == 0
   })

@@ -44,7 +44,7 @@ fn download(of_year: Int, name: Str = "figures") -> List<u8> {
 test "an upload changes nothing until it's confirmed, and is then saved as it was previewed" {
   play(() => {
     city = scaled_city()
-    _ = city.appoint("gil", "Glória")
+    _ = city.invite_delegate("gil", "Glória")
     first = city.budget()
     :ready(before, after) = previewed(city, good_file) else panic("it has no faults")
     expect before == first.plan and city.budget() == first
@@ -119,7 +119,7 @@ test "a delegate can't upload, and nobody can while the grades are locked" {
   play(() => {
     city = scaled_city()
     (late, delegate, before) =
-      (confirms(city, good_file), city.appoint("gil", "Glória"), city.plan())
+      (confirms(city, good_file), city.invite_delegate("gil", "Glória"), city.plan())
     expect delegate.post_call(Server.figure_uploads.preview(year, good_file)).status() == 403
     expect delegate.post_call(late).status() == 403
 

@@ -12,7 +12,7 @@ test "a delegate who is replaced is told by whom, and until when the results wai
   play(() => {
     (town, since) = (ranked_town(), checkpoint())
     set_clock(march(2, "10:00"))
-    town.seat("Ilhas", town.other_ana.id)
+    town.city.appoint("Ilhas", town.other_ana.id)
 
     expect recipients(since) == ["ana@example.com"]
     expect since.outgoing_calls("MAIL")[0].body.lines() == [
@@ -26,8 +26,8 @@ test "a delegate who is replaced is told by whom, and until when the results wai
 test "emptying a seat sends one mail, and filling it sends no more" {
   play(() => {
     (town, since) = (ranked_town(), checkpoint())
-    town.seat("Ilhas", none)
-    town.seat("Ilhas", each(town.ana.id, town.other_ana.id))
+    town.city.appoint("Ilhas", none)
+    town.city.appoint("Ilhas", each(town.ana.id, town.other_ana.id))
     expect recipients(since) == ["ana@example.com"]
     expect since.outgoing_calls("MAIL")[0].contains("Admin retirou você da representação de Ilhas")
   })
@@ -36,7 +36,7 @@ test "emptying a seat sends one mail, and filling it sends no more" {
 test "a delegate who is disabled gets one mail" {
   play(() => {
     (town, since) = (ranked_town(), checkpoint())
-    for is_disabled in [true, true, false] { town.set_disabled(town.bia, is_disabled) }
+    for is_disabled in [true, true, false] { town.city.set_disabled(town.bia.id, is_disabled) }
     expect recipients(since) == ["bia@example.com"]
     expect since.outgoing_calls("MAIL")[0]
       .contains("Admin desativou a sua conta, que representa Sul")
@@ -49,10 +49,10 @@ test "no mail goes out before ranking opens, or to someone who hasn't joined" {
     invitee_id = town.city.admin.send(Server.people.invite("Leo", "leo@example.com", :delegate))
     wait(5s)
     since = checkpoint()
-    town.seat("Sul", invitee_id)
+    town.city.appoint("Sul", invitee_id)
     town.open_and_rank(bia_sends: false)
-    town.seat("Sul", none)
-    town.seat("Ilhas", none)
+    town.city.appoint("Sul", none)
+    town.city.appoint("Ilhas", none)
     expect recipients(since) == ["ana@example.com"]
   })
 }
@@ -62,8 +62,8 @@ test "a handover goes through while mail is down, and its mail follows, even aft
     town = ranked_town()
     is_set_up = each(true, false)
     if is_set_up { set_peer("smtp", :down) } else { scenarios.start(["MAIL_FROM="]) }
-    town.seat("Ilhas", town.other_ana.id)
-    expect town.city.seat("Ilhas").person_id == town.other_ana.id
+    town.city.appoint("Ilhas", town.other_ana.id)
+    expect town.city.seat_of("Ilhas").person_id == town.other_ana.id
 
     wait(1m)
     kill()
@@ -90,7 +90,7 @@ test "a coordinator can't spoil the mail with an odd name" {
 fn refuse_ana(code: Int) -> Checkpoint {
   (town, since) = (ranked_town(), checkpoint())
   set_peer_behavior("smtp", Behavior { response: :status(code), path: "ana@example.com" })
-  for district in ["Ilhas", "Sul"] { town.seat(district, none) }
+  for district in ["Ilhas", "Sul"] { town.city.appoint(district, none) }
   since
 }
 
@@ -147,10 +147,10 @@ test "many mails that are refused hold up no other" {
       path: "ana@example.com",
     })
 
-    for turn in 0..40 { town.set_disabled(town.ana, turn % 2 == 0) }
+    for turn in 0..40 { town.city.set_disabled(town.ana.id, turn % 2 == 0) }
     wait(each(0s, 1m))
     since = checkpoint()
-    town.seat("Sul", none)
+    town.city.appoint("Sul", none)
     expect recipients(since) == ["bia@example.com"]
   })
 }

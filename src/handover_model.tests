@@ -1,12 +1,10 @@
 // Draws what coordinators and delegates do while ranking is open, and compares the server with a
 // plain model. `State.rules` can't see accounts, mail or replies, so no rule covers those.
-import calls { Edit, Seen }
+import calls { Edit }
 import server/scenarios { anonymous, checkpoint, move_clock }
 import ../share/ranking { Ranking }
 import ./account { signed_in }
-import ./delegates
 import ./main { play }
-import ./people
 import ./rankings
 import ./record { Event, Handover }
 import ./test_helpers/city { year }
@@ -59,8 +57,7 @@ fn Model.place_of(self, person: Person) -> Place? {
 }
 
 fn Model.seat(edit self, town: Town, place: Place, person: Person) -> Outcome {
-  seen = Seen.of(town.city.seat(place.title))
-  _ = town.city.admin.post_call(Server.delegates.appoint(seen, id_of(town, person)))
+  _ = town.city.admin.post_call(town.city.appoints(place.title, id_of(town, person)))
   if @place_of(person) is not none or @disabled.has(person) { return Outcome {} }
   (leaver, last) = (@holders.get(place), @last_holders.get(place) else panic("both had one"))
   change: Handover = if last == person {
@@ -76,13 +73,13 @@ fn Model.seat(edit self, town: Town, place: Place, person: Person) -> Outcome {
 }
 
 fn Model.empty(edit self, town: Town, place: Place) -> Outcome {
-  town.seat(place.title, none)
+  town.city.appoint(place.title, none)
   leaver = @holders.swap_remove(place) else return Outcome {}
   Outcome { entry: :handover(place.title, :unseated(leaver.shown_as)), told: leaver }
 }
 
 fn Model.set_disabled(edit self, town: Town, person: Person, is_disabled: Bool) -> Outcome {
-  town.city.admin.send(Server.people.set_disabled(id_of(town, person), is_disabled))
+  town.city.set_disabled(id_of(town, person), is_disabled)
   was_disabled = @disabled.has(person)
   if is_disabled { _ = @disabled.add(person) } else { _ = @disabled.swap_remove(person) }
   place = @place_of(person) else return Outcome {}

@@ -1,14 +1,13 @@
-import calls { Seen }
+import calls
 import tasks
 import test_tabs { css, open_tab }
 import server/scenarios { becomes_true, kill }
 import ./account { signed_in }
-import ./delegates
 import ./main { play }
 import ./stages
 import ./test_helpers/city { ranking_city, year }
 import ./test_helpers/town {
-  Account, Town, tab_in_manaus, locked_town, march, new_account, ranked_town, set_clock,
+  Town, tab_in_manaus, locked_town, march, new_account, ranked_town, set_clock,
 }
 
 with scenarios
@@ -17,7 +16,7 @@ test "a second account with the delegate's name isn't shown her ranking" with te
   play(() => {
     town = ranked_town()
     set_clock(march(2, "10:00"))
-    town.seat("Ilhas", town.other_ana.id)
+    town.city.appoint("Ilhas", town.other_ana.id)
 
     tab = town.other_ana.client.open_tab("/ranking")
     expect not tab.received_text().contains("Rua 7")
@@ -43,7 +42,7 @@ test "a delegate who has lost the seat can't get her ranking by repeating her la
     same_call = team.ilhas.with_header("idempotency-key", "first-ranking")
     saving = city.ranks("Ilhas", ["Paving"], note: "Rua 7")
     for _ in 0..2 { expect same_call.post_call(saving).contains("Rua 7") }
-    _ = city.appoint("davi", "Ilhas")
+    _ = city.invite_delegate("davi", "Ilhas")
     expect not same_call.post_call(saving).contains("Rua 7")
   })
 }
@@ -53,9 +52,9 @@ test "a page that slept through two handovers ends up with a blank form" with te
     town = ranked_town()
     tab = town.ana.client.open_tab("/ranking")
     tab.set_network(:offline)
-    town.seat("Ilhas", town.other_ana.id)
-    town.send(town.other_ana, ["Housing"])
-    town.seat("Ilhas", town.ana.id)
+    town.city.appoint("Ilhas", town.other_ana.id)
+    town.city.send_ranking(town.other_ana.client, ["Housing"])
+    town.city.appoint("Ilhas", town.ana.id)
     tab.set_network(:ok)
     expect becomes_true(1m, () => tab.has_text(css("main"), "Another account sent"))
     expect tab.count(css(".priority")) == 0 and tab.value("A note for residents (optional)") == ""
@@ -73,7 +72,7 @@ const ana_removed = "Admin removed Ana, and left Ilhas without a delegate."
 test "the record says that another account was seated, though the names match" with test_tabs {
   play(() => {
     town = ranked_town()
-    town.seat("Ilhas", town.other_ana.id)
+    town.city.appoint("Ilhas", town.other_ana.id)
     expect record_sentences()[0] == ana_for_ana
   })
 }
@@ -82,13 +81,13 @@ test "a seat that stands empty in between doesn't hide a change of account" with
   play(() => {
     town = ranked_town()
     set_clock(march(2, "10:00"))
-    town.seat("Ilhas", none)
+    town.city.appoint("Ilhas", none)
     set_clock(march(2, "11:00"))
     if each(true, false) {
-      town.seat("Ilhas", town.other_ana.id)
+      town.city.appoint("Ilhas", town.other_ana.id)
       expect record_sentences()[..2] == [ana_for_ana, ana_removed]
     } else {
-      town.seat("Ilhas", town.ana.id)
+      town.city.appoint("Ilhas", town.ana.id)
       expect record_sentences()[..2] == ["Admin made Ana the delegate of Ilhas.", ana_removed]
       expect town.ana.shown_ranking() == town.city.ranking(["Paving", "Housing"], none, "Rua 7")
     }
@@ -98,9 +97,9 @@ test "a seat that stands empty in between doesn't hide a change of account" with
 test "a seat's last holder is named even if she left before ranking opened" with test_tabs {
   play(() => {
     town = locked_town()
-    town.seat("Sul", none)
+    town.city.appoint("Sul", none)
     town.open_and_rank(bia_sends: false)
-    town.seat("Sul", town.other_ana.id)
+    town.city.appoint("Sul", town.other_ana.id)
     sentences = record_sentences()
     expect sentences[0] == "Admin made Ana, another account, the delegate of Sul in place of Bia."
     expect sentences[3] == "Admin left Sul without a delegate."
@@ -118,9 +117,9 @@ test "a district's page lists its own handovers, before and after publication" w
     town = taken_over_town()
     expect listed_handovers("Ilhas") == [ana_for_ana, "Mar 2, 2027, 10:00 AM"]
     set_clock(march(4, "12:00"))
-    town.seat("Ilhas", town.ana.id)
+    town.city.appoint("Ilhas", town.ana.id)
     set_clock(march(4, "13:00"))
-    for is_disabled in [true, false] { town.set_disabled(town.ana, is_disabled) }
+    for is_disabled in [true, false] { town.city.set_disabled(town.ana.id, is_disabled) }
     expect_publishing_from(town, march(7, "13:00"))
 
     expect listed_handovers("Sul") == []
@@ -148,8 +147,8 @@ fn expect_publishing_from(town: Town, end: Moment) {
 test "a change of seat before ranking opens isn't a handover" {
   play(() => {
     town = locked_town()
-    town.seat("Sul", new_account("davi", "Davi").id)
-    town.seat("Sul", town.bia.id)
+    town.city.appoint("Sul", new_account("davi", "Davi").id)
+    town.city.appoint("Sul", town.bia.id)
     town.open_and_rank()
     set_clock(march(1, "09:31"))
     town.city.publish()
@@ -161,7 +160,7 @@ test "a change of seat before ranking opens isn't a handover" {
 fn taken_over_town() -> Town {
   town = ranked_town()
   set_clock(march(2, "10:00"))
-  town.seat("Ilhas", town.other_ana.id)
+  town.city.appoint("Ilhas", town.other_ana.id)
   town
 }
 
@@ -177,7 +176,7 @@ test "a successor's ranking replaces the old one whole, and doesn't add to the w
   play(() => {
     town = taken_over_town()
     set_clock(march(4, "09:00"))
-    town.send(town.other_ana, ["Housing"])
+    town.city.send_ranking(town.other_ana.client, ["Housing"])
     housing = town.city.ranking(["Housing"], none, "")
     expect town.other_ana.shown_ranking() == housing
 
@@ -192,9 +191,9 @@ test "giving the seat back is a handover too, and doesn't show her what her succ
   play(() => {
     town = taken_over_town()
     set_clock(march(4, "09:00"))
-    town.send(town.other_ana, ["Housing"])
+    town.city.send_ranking(town.other_ana.client, ["Housing"])
     set_clock(march(4, "12:00"))
-    town.seat("Ilhas", town.ana.id)
+    town.city.appoint("Ilhas", town.ana.id)
 
     tab = town.ana.client.open_tab("/ranking")
     expect tab.has_text(css(".alert"), "sent this district's ranking on March 4, 2027 at 9:00 AM.")
@@ -212,10 +211,10 @@ test "emptying a seat starts the wait, and filling it starts it again" {
   play(() => {
     town = ranked_town()
     set_clock(march(2, "10:00"))
-    town.seat("Ilhas", none)
+    town.city.appoint("Ilhas", none)
     expect town.city.publish() fails e and e.code == "handover_wait"
     set_clock(march(2, "11:00"))
-    town.seat("Ilhas", each(town.ana.id, town.other_ana.id))
+    town.city.appoint("Ilhas", each(town.ana.id, town.other_ana.id))
     expect_publishing_from(town, march(5, "11:00"))
   })
 }
@@ -225,11 +224,11 @@ fn town_that_shut_bia_out() -> Town {
   town = locked_town()
   town.open_and_rank(bia_sends: false)
   set_clock(march(11, "08:00"))
-  town.set_disabled(town.bia, true)
+  town.city.set_disabled(town.bia.id, true)
   set_clock(march(11, "09:00"))
   expect town.city.publish() fails e and e.code == "handover_wait"
   set_clock(march(12, "09:00"))
-  town.set_disabled(town.bia, false)
+  town.city.set_disabled(town.bia.id, false)
   kill()
   scenarios.start([])
   town
@@ -250,7 +249,7 @@ test "once the wait is over, results still wait for a deadline that was extended
     town.city.admin.send(Server.stages.extend(year, march(20, "09:00")))
     set_clock(march(14, "08:00") + 500ms)
     expect town.city.publish() fails e and e.message.contains("Wait for the deadline")
-    town.send(Account { ..town.bia, client: signed_in("bia") }, ["Paving"])
+    town.city.send_ranking(signed_in("bia"), ["Paving"])
     town.city.publish()
   })
 }
@@ -276,7 +275,7 @@ test "a refusal to publish gives the wait's end in the device's zone and languag
     set_clock(march(2, "10:00"))
     desk = tab_in_manaus("admin", "/manage")
     desk.click("Publicar o resultado")
-    town.seat("Ilhas", town.other_ana.id)
+    town.city.appoint("Ilhas", town.other_ana.id)
     desk.click("Publicar")
     expect desk.has_text(
       css("body"),
@@ -288,7 +287,7 @@ test "a refusal to publish gives the wait's end in the device's zone and languag
 test "a handover that races with publishing either holds it up or is refused" {
   play(() => {
     town = ranked_town()
-    replacing = Server.delegates.appoint(Seen.of(town.city.seat("Ilhas")), town.other_ana.id)
+    replacing = town.city.appoints("Ilhas", town.other_ana.id)
     publishing_turn = each(0, 1)
     replies = tasks.map_index(2, turn => {
       if turn == publishing_turn {

@@ -45,15 +45,15 @@ fn newest_entry() -> Text {
 test "a new district with a renamed one's old name has no last holder, and the renamed one keeps hers" {
   play(() => {
     town = draft_town()
-    town.seat("Ilhas", none)
+    town.city.appoint("Ilhas", none)
     rename(town.city, "Ilhas", "Ilha Grande")
-    town.seat("Ilha Grande", town.ana.id)
+    town.city.appoint("Ilha Grande", town.ana.id)
     add(town.city, "Ilhas")
     lock_and_open(town.city)
 
-    town.seat("Ilhas", new_account("davi", "Davi").id)
+    town.city.appoint("Ilhas", new_account("davi", "Davi").id)
     expect newest_entry() == "Admin made Davi the delegate of Ilhas."
-    town.seat("Ilha Grande", new_account("rui", "Rui").id)
+    town.city.appoint("Ilha Grande", new_account("rui", "Rui").id)
     expect newest_entry()
       == "Admin made Rui, another account, the delegate of Ilha Grande in place of Ana."
   })
@@ -65,7 +65,7 @@ test "a district that's removed and added again has no last holder" {
     remove(town.city, "Ilhas")
     add(town.city, "Ilhas")
     lock_and_open(town.city)
-    town.seat("Ilhas", town.ana.id)
+    town.city.appoint("Ilhas", town.ana.id)
     expect newest_entry() == "Admin made Ana the delegate of Ilhas."
   })
 }
@@ -99,10 +99,10 @@ fn take_step(town: Town, edit held: LastHolders, step: Step) {
     }
     :seat_ana(place)
         if held.has(place) and not town.city.budget().delegates.values().has("Ana") => {
-      town.seat(title(place), town.ana.id)
+      town.city.appoint(title(place), town.ana.id)
       held[place] = "Ana"
     }
-    :empty(place) if held.has(place) => town.seat(title(place), none)
+    :empty(place) if held.has(place) => town.city.appoint(title(place), none)
     else => {}
   }
 }
@@ -119,7 +119,7 @@ test "whatever is done to a draft, a handover names just whoever last held that 
     lock_and_open(town.city)
 
     for place, last in held {
-      town.seat(title(place), new_account(place.name, "Davi").id)
+      town.city.appoint(title(place), new_account(place.name, "Davi").id)
       expected: Event = :handover(
         title(place),
         if last is some(name) { :replaced("Davi", name) } else { :seated("Davi") },

@@ -128,7 +128,7 @@ fn names_of_people(city: City) -> List<Text> {
 test "an invisible character in a new delegate's name can't hide the takeover" with test_tabs {
   play(() => {
     town = ranked_town()
-    town.seat("Sul", new_account("bia2", "Bia\u{202e}").id)
+    town.city.appoint("Sul", new_account("bia2", "Bia\u{202e}").id)
     expect town.city.budget().delegates.get(town.city.id("Sul")) == "Bia"
     expect open_tab("/budgets/2028/record").texts(css(".record p"))[0]
       == "Admin made Bia, another account, the delegate of Sul in place of Bia."

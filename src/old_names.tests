@@ -37,9 +37,9 @@ fn town_with_twins() -> Town {
 
   town.city.lock()
   town.city.open_ranking()
-  town.send(town.ana, ["Paving", "Paving\u{2800}"])
-  town.send(town.bia, ["Paving"])
-  town.seat("Sul", successor_id)
+  town.city.send_ranking(town.ana.client, ["Paving", "Paving\u{2800}"])
+  town.city.send_ranking(town.bia.client, ["Paving"])
+  town.city.appoint("Sul", successor_id)
   town.city.wait_for_deadline()
   town.city.publish()
   town

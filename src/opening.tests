@@ -7,7 +7,7 @@ import ./main { play }
 import ./record
 import ./stages
 import ./test_helpers/city { year }
-import ./test_helpers/town { Account, Town, locked_town, march, set_clock, tab_in_manaus }
+import ./test_helpers/town { Town, locked_town, march, set_clock, tab_in_manaus }
 
 with scenarios
 
@@ -20,7 +20,7 @@ fn open_until(town: Town, deadline: Moment) {
 fn town_without_ana() -> Town {
   set_clock(march(1, "08:00"))
   town = locked_town()
-  town.set_disabled(town.ana, true)
+  town.city.set_disabled(town.ana.id, true)
   set_clock(march(1, "09:00") - 500ms)
   town
 }
@@ -39,7 +39,7 @@ test "a deadline that's under 72 hours away is refused, and changes nothing" {
 fn town_where_bia_has_sent() -> Town {
   town = town_without_ana()
   open_until(town, march(4, "09:00"))
-  town.send(town.bia, ["Paving", "Housing"])
+  town.city.send_ranking(town.bia.client, ["Paving", "Housing"])
   town
 }
 
@@ -58,8 +58,8 @@ test "once every district has sent its ranking, the results needn't wait out the
   play(() => {
     town = town_where_bia_has_sent()
     set_clock(march(2, "09:00"))
-    town.set_disabled(town.ana, false)
-    town.send(Account { ..town.ana, client: signed_in("ana") }, ["Housing"])
+    town.city.set_disabled(town.ana.id, false)
+    town.city.send_ranking(signed_in("ana"), ["Housing"])
     town.city.publish()
     expect town.totals() == (32_000, 128_000)
   })
@@ -76,10 +76,10 @@ test "the form states the minimum, and warns of each delegate who is disabled" w
     desk.click("Open it")
     expect desk.is_visible("Choose a time that's at least 72 hours from now.")
 
-    town.set_disabled(town.bia, true)
+    town.city.set_disabled(town.bia.id, true)
     expect shows_warnings(desk, ["The delegate's account is disabled for Ilhas and Sul."])
-    town.seat("Sul", none)
-    town.set_disabled(town.ana, false)
+    town.city.appoint("Sul", none)
+    town.city.set_disabled(town.ana.id, false)
     expect shows_warnings(desk, ["There's no delegate yet for Sul."])
   })
 }

@@ -1,10 +1,9 @@
 // The first of these call the server directly, as anyone could.
-import calls { Seen }
+import calls
 import test_tabs { BrowserTab, css, open_tab }
 import server/saved_state
 import server/scenarios { anonymous, becomes_true, wait }
 import ./account { joined, sign_in_by_form }
-import ./delegates
 import ./main { play }
 import ./record { Event }
 import ./stages
@@ -31,8 +30,8 @@ test "nobody but a district's own delegate changes its ranking" {
 test "a delegate who is replaced loses the ranking, and the new one sends their own" {
   play(() => {
     (city, team) = ranking_city()
-    _ = team.ilhas.send(city.ranks("Ilhas", ["Paving"]))
-    successor = city.appoint("davi", "Ilhas")
+    city.send_ranking(team.ilhas, ["Paving"])
+    successor = city.invite_delegate("davi", "Ilhas")
     expect team.ilhas.send(Server.rankings.mine()) is none
     expect team.ilhas.send(city.ranks("Ilhas", ["Health"])) fails e and e.kind is :forbidden
     expect successor.send(Server.rankings.mine())?.ranking is none
@@ -44,7 +43,7 @@ test "a delegate who is replaced loses the ranking, and the new one sends their 
 test "a ranking is only taken between the opening and the deadline, which can be extended" {
   play(() => {
     city = graded_city()
-    (ana, saving) = (city.appoint("ana", "Ilhas"), city.ranks("Ilhas", ["Paving"]))
+    (ana, saving) = (city.invite_delegate("ana", "Ilhas"), city.ranks("Ilhas", ["Paving"]))
     expect ana.send(saving) fails e and e.message == "Ranking hasn't opened yet."
     city.lock()
     expect ana.send(saving) fails e and e.message == "Ranking hasn't opened yet."
@@ -157,7 +156,7 @@ test "a ranking that hasn't been sent outlasts a look at the formula, or a reloa
   play(() => {
     (city, team) = ranking_city()
     is_a_change = each(false, true)
-    if is_a_change { _ = team.ilhas.send(city.ranks("Ilhas", ["Lighting"])) }
+    if is_a_change { city.send_ranking(team.ilhas, ["Lighting"]) }
     tab = team.ilhas.open_tab("/ranking")
     if is_a_change { tab.click("Remove Lighting") }
     for name in ["Health", "Paving"] { tab.click("Add {name}") }
@@ -197,9 +196,9 @@ test "a ranking that hasn't been sent doesn't follow its delegate to another dis
     (city, team) = ranking_city()
     tab = team.ilhas.open_tab("/ranking")
     tab.click("Add Paving")
-    ilhas = city.seat("Ilhas")
-    city.admin.send(Server.delegates.appoint(Seen.of(ilhas), none))
-    city.admin.send(Server.delegates.appoint(Seen.of(city.seat("Centro")), ilhas.person_id))
+    ana_id = city.seat_of("Ilhas").person_id
+    city.appoint("Ilhas", none)
+    city.appoint("Centro", ana_id)
     tab.reload()
     expect tab.is_visible("Centro: priorities for 2028") and shown_ranking(tab) == blank_form
   })
@@ -241,7 +240,7 @@ const blank_form: (Text, Text, Text) = ("", "", "")
 test "someone with no district, or who is early, is told why they can't rank" with test_tabs {
   play(() => {
     expect graded_city()
-      .appoint("ana", "Ilhas")
+      .invite_delegate("ana", "Ilhas")
       .open_tab("/ranking")
       .is_visible("Ranking hasn't opened yet.")
     expect joined("mal")

@@ -1,7 +1,6 @@
 import calls { Edit, Seen }
 import test_tabs { css, open_tab }
 import server/scenarios { anonymous, as_user }
-import ./delegates
 import ./districts
 import ./main { play }
 import ./people
@@ -16,12 +15,12 @@ with scenarios, test_tabs
 test "a resident reads who did what, with the newest first" {
   play(() => {
     city = graded_city()
-    ana = city.appoint("ana", "Ilhas")
+    ana = city.invite_delegate("ana", "Ilhas")
     city.lock()
     city.open_ranking()
-    _ = ana.send(city.ranks("Ilhas", ["Paving"]))
+    city.send_ranking(ana, ["Paving"])
     city.admin.send(Server.stages.extend(year, Clock.now() + 96h + 5m))
-    city.admin.send(Server.delegates.appoint(Seen.of(city.seat("Ilhas")), none))
+    city.appoint("Ilhas", none)
     city.wait_for_deadline()
     city.publish()
 
@@ -64,7 +63,7 @@ fn events(of_year: Int) -> List<Event> {
 test "a seat that goes with its district, or with a draft, is recorded" {
   play(() => {
     city = graded_city()
-    _ = (city.appoint("bia", "Centro"), city.appoint("ana", "Ilhas"))
+    _ = (city.invite_delegate("bia", "Centro"), city.invite_delegate("ana", "Ilhas"))
     city.admin.send(Server.districts.remove(year, Seen.of(city.plan().districts[0])))
     city.admin.send(Server.years.discard(year, Seen.of(city.plan())))
     expect events(year)[..4]
@@ -75,7 +74,7 @@ test "a seat that goes with its district, or with a draft, is recorded" {
 test "a new year's record names each delegate who was carried over" {
   play(() => {
     (city, _) = published_city()
-    city.admin.send(Server.people.set_disabled(city.seat("Centro").person_id else never, true))
+    city.set_disabled(city.seat_of("Centro").person_id else never, true)
     city.admin.send(Server.years.start(2029))
     expect events(2029) == [:appointed("Restinga", "rui"), :appointed("Ilhas", "ana"), :started]
   })
@@ -84,10 +83,10 @@ test "a new year's record names each delegate who was carried over" {
 test "a resident sees that a delegate was shut out, even if they were let in again afterwards" {
   play(() => {
     (city, _) = ranking_city()
-    ana_id = city.seat("Ilhas").person_id else panic("she was appointed")
-    city.admin.send(Server.people.set_disabled(ana_id, true))
+    ana_id = city.seat_of("Ilhas").person_id else panic("she was appointed")
+    city.set_disabled(ana_id, true)
     city.wait_for_deadline()
-    city.admin.send(Server.people.set_disabled(ana_id, false))
+    city.set_disabled(ana_id, false)
     scenarios.move_clock(72h)
     city.publish()
 
@@ -110,8 +109,8 @@ test "the record gains an entry exactly when a delegate is shut out or let back 
   set_time_limit(2m)
   play(() => {
     city = graded_city()
-    _ = city.appoint("ana", "Ilhas")
-    id = city.seat("Ilhas").person_id else panic("she was appointed")
+    _ = city.invite_delegate("ana", "Ilhas")
+    id = city.seat_of("Ilhas").person_id else panic("she was appointed")
     city.lock()
     city.open_ranking()
 

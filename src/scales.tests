@@ -100,7 +100,7 @@ test "no scale or figure is changed by a delegate, or while the grades are locke
   play(() => {
     (city, is_locked) = (scaled_city(), each(false, true))
     if is_locked { city.lock() }
-    caller = if is_locked { copy city.admin } else { city.appoint("gil", "Glória") }
+    caller = if is_locked { copy city.admin } else { city.invite_delegate("gil", "Glória") }
     before = city.plan()
     replies = [
       caller.post_call(adds_scale(city, "Housing", unpaved)),

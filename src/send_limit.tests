@@ -16,7 +16,7 @@ fn flooded_town() -> Town {
   town = ranked_town()
   for minute in 0..20 {
     set_clock(march(2, "10:00") + 1m * minute)
-    town.send(town.bia, ["Paving"], note: "Minute {minute}")
+    town.city.send_ranking(town.bia.client, ["Paving"], note: "Minute {minute}")
   }
 
   set_clock(march(2, "10:20"))
@@ -25,7 +25,7 @@ fn flooded_town() -> Town {
 
 fn expect_refusal(town: Town, until: Str) {
   (before, ranking) = (anonymous().send(Server.record.newest(year, none)), town.bia.shown_ranking())
-  expect town.send(town.bia, ["Housing"], note: "Refused") fails e
+  expect town.city.send_ranking(town.bia.client, ["Housing"], note: "Refused") fails e
     and e.message.contains("You can send again on {until}")
   expect anonymous().send(Server.record.newest(year, none)) == before
   expect town.bia.shown_ranking() == ranking
@@ -44,10 +44,10 @@ test "a 21st send changes nothing, even after a restart, until the first is 24 h
     set_clock(march(3, "10:00") - 1s)
     expect_refusal(town, until: "2027-03-03T10:00:00")
     set_clock(march(3, "10:00") + 500ms)
-    town.send(town.bia, ["Housing"])
+    town.city.send_ranking(town.bia.client, ["Housing"])
     expect_refusal(town, until: "2027-03-03T10:01:00")
     set_clock(march(3, "10:01") + 500ms)
-    town.send(town.bia, ["Paving"])
+    town.city.send_ranking(town.bia.client, ["Paving"])
   })
 }
 
@@ -55,9 +55,9 @@ test "the limit goes with the account, so a successor can send at once" {
   play(() => {
     town = flooded_town()
     set_clock(march(2, "10:30"))
-    town.seat("Sul", town.other_ana.id)
-    town.send(town.other_ana, ["Housing"])
-    town.seat("Ilhas", town.bia.id)
+    town.city.appoint("Sul", town.other_ana.id)
+    town.city.send_ranking(town.other_ana.client, ["Housing"])
+    town.city.appoint("Ilhas", town.bia.id)
     expect_refusal(town, until: "2027-03-03T10:00:00")
   })
 }

@@ -25,7 +25,7 @@ table Turn      | mark: Str {
 fn town_with(turn: Turn) -> Town {
   town = locked_town()
   town.city.admin.send(Server.stages.unlock(year))
-  for district in ["Ilhas", "Sul"] { town.seat(district, none) }
+  for district in ["Ilhas", "Sul"] { town.city.appoint(district, none) }
   town.city.admin.send(Server.scales.add(year, town.city.id("Paving"), unpaved))
   as_saved_earlier(db => {
     for (id, name) in db.names.all().to_list() { db.names.put(id, "{name}{turn.mark}") }
@@ -66,7 +66,7 @@ test "no name can turn the words around it while a budget is drafted" {
   play(() => {
     turn = each(Turn.all)
     town = town_with(turn)
-    town.seat("Ilhas{turn.mark}", town.ana.id)
+    town.city.appoint("Ilhas{turn.mark}", town.ana.id)
     desk = town.city.admin.open_tab("/")
     for path in ["/", "/people", "/account"] { read(desk, turn, path) }
     read(desk, turn, "/manage?part=themes", [".pots li:first-child button:last-of-type"])
@@ -88,7 +88,7 @@ test "no name can turn the words around it while a budget is drafted" {
     }
 
     town.city.lock()
-    town.set_disabled(town.ana, true)
+    town.city.set_disabled(town.ana.id, true)
     read(desk, turn, "/manage")
     expect desk.count(css(".alert.warning")) == 2
   })
@@ -99,19 +99,19 @@ test "no name can turn the words around it while districts rank, or afterwards" 
   play(() => {
     turn = each(Turn.all)
     (town, ilhas, paving) = (town_with(turn), Text("Ilhas{turn.mark}"), Text("Paving{turn.mark}"))
-    town.seat(ilhas, town.ana.id)
+    town.city.appoint(ilhas, town.ana.id)
     town.city.lock()
     town.city.open_ranking()
-    town.send(town.ana, [paving])
+    town.city.send_ranking(town.ana.client, [paving])
     read(town.ana.client.open_tab("/"), turn, "/ranking")
 
     since = checkpoint()
-    town.seat(ilhas, town.other_ana.id)
+    town.city.appoint(ilhas, town.other_ana.id)
     expect recipients(since) == ["ana@example.com"]
     expect_contained(since.outgoing_calls("MAIL")[0].body, turn)
-    for is_disabled in [true, false] { town.set_disabled(town.other_ana, is_disabled) }
-    town.seat("Sul{turn.mark}", town.bia.id)
-    town.seat("Sul{turn.mark}", none)
+    for is_disabled in [true, false] { town.city.set_disabled(town.other_ana.id, is_disabled) }
+    town.city.appoint("Sul{turn.mark}", town.bia.id)
+    town.city.appoint("Sul{turn.mark}", none)
 
     town.city.wait_for_deadline()
     desk = town.city.admin.open_tab("/")

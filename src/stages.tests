@@ -29,7 +29,7 @@ test "a coordinator starts the first budget, and a resident sees it" with test_t
 test "a coordinator locks the grades, unlocks them, and later opens ranking" with test_tabs {
   play(() => {
     city = graded_city()
-    _ = city.appoint("ana", "Ilhas")
+    _ = city.invite_delegate("ana", "Ilhas")
     tab = city.admin.open_tab("/manage?part=grades")
     tab.click("Lock the grades")
     expect table_rows(tab, ".grades")[1] == "Ilhas | 50 | 1 | 3 | 4 | 2 | 4 | 2"
@@ -105,7 +105,7 @@ fn expect_edits_refused(city: City) {
 test "results wait for the deadline, and the coordinator is told who gets nothing" with test_tabs {
   play(() => {
     (city, team) = ranking_city()
-    _ = team.ilhas.send(city.ranks("Ilhas", ["Health"]))
+    city.send_ranking(team.ilhas, ["Health"])
     tab = city.admin.open_tab("/manage")
     expect tab.is_visible("No ranking has come from Centro and Restinga.")
     expect tab.is_disabled("Publish the results")
@@ -127,7 +127,8 @@ test "nothing changes a published budget, even after a restart" {
     scenarios.start([])
     expect team.ilhas.send(city.ranks("Ilhas", ["Lighting"])) fails e
       and e.message.contains("has been published")
-    expect city.appoint("davi", "Ilhas") fails e and e.message.contains("has been published")
+    expect city.invite_delegate("davi", "Ilhas") fails e
+      and e.message.contains("has been published")
     expect city.publish() fails e and e.message.contains("already been published")
     expect city.admin.send(Server.stages.extend(year, Clock.now() + 1h)) fails e
       and e.message == "Ranking isn't open."

@@ -16,7 +16,9 @@ test "next year starts as a copy with no rankings, and leaves last year's result
   play(() => {
     (city, team) = published_city()
     (last, ilhas) = (city.budget(), city.id("Ilhas"))
-    city.admin.send(Server.people.set_role(city.seat("Centro").person_id else never, :coordinator))
+    city.admin.send(
+      Server.people.set_role(city.seat_of("Centro").person_id else never, :coordinator)
+    )
     city.admin.open_tab("/manage").click("Start the budget")
 
     next = city.admin.send(Server.budgets.of_year(2029))
@@ -49,7 +51,7 @@ test "budgets come one at a time, and in order" {
 test "a draft can be discarded, with its delegates" {
   play(() => {
     city = graded_city()
-    _ = city.appoint("ana", "Ilhas")
+    _ = city.invite_delegate("ana", "Ilhas")
     tab = city.admin.open_tab("/manage")
     tab.click("Discard this draft")
     tab.click("Discard")

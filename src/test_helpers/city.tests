@@ -1,4 +1,6 @@
-// A small city for the scenes, with figures that are easy to work out by hand.
+// A small city for the scenes, with figures that are easy to work out by hand. `City` has the
+// everyday steps of any scene. A name that ends in s, such as `appoints`, returns the call unsent,
+// for a scene that races it, delays it or has someone else send it.
 import calls { Edit, ExportCall, Seen }
 import test_tabs { BrowserTab, css }
 import server/scenarios { TestClient, move_clock, wait }
@@ -39,9 +41,9 @@ pub data Delegates { centro: TestClient, ilhas: TestClient, restinga: TestClient
 pub fn ranking_city() -> (City, Delegates) {
   city = graded_city()
   team = Delegates {
-    centro: city.appoint("bia", "Centro"),
-    ilhas: city.appoint("ana", "Ilhas"),
-    restinga: city.appoint("rui", "Restinga"),
+    centro: city.invite_delegate("bia", "Centro"),
+    ilhas: city.invite_delegate("ana", "Ilhas"),
+    restinga: city.invite_delegate("rui", "Restinga"),
   }
 
   city.lock()
@@ -59,10 +61,13 @@ pub fn ranking_city() -> (City, Delegates) {
 //     Lighting
 pub fn ranked_city() -> (City, Delegates) {
   (city, team) = ranking_city()
-  _ = team.restinga.send(city.ranks("Restinga", ["Paving", "Housing", "Drainage"]))
-  _ = team.centro.send(city.ranks("Centro", ["Housing", "Drainage", "Health", "Paving"]))
-  _ = team.ilhas.send(
-    city.ranks("Ilhas", ["Drainage", "Paving"], attendance: 37, note: "We flood every winter.")
+  city.send_ranking(team.restinga, ["Paving", "Housing", "Drainage"])
+  city.send_ranking(team.centro, ["Housing", "Drainage", "Health", "Paving"])
+  city.send_ranking(
+    team.ilhas,
+    ["Drainage", "Paving"],
+    attendance: 37,
+    note: "We flood every winter.",
   )
   (city, team)
 }
@@ -73,21 +78,7 @@ pub fn published_city() -> (City, Delegates) {
   (city, team)
 }
 
-// The call that sends a district's first ranking.
-pub fn City.ranks(
-  self,
-  district: Str,
-  theme_names: [Str],
-  attendance: Attendance? = none,
-  note: Str = "",
-) -> ExportCall<Ranking?> {
-  sent: Ranking? = @ranking(theme_names, attendance, note)
-  Server.rankings.save(@year, @id(district), Edit.of(none, sent))
-}
-
-pub fn City.ranking(self, theme_names: [Str], attendance: Attendance?, note: Str) -> Ranking {
-  Ranking { priorities: theme_names.map(name => @id(name)), attendance, note }
-}
+// ## The draft
 
 pub fn City.add_theme(self, theme: Theme) { _ = @admin.send(Server.themes.add(@year, theme)) }
 
@@ -107,18 +98,66 @@ pub fn City.add_district(
   }
 }
 
-pub fn City.seat(self, district: Str) -> Seat {
+// ## Seats
+
+pub fn City.seat_of(self, district: Str) -> Seat {
   id = @id(district)
   @admin.send(Server.delegates.seats(@year)).first_where(it => it.district_id == id)
     else panic("it has no seat")
 }
 
+// With no person, this empties the seat.
+pub fn City.appoint(self, district: Str, person_id: Text?) {
+  @admin.send(@appoints(district, person_id))
+}
+
+pub fn City.appoints(self, district: Str, person_id: Text?) -> ExportCall<()> {
+  Server.delegates.appoint(Seen.of(@seat_of(district)), person_id)
+}
+
 // Invites someone, makes them the district's delegate, and signs them in.
-pub fn City.appoint(self, name: Str, district: Str) -> TestClient {
+pub fn City.invite_delegate(self, name: Str, district: Str) -> TestClient {
   (delegate, id) = invited(name)
-  @admin.send(Server.delegates.appoint(Seen.of(@seat(district)), id))
+  @appoint(district, id)
   delegate
 }
+
+pub fn City.set_disabled(self, person_id: Str, is_disabled: Bool) {
+  @admin.send(Server.people.set_disabled(person_id, is_disabled))
+}
+
+// ## Rankings
+
+// Sends a ranking for the sender's own district, over whatever they're shown.
+pub fn City.send_ranking(
+  self,
+  sender: TestClient,
+  theme_names: [Str],
+  attendance: Attendance? = none,
+  note: Str = "",
+) {
+  mine = sender.send(Server.rankings.mine()) else panic("they have no seat")
+  change = Edit.of(mine.ranking, some(@ranking(theme_names, attendance, note)))
+  _ = sender.send(Server.rankings.save(@year, mine.district_id, change))
+}
+
+// The call that sends a district's first ranking, which anyone may try.
+pub fn City.ranks(
+  self,
+  district: Str,
+  theme_names: [Str],
+  attendance: Attendance? = none,
+  note: Str = "",
+) -> ExportCall<Ranking?> {
+  sent: Ranking? = @ranking(theme_names, attendance, note)
+  Server.rankings.save(@year, @id(district), Edit.of(none, sent))
+}
+
+pub fn City.ranking(self, theme_names: [Str], attendance: Attendance?, note: Str) -> Ranking {
+  Ranking { priorities: theme_names.map(name => @id(name)), attendance, note }
+}
+
+// ## Stages
 
 pub fn City.lock(self) { @admin.send(Server.stages.lock(@year, Seen.of(@plan()))) }
 
@@ -134,6 +173,8 @@ pub fn City.wait_for_deadline(self, plus: Duration = 1s) {
 }
 
 pub fn City.publish(self) { @admin.send(Server.stages.publish(@year)) }
+
+// ## Reading it back
 
 pub fn City.budget(self) -> Budget { @admin.send(Server.budgets.of_year(@year)) }
 pub fn City.plan(self) -> Plan { @budget().plan }

@@ -54,13 +54,16 @@ pub fn scaled_city() -> City {
 
 // The grades are locked, and every district has sent its ranking.
 pub fn rank_everywhere(city: City) {
-  (bia, gil, ana) =
-    (city.appoint("bia", "Centro"), city.appoint("gil", "Glória"), city.appoint("ana", "Ilhas"))
+  (bia, gil, ana) = (
+    city.invite_delegate("bia", "Centro"),
+    city.invite_delegate("gil", "Glória"),
+    city.invite_delegate("ana", "Ilhas"),
+  )
   city.lock()
   city.open_ranking()
-  _ = bia.send(city.ranks("Centro", ["Paving", "Health"]))
-  _ = gil.send(city.ranks("Glória", ["Health", "Paving", "Housing"]))
-  _ = ana.send(city.ranks("Ilhas", ["Paving"]))
+  city.send_ranking(bia, ["Paving", "Health"])
+  city.send_ranking(gil, ["Health", "Paving", "Housing"])
+  city.send_ranking(ana, ["Paving"])
 }
 
 // A column of the table of grades is "Population" or a theme's name.

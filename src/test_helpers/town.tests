@@ -1,12 +1,11 @@
 // A town of two districts, for the scenes in which days pass and seats change hands.
-import calls { Edit, Seen }
+import calls { Seen }
 import test_tabs { BrowserTab, open_blank_tab }
 import time
 import server/scenarios { TestClient, move_clock }
 import ../../share/plan { Theme }
 import ../../share/ranking { Ranking }
 import ../account { sign_in_by_form, signed_in }
-import ../delegates
 import ../people { invited }
 import ../rankings
 import ../stages
@@ -35,8 +34,8 @@ pub fn locked_town() -> Town {
     other_ana: new_account("ana2", "Ana"),
   }
 
-  town.seat("Ilhas", town.ana.id)
-  town.seat("Sul", town.bia.id)
+  town.city.appoint("Ilhas", town.ana.id)
+  town.city.appoint("Sul", town.bia.id)
   town.city.lock()
   town
 }
@@ -51,29 +50,13 @@ pub fn ranked_town() -> Town {
 pub fn Town.open_and_rank(self, bia_sends: Bool = true) {
   @city.admin.send(Server.stages.open_ranking(year, Seen.of(@city.plan()), march(11, "09:00")))
   set_clock(march(1, "09:30"))
-  @send(@ana, ["Paving", "Housing"], note: "Rua 7")
-  if bia_sends { @send(@bia, ["Paving"]) }
+  @city.send_ranking(@ana.client, ["Paving", "Housing"], note: "Rua 7")
+  if bia_sends { @city.send_ranking(@bia.client, ["Paving"]) }
 }
 
 pub fn new_account(mailbox: Str, name: Str) -> Account {
   (client, id) = invited(mailbox, shown_as: name)
   Account { client, id }
-}
-
-// With no person, this empties the seat.
-pub fn Town.seat(self, district: Str, person_id: Text?) {
-  @city.admin.send(Server.delegates.appoint(Seen.of(@city.seat(district)), person_id))
-}
-
-// Sends a ranking for the sender's own district, over whatever they're shown.
-pub fn Town.send(self, sender: Account, theme_names: [Str], note: Str = "") {
-  mine = sender.client.send(Server.rankings.mine()) else panic("they have no seat")
-  change = Edit.of(mine.ranking, some(@city.ranking(theme_names, none, note)))
-  _ = sender.client.send(Server.rankings.save(mine.year, mine.district_id, change))
-}
-
-pub fn Town.set_disabled(self, person: Account, is_disabled: Bool) {
-  @city.admin.send(Server.people.set_disabled(person.id, is_disabled))
 }
 
 // The published totals of Ilhas and Sul, in centavos.
