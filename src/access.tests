@@ -12,7 +12,9 @@ import ./people { invited }
 import ./rankings
 import ./scales
 import ./stages
-import ./test_helpers/city { City, Delegates, graded_city, published_city, ranking_city }
+import ./test_helpers/city {
+  City, Delegates, empty_city, graded_city, published_city, ranking_city,
+}
 import ./test_helpers/scaled_city { census }
 import ./test_helpers/town { march }
 import ./themes
@@ -101,19 +103,16 @@ fn send_twice(sender: TestClient, year: Int, id: Str, first: Ranking?, second: R
 // Ranking is open, and last year's results are public. On the way, each of the coordinator's
 // mutations has worked once, which is how two_worlds learns to call it.
 fn city_in_its_second_year() -> (City, Delegates) {
-  admin = signed_in("admin")
-  admin.send(Server.years.start(2028))
-  admin.send(confirms_empty_upload(2028))
-  admin.send(Server.years.discard(2028, Seen.of(Plan {})))
+  first = empty_city()
+  first.admin.send(confirms_empty_upload(first.year))
+  first.discard()
 
   (last, team) = published_city()
-  city = City { ..last, year: 2029 }
-  city.admin.send(Server.years.start(city.year))
+  city = last.start_year(2029)
   try_coordinating(city.admin, city)  // This ends by discarding the draft, and starting it again.
   city.lock()
-  city.admin.send(Server.stages.unlock(city.year))
-  city.lock()
-  city.open_ranking()
+  city.unlock()
+  city.lock_and_open()
   (city, team)
 }
 
@@ -157,8 +156,7 @@ const only_for_admins = """
 fn play_while_ranking(scene: fn()) {
   play(() => {
     city = graded_city()
-    city.lock()
-    city.open_ranking()
+    city.lock_and_open()
     scene()
   })
 }

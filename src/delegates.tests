@@ -114,8 +114,7 @@ test "a published budget goes on naming a delegate who never joined" {
   play(() => {
     city = graded_city()
     bia_id = seat_an_invitee(city)
-    city.lock()
-    city.open_ranking()
+    city.lock_and_open()
     city.wait_for_deadline()
     city.publish()
     if each(true, false) {

@@ -3,21 +3,18 @@ import calls { Edit, Seen }
 import test_tabs { BrowserTab, css, open_tab }
 import server/scenarios { TestClient, anonymous }
 import ../share/plan { Theme }
-import ./account { signed_in }
 import ./budgets
 import ./districts { Slot }
 import ./main { play }
-import ./test_helpers/city { City }
+import ./test_helpers/city { City, empty_city }
 import ./themes
-import ./years { Year }
 
 with scenarios, test_tabs
 
 data Team { centro: TestClient, gloria: TestClient, ilhas: TestClient, norte: TestClient }
 
 fn draft_of_2028() -> (City, Team) {
-  city = City { admin: signed_in("admin"), year: 2028 }
-  city.admin.send(Server.years.start(city.year))
+  city = empty_city()
   city.add_theme(Theme { name: "Paving", pot: 1_000, symbol: :road })
   city.add_theme(Theme { name: "Health", pot: 600, symbol: :health })
   city.add_theme(Theme { name: "Housing", pot: 300, symbol: :house })
@@ -39,7 +36,7 @@ fn draft_of_2028() -> (City, Team) {
 // Ilhas changes its mind, and Norte sends nothing.
 fn published_2028() -> (City, Team) {
   (city, team) = draft_of_2028()
-  lock_and_open(city)
+  city.lock_and_open()
   city.send_ranking(team.centro, ["Paving", "Health"])
   city.send_ranking(team.gloria, ["Health", "Paving", "Housing"])
   city.send_ranking(team.ilhas, ["Culture"])
@@ -52,7 +49,7 @@ fn published_2028() -> (City, Team) {
 // the themes are Roads, Housing, Culture and Health.
 fn draft_of_2029() -> (City, Team) {
   (last, team) = published_2028()
-  city = start(last, 2029)
+  city = last.start_year(2029)
   plan = city.plan()
   (paving, health, ilhas) = (copy plan.themes[0], copy plan.themes[1], copy plan.districts[2])
   renaming = Edit.of(paving, Theme { ..paving, name: "Roads" })
@@ -72,16 +69,6 @@ fn rank_in_2029(city: City, team: Team) {
   city.send_ranking(team.centro, ["Housing", "Roads"])
   city.send_ranking(team.gloria, ["Housing"])
   city.send_ranking(team.norte, ["Health", "Housing", "Culture", "Roads"])
-}
-
-fn start(last: City, year: Year) -> City {
-  last.admin.send(Server.years.start(year))
-  City { ..last, year }
-}
-
-fn lock_and_open(city: City) {
-  city.lock()
-  city.open_ranking()
 }
 
 fn publish_after_deadline(city: City) {
@@ -113,7 +100,7 @@ test "each district that sent a ranking counts once, by its last one" {
 test "the first year's rankings aren't counted while they're sealed, even for their sender" {
   play(() => {
     (city, team) = draft_of_2028()
-    lock_and_open(city)
+    city.lock_and_open()
     city.send_ranking(team.gloria, ["Health"])
     if each(false, true) { city.wait_for_deadline() }
     for reader in [anonymous(), copy team.gloria, copy team.centro, copy city.admin] {
@@ -126,7 +113,7 @@ test "last year's counts stay until this year's are published, even once every d
   play(() => {
     (city, team) = draft_of_2029()
     last = demand_shown(anonymous(), 2028) else panic("it was published with rankings")
-    lock_and_open(city)
+    city.lock_and_open()
     rank_in_2029(city, team)
     if each(false, true) { city.wait_for_deadline() }
     for reader in [anonymous(), copy team.norte, copy city.admin] {
@@ -143,11 +130,11 @@ test "last year's counts stay until this year's are published, even once every d
 test "a first year in which nobody sent a ranking has no demand, even after a later one has" {
   play(() => {
     (first, team) = draft_of_2028()
-    lock_and_open(first)
+    first.lock_and_open()
     publish_after_deadline(first)
-    city = start(first, 2029)
+    city = first.start_year(2029)
     expect demand_shown(anonymous(), 2029) is none
-    lock_and_open(city)
+    city.lock_and_open()
     city.send_ranking(team.centro, ["Paving"])
     publish_after_deadline(city)
     expect demand_shown(anonymous(), 2029)?.year == 2029 and demand_shown(anonymous(), 2028) is none
@@ -218,7 +205,7 @@ test "a renamed theme keeps its demand, and a new one with an old name has none"
 test "a year's own rankings take over once they're published, and the year before keeps its own" {
   play(() => {
     ((city, team), tab) = (draft_of_2029(), open_tab("/"))
-    lock_and_open(city)
+    city.lock_and_open()
     rank_in_2029(city, team)
     expect lines_shown(tab, city) == lines_carried_over
     city.publish()
@@ -235,17 +222,17 @@ test "a year's own rankings take over once they're published, and the year befor
 test "a year in which nobody sent a ranking is passed over" {
   play(() => {
     ((city, _), tab) = (draft_of_2029(), open_tab("/"))
-    lock_and_open(city)
+    city.lock_and_open()
     publish_after_deadline(city)
     expect lines_shown(tab, city) == lines_carried_over
-    expect lines_shown(tab, start(city, 2031)) == lines_carried_over
+    expect lines_shown(tab, city.start_year(2031)) == lines_carried_over
   })
 }
 
 test "one district is singular, in both languages" {
   play(() => {
     (city, team) = draft_of_2028()
-    lock_and_open(city)
+    city.lock_and_open()
     city.send_ranking(team.gloria, ["Health"])
     publish_after_deadline(city)
     (tab, unranked) = (open_tab("/"), "In 2028, ranked by none of 1 district.")
@@ -264,7 +251,7 @@ test "one district is singular, in both languages" {
 test "a delegate sees each theme's line beside it, in both languages" {
   play(() => {
     (city, team) = draft_of_2029()
-    lock_and_open(city)
+    city.lock_and_open()
     tab = team.centro.open_tab("/ranking")
     expect tab.texts(css(".offers .theme-label")) == ["Roads", "Housing", "Culture", "Health"]
     expect tab.texts(css(".offers .demand")) == lines_carried_over
@@ -281,7 +268,7 @@ test "a delegate sees each theme's line beside it, in both languages" {
 test "the form's lines don't move as rankings are sent, and each stays with its theme" {
   play(() => {
     (city, team) = draft_of_2029()
-    lock_and_open(city)
+    city.lock_and_open()
     city.send_ranking(team.gloria, ["Culture", "Health"])
     tab = team.centro.open_tab("/ranking")
     tab.click("Add Roads")
@@ -293,7 +280,7 @@ test "the form's lines don't move as rankings are sent, and each stays with its 
 test "the first year's form has no lines" {
   play(() => {
     (city, team) = draft_of_2028()
-    lock_and_open(city)
+    city.lock_and_open()
     city.send_ranking(team.gloria, ["Health"])
     tab = team.centro.open_tab("/ranking")
     expect tab.count(css(".offers li")) == 4 and tab.count(css(".demand")) == 0

@@ -1,16 +1,13 @@
 // Find your district, on the budget's page.
 import test_tabs { BrowserTab, css, open_tab }
 import server/scenarios
-import ./account { signed_in }
 import ./main { play }
-import ./test_helpers/city { City, year }
-import ./years
+import ./test_helpers/city { empty_city }
 
 with scenarios, test_tabs
 
 fn page_with(districts: [Str]) -> BrowserTab {
-  city = City { admin: signed_in("admin") }
-  city.admin.send(Server.years.start(year))
+  city = empty_city()
   for name in districts { city.add_district(name, 100) }
   open_tab("/")
 }

@@ -1,11 +1,9 @@
 import tasks
 import test_tabs { BrowserTab, css }
 import server/scenarios { wait }
-import ./account { signed_in }
 import ./main { play }
-import ./test_helpers/city { City, graded_city, year }
+import ./test_helpers/city { empty_city, graded_city, year }
 import ./themes
-import ./years
 
 with scenarios
 
@@ -135,8 +133,7 @@ type Steps = List<Step> where it.size <= 16
 test "after any edits, the districts are those in a plain sorted list" (steps: Steps) {
   set_time_limit(2m)
   play(() => {
-    city = City { admin: signed_in("admin") }
-    city.admin.send(Server.years.start(year))
+    city = empty_city()
     var model: List<Pick> = [1, 4, 6]
     for pick in model.reversed() { city.add_district(sorted_names[pick], 1) }
 

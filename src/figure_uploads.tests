@@ -1,17 +1,15 @@
 import calls { ExportCall }
 import tasks
 import test_tabs { BrowserTab, css, open_tab }
-import server/scenarios { anonymous, kill, start, wait }
+import server/scenarios { anonymous, wait }
 import ../share/plan { Theme }
 import ../share/scale { Cuts, Scale }
-import ./main { play }
-import ./stages
+import ./main { play, restart }
 import ./test_helpers/city { City, table_rows, year }
 import ./test_helpers/scaled_city {
   adds_scale, all_grades, changes_scale, rank_everywhere, scaled_city, set_residents, sets_figure,
   slot, unpaved,
 }
-import ./years
 
 with scenarios
 
@@ -50,8 +48,7 @@ test "an upload changes nothing until it's confirmed, and is then saved as it wa
     expect before == first.plan and city.budget() == first
 
     city.admin.send(confirms(city, good_file))
-    kill()
-    start([])
+    restart()
     var expected = copy after
     expected.districts[3].id = city.id("Sé")
     expect city.plan() == expected and city.budget().delegates == first.delegates
@@ -128,7 +125,7 @@ test "a delegate can't upload, and nobody can while the grades are locked" {
     expect previewed(city, good_file) fails e and e.message.contains("The grades are locked")
     expect city.plan() == before
 
-    city.admin.send(Server.stages.unlock(year))
+    city.unlock()
     city.admin.send(confirms(city, good_file))
     expect city.plan().districts.size == 4
   })
@@ -162,8 +159,7 @@ test "last year's file brings its grades back, and this year's changes leave las
     rank_everywhere(city)
     city.publish()
     (last, figures, results) = (city.budget(), download(year), download(year, name: "results"))
-    next = City { ..city, year: 2029 }
-    city.admin.send(Server.years.start(2029))
+    next = city.start_year(2029)
     city.admin.send(confirms(next, figures))
     expect next.plan() == last.plan
 
@@ -252,7 +248,7 @@ test "a preview that's out of date is refused, and a fresh one is offered" with 
     )
     expect city.plan().districts.size == 3
 
-    if is_locked { city.admin.send(Server.stages.unlock(year)) }
+    if is_locked { city.unlock() }
     tab.click("Preview again")
     expect table_rows(tab, ".changes").last() == "Sé | Paving | – → 50 | – → 3"
     tab.click("Confirm and save")

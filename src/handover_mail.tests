@@ -1,7 +1,7 @@
 import server/scenarios {
   Behavior, Checkpoint, checkpoint, kill, set_peer, set_peer_behavior, wait,
 }
-import ./main { play }
+import ./main { play, restart }
 import ./people { invited }
 import ./test_helpers/mailbox { recipients }
 import ./test_helpers/town { locked_town, march, ranked_town, set_clock }
@@ -92,11 +92,6 @@ fn refuse_ana(code: Int) -> Checkpoint {
   set_peer_behavior("smtp", Behavior { response: :status(code), path: "ana@example.com" })
   for district in ["Ilhas", "Sul"] { town.city.appoint(district, none) }
   since
-}
-
-fn restart() {
-  kill()
-  scenarios.start([])
 }
 
 test "a mail that's refused arrives once the relay is put right, two days and a restart later" {

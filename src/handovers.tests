@@ -1,9 +1,9 @@
 import calls
 import tasks
 import test_tabs { css, open_tab }
-import server/scenarios { becomes_true, kill }
+import server/scenarios { becomes_true }
 import ./account { signed_in }
-import ./main { play }
+import ./main { play, restart }
 import ./stages
 import ./test_helpers/city { ranking_city, year }
 import ./test_helpers/town {
@@ -229,8 +229,7 @@ fn town_that_shut_bia_out() -> Town {
   expect town.city.publish() fails e and e.code == "handover_wait"
   set_clock(march(12, "09:00"))
   town.city.set_disabled(town.bia.id, false)
-  kill()
-  scenarios.start([])
+  restart()
   town
 }
 
@@ -246,7 +245,7 @@ test "disabling a delegate holds the results past the deadline, and past a resta
 test "once the wait is over, results still wait for a deadline that was extended" {
   play(() => {
     town = town_that_shut_bia_out()
-    town.city.admin.send(Server.stages.extend(year, march(20, "09:00")))
+    town.city.extend(march(20, "09:00"))
     set_clock(march(14, "08:00") + 500ms)
     expect town.city.publish() fails e and e.message.contains("Wait for the deadline")
     town.city.send_ranking(signed_in("bia"), ["Paving"])

@@ -6,17 +6,10 @@ import server/scenarios { anonymous }
 import ./districts { Details }
 import ./main { play }
 import ./record { Event }
-import ./stages
 import ./test_helpers/city { City, year }
-import ./test_helpers/town { Town, locked_town, new_account }
+import ./test_helpers/town { Town, draft_town, new_account }
 
 with scenarios, test_tabs
-
-fn draft_town() -> Town {
-  town = locked_town()
-  town.city.admin.send(Server.stages.unlock(year))
-  town
-}
 
 fn rename(city: City, from: Str, to: Str) {
   details = Details { name: from, residents: 100 }
@@ -33,11 +26,6 @@ fn remove(city: City, name: Str) {
   city.admin.send(Server.districts.remove(year, Seen.of(district)))
 }
 
-fn lock_and_open(city: City) {
-  city.lock()
-  city.open_ranking()
-}
-
 fn newest_entry() -> Text {
   copy open_tab("/budgets/2028/record").texts(css(".record p"))[0]
 }
@@ -49,7 +37,7 @@ test "a new district with a renamed one's old name has no last holder, and the r
     rename(town.city, "Ilhas", "Ilha Grande")
     town.city.appoint("Ilha Grande", town.ana.id)
     add(town.city, "Ilhas")
-    lock_and_open(town.city)
+    town.city.lock_and_open()
 
     town.city.appoint("Ilhas", new_account("davi", "Davi").id)
     expect newest_entry() == "Admin made Davi the delegate of Ilhas."
@@ -64,7 +52,7 @@ test "a district that's removed and added again has no last holder" {
     town = draft_town()
     remove(town.city, "Ilhas")
     add(town.city, "Ilhas")
-    lock_and_open(town.city)
+    town.city.lock_and_open()
     town.city.appoint("Ilhas", town.ana.id)
     expect newest_entry() == "Admin made Ana the delegate of Ilhas."
   })
@@ -116,7 +104,7 @@ test "whatever is done to a draft, a handover names just whoever last held that 
     var held: LastHolders = Map()
     (held[:ilhas], held[:sul]) = ("Ana", "Bia")
     for step in steps { take_step(town, edit held, step) }
-    lock_and_open(town.city)
+    town.city.lock_and_open()
 
     for place, last in held {
       town.city.appoint(title(place), new_account(place.name, "Davi").id)

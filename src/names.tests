@@ -7,9 +7,8 @@ import ./districts { Details }
 import ./figure_uploads
 import ./main { play }
 import ./people
-import ./stages
 import ./test_helpers/city { City, graded_city, year }
-import ./test_helpers/town { locked_town, new_account, ranked_town }
+import ./test_helpers/town { draft_town, new_account, ranked_town }
 import ./themes
 
 with scenarios
@@ -147,8 +146,7 @@ fn upload(city: City, row: Str) -> Reply {
 
 test "a blank or a control character doesn't make a second Sul, or put Zumbi first" {
   play(() => {
-    city = locked_town().city
-    city.admin.send(Server.stages.unlock(year))
+    city = draft_town().city
     sul: Name = each("Sul\u{2800}", "Sul\u{2}")
     expect send_name(city, :add_district, sul).contains("already a district")
     expect upload(city, "{sul};250").status() == 200

@@ -1,20 +1,18 @@
 // Names that an earlier release saved untidy. They stay as they are.
 import calls { Edit, Seen }
 import test_tabs { css, open_tab }
-import server/scenarios { anonymous, checkpoint, kill, start }
+import server/scenarios { anonymous, checkpoint }
 import ../share/plan { Theme }
 import ./districts { Details }
 import ./figure_uploads
-import ./main { play }
+import ./main { play, restart }
 import ./people
 import ./record
-import ./stages
 import ./test_helpers/city { City, year }
 import ./test_helpers/earlier_release { as_saved_earlier }
 import ./test_helpers/mailbox { recipients }
-import ./test_helpers/town { Town, locked_town, ranked_town }
+import ./test_helpers/town { Town, draft_town, ranked_town }
 import ./themes
-import ./years
 
 with scenarios
 
@@ -23,8 +21,7 @@ const second_sul = "Sul\u{2800}"
 // The results are published. Besides Sul there's a district that reads the same, and besides Paving
 // a theme. Bia was replaced by an account whose name ends in a right-to-left override.
 fn town_with_twins() -> Town {
-  town = locked_town()
-  town.city.admin.send(Server.stages.unlock(year))
+  town = draft_town()
   town.city.add_district("Twin", 50, population: 2, shortages: [2, 2])
   successor_id = town.other_ana.id
   as_saved_earlier(db => {
@@ -35,8 +32,7 @@ fn town_with_twins() -> Town {
     })
   })
 
-  town.city.lock()
-  town.city.open_ranking()
+  town.city.lock_and_open()
   town.city.send_ranking(town.ana.client, ["Paving", "Paving\u{2800}"])
   town.city.send_ranking(town.bia.client, ["Paving"])
   town.city.appoint("Sul", successor_id)
@@ -45,18 +41,12 @@ fn town_with_twins() -> Town {
   town
 }
 
-fn next_year(town: Town) -> City {
-  town.city.admin.send(Server.years.start(2029))
-  City { ..town.city, year: 2029 }
-}
-
 test "a budget with names that read the same still opens, and the next year's can be started" {
   play(() => {
     town = town_with_twins()
     published = town.city.budget()
-    kill()
-    start([])
-    expect next_year(town).plan() == published.plan
+    restart()
+    expect town.city.start_year(2029).plan() == published.plan
     expect town.city.budget() == published and town.totals() == (110_000, 50_000)
   })
 }
@@ -99,7 +89,7 @@ fn upload(city: City, file: [u8]) {
 
 test "an upload tells two such districts apart, and any other spelling means the tidy one" {
   play(() => {
-    city = next_year(town_with_twins())
+    city = town_with_twins().city.start_year(2029)
     upload(city, anonymous().get("/budgets/2029/figures.csv").body.bytes)
     upload(city, "Região;Moradores\n{second_sul};7\nSul;8".bytes)
     expect residents(city) == [100, 8, 7]
@@ -116,7 +106,7 @@ fn edit_district(city: City, position: Int, typed: Details) {
 
 test "the tidy one of two such names can still be edited, and the other once it's renamed" {
   play(() => {
-    city = next_year(town_with_twins())
+    city = town_with_twins().city.start_year(2029)
     edit_district(city, 1, Details { name: "Sul", residents: 8 })
     expect edit_district(city, 2, Details { name: second_sul, residents: 7 }) fails e
       and e.message.contains("already a district")

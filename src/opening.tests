@@ -1,19 +1,14 @@
 // Every district has at least 72 hours to send its ranking.
-import calls { Seen }
+import calls
 import test_tabs { css }
 import server/scenarios { anonymous }
 import ./account { signed_in }
 import ./main { play }
 import ./record
-import ./stages
 import ./test_helpers/city { year }
 import ./test_helpers/town { Town, locked_town, march, set_clock, tab_in_manaus }
 
 with scenarios
-
-fn open_until(town: Town, deadline: Moment) {
-  town.city.admin.send(Server.stages.open_ranking(year, Seen.of(town.city.plan()), deadline))
-}
 
 // Grades are locked, and Ana is disabled. A call takes some milliseconds, so it's just before
 // 09:00.
@@ -29,7 +24,7 @@ test "a deadline that's under 72 hours away is refused, and changes nothing" {
   play(() => {
     town = town_without_ana()
     before = anonymous().send(Server.record.newest(year, none))
-    expect open_until(town, each(march(1, "09:00") + 4s, march(4, "08:59"))) fails e
+    expect town.city.open_ranking(until: each(march(1, "09:00") + 4s, march(4, "08:59"))) fails e
       and e.message.contains("at least 72 hours")
     expect town.city.budget().stage == :locked
     expect anonymous().send(Server.record.newest(year, none)) == before
@@ -38,7 +33,7 @@ test "a deadline that's under 72 hours away is refused, and changes nothing" {
 
 fn town_where_bia_has_sent() -> Town {
   town = town_without_ana()
-  open_until(town, march(4, "09:00"))
+  town.city.open_ranking(until: march(4, "09:00"))
   town.city.send_ranking(town.bia.client, ["Paving", "Housing"])
   town
 }

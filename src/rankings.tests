@@ -6,10 +6,8 @@ import server/scenarios { anonymous, becomes_true, wait }
 import ./account { joined, sign_in_by_form }
 import ./main { play }
 import ./record { Event }
-import ./stages
-import ./test_helpers/city { City, graded_city, published_city, ranked_city, ranking_city, year }
+import ./test_helpers/city { graded_city, published_city, ranked_city, ranking_city, year }
 import ./test_helpers/earlier_release { with_old_record }
-import ./years
 
 with scenarios
 
@@ -50,7 +48,7 @@ test "a ranking is only taken between the opening and the deadline, which can be
     city.open_ranking()
     city.wait_for_deadline()
     expect ana.send(saving) fails e and e.message.contains("The deadline has passed")
-    city.admin.send(Server.stages.extend(year, Clock.now() + 1m))
+    city.extend(Clock.now() + 1m)
     expect ana.send(saving) is not none
   })
 }
@@ -211,19 +209,12 @@ test "a page that slept since last year doesn't carry that ranking into this one
     tab.click("Add Lighting")
     tab.set_network(:offline)
     last.publish()
-    open_next_year(last)
+    last.start_year(2029).lock_and_open()
     tab.set_network(:ok)
 
     expect becomes_true(1m, () => tab.is_visible("Ilhas: priorities for 2029"))
     expect shown_ranking(tab) == blank_form
   })
-}
-
-fn open_next_year(last: City) {
-  city = City { ..last, year: 2029 }
-  city.admin.send(Server.years.start(city.year))
-  city.lock()
-  city.open_ranking()
 }
 
 // The form's themes, attendance and note.

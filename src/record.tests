@@ -6,9 +6,7 @@ import ./main { play }
 import ./people
 import ./rankings
 import ./roles { Role }
-import ./stages
 import ./test_helpers/city { City, graded_city, published_city, ranking_city, year }
-import ./years
 
 with scenarios, test_tabs
 
@@ -16,10 +14,9 @@ test "a resident reads who did what, with the newest first" {
   play(() => {
     city = graded_city()
     ana = city.invite_delegate("ana", "Ilhas")
-    city.lock()
-    city.open_ranking()
+    city.lock_and_open()
     city.send_ranking(ana, ["Paving"])
-    city.admin.send(Server.stages.extend(year, Clock.now() + 96h + 5m))
+    city.extend(Clock.now() + 96h + 5m)
     city.appoint("Ilhas", none)
     city.wait_for_deadline()
     city.publish()
@@ -44,7 +41,7 @@ test "a long record goes on over a second page" {
     city = graded_city()
     for _ in 0..26 {
       city.lock()
-      city.admin.send(Server.stages.unlock(year))
+      city.unlock()
     }
 
     tab = open_tab("/budgets/2028/record")
@@ -65,7 +62,7 @@ test "a seat that goes with its district, or with a draft, is recorded" {
     city = graded_city()
     _ = (city.invite_delegate("bia", "Centro"), city.invite_delegate("ana", "Ilhas"))
     city.admin.send(Server.districts.remove(year, Seen.of(city.plan().districts[0])))
-    city.admin.send(Server.years.discard(year, Seen.of(city.plan())))
+    city.discard()
     expect events(year)[..4]
       == [:discarded, :vacated("Ilhas"), :vacated("Centro"), :appointed("Ilhas", "ana")]
   })
@@ -75,7 +72,7 @@ test "a new year's record names each delegate who was carried over" {
   play(() => {
     (city, _) = published_city()
     city.set_disabled(city.seat_of("Centro").person_id else never, true)
-    city.admin.send(Server.years.start(2029))
+    _ = city.start_year(2029)
     expect events(2029) == [:appointed("Restinga", "rui"), :appointed("Ilhas", "ana"), :started]
   })
 }
@@ -111,8 +108,7 @@ test "the record gains an entry exactly when a delegate is shut out or let back 
     city = graded_city()
     _ = city.invite_delegate("ana", "Ilhas")
     id = city.seat_of("Ilhas").person_id else panic("she was appointed")
-    city.lock()
-    city.open_ranking()
+    city.lock_and_open()
 
     var could_rank = true
     for step in steps {

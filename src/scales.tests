@@ -4,13 +4,12 @@ import server/scenarios
 import ../share/scale { Cuts, Figure, Measure }
 import ./districts
 import ./main { play }
-import ./test_helpers/city { City, year }
+import ./test_helpers/city { year }
 import ./test_helpers/scaled_city {
   adds_scale, all_grades, census, changes_scale, clinics, grades, rank_everywhere, removes_scale,
   scaled_city, set_residents, sets_figure, slot, unpaved,
 }
 import ./themes
-import ./years
 
 with scenarios
 
@@ -186,8 +185,7 @@ test "a new year copies the scales and the residents, but no theme's figures" {
     city = scaled_city()
     rank_everywhere(city)
     city.publish()
-    (last, next) = (city.budget(), City { ..city, year: 2029 })
-    city.admin.send(Server.years.start(2029))
+    (last, next) = (city.budget(), city.start_year(2029))
     expect next.plan().population_scale == census
       and next.plan().theme_scales == last.plan.theme_scales
     expect all_grades(next) == ["3 2 1", "- - -", "- - -", "2 2 2"]

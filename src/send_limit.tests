@@ -2,8 +2,8 @@
 import calls { Edit }
 import tasks
 import test_tabs { css }
-import server/scenarios { anonymous, kill }
-import ./main { play }
+import server/scenarios { anonymous }
+import ./main { play, restart }
 import ./rankings
 import ./record
 import ./test_helpers/city { year }
@@ -35,8 +35,7 @@ test "a 21st send changes nothing, even after a restart, until the first is 24 h
   play(() => {
     town = flooded_town()
     expect_refusal(town, until: "2027-03-03T10:00:00")
-    kill()
-    scenarios.start([])
+    restart()
     expect_refusal(town, until: "2027-03-03T10:00:00")
     expect town.bia.shown_ranking()?.note == "Minute 19"
 

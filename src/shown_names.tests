@@ -5,12 +5,11 @@ import test_tabs { BrowserTab, css }
 import server/scenarios { checkpoint }
 import ./main { play }
 import ./scales
-import ./stages
 import ./test_helpers/city { year }
 import ./test_helpers/earlier_release { as_saved_earlier }
 import ./test_helpers/mailbox { recipients }
 import ./test_helpers/scaled_city { unpaved }
-import ./test_helpers/town { Town, locked_town }
+import ./test_helpers/town { Town, draft_town }
 
 with scenarios, test_tabs
 
@@ -23,8 +22,7 @@ table Turn      | mark: Str {
 
 // The grades are unlocked, and nobody is seated. Paving has a scale.
 fn town_with(turn: Turn) -> Town {
-  town = locked_town()
-  town.city.admin.send(Server.stages.unlock(year))
+  town = draft_town()
   for district in ["Ilhas", "Sul"] { town.city.appoint(district, none) }
   town.city.admin.send(Server.scales.add(year, town.city.id("Paving"), unpaved))
   as_saved_earlier(db => {
@@ -100,8 +98,7 @@ test "no name can turn the words around it while districts rank, or afterwards" 
     turn = each(Turn.all)
     (town, ilhas, paving) = (town_with(turn), Text("Ilhas{turn.mark}"), Text("Paving{turn.mark}"))
     town.city.appoint(ilhas, town.ana.id)
-    town.city.lock()
-    town.city.open_ranking()
+    town.city.lock_and_open()
     town.city.send_ranking(town.ana.client, [paving])
     read(town.ana.client.open_tab("/"), turn, "/ranking")
 

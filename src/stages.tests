@@ -1,18 +1,16 @@
 import calls { Edit }
 import tasks
 import test_tabs { css, open_tab }
-import server/scenarios { kill }
+import server/scenarios
 import ../share/plan { Theme }
 import ../share/ranking { Ranking }
-import ./account { signed_in }
 import ./districts { Details, Slot }
-import ./main { play }
+import ./main { play, restart }
 import ./rankings
 import ./test_helpers/city {
-  City, graded_city, published_city, ranked_city, ranking_city, table_rows, year,
+  City, empty_city, graded_city, published_city, ranked_city, ranking_city, table_rows, year,
 }
 import ./themes
-import ./years
 
 with scenarios
 
@@ -20,7 +18,7 @@ test "a coordinator starts the first budget, and a resident sees it" with test_t
   play(() => {
     resident = open_tab("/", browser: "resident")
     expect resident.is_visible("No budget has been started yet.")
-    signed_in("admin").send(Server.years.start(2028))
+    _ = empty_city()
     resident.reload()
     expect resident.is_visible("The 2028 budget")
   })
@@ -80,7 +78,7 @@ test "nothing in a locked plan changes, and it can't be unlocked once ranking ha
     expect_edits_refused(city)
     city.open_ranking()
     expect_edits_refused(city)
-    expect city.admin.send(Server.stages.unlock(year)) fails e and e.message.contains("for good")
+    expect city.unlock() fails e and e.message.contains("for good")
     expect city.open_ranking() fails e and e.message.contains("already been opened")
   })
 }
@@ -123,15 +121,13 @@ test "nothing changes a published budget, even after a restart" {
   play(() => {
     (city, team) = published_city()
     published = city.budget()
-    kill()
-    scenarios.start([])
+    restart()
     expect team.ilhas.send(city.ranks("Ilhas", ["Lighting"])) fails e
       and e.message.contains("has been published")
     expect city.invite_delegate("davi", "Ilhas") fails e
       and e.message.contains("has been published")
     expect city.publish() fails e and e.message.contains("already been published")
-    expect city.admin.send(Server.stages.extend(year, Clock.now() + 1h)) fails e
-      and e.message == "Ranking isn't open."
+    expect city.extend(Clock.now() + 1h) fails e and e.message == "Ranking isn't open."
     expect_edits_refused(city)
     expect city.budget() == published
   })

@@ -1,9 +1,9 @@
 import test_tabs { BrowserTab, css }
-import server/scenarios { kill, start, wait }
+import server/scenarios { wait }
 import ./account { signed_in }
 import ./budgets
-import ./main { play }
-import ./years
+import ./main { play, restart }
+import ./test_helpers/city { empty_city }
 
 with scenarios
 
@@ -57,8 +57,7 @@ test "a theme is added once, whatever the network does, and outlasts a restart" 
     tab.set_network(each(:lost_request(1), :lost_reply(1), :repeat(5s)))
     add_by_form(tab, "Paving", "10")
     wait(45s)
-    kill()
-    start([])
+    restart()
     tab.reload()
     expect tab.is_visible("1 theme, with R$10.00 in all")
   })
@@ -66,8 +65,7 @@ test "a theme is added once, whatever the network does, and outlasts a restart" 
 
 test "a screen that's out of date can't overwrite or remove a changed pot" {
   play(() => {
-    admin = signed_in("admin")
-    admin.send(Server.years.start(2028))
+    admin = empty_city().admin
     id = admin.send(Server.themes.add(2028, Theme { name: "Paving", pot: 10 }))
     seen = Theme { id, name: "Paving", pot: 10 }
     _ = admin.send(Server.themes.update(2028, id, Edit.of(seen, Theme {

@@ -1,13 +1,11 @@
-import calls { Edit }
+import calls
 import test_tabs { css, open_tab }
 import server/scenarios
-import ../share/ranking { Ranking }
 import ./budgets
 import ./districts { Slot }
 import ./main { play }
 import ./people
 import ./rankings { Assignment }
-import ./stages
 import ./test_helpers/city { graded_city, published_city, year }
 
 with scenarios, test_tabs
@@ -40,11 +38,10 @@ test "next year starts as a copy with no rankings, and leaves last year's result
 
 test "budgets come one at a time, and in order" {
   play(() => {
-    admin = published_city().0.admin
-    expect admin.send(Server.years.start(each(2027, 2028))) fails e
-      and e.message.contains("a year after")
-    admin.send(Server.years.start(2029))
-    expect admin.send(Server.years.start(2030)) fails e and e.message.contains("still under way")
+    (city, _) = published_city()
+    expect city.start_year(each(2027, 2028)) fails e and e.message.contains("a year after")
+    _ = city.start_year(2029)
+    expect city.start_year(2030) fails e and e.message.contains("still under way")
   })
 }
 
@@ -64,22 +61,18 @@ test "a locked budget can't be discarded" {
   play(() => {
     city = graded_city()
     city.lock()
-    expect city.admin.send(Server.years.discard(year, Seen.of(city.plan()))) fails e
-      and e.message.contains("The grades are locked")
+    expect city.discard() fails e and e.message.contains("The grades are locked")
   })
 }
 
 test "last year's rankings don't count toward this year's results" {
   play(() => {
-    (city, team) = published_city()
-    (admin, seen, ilhas) = (copy city.admin, Seen.of(city.plan()), city.id("Ilhas"))
-    admin.send(Server.years.start(2029))
-    admin.send(Server.stages.lock(2029, seen))
-    admin.send(Server.stages.open_ranking(2029, seen, Clock.now() + 96h))
-    sent: Ranking? = Ranking { priorities: [city.id("Paving")] }
-    _ = team.ilhas.send(Server.rankings.save(2029, ilhas, Edit.of(none, sent)))
-    scenarios.move_clock(96h)
-    admin.send(Server.stages.publish(2029))
+    (last, team) = published_city()
+    city = last.start_year(2029)
+    city.lock_and_open()
+    city.send_ranking(team.ilhas, ["Paving"])
+    city.wait_for_deadline()
+    city.publish()
     expect open_tab("/").texts(css(".districts strong")) == ["R$0.00", "R$1,000.00", "R$0.00"]
   })
 }

@@ -20,10 +20,12 @@ pub const year = 2028
 
 pub data City { admin: TestClient, year: Year = year }
 
+// The first budget has been started, and has nothing in it.
+pub fn empty_city() -> City { City { admin: signed_in("admin") }.start_year(year) }
+
 // The city has its themes and its districts, and every grade has been entered.
 pub fn graded_city() -> City {
-  city = City { admin: signed_in("admin") }
-  city.admin.send(Server.years.start(year))
+  city = empty_city()
   city.add_theme(Theme { name: "Paving", pot: 1_000, symbol: :road })
   city.add_theme(Theme { name: "Drainage", pot: 500, symbol: :water })
   city.add_theme(Theme { name: "Housing", pot: 100.01, symbol: :house })
@@ -46,8 +48,7 @@ pub fn ranking_city() -> (City, Delegates) {
     restinga: city.invite_delegate("rui", "Restinga"),
   }
 
-  city.lock()
-  city.open_ranking()
+  city.lock_and_open()
   (city, team)
 }
 
@@ -159,11 +160,27 @@ pub fn City.ranking(self, theme_names: [Str], attendance: Attendance?, note: Str
 
 // ## Stages
 
-pub fn City.lock(self) { @admin.send(Server.stages.lock(@year, Seen.of(@plan()))) }
-
-pub fn City.open_ranking(self) {
-  @admin.send(Server.stages.open_ranking(@year, Seen.of(@plan()), Clock.now() + 96h))
+// Returns the city as it is in that year.
+pub fn City.start_year(self, new_year: Year) -> City {
+  @admin.send(Server.years.start(new_year))
+  City { ..self, year: new_year }
 }
+
+pub fn City.discard(self) { @admin.send(Server.years.discard(@year, Seen.of(@plan()))) }
+pub fn City.lock(self) { @admin.send(Server.stages.lock(@year, Seen.of(@plan()))) }
+pub fn City.unlock(self) { @admin.send(Server.stages.unlock(@year)) }
+
+// Unless it's given, the deadline is four days away.
+pub fn City.open_ranking(self, until: Moment? = none) {
+  @admin.send(Server.stages.open_ranking(@year, Seen.of(@plan()), until else (Clock.now() + 96h)))
+}
+
+pub fn City.lock_and_open(self) {
+  @lock()
+  @open_ranking()
+}
+
+pub fn City.extend(self, until: Moment) { @admin.send(Server.stages.extend(@year, until)) }
 
 // The clock jumps most of the way, and an open page sees the last seconds go by.
 pub fn City.wait_for_deadline(self, plus: Duration = 1s) {

@@ -8,11 +8,9 @@
 import calls { Edit, ExportCall, Seen }
 import ../../share/plan { Theme }
 import ../../share/scale { Cuts, Figure, Measure, Scale }
-import ../account { signed_in }
 import ../districts { Details, Slot }
 import ../scales
-import ../years
-import ./city { City, year }
+import ./city { City, empty_city, year }
 
 pub const census = Scale {
   cuts: Cuts { first: 25_000, second: 45_000, third: 90_000 },
@@ -32,8 +30,7 @@ pub const clinics = Scale {
 }
 
 pub fn scaled_city() -> City {
-  city = City { admin: signed_in("admin") }
-  city.admin.send(Server.years.start(year))
+  city = empty_city()
   city.add_theme(Theme { name: "Paving", pot: 1_000, symbol: :road })
   city.add_theme(Theme { name: "Health", pot: 600, symbol: :health })
   city.add_theme(Theme { name: "Housing", pot: 300, symbol: :house })
@@ -59,8 +56,7 @@ pub fn rank_everywhere(city: City) {
     city.invite_delegate("gil", "Glória"),
     city.invite_delegate("ana", "Ilhas"),
   )
-  city.lock()
-  city.open_ranking()
+  city.lock_and_open()
   city.send_ranking(bia, ["Paving", "Health"])
   city.send_ranking(gil, ["Health", "Paving", "Housing"])
   city.send_ranking(ana, ["Paving"])

@@ -1,26 +1,23 @@
 // A town of two districts, for the scenes in which days pass and seats change hands.
-import calls { Seen }
+import calls
 import test_tabs { BrowserTab, open_blank_tab }
 import time
 import server/scenarios { TestClient, move_clock }
 import ../../share/plan { Theme }
 import ../../share/ranking { Ranking }
-import ../account { sign_in_by_form, signed_in }
+import ../account { sign_in_by_form }
 import ../people { invited }
 import ../rankings
-import ../stages
-import ../years
-import ./city { City, year }
+import ./city { City, empty_city }
 
 pub data Account { client: TestClient, id: Text }
 
 // `other_ana` has the same name as `ana`, and no seat.
 pub data Town { city: City, ana: Account, bia: Account, other_ana: Account }
 
-// Every grade is 2, and they're locked. Ana is seated for Ilhas, and Bia for Sul.
-pub fn locked_town() -> Town {
-  city = City { admin: signed_in("admin") }
-  city.admin.send(Server.years.start(year))
+// Every grade is 2. Ana is seated for Ilhas, and Bia for Sul.
+pub fn draft_town() -> Town {
+  city = empty_city()
   city.add_theme(Theme { name: "Paving", pot: 1_000 })
   city.add_theme(Theme { name: "Housing", pot: 600 })
   for name in ["Ilhas", "Sul"] {
@@ -36,6 +33,11 @@ pub fn locked_town() -> Town {
 
   town.city.appoint("Ilhas", town.ana.id)
   town.city.appoint("Sul", town.bia.id)
+  town
+}
+
+pub fn locked_town() -> Town {
+  town = draft_town()
   town.city.lock()
   town
 }
@@ -48,7 +50,7 @@ pub fn ranked_town() -> Town {
 }
 
 pub fn Town.open_and_rank(self, bia_sends: Bool = true) {
-  @city.admin.send(Server.stages.open_ranking(year, Seen.of(@city.plan()), march(11, "09:00")))
+  @city.open_ranking(until: march(11, "09:00"))
   set_clock(march(1, "09:30"))
   @city.send_ranking(@ana.client, ["Paving", "Housing"], note: "Rua 7")
   if bia_sends { @city.send_ranking(@bia.client, ["Paving"]) }
