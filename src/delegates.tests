@@ -1,10 +1,9 @@
 import tasks
 import test_tabs { css }
 import server/scenarios
-import ./districts
 import ./main { play }
 import ./people { invited }
-import ./test_helpers/city { City, graded_city, ranking_city, year }
+import ./test_helpers/city { City, graded_city, ranking_city }
 
 with scenarios
 
@@ -67,7 +66,7 @@ test "removing a district frees its delegate" {
     city = graded_city()
     _ = city.invite_delegate("ana", "Centro")
     ana_id = city.seat_of("Centro").person_id
-    city.admin.send(Server.districts.remove(year, Seen.of(city.plan().districts[0])))
+    city.remove_district("Centro")
     city.appoint("Ilhas", ana_id)
   })
 }
@@ -160,7 +159,7 @@ test "a ranking that races with its delegate's replacement is refused, or is rec
 
     is_saved = replies[ana_turn].status() == 200
     expect is_saved or replies[ana_turn].contains("Only a district's own delegate")
-    lines = city.admin.send(Server.record.newest(year, none)).lines
+    lines = city.entries()
     expect lines[0].event == :handover("Ilhas", :replaced("davi", "ana"))
     expect (lines[1].event == :ranked("Ilhas")) == is_saved
     expect city.budget().have_ranked.size == Int(is_saved)

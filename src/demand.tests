@@ -1,5 +1,5 @@
 // The demand for each theme, in a city whose themes and districts change from year to year.
-import calls { Edit, Seen }
+import calls
 import test_tabs { BrowserTab, css, open_tab }
 import server/scenarios { TestClient, anonymous }
 import ../share/plan { Theme }
@@ -7,7 +7,6 @@ import ./budgets
 import ./districts { Slot }
 import ./main { play }
 import ./test_helpers/city { City, empty_city }
-import ./themes
 
 with scenarios, test_tabs
 
@@ -50,12 +49,9 @@ fn published_2028() -> (City, Team) {
 fn draft_of_2029() -> (City, Team) {
   (last, team) = published_2028()
   city = last.start_year(2029)
-  plan = city.plan()
-  (paving, health, ilhas) = (copy plan.themes[0], copy plan.themes[1], copy plan.districts[2])
-  renaming = Edit.of(paving, Theme { ..paving, name: "Roads" })
-  _ = city.admin.send(Server.themes.update(city.year, paving.id, renaming))
-  city.admin.send(Server.districts.remove(city.year, Seen.of(ilhas)))
-  city.admin.send(Server.themes.remove(city.year, Seen.of(health)))
+  city.edit_theme("Paving", new_name: "Roads")
+  city.remove_district("Ilhas")
+  city.remove_theme("Health")
   city.add_theme(Theme { name: "Health", pot: 600, symbol: :health })
   for district in city.plan().districts {
     slot = Slot { year: city.year, district_id: district.id, theme_id: city.id("Health") }

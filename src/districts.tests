@@ -3,7 +3,6 @@ import test_tabs { BrowserTab, css }
 import server/scenarios { wait }
 import ./main { play }
 import ./test_helpers/city { empty_city, graded_city, year }
-import ./themes
 
 with scenarios
 
@@ -71,7 +70,7 @@ test "a district keeps its grades when it's renamed, and can be removed" with te
 test "removing a theme removes its grades" {
   play(() => {
     city = graded_city()
-    city.admin.send(Server.themes.remove(year, Seen.of(city.plan().themes[0])))
+    city.remove_theme("Paving")
     expect city.plan().districts.all(district => district.shortages.size == 4)
   })
 }
@@ -105,8 +104,7 @@ test "editing a district doesn't move it past one that's spelled almost the same
     city.add_district("Sé", 10)
     city.add_district("Se", 10)
     (order, name) = (city.plan().districts.map(it => it.name), each("Se", "Sé"))
-    change = Edit.of(Details { name, residents: 10 }, Details { name, residents: 20 })
-    _ = city.admin.send(Server.districts.update(year, city.id(name), change))
+    city.edit_district(name, residents: 20)
     expect city.plan().districts.map(it => it.name) == order
     expect order == ["Centro", "Ilhas", "Restinga", "Se", "Sé"]
   })
@@ -148,14 +146,14 @@ test "after any edits, the districts are those in a plain sorted list" (steps: S
         }
         :rename(at, to) => {
           i = at % listed.size
-          change = Edit.of(named(model[i]), named(to))
-          reply = city.admin.post_call(Server.districts.update(year, listed[i].id, change))
+          renaming = city.edits_district(listed[i].name, new_name: sorted_names[to])
+          reply = city.admin.post_call(renaming)
           is_taken = model.has(to) and model[i] != to
           expect reply.contains("already a district") == is_taken
           if not is_taken { model[i] = to }
         }
         :remove(at) => {
-          city.admin.send(Server.districts.remove(year, Seen.of(listed[at % listed.size])))
+          city.remove_district(listed[at % listed.size].name)
           model.remove(at % listed.size)
         }
       }

@@ -1,4 +1,4 @@
-import calls { ExportCall }
+import calls
 import tasks
 import test_tabs { BrowserTab, css, open_tab }
 import server/scenarios { anonymous, wait }
@@ -7,8 +7,7 @@ import ../share/scale { Cuts, Scale }
 import ./main { play, restart }
 import ./test_helpers/city { City, table_rows, year }
 import ./test_helpers/scaled_city {
-  adds_scale, all_grades, changes_scale, rank_everywhere, scaled_city, set_residents, sets_figure,
-  slot, unpaved,
+  adds_scale, all_grades, changes_scale, rank_everywhere, scaled_city, sets_figure, slot, unpaved,
 }
 
 with scenarios
@@ -26,15 +25,6 @@ const good_file = concat([
 
 const bad_file = "Região;Moradores;Paving\nCentro;61.000;12.5\nIlhas;0;0.500\ncentro;;30\nNorte;;10"
 
-fn previewed(city: City, file: [u8]) -> Preview {
-  city.admin.send(Server.figure_uploads.preview(city.year, file))
-}
-
-// This previews the file now, and returns the call that would confirm it.
-fn confirms(city: City, file: [u8]) -> ExportCall<()> {
-  Server.figure_uploads.confirm(city.year, file, Seen.of(previewed(city, file)))
-}
-
 fn download(of_year: Int, name: Str = "figures") -> List<u8> {
   anonymous().get("/budgets/{of_year}/{name}.csv").body.into_bytes()
 }
@@ -44,10 +34,10 @@ test "an upload changes nothing until it's confirmed, and is then saved as it wa
     city = scaled_city()
     _ = city.invite_delegate("gil", "Glória")
     first = city.budget()
-    :ready(before, after) = previewed(city, good_file) else panic("it has no faults")
+    :ready(before, after) = city.preview(good_file) else panic("it has no faults")
     expect before == first.plan and city.budget() == first
 
-    city.admin.send(confirms(city, good_file))
+    city.upload(good_file)
     restart()
     var expected = copy after
     expected.districts[3].id = city.id("Sé")
@@ -64,8 +54,8 @@ test "a file with any fault changes nothing, even if it's confirmed" {
   play(() => {
     (city, file) = (scaled_city(), each(bad_file, "Região;Moradores;Housing\nCentro;61.000;3"))
     before = city.plan()
-    expect previewed(city, file) is :refused(_)
-    expect city.admin.send(confirms(city, file)) fails e and e.message.contains("has faults")
+    expect city.preview(file) is :refused(_)
+    expect city.upload(file) fails e and e.message.contains("has faults")
     expect city.plan() == before
   })
 }
@@ -75,7 +65,7 @@ type Meanwhile = cuts | figure | grade | residents | district | theme | scale
 test "a preview can't be confirmed once the draft has changed, but a fresh one can" {
   play(() => {
     city = scaled_city()
-    late = confirms(city, good_file)
+    late = city.uploads(good_file)
     match Meanwhile.all[each(0..7)] {
       :cuts => {
         cuts = Cuts { first: 10, second: 25, third: 50.01 }
@@ -83,7 +73,7 @@ test "a preview can't be confirmed once the draft has changed, but a fresh one c
       }
       :figure => city.admin.send(sets_figure(city, "Glória", "Paving", 24.99))
       :grade => city.admin.send(Server.districts.set_grade(slot(city, "Centro", "Housing"), 2, 3))
-      :residents => set_residents(city, "Centro", 60_001)
+      :residents => city.edit_district("Centro", residents: 60_001)
       :district => _ = city.admin.send(Server.districts.add(year, districts.Details {
         name: "Norte",
         residents: 5,
@@ -95,7 +85,7 @@ test "a preview can't be confirmed once the draft has changed, but a fresh one c
     before = city.plan()
     expect city.admin.send(late) fails e and e.code == "changed_elsewhere"
     expect city.plan() == before
-    city.admin.send(confirms(city, good_file))
+    city.upload(good_file)
     expect city.plan().districts.last()?.name == "Sé"
   })
 }
@@ -103,7 +93,7 @@ test "a preview can't be confirmed once the draft has changed, but a fresh one c
 test "only the file that was previewed can be confirmed, and only with the outcome that it had" {
   play(() => {
     city = scaled_city()
-    (shown, other) = (previewed(city, good_file), concat(["Região;Moradores\nCentro;1"]))
+    (shown, other) = (city.preview(good_file), concat(["Região;Moradores\nCentro;1"]))
     forged = Preview.ready(city.plan(), Plan { ..city.plan(), population_scale: none })
     for (file, seen) in [(copy other, shown), (copy other, forged)] {
       expect city.admin.send(Server.figure_uploads.confirm(year, file, Seen.of(seen))) fails e
@@ -116,17 +106,17 @@ test "a delegate can't upload, and nobody can while the grades are locked" {
   play(() => {
     city = scaled_city()
     (late, delegate, before) =
-      (confirms(city, good_file), city.invite_delegate("gil", "Glória"), city.plan())
+      (city.uploads(good_file), city.invite_delegate("gil", "Glória"), city.plan())
     expect delegate.post_call(Server.figure_uploads.preview(year, good_file)).status() == 403
     expect delegate.post_call(late).status() == 403
 
     city.lock()
     expect city.admin.send(late) fails e and e.message.contains("The grades are locked")
-    expect previewed(city, good_file) fails e and e.message.contains("The grades are locked")
+    expect city.preview(good_file) fails e and e.message.contains("The grades are locked")
     expect city.plan() == before
 
     city.unlock()
-    city.admin.send(confirms(city, good_file))
+    city.upload(good_file)
     expect city.plan().districts.size == 4
   })
 }
@@ -134,7 +124,7 @@ test "a delegate can't upload, and nobody can while the grades are locked" {
 test "of three uploads that are confirmed at the same time, one is saved whole" {
   play(() => {
     city = scaled_city()
-    ready = [1, 2, 3].map(n => confirms(city, "Região;Moradores\nCentro;{n}\nZona {n};{n}"))
+    ready = [1, 2, 3].map(n => city.uploads("Região;Moradores\nCentro;{n}\nZona {n};{n}"))
     replies = tasks.map_index(3, i => city.admin.post_call(ready[i]))
     n = (replies.find_where(reply => reply.status() == 200) else panic("none was saved")) + 1
     expect replies.count(reply => reply.contains("The draft has changed")) == 2
@@ -146,10 +136,10 @@ test "of three uploads that are confirmed at the same time, one is saved whole" 
 test "uploading the file that was downloaded previews no change" {
   play(() => {
     city = scaled_city()
-    city.admin.send(confirms(city, "Região;Moradores;Health\n=Sul;7;\n\"Vila \"\"A\"\"; B\";8;3"))
+    city.upload("Região;Moradores;Health\n=Sul;7;\n\"Vila \"\"A\"\"; B\";8;3")
     expect city.plan().districts.map(it => it.name)
       == ["=Sul", "Centro", "Glória", "Ilhas", `Vila "A"; B`]
-    expect previewed(city, download(year)) == :ready(city.plan(), city.plan())
+    expect city.preview(download(year)) == :ready(city.plan(), city.plan())
   })
 }
 
@@ -160,10 +150,10 @@ test "last year's file brings its grades back, and this year's changes leave las
     city.publish()
     (last, figures, results) = (city.budget(), download(year), download(year, name: "results"))
     next = city.start_year(2029)
-    city.admin.send(confirms(next, figures))
+    next.upload(figures)
     expect next.plan() == last.plan
 
-    city.admin.send(confirms(next, good_file))
+    next.upload(good_file)
     expect city.budget() == last and download(year) == figures and download(2029) != figures
     expect download(year, name: "results") == results
   })
@@ -261,7 +251,7 @@ test "in Portuguese, so are the preview's numbers and a refusal" with test_tabs 
     city = scaled_city()
     tab = upload_by_page(city, good_file, language: "pt-BR")
     expect table_rows(tab, ".changes")[1] == "Glória | Paving | 25 → 24,99 | 3 → 2"
-    set_residents(city, "Centro", 60_001)
+    city.edit_district("Centro", residents: 60_001)
     tab.click("Confirmar e salvar")
     expect tab.is_visible("O rascunho mudou desde esta prévia, por isso nada foi salvo.")
   })

@@ -1,7 +1,7 @@
 // Draws what coordinators and delegates do while ranking is open, and compares the server with a
 // plain model. `State.rules` can't see accounts, mail or replies, so no rule covers those.
 import calls { Edit }
-import server/scenarios { anonymous, checkpoint, move_clock }
+import server/scenarios { checkpoint, move_clock }
 import ../share/ranking { Ranking }
 import ./account { signed_in }
 import ./main { play }
@@ -136,7 +136,7 @@ test "each handover is recorded, mailed and waited for, and leaves the rankings 
 
       expect recipients(since)
         == if outcome.told is some(it) { ["{it.name}@example.com"] } else { [] }
-      lines = anonymous().send(Server.record.newest(year, none)).lines
+      lines = town.city.entries()
       if outcome.entry is some(entry) {
         handovers.insert(0, entry)
         wait_end = lines[0].at + 72h

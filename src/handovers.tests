@@ -63,9 +63,6 @@ test "a page that slept through two handovers ends up with a blank form" with te
 
 // ## What residents are told
 
-// With the newest first.
-fn record_sentences() -> List<Text> { open_tab("/budgets/2028/record").texts(css(".record p")) }
-
 const ana_for_ana = "Admin made Ana, another account, the delegate of Ilhas in place of Ana."
 const ana_removed = "Admin removed Ana, and left Ilhas without a delegate."
 
@@ -73,7 +70,7 @@ test "the record says that another account was seated, though the names match" w
   play(() => {
     town = ranked_town()
     town.city.appoint("Ilhas", town.other_ana.id)
-    expect record_sentences()[0] == ana_for_ana
+    expect town.city.sentences()[0] == ana_for_ana
   })
 }
 
@@ -85,10 +82,10 @@ test "a seat that stands empty in between doesn't hide a change of account" with
     set_clock(march(2, "11:00"))
     if each(true, false) {
       town.city.appoint("Ilhas", town.other_ana.id)
-      expect record_sentences()[..2] == [ana_for_ana, ana_removed]
+      expect town.city.sentences()[..2] == [ana_for_ana, ana_removed]
     } else {
       town.city.appoint("Ilhas", town.ana.id)
-      expect record_sentences()[..2] == ["Admin made Ana the delegate of Ilhas.", ana_removed]
+      expect town.city.sentences()[..2] == ["Admin made Ana the delegate of Ilhas.", ana_removed]
       expect town.ana.shown_ranking() == town.city.ranking(["Paving", "Housing"], none, "Rua 7")
     }
   })
@@ -100,7 +97,7 @@ test "a seat's last holder is named even if she left before ranking opened" with
     town.city.appoint("Sul", none)
     town.open_and_rank(bia_sends: false)
     town.city.appoint("Sul", town.other_ana.id)
-    sentences = record_sentences()
+    sentences = town.city.sentences()
     expect sentences[0] == "Admin made Ana, another account, the delegate of Sul in place of Bia."
     expect sentences[3] == "Admin left Sul without a delegate."
   })

@@ -1,48 +1,31 @@
 // A handover's entry names as a seat's last holder only someone who held that seat.
-import calls { Edit, Seen }
-import test_tabs { css, open_tab }
+import test_tabs
 import server/scenarios
-import server/scenarios { anonymous }
-import ./districts { Details }
+import server/scenarios
 import ./main { play }
 import ./record { Event }
-import ./test_helpers/city { City, year }
+import ./test_helpers/city { City }
 import ./test_helpers/town { Town, draft_town, new_account }
 
 with scenarios, test_tabs
 
-fn rename(city: City, from: Str, to: Str) {
-  details = Details { name: from, residents: 100 }
-  change = Edit.of(details, Details { ..details, name: to })
-  _ = city.admin.send(Server.districts.update(year, city.id(from), change))
-}
-
 fn add(city: City, name: Str) {
   city.add_district(name, 100, population: 2, shortages: [2, 2])
-}
-
-fn remove(city: City, name: Str) {
-  district = city.plan().district(city.id(name)) else panic("it's in the plan")
-  city.admin.send(Server.districts.remove(year, Seen.of(district)))
-}
-
-fn newest_entry() -> Text {
-  copy open_tab("/budgets/2028/record").texts(css(".record p"))[0]
 }
 
 test "a new district with a renamed one's old name has no last holder, and the renamed one keeps hers" {
   play(() => {
     town = draft_town()
     town.city.appoint("Ilhas", none)
-    rename(town.city, "Ilhas", "Ilha Grande")
+    town.city.edit_district("Ilhas", new_name: "Ilha Grande")
     town.city.appoint("Ilha Grande", town.ana.id)
     add(town.city, "Ilhas")
     town.city.lock_and_open()
 
     town.city.appoint("Ilhas", new_account("davi", "Davi").id)
-    expect newest_entry() == "Admin made Davi the delegate of Ilhas."
+    expect town.city.sentences()[0] == "Admin made Davi the delegate of Ilhas."
     town.city.appoint("Ilha Grande", new_account("rui", "Rui").id)
-    expect newest_entry()
+    expect town.city.sentences()[0]
       == "Admin made Rui, another account, the delegate of Ilha Grande in place of Ana."
   })
 }
@@ -50,11 +33,11 @@ test "a new district with a renamed one's old name has no last holder, and the r
 test "a district that's removed and added again has no last holder" {
   play(() => {
     town = draft_town()
-    remove(town.city, "Ilhas")
+    town.city.remove_district("Ilhas")
     add(town.city, "Ilhas")
     town.city.lock_and_open()
     town.city.appoint("Ilhas", town.ana.id)
-    expect newest_entry() == "Admin made Ana the delegate of Ilhas."
+    expect town.city.sentences()[0] == "Admin made Ana the delegate of Ilhas."
   })
 }
 
@@ -78,11 +61,11 @@ fn take_step(town: Town, edit held: LastHolders, step: Step) {
       held[place] = none
     }
     :remove(place) if held.has(place) and held.size > 1 => {
-      remove(town.city, title(place))
+      town.city.remove_district(title(place))
       _ = held.swap_remove(place)
     }
     :rename(from, to) if held.has(from) and not held.has(to) => {
-      rename(town.city, title(from), title(to))
+      town.city.edit_district(title(from), new_name: title(to))
       held[to] = held.swap_remove(from) else never
     }
     :seat_ana(place)
@@ -112,7 +95,7 @@ test "whatever is done to a draft, a handover names just whoever last held that 
         title(place),
         if last is some(name) { :replaced("Davi", name) } else { :seated("Davi") },
       )
-      expect anonymous().send(Server.record.newest(year, none)).lines[0].event == expected
+      expect town.city.entries()[0].event == expected
     }
   })
 }

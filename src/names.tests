@@ -1,10 +1,9 @@
 // The invariants compare names as they're saved, so a name has to be saved as it reads.
-import calls { Edit, Seen }
-import test_tabs { css, open_tab }
+import calls
+import test_tabs
 import server/scenarios { Reply }
 import ../share/plan { Name, Theme }
 import ./districts { Details }
-import ./figure_uploads
 import ./main { play }
 import ./people
 import ./test_helpers/city { City, graded_city, year }
@@ -38,20 +37,14 @@ type Way = add_district | rename_district | upload_district | add_theme | rename
 
 fn send_name(city: City, way: Way, name: Name) -> Reply {
   (district, theme) = (copy city.plan().districts[0], copy city.plan().themes[0])
-  details = Details { name: district.name, residents: district.residents }
+  details = Details { name, residents: district.residents }
   match way {
-    :add_district => city.admin.post_call(Server.districts.add(year, Details { ..details, name }))
-    :rename_district => {
-      change = Edit.of(details, Details { ..details, name })
-      city.admin.post_call(Server.districts.update(year, district.id, change))
-    }
-    :upload_district => upload(city, "\"{name}\";100")
+    :add_district => city.admin.post_call(Server.districts.add(year, details))
+    :rename_district => city.admin.post_call(city.edits_district(district.name, new_name: name))
+    :upload_district => city.admin.post_call(city.uploads("Região;Moradores\n\"{name}\";100"))
     :invite => invite(city, name)
     :add_theme => city.admin.post_call(Server.themes.add(year, Theme { ..theme, name }))
-    :rename_theme => {
-      change = Edit.of(theme, Theme { ..theme, name })
-      city.admin.post_call(Server.themes.update(year, theme.id, change))
-    }
+    :rename_theme => city.admin.post_call(city.edits_theme(theme.name, new_name: name))
   }
 }
 
@@ -129,7 +122,7 @@ test "an invisible character in a new delegate's name can't hide the takeover" w
     town = ranked_town()
     town.city.appoint("Sul", new_account("bia2", "Bia\u{202e}").id)
     expect town.city.budget().delegates.get(town.city.id("Sul")) == "Bia"
-    expect open_tab("/budgets/2028/record").texts(css(".record p"))[0]
+    expect town.city.sentences()[0]
       == "Admin made Bia, another account, the delegate of Sul in place of Bia."
 
     expect invite(town.city, "\u{2800}").contains("Enter a name of up to 100 characters.")
@@ -138,18 +131,12 @@ test "an invisible character in a new delegate's name can't hide the takeover" w
   })
 }
 
-fn upload(city: City, row: Str) -> Reply {
-  file: Text = "Região;Moradores\n{row}"
-  preview = city.admin.send(Server.figure_uploads.preview(year, file.bytes))
-  city.admin.post_call(Server.figure_uploads.confirm(year, file.bytes, Seen.of(preview)))
-}
-
 test "a blank or a control character doesn't make a second Sul, or put Zumbi first" {
   play(() => {
     city = draft_town().city
     sul: Name = each("Sul\u{2800}", "Sul\u{2}")
     expect send_name(city, :add_district, sul).contains("already a district")
-    expect upload(city, "{sul};250").status() == 200
+    city.upload("Região;Moradores\n{sul};250")
     for name in ["\u{2}Zumbi", "Vila\u{2800}Nova"] { city.add_district(name, 100) }
     expect city.plan().districts.map(it => "{it.name} {it.residents}")
       == ["Ilhas 100", "Sul 250", "Vila Nova 100", "Zumbi 100"]

@@ -1,18 +1,13 @@
 // Names that an earlier release saved untidy. They stay as they are.
-import calls { Edit, Seen }
+import calls
 import test_tabs { css, open_tab }
 import server/scenarios { anonymous, checkpoint }
-import ../share/plan { Theme }
-import ./districts { Details }
-import ./figure_uploads
 import ./main { play, restart }
 import ./people
-import ./record
 import ./test_helpers/city { City, year }
 import ./test_helpers/earlier_release { as_saved_earlier }
 import ./test_helpers/mailbox { recipients }
 import ./test_helpers/town { Town, draft_town, ranked_town }
-import ./themes
 
 with scenarios
 
@@ -54,9 +49,8 @@ test "a budget with names that read the same still opens, and the next year's ca
 test "an entry with an override in a name stays as it was saved, and reads from left to right"
     with test_tabs {
   play(() => {
-    _ = town_with_twins()
-    expect anonymous().send(Server.record.newest(year, none)).lines[1].event
-      == :handover("Sul", :replaced("Bia\u{202e}", "Bia"))
+    town = town_with_twins()
+    expect town.city.entries()[1].event == :handover("Sul", :replaced("Bia\u{202e}", "Bia"))
     tab = open_tab("/budgets/2028/record")
     expect tab.texts(css(".record p"))[1]
       == "Admin made Bia, another account, the delegate of Sul in place of Bia."
@@ -82,39 +76,26 @@ test "a coordinator's untidy name doesn't scramble or break up a handover's mail
 
 fn residents(city: City) -> List<Int> { city.plan().districts.map(it => Int(it.residents)) }
 
-fn upload(city: City, file: [u8]) {
-  preview = city.admin.send(Server.figure_uploads.preview(city.year, file))
-  city.admin.send(Server.figure_uploads.confirm(city.year, file, Seen.of(preview)))
-}
-
 test "an upload tells two such districts apart, and any other spelling means the tidy one" {
   play(() => {
     city = town_with_twins().city.start_year(2029)
-    upload(city, anonymous().get("/budgets/2029/figures.csv").body.bytes)
-    upload(city, "Região;Moradores\n{second_sul};7\nSul;8".bytes)
+    city.upload(anonymous().get("/budgets/2029/figures.csv").body.bytes)
+    city.upload("Região;Moradores\n{second_sul};7\nSul;8".bytes)
     expect residents(city) == [100, 8, 7]
-    upload(city, "Região;Moradores\nSUL\u{2};9".bytes)
+    city.upload("Região;Moradores\nSUL\u{2};9".bytes)
     expect residents(city) == [100, 9, 7]
   })
-}
-
-fn edit_district(city: City, position: Int, typed: Details) {
-  saved = copy city.plan().districts[position]
-  change = Edit.of(Details { name: saved.name, residents: saved.residents }, typed)
-  _ = city.admin.send(Server.districts.update(city.year, saved.id, change))
 }
 
 test "the tidy one of two such names can still be edited, and the other once it's renamed" {
   play(() => {
     city = town_with_twins().city.start_year(2029)
-    edit_district(city, 1, Details { name: "Sul", residents: 8 })
-    expect edit_district(city, 2, Details { name: second_sul, residents: 7 }) fails e
+    city.edit_district("Sul", residents: 8)
+    expect city.edit_district(second_sul, residents: 7) fails e
       and e.message.contains("already a district")
-    edit_district(city, 2, Details { name: "Sul 2", residents: 7 })
+    city.edit_district(second_sul, new_name: "Sul 2", residents: 7)
     expect residents(city) == [100, 8, 7]
 
-    paving = copy city.plan().themes[0]
-    change = Edit.of(paving, Theme { ..paving, pot: 5 })
-    expect city.admin.send(Server.themes.update(city.year, paving.id, change)).pot == 5
+    expect city.admin.send(city.edits_theme("Paving", pot: 5)).pot == 5
   })
 }

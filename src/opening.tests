@@ -1,11 +1,8 @@
 // Every district has at least 72 hours to send its ranking.
-import calls
 import test_tabs { css }
-import server/scenarios { anonymous }
+import server/scenarios
 import ./account { signed_in }
 import ./main { play }
-import ./record
-import ./test_helpers/city { year }
 import ./test_helpers/town { Town, locked_town, march, set_clock, tab_in_manaus }
 
 with scenarios
@@ -23,11 +20,11 @@ fn town_without_ana() -> Town {
 test "a deadline that's under 72 hours away is refused, and changes nothing" {
   play(() => {
     town = town_without_ana()
-    before = anonymous().send(Server.record.newest(year, none))
+    before = town.city.entries()
     expect town.city.open_ranking(until: each(march(1, "09:00") + 4s, march(4, "08:59"))) fails e
       and e.message.contains("at least 72 hours")
     expect town.city.budget().stage == :locked
-    expect anonymous().send(Server.record.newest(year, none)) == before
+    expect town.city.entries() == before
   })
 }
 

@@ -1,7 +1,6 @@
-import calls { Edit, Seen }
+import calls { Edit }
 import test_tabs { css, open_tab }
 import server/scenarios { anonymous, as_user }
-import ./districts
 import ./main { play }
 import ./people
 import ./rankings
@@ -52,18 +51,15 @@ test "a long record goes on over a second page" {
   })
 }
 
-// With the newest first.
-fn events(of_year: Int) -> List<Event> {
-  anonymous().send(Server.record.newest(of_year, none)).lines.map(line => line.event)
-}
+fn events(city: City) -> List<Event> { city.entries().map(line => line.event) }
 
 test "a seat that goes with its district, or with a draft, is recorded" {
   play(() => {
     city = graded_city()
     _ = (city.invite_delegate("bia", "Centro"), city.invite_delegate("ana", "Ilhas"))
-    city.admin.send(Server.districts.remove(year, Seen.of(city.plan().districts[0])))
+    city.remove_district("Centro")
     city.discard()
-    expect events(year)[..4]
+    expect events(city)[..4]
       == [:discarded, :vacated("Ilhas"), :vacated("Centro"), :appointed("Ilhas", "ana")]
   })
 }
@@ -72,8 +68,8 @@ test "a new year's record names each delegate who was carried over" {
   play(() => {
     (city, _) = published_city()
     city.set_disabled(city.seat_of("Centro").person_id else never, true)
-    _ = city.start_year(2029)
-    expect events(2029) == [:appointed("Restinga", "rui"), :appointed("Ilhas", "ana"), :started]
+    expect events(city.start_year(2029))
+      == [:appointed("Restinga", "rui"), :appointed("Ilhas", "ana"), :started]
   })
 }
 
@@ -87,7 +83,7 @@ test "a resident sees that a delegate was shut out, even if they were let in aga
     scenarios.move_clock(72h)
     city.publish()
 
-    expect open_tab("/budgets/2028/record").texts(css(".record p"))[..3] == [
+    expect city.sentences()[..3] == [
       "Admin published the results.",
       "Admin enabled the account of ana, the delegate of Ilhas.",
       "Admin disabled the account of ana, the delegate of Ilhas.",
@@ -112,7 +108,7 @@ test "the record gains an entry exactly when a delegate is shut out or let back 
 
     var could_rank = true
     for step in steps {
-      entries = events(year).size
+      entries = events(city).size
       _ = match step {
         :disable => city.admin.post_call(Server.people.set_disabled(id, true))
         :enable => city.admin.post_call(Server.people.set_disabled(id, false))
@@ -122,7 +118,7 @@ test "the record gains an entry exactly when a delegate is shut out or let back 
         :withdraw => city.admin.post_call(Server.people.withdraw(id))
       }
 
-      added = events(year).size - entries
+      added = events(city).size - entries
       can_rank = ana_can_rank(city)
       expect added == Int(can_rank != could_rank)
       could_rank = can_rank

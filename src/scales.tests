@@ -7,9 +7,8 @@ import ./main { play }
 import ./test_helpers/city { year }
 import ./test_helpers/scaled_city {
   adds_scale, all_grades, census, changes_scale, clinics, grades, rank_everywhere, removes_scale,
-  scaled_city, set_residents, sets_figure, slot, unpaved,
+  scaled_city, sets_figure, slot, unpaved,
 }
-import ./themes
 
 with scenarios
 
@@ -27,7 +26,7 @@ test "the figures decide the grades, and so the money" {
 test "grades follow each change of a figure or a scale at once" {
   play(() => {
     city = scaled_city()
-    set_residents(city, "Glória", 24_999)
+    city.edit_district("Glória", residents: 24_999)
     cuts = Cuts { first: 5, second: 30, third: 62.51 }
     _ = city.admin.send(changes_scale(city, "Paving", Scale { ..unpaved, cuts }))
     measure = Measure { name: "dias de espera", more_need: :higher }
@@ -131,7 +130,7 @@ test "removing a scale keeps its grades, as chosen by hand, and drops its figure
   play(() => {
     city = scaled_city()
     for column in ["Population", "Paving"] { city.admin.send(removes_scale(city, column)) }
-    set_residents(city, "Centro", 1)
+    city.edit_district("Centro", residents: 1)
     expect all_grades(city) == ["3 2 1", "1 3 4", "1 3 4", "2 2 2"]
     city.admin.send(Server.districts.set_grade(slot(city, "Centro", "Paving"), 1, 2))
     expect grades(city, "Paving") == "2 3 4"
@@ -145,7 +144,7 @@ test "removing a scale keeps its grades, as chosen by hand, and drops its figure
 test "removing a theme removes its scale and its figures" {
   play(() => {
     city = scaled_city()
-    city.admin.send(Server.themes.remove(year, Seen.of(city.plan().themes[0])))
+    city.remove_theme("Paving")
     expect city.plan().theme_scales.keys() == [city.id("Health")]
     expect city.plan().districts.all(it => it.figures.size == 1 and it.shortages.size == 2)
   })

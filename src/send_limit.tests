@@ -2,10 +2,9 @@
 import calls { Edit }
 import tasks
 import test_tabs { css }
-import server/scenarios { anonymous }
+import server/scenarios
 import ./main { play, restart }
 import ./rankings
-import ./record
 import ./test_helpers/city { year }
 import ./test_helpers/town { Town, march, ranked_town, set_clock, tab_in_manaus }
 
@@ -24,10 +23,10 @@ fn flooded_town() -> Town {
 }
 
 fn expect_refusal(town: Town, until: Str) {
-  (before, ranking) = (anonymous().send(Server.record.newest(year, none)), town.bia.shown_ranking())
+  (before, ranking) = (town.city.entries(), town.bia.shown_ranking())
   expect town.city.send_ranking(town.bia.client, ["Housing"], note: "Refused") fails e
     and e.message.contains("You can send again on {until}")
-  expect anonymous().send(Server.record.newest(year, none)) == before
+  expect town.city.entries() == before
   expect town.bia.shown_ranking() == ranking
 }
 

@@ -85,14 +85,13 @@ test "nothing in a locked plan changes, and it can't be unlocked once ranking ha
 
 fn expect_edits_refused(city: City) {
   (theme, district) = (copy city.plan().themes[0], copy city.plan().districts[0])
-  details = Details { name: district.name, residents: district.residents }
   slot = Slot { year, district_id: district.id, theme_id: theme.id }
   replies = [
     city.admin.post_call(Server.themes.add(year, Theme { name: "Parks", pot: 1 })),
-    city.admin.post_call(Server.themes.update(year, theme.id, Edit.of(theme, theme))),
+    city.admin.post_call(city.edits_theme(theme.name)),
     city.admin.post_call(Server.themes.remove(year, Seen.of(theme))),
     city.admin.post_call(Server.districts.add(year, Details { name: "Sul", residents: 1 })),
-    city.admin.post_call(Server.districts.update(year, district.id, Edit.of(details, details))),
+    city.admin.post_call(city.edits_district(district.name)),
     city.admin.post_call(Server.districts.remove(year, Seen.of(district))),
     city.admin.post_call(Server.districts.set_grade(slot, 1, 4)),
   ]
@@ -158,7 +157,7 @@ test "publishing goes through once, even if the server crashes or its disk fails
     _ = simulate(() => same_call.post_call(Server.stages.publish(year)))
     same_call.send(Server.stages.publish(year))
     expect city.budget().results?.total_for(city.id("Ilhas")) == 47_917
-    lines = city.admin.send(Server.record.newest(year, none)).lines
+    lines = city.entries()
     expect lines.count(line => line.event is :published) == 1
   })
 }

@@ -2,16 +2,18 @@
 // everyday steps of any scene. A name that ends in s, such as `appoints`, returns the call unsent,
 // for a scene that races it, delays it or has someone else send it.
 import calls { Edit, ExportCall, Seen }
-import test_tabs { BrowserTab, css }
-import server/scenarios { TestClient, move_clock, wait }
-import ../../share/plan { Grade, Plan, Theme }
+import test_tabs { BrowserTab, css, open_tab }
+import server/scenarios { TestClient, anonymous, move_clock, wait }
+import ../../share/plan { District, Grade, Plan, Pot, Theme }
 import ../../share/ranking { Attendance, Ranking }
 import ../account { signed_in }
 import ../budgets { Budget }
 import ../delegates { Seat }
 import ../districts { Details, Slot }
+import ../figure_uploads { Preview }
 import ../people { invited }
 import ../rankings
+import ../record { Line }
 import ../stages
 import ../themes
 import ../years { Year }
@@ -97,6 +99,57 @@ pub fn City.add_district(
   for i, grade in shortages {
     @admin.send(Server.districts.set_grade(Slot { ..slot, theme_id: theme_ids[i] }, none, grade))
   }
+}
+
+// Whatever isn't given stays as it's saved.
+pub fn City.edit_district(self, name: Str, new_name: Str? = none, residents: Int? = none) {
+  _ = @admin.send(@edits_district(name, new_name, residents))
+}
+
+pub fn City.edits_district(
+  self,
+  name: Str,
+  new_name: Str? = none,
+  residents: Int? = none,
+) -> ExportCall<Details> {
+  saved = @district(name)
+  was = Details { name, residents: saved.residents }
+  now = Details { name: new_name else name, residents: residents else saved.residents }
+  Server.districts.update(@year, saved.id, Edit.of(was, now))
+}
+
+pub fn City.edit_theme(self, name: Str, new_name: Str? = none, pot: Pot? = none) {
+  _ = @admin.send(@edits_theme(name, new_name, pot))
+}
+
+pub fn City.edits_theme(
+  self,
+  name: Str,
+  new_name: Str? = none,
+  pot: Pot? = none,
+) -> ExportCall<Theme> {
+  saved = @theme(name)
+  now = Theme { ..saved, name: new_name else name, pot: pot else saved.pot }
+  Server.themes.update(@year, saved.id, Edit.of(saved, now))
+}
+
+pub fn City.remove_district(self, name: Str) {
+  @admin.send(Server.districts.remove(@year, Seen.of(@district(name))))
+}
+
+pub fn City.remove_theme(self, name: Str) {
+  @admin.send(Server.themes.remove(@year, Seen.of(@theme(name))))
+}
+
+pub fn City.upload(self, file: [u8]) { @admin.send(@uploads(file)) }
+
+// This previews the file now, and returns the call that would confirm it.
+pub fn City.uploads(self, file: [u8]) -> ExportCall<()> {
+  Server.figure_uploads.confirm(@year, file, Seen.of(@preview(file)))
+}
+
+pub fn City.preview(self, file: [u8]) -> Preview {
+  @admin.send(Server.figure_uploads.preview(@year, file))
 }
 
 // ## Seats
@@ -196,12 +249,30 @@ pub fn City.publish(self) { @admin.send(Server.stages.publish(@year)) }
 pub fn City.budget(self) -> Budget { @admin.send(Server.budgets.of_year(@year)) }
 pub fn City.plan(self) -> Plan { @budget().plan }
 
+pub fn City.district(self, name: Str) -> District {
+  @plan().districts.first_where(it => it.name == name) else panic("no district has that name")
+}
+
+pub fn City.theme(self, name: Str) -> Theme {
+  @plan().themes.first_where(it => it.name == name) else panic("no theme has that name")
+}
+
 // The id of the district or the theme that has this name.
 pub fn City.id(self, name: Str) -> Text {
   Plan { districts: places, themes: topics, .. } = @plan()
   places.first_where(it => it.name == name)?.id
     else topics.first_where(it => it.name == name)?.id
     else panic("nothing has that name")
+}
+
+// The public record's first page, with the newest entry first.
+pub fn City.entries(self) -> List<Line> {
+  anonymous().send(Server.record.newest(@year, none)).lines
+}
+
+// The same entries, as a resident reads them.
+pub fn City.sentences(self) -> List<Text> {
+  open_tab("/budgets/{@year}/record").texts(css(".record p"))
 }
 
 // Each row of a table, as its cells' texts with " | " between them.

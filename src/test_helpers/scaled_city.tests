@@ -8,7 +8,7 @@
 import calls { Edit, ExportCall, Seen }
 import ../../share/plan { Theme }
 import ../../share/scale { Cuts, Figure, Measure, Scale }
-import ../districts { Details, Slot }
+import ../districts { Slot }
 import ../scales
 import ./city { City, empty_city, year }
 
@@ -105,10 +105,4 @@ fn scale_in(city: City, column: Str) -> Scale {
 pub fn sets_figure(city: City, district: Str, theme: Str, figure: Figure?) -> ExportCall<()> {
   was = city.plan().district(city.id(district))?.figures.get(city.id(theme))
   Server.districts.set_figure(slot(city, district, theme), was, figure)
-}
-
-pub fn set_residents(city: City, name: Str, residents: Int) {
-  saved = city.plan().district(city.id(name)) else panic("it was just found")
-  change = Edit.of(Details { name, residents: saved.residents }, Details { name, residents })
-  _ = city.admin.send(Server.districts.update(city.year, saved.id, change))
 }
