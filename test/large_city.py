@@ -1,12 +1,13 @@
 #!/usr/bin/env python3
 """Takes a city with as many districts as São Paulo through the built server, and compares every
 published amount with one that's worked out here, in exact fractions, and each theme's demand too."""
-import csv, io, json, os, pathlib, random, re, subprocess, time, urllib.error, urllib.request
+import csv, io, random
 from datetime import datetime, timedelta, timezone
 from fractions import Fraction
 
-URL, YEAR, PASSWORD = os.environ["URL"], 2028, "a-long-password"
-LOG = pathlib.Path("server.log")
+from built_server import PASSWORD, Client, download, running, signed_in, wait_for_log
+
+YEAR = 2028
 
 random.seed(1989)
 POTS = {f"Theme {n:02}": random.randrange(10**6, 10**9) for n in range(16)}  # in reais
@@ -14,27 +15,6 @@ DISTRICTS = [f"District {n:02}" for n in range(96)]
 # With None for its theme, a grade is for population.
 GRADES = {(name, theme): random.randint(1, 4) for name in DISTRICTS for theme in [None, *POTS]}
 RANKINGS = {name: random.sample(list(POTS), random.randint(1, 4)) for name in DISTRICTS}
-
-
-class Client:
-    def __init__(self):
-        self.opener = urllib.request.build_opener(urllib.request.HTTPCookieProcessor())
-
-    def call(self, path, **arguments):
-        body, headers = json.dumps(arguments).encode(), {"content-type": "application/json"}
-        request = urllib.request.Request(f"{URL}/_calls/{path}", body, headers)
-        try:
-            return json.load(self.opener.open(request, timeout=30))
-        except urllib.error.HTTPError as refusal:
-            raise SystemExit(f"{path}: {refusal.read().decode()}")
-
-
-def wait_for_log(pattern):
-    for _ in range(600):
-        if found := re.search(pattern, LOG.read_text(errors="replace")):
-            return found
-        time.sleep(0.05)
-    raise SystemExit(f"the server never logged {pattern}")
 
 
 def invitation_to(email):
@@ -59,11 +39,11 @@ def enter_plan(admin):
 
 def seat_delegate(admin, district_id):
     """Returns the district's new delegate, signed in."""
-    email, delegate = f"{district_id}@example.com", Client()
+    email = f"{district_id}@example.com"
     person_id = admin.call("people/invite", name="Ana", email=email, role="delegate")
     code = wait_for_log(invitation_to(email))[1]
-    delegate.call("reset/set_password", code=code, password=PASSWORD)
-    delegate.call("account/sign_in", email=email, password=PASSWORD)
+    Client().call("reset/set_password", code=code, password=PASSWORD)
+    delegate = signed_in(email)
     seat = {"year": YEAR, "district_id": district_id}
     admin.call("delegates/appoint", seen=seat, person_id=person_id)
     return delegate
@@ -75,9 +55,7 @@ def collect_rankings(delegates, ids):
         delegates[name].call("rankings/save", year=YEAR, district_id=ids[name], change=change)
 
 
-def published_amounts():
-    admin = Client()
-    admin.call("account/sign_in", email="admin@example.com", password=PASSWORD)
+def published_amounts(admin):
     ids = enter_plan(admin)
     delegates = {name: seat_delegate(admin, ids[name]) for name in DISTRICTS}
     plan = admin.call("budgets/of_year", year=YEAR)["plan"]
@@ -89,7 +67,7 @@ def published_amounts():
     admin.call("stages/publish", year=YEAR)
     assert Client().call("budgets/of_year", year=YEAR)["demand"] == expected_demand(ids)
 
-    sheet = urllib.request.urlopen(f"{URL}/budgets/{YEAR}/results.csv", timeout=30).read()
+    sheet = download(f"/budgets/{YEAR}/results.csv")
     _, *rows = csv.reader(io.StringIO(sheet.decode("utf-8-sig")), delimiter=";")
     return {(row[0], row[1]): int(row[-1].replace(",", "")) for row in rows}
 
@@ -119,13 +97,6 @@ def expected_amounts():
     return amounts
 
 
-settings = dict(DATA="data", SMTP="log", ADMIN_EMAIL="admin@example.com", ADMIN_PASSWORD=PASSWORD)
-with LOG.open("w") as log:
-    server = subprocess.Popen(os.environ["PROGRAM"], env=os.environ | settings, stdout=log, stderr=log)
-try:
-    wait_for_log(r"ready \d+")
-    published, expected = published_amounts(), expected_amounts()
+with running() as admin:
+    published, expected = published_amounts(admin), expected_amounts()
     assert published == expected, sorted(published.items() ^ expected.items())
-finally:
-    server.terminate()
-    server.wait()

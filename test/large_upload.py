@@ -1,12 +1,12 @@
 #!/usr/bin/env python3
 """Uploads the largest spreadsheet of figures that's allowed to the built server, and compares every
 figure and grade with one that's worked out here."""
-import base64, json, os, pathlib, random, subprocess, time, urllib.error, urllib.request
+import base64, random
 from decimal import Decimal
 
-URL, YEAR, PASSWORD = os.environ["URL"], 2028, "a-long-password"
-LOG = pathlib.Path("server.log")
-OPENER = urllib.request.build_opener(urllib.request.HTTPCookieProcessor())
+from built_server import download, running
+
+YEAR = 2028
 
 random.seed(1989)
 THEMES = [f"Tema {n:03}" for n in range(120)]
@@ -29,29 +29,19 @@ FIGURES = {
 }
 
 
-def call(path, **arguments):
-    body = json.dumps(arguments, default=float).encode()
-    headers = {"content-type": "application/json"}
-    request = urllib.request.Request(f"{URL}/_calls/{path}", body, headers)
-    try:
-        return json.load(OPENER.open(request, timeout=30), parse_float=Decimal)
-    except urllib.error.HTTPError as refusal:
-        raise SystemExit(f"{path}: {refusal.read().decode()}")
-
-
-def add_scale(theme_id, cuts, measure):
+def add_scale(admin, theme_id, cuts, measure):
     named = dict(zip(["first", "second", "third"], cuts))
     typed = {"cuts": named, "source": "Censo", "measure": measure}
-    call("scales/add", year=YEAR, theme_id=theme_id, typed=typed)
+    admin.call("scales/add", year=YEAR, theme_id=theme_id, typed=typed)
 
 
-def enter_themes():
+def enter_themes(admin):
     """Returns each theme's id, by name."""
-    add_scale(None, POPULATION_CUTS, None)
+    add_scale(admin, None, POPULATION_CUTS, None)
     ids = {}
     for theme in THEMES:
-        ids[theme] = call("themes/add", year=YEAR, typed={"name": theme, "pot": 1000})
-        add_scale(ids[theme], CUTS[theme], {"name": "Índice", "more_need": MORE_NEED[theme]})
+        ids[theme] = admin.call("themes/add", year=YEAR, typed={"name": theme, "pot": 1000})
+        add_scale(admin, ids[theme], CUTS[theme], {"name": "Índice", "more_need": MORE_NEED[theme]})
     return ids
 
 
@@ -68,11 +58,11 @@ def spreadsheet():
     return "\r\n".join(lines).encode("cp1252").ljust(1_000_000)
 
 
-def upload(file):
+def upload(admin, file):
     """Returns the plan before and after, as the preview has them."""
     encoded = base64.b64encode(file).decode()
-    preview = call("figure_uploads/preview", year=YEAR, file=encoded)
-    call("figure_uploads/confirm", year=YEAR, file=encoded, seen=preview)
+    preview = admin.call("figure_uploads/preview", year=YEAR, file=encoded)
+    admin.call("figure_uploads/confirm", year=YEAR, file=encoded, seen=preview)
     return tuple(preview["ready"])
 
 
@@ -92,30 +82,15 @@ def check(plan, ids):
             assert district["shortages"][theme_id] == grade(figure, CUTS[theme], MORE_NEED[theme])
 
 
-def run():
-    call("account/sign_in", email="admin@example.com", password=PASSWORD)
-    call("years/start", year=YEAR)
-    ids = enter_themes()
-    check(upload(spreadsheet())[1], ids)
-    plan = call("budgets/of_year", year=YEAR)["plan"]
+with running() as admin:
+    admin.call("years/start", year=YEAR)
+    ids = enter_themes(admin)
+    check(upload(admin, spreadsheet())[1], ids)
+    plan = admin.call("budgets/of_year", year=YEAR)["plan"]
     check(plan, ids)
 
-    downloaded = urllib.request.urlopen(f"{URL}/budgets/{YEAR}/figures.csv", timeout=30).read()
-    assert upload(downloaded.ljust(1_000_000)) == (plan, plan)
-    call("stages/lock", year=YEAR, seen=plan)
-    call("stages/unlock", year=YEAR)
-    call("years/discard", year=YEAR, seen=plan)
-
-
-settings = dict(DATA="data", SMTP="log", ADMIN_EMAIL="admin@example.com", ADMIN_PASSWORD=PASSWORD)
-with LOG.open("w") as log:
-    server = subprocess.Popen(os.environ["PROGRAM"], env=os.environ | settings, stdout=log, stderr=log)
-try:
-    for _ in range(600):
-        if "ready " in LOG.read_text(errors="replace"):
-            break
-        time.sleep(0.05)
-    run()
-finally:
-    server.terminate()
-    server.wait()
+    downloaded = download(f"/budgets/{YEAR}/figures.csv")
+    assert upload(admin, downloaded.ljust(1_000_000)) == (plan, plan)
+    admin.call("stages/lock", year=YEAR, seen=plan)
+    admin.call("stages/unlock", year=YEAR)
+    admin.call("years/discard", year=YEAR, seen=plan)
