@@ -1,9 +1,9 @@
 // Scenes get their users from `joined`, `signed_in` and `join_by_form`, and from people.tests.
-import test_tabs { BrowserTab, open_tab }
-import server/scenarios { Reply, TestClient, anonymous, as_user, checkpoint }
+import test_tabs { BrowserTab, css, open_tab }
+import server/scenarios { Checkpoint, Reply, TestClient, anonymous, as_user, checkpoint }
 import ./main { play }
 import ./people { invited }
-import ./test_helpers/mailbox { mailed_code }
+import ./test_helpers/mailbox { mailed_code, recipients }
 
 // `Server.FILE.NAME(…)` makes the call that the page would. A client's `send` sends it and returns
 // the result, or fails as it would on the page. `post_call` returns the whole reply.
@@ -68,5 +68,23 @@ test "nobody joins without the code that was mailed to their address" with scena
     refusal = if anyone_may_join { "That code is wrong" } else { "You need an invitation" }
     expect post_join("bo", code).contains(refusal)
     expect anonymous().send(Server.account.sign_in("bo@example.com", "a-password")) fails _
+  })
+}
+
+test "the sign-in form offers no way to join" with scenarios, test_tabs {
+  play(() => {
+    tab = open_tab("/sign-in")
+    expect tab.texts(css(".sign-in button")) == ["Sign in"]
+    expect tab.texts(css(".sign-in a")) == ["Forgot your password?"]
+  })
+}
+
+test "a request to join is refused, with or without a code, and sends no mail" with scenarios {
+  play(() => {
+    (since, code): (Checkpoint, Text?) = (checkpoint(), each(none, some("k7qm-2x9d-ht4b")))
+    reply = anonymous().post_call(Server.account.join("Leo", "leo@example.com", "a-password", code))
+    expect reply.status() == 403 and reply.contains("You need an invitation to join.")
+    expect recipients(since).is_empty()
+    expect anonymous().send(Server.account.sign_in("leo@example.com", "a-password")) fails _
   })
 }

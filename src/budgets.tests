@@ -2,9 +2,11 @@
 import test_tabs { BrowserTab, css, open_tab }
 import server/scenarios { becomes_true }
 import ../share/plan { Theme }
+import ./districts
 import ./main { play }
 import ./test_helpers/city { graded_city, published_city, ranking_city, table_rows }
-import ./test_helpers/scaled_city { rank_everywhere, scaled_city, sets_figure }
+import ./test_helpers/scaled_city { rank_everywhere, scaled_city, sets_figure, slot }
+import ./test_helpers/town { draft_town }
 
 with scenarios, test_tabs
 
@@ -94,6 +96,29 @@ test "a tie, a smaller remainder and a pot with no rivals are each explained" {
     expect restinga.texts(css(".share .amount")) == ["R$458.33", "R$50.00", "R$125.00"]
     expect restinga.texts(css(".share p"))[2].ends_with("This one wasn't large enough.")
     expect restinga.texts(css(".share p"))[5].contains("tied with another, which came first")
+  })
+}
+
+test "a tie for a centavo goes by points before the alphabet, and is explained" {
+  play(() => {
+    town = draft_town()
+    town.city.edit_theme("Paving", pot: 1_000.08)
+    town.city.admin.send(Server.districts.set_grade(slot(town.city, "Sul", "Paving"), 2, 3))
+    town.city.lock_and_open()
+    town.city.send_ranking(town.ana.client, ["Housing", "Paving"])
+    town.city.send_ranking(town.bia.client, ["Paving"])
+    town.city.publish()
+
+    expect town.totals() == (1_037_53, 562_55)
+    expect table_rows(follow("Paving"), ".shares") == [
+      "Sul | 4 | 2 | 3 | 9 | R$562.54 | 8/16 | +R$0.01 | R$562.55",
+      "Ilhas | 3 | 2 | 2 | 7 | R$437.53 | 8/16 | – | R$437.53",
+    ]
+    expect follow("Sul")
+      .texts(css(".share p"))[2]
+      .ends_with(
+        "This one tied with another and came first, by points and then by name, which adds a centavo."
+      )
   })
 }
 

@@ -1,5 +1,4 @@
 // The demand for each theme, in a city whose themes and districts change from year to year.
-import calls
 import test_tabs { BrowserTab, css, open_tab }
 import server/scenarios { TestClient, anonymous }
 import ../share/plan { Theme }

@@ -1,4 +1,3 @@
-import calls
 import tasks
 import test_tabs { BrowserTab, css, open_tab }
 import server/scenarios { anonymous, wait }

@@ -75,6 +75,20 @@ test "a handover goes through while mail is down, and its mail follows, even aft
   })
 }
 
+test "a mail waits for a sender's address, even for more than three days" {
+  play(() => {
+    (town, since) = (ranked_town(), checkpoint())
+    scenarios.start(["MAIL_FROM="])
+    town.city.appoint("Ilhas", none)
+    wait(96h)
+    expect recipients(since).is_empty()
+
+    scenarios.start(["MAIL_FROM=app@example.com"])
+    wait(5m)
+    expect recipients(since) == ["ana@example.com"] and not since.was_logged("gave up")
+  })
+}
+
 test "a coordinator can't spoil the mail with an odd name" {
   play(() => {
     town = ranked_town()

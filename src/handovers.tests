@@ -1,4 +1,3 @@
-import calls
 import tasks
 import test_tabs { css, open_tab }
 import server/scenarios { becomes_true }

@@ -1,5 +1,4 @@
 // The invariants compare names as they're saved, so a name has to be saved as it reads.
-import calls
 import test_tabs
 import server/scenarios { Reply }
 import ../share/plan { Name, Theme }
@@ -7,6 +6,7 @@ import ./districts { Details }
 import ./main { play }
 import ./people
 import ./test_helpers/city { City, graded_city, year }
+import ./test_helpers/scaled_city { grades }
 import ./test_helpers/town { draft_town, new_account, ranked_town }
 import ./themes
 
@@ -140,5 +140,17 @@ test "a blank or a control character doesn't make a second Sul, or put Zumbi fir
     for name in ["\u{2}Zumbi", "Vila\u{2800}Nova"] { city.add_district(name, 100) }
     expect city.plan().districts.map(it => "{it.name} {it.residents}")
       == ["Ilhas 100", "Sul 250", "Vila Nova 100", "Zumbi 100"]
+  })
+}
+
+test "a theme can't take another's name, but a theme or a district can change its own capitals" {
+  play(() => {
+    town = draft_town()
+    expect town.city.edit_theme("Paving", new_name: "housing") fails e
+      and e.message == "There's already a theme with that name."
+    town.city.edit_theme("Paving", new_name: "PAVING")
+    town.city.edit_district("Sul", new_name: "SUL")
+    for column in ["Population", "PAVING", "Housing"] { expect grades(town.city, column) == "2 2" }
+    expect town.city.seat_of("SUL").person_id == town.bia.id
   })
 }

@@ -1,9 +1,9 @@
 // Names that an earlier release saved untidy. They stay as they are.
-import calls
 import test_tabs { css, open_tab }
 import server/scenarios { anonymous, checkpoint }
 import ./main { play, restart }
 import ./people
+import ./sheet_reader { Fault }
 import ./test_helpers/city { City, year }
 import ./test_helpers/earlier_release { as_saved_earlier }
 import ./test_helpers/mailbox { recipients }
@@ -97,5 +97,26 @@ test "the tidy one of two such names can still be edited, and the other once it'
     expect residents(city) == [100, 8, 7]
 
     expect city.admin.send(city.edits_theme("Paving", pot: 5)).pot == 5
+  })
+}
+
+test "an untidy name still counts as taken, and is tidied by an edit once it has no twin" {
+  play(() => {
+    city = draft_town().city
+    city.add_district("Twin", 50)
+    as_saved_earlier(db => {
+      _ = db.rounds.update(year, it => { it.plan.districts[2].name = second_sul })
+    })
+
+    city.add_district("Norte", 100)
+    expect city.preview("Região;Moradores\nSul;7\nSUL;8")
+      == :refused([Fault { row: 3, column: "Região", problem: :repeated_district }])
+
+    city.remove_district("Sul")
+    expect city.add_district("Sul", 100) fails e
+      and e.message == "There's already a district with that name."
+    city.edit_district(second_sul, residents: 70)
+    expect city.plan().districts.map(it => "{it.name} {it.residents}")
+      == ["Ilhas 100", "Norte 100", "Sul 70"]
   })
 }

@@ -1,5 +1,4 @@
 // The first of these call the server directly, as anyone could.
-import calls
 import test_tabs { BrowserTab, css, open_tab }
 import server/saved_state
 import server/scenarios { anonymous, becomes_true, wait }

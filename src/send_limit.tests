@@ -6,7 +6,7 @@ import server/scenarios
 import ./main { play, restart }
 import ./rankings
 import ./test_helpers/city { year }
-import ./test_helpers/town { Town, march, ranked_town, set_clock, tab_in_manaus }
+import ./test_helpers/town { Town, march, ranked_town, set_clock, tab_in, tab_in_manaus }
 
 with scenarios
 
@@ -85,5 +85,16 @@ test "one send too many says when to try again, and stays in the form" with test
     set_clock(march(3, "10:00") + 500ms)
     tab.click("Enviar as prioridades")
     expect town.bia.shown_ranking() == town.city.ranking(["Paving", "Housing"], none, "Rua 9")
+  })
+}
+
+test "in English, that time is in the device's zone too" with test_tabs {
+  play(() => {
+    (_, tab) = (flooded_town(), tab_in("America/Sao_Paulo", "bia", "/ranking"))
+    tab.click("Add Housing")
+    tab.click("Send the ranking")
+    expect tab.is_visible(
+      "The limit is 20 sends in 24 hours. You can send again on March 3, 2027 at 7:00:00 AM."
+    )
   })
 }

@@ -1,6 +1,5 @@
 // Puts a character that changes the direction of text into every saved name, and then reads each
 // screen, dialog and mail that has a name in it.
-import calls
 import test_tabs { BrowserTab, css }
 import server/scenarios { checkpoint }
 import ./main { play }

@@ -1,4 +1,3 @@
-import calls
 import test_tabs { css, open_tab }
 import server/scenarios
 import ./budgets

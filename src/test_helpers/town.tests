@@ -1,5 +1,4 @@
 // A town of two districts, for the scenes in which days pass and seats change hands.
-import calls
 import test_tabs { BrowserTab, open_blank_tab }
 import time
 import server/scenarios { TestClient, move_clock }
@@ -69,12 +68,18 @@ pub fn Town.totals(self) -> (Int, Int) {
 
 pub fn Account.shown_ranking(self) -> Ranking? { @client.send(Server.rankings.mine())?.ranking }
 
-// A browser that's in Portuguese, and four hours behind UTC.
-pub fn tab_in_manaus(mailbox: Str, path: Str) -> BrowserTab {
-  tab = open_blank_tab(browser: "manaus")
-  tab.set_time_zone("America/Manaus")
+// A browser in that time zone, in English, where they have signed in.
+pub fn tab_in(zone: Str, mailbox: Str, path: Str) -> BrowserTab {
+  tab = open_blank_tab(browser: zone)
+  tab.set_time_zone(zone)
   tab.visit(path)
   sign_in_by_form(tab, mailbox, "a-password")
+  tab
+}
+
+// A browser that's in Portuguese, and four hours behind UTC.
+pub fn tab_in_manaus(mailbox: Str, path: Str) -> BrowserTab {
+  tab = tab_in("America/Manaus", mailbox, path)
   tab.click("Português")
   tab
 }
