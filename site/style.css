@@ -13,7 +13,6 @@ form.card { max-width: 30rem }
 .sign-in-again[open] { display: grid; gap: 1rem }
 .sign-in-again > .row { order: -1 }
 .sign-in-again::backdrop { background: var(--background) }
-fieldset[name=code] { display: contents }
 
 /* Each theme's symbol has a color, which whatever is inside it reads as --tint. */
 .tint-road { --tint: light-dark(#c2560c, #f59a55) }

@@ -1,10 +1,7 @@
-// The mail that shows that an address is someone's: a code to join, and a link to choose a
-// password. It's all in Portuguese, since the server doesn't know an invitee's language.
+// The mail with a link to choose a password, for someone who is invited or has forgotten theirs.
+// It's all in Portuguese, since the server doesn't know an invitee's language.
 import calls
 import logging
-import smtp
-import server/email_codes
-import server/jobs
 import server/mail
 import server/members
 import server/password_reset
@@ -16,24 +13,6 @@ pub fn check_can_send() {
 }
 
 fn read_settings() -> (Mailer, Href) { (mail_settings.mailer(), mail_settings.site_url()) }
-
-// Sends the codes to join until the server stops. `send_links` logs what's wrong with the settings.
-pub fn send_codes<D: email_codes.Database>(database: D) {
-  (mailer, _) = read_settings() catch _ { return }
-  email_codes.send_codes(database, (address, code) => send_code(mailer, address, code))
-}
-
-// If this fails, it's called again later.
-fn send_code(mailer: Mailer, address: smtp.Address, code: Str) {
-  message = smtp.Mail {
-    sender: smtp.Mailbox { name: "", address: mailer.sender },
-    to: [smtp.Mailbox { name: "", address }],
-    subject: "Seu código para o Partilha",
-    text: "{code}\n\nDigite esse código em até uma hora. {closing}",
-  }
-
-  with mail.Transport = mailer.relay { jobs.require_sent(mail.try_send("", message)) }
-}
 
 // Sends the links to choose a password until the server stops.
 pub fn send_links<D: members.Database>(database: D) {
@@ -57,7 +36,6 @@ pub fn send_links<D: members.Database>(database: D) {
 // A browser doesn't send what follows the # to any server, so the code stays out of access logs.
 fn link_text(site_url: Href, code: Str, limit: Str) -> Text {
   link: Href = "{site_url}/reset#{code}"
-  "{link}\n\nPara escolher uma senha, abra esse link em até {limit}. {closing}"
+  "{link}\n\nPara escolher uma senha, abra esse link em até {limit}. "
+    + "Se você não esperava este e-mail, ignore-o.\n"
 }
-
-const closing = "Se você não esperava este e-mail, ignore-o.\n"

@@ -397,12 +397,7 @@
   "site/src/scale_bands.Say.under: Under {cut}": "Menos de {cut}",
   "site/src/sign_in.Say.again: Sign in again": "Entre de novo",
   "site/src/sign_in.Say.as_visitor: Continue as a visitor": "Continuar como visitante",
-  "site/src/sign_in.Say.code: Code": "Código",
-  "site/src/sign_in.Say.code_sent: We've emailed you a code.": "Enviamos um código para o seu e-mail.",
-  "site/src/sign_in.Say.create: Create an account": "Criar uma conta",
   "site/src/sign_in.Say.ended: Your session has ended.": "Sua sessão terminou.",
-  "site/src/sign_in.Say.join: Join": "Cadastrar",
-  "site/src/sign_in.Say.own_name: Name": "Nome",
   "site/src/sign_in.Say.sign_in: Sign in": "Entrar",
   "site/src/sign_in.Say.welcome: Welcome": "Boas-vindas",
   "site/src/sign_in.Say.who: Delegates and coordinators sign in here. Residents need no account.": "Delegados e coordenadores entram aqui. Moradores não precisam de conta.",
@@ -484,7 +479,6 @@
   "text: That address is a delegate's, and was invited under another name.": "Esse e-mail é de um delegado, e foi convidado com outro nome.",
   "text: That budget has been published, and can't change.": "Esse orçamento foi publicado e não pode mudar.",
   "text: That changed just as you pressed it, so nothing was done. Please check it and press again.": "Isto mudou bem na hora do clique, por isso nada foi feito. Confira e clique de novo.",
-  "text: That code is wrong or has expired.": "Esse código está errado ou venceu.",
   "text: That could be two numbers. Write {whole} or {decimal}.": "Isso pode ser lido como dois números. Escreva {whole} ou {decimal}.",
   "text: That didn't get through, and wasn't saved. Please try again.": "O envio não chegou, e nada foi salvo. Tente de novo.",
   "text: That didn't go through, because this has changed since you saw it. Please check it and try again.": "Não foi feito, porque isto mudou desde que você viu. Confira e tente de novo.",
@@ -519,7 +513,6 @@
   "text: The grades are locked, so districts, themes, pots and grades can't change.": "As notas estão travadas, por isso regiões, temas, verbas e notas não podem mudar.",
   "text: The grades aren't locked.": "As notas não estão travadas.",
   "text: The limit is 20 sends in 24 hours. You can send again on {time}.": "O limite é de 20 envios em 24 horas. Você pode enviar de novo em {time}.",
-  "text: The password can't be the name that you sign in with.": "A senha não pode ser o nome com que você entra.",
   "text: The password is too long. It can be at most {count} bytes.": "A senha é longa demais. Pode ter até {count} bytes.",
   "text: The password is too long. It can have at most {count} characters.": "A senha é longa demais. Pode ter até {count} caracteres.",
   "text: The password is too short. It needs at least {count} characters.": "A senha é curta demais. Precisa de pelo menos {count} caracteres.",
@@ -576,9 +569,6 @@
   "text: You typed {typed}, which this field would take for {value}.": "Você digitou {typed}, que este campo leria como {value}.",
   "text: You're signed in now. Please try again.": "Você já entrou. Tente de novo.",
   "text: You're signed out on this device. Waiting for the server.": "Você saiu neste aparelho. Aguardando o servidor.",
-  "text: You've already been invited. To choose a password, open the link in your invitation. If that's lost or has expired, ask to be invited again.": "Você já recebeu um convite. Para escolher a senha, abra o link dele. Se ele se perdeu ou venceu, peça outro.",
-  "text: Your account has been created. Please sign in.": "Sua conta foi criada. Entre com ela.",
-  "text: Your account may have been created. If you can't sign in, try again.": "Sua conta pode ter sido criada. Se não conseguir entrar, tente de novo.",
   "text: Your earlier try may have been saved, so this one wasn't sent. Please check, and try again if you still need to.": "Sua tentativa anterior pode ter sido salva, por isso esta não foi enviada. Confira e tente de novo se ainda precisar.",
   "text: Your earlier try was saved, so this one wasn't sent. Please check.": "Sua tentativa anterior foi salva, por isso esta não foi enviada. Confira.",
   "text: Your last change may not have been saved before you left. Please check.": "Sua última alteração pode não ter sido salva antes de você sair. Confira.",

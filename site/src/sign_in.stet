@@ -1,84 +1,25 @@
-// Signing in and joining. Either one loads the page afresh, at the same address.
-import calls
+// Signing in, which loads the page afresh, at the same address.
 import messages
-import ../../share/joining { anyone_may_join }
 import ../../src/account
 import ./layout { Field }
 
 pub view SignInForm() {
-  var is_joining = false
-
   <div class="card stack sign-in">
     <hgroup><h1>{say(:welcome)}</h1><p>{say(:who)}</p></hgroup>
-    if @is_joining {
-      <JoinForm/>
-    } else {
-      <form on.submit={await Server.account.sign_in(form)}>
-        <Field label={say(:email)} name="email" type="email" required autocomplete="username"/>
-        <Field
-          label={say(:password)}
-          name="password"
-          type="password"
-          required
-          autocomplete="current-password"
-        />
-        <button class="primary">{say(:sign_in)}</button>
-        // This loads a new page, so that SignInAgain doesn't stay over it.
-        <a href="/forgot-password" rel="external">{say(:forgot)}</a>
-      </form>
-    }
-    if anyone_may_join {
-      <button on.click={@is_joining = not @is_joining}>
-        if @is_joining { {say(:back)} } else { {say(:create)} }
-      </button>
-    }
+    <form on.submit={await Server.account.sign_in(form)}>
+      <Field label={say(:email)} name="email" type="email" required autocomplete="username"/>
+      <Field
+        label={say(:password)}
+        name="password"
+        type="password"
+        required
+        autocomplete="current-password"
+      />
+      <button class="primary">{say(:sign_in)}</button>
+      // This loads a new page, so that SignInAgain doesn't stay over it.
+      <a href="/forgot-password" rel="external">{say(:forgot)}</a>
+    </form>
   </div>
-}
-
-// The server first answers by mailing a code. The form is then sent again with that.
-view JoinForm() {
-  var needs_code = false
-
-  action join(name: account.UserName, email: Text, password: Text, code: Text?) {
-    skip if running
-
-    await Server.account.join(name, email, password, code) catch error {
-      if error.kind is :uncertain and code is not none {
-        fail calls.invalid("Your account may have been created. If you can't sign in, try again.")
-      }
-
-      fail error
-    }
-
-    if code is none { @needs_code = true }
-  }
-
-  <form on.submit={join(form)}>
-    <Field
-      label={say(:email)}
-      name="email"
-      type="email"
-      required
-      readonly={@needs_code}
-      autocomplete="username"
-      autofocus
-    />
-    <Field label={say(:own_name)} name="name" required autocomplete="name"/>
-    <Field
-      label={say(:password)}
-      name="password"
-      type="password"
-      required
-      autocomplete="new-password"
-    />
-    <fieldset name="code">
-      if @needs_code {
-        <p role="status">{say(:code_sent)}</p>
-        <Field label={say(:code)} name="code" required autocomplete="one-time-code" autofocus/>
-      }
-    </fieldset>
-    <button class="primary">{say(:join)}</button>
-  </form>
 }
 
 // For a session that ends while a screen is open. The same member signs in with no reload.
@@ -102,12 +43,6 @@ table Say    | text: Literal? {
   password   | `Password`
   sign_in    | `Sign in`
   forgot     | `Forgot your password?`
-  back       | `Back`
-  create     | `Create an account`
-  own_name   | `Name`
-  code_sent  | `We've emailed you a code.`
-  code       | `Code`
-  join       | `Join`
   again      | `Sign in again`
   ended      | `Your session has ended.`
   as_visitor | `Continue as a visitor`
