@@ -4,14 +4,14 @@ import server/scenarios { Reply, TestClient, anonymous }
 import server/two_worlds
 import ../share/plan { Plan }
 import ../share/scale { Measure, Scale }
-import ./account { joined, signed_in }
 import ./districts { Details, Slot }
 import ./figure_uploads { Preview }
 import ./main { play }
-import ./people { invited }
+import ./people
 import ./rankings
 import ./scales
 import ./stages
+import ./test_helpers/accounts { invited, joined, signed_in }
 import ./test_helpers/city {
   City, Delegates, empty_city, graded_city, published_city, ranking_city,
 }
@@ -41,7 +41,7 @@ test "only a coordinator can tell what someone's email address is" with scenario
   set_time_limit(5m)
   two_worlds.run(play, worlds => {
     (city, team) = ranking_city()
-    (admin, (bo, _)) = (copy city.admin, invited("bo"))
+    (admin, bo) = (copy city.admin, joined("bo"))
     _ = worlds.secretly_either(
       owner: admin,
       outsiders: [copy bo, copy team.centro, anonymous()],
@@ -166,8 +166,7 @@ fn play_while_ranking(scene: fn()) {
 fn set_up_users(name: Str) -> Customer {
   (signed_out, admin) = (joined("old-{name}"), signed_in("admin"))
   expect signed_out.post("/_calls/sign_out", "").status() == 204
-  ((clerk, _), (leaver, leaver_id)) =
-    (invited("clerk-{name}", :coordinator), invited("left-{name}", :coordinator))
+  (clerk, leaver) = (invited("clerk-{name}", :coordinator), invited("left-{name}", :coordinator))
   city = City { admin }
 
   // The test repeats the set-up's calls, and only an appointment that changes nothing works twice.
@@ -177,12 +176,12 @@ fn set_up_users(name: Str) -> Customer {
   _ = user.send(city.ranks(district, ["Paving"], note: "A note from {name}"))
   Customer {
     people: [user],
-    staff: [copy admin, copy clerk],  // They may see every user's data.
+    staff: [copy admin, copy clerk.client],  // They may see every user's data.
     staff_only: [
       "/_calls/people/*", "/_calls/delegates/*", "/_calls/districts/*", "/_calls/stages/*",
       "/_calls/themes/*", "/_calls/scales/*", "/_calls/figure_uploads/*", "/_calls/years/*",
     ],
-    refused: [(signed_out, "/_calls/account/my_name"), (clerk, only_for_admins)],
-    leavers: [(leaver, admin.new_call(Server.people.set_disabled(leaver_id, true)))],
+    refused: [(signed_out, "/_calls/account/my_name"), (clerk.client, only_for_admins)],
+    leavers: [(leaver.client, admin.new_call(Server.people.set_disabled(leaver.id, true)))],
   }
 }

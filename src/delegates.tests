@@ -2,7 +2,8 @@ import tasks
 import test_tabs { css }
 import server/scenarios
 import ./main { play }
-import ./people { invited }
+import ./people
+import ./test_helpers/accounts { invited }
 import ./test_helpers/city { City, graded_city, ranking_city }
 
 with scenarios
@@ -34,8 +35,8 @@ test "a coordinator appoints one delegate, invites another and dismisses the fir
 
 test "a delegate has one district and an active account, and isn't a coordinator" {
   play(() => {
-    (city, (_, coordinator_id), (_, leaver_id)) =
-      (graded_city(), invited("carla", :coordinator), invited("leo"))
+    (city, coordinator_id, leaver_id) =
+      (graded_city(), invited("carla", :coordinator).id, invited("leo").id)
     city.set_disabled(leaver_id, true)
     _ = city.invite_delegate("ana", "Ilhas")
     ana_id = city.seat_of("Ilhas").person_id else panic("she was appointed")
@@ -54,7 +55,7 @@ test "a delegate has one district and an active account, and isn't a coordinator
 
 test "a screen that's out of date can't replace a delegate whom it doesn't show" {
   play(() => {
-    (city, (_, bia_id)) = (graded_city(), invited("bia"))
+    (city, bia_id) = (graded_city(), invited("bia").id)
     late = city.appoints("Ilhas", bia_id)
     _ = city.invite_delegate("ana", "Ilhas")
     expect city.admin.send(late) fails e and e.code == "changed_elsewhere"
@@ -73,10 +74,10 @@ test "removing a district frees its delegate" {
 
 test "a delegate can't take a seat, or empty one" {
   play(() => {
-    (city, (mal, mal_id)) = (graded_city(), invited("mal"))
+    (city, mal) = (graded_city(), invited("mal"))
     _ = city.invite_delegate("ana", "Ilhas")
-    appointing = city.appoints("Ilhas", each(some(mal_id), none))
-    expect mal.send(appointing) fails e and e.kind is :forbidden
+    appointing = city.appoints("Ilhas", each(some(mal.id), none))
+    expect mal.client.send(appointing) fails e and e.kind is :forbidden
   })
 }
 
@@ -149,7 +150,7 @@ fn seat_an_invitee(city: City) -> Text {
 
 test "a ranking that races with its delegate's replacement is refused, or is recorded before it" {
   play(() => {
-    ((city, team), (_, davi_id)) = (ranking_city(), invited("davi"))
+    ((city, team), davi_id) = (ranking_city(), invited("davi").id)
     saving = city.ranks("Ilhas", ["Paving"])
     replacing = city.appoints("Ilhas", davi_id)
     ana_turn = each(0, 1)

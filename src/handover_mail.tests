@@ -2,7 +2,8 @@ import server/scenarios {
   Behavior, Checkpoint, checkpoint, kill, set_peer, set_peer_behavior, wait,
 }
 import ./main { play, restart }
-import ./people { invited }
+import ./people
+import ./test_helpers/accounts { invited }
 import ./test_helpers/mailbox { recipients }
 import ./test_helpers/town { locked_town, march, ranked_town, set_clock }
 
@@ -92,7 +93,7 @@ test "a mail waits for a sender's address, even for more than three days" {
 test "a coordinator can't spoil the mail with an odd name" {
   play(() => {
     town = ranked_town()
-    (carla, _) = invited("carla", :coordinator, shown_as: each("C\r\n.\r\nC", "C\u{0}\rC\n"))
+    carla = invited("carla", :coordinator, shown_as: each("C\r\n.\r\nC", "C\u{0}\rC\n")).client
     since = checkpoint()
     carla.send(Server.people.set_disabled(town.ana.id, true))
     expect recipients(since) == ["ana@example.com"]

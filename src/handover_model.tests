@@ -3,10 +3,10 @@
 import calls { Edit }
 import server/scenarios { checkpoint, move_clock }
 import ../share/ranking { Ranking }
-import ./account { signed_in }
 import ./main { play }
 import ./rankings
 import ./record { Event, Handover }
+import ./test_helpers/accounts { signed_in }
 import ./test_helpers/city { year }
 import ./test_helpers/mailbox { recipients }
 import ./test_helpers/town { Town, march, ranked_town }

@@ -1,13 +1,11 @@
 import tasks
 import test_tabs { css, open_tab }
 import server/scenarios { becomes_true }
-import ./account { signed_in }
 import ./main { play, restart }
 import ./stages
+import ./test_helpers/accounts { invited, signed_in, tab_in_manaus }
 import ./test_helpers/city { ranking_city, year }
-import ./test_helpers/town {
-  Town, tab_in_manaus, locked_town, march, new_account, ranked_town, set_clock,
-}
+import ./test_helpers/town { Town, locked_town, march, ranked_town, set_clock }
 
 with scenarios
 
@@ -143,7 +141,7 @@ fn expect_publishing_from(town: Town, end: Moment) {
 test "a change of seat before ranking opens isn't a handover" {
   play(() => {
     town = locked_town()
-    town.city.appoint("Sul", new_account("davi", "Davi").id)
+    town.city.appoint("Sul", invited("davi", shown_as: "Davi").id)
     town.city.appoint("Sul", town.bia.id)
     town.open_and_rank()
     set_clock(march(1, "09:31"))

@@ -1,11 +1,11 @@
 // A handover's entry names as a seat's last holder only someone who held that seat.
 import test_tabs
 import server/scenarios
-import server/scenarios
 import ./main { play }
 import ./record { Event }
+import ./test_helpers/accounts { invited }
 import ./test_helpers/city { City }
-import ./test_helpers/town { Town, draft_town, new_account }
+import ./test_helpers/town { Town, draft_town }
 
 with scenarios, test_tabs
 
@@ -22,9 +22,9 @@ test "a new district with a renamed one's old name has no last holder, and the r
     add(town.city, "Ilhas")
     town.city.lock_and_open()
 
-    town.city.appoint("Ilhas", new_account("davi", "Davi").id)
+    town.city.appoint("Ilhas", invited("davi", shown_as: "Davi").id)
     expect town.city.sentences()[0] == "Admin made Davi the delegate of Ilhas."
-    town.city.appoint("Ilha Grande", new_account("rui", "Rui").id)
+    town.city.appoint("Ilha Grande", invited("rui", shown_as: "Rui").id)
     expect town.city.sentences()[0]
       == "Admin made Rui, another account, the delegate of Ilha Grande in place of Ana."
   })
@@ -90,7 +90,7 @@ test "whatever is done to a draft, a handover names just whoever last held that 
     town.city.lock_and_open()
 
     for place, last in held {
-      town.city.appoint(title(place), new_account(place.name, "Davi").id)
+      town.city.appoint(title(place), invited(place.name, shown_as: "Davi").id)
       expected: Event = :handover(
         title(place),
         if last is some(name) { :replaced("Davi", name) } else { :seated("Davi") },

@@ -5,9 +5,10 @@ import ../share/plan { Name, Theme }
 import ./districts { Details }
 import ./main { play }
 import ./people
+import ./test_helpers/accounts { invited }
 import ./test_helpers/city { City, graded_city, year }
 import ./test_helpers/scaled_city { grades }
-import ./test_helpers/town { draft_town, new_account, ranked_town }
+import ./test_helpers/town { draft_town, ranked_town }
 import ./themes
 
 with scenarios
@@ -120,7 +121,7 @@ fn names_of_people(city: City) -> List<Text> {
 test "an invisible character in a new delegate's name can't hide the takeover" with test_tabs {
   play(() => {
     town = ranked_town()
-    town.city.appoint("Sul", new_account("bia2", "Bia\u{202e}").id)
+    town.city.appoint("Sul", invited("bia2", shown_as: "Bia\u{202e}").id)
     expect town.city.budget().delegates.get(town.city.id("Sul")) == "Bia"
     expect town.city.sentences()[0]
       == "Admin made Bia, another account, the delegate of Sul in place of Bia."

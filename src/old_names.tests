@@ -4,6 +4,7 @@ import server/scenarios { anonymous, checkpoint }
 import ./main { play, restart }
 import ./people
 import ./sheet_reader { Fault }
+import ./test_helpers/accounts { invited }
 import ./test_helpers/city { City, year }
 import ./test_helpers/earlier_release { as_saved_earlier }
 import ./test_helpers/mailbox { recipients }
@@ -63,11 +64,11 @@ test "an entry with an override in a name stays as it was saved, and reads from 
 test "a coordinator's untidy name doesn't scramble or break up a handover's mail" {
   play(() => {
     town = ranked_town()
-    (carla, id) = people.invited("carla", :coordinator)
+    carla = invited("carla", :coordinator)
     name: Text = each("C D\u{202e}", "C\r\nD", "C\u{0}\rD\n")
-    as_saved_earlier(db => db.names.put(id, name))
+    as_saved_earlier(db => db.names.put(carla.id, name))
     since = checkpoint()
-    carla.send(Server.people.set_disabled(town.ana.id, true))
+    carla.client.send(Server.people.set_disabled(town.ana.id, true))
     expect recipients(since) == ["ana@example.com"]
     expect since.outgoing_calls("MAIL")[0].body.lines()[0]
       == "C D desativou a sua conta, que representa Ilhas, no orçamento de 2028."

@@ -1,9 +1,9 @@
 // Every district has at least 72 hours to send its ranking.
 import test_tabs { css }
 import server/scenarios
-import ./account { signed_in }
 import ./main { play }
-import ./test_helpers/town { Town, locked_town, march, set_clock, tab_in_manaus }
+import ./test_helpers/accounts { signed_in, tab_in_manaus }
+import ./test_helpers/town { Town, locked_town, march, set_clock }
 
 with scenarios
 

@@ -1,19 +1,10 @@
 import test_tabs
 import server/scenarios { TestClient, anonymous, checkpoint }
-import ./account { signed_in }
 import ./main { play }
 import ./people
 import ./reset
-import ./roles { Role }
+import ./test_helpers/accounts { invited, signed_in }
 import ./test_helpers/mailbox { mailed_code }
-
-// Returns someone whom the admin has invited, and their account's id. `name` begins their address.
-pub fn invited(name: Str, role: Role = :delegate, shown_as: Str? = none) -> (TestClient, Text) {
-  (admin, since) = (signed_in("admin"), checkpoint())
-  id = admin.send(Server.people.invite(shown_as else name, "{name}@example.com", role))
-  anonymous().send(Server.reset.set_password(mailed_code(name, since), "a-password"))
-  (signed_in(name), id)
-}
 
 fn id_of(staff: TestClient, name: Str) -> Text {
   everyone = staff.send(Server.people.list())
@@ -42,7 +33,7 @@ test "an admin invites someone as a coordinator, demotes them, and disables them
 
 test "a coordinator can't give a role, or change their equals or an admin" with scenarios {
   play(() => {
-    ((ann, _), _) = (invited("ann", :coordinator), invited("bo", :coordinator))
+    (ann, _) = (invited("ann", :coordinator).client, invited("bo", :coordinator))
     inviting = Server.people.invite("cy", "cy@example.com", :coordinator)
     expect ann.send(inviting) fails e and e.kind is :forbidden
     for person in ann.send(Server.people.list()) {
@@ -53,9 +44,10 @@ test "a coordinator can't give a role, or change their equals or an admin" with 
 
 test "an admin can disable another, even the first, but not themselves" with scenarios {
   play(() => {
-    ((ann, ann_id), first) = (invited("ann", :admin), signed_in("admin"))
-    ann.send(Server.people.set_disabled(id_of(ann, "admin"), true))
+    (ann, first) = (invited("ann", :admin), signed_in("admin"))
+    ann.client.send(Server.people.set_disabled(id_of(ann.client, "admin"), true))
     expect first.send(Server.people.list()) fails e and e.kind is :signed_out
-    expect ann.send(Server.people.set_disabled(ann_id, true)) fails e and e.kind is :forbidden
+    expect ann.client.send(Server.people.set_disabled(ann.id, true)) fails e
+      and e.kind is :forbidden
   })
 }

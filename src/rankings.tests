@@ -2,9 +2,9 @@
 import test_tabs { BrowserTab, css, open_tab }
 import server/saved_state
 import server/scenarios { anonymous, becomes_true, wait }
-import ./account { joined, sign_in_by_form }
 import ./main { play }
 import ./record { Event }
+import ./test_helpers/accounts { joined, sign_in_by_form }
 import ./test_helpers/city { graded_city, published_city, ranked_city, ranking_city, year }
 import ./test_helpers/earlier_release { with_old_record }
 

@@ -1,8 +1,8 @@
 // What becomes of a change of seat, before ranking opens, while it's open, and afterwards.
 import test_tabs { css, open_tab }
 import server/scenarios { checkpoint, move_clock }
-import ./account { signed_in }
 import ./main { play }
+import ./test_helpers/accounts { signed_in }
 import ./test_helpers/mailbox { recipients }
 import ./test_helpers/town { locked_town }
 

@@ -5,8 +5,9 @@ import test_tabs { css }
 import server/scenarios
 import ./main { play, restart }
 import ./rankings
+import ./test_helpers/accounts { tab_in, tab_in_manaus }
 import ./test_helpers/city { year }
-import ./test_helpers/town { Town, march, ranked_town, set_clock, tab_in, tab_in_manaus }
+import ./test_helpers/town { Town, march, ranked_town, set_clock }
 
 with scenarios
 

@@ -1,8 +1,8 @@
 import test_tabs { BrowserTab, css }
 import server/scenarios { wait }
-import ./account { signed_in }
 import ./budgets
 import ./main { play, restart }
+import ./test_helpers/accounts { signed_in }
 import ./test_helpers/city { empty_city }
 
 with scenarios

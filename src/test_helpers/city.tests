@@ -6,17 +6,17 @@ import test_tabs { BrowserTab, css, open_tab }
 import server/scenarios { TestClient, anonymous, move_clock, wait }
 import ../../share/plan { District, Grade, Plan, Pot, Theme }
 import ../../share/ranking { Attendance, Ranking }
-import ../account { signed_in }
 import ../budgets { Budget }
 import ../delegates { Seat }
 import ../districts { Details, Slot }
 import ../figure_uploads { Preview }
-import ../people { invited }
+import ../people
 import ../rankings
 import ../record { Line }
 import ../stages
 import ../themes
 import ../years { Year }
+import ./accounts { invited, signed_in }
 
 pub const year = 2028
 
@@ -171,9 +171,9 @@ pub fn City.appoints(self, district: Str, person_id: Text?) -> ExportCall<()> {
 
 // Invites someone, makes them the district's delegate, and signs them in.
 pub fn City.invite_delegate(self, name: Str, district: Str) -> TestClient {
-  (delegate, id) = invited(name)
-  @appoint(district, id)
-  delegate
+  delegate = invited(name)
+  @appoint(district, delegate.id)
+  delegate.client
 }
 
 pub fn City.set_disabled(self, person_id: Str, is_disabled: Bool) {

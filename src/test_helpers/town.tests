@@ -1,15 +1,9 @@
 // A town of two districts, for the scenes in which days pass and seats change hands.
-import test_tabs { BrowserTab, open_blank_tab }
 import time
-import server/scenarios { TestClient, move_clock }
+import server/scenarios { move_clock }
 import ../../share/plan { Theme }
-import ../../share/ranking { Ranking }
-import ../account { sign_in_by_form }
-import ../people { invited }
-import ../rankings
+import ./accounts { Account, invited }
 import ./city { City, empty_city }
-
-pub data Account { client: TestClient, id: Text }
 
 // `other_ana` has the same name as `ana`, and no seat.
 pub data Town { city: City, ana: Account, bia: Account, other_ana: Account }
@@ -25,9 +19,9 @@ pub fn draft_town() -> Town {
 
   town = Town {
     city,
-    ana: new_account("ana", "Ana"),
-    bia: new_account("bia", "Bia"),
-    other_ana: new_account("ana2", "Ana"),
+    ana: invited("ana", shown_as: "Ana"),
+    bia: invited("bia", shown_as: "Bia"),
+    other_ana: invited("ana2", shown_as: "Ana"),
   }
 
   town.city.appoint("Ilhas", town.ana.id)
@@ -55,33 +49,10 @@ pub fn Town.open_and_rank(self, bia_sends: Bool = true) {
   if bia_sends { @city.send_ranking(@bia.client, ["Paving"]) }
 }
 
-pub fn new_account(mailbox: Str, name: Str) -> Account {
-  (client, id) = invited(mailbox, shown_as: name)
-  Account { client, id }
-}
-
 // The published totals of Ilhas and Sul, in centavos.
 pub fn Town.totals(self) -> (Int, Int) {
   results = @city.budget().results else panic("it isn't published")
   (results.total_for(@city.id("Ilhas")), results.total_for(@city.id("Sul")))
-}
-
-pub fn Account.shown_ranking(self) -> Ranking? { @client.send(Server.rankings.mine())?.ranking }
-
-// A browser in that time zone, in English, where they have signed in.
-pub fn tab_in(zone: Str, mailbox: Str, path: Str) -> BrowserTab {
-  tab = open_blank_tab(browser: zone)
-  tab.set_time_zone(zone)
-  tab.visit(path)
-  sign_in_by_form(tab, mailbox, "a-password")
-  tab
-}
-
-// A browser that's in Portuguese, and four hours behind UTC.
-pub fn tab_in_manaus(mailbox: Str, path: Str) -> BrowserTab {
-  tab = tab_in("America/Manaus", mailbox, path)
-  tab.click("Português")
-  tab
 }
 
 // A time in UTC, which is also the zone of a scene's browsers.
