@@ -17,8 +17,7 @@ pub data Slot { year: Int, district_id: Text, theme_id: Text? }
 export mutation add(staff: Staff, edit db: State, edit tx: Tx, year: Int, typed: Details) -> Text {
   var draft = access.plan_to_edit(db, staff, year)
   id = tx.new_id()
-  name = names.tidy(typed.name)
-  check_name_is_free(draft, name)
+  name = names.for_district(typed.name, draft)
   insert(edit draft, District { id, name, residents: typed.residents })
   db.save_draft(year, draft)
   id
@@ -34,10 +33,7 @@ export mutation update(
   var draft = access.plan_to_edit(db, staff, year)
   saved = draft.districts.remove(position(draft, id))
   typed = change.over(Details { name: saved.name, residents: saved.residents })
-  details = Details { ..typed, name: names.tidy(typed.name) }
-
-  // An earlier release may have saved another name that reads the same.
-  if details.name != saved.name { check_name_is_free(draft, details.name) }
+  details = Details { ..typed, name: names.for_district(typed.name, draft, was: saved.name) }
   insert(edit draft, District { ..saved, name: details.name, residents: details.residents })
 
   // The order may have changed, but every seat still has its district.
@@ -111,12 +107,6 @@ export mutation set_figure(
 fn position(draft: Plan, id: Str) -> Size {
   draft.districts.find_where(district => district.id == id)
     else fail calls.not_found("That district has been removed.")
-}
-
-fn check_name_is_free(draft: Plan, name: Name) {
-  if draft.districts.any(other => names.are_same(other.name, name)) {
-    fail calls.invalid("There's already a district with that name.", field: "name")
-  }
 }
 
 fn insert(edit draft: Plan, take district: District) {

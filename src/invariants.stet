@@ -122,16 +122,18 @@ fn nothing_is_listed_twice(before: State, after: State) -> Bool {
   after.rounds.all_new_values(
     before.rounds,
     saved => saved.plan.districts.map(it => (it.id, it.name)),
-    labels => are_distinct(labels),
+    labels => are_distinct_as_saved(labels),
   )
     and after.rounds.all_new_values(
       before.rounds,
       saved => saved.plan.themes.map(it => (it.id, it.name)),
-      labels => are_distinct(labels),
+      labels => are_distinct_as_saved(labels),
     )
 }
 
-fn are_distinct(labels: [(Text, Name)]) -> Bool {
+// This mustn't tidy the names first, as `names.read_the_same` does. An earlier release may have
+// saved two that read the same, and the server wouldn't start on its data.
+fn are_distinct_as_saved(labels: [(Text, Name)]) -> Bool {
   Set.of(labels.map(((id, _)) => id)).size == labels.size
     and Set.of(labels.map(((_, name)) => unicode.name_key(name))).size == labels.size
 }

@@ -106,8 +106,8 @@ test "every character is kept if it shows, and otherwise becomes a space or is d
 }
 
 test "a name that was saved untidy still counts as taken" {
-  expect are_same("Vila\u{a0} Nova\u{200b}", "VILA NOVA")
-  expect not are_same("Vila Nova", "Vilanova") and not are_same("Sé", "Se")
+  expect read_the_same("Vila\u{a0} Nova\u{200b}", "VILA NOVA")
+  expect not read_the_same("Vila Nova", "Vilanova") and not read_the_same("Sé", "Se")
 }
 
 fn invite(city: City, name: Text) -> Reply {

@@ -9,13 +9,12 @@ import server/backend { After, Staff, Tx }
 import server/members
 import server/password_reset
 import ./account
-import ./account { UserName }
 import ./account_mail
 import ./delegates
 import ./names
 import ./roles
 import ./roles { Role }
-import ./state { database, State }
+import ./state { database, State, UserName }
 
 // If the role went to whoever joined first, a stranger could take over a new server. If no admin
 // can sign in, a new ADMIN_EMAIL adds another, who can then disable the old ones.
@@ -75,7 +74,7 @@ Invitation is backend.Change {
     members.set_role(edit tx, member.id, @role.rank(), members.as_staff(staff), database)
     if not db.has_a_seat_in_any_year(member.id) {
       db.names.put(member.id, @name)
-    } else if not names.are_same(@name, account.name_of(db, member.id)) {
+    } else if not names.read_the_same(@name, account.name_of(db, member.id)) {
       fail calls.invalid(
         "That address is a delegate's, and was invited under another name.",
         field: "email",

@@ -1,11 +1,11 @@
 import test_tabs { open_tab }
 import server/scenarios { anonymous, checkpoint }
+import ./account
 import ./main { play }
 import ./people
 import ./test_helpers/accounts { joined, sign_in_by_form, signed_in }
 import ./test_helpers/city { graded_city }
 import ./test_helpers/mailbox { mailed_code }
-import ./account
 
 test "a mailed link replaces a forgotten password, and works once" with scenarios, test_tabs {
   play(() => {

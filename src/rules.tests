@@ -4,6 +4,7 @@ import ../share/formula { Results }
 import ../share/plan { District, Plan, Theme }
 import ../share/ranking { Ranking }
 import ../share/scale { Cuts, Measure, Scale }
+import ./names
 import ./record { Entry }
 import ./roles { Role }
 import ./round { Round, Stage }
@@ -474,6 +475,12 @@ test "no district or theme is listed twice, by its id or by its name" {
   expect rule_against(plan => plan.themes.push(parks)) is none
   expect rule_against(plan => plan.themes.push(Theme { ..parks, id: "paving" })) == refusal
   expect rule_against(plan => plan.themes.push(Theme { ..parks, name: "PAVING" })) == refusal
+}
+
+test "two names that only read the same pass, since an earlier release may have saved them" {
+  twin = District { id: "twin", name: "Ilhas\u{2800}", residents: 1 }
+  expect names.read_the_same(twin.name, "Ilhas")
+  expect rule_against(plan => plan.districts.push(twin)) is none
 }
 
 fn rule_against_scaled(edit_plan: fn(edit Plan)) -> Text? {

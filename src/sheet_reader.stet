@@ -84,7 +84,8 @@ fn Reading.next_cells(edit self) -> List<Text>? {
 fn Reading.read_header(edit self, draft: Plan) -> List<Column> {
   headings = @next_cells() else fail @give_up(:wrong_header, 1)
   [first, second, ..] = headings else fail @give_up(:wrong_header, @lines.row_number)
-  if not names.are_same(first, district_column) or not names.are_same(second, residents_column) {
+  if not names.read_the_same(first, district_column)
+      or not names.read_the_same(second, residents_column) {
     fail @give_up(:wrong_header, @lines.row_number)
   }
 
@@ -118,7 +119,7 @@ fn Reading.read_rows(edit self, draft: Plan, columns: [Column]) -> List<Row> {
     }
 
     saved: District? = known.position_of(cells[0]).map(at => draft.districts[at])
-    key: Text = saved?.name else names.key(cells[0])
+    key: Text = saved?.name else names.reading_key(cells[0])
     is_repeat = listed.has(key)
     name: Name? = saved?.name else names.read(cells[0])
     listed.add(key)

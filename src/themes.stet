@@ -8,8 +8,7 @@ import ./state { State }
 
 export mutation add(staff: Staff, edit db: State, edit tx: Tx, year: Int, typed: Theme) -> Text {
   var draft = access.plan_to_edit(db, staff, year)
-  theme = Theme { ..typed, id: tx.new_id(), name: names.tidy(typed.name) }
-  check_name_is_free(draft, theme)
+  theme = Theme { ..typed, id: tx.new_id(), name: names.for_theme(typed.name, draft) }
   draft.themes.push(theme)
   db.save_draft(year, draft)
   theme.id
@@ -25,10 +24,8 @@ export mutation update(
   var draft = access.plan_to_edit(db, staff, year)
   at = position(draft, id)
   typed = change.over(draft.themes[at])
-  theme = Theme { ..typed, id, name: names.tidy(typed.name) }
-
-  // An earlier release may have saved another name that reads the same.
-  if theme.name != draft.themes[at].name { check_name_is_free(draft, theme) }
+  name = names.for_theme(typed.name, draft, was: draft.themes[at].name)
+  theme = Theme { ..typed, id, name }
   draft.themes[at] = theme
   db.save_draft(year, draft)
   theme
@@ -46,10 +43,4 @@ export mutation remove(staff: Staff, edit db: State, year: Int, seen: Seen<Theme
 fn position(draft: Plan, id: Str) -> Size {
   draft.themes.find_where(theme => theme.id == id)
     else fail calls.not_found("That theme has been removed.")
-}
-
-fn check_name_is_free(draft: Plan, theme: Theme) {
-  if draft.themes.any(other => other.id != theme.id and names.are_same(other.name, theme.name)) {
-    fail calls.invalid("There's already a theme with that name.", field: "name")
-  }
 }

@@ -8,9 +8,9 @@ import /share/plan { District }
 import /src/budgets { Budget }
 import /src/delegates { Seat }
 import /src/people { Person }
+import /src/state { UserName }
 import ../layout { Field }
 import ./dialog_footer { DialogFooter }
-import /src/account
 
 pub view DelegatesPanel(budget: Budget) {
   live seats = Server.delegates.seats(budget.year)
@@ -89,7 +89,7 @@ view SeatRow(seat: Seat, district: District, holder: Person?, free: List<Person>
 view AppointDialog(district: Str, holder: Person?, free: List<Person>, on.choose: Text?, on.close) {
   fn choose(person_id: Text?) { await on.choose(person_id) }
 
-  fn invite(name: account.UserName, email: Text) {
+  fn invite(name: UserName, email: Text) {
     await on.choose(await Server.people.invite(name, email, :delegate))
   }
 
