@@ -56,7 +56,10 @@ fn decode(file: [u8]) -> Text {
 // The theme is none in the first two columns, and in one that's unknown.
 data Column { label: Text, theme_id: Text? }
 
-type Reading { lines: csv.Reader, faults: List<Fault> = [] }
+// The district that a row is about. One that the draft lacks goes by how its name reads.
+type Subject = saved(id: Text) | added(reading_key: Text)
+
+type Reading { lines: csv.Reader, faults: List<Fault> = [], subjects: Set<Subject> = Set() }
 
 // Notes a fault in the row that was just read, and goes on to look for more.
 fn Reading.note(edit self, problem: Problem, column: Text? = none) {
@@ -109,7 +112,7 @@ fn Reading.read_header(edit self, draft: Plan) -> List<Column> {
 
 fn Reading.read_rows(edit self, draft: Plan, columns: [Column]) -> List<Row> {
   known = names.Finder(draft.districts.map(district => district.name))
-  var rows = List<Row>(), listed = Set<Text>(), count = 0
+  var rows = List<Row>(), count = 0
   while @next_cells() is some(cells) {
     count += 1
     if count > most_districts { fail @give_up(:too_many_districts, none) }
@@ -119,35 +122,40 @@ fn Reading.read_rows(edit self, draft: Plan, columns: [Column]) -> List<Row> {
     }
 
     saved: District? = known.position_of(cells[0]).map(at => draft.districts[at])
-    key: Text = saved?.name else names.reading_key(cells[0])
-    is_repeat = listed.has(key)
-    name: Name? = saved?.name else names.read(cells[0])
-    listed.add(key)
-    if name is none {
-      @note(:bad_name, district_column)
-    } else if is_repeat {
-      @note(:repeated_district, district_column)
-    }
-
-    residents = if cells[1].is_empty() {
-      saved?.residents
-    } else {
-      brazilian.read_residents(cells[1])
-    }
-
-    if residents is none and not cells[1].is_empty() {
-      @note(:bad_residents, residents_column)
-    } else if residents is none and name is not none and not is_repeat {
-      @note(:needs_residents, residents_column)
-    }
-
-    figures = @read_figures(cells, columns)
-    if name is some(place) and residents is some(people) {
-      rows.push(Row { name: place, residents: people, figures })
-    }
+    if @read_row(cells, columns, saved) is some(row) { rows.push(row) }
   }
 
   rows
+}
+
+// `saved` is the draft's district that the row names, if it has one.
+fn Reading.read_row(edit self, cells: [Text], columns: [Column], saved: District?) -> Row? {
+  name = @read_name(cells[0], saved)
+  residents = @read_residents(cells[1], saved, is_needed: name is not none)
+  figures = @read_figures(cells, columns)
+  Row { name: try name, residents: try residents, figures }
+}
+
+// This is none if the name is bad, or if an earlier row was about the same district.
+fn Reading.read_name(edit self, cell: Str, saved: District?) -> Name? {
+  subject: Subject = if saved is some(it) { :saved(it.id) } else { :added(names.reading_key(cell)) }
+  is_first = @subjects.add(subject)
+  name: Name? = saved?.name else names.read(cell)
+  if name is not none and is_first { return name }
+  @note(if name is none { :bad_name } else { :repeated_district }, district_column)
+  none
+}
+
+// A row whose name is at fault isn't also told that it needs residents.
+fn Reading.read_residents(edit self, cell: Str, saved: District?, is_needed: Bool) -> Residents? {
+  if cell.is_empty() {
+    if saved is none and is_needed { @note(:needs_residents, residents_column) }
+    return saved?.residents
+  }
+
+  residents = brazilian.read_residents(cell)
+  if residents is none { @note(:bad_residents, residents_column) }
+  residents
 }
 
 fn Reading.read_figures(edit self, cells: [Text], columns: [Column]) -> Map<Text, Figure> {
