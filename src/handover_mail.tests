@@ -4,6 +4,7 @@ import server/scenarios {
 import ./main { play, restart }
 import ./people
 import ./test_helpers/accounts { invited }
+import ./test_helpers/earlier_release { as_saved_earlier }
 import ./test_helpers/mailbox { recipients }
 import ./test_helpers/town { locked_town, march, ranked_town, set_clock }
 
@@ -90,14 +91,29 @@ test "a mail waits for a sender's address, even for more than three days" {
   })
 }
 
-test "a coordinator can't spoil the mail with an odd name" {
+// Each odd name, and how it reads. A line with only a dot would end the mail.
+const odd_names: [(Str, Str)] = [
+  ("C\r\n.\r\nC", "C . C"),
+  ("C\u{0}\rC\n", "C C"),
+  ("C\u{0}\rD\n", "C D"),
+  ("C\r\nD", "C D"),
+  ("C D\u{202e}", "C D"),
+]
+
+// A name that's typed is tidied as it's saved, so only an earlier release's gets to the mail as it
+// is.
+test "a coordinator's odd name doesn't scramble or break up the mail, whenever it was saved" {
   play(() => {
-    town = ranked_town()
-    carla = invited("carla", :coordinator, shown_as: each("C\r\n.\r\nC", "C\u{0}\rC\n")).client
+    (town, (odd, tidy)) = (ranked_town(), each(odd_names))
+    carla = invited("carla", :coordinator, shown_as: odd)
+    if each(false, true) { as_saved_earlier(db => db.names.put(carla.id, odd)) }
     since = checkpoint()
-    carla.send(Server.people.set_disabled(town.ana.id, true))
+    carla.client.send(Server.people.set_disabled(town.ana.id, true))
     expect recipients(since) == ["ana@example.com"]
-    expect since.outgoing_calls("MAIL")[0].contains("O resultado não pode ser publicado antes de")
+    mail = copy since.outgoing_calls("MAIL")[0]
+    expect mail.body.lines()[0]
+      == "{tidy} desativou a sua conta, que representa Ilhas, no orçamento de 2028."
+    expect mail.contains("O resultado não pode ser publicado antes de")
   })
 }
 

@@ -1,14 +1,11 @@
 // Names that an earlier release saved untidy. They stay as they are.
 import test_tabs { css, open_tab }
-import server/scenarios { anonymous, checkpoint }
+import server/scenarios { anonymous }
 import ./main { play, restart }
-import ./people
 import ./sheet_reader { Fault }
-import ./test_helpers/accounts { invited }
 import ./test_helpers/city { City, year }
 import ./test_helpers/earlier_release { as_saved_earlier }
-import ./test_helpers/mailbox { recipients }
-import ./test_helpers/town { Town, draft_town, ranked_town }
+import ./test_helpers/town { Town, draft_town }
 
 with scenarios
 
@@ -58,20 +55,6 @@ test "an entry with an override in a name stays as it was saved, and reads from 
     tab.click("Português")
     expect tab.texts(css(".record p"))[1]
       == "Admin nomeou Bia, outra conta, para representar Sul no lugar de Bia."
-  })
-}
-
-test "a coordinator's untidy name doesn't scramble or break up a handover's mail" {
-  play(() => {
-    town = ranked_town()
-    carla = invited("carla", :coordinator)
-    name: Text = each("C D\u{202e}", "C\r\nD", "C\u{0}\rD\n")
-    as_saved_earlier(db => db.names.put(carla.id, name))
-    since = checkpoint()
-    carla.client.send(Server.people.set_disabled(town.ana.id, true))
-    expect recipients(since) == ["ana@example.com"]
-    expect since.outgoing_calls("MAIL")[0].body.lines()[0]
-      == "C D desativou a sua conta, que representa Ilhas, no orçamento de 2028."
   })
 }
 
