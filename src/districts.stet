@@ -7,6 +7,7 @@ import ../share/scale { Figure }
 import ./access
 import ./delegates
 import ./names
+import ./seat_changes
 import ./state { State }
 
 pub data Details { name: Name, residents: Residents }
@@ -49,7 +50,7 @@ export mutation remove(staff: Staff, edit db: State, edit tx: Tx, year: Int, see
   var draft = access.plan_to_edit(db, staff, year)
   removed = draft.districts.remove(position(draft, seen.value.id))
   seen.check_unchanged(removed)
-  delegates.vacate_seat(edit db, edit tx, year, removed)
+  seat_changes.set_holder(edit db, edit tx, year, removed, none)
   db.save_draft(year, draft)
 }
 

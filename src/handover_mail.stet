@@ -8,14 +8,14 @@ import server/jobs
 import server/mail
 import ../share/legible { shown }
 import ./mail_settings { Mailer }
-import ./record { Handover }
+import ./record { SeatChange }
 import ./state { database }
 
 pub data Notice {
   address: Text,
   year: Int,
   district: Text,
-  change: Handover,
+  change: SeatChange,
   author: Text,
   wait_end: Moment,
 }

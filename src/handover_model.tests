@@ -5,7 +5,7 @@ import server/scenarios { checkpoint, move_clock }
 import ../share/ranking { Ranking }
 import ./main { play }
 import ./rankings
-import ./record { Event, Handover }
+import ./record { Event, SeatChange }
 import ./test_helpers/accounts { signed_in }
 import ./test_helpers/city { year }
 import ./test_helpers/mailbox { recipients }
@@ -60,7 +60,7 @@ fn Model.seat(edit self, town: Town, place: Place, person: Person) -> Outcome {
   _ = town.city.admin.post_call(town.city.appoints(place.title, id_of(town, person)))
   if @place_of(person) is not none or @disabled.has(person) { return Outcome {} }
   (leaver, last) = (@holders.get(place), @last_holders.get(place) else panic("both had one"))
-  change: Handover = if last == person {
+  change: SeatChange = if last == person {
     :seated(person.shown_as)
   } else {
     :replaced(person.shown_as, last.shown_as)

@@ -1,54 +1,14 @@
 // A handover is a change of seat, or the disabling of a delegate, between the opening of ranking
-// and the results. One coordinator can make one, so it has to happen in the open.
-import server/backend { Tx }
-import server/jobs { Queue }
+// and the results. One coordinator can make one, so it has to happen in the open. seat_changes.stet
+// records it, and this file finds it again, for the wait and for a district's page.
 import ../share/plan { District }
 import ./access
 import ./account
 import ./handover_mail { Notice, Notices }
-import ./record { Handover, Line }
+import ./record { Line }
 import ./state { State }
 
-const time_to_object = 72h
-
-// With no person, this empties the seat.
-pub fn change_seat(edit db: State, edit tx: Tx, year: Int, district: District, person_id: Text?) {
-  seat = (year, district.id)
-  (leaver_id, last) = (db.delegates.get(seat), db.last_holder(seat))
-  change: Handover = match (person_id, last) {
-    (none, _) => :unseated(last?.name else panic("an empty seat isn't emptied"))
-    (some(id), some(holder)) if holder.id != id => :replaced(account.name_of(db, id), holder.name)
-    (some(id), _) => :seated(account.name_of(db, id))
-  }
-
-  if person_id is some(id) { db.delegates.put(seat, id) } else { db.empty_seat(seat) }
-  announce(edit db, edit tx, year, district, change, leaver_id)
-
-  // The stored reply to their last send has the ranking in it.
-  if leaver_id is some(id) { tx.withhold_stored_responses(id) }
-}
-
-// Records a handover, which starts the wait, and tells whoever it shuts out.
-pub fn announce(
-  edit db: State,
-  edit tx: Tx,
-  year: Int,
-  district: District,
-  change: Handover,
-  shut_out_id: Text?,
-) {
-  record.add(edit db, edit tx, year, :handover(district.name, change))
-  member = tx.members.get(shut_out_id else return) else return
-  if member.invited { return }
-  Notices {}.add(edit tx, member.id, Notice {
-    address: member.name,
-    year,
-    district: district.name,
-    change,
-    author: account.name_of(db, tx.user_id),
-    wait_end: tx.now + time_to_object,
-  })
-}
+pub const time_to_object = 72h
 
 type Key = (Int, Text)  // in the record
 

@@ -14,6 +14,7 @@ import ./delegates
 import ./names
 import ./roles
 import ./roles { Role }
+import ./seat_changes
 import ./state { database, State, UserName }
 
 // If the role went to whoever joined first, a stranger could take over a new server. If no admin
@@ -116,7 +117,5 @@ export mutation set_disabled(
     members.enable(edit tx, id, members.as_staff(staff), database)
   }
 
-  if was_disabled != is_disabled {
-    delegates.record_disabling(edit db, edit tx, id, is_disabled)
-  }
+  if was_disabled != is_disabled { seat_changes.record_disabling(edit db, edit tx, id, is_disabled) }
 }

@@ -10,16 +10,19 @@ pub type Event =
   | unlocked
   | opened(deadline: Moment)
   | extended(deadline: Moment)
+  // `appointed`, `vacated` and `disabled` are for a seat before ranking opens, and `handover` from
+  // then on. An earlier release used the first three throughout, so in its entries, one that comes
+  // after `opened` is a handover too.
   | appointed(district: Text, delegate: Text)
   | vacated(district: Text)
   | ranked(district: Text)
   | published
   | disabled(district: Text, delegate: Text)
-  | enabled(district: Text, delegate: Text)
-  | handover(district: Text, change: Handover)
+  | enabled(district: Text, delegate: Text)  // This is never a handover.
+  | handover(district: Text, change: SeatChange)
 
-// What a coordinator did to a seat, between the opening of ranking and the results.
-pub type Handover =
+// What a coordinator did to a seat.
+pub type SeatChange =
   | seated(delegate: Text)  // The seat's first holder that year, or its last one again.
   | replaced(delegate: Text, last_holder: Text)  // Another account than the last holder's.
   | unseated(delegate: Text)

@@ -5,7 +5,7 @@ import ../share/audit
 import ../share/plan { District }
 import ../share/ranking { Ranking }
 import ./access
-import ./record { Event, Handover }
+import ./record { Event, SeatChange }
 import ./roles
 import ./round { Stage }
 import ./state { Holder, State }
@@ -176,7 +176,7 @@ pub fn seats_are_recorded(before: State, after: State) -> Bool {
   })
 }
 
-fn handover_to(before: State, seat: (Int, Text), person_id: Text?) -> Handover {
+fn handover_to(before: State, seat: (Int, Text), person_id: Text?) -> SeatChange {
   last = before.last_holder(seat)
   id = person_id else return :unseated(last?.name else "")
   name = before.names.get(id) else ""

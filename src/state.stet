@@ -114,12 +114,6 @@ pub fn State.save_draft(edit self, year: Int, draft: Plan) {
   @rounds.put(year, Round { plan: draft.regraded() })
 }
 
-pub fn State.empty_seat(edit self, seat: (Int, Text)) {
-  id = @delegates.get(seat) else return
-  @leavers.put(seat, Holder { id, name: @names.get(id) else "" })
-  @delegates.remove(seat)
-}
-
 pub const database = saved_state.Database<State>.new()
 
 // Users sign in with an email address that they've shown is theirs. Their session is in a cookie.

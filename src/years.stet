@@ -7,6 +7,7 @@ import ./access
 import ./delegates
 import ./record
 import ./round { Round }
+import ./seat_changes
 import ./state { State }
 
 pub type Year = Int where 2000 <= it <= 2999, "Enter a year such as 2028."
@@ -38,10 +39,10 @@ fn carry_delegates_over(edit db: State, edit tx: Tx, draft: Plan, last: Int, yea
   for district in draft.districts {
     invariant record.has_only_grown(old db, db)
 
-    invariant delegates.changes_are_recorded(old db, db, year, draft.districts)
+    invariant seat_changes.are_recorded(old db, db, year, draft.districts)
 
     if db.delegates.get((last, district.id)) is some(id) and delegates.may_serve(tx, id) {
-      delegates.fill_seat(edit db, edit tx, year, district, id)
+      seat_changes.set_holder(edit db, edit tx, year, district, id)
     }
   }
 }
@@ -67,8 +68,8 @@ fn dismiss_delegates(edit db: State, edit tx: Tx, draft: Plan, year: Int) {
 
     invariant record.has_only_grown(old db, db)
 
-    invariant delegates.changes_are_recorded(old db, db, year, draft.districts)
+    invariant seat_changes.are_recorded(old db, db, year, draft.districts)
 
-    delegates.vacate_seat(edit db, edit tx, year, district)
+    seat_changes.set_holder(edit db, edit tx, year, district, none)
   }
 }
