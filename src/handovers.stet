@@ -5,6 +5,7 @@ import ../share/plan { District }
 import ./access
 import ./account
 import ./handover_mail { Notice, Notices }
+import ./old_seats
 import ./record { Line }
 import ./state { State }
 
@@ -55,7 +56,7 @@ export query of_district(db: State, year: Int, district_id: Text) -> List<Line> 
   district = access.round(db, year).plan.district(district_id) else return []
   handovers_among(db, seat_keys(db, year))
     .filter_map(key => db.record.get(key)?.line(key.1))
-    .filter(line => line.event.seat() == district.name)
+    .filter(line => line.event.seat_district_name() == district.name)
     .reversed()
 }
 
@@ -63,12 +64,11 @@ fn seat_keys(db: State, year: Int) -> List<Key> {
   db.record.all_with_key(it => it.seats, year).keys()
 }
 
-// An earlier release recorded a handover like any other change of seat, so its place tells.
 fn handovers_among(db: State, keys: [Key]) -> List<Key> {
   openings = keys.filter(key => db.record.get(key)?.event is some(:opened(_)))
   keys.filter(key => {
     event = db.record.get(key)?.event else return false
-    event is :handover(_, _) or (event.seat() is not none and openings.any(it => it.1 < key.1))
+    event is :handover(_, _) or old_seats.is_unmarked_handover(key, event, openings)
   })
 }
 

@@ -1,7 +1,19 @@
 import server/scenarios
+import ./handovers
 import ./main { play }
 import ./record { Event }
 import ./test_helpers/earlier_release { as_saved_earlier, with_old_record }
+
+test "a handover that an earlier release recorded holds up the results, counting from the opening" {
+  change: Event =
+    each(Event.appointed("Ilhas", "Ana"), Event.vacated("Ilhas"), Event.disabled("Ilhas", "Ana"))
+  (opened, enabled): (Event, Event) = (:opened(Moment.epoch() + 240h), :enabled("Ilhas", "Ana"))
+  expect handovers.wait_end(with_old_record([change, opened, enabled]), 2028) is none
+
+  (db, end) = (with_old_record([opened, change, change, enabled]), Moment.epoch() + 2m + 72h)
+  expect handovers.wait_end(db, 2028) == end and handovers.held_until(db, 2028, end - 1ms) == end
+  expect handovers.held_until(db, 2028, end) is none
+}
 
 fn last_holder_after(events: [Event]) -> Holder? {
   var db = with_old_record(events)
@@ -42,6 +54,16 @@ test "nor does one that took the name of a district whose last holder was saved"
   db.leavers.put((2028, "centro"), Holder { id: "bia", name: "Bia" })
   settle(edit db)
   expect db.last_holder((2028, "ilhas")) is none
+}
+
+test "a last holder who was saved accounts for a later entry, and not for this one too" {
+  var db = with_old_record([
+    :appointed("Ilhas", "Bia"), :vacated("Ilhas"), :appointed("Centro", "Ana"), :vacated("Centro"),
+  ])
+  db.delegates.clear()
+  db.leavers.put((2028, "centro"), Holder { id: "ana", name: "Ana" })
+  settle(edit db)
+  expect db.last_holder((2028, "ilhas")) == Holder { id: "bia", name: "Bia" }
 }
 
 test "a last holder who was found stays with the district, whatever it's called afterwards" {

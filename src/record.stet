@@ -12,7 +12,7 @@ pub type Event =
   | extended(deadline: Moment)
   // `appointed`, `vacated` and `disabled` are for a seat before ranking opens, and `handover` from
   // then on. An earlier release used the first three throughout, so in its entries, one that comes
-  // after `opened` is a handover too.
+  // after `opened` is a handover too (see old_seats.stet).
   | appointed(district: Text, delegate: Text)
   | vacated(district: Text)
   | ranked(district: Text)
@@ -29,7 +29,7 @@ pub type SeatChange =
   | disabled(delegate: Text)
 
 // The district's name, if this changes who can speak for it. Enabling an account doesn't count.
-pub fn Event.seat(self) -> Text? {
+pub fn Event.seat_district_name(self) -> Text? {
   match self {
     :appointed(district, _)
       | :vacated(district)

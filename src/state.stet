@@ -51,7 +51,9 @@ pub RecordIndexes is store.Indexes<(Int, Text), Entry> {
       @senders.add(entry.author_id)
     }
 
-    if entry.event.seat() is not none or entry.event is :opened(_) { @seats.add(key.0) }
+    if entry.event.seat_district_name() is not none or entry.event is :opened(_) {
+      @seats.add(key.0)
+    }
   }
 }
 
@@ -65,7 +67,7 @@ pub type State {
 
   // Who had each seat when it was last emptied.
   pub leavers: store.Table<(Int, Text), Holder> = store.Table(),
-  pub has_settled_old_seats: Bool = false,
+  pub has_settled_old_seats: Bool = false,  // Whether old_seats.stet has made its one guess.
 
   // These have the same keys. Each is owned by its district, and sealed until it's published.
   pub rankings: store.Table<(Int, Text), Private<SentRanking>> = store.Table(),

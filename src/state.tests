@@ -1,9 +1,6 @@
 // No change can save these rows, since `State.rules` stops it first. But a backup or another
 // release could have them, so the invariants have to notice them at a start, when `before` is
 // empty.
-import ./handovers
-import ./record { Event }
-import ./test_helpers/earlier_release { with_old_record }
 import ./test_helpers/sample_state { rank, sample }
 
 test "a start refuses a seat that has no district" {
@@ -24,17 +21,4 @@ test "a start refuses a ranking that's out of place" {
   }
 
   expect not rankings_are_in_plans(State {}, db)
-}
-
-// ## Rows that an earlier release saved
-
-test "a handover that an earlier release recorded holds up the results, counting from the opening" {
-  change: Event =
-    each(Event.appointed("Ilhas", "Ana"), Event.vacated("Ilhas"), Event.disabled("Ilhas", "Ana"))
-  (opened, enabled): (Event, Event) = (:opened(Moment.epoch() + 240h), :enabled("Ilhas", "Ana"))
-  expect handovers.wait_end(with_old_record([change, opened, enabled]), 2028) is none
-
-  (db, end) = (with_old_record([opened, change, change, enabled]), Moment.epoch() + 2m + 72h)
-  expect handovers.wait_end(db, 2028) == end and handovers.held_until(db, 2028, end - 1ms) == end
-  expect handovers.held_until(db, 2028, end) is none
 }
