@@ -36,7 +36,15 @@ export mutation start(_: Staff, edit db: State, edit tx: Tx, year: Year) {
 }
 
 fn carry_delegates_over(edit db: State, edit tx: Tx, draft: Plan, last: Int, year: Int) {
+  proved require db.rounds.row(year)?.stage == :grading  // So none of these is a handover.
+
   for district in draft.districts {
+    // No seat is emptied.
+    invariant every seat: (Int, Text) {
+      db.leavers.row(seat) == (old db).leavers.row(seat)
+        and if db.delegates.row(seat) is none { (old db).delegates.row(seat) is none }
+    }
+
     invariant record.has_only_grown(old db, db)
 
     invariant seat_changes.are_recorded(old db, db, year, draft.districts)
@@ -56,6 +64,8 @@ export mutation discard(staff: Staff, edit db: State, edit tx: Tx, year: Int, se
 }
 
 fn dismiss_delegates(edit db: State, edit tx: Tx, draft: Plan, year: Int) {
+  proved require db.rounds.row(year)?.stage == :grading  // So none of these is a handover.
+
   for done, district in draft.districts {
     invariant every i in 0..done { db.delegates.row((year, draft.districts[i].id)) is none }
     invariant every seat: (Int, Text) {
