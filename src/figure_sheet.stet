@@ -23,11 +23,11 @@ pub fn add_routes(edit router: backend.Router) {
 
 // Excel needs the byte order mark to show accents. The numbers don't go through `csv.Writer`, which
 // would put each one that has a comma in quotes.
-pub fn write(shown: Plan) -> Text {
-  themes = shown.themes_with_scales()
+pub fn write(plan: Plan) -> Text {
+  themes = plan.themes_with_scales()
   first: List<Text> = [district_column, residents_column]
   var text = "\u{feff}{safe_cells(first + themes.map(it => Text(it.name)))}\r\n"
-  for district in shown.districts {
+  for district in plan.districts {
     text.add("{safe_cells([district.name])};{district.residents}")
     for theme in themes {
       text.add(";{district.figures.get(theme.id).map(brazilian.figure_text) else ""}")

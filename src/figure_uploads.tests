@@ -92,9 +92,9 @@ test "a preview can't be confirmed once the draft has changed, but a fresh one c
 test "only the file that was previewed can be confirmed, and only with the outcome that it had" {
   play(() => {
     city = scaled_city()
-    (shown, other) = (city.preview(good_file), concat(["Região;Moradores\nCentro;1"]))
+    (previewed, other) = (city.preview(good_file), concat(["Região;Moradores\nCentro;1"]))
     forged = Preview.ready(city.plan(), Plan { ..city.plan(), population_scale: none })
-    for (file, seen) in [(copy other, shown), (copy other, forged)] {
+    for (file, seen) in [(copy other, previewed), (copy other, forged)] {
       expect city.admin.send(Server.figure_uploads.confirm(year, file, Seen.of(seen))) fails e
         and e.code == "changed_elsewhere"
     }

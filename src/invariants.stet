@@ -51,7 +51,7 @@ fn seats_are_in_plans(before: State, after: State) -> Bool {
 }
 
 fn has_district(saved: Round?, id: Str) -> Bool {
-  saved is some(budget) and budget.plan.districts.any(district => district.id == id)
+  saved is some(found) and found.plan.districts.any(district => district.id == id)
 }
 
 // Otherwise a ranking would earn no share, or its delegate couldn't read it.

@@ -117,5 +117,7 @@ export mutation set_disabled(
     members.enable(edit tx, id, members.as_staff(staff), database)
   }
 
-  if was_disabled != is_disabled { seat_changes.record_disabling(edit db, edit tx, id, is_disabled) }
+  if was_disabled != is_disabled {
+    seat_changes.record_disabling(edit db, edit tx, id, is_disabled)
+  }
 }

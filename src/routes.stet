@@ -14,14 +14,13 @@ import ./people
 import ./rankings
 import ./record
 import ./reset
+import ./results_sheet
 import ./scales
-import ./spreadsheet
 import ./stages
 import ./themes
 import ./years
 import ./state { database }
 
-// To keep one user from filling the server, add `calls_per_tenant` (`stet doc OVERLOAD`).
 pub fn config() -> http.Config {
   http.Config {
     logged_params: ["id"],  // The log shows each mutation's id, so it mustn't be a secret.
@@ -44,8 +43,8 @@ pub fn add(edit router: backend.Router) {
   rankings.add_routes(edit router)
   record.add_routes(edit router)
   reset.add_routes(edit router)
+  results_sheet.add_routes(edit router)
   scales.add_routes(edit router)
-  spreadsheet.add_routes(edit router)
   themes.add_routes(edit router)
   router.with(carries_a_plan, group => {
     figure_uploads.add_routes(edit group)

@@ -31,7 +31,7 @@ pub data Holder { id: Text?, name: Text }
 
 pub data DelegateIndexes { person: store.Index<(Int, Text)> }
 
-// In any one year, a person speaks for only one district.
+// In a year, a person holds one seat at a time. They can be moved from one district to another.
 pub DelegateIndexes is store.Indexes<(Int, Text), Text> {
   fn add_keys(edit self, key: (Int, Text), person_id: Text) {
     @person.add_unique((key.0, person_id))
@@ -123,8 +123,7 @@ pub const store_options: saved_state.Options = saved_state.Options {
   members: members.Options {
     token_transport: :cookie,
     names: :confirmed_emails,
-    // So that an admin who leaves can be removed by another. Any admin can then demote or disable
-    // the rest, so say that in your README.
+    // Admins can demote or disable each other, so that one who leaves can be removed.
     top_role: Role.admin.rank(),
   },
 }

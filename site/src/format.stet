@@ -5,11 +5,12 @@ import time
 
 pub fn money(centavos: Int) -> Text { locale.money_minor(centavos, "BRL") }
 
-pub fn deadline_text(deadline: Moment) -> Text { locale.date_time(deadline, date_style: :long) }
+// A date and a time, in the device's zone.
+pub fn to_the_minute(moment: Moment) -> Text { locale.date_time(moment, date_style: :long) }
 
-// A wait can end part of the way through a minute, so this has the seconds.
-pub fn wait_end_text(end: Moment) -> Text {
-  locale.date_time(end, date_style: :long, time_style: :medium)
+// For a time that someone has to wait for, which can be part of the way through a minute.
+pub fn to_the_second(moment: Moment) -> Text {
+  locale.date_time(moment, date_style: :long, time_style: :medium)
 }
 
 // The server doesn't know the device's time zone, so a refusal that names a time gives it in UTC.
@@ -17,7 +18,7 @@ pub fn in_local_time(refusal: CallError) -> CallError {
   for word in refusal.message.split(' ') {
     utc = word.strip_suffix(".") else word
     end = time.parse(utc) else continue
-    return CallError { ..refusal, message: refusal.message.replace(utc, wait_end_text(end)) }
+    return CallError { ..refusal, message: refusal.message.replace(utc, to_the_second(end)) }
   }
 
   refusal

@@ -36,12 +36,8 @@ pub view GradeTable(plan: Plan) {
 
 pub view GradeScale() { <p class="muted">{say(:scale)}</p> }
 
-pub fn district_rows(budget: Plan) -> List<DistrictRow> {
-  budget.districts.map(it => DistrictRow {
-    id: it.id,
-    name: shown(it.name),
-    residents: it.residents,
-  })
+pub fn district_rows(plan: Plan) -> List<DistrictRow> {
+  plan.districts.map(it => DistrictRow { id: it.id, name: shown(it.name), residents: it.residents })
 }
 
 pub fn grade_columns(themes: [Theme]) -> List<Column> {
@@ -55,14 +51,14 @@ pub fn grade_columns(themes: [Theme]) -> List<Column> {
 }
 
 // This is none for a column that has no grades.
-pub fn cell_at(budget: Plan, district_id: Str, field: Str) -> GradeCell? {
-  district = try budget.district(district_id)
+pub fn cell_at(plan: Plan, district_id: Str, field: Str) -> GradeCell? {
+  district = try plan.district(district_id)
   if field == "population" {
     label = say(:population_of(shown(district.name)))
     return GradeCell { district_id, theme_id: none, label, grade: district.population }
   }
 
-  theme = try budget.theme(field)
+  theme = try plan.theme(field)
   label = say(:shortage_of(shown(theme.name), shown(district.name)))
   GradeCell { district_id, theme_id: theme.id, label, grade: district.shortages.get(theme.id) }
 }

@@ -19,11 +19,11 @@ pub view ScaleBands(scale: Scale, own: Grade? = none) {
   </ol>
 }
 
-fn bands(shown: Scale) -> List<Say> {
-  first = locale.number(shown.cuts.first)
-  second = locale.number(shown.cuts.second)
-  third = locale.number(shown.cuts.third)
-  match shown.more_need() {
+fn bands(scale: Scale) -> List<Say> {
+  first = locale.number(scale.cuts.first)
+  second = locale.number(scale.cuts.second)
+  third = locale.number(scale.cuts.third)
+  match scale.more_need() {
     :higher => [:under(first), :from(first, second), :from(second, third), :or_more(third)]
     :lower => [:over(third), :between(second, third), :between(first, second), :or_less(first)]
   }

@@ -29,12 +29,12 @@ pub view FigureUpload(year: Int, may_edit: Bool) {
     (@chosen, @refusal) = (Chosen { name, bytes, preview }, none)
   }
 
-  fn confirm(shown: Chosen) {
+  fn confirm(upload: Chosen) {
     // allow(unchecked-edit): no refresh changes a preview, so this is what they read.
     await Server.figure_uploads.confirm(
       year,
-      shown.bytes,
-      Seen.of(shown.preview),
+      upload.bytes,
+      Seen.of(upload.preview),
     ) catch CallError(e) {
       @refusal = e.message
       return
@@ -52,21 +52,21 @@ pub view FigureUpload(year: Int, may_edit: Bool) {
       <Icon name={icons.upload}/>{say(:upload)}
     </uploads.FileButton>
   }
-  if @chosen is some(shown) {
-    <dialog.Dialog class="upload" aria-label={say(:title(shown.name))} on.close={@chosen = none}>
-      <h2>{say(:title(shown.name))}</h2>
-      match shown.preview {
+  if @chosen is some(upload) {
+    <dialog.Dialog class="upload" aria-label={say(:title(upload.name))} on.close={@chosen = none}>
+      <h2>{say(:title(upload.name))}</h2>
+      match upload.preview {
         :refused(faults) => <UploadFaults faults={faults}/>
         :ready(before, after) => <UploadChanges before={before} after={after}/>
       }
       if @refusal is some(why) { <p class="alert danger" role="alert">{why}</p> }
       <footer>
-        if shown.preview is :ready(before, after) and before != after {
+        if upload.preview is :ready(before, after) and before != after {
           <button on.click={@chosen = none}>{say(:cancel)}</button>
           if @refusal is none {
-            <button class="primary" on.click={await confirm(shown)}>{say(:confirm)}</button>
+            <button class="primary" on.click={await confirm(upload)}>{say(:confirm)}</button>
           } else {
-            <button class="primary" on.click={await show_preview(shown.name, shown.bytes)}>
+            <button class="primary" on.click={await show_preview(upload.name, upload.bytes)}>
               {say(:again)}
             </button>
           }

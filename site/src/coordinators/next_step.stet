@@ -10,7 +10,7 @@ import /src/delegates { Seat }
 import /src/people { Person }
 import /src/stages
 import /src/years
-import ../format { deadline_text }
+import ../format { to_the_minute }
 import ../layout { Field }
 import ./publish_step { PublishStep }
 
@@ -71,7 +71,7 @@ view OpenStep(budget: Budget) {
   live shut_out = with_disabled_delegates(budget.plan, @seats else [], @everyone else [])
 
   fn open(deadline: Moment) {
-    detail = say(:open_detail(deadline_text(deadline)))
+    detail = say(:open_detail(to_the_minute(deadline)))
     if await dialog.confirm(say(:ask_open), detail: detail, accept: say(:yes_open)) {
       await Server.stages.open_ranking(budget.year, @decision.seen, deadline)
     }
@@ -94,11 +94,11 @@ view OpenStep(budget: Budget) {
   <p class="muted">{say(:minimum)}</p>
 }
 
-fn with_disabled_delegates(budget: Plan, seats: [Seat], everyone: [Person]) -> List<District> {
+fn with_disabled_delegates(plan: Plan, seats: [Seat], everyone: [Person]) -> List<District> {
   disabled = everyone.filter(it => it.is_disabled)
   seats
     .filter(seat => disabled.any(person => person.id == seat.person_id))
-    .filter_map(seat => budget.district(seat.district_id))
+    .filter_map(seat => plan.district(seat.district_id))
 }
 
 table Say                  | text: Literal? {

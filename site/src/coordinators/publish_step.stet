@@ -5,11 +5,11 @@ import widgets/dialog
 import /share/legible { shown }
 import /src/budgets { Budget }
 import /src/stages
-import ../format { deadline_text, in_local_time, wait_end_text }
+import ../format { in_local_time, to_the_minute, to_the_second }
 import ../layout { Field }
 
 pub view PublishStep(budget: Budget, deadline: Moment) {
-  live time = deadline_text(deadline)
+  live time = to_the_minute(deadline)
   live awaited = budget.plan.districts.filter(it => not budget.have_ranked.has(it.id))
   live awaited_names = locale.list(@awaited.map(it => shown(it.name)))
   live is_due = budget.is_past_deadline or @awaited.is_empty()
@@ -48,7 +48,7 @@ pub view PublishStep(budget: Budget, deadline: Moment) {
     </button>
   </form>
   if budget.held_until is some(end) {
-    <p class="alert warning">{say(:held(wait_end_text(end)))}</p>
+    <p class="alert warning">{say(:held(to_the_second(end)))}</p>
   }
   if not @is_due { <p class="muted">{say(:not_yet)}</p> }
 }

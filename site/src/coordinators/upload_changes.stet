@@ -62,9 +62,9 @@ fn changes(before: Plan, after: Plan) -> List<Line> {
 }
 
 // Population's, and then each theme's.
-fn readings(district: District, budget: Plan) -> List<Reading> {
+fn readings(district: District, plan: Plan) -> List<Reading> {
   [Reading { figure: locale.number(district.residents), grade: district.population }]
-    + budget.themes.map(theme => Reading {
+    + plan.themes.map(theme => Reading {
       figure: district.figures.get(theme.id).map(it => locale.number(it)) else "–",
       grade: district.shortages.get(theme.id),
     })

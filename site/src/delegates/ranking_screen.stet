@@ -5,7 +5,7 @@ import /share/plan { District }
 import /share/ranking { Ranking }
 import /src/budgets { Budget }
 import /src/rankings { Assignment }
-import ../format { deadline_text }
+import ../format { to_the_minute }
 import ../layout { Layout }
 import ../stage_steps { StageSteps }
 import ./ranking_form { PriorityRow, RankingForm }
@@ -48,14 +48,14 @@ view RankingScreen() at "/ranking" in Layout {
 }
 
 fn sent_by_another(mine: Assignment) -> Text? {
-  if mine.ranking is none { deadline_text(try mine.sent_at) } else { none }
+  if mine.ranking is none { to_the_minute(try mine.sent_at) } else { none }
 }
 
 fn situation(budget: Budget) -> Say {
   match budget.stage {
     :grading | :locked => :not_open
-    :ranking(deadline) if budget.is_past_deadline => :closed(deadline_text(deadline))
-    :ranking(deadline) => :open(deadline_text(deadline))
+    :ranking(deadline) if budget.is_past_deadline => :closed(to_the_minute(deadline))
+    :ranking(deadline) => :open(to_the_minute(deadline))
     :published => :published
   }
 }

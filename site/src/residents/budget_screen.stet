@@ -4,7 +4,7 @@ import messages
 import /share/plan { Plan }
 import /src/budgets { Budget }
 import ../figures_link { FiguresLink }
-import ../format { deadline_text, money, wait_end_text }
+import ../format { money, to_the_minute, to_the_second }
 import ../grade_table { GradeTable }
 import ../layout { Layout }
 import ../stage_steps { StageSteps }
@@ -15,7 +15,7 @@ view Home() at "/" in Layout {
   live years = await Server.budgets.years()
 
   if @latest is some(budget) {
-    <YearLinks years={@years} shown={budget.year}/>
+    <YearLinks years={@years} current={budget.year}/>
     <Overview budget={budget}/>
   } else {
     <div class="banner"><hgroup><h1>{say(:welcome)}</h1><p>{say(:idea)}</p></hgroup></div>
@@ -27,19 +27,19 @@ view BudgetScreen(year: Int) at "/budgets/{year}" in Layout {
   live budget = await Server.budgets.of_year(year)
   live years = await Server.budgets.years()
 
-  <YearLinks years={@years} shown={year}/>
+  <YearLinks years={@years} current={year}/>
   <Overview budget={@budget}/>
 }
 
-view YearLinks(years: List<Int>, shown: Int) {
+view YearLinks(years: List<Int>, current: Int) {
   if years.size > 1 {
     <nav class="row" aria-label={say(:years)}>
       for year in years {
         <a
           class="button"
-          class.ghost={year != shown}
+          class.ghost={year != current}
           href="/budgets/{year}"
-          aria-current={if year == shown { "page" }}
+          aria-current={if year == current { "page" }}
         >
           "{year}"
         </a>
@@ -68,7 +68,7 @@ view Overview(budget: Budget) {
     }
   </div>
   if budget.held_until is some(end) {
-    <p class="alert warning">{say(:held(wait_end_text(end)))}</p>
+    <p class="alert warning">{say(:held(to_the_second(end)))}</p>
   }
   <div class="columns">
     <section class="wide"><DistrictList budget={budget}/></section>
@@ -110,8 +110,8 @@ pub fn situation(budget: Budget) -> Text {
   say(match budget.stage {
     :grading => :draft
     :locked => :locked
-    :ranking(deadline) if budget.is_past_deadline => :closed(deadline_text(deadline))
-    :ranking(deadline) => :open(deadline_text(deadline))
+    :ranking(deadline) if budget.is_past_deadline => :closed(to_the_minute(deadline))
+    :ranking(deadline) => :open(to_the_minute(deadline))
     :published => :published
   })
 }

@@ -3,7 +3,7 @@ import locale
 import messages
 import /share/legible { shown }
 import /src/record { Line }
-import ../format { deadline_text }
+import ../format { to_the_minute }
 import ../layout { Layout }
 import ./budget_screen { BudgetLink }
 
@@ -35,8 +35,8 @@ fn sentence(line: Line) -> Say {
     :discarded => :discarded(who)
     :locked => :locked(who)
     :unlocked => :unlocked(who)
-    :opened(deadline) => :opened(who, deadline_text(deadline))
-    :extended(deadline) => :extended(who, deadline_text(deadline))
+    :opened(deadline) => :opened(who, to_the_minute(deadline))
+    :extended(deadline) => :extended(who, to_the_minute(deadline))
     :appointed(district, delegate) => :appointed(who, shown(district), shown(delegate))
     :vacated(district) => :vacated(who, shown(district))
     :disabled(district, delegate) => :disabled(who, shown(district), shown(delegate))

@@ -1,4 +1,4 @@
-// A year's published results as a file, so that anyone can check the sums for themselves.
+// A year's published results as a spreadsheet, so that anyone can check the sums for themselves.
 import csv
 import error
 import server/backend
