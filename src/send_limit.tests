@@ -2,7 +2,7 @@
 import calls { Edit }
 import tasks
 import test_tabs { css }
-import server/scenarios
+import server/scenarios { wait }
 import ./main { play, restart }
 import ./rankings
 import ./test_helpers/accounts { tab_in, tab_in_manaus }
@@ -93,7 +93,9 @@ test "in English, that time is in the device's zone too" with test_tabs {
   play(() => {
     (_, tab) = (flooded_town(), tab_in("America/Sao_Paulo", "bia", "/ranking"))
     tab.click("Add Housing")
+    tab.set_network(each(:ok, :lost_reply(1)), only: "/_calls/rankings/save")
     tab.click("Send the ranking")
+    wait(20s)
     expect tab.is_visible(
       "The limit is 20 sends in 24 hours. You can send again on March 3, 2027 at 7:00:00 AM."
     )

@@ -1,5 +1,6 @@
 // Figures, as the reader's language writes them.
-import calls { CallError }
+import calls { CallError, RefusalBody }
+import json
 import locale
 import time
 
@@ -13,15 +14,18 @@ pub fn to_the_second(moment: Moment) -> Text {
   locale.date_time(moment, date_style: :long, time_style: :medium)
 }
 
-// The server doesn't know the device's time zone, so a refusal that names a time gives it in UTC.
+// The server doesn't know the device's time zone, so it fills a refusal's `{time}` in UTC. Its
+// reply also has that value by itself, so a translation can put any words or marks around it.
 pub fn in_local_time(refusal: CallError) -> CallError {
-  for word in refusal.message.split(' ') {
-    utc = word.strip_suffix(".") else word
-    end = time.parse(utc) else continue
-    return CallError { ..refusal, message: refusal.message.replace(utc, to_the_second(end)) }
-  }
+  utc = value_sent(refusal, "time") else return refusal
+  moment = time.parse(utc) else return refusal
+  CallError { ..refusal, message: refusal.message.replace(utc, to_the_second(moment)) }
+}
 
-  refusal
+// What the server gave to `with_value`. By now the refusal's own `template` has been dropped.
+fn value_sent(refusal: CallError, name: Str) -> Text? {
+  body = try json.try_decode<RefusalBody>(try refusal.reply)
+  body.template?.values.first_where(it => it.0 == name)?.1
 }
 
 // For the width of a bar, to two decimals.
