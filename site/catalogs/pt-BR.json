@@ -76,7 +76,6 @@
   "site/src/coordinators/grades_panel.Say.empty: Add the city's districts, and then grade each one.": "Adicione as regiões da cidade e depois dê as notas de cada uma.",
   "site/src/coordinators/grades_panel.Say.figure_of: {theme} figure of {place}": "Dado de {theme} em {place}",
   "site/src/coordinators/grades_panel.Say.figures_help: Under a theme's scale, type the figure and the grade follows. It's from 0 to a billion, with at most two decimals and no thousands separators.": "Em um tema com escala, digite o dado e a nota acompanha. Ele vai de 0 a um bilhão, com até duas casas decimais e sem separador de milhar.",
-  "site/src/coordinators/grades_panel.Say.grades: Grades": "Notas",
   "site/src/coordinators/grades_panel.Say.progress: {count, plural, one {# district} other {# districts}}, {missing, plural, =0 {no grades} one {# grade} other {# grades}} missing": "{count, plural, =0 {Nenhuma região} one {# região} other {# regiões}}, {missing, plural, =0 {nenhuma nota} one {# nota} other {# notas}} faltando",
   "site/src/coordinators/manage_screen.Say.delegates: Delegates": "Delegados",
   "site/src/coordinators/manage_screen.Say.first_help: You'll enter the themes and their pots, grade the districts, and then open ranking to the delegates.": "Você vai informar os temas e suas verbas, dar notas às regiões e depois abrir a priorização aos delegados.",

@@ -1,4 +1,4 @@
-// The table of grades that residents read, and the parts that the coordinator's shares with it.
+// The table of grades, with a row for each district.
 import fields
 import locale
 import messages
@@ -14,33 +14,36 @@ pub data DistrictRow { id: Text, name: Text, residents: Int }
 
 pub DistrictRow is fields.Fields
 
-pub view GradeTable(plan: Plan) {
+// As it stands, it's for reading. The coordinator's editor draws its own names and grades in it.
+pub view GradeTable(
+  plan: Plan,
+  help: Text? = none,
+  name: view(DistrictRow) = view(row) { {row.name} },
+  grade: view(DistrictRow, GradeCell) = view(_, found) { <GradeBadge grade={found.grade}/> },
+) {
   live rows = district_rows(plan)
   live columns = grade_columns(plan.themes)
   live table = data_table.table(@rows, row => row.id, @columns)
 
-  <GradeScale/>
+  <p class="muted">{say(:scale)}</p>
+  if help is some(text) { <p class="muted">{text}</p> }
   <data_table.Table table={@table} label={say(:grades)} class="grades pin-first" cards={false}>
     view cell(row, field) {
-      if cell_at(plan, row.id, field) is some(found) {
-        <GradeBadge grade={found.grade}/>
-      } else if field == "name" {
-        {row.name}
-      } else {
-        {locale.number(row.residents)}
+      match field {
+        "name" => name(row)
+        "residents" => "{locale.number(row.residents)}"
+        else => if cell_at(plan, row.id, field) is some(found) { grade(row, found) }
       }
     }
   </data_table.Table>
   <TablePages table={@table}/>
 }
 
-pub view GradeScale() { <p class="muted">{say(:scale)}</p> }
-
-pub fn district_rows(plan: Plan) -> List<DistrictRow> {
+fn district_rows(plan: Plan) -> List<DistrictRow> {
   plan.districts.map(it => DistrictRow { id: it.id, name: shown(it.name), residents: it.residents })
 }
 
-pub fn grade_columns(themes: [Theme]) -> List<Column> {
+fn grade_columns(themes: [Theme]) -> List<Column> {
   first: List<Column> = [
     data_table.column("name", say(:district)),
     data_table.column("residents", say(:residents)),
@@ -50,8 +53,8 @@ pub fn grade_columns(themes: [Theme]) -> List<Column> {
   first + themes.map(theme => data_table.column(theme.id, shown(theme.name), has_data: false))
 }
 
-// This is none for a column that has no grades.
-pub fn cell_at(plan: Plan, district_id: Str, field: Str) -> GradeCell? {
+// `field` is "population" or a theme's id.
+fn cell_at(plan: Plan, district_id: Str, field: Str) -> GradeCell? {
   district = try plan.district(district_id)
   if field == "population" {
     label = say(:population_of(shown(district.name)))

@@ -4,12 +4,11 @@ import locale
 import messages
 import extra/data_table
 import /share/legible { shown }
-import /share/plan { Grade, Plan }
+import /share/plan { Grade, Plan, Theme }
 import /share/scale { Figure }
 import /src/districts { Slot }
 import ../figures_link { FiguresLink }
-import ../grade_table { GradeBadge, GradeCell, GradeScale, GradeTable }
-import ../table_pages { TablePages }
+import ../grade_table { GradeBadge, GradeCell, GradeTable }
 import ./district_forms { DistrictEditor, NewDistrictDialog }
 import ./figure_upload { FigureUpload }
 
@@ -43,39 +42,38 @@ pub view GradesPanel(year: Int, plan: Plan, may_edit: Bool) {
 }
 
 view GradeEditor(year: Int, plan: Plan, on.open: Text) {
-  live rows = grade_table.district_rows(plan)
-  live columns = grade_table.grade_columns(plan.themes)
-  live table = data_table.table(@rows, row => row.id, @columns)
+  live help: Text? = if plan.theme_scales.size > 0 { say(:figures_help) } else { none }
 
-  <GradeScale/>
-  if plan.theme_scales.size > 0 { <p class="muted">{say(:figures_help)}</p> }
-  <data_table.Table table={@table} label={say(:grades)} class="grades pin-first" cards={false}>
-    view cell(row, field) {
-      if field == "name" {
-        <button class="link" aria-label={say(:change(row.name))} on.click={on.open(row.id)}>
-          {row.name}
-        </button>
-      } else if grade_table.cell_at(plan, row.id, field) is some(found) {
-        if plan.scale_of(found.theme_id) is none {
-          <GradePicker year={year} cell={found}/>
-        } else if plan.theme(field) is some(theme) {
-          <div class="figure">
-            <FigureField
-              slot={Slot { year, district_id: row.id, theme_id: theme.id }}
-              saved={plan.district(row.id)?.figures.get(theme.id)}
-              aria-label={say(:figure_of(shown(theme.name), row.name))}
-            />
-            <GradeBadge grade={found.grade}/>
-          </div>
-        } else {
-          <GradeBadge grade={found.grade}/>
-        }
-      } else {
-        {locale.number(row.residents)}
+  <GradeTable plan={plan} help={@help}>
+    view name(row) {
+      <button class="link" aria-label={say(:change(row.name))} on.click={on.open(row.id)}>
+        {row.name}
+      </button>
+    }
+    view grade(row, cell) {
+      match source_of(plan, cell.theme_id) {
+        :chosen => <GradePicker year={year} cell={cell}/>
+        :residents => <GradeBadge grade={cell.grade}/>
+        :figure(theme) => <div class="figure">
+          <FigureField
+            slot={Slot { year, district_id: row.id, theme_id: theme.id }}
+            saved={plan.district(row.id)?.figures.get(theme.id)}
+            aria-label={say(:figure_of(shown(theme.name), row.name))}
+          />
+          <GradeBadge grade={cell.grade}/>
+        </div>
       }
     }
-  </data_table.Table>
-  <TablePages table={@table}/>
+  </GradeTable>
+}
+
+// Where a column's grades come from, which decides what can be edited in its cells.
+type Source = chosen | residents | figure(Theme)
+
+fn source_of(plan: Plan, theme_id: Text?) -> Source {
+  if plan.scale_of(theme_id) is none { return :chosen }
+  id = theme_id else return :residents
+  :figure(plan.theme(id) else panic("a scale's theme is in the plan"))
 }
 
 view GradePicker(year: Int, cell: GradeCell) {
@@ -119,7 +117,6 @@ table Say                             | text: Literal? {
   progress(count: Int, missing: Int)  | `{count, plural, one {# district} other {# districts}}, {missing, plural, =0 {no grades} one {# grade} other {# grades}} missing`
   add                                 | `Add a district`
   empty                               | `Add the city's districts, and then grade each one.`
-  grades                              | `Grades`
   figure_of(theme: Text, place: Text) | `{theme} figure of {place}`
   figures_help                        | `Under a theme's scale, type the figure and the grade follows. It's from 0 to a billion, with at most two decimals and no thousands separators.`
   change(name: Text)                  | `Edit {name}`
