@@ -1,8 +1,6 @@
 // The districts and their grades.
 import icons { Icon }
-import locale
 import messages
-import extra/data_table
 import /share/legible { shown }
 import /share/plan { Grade, Plan, Theme }
 import /share/scale { Figure }
