@@ -28,12 +28,21 @@ pub view GradeTable(
   <p class="muted">{say(:scale)}</p>
   if help is some(text) { <p class="muted">{text}</p> }
   <data_table.Table table={@table} label={say(:grades)} class="grades pin-first" cards={false}>
-    view cell(row, field) {
-      match field {
-        "name" => name(row)
-        "residents" => "{locale.number(row.residents)}"
-        else => if cell_at(plan, row.id, field) is some(found) { grade(row, found) }
-      }
+    // With just `cell` here, `stet build` counts `name` and `grade` as used twice, and refuses.
+    view body() {
+      <data_table.Rows table={@table}>
+        view row(index, listed) {
+          <data_table.TableRow table={@table} index={index} row={listed}>
+            view cell(row, field) {
+              match field {
+                "name" => name(row)
+                "residents" => "{locale.number(row.residents)}"
+                else => if cell_at(plan, row.id, field) is some(found) { grade(row, found) }
+              }
+            }
+          </data_table.TableRow>
+        }
+      </data_table.Rows>
     }
   </data_table.Table>
   <TablePages table={@table}/>
