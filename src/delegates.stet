@@ -1,13 +1,8 @@
 // Who may be a delegate, and a coordinator's choice of one. seat_changes.stet makes the change.
 import calls { Seen }
 import server/backend { Staff, Tx }
-import ../share/plan { District }
 import ./access
-import ./account
-import ./handovers
-import ./record
 import ./roles
-import ./rules
 import ./seat_changes
 import ./state { State }
 

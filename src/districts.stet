@@ -5,7 +5,6 @@ import server/backend { Staff, Tx }
 import ../share/plan { District, Grade, Name, Plan, Residents }
 import ../share/scale { Figure }
 import ./access
-import ./delegates
 import ./names
 import ./seat_changes
 import ./state { State }

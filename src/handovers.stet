@@ -1,10 +1,7 @@
 // A handover is a change of seat, or the disabling of a delegate, between the opening of ranking
 // and the results. One coordinator can make one, so it has to happen in the open. seat_changes.stet
 // records it, and this file finds it again, for the wait and for a district's page.
-import ../share/plan { District }
 import ./access
-import ./account
-import ./handover_mail { Notice, Notices }
 import ./old_seats
 import ./record { Line }
 import ./state { State }
