@@ -11,7 +11,7 @@ There are none.
 1. A resident needs no account, and changes nothing. They see every year's themes, pots, scales, figures, grades, delegates' names, public record and published results, and which districts have sent a ranking.
 2. Only a coordinator changes a budget, moves it through its stages, invites or appoints a delegate, or sees people's email addresses. An admin is a coordinator who also gives out roles.
 3. Only a district's own delegate changes its ranking. Nothing that a coordinator does, not even a handover, changes or drops one.
-4. Until the results are published, no reply, not even a refusal or a count, gives away a ranking's themes, attendance or note. That holds after the deadline too. Only the account that sent a ranking sees it, while that account holds the seat.
+4. Until the results are published, no reply, not even a refusal or a count, gives away a ranking's themes, attendance or note. That holds after the deadline too. The one exception is the account that sent it, while that account holds the seat.
 
 ### The money
 

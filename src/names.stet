@@ -26,7 +26,7 @@ pub fn for_theme(typed: Name, draft: Plan, was: Name? = none) -> Name {
 }
 
 // The tidy name, or none if that would be a new repeat. Keeping a name makes no new one, so the
-// tidy one of two old Suls can still be edited. No two are saved the same, so only its own is `was`.
+// tidy one of two old Suls can still be edited. Saved names all differ, so `was` is its own.
 fn free_name(typed: Name, saved: [Name], was: Name?) -> Name? {
   name = read(typed) else fail calls.invalid("Enter a name of up to 60 characters.", field: "name")
   if name == was { return name }
